@@ -1,0 +1,34 @@
+# Notes
+
+## Open questions
+The brief leaves these open. Each says what the app does until the owner decides otherwise.
+
+1. **When are the rains?** From 1 November to 30 April, every year, whatever the weather did. Visits are made in the dry months, from 1 May to 31 October, so that nobody rates a repair halfway through its next soaking.
+2. **Does a season count for a repair that was finished during it?** Only if the repair stood through about half of it or more, which means that it was finished by 31 January. A later one waits for the next season.
+3. **How long is a repair new?** From the day that it's finished until 30 days later.
+4. **May a visit be written up afterwards?** No. A review is dated on the day that it's saved, since a date that could be typed would let a missed visit be filled in. So paper reviews from earlier years can't be entered either.
+5. **May workshop heads see how other workshops do?** They see every ranking and its chart, but no other workshop's repairs or reviews.
+6. **Is one repair enough to be ranked on?** Yes, but a place that rests on fewer than three is marked.
+
+## Rules that must always hold
+- An architect never rates a repair that they commissioned.
+- A ranking for an age uses only ratings that were made at that age, of repairs in that craft.
+- A missed visit is never filled in, whether by a late review, by an estimate or by a line on a chart.
+- Only an architect writes a review. It's in their own name, and they have at most one for each repair at each age.
+- Only its author can correct or withdraw a review, and only while its visit is open and the workshop hasn't replied.
+- Once a repair has been rated, it can't be deleted, and its workshop, craft, finish date and commissioner can't change.
+- Only the office records workshops and repairs, and says who heads a workshop.
+- Only a head of the workshop that made a repair can reply to its reviews.
+- A workshop head never reads another workshop's repairs, reviews or replies.
+
+## Who may do what
+Nobody joins by themselves, and a visitor sees only the sign-in form. The office invites everyone, and gives each person one role.
+
+| Role | Sees | Does |
+|-|-|-|
+| Office | Everything, including email addresses | Invites people, and records workshops and repairs. It can't rate or reply |
+| Architect | Every workshop, repair, review and ranking | Rates the repairs that others commissioned |
+| Workshop head | The rankings, and their own workshop's repairs and reviews | Replies to those reviews |
+
+## Other rules
+- Days begin and end by the clock in Morocco.

@@ -1,0 +1,47 @@
+// The register of workshops, which the office keeps.
+import calls { Edit, Seen }
+import unicode
+import server/backend { Staff, Tx, User }
+import ./access
+import ./records { Profile, Workshop }
+import ./state { State }
+
+pub data ListedWorkshop { key id: Text, profile: Profile }
+
+export query list(user: User, db: State) -> List<ListedWorkshop> {
+  listed = access.workshop_ids(db, user).map(id => describe(db, user, id))
+  listed.sorted_by(workshop => unicode.name_key(workshop.profile.name))
+}
+
+export query get(user: User, db: State, id: Text) -> ListedWorkshop { describe(db, user, id) }
+
+fn describe(db: State, user: User, id: Str) -> ListedWorkshop {
+  ListedWorkshop { id, profile: access.workshop(db, user, id).profile }
+}
+
+export mutation add(_: Staff, edit db: State, edit tx: Tx, profile: Profile) -> Text {
+  id = tx.new_id()
+  check_name_is_free(db, id, profile.name)
+  db.workshops.insert(id, Workshop { profile })
+  id
+}
+
+export mutation update(staff: Staff, edit db: State, id: Text, change: Edit<Profile>) -> Profile {
+  profile = change.over(access.workshop(db, User.of_staff(staff), id).profile)
+  check_name_is_free(db, id, profile.name)
+  db.workshops.put(id, Workshop { profile })
+  profile
+}
+
+export mutation remove(staff: Staff, edit db: State, seen: Seen<ListedWorkshop>) {
+  id = seen.value.id
+  seen.check_unchanged(describe(db, User.of_staff(staff), id))
+  db.workshops.remove(id)
+}
+
+fn check_name_is_free(db: State, id: Str, name: Str) {
+  (holder_id, _) = db.workshops.find(it => it.name, unicode.name_key(name)) else return
+  if holder_id != id {
+    fail calls.invalid("Another workshop has that name.", field: "name")
+  }
+}

@@ -8,16 +8,18 @@ import ./state { State }
 
 pub fn role_of(user: User) -> Role { roles.with_rank(user.role) }
 
-// Architects and the office read every record.
-fn reads_everything(user: User) -> Bool { role_of(user) != :head }
-
 // ## Workshops
 
+// Architects and the office read every workshop's records, and a head reads only their own.
+fn may_read(db: State, user: User, workshop_id: Str) -> Bool {
+  role_of(user) != :head or db.workshop_headed_by(user.id) == workshop_id
+}
+
 pub fn workshop_ids(db: State, user: User) -> List<Text> {
-  if reads_everything(user) { db.workshops.all().keys() } else { [] }
+  db.workshops.all().keys().filter(id => may_read(db, user, id))
 }
 
 pub fn workshop(db: State, user: User, id: Str) -> Workshop {
-  if reads_everything(user) and db.workshops.get(id) is some(saved) { return saved }
+  if may_read(db, user, id) and db.workshops.get(id) is some(saved) { return saved }
   fail calls.not_found("There's no such workshop among those that you can see.")
 }

@@ -3,7 +3,7 @@ import server/scenarios { anonymous }
 import server/two_worlds
 import ./account { joined, signed_in }
 import ./main { play }
-import ./people { invited }
+import ./people { Post, invited }
 import ./workshops { add_workshop }
 
 // This fails if a workshop head can see or change what's another's, or use what's only for the
@@ -19,11 +19,12 @@ test "only the office can tell what someone's email address is" with scenarios {
   set_time_limit(5m)
   two_worlds.run(play, worlds => {
     (office, (bo, _)) = (signed_in("admin"), invited("bo", :architect))
+    ann = Post { name: "Ann", role: :head }
     _ = worlds.secretly_either(
       owner: office,
       outsiders: [bo, anonymous()],
-      () => office.post_call(Server.people.invite("Ann", "ann@example.com", :head)),
-      () => office.post_call(Server.people.invite("Ann", "amy@example.com", :head)),
+      () => office.post_call(Server.people.invite("ann@example.com", ann)),
+      () => office.post_call(Server.people.invite("amy@example.com", ann)),
     )
   })
 }
@@ -37,11 +38,12 @@ const refused_to_architects = """
 // This is called for each of two workshops, on one server. If the test can't make an export work,
 // it prints a line to add here.
 fn set_up_users(name: Str) -> Customer {
-  (head, signed_out, office) = (joined(name), joined("old-{name}"), signed_in("admin"))
+  (signed_out, office) = (joined("old-{name}"), signed_in("admin"))
   expect signed_out.post("/_calls/sign_out", "").status() == 204
   ((architect, _), (leaver, leaver_id)) =
     (invited("architect-{name}", :architect), invited("left-{name}", :office))
-  _ = add_workshop(office, "Workshop {name}")
+  workshop_id = add_workshop(office, "Workshop {name}")
+  (head, _) = invited(name, :head, workshop_id: workshop_id)
   Customer {
     people: [head],
     staff: [copy office, copy architect],  // They may see every workshop's records.

@@ -10,10 +10,14 @@ import ./state { database, State }
 
 pub fn name_of(db: State, user_id: Str) -> Text { db.names.get(user_id) else "" }
 
-pub data Me { name: Text, role: Role }
+pub data Me { name: Text, role: Role, workshop_id: Text? }
 
 export query me(user: User, db: State) -> Me {
-  Me { name: name_of(db, user.id), role: access.role_of(user) }
+  Me {
+    name: name_of(db, user.id),
+    role: access.role_of(user),
+    workshop_id: db.workshop_headed_by(user.id),
+  }
 }
 
 // The page calls this twice: the first call mails a code, and the second brings it. Without that, a

@@ -3,13 +3,13 @@
 //
 // Nothing here sets a password or an address, since whoever can do that can sign in as anyone, and
 // read what's private to them. People choose their own passwords, by a link that's mailed to them.
+import calls { Edit }
 import server/backend { After, Staff, Tx }
 import server/members
 import server/password_reset
 import ../share/roles { Role }
-import ./account
 import ./account_mail
-import ./records { UserName }
+import ./records { Head, UserName }
 import ./state { database, State }
 
 // If the role went to whoever joined first, a stranger could take over a new server. If no admin
@@ -24,43 +24,84 @@ pub fn add_first_admin() {
   )
 }
 
+// What the office says about a person. Only a workshop head has a workshop.
+pub data Post { name: UserName, role: Role, workshop_id: Text? = none }
+
 pub data Person {
   key id: Text,
-  name: Text,
+  post: Post,
   email: Text,
-  role: Role,
   is_invited: Bool,
   is_disabled: Bool,
-  may_change: Bool,
+  is_me: Bool,
 }
 
 export query list(staff: Staff) -> List<Person> {
   database.members().list().items.map(member => Person {
     id: member.id,
-    name: account.name_of(database.state(), member.id),
+    post: post_of(database.state(), member),
     email: member.name,
-    role: roles.with_rank(member.role),
     is_invited: member.invited,
     is_disabled: member.disabled,
-    may_change: member.id != staff.id,
+    is_me: member.id == staff.id,
   })
+}
+
+fn post_of(db: State, member: members.Member) -> Post {
+  Post {
+    name: db.names.get(member.id) else "Unnamed",
+    role: roles.with_rank(member.role),
+    workshop_id: db.workshop_headed_by(member.id),
+  }
 }
 
 // Adds a member, and mails them a link. Until they've used it, inviting them again sends a new one.
 // Checking the mail settings needs a port, which a transaction can't use. So this returns `After`,
 // and Invitation's `save` is the transaction.
-export mutation invite(_: Staff, name: UserName, email: Text, role: Role) -> After<Invitation, ()> {
+export mutation invite(_: Staff, email: Text, post: Post) -> After<Invitation, ()> {
   account_mail.check_can_send()
-  After(Invitation { name, email, role })
+  After(Invitation { email, post })
 }
 
-data Invitation { name: UserName, email: Text, role: Role }
+data Invitation { email: Text, post: Post }
 
 Invitation is backend.Change {
   fn save(self, staff: Staff, edit db: State, edit tx: Tx) {
     member = password_reset.invite(edit tx, @email, members.as_staff(staff), database)
-    members.set_role(edit tx, member.id, @role.rank, members.as_staff(staff), database)
-    db.names.put(member.id, @name)
+    members.set_role(edit tx, member.id, @post.role.rank, members.as_staff(staff), database)
+    save_name_and_workshop(edit db, member.id, @post)
+  }
+}
+
+export mutation update(
+  staff: Staff,
+  edit db: State,
+  edit tx: Tx,
+  id: Text,
+  change: Edit<Post>,
+) -> Post {
+  member = tx.members.get(id) else fail calls.not_found("That person has been removed.")
+  saved = post_of(db, member)
+  post = change.over(saved)
+  if post.role != saved.role {
+    if id == staff.id {
+      fail calls.forbidden("Only a colleague can change your role.")
+    }
+
+    members.set_role(edit tx, id, post.role.rank, members.as_staff(staff), database)
+  }
+
+  save_name_and_workshop(edit db, id, post)
+  Post { ..post, workshop_id: db.workshop_headed_by(id) }
+}
+
+fn save_name_and_workshop(edit db: State, id: Str, post: Post) {
+  db.names.put(id, post.name)
+  if post.role == :head and post.workshop_id is some(workshop_id) {
+    if not db.workshops.has(workshop_id) { fail calls.invalid("That workshop has been deleted.") }
+    db.heads.put(id, Head { workshop_id })
+  } else {
+    db.heads.remove(id)
   }
 }
 
@@ -68,10 +109,7 @@ Invitation is backend.Change {
 export mutation withdraw(staff: Staff, edit db: State, edit tx: Tx, id: Text) {
   members.withdraw_invitation(edit tx, id, members.as_staff(staff), database)
   db.names.remove(id)
-}
-
-export mutation set_role(staff: Staff, edit _db: State, edit tx: Tx, id: Text, role: Role) {
-  members.set_role(edit tx, id, role.rank, members.as_staff(staff), database)
+  db.heads.remove(id)
 }
 
 // For someone who has left. They're signed out and can't sign in, and their rows stay.

@@ -1,20 +1,21 @@
-import test_tabs { open_tab }
+import test_tabs { css }
 import server/scenarios { TestClient, anonymous, checkpoint }
 import ../share/roles { Role }
 import ./account { mailed_code, signed_in }
 import ./main { play }
 import ./people
 import ./reset
+import ./workshops { add_workshop }
 
 // Returns someone whom the admin has invited, and their account's id.
-pub fn invited(name: Str, role: Role = :head) -> (TestClient, Text) {
+pub fn invited(name: Str, role: Role = :head, workshop_id: Text? = none) -> (TestClient, Text) {
   (admin, since) = (signed_in("admin"), checkpoint())
-  admin.send(Server.people.invite(name, "{name}@example.com", role))
+  admin.send(Server.people.invite("{name}@example.com", Post { name, role, workshop_id }))
   anonymous().send(Server.reset.set_password(mailed_code(name, since), "a-password"))
   (signed_in(name), id_of(admin, name))
 }
 
-fn id_of(staff: TestClient, name: Str) -> Text {
+pub fn id_of(staff: TestClient, name: Str) -> Text {
   everyone = staff.send(Server.people.list())
   copy (everyone.first_where(it => it.email == "{name}@example.com") else panic("not listed")).id
 }
@@ -24,17 +25,22 @@ test "the office invites a colleague, makes them an architect, and disables them
   play(() => {
     (office, since) = (signed_in("admin").open_tab("/account"), checkpoint())
     office.click("People")
-    office.type("Their name", "ann")
-    office.type("Their email", "ann@example.com")
-    office.type("Their role", "office")
-    office.click("Invite")
+    office.click("Invite someone")
+    office.type("Name", "ann")
+    office.type("Email", "ann@example.com")
+    office.type("Role", "office")
+    office.click("Send the invitation")
     anonymous().send(Server.reset.set_password(mailed_code("ann", since), "a-password"))
 
     ann = signed_in("ann")
     expect ann.send(Server.people.list()).size == 2
-    office.click("Make ann@example.com architect")
+    office.click("Change ann")
+    office.click("Edit")
+    office.type("Role", "architect")
+    office.click("Save")
     expect ann.send(Server.people.list()) fails e and e.kind is :forbidden
-    office.click("Disable ann@example.com")
+    office.click("Change ann")
+    office.click("Disable")
     expect ann.send(Server.people.list()) fails e and e.kind is :signed_out
   })
 }
@@ -42,10 +48,11 @@ test "the office invites a colleague, makes them an architect, and disables them
 test "nobody outside the office can invite, give a role or disable anyone" with scenarios {
   play(() => {
     (ann, _) = invited("ann", each(Role.head, Role.architect))
-    inviting = Server.people.invite("cy", "cy@example.com", :head)
+    inviting = Server.people.invite("cy@example.com", Post { name: "cy", role: :head })
     expect ann.send(inviting) fails e and e.kind is :forbidden
     for person in signed_in("admin").send(Server.people.list()) {
-      expect ann.send(Server.people.set_role(person.id, :office)) fails e and e.kind is :forbidden
+      promotion = Edit.of(person.post, Post { ..person.post, role: :office })
+      expect ann.send(Server.people.update(person.id, promotion)) fails e and e.kind is :forbidden
       expect ann.send(Server.people.set_disabled(person.id, true)) fails e and e.kind is :forbidden
     }
   })
@@ -57,5 +64,50 @@ test "someone in the office can disable a colleague, but not themselves" with sc
     ann.send(Server.people.set_disabled(id_of(ann, "admin"), true))
     expect first.send(Server.people.list()) fails e and e.kind is :signed_out
     expect ann.send(Server.people.set_disabled(ann_id, true)) fails e and e.kind is :forbidden
+  })
+}
+
+test "someone in the office can change their own name, but not their role" with scenarios {
+  play(() => {
+    office = signed_in("admin")
+    me = office.send(Server.people.list())[0]
+    demotion = Edit.of(me.post, Post { ..me.post, role: :architect })
+    expect office.send(Server.people.update(me.id, demotion)) fails e
+      and e.message == "Only a colleague can change your role."
+    _ = office.send(Server.people.update(me.id, Edit.of(me.post, Post {
+      ..me.post,
+      name: "Amina",
+    })))
+
+    expect office.send(Server.account.me()).name == "Amina"
+  })
+}
+
+test "a head reads only their own workshop, and loses it with their role"
+    with scenarios, test_tabs {
+  play(() => {
+    office = signed_in("admin")
+    (tazi, bennani) = (add_workshop(office, "Tazi"), add_workshop(office, "Bennani"))
+    (driss, _) = invited("driss")
+    expect driss.send(Server.workshops.list()).is_empty()
+
+    tab = office.open_tab("/people")
+    tab.click("Change driss")
+    tab.click("Edit")
+    tab.type("Workshop", tazi)
+    tab.click("Save")
+    expect tab.has_text(css("tbody"), "Tazi")
+    expect driss.send(Server.workshops.list()).map(it => it.id) == [tazi]
+    expect driss.send(Server.workshops.get(bennani)) fails e and e.kind is :not_found
+
+    seen = calls.Seen.of(office.send(Server.workshops.get(tazi)))
+    expect office.send(Server.workshops.remove(seen)) fails e
+      and e.message.starts_with("Someone still heads")
+
+    tab.click("Change driss")
+    tab.click("Edit")
+    tab.type("Role", "architect")
+    tab.click("Save")
+    expect office.send(Server.workshops.get(tazi)).heads.is_empty()
   })
 }

@@ -23,3 +23,12 @@ pub WorkshopIndexes is store.Indexes<Text, Workshop> {
     @name.add_unique(unicode.name_key(workshop.profile.name))
   }
 }
+
+// That someone heads a workshop. A workshop may have several heads, such as a father and a son.
+pub data Head { workshop_id: Text }
+
+pub data HeadIndexes { workshop: store.Index<Text> }
+
+pub HeadIndexes is store.Indexes<Text, Head> {
+  fn add_keys(edit self, _user_id: Text, head: Head) { @workshop.add(head.workshop_id) }
+}

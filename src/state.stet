@@ -4,15 +4,18 @@ import server/members
 import server/saved_state { Tx }
 import server/store { InMemory, Table }
 import ../share/roles { Role }
-import ./records { UserName, Workshop, WorkshopIndexes }
+import ./records { Head, HeadIndexes, UserName, Workshop, WorkshopIndexes }
 
 pub type State {
   // By user id. Show these to others, and not email addresses.
   pub names: Table<Text, UserName> = Table(),
   pub workshops: Table<Text, Workshop, InMemory, WorkshopIndexes> = Table(),
+  pub heads: Table<Text, Head, InMemory, HeadIndexes> = Table(),  // by user id
 }
 
 pub State is store.Tables
+
+pub fn State.workshop_headed_by(self, user_id: Str) -> Text? { @heads.get(user_id)?.workshop_id }
 
 pub const database = saved_state.Database<State>.new()
 
@@ -34,13 +37,14 @@ pub State is saved_state.Stored {
   // nothing is saved. Each `proved require` has the prover show that no mutation can break one.
   fn rules(before: State, after: State, edit tx: Tx) {
     // A new table won't compile until it's listed here.
-    State { names, workshops } = after
+    State { names, workshops, heads } = after
     is_office = tx.role >= Role.office.rank
 
     only_own_name = names.all_changes(before.names, (id, _, _) => id == tx.user_id)
     tx.guard_rule("only the office can set someone else's name", only_own_name or is_office)
 
     only_office = workshops.all_changes(before.workshops, (_, _, _) => is_office)
+      and heads.all_changes(before.heads, (_, _, _) => is_office)
     kept_register = tx.keeps_rule("only the office keeps the register", only_office)
     proved require kept_register
   }

@@ -31,5 +31,7 @@ test "only the office keeps the register" {
   (outsider, rule) = (each(Role.head, Role.architect), "only the office keeps the register")
   workshop = workshop_named("Tazi")
   expect broken_rule("ann", :office, db => db.workshops.put("tazi", workshop)) is none
+  expect broken_rule("ann", outsider, db => db.heads.put("ann", Head { workshop_id: "bennani" }))
+    == rule
   expect broken_rule("ann", outsider, db => db.workshops.put("tazi", workshop)) == rule
 }

@@ -3,10 +3,11 @@ import calls { Edit, Seen }
 import unicode
 import server/backend { Staff, Tx, User }
 import ./access
+import ./account
 import ./records { Profile, Workshop }
 import ./state { State }
 
-pub data ListedWorkshop { key id: Text, profile: Profile }
+pub data ListedWorkshop { key id: Text, profile: Profile, heads: List<Text> }
 
 export query list(user: User, db: State) -> List<ListedWorkshop> {
   listed = access.workshop_ids(db, user).map(id => describe(db, user, id))
@@ -16,7 +17,9 @@ export query list(user: User, db: State) -> List<ListedWorkshop> {
 export query get(user: User, db: State, id: Text) -> ListedWorkshop { describe(db, user, id) }
 
 fn describe(db: State, user: User, id: Str) -> ListedWorkshop {
-  ListedWorkshop { id, profile: access.workshop(db, user, id).profile }
+  profile = access.workshop(db, user, id).profile
+  head_ids = db.heads.all_with_key(it => it.workshop, id).keys()
+  ListedWorkshop { id, profile, heads: head_ids.map(head_id => account.name_of(db, head_id)) }
 }
 
 export mutation add(_: Staff, edit db: State, edit tx: Tx, profile: Profile) -> Text {
@@ -36,6 +39,10 @@ export mutation update(staff: Staff, edit db: State, id: Text, change: Edit<Prof
 export mutation remove(staff: Staff, edit db: State, seen: Seen<ListedWorkshop>) {
   id = seen.value.id
   seen.check_unchanged(describe(db, User.of_staff(staff), id))
+  if db.heads.count_by(it => it.workshop, id) > 0 {
+    fail calls.invalid("Someone still heads this workshop. Change that under People first.")
+  }
+
   db.workshops.remove(id)
 }
 

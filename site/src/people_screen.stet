@@ -1,72 +1,87 @@
 // The office's list of accounts. For anyone else the query is refused, and they get the error page.
-import ../../share/roles { Role }
+import fields
+import icons { Icon }
+import extra/data_table
+import widgets/menus { Menu, MenuItem }
 import ../../src/people { Person }
-import ./fields { Field }
+import ../../src/workshops { ListedWorkshop }
 import ./layout { Shell }
+import ./person_form { EditPersonDialog, InviteDialog }
+
+data PersonRow { person: Person, role: Text, workshop: Text, account: Text }
+
+PersonRow is fields.Fields
+
+fn row_for(person: Person, workshops: [ListedWorkshop]) -> PersonRow {
+  PersonRow {
+    person,
+    role: person.post.role.label,
+    workshop: workshops.first_where(it => it.id == person.post.workshop_id)?.profile.name else "",
+    account: if person.is_disabled {
+      "Disabled"
+    } else if person.is_invited {
+      "Invited"
+    } else {
+      "Active"
+    },
+  }
+}
+
+const columns = [
+  data_table.column("person.post.name", "Name"),
+  data_table.column("person.email", "Email"),
+  data_table.column("role", "Role"),
+  data_table.column("workshop", "Workshop"),
+  data_table.column("account", "Account"),
+  data_table.actions_column("Change"),
+]
 
 view PeopleScreen() at "/people" in Shell {
   live everyone = await Server.people.list()
+  live register = await Server.workshops.list()
+  live rows = @everyone.map(person => row_for(person, @register))
+  live table =
+    data_table.table(@rows, row => row.person.id, columns, default_sort: "person.post.name")
+  var is_inviting = false
+  var edited_id: Text? = none
 
   <title>"People"</title>
-  <h1>"People"</h1>
-  <ul class="list">
-    for person in @everyone { <PersonRow person={person}/> }
-  </ul>
-  <h2>"Invite someone"</h2>
-  <form
-    class="card"
-    on.submit={
-      await Server.people.invite(form)
-      form.reset()
+  <header>
+    <hgroup><h1>"People"</h1><p>"Everyone is invited, and has one role."</p></hgroup>
+    <button class="primary" on.click={@is_inviting = true}>
+      <Icon name={icons.plus}/>
+      "Invite someone"
+    </button>
+  </header>
+  <data_table.DataTable table={@table} label="People">
+    view cell(row, field) {
+      match field {
+        "actions" => <PersonMenu person={row.person} on.edit={@edited_id = row.person.id}/>
+        else => "{@table.cell_text(row, field)}"
+      }
     }
-  >
-    <Field label="Their name" name="name" required autocomplete="off"/>
-    <Field label="Their email" name="email" type="email" required autocomplete="off"/>
-    <label>
-      "Their role"
-      <select name="role">
-        for role in Role.all key role {
-          <option value={role}>{role.label}</option>
-        }
-      </select>
-    </label>
-    <button class="primary">"Invite"</button>
-  </form>
+  </data_table.DataTable>
+  if @is_inviting {
+    <InviteDialog register={@register} on.close={@is_inviting = false}/>
+  }
+  if @everyone.first_where(it => it.id == @edited_id) is some(person) {
+    <EditPersonDialog person={person} register={@register} on.close={@edited_id = none}/>
+  }
 }
 
-view PersonRow(person: Person) {
-  <li tabindex="-1">
-    <div>
-      "{person.name} ({person.email})"
-      <small>
-        {person.role.label}
-        if person.is_invited { ", invited" }
-      </small>
-    </div>
-    if person.may_change {
-      for role in Role.all.filter(it => it != person.role) key role {
-        <button
-          aria-label="Make {person.email} {role.name}"
-          on.click={await Server.people.set_role(person.id, role)}
-        >
-          "Make {role.name}"
-        </button>
-      }
-      verb = if person.is_disabled { "Enable" } else { "Disable" }
-      <button
-        aria-label="{verb} {person.email}"
-        on.click={await Server.people.set_disabled(person.id, not person.is_disabled)}
-      >
-        {verb}
-      </button>
-      if person.is_invited {
-        <button
-          aria-label="Delete {person.email}"
-          on.click={await Server.people.withdraw(person.id)}
-        >
-          "Delete"
-        </button>
-      }
+view PersonMenu(person: Person, on.edit) {
+  <Menu class="ghost icon small" aria-label="Change {person.post.name}">
+    view label() { <Icon name={icons.ellipsis}/> }
+    <MenuItem on.click={on.edit()}>"Edit"</MenuItem>
+    if not person.is_me {
+      <MenuItem on.click={await Server.people.set_disabled(person.id, not person.is_disabled)}>
+        if person.is_disabled { "Enable" } else { "Disable" }
+      </MenuItem>
     }
-  </li>
+    if person.is_invited {
+      <MenuItem on.click={await Server.people.withdraw(person.id)}>
+        "Withdraw the invitation"
+      </MenuItem>
+    }
+  </Menu>
 }

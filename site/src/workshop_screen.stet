@@ -6,6 +6,7 @@ import ../../src/account
 import ../../src/workshops { ListedWorkshop }
 import ./layout { Shell }
 import ./workshop_form { EditWorkshopDialog }
+import ./workshops_screen { whereabouts }
 
 view WorkshopScreen(id: Text) at "/workshops/{id}" in Shell {
   live me = await Server.account.me()
@@ -14,7 +15,7 @@ view WorkshopScreen(id: Text) at "/workshops/{id}" in Shell {
 
   <title>{@profile.name}</title>
   <header>
-    <hgroup><h1>{@profile.name}</h1><p>{@profile.quarter}</p></hgroup>
+    <hgroup><h1>{@profile.name}</h1><p>{whereabouts(@workshop)}</p></hgroup>
     if @me.role == :office { <OfficeButtons workshop={@workshop}/> }
   </header>
   if not @profile.notes.is_blank() { <p class="prose" dir="auto">{@profile.notes}</p> }

@@ -30,6 +30,11 @@ view WorkshopsScreen() at "/" in Shell {
 view WorkshopCard(workshop: ListedWorkshop) {
   <li class="card">
     <h2><a href="/workshops/{workshop.id}">{workshop.profile.name}</a></h2>
-    <p class="muted">{workshop.profile.quarter}</p>
+    <p class="muted">{whereabouts(workshop)}</p>
   </li>
+}
+
+pub fn whereabouts(workshop: ListedWorkshop) -> Text {
+  quarter = workshop.profile.quarter
+  if workshop.heads.is_empty() { quarter } else { "{quarter} · {workshop.heads.join(", ")}" }
 }

@@ -3,7 +3,7 @@
 import calls
 import server/backend { User }
 import ../share/roles { Role }
-import ./records { Workshop }
+import ./records { Repair, Workshop }
 import ./state { State }
 
 pub fn role_of(user: User) -> Role { roles.with_rank(user.role) }
@@ -22,4 +22,18 @@ pub fn workshop_ids(db: State, user: User) -> List<Text> {
 pub fn workshop(db: State, user: User, id: Str) -> Workshop {
   if may_read(db, user, id) and db.workshops.get(id) is some(saved) { return saved }
   fail calls.not_found("There's no such workshop among those that you can see.")
+}
+
+// ## Repairs
+
+pub fn repair_ids(db: State, user: User) -> List<Text> {
+  workshop_ids(db, user).flat_map(id => db.repairs.all_with_key(it => it.workshop, id).keys())
+}
+
+pub fn repair(db: State, user: User, id: Str) -> Repair {
+  if db.repairs.get(id) is some(saved) and may_read(db, user, saved.details.work.workshop_id) {
+    return saved
+  }
+
+  fail calls.not_found("There's no such repair among those that you can see.")
 }

@@ -4,6 +4,7 @@ import server/two_worlds
 import ./account { joined, signed_in }
 import ./main { play }
 import ./people { Post, invited }
+import ./repairs { details_of }
 import ./workshops { add_workshop }
 
 // This fails if a workshop head can see or change what's another's, or use what's only for the
@@ -32,7 +33,8 @@ test "only the office can tell what someone's email address is" with scenarios {
 // What an architect may use comes after `except`, so that a route that's added later is refused
 // too.
 const refused_to_architects = """
-  /_calls/people/* /_calls/workshops/* except /_calls/workshops/list /_calls/workshops/get
+  /_calls/people/* /_calls/repairs/* /_calls/workshops/*
+  except /_calls/repairs/list /_calls/repairs/get /_calls/workshops/list /_calls/workshops/get
   """
 
 // This is called for each of two workshops, on one server. If the test can't make an export work,
@@ -40,15 +42,20 @@ const refused_to_architects = """
 fn set_up_users(name: Str) -> Customer {
   (signed_out, office) = (joined("old-{name}"), signed_in("admin"))
   expect signed_out.post("/_calls/sign_out", "").status() == 204
-  ((architect, _), (leaver, leaver_id)) =
+  ((architect, architect_id), (leaver, leaver_id)) =
     (invited("architect-{name}", :architect), invited("left-{name}", :office))
   workshop_id = add_workshop(office, "Workshop {name}")
   (head, _) = invited(name, :head, workshop_id: workshop_id)
+  _ = office.send(Server.repairs.add(details_of("Door {name}", workshop_id, architect_id)))
   Customer {
     people: [head],
     staff: [copy office, copy architect],  // They may see every workshop's records.
     staff_only: [
       "/_calls/people/*",
+      "/_calls/repairs/add",
+      "/_calls/repairs/commissioners",
+      "/_calls/repairs/update",
+      "/_calls/repairs/remove",
       "/_calls/workshops/add",
       "/_calls/workshops/update",
       "/_calls/workshops/remove",

@@ -107,6 +107,10 @@ fn save_name_and_workshop(edit db: State, id: Str, post: Post) {
 
 // Removes someone who hasn't accepted, which ends their link and frees their address.
 export mutation withdraw(staff: Staff, edit db: State, edit tx: Tx, id: Text) {
+  if db.repairs.count_by(it => it.commissioner, id) > 0 {
+    fail calls.invalid("They're on record as having commissioned a repair. Disable them instead.")
+  }
+
   members.withdraw_invitation(edit tx, id, members.as_staff(staff), database)
   db.names.remove(id)
   db.heads.remove(id)

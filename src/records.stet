@@ -1,6 +1,8 @@
 // The rows that the server saves. A form shows the message that follows each `where`.
+import time { Date }
 import unicode
 import server/store
+import ../share/crafts { Craft }
 
 pub type UserName = Text
   where not it.is_blank() and it.char_count() <= 100, "Enter a name of up to 100 characters."
@@ -31,4 +33,24 @@ pub data HeadIndexes { workshop: store.Index<Text> }
 
 pub HeadIndexes is store.Indexes<Text, Head> {
   fn add_keys(edit self, _user_id: Text, head: Head) { @workshop.add(head.workshop_id) }
+}
+
+// ## Repairs
+
+// This catches a year that was typed with two digits, which would give a repair 2,000 visits.
+pub type FinishDate = Date where it.year >= 1950, "Enter a date from 1950 or later."
+
+// The facts that a repair's ratings rest on.
+pub data Work { workshop_id: Text, craft: Craft, finished_on: FinishDate, commissioner_id: Text }
+
+pub data Details { title: Name, building: Name, quarter: Name, notes: Notes = "", work: Work }
+pub data Repair { details: Details }
+
+pub data RepairIndexes { workshop: store.Index<Text>, commissioner: store.Index<Text> }
+
+pub RepairIndexes is store.Indexes<Text, Repair> {
+  fn add_keys(edit self, _id: Text, repair: Repair) {
+    @workshop.add(repair.details.work.workshop_id)
+    @commissioner.add(repair.details.work.commissioner_id)
+  }
 }

@@ -1,13 +1,27 @@
 // These tests break each rule on purpose. The mutations never do, so nothing else would notice if a
 // rule were weakened or removed.
 
-import ./records { Profile }
+import ../share/ages { date }
+import ./records { Details, Profile, Work }
 
 fn workshop_named(name: Str) -> Workshop { Workshop { profile: Profile { name, quarter: "Rcif" } } }
+
+// Karim commissioned it.
+fn repair_by(workshop_id: Str) -> Repair {
+  work = Work {
+    workshop_id,
+    craft: :tile,
+    finished_on: date("2026-06-10"),
+    commissioner_id: "karim",
+  }
+
+  Repair { details: Details { title: "Fountain", building: "Dar Adiyel", quarter: "Rcif", work } }
+}
 
 fn sample_state() -> State {
   var sample = State {}
   sample.workshops.insert("bennani", workshop_named("Bennani"))
+  sample.repairs.insert("fountain", repair_by("bennani"))
   sample
 }
 
@@ -31,7 +45,14 @@ test "only the office keeps the register" {
   (outsider, rule) = (each(Role.head, Role.architect), "only the office keeps the register")
   workshop = workshop_named("Tazi")
   expect broken_rule("ann", :office, db => db.workshops.put("tazi", workshop)) is none
+  expect broken_rule("ann", outsider, db => db.repairs.put("door", repair_by("bennani"))) == rule
   expect broken_rule("ann", outsider, db => db.heads.put("ann", Head { workshop_id: "bennani" }))
     == rule
   expect broken_rule("ann", outsider, db => db.workshops.put("tazi", workshop)) == rule
+}
+
+test "a repair's workshop is in the register" {
+  rule = "a repair's workshop is in the register"
+  expect broken_rule("ann", :office, db => db.repairs.put("door", repair_by("tazi"))) == rule
+  expect broken_rule("ann", :office, db => db.workshops.remove("bennani")) == rule
 }

@@ -39,6 +39,10 @@ export mutation update(staff: Staff, edit db: State, id: Text, change: Edit<Prof
 export mutation remove(staff: Staff, edit db: State, seen: Seen<ListedWorkshop>) {
   id = seen.value.id
   seen.check_unchanged(describe(db, User.of_staff(staff), id))
+  if db.repairs.count_by(it => it.workshop, id) > 0 {
+    fail calls.invalid("This workshop has repairs on record, so it can't be deleted.")
+  }
+
   if db.heads.count_by(it => it.workshop, id) > 0 {
     fail calls.invalid("Someone still heads this workshop. Change that under People first.")
   }

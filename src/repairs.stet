@@ -1,0 +1,93 @@
+// The register of repairs, which the office keeps.
+import calls { Edit, Seen }
+import server/backend { Staff, Tx, User }
+import ../share/roles
+import ./access
+import ./account
+import ./calendar
+import ./records { Details, Repair }
+import ./state { database, State }
+
+// A repair as someone saw it when they chose to delete it.
+pub data Entry { key id: Text, details: Details }
+
+pub data ListedRepair { entry: Entry, workshop: Text, commissioner: Text }
+
+// Gives the most recently finished first.
+export query list(user: User, db: State) -> List<ListedRepair> {
+  listed = access.repair_ids(db, user).map(id => describe(db, user, id))
+  listed.sorted_by(repair => -repair.entry.details.work.finished_on.day_number())
+}
+
+export query get(user: User, db: State, id: Text) -> ListedRepair { describe(db, user, id) }
+
+fn describe(db: State, user: User, id: Str) -> ListedRepair {
+  details = access.repair(db, user, id).details
+  ListedRepair {
+    entry: Entry { id, details },
+    workshop: access.workshop(db, user, details.work.workshop_id).profile.name,
+    commissioner: account.name_of(db, details.work.commissioner_id),
+  }
+}
+
+pub data Commissioner { key id: Text, name: Text }
+
+// The people who can be named as having commissioned a repair. Those who have left are among them,
+// since their repairs may be recorded later.
+export query commissioners(_: Staff) -> List<Commissioner> {
+  people = database.members().list().items.filter(member => roles.with_rank(member.role) != :head)
+  people
+    .map(member => Commissioner {
+      id: member.id,
+      name: account.name_of(database.state(), member.id),
+    })
+    .sorted_by(commissioner => commissioner.name[..])
+}
+
+export mutation add(_: Staff, edit db: State, edit tx: Tx, details: Details) -> Text {
+  check_work(db, tx, details.work)
+  id = tx.new_id()
+  db.repairs.insert(id, Repair { details })
+  id
+}
+
+export mutation update(
+  staff: Staff,
+  edit db: State,
+  edit tx: Tx,
+  id: Text,
+  change: Edit<Details>,
+) -> Details {
+  saved = access.repair(db, User.of_staff(staff), id)
+  details = change.over(saved.details)
+  if details.work != saved.details.work { check_work(db, tx, details.work) }
+  db.repairs.put(id, Repair { ..saved, details })
+  details
+}
+
+export mutation remove(staff: Staff, edit db: State, seen: Seen<Entry>) {
+  id = seen.value.id
+  seen.check_unchanged(Entry { id, details: access.repair(db, User.of_staff(staff), id).details })
+  db.repairs.remove(id)
+}
+
+fn check_work(db: State, tx: Tx, work: records.Work) {
+  if not db.workshops.has(work.workshop_id) {
+    fail calls.invalid("Choose a workshop from the register.", field: "work.workshop_id")
+  }
+
+  commissioner = tx.members.get(work.commissioner_id)
+  if commissioner is none or roles.with_rank(commissioner?.role else 0) == :head {
+    fail calls.invalid(
+      "Choose an architect, or someone in the office.",
+      field: "work.commissioner_id",
+    )
+  }
+
+  if work.finished_on > calendar.today(tx.now) {
+    fail calls.invalid(
+      "Record a repair once it's finished, and not before.",
+      field: "work.finished_on",
+    )
+  }
+}

@@ -1,0 +1,88 @@
+import server/scenarios { TestClient, kill, start }
+import ../share/ages { date }
+import ../share/crafts { Craft }
+import ./account { signed_in }
+import ./main { play }
+import ./people { Post, id_of, invited }
+import ./records { Work }
+import ./workshops { add_workshop }
+
+// A scene starts on 2027-03-01, when a repair with the default date is new.
+pub fn details_of(
+  title: Str,
+  workshop_id: Str,
+  commissioner_id: Str,
+  craft: Craft = :tile,
+  finished_on: Str = "2027-02-20",
+) -> Details {
+  work = Work { workshop_id, craft, finished_on: date(finished_on), commissioner_id }
+  Details { title, building: "Dar Adiyel", quarter: "Talaa Seghira", work }
+}
+
+// Returns the office, and the details of a repair that it could record.
+fn office_with_details() -> (TestClient, Details) {
+  office = signed_in("admin")
+  details = details_of("Fountain", add_workshop(office, "Tazi"), id_of(office, "admin"))
+  (office, details)
+}
+
+test "a repair is recorded once, even if it's sent again after a restart" with scenarios {
+  play(() => {
+    (office, details) = office_with_details()
+    same_call = office.with_header("idempotency-key", "k1")
+    id = same_call.send(Server.repairs.add(details))
+    kill()
+    start([])
+    expect same_call.send(Server.repairs.add(details)) == id
+    expect office.send(Server.repairs.list()).map(it => it.entry) == [Entry { id, details }]
+  })
+}
+
+test "a repair needs a workshop, a commissioner and a date that has come" with scenarios {
+  play(() => {
+    (office, details) = office_with_details()
+    work = details.work
+    id = office.send(Server.repairs.add(details))
+    for (wrong, reason) in [
+      (Work { ..work, workshop_id: "gone" }, "Choose a workshop"),
+      (Work { ..work, commissioner_id: "" }, "Choose an architect"),
+      (Work { ..work, commissioner_id: invited("driss").1 }, "Choose an architect"),
+      (Work { ..work, finished_on: date("2027-03-02") }, "Record a repair once it's finished"),
+    ] {
+      changed = Details { ..details, work: wrong }
+      expect office.send(Server.repairs.add(changed)) fails e and e.message.starts_with(reason)
+      expect office.send(Server.repairs.update(id, Edit.of(details, changed))) fails e
+        and e.message.starts_with(reason)
+    }
+  })
+}
+
+test "a repair isn't edited or deleted from a screen that's out of date" with scenarios {
+  play(() => {
+    (office, details) = office_with_details()
+    id = office.send(Server.repairs.add(details))
+    _ = office.send(Server.repairs.update(id, Edit.of(details, Details {
+      ..details,
+      title: "Basin",
+    })))
+
+    late_edit = Edit.of(details, Details { ..details, title: "Spout" })
+    expect office.send(Server.repairs.update(id, late_edit)) fails e
+      and e.code == "changed_elsewhere"
+    expect office.send(Server.repairs.remove(Seen.of(Entry { id, details }))) fails e
+      and e.code == "changed_elsewhere"
+  })
+}
+
+test "a repair keeps its workshop and its commissioner on record" with scenarios {
+  play(() => {
+    (office, tazi) = (signed_in("admin"), add_workshop(signed_in("admin"), "Tazi"))
+    office.send(Server.people.invite("karim@example.com", Post { name: "Karim", role: :architect }))
+    karim = id_of(office, "karim")
+    _ = office.send(Server.repairs.add(details_of("Fountain", tazi, karim)))
+    expect office.send(Server.people.withdraw(karim)) fails e and e.message.contains("commissioned")
+    expect office.send(
+      Server.workshops.remove(Seen.of(office.send(Server.workshops.get(tazi))))
+    ) fails e and e.message.contains("has repairs on record")
+  })
+}

@@ -15,6 +15,13 @@ h1 { font-size: 2rem }
 h2 { font-size: 1.3rem }
 .prose { max-width: 68ch; white-space: pre-line; overflow-wrap: anywhere }
 .slim { max-width: 28rem }
+.two-lines small { display: block; color: var(--muted-foreground); font-weight: 400 }
+.repair-form { max-width: 46rem }
+.pair { display: grid; grid-template-columns: repeat(auto-fit, minmax(min(16rem, 100%), 1fr)); gap: 1rem }
+
+.facts { display: flex; flex-wrap: wrap; gap: 0.75rem 2.5rem }
+.facts dt { color: var(--muted-foreground); font-size: 0.85rem }
+.facts dd { margin: 0; font-weight: 500 }
 
 /* The frame for someone who is signed in. */
 .shell > header { border-top: 12px solid transparent; border-image: url(/zellij.svg) 96 0 0 / 24px 0 0 round }

@@ -10,14 +10,15 @@ import ./workshops { add_workshop }
 // Returns someone whom the admin has invited, and their account's id.
 pub fn invited(name: Str, role: Role = :head, workshop_id: Text? = none) -> (TestClient, Text) {
   (admin, since) = (signed_in("admin"), checkpoint())
-  admin.send(Server.people.invite("{name}@example.com", Post { name, role, workshop_id }))
-  anonymous().send(Server.reset.set_password(mailed_code(name, since), "a-password"))
-  (signed_in(name), id_of(admin, name))
+  login = name.cut(' ').0.lower_ascii()
+  admin.send(Server.people.invite("{login}@example.com", Post { name, role, workshop_id }))
+  anonymous().send(Server.reset.set_password(mailed_code(login, since), "a-password"))
+  (signed_in(login), id_of(admin, login))
 }
 
-pub fn id_of(staff: TestClient, name: Str) -> Text {
+pub fn id_of(staff: TestClient, login: Str) -> Text {
   everyone = staff.send(Server.people.list())
-  copy (everyone.first_where(it => it.email == "{name}@example.com") else panic("not listed")).id
+  copy (everyone.first_where(it => it.email == "{login}@example.com") else panic("not listed")).id
 }
 
 test "the office invites a colleague, makes them an architect, and disables them"

@@ -37,7 +37,7 @@ pub HeadIndexes is store.Indexes<Text, Head> {
 
 // ## Repairs
 
-// This catches a year that was typed with two digits, which would give a repair 2,000 visits.
+// This catches a mistyped century, which would give a repair hundreds of missed visits.
 pub type FinishDate = Date where it.year >= 1950, "Enter a date from 1950 or later."
 
 // The facts that a repair's ratings rest on.

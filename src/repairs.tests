@@ -1,3 +1,4 @@
+import test_tabs { css }
 import server/scenarios { TestClient, kill, start }
 import ../share/ages { date }
 import ../share/crafts { Craft }
@@ -84,5 +85,64 @@ test "a repair keeps its workshop and its commissioner on record" with scenarios
     expect office.send(
       Server.workshops.remove(Seen.of(office.send(Server.workshops.get(tazi))))
     ) fails e and e.message.contains("has repairs on record")
+  })
+}
+
+// ## Through the page
+
+test "the office records a repair, corrects it and deletes it" with scenarios, test_tabs {
+  play(() => {
+    (office, (_, karim)) = (signed_in("admin"), invited("Karim", :architect))
+    tazi = add_workshop(office, "Tazi")
+    tab = office.open_tab("/repairs")
+    tab.click("Record a repair")
+    tab.type("What was repaired", "Cedar door")
+    tab.type("Building", "Fondouk Nejjarine")
+    tab.type("Quarter", "Nejjarine")
+    tab.type("Workshop", tazi)
+    tab.type("Craft", "timber")
+    tab.type("Commissioned by", karim)
+    for (typed, reason) in [
+      ("1927-02-10", "Enter a date from 1950 or later."),
+      ("2027-03-02", "Record a repair once it's finished, and not before."),
+    ] {
+      tab.type("Finished on", typed)
+      tab.click("Save")
+      expect tab.texts(css(".field-error")) == [reason]
+    }
+
+    tab.type("Finished on", "2027-03-01")
+    tab.click("Save")
+    expect tab.texts(css(".facts dd")) == ["Tazi", "Timber", "1 Mar 2027", "Karim"]
+
+    tab.click("Edit")
+    tab.type("What was repaired", "Cedar lintel")
+    tab.click("Save")
+    expect tab.texts(css("h1")) == ["Cedar lintel"]
+
+    tab.click("Delete")
+    tab.click("Delete the repair")
+    expect tab.is_visible("No repairs have been recorded yet.")
+  })
+}
+
+test "repairs are listed newest first, and a head sees only their own" with scenarios, test_tabs {
+  play(() => {
+    (office, details) = office_with_details()
+    (bennani, admin) = (add_workshop(office, "Bennani"), details.work.commissioner_id)
+    _ = office.send(
+      Server.repairs.add(details_of("Floor", bennani, admin, finished_on: "2025-05-05"))
+    )
+    fountain = office.send(Server.repairs.add(details))
+    _ = office.send(
+      Server.repairs.add(details_of("Step", bennani, admin, finished_on: "2027-02-25"))
+    )
+    expect office.open_tab("/repairs").texts(css(".row-link")) == ["Step", "Fountain", "Floor"]
+
+    tab = invited("driss", :head, workshop_id: bennani).0.open_tab("/repairs")
+    expect tab.texts(css(".row-link")) == ["Step", "Floor"]
+    expect not tab.is_visible("Record a repair")
+    tab.visit("/repairs/{fountain}")
+    expect tab.is_visible("There's no such repair among those that you can see.")
   })
 }

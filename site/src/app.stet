@@ -4,6 +4,9 @@ import site
 import ./account_screen
 import ./layout { Doorway }
 import ./people_screen
+import ./repair_form
+import ./repair_screen
+import ./repairs_screen
 import ./reset_screens
 import ./sign_in { SignInForm }
 import ./workshop_screen

@@ -1,0 +1,121 @@
+// The screens on which the office records a repair and corrects one.
+import editing { Draft }
+import router
+import ../../share/crafts { Craft }
+import ../../src/records { Details, Work }
+import ../../src/repairs { Commissioner }
+import ../../src/workshops { ListedWorkshop }
+import ./fields { Field, FormButtons, LongField }
+import ./layout { Shell }
+
+view NewRepairScreen() at "/repairs/new" in Shell {
+  live register = await Server.workshops.list()
+  live commissioners = await Server.repairs.commissioners()
+  var draft = Draft<Details>.blank()
+
+  <title>"Record a repair"</title>
+  <h1>"Record a repair"</h1>
+  if @register.is_empty() {
+    <p class="empty">
+      <span>
+        "Every repair has a workshop behind it, so "
+        <a href="/workshops">"add a workshop"</a>
+        " first."
+      </span>
+    </p>
+  } else {
+    <form
+      class="card repair-form"
+      edits={edit @draft}
+      key={1}
+      on.submit={
+        id = await Server.repairs.add(form)
+        form.reset()
+        router.push("/repairs/{id}")
+      }
+    >
+      <DescriptionFields details={edit @draft}/>
+      <WorkFields work={edit @draft.work} register={@register} commissioners={@commissioners}/>
+      <FormButtons label="Save" on.cancel={router.push("/repairs")}/>
+    </form>
+  }
+}
+
+view EditRepairScreen(id: Text) at "/repairs/{id}/edit" in Shell {
+  live repair = await Server.repairs.get(id)
+  live register = await Server.workshops.list()
+  live commissioners = await Server.repairs.commissioners()
+  var draft = Draft.of(@repair.entry.details)
+
+  // Whoever commissioned it may no longer have a role that's offered.
+  live recorded = Commissioner {
+    id: @repair.entry.details.work.commissioner_id,
+    name: @repair.commissioner,
+  }
+
+  live offered = if @commissioners.has(@recorded) {
+    @commissioners
+  } else {
+    @commissioners + [@recorded]
+  }
+
+  <title>"Edit the repair"</title>
+  <h1>"Edit the repair"</h1>
+  <form
+    class="card repair-form"
+    edits={edit @draft}
+    key={id}
+    on.submit={
+      await Server.repairs.update(id, form)
+      router.push("/repairs/{id}")
+    }
+  >
+    <DescriptionFields details={edit @draft}/>
+    <WorkFields work={edit @draft.work} register={@register} commissioners={@offered}/>
+    <FormButtons label="Save" on.cancel={router.push("/repairs/{id}")}/>
+  </form>
+}
+
+view DescriptionFields(edit details: Draft<Details>) {
+  <Field
+    label="What was repaired"
+    value={edit @details.title}
+    placeholder="Courtyard fountain"
+    required
+  />
+  <div class="pair">
+    <Field label="Building" value={edit @details.building} required/>
+    <Field label="Quarter" value={edit @details.quarter} required/>
+  </div>
+  <LongField label="Materials, methods and access (optional)" value={edit @details.notes}/>
+}
+
+view WorkFields(
+  edit work: Draft<Work>,
+  register: List<ListedWorkshop>,
+  commissioners: List<Commissioner>,
+) {
+  <div class="pair">
+    <Choice label="Workshop" value={edit @work.workshop_id}>
+      for workshop in register {
+        <option value={workshop.id}>{workshop.profile.name}</option>
+      }
+    </Choice>
+    <Choice label="Craft" value={edit @work.craft}>
+      for craft in Craft.all { <option value={craft.name}>{craft.label}</option> }
+    </Choice>
+    <Field label="Finished on" type="date" value={edit @work.finished_on} required/>
+    <Choice label="Commissioned by" value={edit @work.commissioner_id}>
+      for person in commissioners { <option value={person.id}>{person.name}</option> }
+    </Choice>
+  </div>
+  <p class="muted">"Whoever commissioned a repair can never rate it."</p>
+}
+
+view Choice(label: Str, children: view(), ...select) {
+  <div>
+    <label>
+      {label} <select required ...><option value="">"Choose…"</option> children()</select>
+    </label>
+  </div>
+}

@@ -1,0 +1,55 @@
+// One repair.
+import calls
+import locale
+import router
+import widgets/dialog
+import ../../src/account
+import ../../src/repairs { ListedRepair }
+import ./layout { Shell }
+
+view RepairScreen(id: Text) at "/repairs/{id}" in Shell {
+  live me = await Server.account.me()
+  live repair = await Server.repairs.get(id)
+  live details = @repair.entry.details
+
+  <title>{@details.title}</title>
+  <header>
+    <hgroup><h1>{@details.title}</h1><p>"{@details.building}, {@details.quarter}"</p></hgroup>
+    if @me.role == :office { <OfficeButtons repair={@repair}/> }
+  </header>
+  <Facts repair={@repair}/>
+  if not @details.notes.is_blank() { <p class="prose" dir="auto">{@details.notes}</p> }
+}
+
+view Facts(repair: ListedRepair) {
+  live work = repair.entry.details.work
+
+  <dl class="facts">
+    <div>
+      <dt>"Workshop"</dt><dd><a href="/workshops/{@work.workshop_id}">{repair.workshop}</a></dd>
+    </div>
+    <div><dt>"Craft"</dt><dd>{@work.craft.label}</dd></div>
+    <div><dt>"Finished"</dt><dd>{locale.date(@work.finished_on)}</dd></div>
+    <div><dt>"Commissioned by"</dt><dd>{repair.commissioner}</dd></div>
+  </dl>
+}
+
+view OfficeButtons(repair: ListedRepair) {
+  live decision = calls.deciding_on(repair.entry)
+
+  <div class="row">
+    <a class="button" href="/repairs/{repair.entry.id}/edit">"Edit"</a>
+    <button
+      class="ghost"
+      on.click={
+        question = "Delete {repair.entry.details.title}?"
+        if await dialog.confirm(question, accept: "Delete the repair", is_destructive: true) {
+          await Server.repairs.remove(@decision.seen)
+          router.push("/repairs")
+        }
+      }
+    >
+      "Delete"
+    </button>
+  </div>
+}

@@ -1,0 +1,66 @@
+// A table of repairs, to search, filter and sort.
+import fields
+import locale
+import time { Date }
+import extra/data_table { Column }
+import ../../share/crafts { Craft }
+import ../../src/repairs { ListedRepair }
+
+data RepairRow {
+  id: Text,
+  title: Text,
+  building: Text,
+  quarter: Text,
+  craft: Craft,
+  workshop: Text,
+  finished_on: Date,
+}
+
+RepairRow is fields.Fields
+
+fn row_for(repair: ListedRepair) -> RepairRow {
+  details = repair.entry.details
+  RepairRow {
+    id: repair.entry.id,
+    title: details.title,
+    building: details.building,
+    quarter: details.quarter,
+    craft: details.work.craft,
+    workshop: repair.workshop,
+    finished_on: details.work.finished_on,
+  }
+}
+
+pub fn craft_column() -> Column {
+  options =
+    Craft.all.map(craft => data_table.FilterOption { value: craft.name, label: craft.label })
+  data_table.column("craft", "Craft", options: options)
+}
+
+pub view RepairsTable(listed: List<ListedRepair>, shows_workshop: Bool) {
+  live columns = [
+    data_table.column("title", "Repair", cell_class: "wrap", also_shows: ["building"]),
+    data_table.column("quarter", "Quarter", filter: true),
+    craft_column(),
+    data_table.column("workshop", "Workshop", filter: shows_workshop, hidden: not shows_workshop),
+    data_table.column("finished_on", "Finished"),
+  ]
+  live table =
+    data_table.table(listed.map(row_for), row => row.id, @columns, default_sort: "-finished_on")
+
+  <data_table.DataTable table={@table} label="Repairs" empty="No repairs have been recorded yet.">
+    view cell(row, field) {
+      match field {
+        "title" => <RepairLink id={row.id} title={row.title} building={row.building}/>
+        "finished_on" => "{locale.date(row.finished_on)}"
+        else => "{@table.cell_text(row, field)}"
+      }
+    }
+  </data_table.DataTable>
+}
+
+pub view RepairLink(id: Str, title: Str, building: Str) {
+  <div class="two-lines">
+    <a class="row-link" href="/repairs/{id}">{title}</a> <small>{building}</small>
+  </div>
+}

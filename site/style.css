@@ -9,6 +9,9 @@
   --font-size: 15px;
   --background: light-dark(#fdfaf4, #181613);
   --sidebar: light-dark(#f6efe2, #12110e);
+  --secondary: light-dark(#f1e9da, #2b2823);
+  --accent: light-dark(#eadfca, #36322b);
+  --border: light-dark(#e6dcc9, #35312a);
 }
 
 h1 { font-size: 2rem }
@@ -24,7 +27,7 @@ h2 { font-size: 1.3rem }
 .facts dd { margin: 0; font-weight: 500 }
 
 /* The frame for someone who is signed in. */
-.shell > header { border-top: 12px solid transparent; border-image: url(/zellij.svg) 96 0 0 / 24px 0 0 round }
+.shell > header { border-top: 20px solid transparent; border-image: url(/zellij.svg) 96 0 0 / 20px 0 0 round }
 .brand { font-family: var(--font-heading); font-size: 1.2rem }
 .me { flex-wrap: nowrap; justify-content: space-between }
 .me a { display: flex; align-items: center; gap: 0.6rem; min-width: 0; color: inherit; text-decoration: none; line-height: 1.25 }

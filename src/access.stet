@@ -1,9 +1,12 @@
 // Who may see and do what. Queries and mutations get their rows from these functions, and don't
 // test the user themselves. An export that takes `Staff` is for the office alone.
 import calls
+import time { Date }
 import server/backend { User }
+import server/private_rows { Private }
+import ../share/ages { Age }
 import ../share/roles { Role }
-import ./records { Repair, Workshop }
+import ./records { Remarks, Repair, Review, ReviewKey, Workshop }
 import ./state { State }
 
 pub fn role_of(user: User) -> Role { roles.with_rank(user.role) }
@@ -36,4 +39,64 @@ pub fn repair(db: State, user: User, id: Str) -> Repair {
   }
 
   fail calls.not_found("There's no such repair among those that you can see.")
+}
+
+// ## Reviews
+
+pub fn review_keys(db: State, user: User, repair_id: Str) -> List<ReviewKey> {
+  _ = repair(db, user, repair_id)
+  db.reviews.all().under(repair_id).keys()
+}
+
+pub fn review(db: State, user: User, key: ReviewKey) -> Review {
+  _ = repair(db, user, key.0)
+  db.reviews.get(key) else fail calls.not_found("That review has been withdrawn.")
+}
+
+// This is the only way to read what's been written about a workshop's repairs.
+pub fn open(db: State, user: User, words: Private<Remarks>) -> Remarks {
+  claim if succeeds {
+    user.role == Role.office.rank
+      or user.role == Role.architect.rank
+      or db.heads.row(user.id)?.workshop_id == words.owner
+  }
+
+  if not may_read(db, user, words.owner) { fail calls.not_found() }
+  words.read(private_rows.read_as(words.owner)) else panic("that's its owner's Reader")
+}
+
+// Returns why `user` may not rate this repair at `age` today, or none if they may. The screens ask
+// this too, so they offer only what the server would allow.
+pub fn rating_refusal(user: User, rated: Repair, age: Age, today: Date) -> Text? {
+  // The rules would all hold if every review were refused, so this says exactly when one isn't.
+  claim (result is none)
+    == (user.role == Role.architect.rank
+      and user.id != rated.details.work.commissioner_id
+      and ages.age_on(rated.details.work.finished_on, today) == age)
+
+  if role_of(user) != :architect { return "Only architects rate repairs." }
+  if user.id == rated.details.work.commissioner_id {
+    return "You commissioned this repair, so another architect has to rate it."
+  }
+
+  if rated.age_on(today) != age {
+    return "That visit isn't open today. A repair is only rated at the age that it has now."
+  }
+
+  none
+}
+
+// The same, for correcting a review or withdrawing it.
+pub fn change_refusal(db: State, user: User, key: ReviewKey, today: Date) -> Text? {
+  (repair_id, age, architect_id) = key
+  if architect_id != user.id { return "Only its author can change a review." }
+  rated = db.repairs.get(repair_id) else return "That repair has been deleted."
+  if rated.age_on(today) != age { return "That visit has closed, so its reviews are final." }
+  rating_refusal(user, rated, age, today)
+}
+
+pub fn review_to_change(db: State, user: User, key: ReviewKey, today: Date) -> Review {
+  saved = review(db, user, key)
+  if change_refusal(db, user, key, today) is some(reason) { fail calls.forbidden(reason) }
+  saved
 }

@@ -1,10 +1,13 @@
+import calls { Edit, Seen }
 import server/access_test { Customer }
-import server/scenarios { anonymous }
+import server/scenarios { TestClient, anonymous }
 import server/two_worlds
 import ./account { joined, signed_in }
+import ./cast { rate, reviews_of }
 import ./main { play }
 import ./people { Post, invited }
 import ./repairs { details_of }
+import ./reviews { Opinion }
 import ./workshops { add_workshop }
 
 // This fails if a workshop head can see or change what's another's, or use what's only for the
@@ -42,11 +45,13 @@ const refused_to_architects = """
 fn set_up_users(name: Str) -> Customer {
   (signed_out, office) = (joined("old-{name}"), signed_in("admin"))
   expect signed_out.post("/_calls/sign_out", "").status() == 204
-  ((architect, architect_id), (leaver, leaver_id)) =
+  ((architect, _), (leaver, leaver_id)) =
     (invited("architect-{name}", :architect), invited("left-{name}", :office))
   workshop_id = add_workshop(office, "Workshop {name}")
   (head, _) = invited(name, :head, workshop_id: workshop_id)
-  _ = office.send(Server.repairs.add(details_of("Door {name}", workshop_id, architect_id)))
+  _ = office.send(Server.repairs.add(details_of("Floor {name}", workshop_id, leaver_id)))
+  door = office.send(Server.repairs.add(details_of("Door {name}", workshop_id, leaver_id)))
+  review_twice(architect, door, name)
   Customer {
     people: [head],
     staff: [copy office, copy architect],  // They may see every workshop's records.
@@ -56,6 +61,9 @@ fn set_up_users(name: Str) -> Customer {
       "/_calls/repairs/commissioners",
       "/_calls/repairs/update",
       "/_calls/repairs/remove",
+      "/_calls/reviews/add",
+      "/_calls/reviews/correct",
+      "/_calls/reviews/withdraw",
       "/_calls/workshops/add",
       "/_calls/workshops/update",
       "/_calls/workshops/remove",
@@ -63,4 +71,14 @@ fn set_up_users(name: Str) -> Customer {
     refused: [(signed_out, "/_calls/account/me"), (architect, refused_to_architects)],
     leavers: [(leaver, office.new_call(Server.people.set_disabled(leaver_id, true)))],
   }
+}
+
+// The test can't make up a review's id, so this shows it a withdrawal and a correction that work.
+fn review_twice(architect: TestClient, repair_id: Str, name: Str) {
+  rate(architect, repair_id, 0, 2, remarks: "The wrong door, {name}.")
+  architect.send(Server.reviews.withdraw(Seen.of(reviews_of(architect, repair_id)[0].entry)))
+  rate(architect, repair_id, 0, 3, remarks: "It sticks, {name}.")
+  entry = reviews_of(architect, repair_id)[0].entry
+  corrected = Opinion { score: 4, remarks: "Well hung, {name}." }
+  _ = architect.send(Server.reviews.correct(entry.id, Edit.of(entry.opinion, corrected)))
 }

@@ -1,8 +1,11 @@
 // The rows that the server saves. A form shows the message that follows each `where`.
 import time { Date }
 import unicode
+import server/private_rows { Private }
 import server/store
+import ../share/ages { Age }
 import ../share/crafts { Craft }
+import ../share/scores { Score }
 
 pub type UserName = Text
   where not it.is_blank() and it.char_count() <= 100, "Enter a name of up to 100 characters."
@@ -46,6 +49,8 @@ pub data Work { workshop_id: Text, craft: Craft, finished_on: FinishDate, commis
 pub data Details { title: Name, building: Name, quarter: Name, notes: Notes = "", work: Work }
 pub data Repair { details: Details }
 
+pub fn Repair.age_on(self, day: Date) -> Age? { ages.age_on(@details.work.finished_on, day) }
+
 pub data RepairIndexes { workshop: store.Index<Text>, commissioner: store.Index<Text> }
 
 pub RepairIndexes is store.Indexes<Text, Repair> {
@@ -54,3 +59,15 @@ pub RepairIndexes is store.Indexes<Text, Repair> {
     @commissioner.add(repair.details.work.commissioner_id)
   }
 }
+
+// ## Reviews
+
+pub type Remarks = Text
+  where not it.is_blank() and it.char_count() <= 2_000,
+    "Write a few words, in up to 2,000 characters."
+
+// The repair's id, its age and the architect's id. So an architect has one review for each visit.
+pub type ReviewKey = (Text, Age, Text)
+
+// The score goes into rankings that everyone sees. The remarks belong to the repair's workshop.
+pub data Review { score: Score, made_on: Date, remarks: Private<Remarks> }

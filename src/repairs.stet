@@ -60,7 +60,16 @@ export mutation update(
 ) -> Details {
   saved = access.repair(db, User.of_staff(staff), id)
   details = change.over(saved.details)
-  if details.work != saved.details.work { check_work(db, tx, details.work) }
+  if details.work != saved.details.work {
+    if db.is_rated(id) {
+      fail calls.invalid(
+        "This repair has been rated, so its workshop, craft, date and commissioner are fixed."
+      )
+    }
+
+    check_work(db, tx, details.work)
+  }
+
   db.repairs.put(id, Repair { ..saved, details })
   details
 }
@@ -68,6 +77,10 @@ export mutation update(
 export mutation remove(staff: Staff, edit db: State, seen: Seen<Entry>) {
   id = seen.value.id
   seen.check_unchanged(Entry { id, details: access.repair(db, User.of_staff(staff), id).details })
+  if db.is_rated(id) {
+    fail calls.invalid("This repair has been rated, so it can't be deleted.")
+  }
+
   db.repairs.remove(id)
 }
 

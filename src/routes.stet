@@ -6,6 +6,7 @@ import ./account_mail
 import ./people
 import ./repairs
 import ./reset
+import ./reviews
 import ./state { database }
 import ./workshops
 
@@ -22,6 +23,7 @@ pub fn add(edit router: backend.Router) {
   people.add_routes(edit router)
   repairs.add_routes(edit router)
   reset.add_routes(edit router)
+  reviews.add_routes(edit router)
   workshops.add_routes(edit router)
   backend.add_sign_out(edit router, database)
   router.background(() => account_mail.send_codes(database))

@@ -4,7 +4,10 @@ import server/members
 import server/saved_state { Tx }
 import server/store { InMemory, Table }
 import ../share/roles { Role }
-import ./records { Head, HeadIndexes, Repair, RepairIndexes, UserName, Workshop, WorkshopIndexes }
+import ./calendar
+import ./records {
+  Head, HeadIndexes, Repair, RepairIndexes, Review, ReviewKey, UserName, Workshop, WorkshopIndexes,
+}
 
 pub type State {
   // By user id. Show these to others, and not email addresses.
@@ -12,11 +15,14 @@ pub type State {
   pub workshops: Table<Text, Workshop, InMemory, WorkshopIndexes> = Table(),
   pub heads: Table<Text, Head, InMemory, HeadIndexes> = Table(),  // by user id
   pub repairs: Table<Text, Repair, InMemory, RepairIndexes> = Table(),
+  pub reviews: Table<ReviewKey, Review> = Table(),
 }
 
 pub State is store.Tables
 
 pub fn State.workshop_headed_by(self, user_id: Str) -> Text? { @heads.get(user_id)?.workshop_id }
+
+pub fn State.is_rated(self, repair_id: Str) -> Bool { @reviews.count_under(repair_id) > 0 }
 
 pub const database = saved_state.Database<State>.new()
 
@@ -38,7 +44,7 @@ pub State is saved_state.Stored {
   // nothing is saved. Each `proved require` has the prover show that no mutation can break one.
   fn rules(before: State, after: State, edit tx: Tx) {
     // A new table won't compile until it's listed here.
-    State { names, workshops, heads, repairs } = after
+    State { names, workshops, heads, repairs, reviews } = after
     is_office = tx.role >= Role.office.rank
 
     only_own_name = names.all_changes(before.names, (id, _, _) => id == tx.user_id)
@@ -49,11 +55,36 @@ pub State is saved_state.Stored {
       and repairs.all_changes(before.repairs, (_, _, _) => is_office)
     kept_register = tx.keeps_rule("only the office keeps the register", only_office)
     proved require kept_register
+
+    only_author = reviews.all_changes(before.reviews, ((_, _, architect_id), _, _) => {
+      architect_id == tx.user_id and tx.role == Role.architect.rank
+    })
+
+    kept_authors =
+      tx.keeps_rule("only an architect writes a review, in their own name", only_author)
+    proved require kept_authors
+
+    today = calendar.today(tx.now)
+    in_time = reviews.all_changes(before.reviews, ((repair_id, age, _), _, review) => {
+      repairs.get(repair_id)?.age_on(today) == age and (review?.made_on else today) == today
+    })
+
+    kept_in_time = tx.keeps_rule("a review is only written while its visit is open", in_time)
+    proved require kept_in_time
+
+    facts_stay = repairs.all_changes(before.repairs, (id, old_repair, new_repair) => {
+      old_repair is none
+        or old_repair?.details.work == new_repair?.details.work
+        or not after.is_rated(id)
+    })
+
+    kept_facts = tx.keeps_rule("a rated repair keeps the facts that it was rated on", facts_stay)
+    proved require kept_facts
   }
 
   // These are true of all the rows, so a new release also tests them on the rows that it finds.
   fn invariants(before: State, after: State, edit checks: saved_state.Checks) {
-    State { workshops, repairs, .. } = after
+    State { workshops, repairs, reviews, .. } = after
 
     has_workshop = repairs.all_new_values(
       before.repairs,
@@ -66,5 +97,25 @@ pub State is saved_state.Stored {
 
     kept_workshops = checks.keeps_rule("a repair's workshop is in the register", has_workshop)
     proved require kept_workshops
+
+    // The rules keep a repair's commissioner and date from changing under these two.
+    is_impartial = reviews.all_changes(
+      before.reviews,
+      ((repair_id, _, architect_id), _, review) => {
+        review is none
+          or (repairs.get(repair_id) is some(repair)
+            and repair.details.work.commissioner_id != architect_id)
+      },
+    )
+    kept_impartial = checks.keeps_rule("nobody rates a repair that they commissioned", is_impartial)
+    proved require kept_impartial
+
+    has_true_age = reviews.all_changes(before.reviews, ((repair_id, age, _), _, new_review) => {
+      review = new_review else return true
+      repairs.get(repair_id)?.age_on(review.made_on) == age
+    })
+
+    kept_ages = checks.keeps_rule("a review counts for the age at which it was made", has_true_age)
+    proved require kept_ages
   }
 }

@@ -1,6 +1,7 @@
 // These tests break each rule on purpose. The mutations never do, so nothing else would notice if a
 // rule were weakened or removed.
 
+import server/private_rows { Private }
 import ../share/ages { date }
 import ./records { Details, Profile, Work }
 
@@ -18,17 +19,30 @@ fn repair_by(workshop_id: Str) -> Repair {
   Repair { details: Details { title: "Fountain", building: "Dar Adiyel", quarter: "Rcif", work } }
 }
 
+fn review_on(day: Str) -> Review {
+  Review {
+    score: 4,
+    made_on: date(day),
+    remarks: Private<records.Remarks>("bennani", "Even joints."),
+  }
+}
+
+// The fountain was rated when it was new, and today it has been through one rainy season.
+const test_day = "2027-06-01"
+
 fn sample_state() -> State {
   var sample = State {}
   sample.workshops.insert("bennani", workshop_named("Bennani"))
   sample.repairs.insert("fountain", repair_by("bennani"))
+  sample.reviews.insert(("fountain", 0, "salma"), review_on("2026-06-20"))
   sample
 }
 
 // Returns the name of the rule that this edit breaks, if there is one.
 fn broken_rule(user_id: Str, role: Role, make_edit: fn(edit State)) -> Text? {
   before = sample_state()
-  var after = copy before, tx = saved_state.fake_tx(user_id, Moment.epoch(), role.rank)
+  var after = copy before
+  var tx = saved_state.fake_tx(user_id, date(test_day).start_of_day() + 12h, role.rank)
   make_edit(edit after)
   saved_state.run_rules(before, after, edit tx)
   tx.broken_rule.map(error => "{error.text()}")
@@ -55,4 +69,41 @@ test "a repair's workshop is in the register" {
   rule = "a repair's workshop is in the register"
   expect broken_rule("ann", :office, db => db.repairs.put("door", repair_by("tazi"))) == rule
   expect broken_rule("ann", :office, db => db.workshops.remove("bennani")) == rule
+}
+
+test "only an architect writes a review, in their own name" {
+  (review, rule) = (review_on(test_day), "only an architect writes a review, in their own name")
+  key: ReviewKey = ("fountain", 1, "salma")
+  expect broken_rule("salma", :architect, db => db.reviews.put(key, review)) is none
+  expect broken_rule("omar", :architect, db => db.reviews.put(key, review)) == rule
+  expect broken_rule("salma", each(Role.head, Role.office), db => db.reviews.put(key, review))
+    == rule
+}
+
+test "a review is only written while its visit is open" {
+  rule = "a review is only written while its visit is open"
+  for (age, day) in [(0, "2026-06-20"), (1, "2027-05-20"), (2, "2028-06-01")] {
+    key: ReviewKey = ("fountain", age, "omar")
+    expect broken_rule("omar", :architect, db => db.reviews.put(key, review_on(day))) == rule
+  }
+
+  expect broken_rule("salma", :architect, db => db.reviews.remove(("fountain", 0, "salma"))) == rule
+}
+
+test "a rated repair keeps the facts that it was rated on" {
+  rule = "a rated repair keeps the facts that it was rated on"
+  var changed = repair_by("bennani")
+  changed.details.title = "Basin"
+  expect broken_rule("ann", :office, db => db.repairs.put("fountain", changed)) is none
+  changed.details.work.commissioner_id = "salma"
+  expect broken_rule("ann", :office, db => db.repairs.put("fountain", changed)) == rule
+  expect broken_rule("ann", :office, db => db.repairs.remove("fountain")) == rule
+}
+
+test "nobody rates a repair that they commissioned" {
+  expect broken_rule(
+    "karim",
+    :architect,
+    db => db.reviews.put(("fountain", 1, "karim"), review_on(test_day)),
+  ) == "nobody rates a repair that they commissioned"
 }

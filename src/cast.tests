@@ -1,0 +1,67 @@
+// The people whom most scenes need, and short ways to have them act.
+import server/scenarios { TestClient, move_clock, wait }
+import ../share/ages { Age, date }
+import ../share/crafts { Craft }
+import ../share/scores { Score }
+import ./account { signed_in }
+import ./people { invited }
+import ./repairs { details_of }
+import ./reviews { ListedReview, Opinion }
+import ./workshops { add_workshop }
+
+// Karim, Salma and Omar are architects, and Karim commissions every repair. Driss heads Tazi.
+pub data Cast {
+  office: TestClient,
+  karim: TestClient,
+  salma: TestClient,
+  omar: TestClient,
+  driss: TestClient,
+  karim_id: Text,
+  tazi: Text,
+}
+
+pub fn Cast.new() -> Cast {
+  office = signed_in("admin")
+  (tazi, (karim, karim_id)) = (add_workshop(office, "Tazi"), invited("Karim", :architect))
+  (salma, omar) = (invited("Salma", :architect).0, invited("Omar", :architect).0)
+  driss = invited("Driss", :head, workshop_id: tazi).0
+  Cast { office, karim, salma, omar, driss, karim_id, tazi }
+}
+
+// Records a repair and returns its id. Unless the caller says otherwise, it's new tile by Tazi.
+pub fn Cast.record(
+  self,
+  title: Str,
+  by: Text? = none,
+  craft: Craft = :tile,
+  finished_on: Str = "2027-02-20",
+) -> Text {
+  details = details_of(title, by else @tazi, @karim_id, craft: craft, finished_on: finished_on)
+  @office.send(Server.repairs.add(details))
+}
+
+// Moves the clock on to that day. Everyone signs in again, since their sessions may have ended.
+pub fn Cast.skip_to(edit self, day: Str) {
+  skip_clock_to(day)
+  (@office, @driss) = (signed_in("admin"), signed_in("driss"))
+  (@karim, @salma, @omar) = (signed_in("karim"), signed_in("salma"), signed_in("omar"))
+}
+
+pub fn skip_clock_to(day: Str) {
+  move_clock(date(day).start_of_day() + 12h - Clock.now())
+  wait(3s)
+}
+
+pub fn rate(
+  architect: TestClient,
+  repair_id: Str,
+  age: Age,
+  score: Score,
+  remarks: Str = "As seen.",
+) {
+  architect.send(Server.reviews.add(repair_id, age, Opinion { score, remarks }))
+}
+
+pub fn reviews_of(reader: TestClient, repair_id: Str) -> List<ListedReview> {
+  reader.send(Server.reviews.of_repair(repair_id))
+}

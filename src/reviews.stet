@@ -1,0 +1,100 @@
+// Architects' reviews. A review is dated on the day that it's saved, and that decides its age.
+import calls { Edit, Seen }
+import time { Date }
+import server/backend { Now, Tx, User }
+import server/private_rows { Private }
+import ../share/ages { Age }
+import ../share/scores { Score }
+import ./access
+import ./account
+import ./calendar
+import ./records { Remarks, Repair, Review, ReviewKey }
+import ./state { State }
+
+pub data ReviewId { repair_id: Text, age: Age, architect_id: Text }
+
+pub fn ReviewId.as_key(self) -> ReviewKey { (@repair_id, @age, @architect_id) }
+
+pub data Opinion { score: Score, remarks: Remarks }
+
+// A review as someone saw it when they chose to act on it.
+pub data Entry { id: ReviewId, opinion: Opinion }
+
+pub data ListedReview { entry: Entry, architect: Text, made_on: Date, may_change: Bool }
+
+// Gives a repair's reviews, from the youngest age to the oldest.
+export query of_repair(user: User, now: Now, db: State, repair_id: Text) -> List<ListedReview> {
+  today = calendar.today(now)
+  access.review_keys(db, user, repair_id).map(key => describe(db, user, key, today))
+}
+
+fn describe(db: State, user: User, key: ReviewKey, today: Date) -> ListedReview {
+  (repair_id, age, architect_id) = key
+  review = access.review(db, user, key)
+  ListedReview {
+    entry: Entry {
+      id: ReviewId { repair_id, age, architect_id },
+      opinion: opinion_in(db, user, review),
+    },
+    architect: account.name_of(db, architect_id),
+    made_on: review.made_on,
+    may_change: access.change_refusal(db, user, key, today) is none,
+  }
+}
+
+fn opinion_in(db: State, user: User, review: Review) -> Opinion {
+  Opinion { score: review.score, remarks: access.open(db, user, review.remarks) }
+}
+
+// `age` is the one that the architect was shown. If their form has been open since that visit, the
+// review is refused, and isn't counted for another.
+export mutation add(
+  user: User,
+  edit db: State,
+  edit tx: Tx,
+  repair_id: Text,
+  age: Age,
+  opinion: Opinion,
+) {
+  today = calendar.today(tx.now)
+  repair = access.repair(db, user, repair_id)
+  if access.rating_refusal(user, repair, age, today) is some(reason) {
+    fail calls.forbidden(reason)
+  }
+
+  key: ReviewKey = (repair_id, age, user.id)
+  if db.reviews.has(key) {
+    fail calls.invalid("You've already reviewed this repair at this age.")
+  }
+
+  db.reviews.insert(key, review_of(repair, opinion, today))
+}
+
+export mutation correct(
+  user: User,
+  edit db: State,
+  edit tx: Tx,
+  id: ReviewId,
+  change: Edit<Opinion>,
+) -> Opinion {
+  today = calendar.today(tx.now)
+  saved = opinion_in(db, user, access.review_to_change(db, user, id.as_key(), today))
+  opinion = change.over(saved)
+  if opinion != saved {
+    db.reviews.put(id.as_key(), review_of(access.repair(db, user, id.repair_id), opinion, today))
+  }
+
+  opinion
+}
+
+export mutation withdraw(user: User, edit db: State, edit tx: Tx, seen: Seen<Entry>) {
+  id = seen.value.id
+  saved = access.review_to_change(db, user, id.as_key(), calendar.today(tx.now))
+  seen.check_unchanged(Entry { id, opinion: opinion_in(db, user, saved) })
+  db.reviews.remove(id.as_key())
+}
+
+fn review_of(repair: Repair, opinion: Opinion, today: Date) -> Review {
+  remarks = Private(repair.details.work.workshop_id, opinion.remarks)
+  Review { score: opinion.score, made_on: today, remarks }
+}

@@ -19,3 +19,42 @@ pub table meaning(score: Score) -> Str {
   2    => "Faults that need mending soon."
   else => "The work has to be done again."
 }
+
+// An average score, in hundredths.
+pub type Average = Int where 100 <= it <= 500
+
+// Every count from 1 to 16 divides this, so one repair's average loses nothing to rounding.
+const parts = 720_720
+
+// The average of several repairs, each given as its scores. A repair counts once, however many
+// architects rated it, and one that has no scores doesn't count.
+pub fn average(repairs: [List<Score>]) -> Average? {
+  var total = 0, count = 0
+  for scores in repairs {
+    if scores.is_empty() { continue }
+    total += scores.sum(score => score * parts) / scores.size
+    count += 1
+  }
+
+  if count == 0 { return none }
+  whole = count * parts
+  (total * 100 + whole / 2) / whole
+}
+
+// As in "4.50", for figures that are compared.
+pub fn in_full(value: Average) -> Text { "{value / 100}.{(value % 100).zero_pad(2)}" }
+
+// As in "4" or "4.5", for where there's little room.
+pub fn in_short(value: Average) -> Text {
+  tenths = (value + 5) / 10
+  if tenths % 10 == 0 { "{tenths / 10}" } else { "{tenths / 10}.{tenths % 10}" }
+}
+
+pub fn nearest(value: Average) -> Score { (value + 50) / 100 }
+
+expect average([]) is none and average([[]]) is none
+expect average([[5, 5, 5], [2], []]) == 350
+expect average([[4, 4, 5], [4, 4, 5], [4, 5, 5]]) == 444
+expect average([[5], [5], [4]]) == 467
+expect in_full(405) == "4.05" and in_short(400) == "4" and in_short(467) == "4.7"
+expect nearest(349) == 3 and nearest(350) == 4

@@ -8,9 +8,9 @@
   --radius: 0.5rem;
   --font-size: 15px;
   --background: light-dark(#fdfaf4, #181613);
-  --sidebar: light-dark(#f6efe2, #12110e);
-  --secondary: light-dark(#f1e9da, #2b2823);
-  --accent: light-dark(#eadfca, #36322b);
+  --sidebar: light-dark(#f8f2e6, #12110e);
+  --secondary: light-dark(#f4eddf, #2b2823);
+  --accent: light-dark(#efe6d4, #36322b);
   --border: light-dark(#e6dcc9, #35312a);
 }
 

@@ -86,7 +86,15 @@ pub fn rating_refusal(user: User, rated: Repair, age: Age, today: Date) -> Text?
   none
 }
 
-// The same, for correcting a review or withdrawing it.
+// The age at which `user` may add a review of this repair today, if there is one.
+pub fn age_to_rate(db: State, user: User, repair_id: Str, today: Date) -> Age? {
+  rated = try db.repairs.get(repair_id)
+  age = try rated.age_on(today)
+  is_first = not db.reviews.has((repair_id, age, user.id))
+  if is_first and rating_refusal(user, rated, age, today) is none { age } else { none }
+}
+
+// Like rating_refusal, but for correcting a review or withdrawing it.
 pub fn change_refusal(db: State, user: User, key: ReviewKey, today: Date) -> Text? {
   (repair_id, age, architect_id) = key
   if architect_id != user.id { return "Only its author can change a review." }

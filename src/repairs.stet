@@ -1,7 +1,10 @@
 // The register of repairs, which the office keeps.
 import calls { Edit, Seen }
-import server/backend { Staff, Tx, User }
+import time { Date }
+import server/backend { Now, Staff, Tx, User }
+import ../share/ages { Age }
 import ../share/roles
+import ../share/visits { Visit }
 import ./access
 import ./account
 import ./calendar
@@ -11,22 +14,38 @@ import ./state { database, State }
 // A repair as someone saw it when they chose to delete it.
 pub data Entry { key id: Text, details: Details }
 
-pub data ListedRepair { entry: Entry, workshop: Text, commissioner: Text }
+pub data ListedRepair {
+  entry: Entry,
+  workshop: Text,
+  commissioner: Text,
+  schedule: List<Visit>,
+  is_rated: Bool,
+  is_my_commission: Bool,
+  may_rate_at: Age?,  // the age at which the user may add a review today
+}
 
 // Gives the most recently finished first.
-export query list(user: User, db: State) -> List<ListedRepair> {
-  listed = access.repair_ids(db, user).map(id => describe(db, user, id))
+export query list(user: User, now: Now, db: State) -> List<ListedRepair> {
+  today = calendar.today(now)
+  listed = access.repair_ids(db, user).map(id => describe(db, user, id, today))
   listed.sorted_by(repair => -repair.entry.details.work.finished_on.day_number())
 }
 
-export query get(user: User, db: State, id: Text) -> ListedRepair { describe(db, user, id) }
+export query get(user: User, now: Now, db: State, id: Text) -> ListedRepair {
+  describe(db, user, id, calendar.today(now))
+}
 
-fn describe(db: State, user: User, id: Str) -> ListedRepair {
-  details = access.repair(db, user, id).details
+fn describe(db: State, user: User, id: Str, today: Date) -> ListedRepair {
+  repair = access.repair(db, user, id)
+  work = repair.details.work
   ListedRepair {
-    entry: Entry { id, details },
-    workshop: access.workshop(db, user, details.work.workshop_id).profile.name,
-    commissioner: account.name_of(db, details.work.commissioner_id),
+    entry: Entry { id, details: repair.details },
+    workshop: access.workshop(db, user, work.workshop_id).profile.name,
+    commissioner: account.name_of(db, work.commissioner_id),
+    schedule: visits.schedule(work.finished_on, db.ratings_of(id), today),
+    is_rated: db.is_rated(id),
+    is_my_commission: work.commissioner_id == user.id,
+    may_rate_at: access.age_to_rate(db, user, id, today),
   }
 }
 

@@ -3,6 +3,7 @@ import server/scenarios { TestClient, kill, start }
 import ../share/ages { date }
 import ../share/crafts { Craft }
 import ./account { signed_in }
+import ./cast { Cast, rate }
 import ./main { play }
 import ./people { Post, id_of, invited }
 import ./records { Work }
@@ -144,5 +145,19 @@ test "repairs are listed newest first, and a head sees only their own" with scen
     expect not tab.is_visible("Record a repair")
     tab.visit("/repairs/{fountain}")
     expect tab.is_visible("There's no such repair among those that you can see.")
+  })
+}
+
+test "each repair's row has a star for every visit so far" with scenarios, test_tabs {
+  play(() => {
+    var cast = Cast()
+    door = cast.record("Door", finished_on: "2027-01-30")
+    rate(cast.salma, door, 0, 5)
+    rate(cast.omar, door, 0, 4)
+    cast.skip_to("2028-05-01")
+    tab = cast.driss.open_tab("/repairs")
+    expect tab.texts(css(".star")) == ["4.5", "–", "?"]
+    expect tab.attribute(css(".strip > :nth-child(2)"), "aria-label")
+      == "After 1 rainy season: visit missed"
   })
 }

@@ -108,7 +108,7 @@ test "if the office names an architect as commissioner while they rate, just one
         cast.salma.new_call(Server.reviews.add(door, 0, cracked)),
       ]
       statuses = tasks.map_index(2, i => requests[i].send().status())
-      expect statuses == [200, 403] or statuses == [422, 200]
+      expect statuses == [200, 403] or statuses == [400, 200]
     })
   })
 }

@@ -4,6 +4,7 @@ import server/members
 import server/saved_state { Tx }
 import server/store { InMemory, Table }
 import ../share/roles { Role }
+import ../share/visits { Rating }
 import ./calendar
 import ./records {
   Head, HeadIndexes, Repair, RepairIndexes, Review, ReviewKey, UserName, Workshop, WorkshopIndexes,
@@ -23,6 +24,10 @@ pub State is store.Tables
 pub fn State.workshop_headed_by(self, user_id: Str) -> Text? { @heads.get(user_id)?.workshop_id }
 
 pub fn State.is_rated(self, repair_id: Str) -> Bool { @reviews.count_under(repair_id) > 0 }
+
+pub fn State.ratings_of(self, repair_id: Str) -> List<Rating> {
+  @reviews.all().under(repair_id).map(row => Rating { age: row.key().1, score: row.value().score })
+}
 
 pub const database = saved_state.Database<State>.new()
 

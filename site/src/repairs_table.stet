@@ -5,6 +5,7 @@ import time { Date }
 import extra/data_table { Column }
 import ../../share/crafts { Craft }
 import ../../src/repairs { ListedRepair }
+import ./stars { VisitStrip }
 
 data RepairRow {
   id: Text,
@@ -44,7 +45,9 @@ pub view RepairsTable(listed: List<ListedRepair>, shows_workshop: Bool) {
     craft_column(),
     data_table.column("workshop", "Workshop", filter: shows_workshop, hidden: not shows_workshop),
     data_table.column("finished_on", "Finished"),
+    data_table.column("ratings", "Ratings, from new onwards", has_data: false),
   ]
+  live schedules = Map.of(listed, repair => (repair.entry.id, repair.schedule))
   live table =
     data_table.table(listed.map(row_for), row => row.id, @columns, default_sort: "-finished_on")
 
@@ -53,6 +56,7 @@ pub view RepairsTable(listed: List<ListedRepair>, shows_workshop: Bool) {
       match field {
         "title" => <RepairLink id={row.id} title={row.title} building={row.building}/>
         "finished_on" => "{locale.date(row.finished_on)}"
+        "ratings" => <VisitStrip schedule={@schedules.get(row.id) else []}/>
         else => "{@table.cell_text(row, field)}"
       }
     }

@@ -1,0 +1,17 @@
+import ./ages { date }
+
+fn outcomes(ratings: [Rating], on: Str) -> List<Outcome> {
+  schedule(date("2025-06-10"), ratings, date(on)).map(visit => visit.outcome)
+}
+
+test "a visit is due from the day that it opens, and missed the day after it closes" {
+  expect outcomes([], each("2025-06-10", "2025-07-10")) == [:due, :to_come]
+  expect outcomes([], each("2025-07-11", "2026-04-30")) == [:missed, :to_come]
+  expect outcomes([], each("2026-05-01", "2026-10-31")) == [:missed, :due, :to_come]
+  expect outcomes([], "2026-11-01") == [:missed, :missed, :to_come]
+}
+
+test "a missed visit stays empty between two that were made" {
+  ratings = [Rating { age: 2, score: 3 }, Rating { age: 0, score: 5 }, Rating { age: 2, score: 2 }]
+  expect outcomes(ratings, "2027-06-01") == [:rated(500), :missed, :rated(250), :to_come]
+}

@@ -42,14 +42,10 @@ pub fn Cast.record(
 
 // Moves the clock on to that day. Everyone signs in again, since their sessions may have ended.
 pub fn Cast.skip_to(edit self, day: Str) {
-  skip_clock_to(day)
-  (@office, @driss) = (signed_in("admin"), signed_in("driss"))
-  (@karim, @salma, @omar) = (signed_in("karim"), signed_in("salma"), signed_in("omar"))
-}
-
-pub fn skip_clock_to(day: Str) {
   move_clock(date(day).start_of_day() + 12h - Clock.now())
   wait(3s)
+  (@office, @driss) = (signed_in("admin"), signed_in("driss"))
+  (@karim, @salma, @omar) = (signed_in("karim"), signed_in("salma"), signed_in("omar"))
 }
 
 pub fn rate(

@@ -1,5 +1,6 @@
 import tasks
-import server/scenarios { anonymous, kill, start }
+import test_tabs { css }
+import server/scenarios { anonymous, becomes_true, kill, move_clock, start, wait }
 import ./cast { Cast, rate, reviews_of }
 import ./main { play }
 import ./people
@@ -123,5 +124,110 @@ test "a review is saved once, even if the server crashes or its disk fails" {
     kill()
     start([])
     expect reviews_of(cast.driss, door).map(it => it.entry.opinion) == [cracked]
+  })
+}
+
+// ## Through the page
+
+test "an architect writes a review, corrects it and withdraws it" with test_tabs {
+  play(() => {
+    cast = Cast()
+    door = cast.record("Door")
+    (tab, heads_tab) =
+      (cast.salma.open_tab("/repairs/{door}"), cast.driss.open_tab("/repairs/{door}"))
+    tab.type("What you saw", "Tight joints.")
+    tab.click("Save my review")
+    expect tab.count(css(".field-error")) == 1 and reviews_of(cast.salma, door).is_empty()
+
+    tab.click(css("input[aria-label=Good]"))
+    tab.click("Save my review")
+    expect tab.texts(css(".review .star, .review strong, .review small, .review p"))
+      == ["4", "Good", "Salma, 1 Mar 2027", "Tight joints."]
+    expect not tab.is_visible("Save my review")
+    expect becomes_true(15s, () => heads_tab.is_visible("Tight joints."))
+    expect not heads_tab.is_visible("Correct") and not heads_tab.is_visible("Save my review")
+
+    tab.click("Correct")
+    tab.click(css("input[aria-label=Fair]"))
+    tab.click("Save the correction")
+    expect tab.texts(css(".review .star")) == ["3"]
+
+    tab.click("Withdraw")
+    tab.click("Withdraw it")
+    expect tab.count(css(".review")) == 0 and tab.is_visible("Save my review")
+  })
+}
+
+test "the architect who commissioned a repair is told why they have no form" with test_tabs {
+  play(() => {
+    cast = Cast()
+    tab = cast.karim.open_tab("/repairs/{cast.record("Door")}")
+    expect tab.is_visible("You commissioned this repair, so another architect has to rate it.")
+    expect not tab.is_visible("Save my review")
+  })
+}
+
+test "the timeline puts each review under its own age, and leaves a missed one empty"
+    with test_tabs {
+  play(() => {
+    var cast = Cast()
+    door = cast.record("Door")
+    rate(cast.salma, door, 0, 5, remarks: "Crisp.")
+    cast.skip_to("2029-06-01")
+    rate(cast.omar, door, 2, 2, remarks: "Split.")
+    rate(cast.salma, door, 2, 3, remarks: "Gray.")
+    tab = cast.office.open_tab("/repairs/{door}")
+    expect tab.texts(css(".timeline > li > .star")) == ["", "2.5", "–", "5"]
+    expect tab.texts(css(".timeline h2, .timeline p")) == [
+      "After 3 rainy seasons",
+      "Opens on 1 May 2030",
+      "After 2 rainy seasons",
+      "1 May 2029 to 31 Oct 2029",
+      "Gray.",
+      "Split.",
+      "After 1 rainy season",
+      "Nobody rated it between 1 May 2028 and 31 Oct 2028, so this age stays empty.",
+      "When new",
+      "20 Feb 2027 to 22 Mar 2027",
+      "Crisp.",
+    ]
+    expect not tab.is_visible("Delete")
+    tab.click("Edit")
+    expect tab.is_disabled("Commissioned by")
+  })
+}
+
+test "a review that arrives just after its visit's last midnight is refused, with the reason"
+    with test_tabs {
+  play(() => {
+    cast = Cast()
+    door = cast.record("Door", finished_on: "2027-01-30")
+
+    // Morocco's clocks agree with UTC that night.
+    move_clock(ages.date("2027-03-02").start_of_day() - 5s - Clock.now())
+    tab = cast.salma.open_tab("/repairs/{door}")
+    tab.click(css("input[aria-label=Sound]"))
+    tab.type("What you saw", "Crisp.")
+    tab.set_network(:offline)
+    tab.click("Save my review")
+    wait(10s)
+    tab.set_network(:ok)
+    wait(20s)
+    expect tab.has_text(css("body"), "That visit isn't open today.")
+    expect reviews_of(cast.office, door).is_empty()
+  })
+}
+
+test "a review is saved once, whatever the network does" with test_tabs {
+  play(() => {
+    cast = Cast()
+    tab = cast.salma.open_tab("/repairs/{cast.record("Door")}")
+    tab.click(css("input[aria-label=Sound]"))
+    tab.type("What you saw", "Crisp.")
+    tab.set_network(each(:lost_request(1), :lost_reply(1), :repeat(5s)))
+    tab.click("Save my review")
+    wait(45s)
+    expect tab.texts(css(".review p")) == ["Crisp."]
+    expect not tab.has_text(css("body"), "already reviewed")
   })
 }

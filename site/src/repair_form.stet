@@ -71,7 +71,12 @@ view EditRepairScreen(id: Text) at "/repairs/{id}/edit" in Shell {
     }
   >
     <DescriptionFields details={edit @draft}/>
-    <WorkFields work={edit @draft.work} register={@register} commissioners={@offered}/>
+    <WorkFields
+      work={edit @draft.work}
+      register={@register}
+      commissioners={@offered}
+      is_fixed={@repair.is_rated}
+    />
     <FormButtons label="Save" on.cancel={router.push("/repairs/{id}")}/>
   </form>
 }
@@ -94,8 +99,9 @@ view WorkFields(
   edit work: Draft<Work>,
   register: List<ListedWorkshop>,
   commissioners: List<Commissioner>,
+  is_fixed: Bool = false,
 ) {
-  <div class="pair">
+  <fieldset class="pair" disabled={is_fixed}>
     <Choice label="Workshop" value={edit @work.workshop_id}>
       for workshop in register {
         <option value={workshop.id}>{workshop.profile.name}</option>
@@ -108,8 +114,14 @@ view WorkFields(
     <Choice label="Commissioned by" value={edit @work.commissioner_id}>
       for person in commissioners { <option value={person.id}>{person.name}</option> }
     </Choice>
-  </div>
-  <p class="muted">"Whoever commissioned a repair can never rate it."</p>
+  </fieldset>
+  <p class="muted">
+    if is_fixed {
+      "This repair has been rated, so these four facts are fixed."
+    } else {
+      "Whoever commissioned a repair can never rate it. These four facts are fixed once it's been rated."
+    }
+  </p>
 }
 
 view Choice(label: Str, children: view(), ...select) {

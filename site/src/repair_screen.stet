@@ -1,15 +1,18 @@
-// One repair.
+// One repair, and its reviews at each age.
 import calls
 import locale
 import router
 import widgets/dialog
 import ../../src/account
 import ../../src/repairs { ListedRepair }
+import ../../src/reviews
 import ./layout { Shell }
+import ./timeline { Timeline }
 
 view RepairScreen(id: Text) at "/repairs/{id}" in Shell {
   live me = await Server.account.me()
   live repair = await Server.repairs.get(id)
+  live written = await Server.reviews.of_repair(id)
   live details = @repair.entry.details
 
   <title>{@details.title}</title>
@@ -19,6 +22,7 @@ view RepairScreen(id: Text) at "/repairs/{id}" in Shell {
   </header>
   <Facts repair={@repair}/>
   if not @details.notes.is_blank() { <p class="prose" dir="auto">{@details.notes}</p> }
+  <section aria-label="Visits"><Timeline repair={@repair} reviews={@written}/></section>
 }
 
 view Facts(repair: ListedRepair) {
@@ -39,17 +43,19 @@ view OfficeButtons(repair: ListedRepair) {
 
   <div class="row">
     <a class="button" href="/repairs/{repair.entry.id}/edit">"Edit"</a>
-    <button
-      class="ghost"
-      on.click={
-        question = "Delete {repair.entry.details.title}?"
-        if await dialog.confirm(question, accept: "Delete the repair", is_destructive: true) {
-          await Server.repairs.remove(@decision.seen)
-          router.push("/repairs")
+    if not repair.is_rated {
+      <button
+        class="ghost"
+        on.click={
+          question = "Delete {repair.entry.details.title}?"
+          if await dialog.confirm(question, accept: "Delete the repair", is_destructive: true) {
+            await Server.repairs.remove(@decision.seen)
+            router.push("/repairs")
+          }
         }
-      }
-    >
-      "Delete"
-    </button>
+      >
+        "Delete"
+      </button>
+    }
   </div>
 }

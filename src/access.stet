@@ -100,11 +100,28 @@ pub fn change_refusal(db: State, user: User, key: ReviewKey, today: Date) -> Tex
   if architect_id != user.id { return "Only its author can change a review." }
   rated = db.repairs.get(repair_id) else return "That repair has been deleted."
   if rated.age_on(today) != age { return "That visit has closed, so its reviews are final." }
+  if db.replies.has(key) { return "The workshop has replied, so this review is final." }
   rating_refusal(user, rated, age, today)
 }
 
-pub fn review_to_change(db: State, user: User, key: ReviewKey, today: Date) -> Review {
-  saved = review(db, user, key)
+pub fn permit_change(db: State, user: User, key: ReviewKey, today: Date) {
+  _ = review(db, user, key)
   if change_refusal(db, user, key, today) is some(reason) { fail calls.forbidden(reason) }
-  saved
+}
+
+// ## Replies
+
+pub fn may_reply(db: State, user: User, answered: Repair) -> Bool {
+  db.workshop_headed_by(user.id) == answered.details.work.workshop_id
+}
+
+// Returns the id of the workshop whose repair this review is of, if `user` may reply for it.
+pub fn workshop_to_reply_for(db: State, user: User, key: ReviewKey) -> Text {
+  _ = review(db, user, key)
+  answered = repair(db, user, key.0)
+  if not may_reply(db, user, answered) {
+    fail calls.forbidden("Only the workshop's head can reply.")
+  }
+
+  answered.details.work.workshop_id
 }

@@ -7,6 +7,7 @@ import ./cast { rate, reviews_of }
 import ./main { play }
 import ./people { Post, invited }
 import ./repairs { details_of }
+import ./replies
 import ./reviews { Opinion }
 import ./workshops { add_workshop }
 
@@ -36,7 +37,7 @@ test "only the office can tell what someone's email address is" with scenarios {
 // What an architect may use comes after `except`, so that a route that's added later is refused
 // too.
 const refused_to_architects = """
-  /_calls/people/* /_calls/repairs/* /_calls/workshops/*
+  /_calls/people/* /_calls/replies/* /_calls/repairs/* /_calls/workshops/*
   except /_calls/repairs/list /_calls/repairs/get /_calls/workshops/list /_calls/workshops/get
   """
 
@@ -52,6 +53,11 @@ fn set_up_users(name: Str) -> Customer {
   _ = office.send(Server.repairs.add(details_of("Floor {name}", workshop_id, leaver_id)))
   door = office.send(Server.repairs.add(details_of("Door {name}", workshop_id, leaver_id)))
   review_twice(architect, door, name)
+  reviewed = reviews_of(head, door)[0].entry
+  head.send(Server.replies.add(Seen.of(reviewed), "Thanks, {name}."))
+  _ = head.send(
+    Server.replies.reword(reviewed.id, Edit.of("Thanks, {name}.", "Thank you, {name}."))
+  )
   Customer {
     people: [head],
     staff: [copy office, copy architect],  // They may see every workshop's records.

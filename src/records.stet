@@ -71,3 +71,6 @@ pub type ReviewKey = (Text, Age, Text)
 
 // The score goes into rankings that everyone sees. The remarks belong to the repair's workshop.
 pub data Review { score: Score, made_on: Date, remarks: Private<Remarks> }
+
+// A reply has the key of the review that it answers.
+pub data Reply { head_id: Text, made_on: Date, words: Private<Remarks> }

@@ -20,7 +20,16 @@ pub data Opinion { score: Score, remarks: Remarks }
 // A review as someone saw it when they chose to act on it.
 pub data Entry { id: ReviewId, opinion: Opinion }
 
-pub data ListedReview { entry: Entry, architect: Text, made_on: Date, may_change: Bool }
+pub data ListedReply { head: Text, made_on: Date, words: Remarks }
+
+pub data ListedReview {
+  entry: Entry,
+  architect: Text,
+  made_on: Date,
+  reply: ListedReply?,
+  may_change: Bool,
+  may_reply: Bool,
+}
 
 // Gives a repair's reviews, from the youngest age to the oldest.
 export query of_repair(user: User, now: Now, db: State, repair_id: Text) -> List<ListedReview> {
@@ -28,22 +37,29 @@ export query of_repair(user: User, now: Now, db: State, repair_id: Text) -> List
   access.review_keys(db, user, repair_id).map(key => describe(db, user, key, today))
 }
 
-fn describe(db: State, user: User, key: ReviewKey, today: Date) -> ListedReview {
-  (repair_id, age, architect_id) = key
-  review = access.review(db, user, key)
+pub fn describe(db: State, user: User, key: ReviewKey, today: Date) -> ListedReview {
+  (repair_id, _, architect_id) = key
   ListedReview {
-    entry: Entry {
-      id: ReviewId { repair_id, age, architect_id },
-      opinion: opinion_in(db, user, review),
-    },
+    entry: entry_at(db, user, key),
     architect: account.name_of(db, architect_id),
-    made_on: review.made_on,
+    made_on: access.review(db, user, key).made_on,
+    reply: reply_to(db, user, key),
     may_change: access.change_refusal(db, user, key, today) is none,
+    may_reply: access.may_reply(db, user, access.repair(db, user, repair_id)),
   }
 }
 
-fn opinion_in(db: State, user: User, review: Review) -> Opinion {
-  Opinion { score: review.score, remarks: access.open(db, user, review.remarks) }
+pub fn entry_at(db: State, user: User, key: ReviewKey) -> Entry {
+  (repair_id, age, architect_id) = key
+  review = access.review(db, user, key)
+  opinion = Opinion { score: review.score, remarks: access.open(db, user, review.remarks) }
+  Entry { id: ReviewId { repair_id, age, architect_id }, opinion }
+}
+
+fn reply_to(db: State, user: User, key: ReviewKey) -> ListedReply? {
+  reply = try db.replies.get(key)
+  words = access.open(db, user, reply.words)
+  ListedReply { head: account.name_of(db, reply.head_id), made_on: reply.made_on, words }
 }
 
 // `age` is the one that the architect was shown. If their form has been open since that visit, the
@@ -78,7 +94,8 @@ export mutation correct(
   change: Edit<Opinion>,
 ) -> Opinion {
   today = calendar.today(tx.now)
-  saved = opinion_in(db, user, access.review_to_change(db, user, id.as_key(), today))
+  access.permit_change(db, user, id.as_key(), today)
+  saved = entry_at(db, user, id.as_key()).opinion
   opinion = change.over(saved)
   if opinion != saved {
     db.reviews.put(id.as_key(), review_of(access.repair(db, user, id.repair_id), opinion, today))
@@ -88,10 +105,10 @@ export mutation correct(
 }
 
 export mutation withdraw(user: User, edit db: State, edit tx: Tx, seen: Seen<Entry>) {
-  id = seen.value.id
-  saved = access.review_to_change(db, user, id.as_key(), calendar.today(tx.now))
-  seen.check_unchanged(Entry { id, opinion: opinion_in(db, user, saved) })
-  db.reviews.remove(id.as_key())
+  key = seen.value.id.as_key()
+  access.permit_change(db, user, key, calendar.today(tx.now))
+  seen.check_unchanged(entry_at(db, user, key))
+  db.reviews.remove(key)
 }
 
 fn review_of(repair: Repair, opinion: Opinion, today: Date) -> Review {

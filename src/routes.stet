@@ -5,6 +5,7 @@ import ./account
 import ./account_mail
 import ./people
 import ./repairs
+import ./replies
 import ./reset
 import ./reviews
 import ./state { database }
@@ -22,6 +23,7 @@ pub fn add(edit router: backend.Router) {
   account.add_routes(edit router)
   people.add_routes(edit router)
   repairs.add_routes(edit router)
+  replies.add_routes(edit router)
   reset.add_routes(edit router)
   reviews.add_routes(edit router)
   workshops.add_routes(edit router)

@@ -7,7 +7,8 @@ import ../share/roles { Role }
 import ../share/visits { Rating }
 import ./calendar
 import ./records {
-  Head, HeadIndexes, Repair, RepairIndexes, Review, ReviewKey, UserName, Workshop, WorkshopIndexes,
+  Head, HeadIndexes, Repair, RepairIndexes, Reply, Review, ReviewKey, UserName, Workshop,
+  WorkshopIndexes,
 }
 
 pub type State {
@@ -17,6 +18,7 @@ pub type State {
   pub heads: Table<Text, Head, InMemory, HeadIndexes> = Table(),  // by user id
   pub repairs: Table<Text, Repair, InMemory, RepairIndexes> = Table(),
   pub reviews: Table<ReviewKey, Review> = Table(),
+  pub replies: Table<ReviewKey, Reply> = Table(),
 }
 
 pub State is store.Tables
@@ -49,7 +51,7 @@ pub State is saved_state.Stored {
   // nothing is saved. Each `proved require` has the prover show that no mutation can break one.
   fn rules(before: State, after: State, edit tx: Tx) {
     // A new table won't compile until it's listed here.
-    State { names, workshops, heads, repairs, reviews } = after
+    State { names, workshops, heads, repairs, reviews, replies } = after
     is_office = tx.role >= Role.office.rank
 
     only_own_name = names.all_changes(before.names, (id, _, _) => id == tx.user_id)
@@ -85,6 +87,23 @@ pub State is saved_state.Stored {
 
     kept_facts = tx.keeps_rule("a rated repair keeps the facts that it was rated on", facts_stay)
     proved require kept_facts
+
+    only_head = replies.all_changes(before.replies, ((repair_id, _, _), _, reply) => {
+      reply?.head_id == tx.user_id
+        and repairs.get(repair_id) is some(repair)
+        and before.workshop_headed_by(tx.user_id) == repair.details.work.workshop_id
+    })
+
+    kept_heads =
+      tx.keeps_rule("only a workshop's head replies for it, in their own name", only_head)
+    proved require kept_heads
+
+    is_unanswered = reviews.all_changes(before.reviews, (key, old_review, _) => {
+      old_review is none or not before.replies.has(key)
+    })
+
+    kept_answered = tx.keeps_rule("a review that has been answered is final", is_unanswered)
+    proved require kept_answered
   }
 
   // These are true of all the rows, so a new release also tests them on the rows that it finds.

@@ -27,6 +27,16 @@ fn review_on(day: Str) -> Review {
   }
 }
 
+fn reply_by(head_id: Str) -> Reply {
+  Reply {
+    head_id,
+    made_on: date(test_day),
+    words: Private<records.Remarks>("bennani", "Thank you."),
+  }
+}
+
+const answered: ReviewKey = ("fountain", 1, "nadia")
+
 // The fountain was rated when it was new, and today it has been through one rainy season.
 const test_day = "2027-06-01"
 
@@ -35,6 +45,9 @@ fn sample_state() -> State {
   sample.workshops.insert("bennani", workshop_named("Bennani"))
   sample.repairs.insert("fountain", repair_by("bennani"))
   sample.reviews.insert(("fountain", 0, "salma"), review_on("2026-06-20"))
+  sample.heads.insert("driss", Head { workshop_id: "bennani" })
+  sample.reviews.insert(answered, review_on(test_day))
+  sample.replies.insert(answered, reply_by("driss"))
   sample
 }
 
@@ -106,4 +119,21 @@ test "nobody rates a repair that they commissioned" {
     :architect,
     db => db.reviews.put(("fountain", 1, "karim"), review_on(test_day)),
   ) == "nobody rates a repair that they commissioned"
+}
+
+test "only a workshop's head replies for it, in their own name" {
+  rule = "only a workshop's head replies for it, in their own name"
+  key: ReviewKey = ("fountain", 0, "salma")
+  expect broken_rule("driss", :head, db => db.replies.put(key, reply_by("driss"))) is none
+  expect broken_rule("driss", :head, db => db.replies.put(key, reply_by("hassan"))) == rule
+  expect broken_rule("hassan", each(Role.all), db => db.replies.put(key, reply_by("hassan")))
+    == rule
+  expect broken_rule("driss", :head, db => db.replies.remove(answered)) == rule
+}
+
+test "a review that has been answered is final" {
+  rule = "a review that has been answered is final"
+  harsher = Review { ..review_on(test_day), score: 1 }
+  expect broken_rule("nadia", :architect, db => db.reviews.put(answered, harsher)) == rule
+  expect broken_rule("nadia", :architect, db => db.reviews.remove(answered)) == rule
 }

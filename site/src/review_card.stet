@@ -1,9 +1,11 @@
-// One review, with the buttons that its reader may use.
+// One review and its reply, with the buttons that its reader may use.
 import calls
+import icons { Icon }
 import locale
 import widgets/dialog
 import ../../share/scores
 import ../../src/reviews { ListedReview }
+import ./reply_forms { NewReplyForm, RewordForm }
 import ./review_form { CorrectionForm }
 import ./stars { Star }
 
@@ -41,6 +43,35 @@ pub view ReviewCard(review: ListedReview) {
         }
       </header>
       <p class="prose" dir="auto">{@opinion.remarks}</p>
+      <Answer review={review}/>
     }
   </article>
+}
+
+view Answer(review: ListedReview) {
+  var is_replying = false
+  var is_rewording = false
+
+  if review.reply is some(reply) {
+    if @is_rewording {
+      <RewordForm id={review.entry.id} words={reply.words} on.close={@is_rewording = false}/>
+    } else {
+      <div class="reply">
+        <header>
+          <Icon name={icons.corner_down_right}/>
+          <small>"{reply.head} replied on {locale.date(reply.made_on)}"</small>
+          if review.may_reply {
+            <button class="ghost small end" on.click={@is_rewording = true}>"Reword"</button>
+          }
+        </header>
+        <p class="prose" dir="auto">{reply.words}</p>
+      </div>
+    }
+  } else if @is_replying {
+    <NewReplyForm entry={review.entry} on.close={@is_replying = false}/>
+  } else if review.may_reply {
+    <button class="small start" on.click={@is_replying = true}>
+      <Icon name={icons.reply}/>"Reply"
+    </button>
+  }
 }

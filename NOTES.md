@@ -32,6 +32,7 @@ Nobody joins by themselves, and a visitor sees only the sign-in form. The office
 
 ## Other rules
 - Days begin and end by the clock in Morocco.
+- A visit stops being due once any architect has rated it.
 - A review is a score from 1 to 5 and some words. Several architects may review the same visit, and correcting a review dates it afresh.
 - A review has one reply, which can be written at any time. Any head of the workshop can reword it, which puts it in their name, but nobody can remove it.
 - A repair is recorded once it's finished, with a date from 1950 on. Its commissioner is an architect or someone in the office.

@@ -1,22 +1,26 @@
 // Joining, signing in, and a user's own account.
 import calls
-import server/backend { Password, Session, User }
+import time { Date }
+import server/backend { Now, Password, Session, User }
 import ../share/joining { anyone_may_join }
 import ../share/roles { Role }
 import ./access
 import ./account_mail
+import ./calendar
 import ./records { UserName }
 import ./state { database, State }
 
 pub fn name_of(db: State, user_id: Str) -> Text { db.names.get(user_id) else "" }
 
-pub data Me { name: Text, role: Role, workshop_id: Text? }
+// `today` is the date in Morocco, which the reader's device may not agree with.
+pub data Me { name: Text, role: Role, workshop_id: Text?, today: Date }
 
-export query me(user: User, db: State) -> Me {
+export query me(user: User, now: Now, db: State) -> Me {
   Me {
     name: name_of(db, user.id),
     role: access.role_of(user),
     workshop_id: db.workshop_headed_by(user.id),
+    today: calendar.today(now),
   }
 }
 

@@ -9,6 +9,7 @@ import ./replies
 import ./reset
 import ./reviews
 import ./state { database }
+import ./to_do
 import ./workshops
 
 // To keep one user from filling the server, add `calls_per_tenant` (`stet doc OVERLOAD`).
@@ -26,6 +27,7 @@ pub fn add(edit router: backend.Router) {
   replies.add_routes(edit router)
   reset.add_routes(edit router)
   reviews.add_routes(edit router)
+  to_do.add_routes(edit router)
   workshops.add_routes(edit router)
   backend.add_sign_out(edit router, database)
   router.background(() => account_mail.send_codes(database))

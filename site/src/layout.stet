@@ -7,6 +7,7 @@ import widgets/dialog
 import widgets/toasts
 import widgets/tooltips
 import ../../src/account
+import ../../src/to_do
 import ./sign_in { SignInAgain }
 
 const app_name = "Judged After the Rains"
@@ -48,6 +49,7 @@ pub view Welcome(children: view()) {
 // Goes around the screens that need an account.
 pub view Shell(children: view()) in Layout {
   live me = await Server.account.me()
+  live visits_due = await Server.to_do.visits()
 
   task live { await Server.follow_changes() }
 
@@ -55,6 +57,9 @@ pub view Shell(children: view()) in Layout {
     <header>
       <a class="brand" href="/"><Icon name={icons.cloud_sun_rain}/>"After the Rains"</a>
       <nav>
+        <NavLink href="/visits" section="visits" icon={icons.calendar_clock} count={@visits_due}>
+          "Visits"
+        </NavLink>
         <NavLink href="/repairs" section="repairs" icon={icons.brick_wall}>"Repairs"</NavLink>
         <NavLink href="/" section="" icon={icons.hammer}>"Workshops"</NavLink>
         if @me.role == :office {
@@ -81,10 +86,12 @@ pub view Shell(children: view()) in Layout {
 }
 
 // `section` is the first part of the addresses at which this link is the current one.
-view NavLink(section: Str, icon: Drawing, children: view(), ...a) {
+view NavLink(section: Str, icon: Drawing, count: Int = 0, children: view(), ...a) {
   live is_current = (router.segments().first() else "") == section
 
   <a aria-current={if @is_current { "page" }} ...>
-    <Icon name={icon}/> children()
+    <Icon name={icon}/>
+    children()
+    if count > 0 { <span class="badge primary">"{count}"</span> }
   </a>
 }

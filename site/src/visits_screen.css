@@ -1,0 +1,1 @@
+small.urgent { color: var(--destructive); font-weight: 600 }

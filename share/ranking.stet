@@ -1,0 +1,96 @@
+// Ranks the workshops of one craft at one age.
+import ./ages { Age }
+import ./crafts { Craft }
+import ./scores { Average, Score }
+
+// One architect's score for one repair.
+pub data Mark { workshop_id: Text, repair_id: Text, craft: Craft, age: Age, score: Score }
+
+pub data Standing { workshop_id: Text, average: Average, repair_count: Size }
+
+// Workshops that tie share a place, and the next place is skipped.
+pub data Placing { place: Int, standing: Standing }
+
+// A place that rests on fewer repairs than this is marked.
+pub const enough_repairs = 3
+
+pub fn rank(marks: [Mark], craft: Craft, age: Age) -> List<Placing> {
+  // A workshop is ranked if, and only if, it has a rating in this craft at this age.
+  claim every placing in result {
+    any mark in marks {
+      mark.workshop_id == placing.standing.workshop_id and mark.craft == craft and mark.age == age
+    }
+  }
+
+  claim every mark in marks {
+    if mark.craft == craft and mark.age == age {
+      any placing in result { placing.standing.workshop_id == mark.workshop_id }
+    }
+  }
+
+  in_order(standings(marks.filter(mark => mark.craft == craft and mark.age == age)))
+}
+
+// Ratings that were made at another age, or in another craft, make no difference to a ranking. So
+// fresh work never competes with weathered work, and no other age stands in for a missed one.
+pub proof fn only_its_own_age_counts(marks: [Mark], others: [Mark], craft: Craft, age: Age) {
+  require identical(
+    marks.filter(mark => mark.craft == craft and mark.age == age),
+    others.filter(mark => mark.craft == craft and mark.age == age),
+  )
+  claim rank(marks, craft, age) == rank(others, craft, age)
+}
+
+fn standings(marks: [Mark]) -> List<Standing> {
+  claim every standing in result {
+    any mark in marks { mark.workshop_id == standing.workshop_id }
+  }
+
+  claim every mark in marks {
+    any standing in result { standing.workshop_id == mark.workshop_id }
+  }
+
+  workshop_ids(marks).map(id => standing_of(id, marks.filter(mark => mark.workshop_id == id)))
+}
+
+fn workshop_ids(marks: [Mark]) -> List<Text> {
+  claim every id in result {
+    any mark in marks { mark.workshop_id == id }
+  }
+
+  claim every mark in marks { result.has(mark.workshop_id) }
+
+  var ids = List<Text>()
+  for mark in marks {
+    if not ids.has(mark.workshop_id) { ids.push(mark.workshop_id) }
+  }
+
+  ids
+}
+
+fn standing_of(workshop_id: Str, marks: [Mark]) -> Standing {
+  claim result.workshop_id == workshop_id
+
+  var by_repair = Map<Text, List<Score>>()
+  for mark in marks { by_repair.get_or_insert(mark.repair_id, []).push(mark.score) }
+  average = scores.average(by_repair.values()) else panic("its id came from one of its marks")
+  Standing { workshop_id, average, repair_count: by_repair.size }
+}
+
+fn in_order(unsorted: [Standing]) -> List<Placing> {
+  claim every placing in result { unsorted.has(placing.standing) }
+  claim every standing in unsorted {
+    any placing in result { placing.standing == standing }
+  }
+
+  // The best average comes first, and a workshop is only ever placed behind those that did better.
+  claim every i in 1..result.size { result[i - 1].standing.average >= result[i].standing.average }
+  claim every placing in result {
+    placing.place == 1 + unsorted.count(other => other.average > placing.standing.average)
+  }
+
+  unsorted.sorted_by(standing => -standing.average).map(standing => Placing {
+    place: 1 + unsorted.count(other => other.average > standing.average),
+    standing,
+  })
+}

@@ -17,6 +17,7 @@
 h1 { font-size: 2rem }
 h2 { font-size: 1.3rem }
 .prose { max-width: 68ch; white-space: pre-line; overflow-wrap: anywhere }
+[role=tab] i { margin-inline-start: 0.2rem; font-family: var(--font-heading); font-weight: 400 }
 .slim { max-width: 28rem }
 .two-lines small { display: block; color: var(--muted-foreground); font-weight: 400 }
 .repair-form { max-width: 46rem }

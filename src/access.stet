@@ -14,7 +14,7 @@ pub fn role_of(user: User) -> Role { roles.with_rank(user.role) }
 // ## Workshops
 
 // Architects and the office read every workshop's records, and a head reads only their own.
-fn may_read(db: State, user: User, workshop_id: Str) -> Bool {
+pub fn may_read(db: State, user: User, workshop_id: Str) -> Bool {
   role_of(user) != :head or db.workshop_headed_by(user.id) == workshop_id
 }
 

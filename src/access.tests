@@ -15,7 +15,11 @@ import ./workshops { add_workshop }
 // office. It finds each export by itself.
 test "each route keeps workshops apart" with scenarios {
   set_time_limit(5m)
-  access_test.run(play, set_up_users, [:shared("/_calls/account/join"), :shared("/_calls/reset/*")])
+  access_test.run(play, set_up_users, [
+    :shared("/_calls/account/join"),
+    :shared("/_calls/reset/*"),
+    :shared_reply("POST /_calls/rankings/leagues"),
+  ])
 }
 
 // The test above lets a `:shared` route send anything. This one plays a scene twice, changing only

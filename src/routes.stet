@@ -4,6 +4,7 @@ import server/http
 import ./account
 import ./account_mail
 import ./people
+import ./rankings
 import ./repairs
 import ./replies
 import ./reset
@@ -23,6 +24,7 @@ pub fn config() -> http.Config {
 pub fn add(edit router: backend.Router) {
   account.add_routes(edit router)
   people.add_routes(edit router)
+  rankings.add_routes(edit router)
   repairs.add_routes(edit router)
   replies.add_routes(edit router)
   reset.add_routes(edit router)

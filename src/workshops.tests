@@ -10,7 +10,7 @@ pub fn add_workshop(office: TestClient, name: Str) -> Text {
 
 test "the office adds a workshop, corrects it and deletes it" with scenarios, test_tabs {
   play(() => {
-    tab = signed_in("admin").open_tab("/")
+    tab = signed_in("admin").open_tab("/workshops")
     tab.click("Add a workshop")
     tab.type("Name", "Atelier Benani")
     tab.type("Quarter", "Nejjarine")
@@ -46,7 +46,7 @@ test "an architect reads the workshops in order, but can't add one" with scenari
   play(() => {
     for name in ["Tazi", "bennani"] { _ = add_workshop(signed_in("admin"), name) }
     (architect, _) = invited("salma", :architect)
-    tab = architect.open_tab("/")
+    tab = architect.open_tab("/workshops")
     expect tab.texts(css("main h2")) == ["bennani", "Tazi"]
     expect not tab.is_visible("Add a workshop")
     expect add_workshop(architect, "Mine") fails e and e.kind is :forbidden

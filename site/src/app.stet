@@ -4,6 +4,7 @@ import site
 import ./account_screen
 import ./layout { Layout, Welcome }
 import ./people_screen
+import ./rankings_screen
 import ./repair_form
 import ./repair_screen
 import ./repairs_screen
@@ -25,7 +26,7 @@ view ErrorPage(error: CallError) at else in Layout {
       <SignInForm/>
     } else {
       <h1>{error.message}</h1>
-      <a href="/">"Go to the first page"</a>
+      <a href="/">"Go to the rankings"</a>
     }
   </Welcome>
 }

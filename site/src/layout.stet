@@ -57,11 +57,12 @@ pub view Shell(children: view()) in Layout {
     <header>
       <a class="brand" href="/"><Icon name={icons.cloud_sun_rain}/>"After the Rains"</a>
       <nav>
+        <NavLink href="/" section="" icon={icons.chart_line}>"Rankings"</NavLink>
         <NavLink href="/visits" section="visits" icon={icons.calendar_clock} count={@visits_due}>
           "Visits"
         </NavLink>
         <NavLink href="/repairs" section="repairs" icon={icons.brick_wall}>"Repairs"</NavLink>
-        <NavLink href="/" section="" icon={icons.hammer}>"Workshops"</NavLink>
+        <NavLink href="/workshops" section="workshops" icon={icons.hammer}>"Workshops"</NavLink>
         if @me.role == :office {
           <NavLink href="/people" section="people" icon={icons.users}>"People"</NavLink>
         }

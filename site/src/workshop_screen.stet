@@ -33,7 +33,7 @@ view OfficeButtons(workshop: ListedWorkshop) {
         question = "Delete {workshop.profile.name}?"
         if await dialog.confirm(question, accept: "Delete the workshop", is_destructive: true) {
           await Server.workshops.remove(@decision.seen)
-          router.push("/")
+          router.push("/workshops")
         }
       }
     >

@@ -5,7 +5,7 @@ import ../../src/workshops { ListedWorkshop }
 import ./layout { Shell }
 import ./workshop_form { NewWorkshopDialog }
 
-view WorkshopsScreen() at "/" in Shell {
+view WorkshopsScreen() at "/workshops" in Shell {
   live me = await Server.account.me()
   live listed = await Server.workshops.list()
   var is_adding = false

@@ -1,0 +1,6 @@
+.segmented { flex-wrap: wrap }
+.board { display: grid; grid-template-columns: minmax(0, 5fr) minmax(0, 6fr); gap: 1rem; align-items: start }
+
+@media (width < 72rem) {
+  .board { grid-template-columns: minmax(0, 1fr) }
+}

@@ -1,0 +1,46 @@
+// The first screen, which ranks the workshops of a craft at one age.
+import widgets/tabs
+import ../../share/ages { Age }
+import ../../share/crafts { Craft }
+import ../../share/league { League }
+import ../../src/rankings
+import ./layout { Shell }
+import ./league_board { LeagueBoard }
+
+view RankingsScreen(edit craft: Craft? = none, edit age: Age? = none) at "/" in Shell {
+  live leagues = await Server.rankings.leagues()
+  live shown = @craft else first_craft(@leagues)
+
+  <title>"Rankings"</title>
+  <header>
+    <hgroup>
+      <h1>"Rankings"</h1><p>"Workshops are only compared on repairs of the same age."</p>
+    </hgroup>
+  </header>
+  <tabs.Tabs
+    id="crafts"
+    aria-label="Craft"
+    items={Craft.all}
+    selected={@shown}
+    on.select={@craft = value}
+  >
+    view label(item) { {item.label} <i class="muted">{item.local_name}</i> }
+  </tabs.Tabs>
+  <tabs.Panel id="crafts" class="stack">
+    for league in @leagues if league.craft == @shown {
+      if league.rankings.is_empty() {
+        <p class="empty">"No {league.craft.name} repair has been rated yet."</p>
+      } else {
+        <LeagueBoard league={league} chosen_age={edit @age}/>
+      }
+    }
+  </tabs.Panel>
+}
+
+// The first craft that has a ranking. A head can only open their own workshop, so they get a craft
+// that it works in, if there is one.
+fn first_craft(leagues: [League]) -> Craft {
+  ranked = leagues.filter(league => not league.rankings.is_empty())
+  own = ranked.first_where(league => league.contenders.any(it => it.may_open))
+  own?.craft else ranked.first()?.craft else :plaster
+}

@@ -1,0 +1,84 @@
+import test_tabs { css }
+import server/scenarios { becomes_true }
+import ./cast { Cast, rate }
+import ./main { play }
+import ./workshops { add_workshop }
+
+with scenarios, test_tabs
+
+// Plays three years of tile repairs, and ends in June 2029. An x is a missed visit.
+//
+//                  new    1 season   2 seasons
+//   Tazi    door   5      3 and 4    2
+//           step   5      2          due
+//   Bennani pool   4      x          4
+//   Alami   wall   3      x          due
+//
+// Bennani has a ceiling too, which is timber, and was rated 1 at each of its first two ages.
+pub fn three_years(edit cast: Cast) {
+  (bennani, alami) = (add_workshop(cast.office, "Bennani"), add_workshop(cast.office, "Alami"))
+  (door, step) = (cast.record("Door"), cast.record("Step"))
+  (pool, wall) = (cast.record("Pool", by: bennani), cast.record("Wall", by: alami))
+  ceiling = cast.record("Ceiling", by: bennani, craft: :timber)
+  for (id, score) in [(door, 5), (step, 5), (pool, 4), (wall, 3), (ceiling, 1)] {
+    rate(cast.salma, id, 0, score)
+  }
+
+  cast.skip_to("2028-06-01")
+  for (id, score) in [(door, 3), (step, 2), (ceiling, 1)] { rate(cast.salma, id, 1, score) }
+  rate(cast.omar, door, 1, 4)
+
+  cast.skip_to("2029-06-01")
+  for (id, score) in [(door, 2), (pool, 4)] { rate(cast.omar, id, 2, score) }
+}
+
+const ranked = css("td .place, td .name, td small, td .average")
+const unranked = css(".unranked .name, .unranked small")
+
+test "each age has its own ranking, from only the ratings that were made at it" {
+  play(() => {
+    var cast = Cast()
+    three_years(edit cast)
+    tab = cast.office.open_tab("/?craft=tile")
+    expect tab.is_visible("Tile after 1 rainy season")
+    expect tab.texts(ranked) == ["1", "Tazi", "Only 2 repairs rated", "2.75"]
+    expect tab.texts(unranked) == ["Bennani", "1 visit missed", "Alami", "1 visit missed"]
+
+    tab.click("New")
+    expect tab.texts(css("td .name, td .average"))
+      == ["Tazi", "5.00", "Bennani", "4.00", "Alami", "3.00"]
+    expect tab.texts(unranked).is_empty()
+
+    tab.click("2 seasons")
+    tab.reload()
+    expect tab.texts(ranked).join(", ")
+      == "1, Bennani, Only 1 repair rated, 4.00, 2, Tazi, Only 1 repair rated, 2.00"
+    expect tab.texts(unranked) == ["Alami"]
+
+    tab.click(css("[role=tab]", showing: "Timber"))
+    expect tab.is_visible("Nothing has been rated at this age.")
+    tab.click("1 season")
+    expect tab.texts(css("td .name, td .average")) == ["Bennani", "1.00"]
+
+    tab.click(css("[role=tab]", showing: "Plaster"))
+    expect tab.is_visible("No plaster repair has been rated yet.")
+
+    cast.skip_to("2029-11-01")
+    expect cast.office.open_tab("/?craft=tile&age=2").texts(css("td small"))
+      == ["Only 1 repair rated", "Only 1 repair rated · 1 visit missed"]
+  })
+}
+
+test "a head watches the ranking change, and can open only their own workshop" {
+  play(() => {
+    cast = Cast()
+    pool = cast.record("Pool", by: add_workshop(cast.office, "Bennani"))
+    for title in ["Door", "Step", "Sill"] { rate(cast.salma, cast.record(title), 0, 4) }
+    tab = cast.driss.open_tab("/")
+    expect tab.texts(ranked) == ["1", "Tazi", "3 repairs rated", "4.00"]
+
+    rate(cast.salma, pool, 0, 4)
+    expect becomes_true(15s, () => tab.texts(css("td .place")) == ["=1", "=1"])
+    expect tab.texts(css("a.name")) == ["Tazi"]
+  })
+}

@@ -82,3 +82,35 @@ test "a head watches the ranking change, and can open only their own workshop" {
     expect tab.texts(css("a.name")) == ["Tazi"]
   })
 }
+
+test "the chart has a point for each average, and no line across a missed age" {
+  play(() => {
+    var cast = Cast()
+    three_years(edit cast)
+    tab = cast.office.open_tab("/?craft=tile")
+    expect tab.texts(css(".legend li")) == ["Tazi", "Bennani", "Alami"]
+    expect tab.texts(css("text.age")) == ["New", "1", "2"]
+
+    // A height is a percentage down from 5 to 1. Tazi has 5, 2.75 and 2, and Bennani has 4 twice.
+    expect [0, 1, 2].map(color => tab.count(css(".trace.color-{color} circle"))) == [3, 2, 1]
+    expect [0, 1, 2].map(color => tab.count(css(".trace.color-{color} line"))) == [2, 0, 0]
+    for (tip, x, y) in [
+      ("Tazi: 5.00 when new", 17.0, 0.0),
+      ("Tazi: 2.75 after 1 rainy season", 50.0, 56.25),
+      ("Tazi: 2.00 after 2 rainy seasons", 83.0, 75.0),
+      ("Bennani: 4.00 after 2 rainy seasons", 83.0, 25.0),
+    ] {
+      point = css("circle[data-tip='{tip}']")
+      expect percent(tab.attribute(point, "cx")).round() == x
+        and percent(tab.attribute(point, "cy")) == y
+    }
+
+    expect percent(tab.attribute(css(".marked"), "x")).round() == 33.0
+    tab.hover(css(".legend li", text: "Bennani"))
+    expect tab.count(css(".faded")) == 2 and tab.count(css(".faded.color-1")) == 0
+  })
+}
+
+fn percent(attribute: Text?) -> F64 {
+  attribute?.strip_suffix("%")?.to_float() else panic("not a percentage")
+}

@@ -1,6 +1,7 @@
-// One craft's ranking, at an age that the reader chooses.
+// One craft's ranking, at an age that the reader chooses, beside a chart of every age.
 import ../../share/ages { Age }
 import ../../share/league { League }
+import ./chart { AgeingChart, Legend }
 import ./ranking_table { RankingTable }
 
 // Until they choose, it shows the first age at which the weather has had a say.
@@ -8,6 +9,8 @@ pub view LeagueBoard(league: League, edit chosen_age: Age?) {
   live rated_ages = league.rankings.map(ranking => ranking.age)
   live age: Age = @chosen_age else @rated_ages.first_where(it => it > 0) else 0
   live choices = if @rated_ages.has(@age) { @rated_ages } else { (@rated_ages + [@age]).sorted() }
+  live lines = chart.lines_of(league)
+  var focus: Text? = none
 
   <div class="row ages">
     <span class="muted">"Compare at"</span>
@@ -23,6 +26,14 @@ pub view LeagueBoard(league: League, edit chosen_age: Age?) {
     <div class="card stack">
       <h2>"{league.craft.label} {ages.describe(@age).lower_ascii()}"</h2>
       <RankingTable league={league} age={@age}/>
+    </div>
+    <div class="card stack">
+      <h2>"How their work ages"</h2>
+      <AgeingChart label="Each workshop's average at each age" lines={@lines} marked_age={@age} focus={@focus}/>
+      <Legend lines={@lines} focus={edit @focus}/>
+      <small class="muted">
+        "Each point averages the repairs that were rated at that age. A line breaks where there were none."
+      </small>
     </div>
   </div>
 }

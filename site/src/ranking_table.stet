@@ -5,17 +5,18 @@ import ../../share/ages { Age }
 import ../../share/league { Contender, League }
 import ../../share/ranking { Placing, enough_repairs }
 import ../../share/scores
+import ./chart { Swatch }
 
-data RankingRow { contender: Contender, placing: Placing, is_tied: Bool }
+data RankingRow { contender: Contender, color: Int, placing: Placing, is_tied: Bool }
 
 RankingRow is fields.Fields
 
 fn rows_for(league: League, age: Age) -> List<RankingRow> {
   placings = league.placings_at(age)
-  placings.filter_map(placing => RankingRow {
-    contender: try league.contenders.first_where(it => it.id == placing.standing.workshop_id),
-    placing,
-    is_tied: placings.count(other => other.place == placing.place) > 1,
+  placings.filter_map(placing => {
+    color = try league.contenders.find_where(it => it.id == placing.standing.workshop_id)
+    is_tied = placings.count(other => other.place == placing.place) > 1
+    RankingRow { contender: league.contenders[color], color, placing, is_tied }
   })
 }
 
@@ -67,6 +68,7 @@ view WorkshopCell(row: RankingRow, age: Age) {
 
   <div class="two-lines">
     <WorkshopName contender={row.contender}/>
+    <Swatch color={row.color}/>
     <small>
       <span class.few={@repair_count < enough_repairs}>
         if @repair_count < enough_repairs { "Only " }

@@ -27,3 +27,7 @@ pub fn League.placings_at(self, age: Int) -> List<Placing> {
 pub fn League.placing_of(self, workshop_id: Str, age: Int) -> Placing? {
   @placings_at(age).first_where(placing => placing.standing.workshop_id == workshop_id)
 }
+
+pub fn League.has_contender(self, workshop_id: Str) -> Bool {
+  @contenders.any(it => it.id == workshop_id)
+}

@@ -15,7 +15,9 @@
 }
 
 h1 { font-size: 2rem }
-h2 { font-size: 1.3rem }
+h2 { font: 700 1.35rem / 1.25 var(--font-heading) }
+.card p { margin-block: 0 }
+main > section { border-top: 1px solid var(--border); padding-top: 1.5rem }
 .prose { max-width: 68ch; white-space: pre-line; overflow-wrap: anywhere }
 [role=tab] i { margin-inline-start: 0.2rem; font-family: var(--font-heading); font-weight: 400 }
 .slim { max-width: 28rem }
@@ -35,9 +37,10 @@ h2 { font-size: 1.3rem }
 .me small { display: block; color: var(--muted-foreground) }
 
 /* A grid of cards, each of which is one link. */
-.cards { display: grid; grid-template-columns: repeat(auto-fill, minmax(17rem, 1fr)); gap: 1rem; padding: 0; list-style: none }
+.cards { display: grid; grid-template-columns: repeat(auto-fill, minmax(min(18rem, 100%), 1fr)); gap: 1rem; padding: 0; list-style: none }
 .cards > li { position: relative; display: grid; gap: 0.4rem; align-content: start; overflow-wrap: anywhere }
 .cards > li:hover { border-color: var(--ring) }
+.cards .craft { display: grid; grid-template-columns: 3.75rem 1fr; align-items: center }
 .cards h2 a { color: inherit; text-decoration: none }
 .cards h2 a::after { content: ""; position: absolute; inset: 0 }
 

@@ -30,7 +30,12 @@ pub fn workshop(db: State, user: User, id: Str) -> Workshop {
 // ## Repairs
 
 pub fn repair_ids(db: State, user: User) -> List<Text> {
-  workshop_ids(db, user).flat_map(id => db.repairs.all_with_key(it => it.workshop, id).keys())
+  workshop_ids(db, user).flat_map(id => repair_ids_of(db, user, id))
+}
+
+pub fn repair_ids_of(db: State, user: User, workshop_id: Str) -> List<Text> {
+  _ = workshop(db, user, workshop_id)
+  db.repairs.all_with_key(it => it.workshop, workshop_id).keys()
 }
 
 pub fn repair(db: State, user: User, id: Str) -> Repair {

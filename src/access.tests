@@ -42,7 +42,8 @@ test "only the office can tell what someone's email address is" with scenarios {
 // too.
 const refused_to_architects = """
   /_calls/people/* /_calls/replies/* /_calls/repairs/* /_calls/workshops/*
-  except /_calls/repairs/list /_calls/repairs/get /_calls/workshops/list /_calls/workshops/get
+  except /_calls/repairs/list /_calls/repairs/get /_calls/repairs/by_workshop
+  /_calls/workshops/list /_calls/workshops/get
   """
 
 // This is called for each of two workshops, on one server. If the test can't make an export work,

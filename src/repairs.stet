@@ -24,11 +24,14 @@ pub data ListedRepair {
   may_rate_at: Age?,  // the age at which the user may add a review today
 }
 
-// Gives the most recently finished first.
 export query list(user: User, now: Now, db: State) -> List<ListedRepair> {
   today = calendar.today(now)
-  listed = access.repair_ids(db, user).map(id => describe(db, user, id, today))
-  listed.sorted_by(repair => -repair.entry.details.work.finished_on.day_number())
+  access.repair_ids(db, user).map(id => describe(db, user, id, today))
+}
+
+export query by_workshop(user: User, now: Now, db: State, workshop_id: Text) -> List<ListedRepair> {
+  today = calendar.today(now)
+  access.repair_ids_of(db, user, workshop_id).map(id => describe(db, user, id, today))
 }
 
 export query get(user: User, now: Now, db: State, id: Text) -> ListedRepair {

@@ -1,8 +1,10 @@
 import test_tabs { css }
 import server/scenarios { TestClient }
 import ./account { signed_in }
+import ./cast { Cast }
 import ./main { play }
 import ./people { invited }
+import ./rankings { three_years }
 
 pub fn add_workshop(office: TestClient, name: Str) -> Text {
   office.send(Server.workshops.add(Profile { name, quarter: "Talaa Kebira" }))
@@ -50,5 +52,40 @@ test "an architect reads the workshops in order, but can't add one" with scenari
     expect tab.texts(css("main h2")) == ["bennani", "Tazi"]
     expect not tab.is_visible("Add a workshop")
     expect add_workshop(architect, "Mine") fails e and e.kind is :forbidden
+  })
+}
+
+test "each workshop's card has its averages in each craft, with the gaps left"
+    with scenarios, test_tabs {
+  play(() => {
+    var cast = Cast()
+    three_years(edit cast)
+    expect cast.salma.open_tab("/workshops")
+        .texts(css("main h2, .craft > :first-child, .star"))
+        .join(" ")
+      == "Alami Tile 3 Bennani Timber 1 1 Tile 4 – 4 Tazi Tile 5 2.8 2"
+  })
+}
+
+test "a head sees how each of their repairs has aged, and their place at each age"
+    with scenarios, test_tabs {
+  play(() => {
+    var cast = Cast()
+    three_years(edit cast)
+    tab = cast.driss.open_tab("/")
+    tab.click("Workshop")
+    expect tab.texts(css("main h2")) == ["Tile", "Its repairs"]
+    expect tab.texts(css(".row-link")) == ["Door", "Step"]
+    expect tab.texts(css(".places strong")) == ["5.00", "2.75", "2.00"]
+    expect tab.texts(css(".places small"))
+      == ["Place 1 of 3, on 2 repairs", "Place 1 of 1, on 2 repairs", "Place 2 of 2, on 1 repair"]
+    expect tab.count(css(".faint circle")) == 5 and tab.count(css(".faint line")) == 3
+    for tip in ["Door: 3.50", "Step: 2.00", "Average: 2.75"] {
+      expect tab.count(css("circle[data-tip='{tip} after 1 rainy season']")) == 1
+    }
+
+    expect not tab.is_visible("Edit")
+    tab.click("After 2 rainy seasons")
+    expect tab.is_visible("Tile after 2 rainy seasons")
   })
 }

@@ -16,7 +16,10 @@ pub fn lines_of(league: League) -> List<Line> {
       age: ranking.age,
       average: (try league.placing_of(contender.id, ranking.age)).standing.average,
     })
-    if not points.is_empty() { lines.push(Line { id: contender.id, name: contender.name, color, points }) }
+
+    if not points.is_empty() {
+      lines.push(Line { id: contender.id, name: contender.name, color, points })
+    }
   }
 
   lines
@@ -40,7 +43,9 @@ pub view AgeingChart(label: Str, lines: List<Line>, marked_age: Age? = none, foc
         <text class="score" x="-8" y="{y_of(score * 100)}%">"{scores.word(score)} {score}"</text>
       }
       for age in 0..@age_count if age % @age_count.ceil_div(most_age_labels) == 0 {
-        <text class="age" x="{x_of(age, @band)}%" y="100%" dy="30">if age == 0 { "New" } else { "{age}" }</text>
+        <text class="age" x="{x_of(age, @band)}%" y="100%" dy="30">
+          if age == 0 { "New" } else { "{age}" }
+        </text>
       }
       for line in lines {
         <Trace line={line} band={@band} is_faded={focus is not none and focus != line.id}/>
@@ -63,7 +68,12 @@ view Trace(line: Line, band: F64, is_faded: Bool) {
       if line.points.get(i + 1) is some(next) and next.age == point.age + 1 {
         <line x1="{x}%" y1="{y}%" x2="{x_of(next.age, band)}%" y2="{y_of(next.average)}%"/>
       }
-      <circle cx="{x}%" cy="{y}%" r={if line.is_faint { 3 } else { 5 }} data-tip={tip(line, point)}/>
+      <circle
+        cx="{x}%"
+        cy="{y}%"
+        r={if line.is_faint { 3 } else { 5 }}
+        data-tip={tip(line, point)}
+      />
     }
   </g>
 }

@@ -62,7 +62,13 @@ pub view Shell(children: view()) in Layout {
           "Visits"
         </NavLink>
         <NavLink href="/repairs" section="repairs" icon={icons.brick_wall}>"Repairs"</NavLink>
-        <NavLink href="/workshops" section="workshops" icon={icons.hammer}>"Workshops"</NavLink>
+        if @me.workshop_id is some(id) {
+          <NavLink href="/workshops/{id}" section="workshops" icon={icons.hammer}>
+            "Workshop"
+          </NavLink>
+        } else {
+          <NavLink href="/workshops" section="workshops" icon={icons.hammer}>"Workshops"</NavLink>
+        }
         if @me.role == :office {
           <NavLink href="/people" section="people" icon={icons.users}>"People"</NavLink>
         }

@@ -29,7 +29,12 @@ pub view LeagueBoard(league: League, edit chosen_age: Age?) {
     </div>
     <div class="card stack">
       <h2>"How their work ages"</h2>
-      <AgeingChart label="Each workshop's average at each age" lines={@lines} marked_age={@age} focus={@focus}/>
+      <AgeingChart
+        label="Each workshop's average at each age"
+        lines={@lines}
+        marked_age={@age}
+        focus={@focus}
+      />
       <Legend lines={@lines} focus={edit @focus}/>
       <small class="muted">
         "Each point averages the repairs that were rated at that age. A line breaks where there were none."

@@ -7,7 +7,7 @@
   height: var(--star-size, 2.2rem);
   clip-path: polygon(50% 0, 64.6% 14.6%, 85.4% 14.6%, 85.4% 35.4%, 100% 50%, 85.4% 64.6%, 85.4% 85.4%, 64.6% 85.4%, 50% 100%, 35.4% 85.4%, 14.6% 85.4%, 14.6% 64.6%, 0 50%, 14.6% 35.4%, 14.6% 14.6%, 35.4% 14.6%);
   color: #fff;
-  font-size: calc(var(--star-size, 2.2rem) * 0.38);
+  font-size: calc(var(--star-size, 2.2rem) * 0.35);
   font-weight: 700;
   line-height: 1;
   print-color-adjust: exact;

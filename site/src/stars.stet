@@ -1,5 +1,6 @@
 // Scores and visits, drawn as the eight-pointed stars of zellij.
 import ../../share/ages
+import ../../share/league { League }
 import ../../share/scores { Average }
 import ../../share/visits { Outcome, Visit }
 
@@ -23,6 +24,26 @@ pub view VisitStrip(schedule: List<Visit>) {
       summary = "{ages.describe(visit.age)}: {describe(visit.outcome)}"
       <span role="img" aria-label={summary} data-tip={summary}>
         <OutcomeStar outcome={visit.outcome}/>
+      </span>
+    }
+  </span>
+}
+
+// A workshop's averages in one craft, from new up to the oldest age at which it's been rated.
+pub view AverageStrip(league: League, workshop_id: Text) {
+  live oldest =
+    league.rankings.last_where(it => league.placing_of(workshop_id, it.age) is not none)?.age
+
+  <span class="strip">
+    for age in 0..=(@oldest else 0) {
+      average = league.placing_of(workshop_id, age)?.standing.average
+      summary = "{ages.describe(age)}: {average.map(scores.in_full) else "no rating"}"
+      <span role="img" aria-label={summary} data-tip={summary}>
+        if average is some(found) {
+          <Star average={found}/>
+        } else {
+          <span class="star missed">"–"</span>
+        }
       </span>
     }
   </span>

@@ -1,18 +1,24 @@
 // Every workshop in the register.
 import icons { Icon }
+import ../../share/league { League }
 import ../../src/account
+import ../../src/rankings
 import ../../src/workshops { ListedWorkshop }
 import ./layout { Shell }
+import ./stars { AverageStrip }
 import ./workshop_form { NewWorkshopDialog }
 
 view WorkshopsScreen() at "/workshops" in Shell {
   live me = await Server.account.me()
   live listed = await Server.workshops.list()
+  live leagues = await Server.rankings.leagues()
   var is_adding = false
 
   <title>"Workshops"</title>
   <header>
-    <hgroup><h1>"Workshops"</h1><p>"The hands behind each repair."</p></hgroup>
+    <hgroup>
+      <h1>"Workshops"</h1><p>"Each star is a workshop's average at one age, from new onwards."</p>
+    </hgroup>
     if @me.role == :office {
       <button class="primary" on.click={@is_adding = true}>
         <Icon name={icons.plus}/>
@@ -20,17 +26,30 @@ view WorkshopsScreen() at "/workshops" in Shell {
       </button>
     }
   </header>
-  if @listed.is_empty() { <p class="empty">"No workshops have been recorded yet."</p> }
+  if @listed.is_empty() {
+    <p class="empty">
+      if @me.role == :head {
+        "The office hasn't said which workshop you head yet."
+      } else {
+        "No workshops have been recorded yet."
+      }
+    </p>
+  }
   <ul class="cards">
-    for workshop in @listed { <WorkshopCard workshop={workshop}/> }
+    for workshop in @listed { <WorkshopCard workshop={workshop} leagues={@leagues}/> }
   </ul>
   if @is_adding { <NewWorkshopDialog on.close={@is_adding = false}/> }
 }
 
-view WorkshopCard(workshop: ListedWorkshop) {
+view WorkshopCard(workshop: ListedWorkshop, leagues: List<League>) {
   <li class="card">
     <h2><a href="/workshops/{workshop.id}">{workshop.profile.name}</a></h2>
     <p class="muted">{whereabouts(workshop)}</p>
+    for league in leagues if league.has_contender(workshop.id) {
+      <div class="craft">
+        <span>{league.craft.label}</span> <AverageStrip league={league} workshop_id={workshop.id}/>
+      </div>
+    }
   </li>
 }
 

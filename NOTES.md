@@ -36,6 +36,7 @@ Nobody joins by themselves, and a visitor sees only the sign-in form. The office
 - A review is a score from 1 to 5 and some words. Several architects may review the same visit, and correcting a review dates it afresh.
 - A workshop's average counts each repair once, however many architects rated it. It's rounded to two decimals, and workshops that are then equal share a place.
 - A review has one reply, which can be written at any time. Any head of the workshop can reword it, which puts it in their name, but nobody can remove it.
+- The count beside a head's Reviews link is of the last 30 days' reviews that have no reply.
 - A repair is recorded once it's finished, with a date from 1950 on. Its commissioner is an architect or someone in the office.
 - No two workshops share a name. One that has a repair or a head can't be deleted.
 - A workshop may have several heads, but a person heads one workshop, and loses it if their role changes.

@@ -53,6 +53,10 @@ pub fn review_keys(db: State, user: User, repair_id: Str) -> List<ReviewKey> {
   db.reviews.all().under(repair_id).keys()
 }
 
+pub fn all_review_keys(db: State, user: User) -> List<ReviewKey> {
+  repair_ids(db, user).flat_map(id => db.reviews.all().under(id).keys())
+}
+
 pub fn review(db: State, user: User, key: ReviewKey) -> Review {
   _ = repair(db, user, key.0)
   db.reviews.get(key) else fail calls.not_found("That review has been withdrawn.")

@@ -1,14 +1,14 @@
 import calls { Edit, Seen }
 import server/access_test { Customer }
-import server/scenarios { TestClient, anonymous }
+import server/scenarios { Reply, TestClient, anonymous }
 import server/two_worlds
 import ./account { joined, signed_in }
-import ./cast { rate, reviews_of }
+import ./cast { Cast, rate, reviews_of }
 import ./main { play }
 import ./people { Post, invited }
 import ./repairs { details_of }
 import ./replies
-import ./reviews { Opinion }
+import ./reviews { Entry, Opinion }
 import ./workshops { add_workshop }
 
 // This fails if a workshop head can see or change what's another's, or use what's only for the
@@ -36,6 +36,37 @@ test "only the office can tell what someone's email address is" with scenarios {
       () => office.post_call(Server.people.invite("amy@example.com", ann)),
     )
   })
+}
+
+test "a head can't tell what was written in another workshop's review, or in its reply"
+    with scenarios {
+  set_time_limit(5m)
+  two_worlds.run(play, worlds => {
+    cast = Cast()
+    (rival, _) = invited("Hassan", :head, workshop_id: add_workshop(cast.office, "Bennani"))
+    door = cast.record("Door")
+    _ = worlds.secretly_either(
+      owner: cast.salma,
+      outsiders: [rival, anonymous()],
+      () => review_and_reply(cast, door, "It sticks."),
+      () => review_and_reply(cast, door, "It creaks."),
+    )
+
+    // These need several inputs to agree, which the test wouldn't manage by itself.
+    id = reviews_of(cast.salma, door)[0].entry.id
+    guess = Opinion { score: 3, remarks: "It sticks." }
+    _ = rival.post_call(Server.reviews.correct(id, Edit.of(guess, guess)))
+    _ = rival.post_call(Server.reviews.withdraw(Seen.of(Entry { id, opinion: guess })))
+    _ = rival.post_call(Server.replies.add(Seen.of(Entry { id, opinion: guess }), "Ha."))
+    _ = rival.post_call(Server.replies.reword(id, Edit.of("It sticks.", "Ha.")))
+  })
+}
+
+fn review_and_reply(cast: Cast, repair_id: Str, words: Str) -> Reply {
+  rate(cast.salma, repair_id, 0, 3, remarks: words)
+  cast.driss.post_call(
+    Server.replies.add(Seen.of(reviews_of(cast.driss, repair_id)[0].entry), words)
+  )
 }
 
 // What an architect may use comes after `except`, so that a route that's added later is refused

@@ -3,6 +3,7 @@ import server/backend
 import server/http
 import ./account
 import ./account_mail
+import ./feed
 import ./people
 import ./rankings
 import ./repairs
@@ -23,6 +24,7 @@ pub fn config() -> http.Config {
 // A file's add_routes serves its queries and mutations.
 pub fn add(edit router: backend.Router) {
   account.add_routes(edit router)
+  feed.add_routes(edit router)
   people.add_routes(edit router)
   rankings.add_routes(edit router)
   repairs.add_routes(edit router)

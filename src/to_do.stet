@@ -1,12 +1,30 @@
 // What's waiting for the user, which the page counts beside its links.
+import time { Date }
 import server/backend { Now, User }
 import ./access
 import ./calendar
 import ./state { State }
 
-// The repairs that are due a visit which this user may make.
-export query visits(user: User, now: Now, db: State) -> Int {
+pub data ToDo { visits: Int, replies: Int }
+
+// A head needn't reply, so a review stops being counted after this long.
+const days_counted = 30
+
+export query counts(user: User, now: Now, db: State) -> ToDo {
   today = calendar.today(now)
+  ToDo { visits: visits_to_make(db, user, today), replies: reviews_to_answer(db, user, today) }
+}
+
+fn reviews_to_answer(db: State, user: User, today: Date) -> Int {
+  if db.workshop_headed_by(user.id) is none { return 0 }
+  access.all_review_keys(db, user).count(key => {
+    not db.replies.has(key)
+      and time.days_between(access.review(db, user, key).made_on, today) <= days_counted
+  })
+}
+
+// The repairs that are due a visit which this user may make.
+fn visits_to_make(db: State, user: User, today: Date) -> Int {
   access.repair_ids(db, user).count(id => {
     age = access.age_to_rate(db, user, id, today) else return false
     not db.ratings_of(id).any(rating => rating.age == age)

@@ -9,6 +9,7 @@ import ./repair_form
 import ./repair_screen
 import ./repairs_screen
 import ./reset_screens
+import ./reviews_screen
 import ./sign_in { SignInForm }
 import ./visits_screen
 import ./workshop_screen

@@ -49,7 +49,7 @@ pub view Welcome(children: view()) {
 // Goes around the screens that need an account.
 pub view Shell(children: view()) in Layout {
   live me = await Server.account.me()
-  live visits_due = await Server.to_do.visits()
+  live waiting = await Server.to_do.counts()
 
   task live { await Server.follow_changes() }
 
@@ -58,8 +58,21 @@ pub view Shell(children: view()) in Layout {
       <a class="brand" href="/"><Icon name={icons.cloud_sun_rain}/>"After the Rains"</a>
       <nav>
         <NavLink href="/" section="" icon={icons.chart_line}>"Rankings"</NavLink>
-        <NavLink href="/visits" section="visits" icon={icons.calendar_clock} count={@visits_due}>
+        <NavLink
+          href="/visits"
+          section="visits"
+          icon={icons.calendar_clock}
+          count={@waiting.visits}
+        >
           "Visits"
+        </NavLink>
+        <NavLink
+          href="/reviews"
+          section="reviews"
+          icon={icons.message_square_text}
+          count={@waiting.replies}
+        >
+          "Reviews"
         </NavLink>
         <NavLink href="/repairs" section="repairs" icon={icons.brick_wall}>"Repairs"</NavLink>
         if @me.workshop_id is some(id) {

@@ -80,6 +80,7 @@ pub fn rating_refusal(user: User, rated: Repair, age: Age, today: Date) -> Text?
   // The rules would all hold if every review were refused, so this says exactly when one isn't.
   claim (result is none)
     == (user.role == Role.architect.rank
+      and rated.retirement is none
       and user.id != rated.details.work.commissioner_id
       and ages.age_on(rated.details.work.finished_on, today) == age)
 
@@ -88,6 +89,7 @@ pub fn rating_refusal(user: User, rated: Repair, age: Age, today: Date) -> Text?
     return "You commissioned this repair, so another architect has to rate it."
   }
 
+  if rated.retirement is not none { return "The office has ended this repair's visits." }
   if rated.age_on(today) != age {
     return "That visit isn't open today. A repair is only rated at the age that it has now."
   }

@@ -72,7 +72,7 @@ fn review_and_reply(cast: Cast, repair_id: Str, words: Str) -> Reply {
 // What an architect may use comes after `except`, so that a route that's added later is refused
 // too.
 const refused_to_architects = """
-  /_calls/people/* /_calls/replies/* /_calls/repairs/* /_calls/workshops/*
+  /_calls/people/* /_calls/replies/* /_calls/repairs/* /_calls/retiring/* /_calls/workshops/*
   except /_calls/repairs/list /_calls/repairs/get /_calls/repairs/by_workshop
   /_calls/workshops/list /_calls/workshops/get
   """
@@ -103,6 +103,7 @@ fn set_up_users(name: Str) -> Customer {
       "/_calls/repairs/commissioners",
       "/_calls/repairs/update",
       "/_calls/repairs/remove",
+      "/_calls/retiring/*",
       "/_calls/reviews/add",
       "/_calls/reviews/correct",
       "/_calls/reviews/withdraw",

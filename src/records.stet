@@ -6,6 +6,7 @@ import server/store
 import ../share/ages { Age }
 import ../share/crafts { Craft }
 import ../share/scores { Score }
+import ../share/visits { Rating, Visit }
 
 pub type UserName = Text
   where not it.is_blank() and it.char_count() <= 100, "Enter a name of up to 100 characters."
@@ -47,9 +48,20 @@ pub type FinishDate = Date where it.year >= 1950, "Enter a date from 1950 or lat
 pub data Work { workshop_id: Text, craft: Craft, finished_on: FinishDate, commissioner_id: Text }
 
 pub data Details { title: Name, building: Name, quarter: Name, notes: Notes = "", work: Work }
-pub data Repair { details: Details }
+
+// That the office has ended a repair's visits, since the work is no longer there to see.
+pub data Retirement { day: Date, reason: Name }
+
+pub data Repair { details: Details, retirement: Retirement? = none }
 
 pub fn Repair.age_on(self, day: Date) -> Age? { ages.age_on(@details.work.finished_on, day) }
+
+pub fn Repair.schedule(self, ratings: [Rating], today: Date) -> List<Visit> {
+  finished = @details.work.finished_on
+  retirement = @retirement else return visits.schedule(finished, ratings, today)
+  visits.schedule(finished, ratings, retirement.day)
+    .filter(visit => visit.outcome is :rated(_) | :missed)
+}
 
 pub data RepairIndexes { workshop: store.Index<Text>, commissioner: store.Index<Text> }
 

@@ -8,11 +8,15 @@ import ../share/visits { Visit }
 import ./access
 import ./account
 import ./calendar
-import ./records { Details, Repair }
+import ./records { Details, Repair, Retirement, Work }
 import ./state { database, State }
 
-// A repair as someone saw it when they chose to delete it.
-pub data Entry { key id: Text, details: Details }
+// A repair as someone saw it when they chose to act on it.
+pub data Entry { key id: Text, details: Details, retirement: Retirement? = none }
+
+pub fn Entry.new(id: Str, repair: Repair) -> Entry {
+  Entry { id, details: repair.details, retirement: repair.retirement }
+}
 
 pub data ListedRepair {
   entry: Entry,
@@ -42,10 +46,10 @@ fn describe(db: State, user: User, id: Str, today: Date) -> ListedRepair {
   repair = access.repair(db, user, id)
   work = repair.details.work
   ListedRepair {
-    entry: Entry { id, details: repair.details },
+    entry: Entry(id, repair),
     workshop: access.workshop(db, user, work.workshop_id).profile.name,
     commissioner: account.name_of(db, work.commissioner_id),
-    schedule: visits.schedule(work.finished_on, db.ratings_of(id), today),
+    schedule: repair.schedule(db.ratings_of(id), today),
     is_rated: db.is_rated(id),
     is_my_commission: work.commissioner_id == user.id,
     may_rate_at: access.age_to_rate(db, user, id, today),
@@ -98,7 +102,7 @@ export mutation update(
 
 export mutation remove(staff: Staff, edit db: State, seen: Seen<Entry>) {
   id = seen.value.id
-  seen.check_unchanged(Entry { id, details: access.repair(db, User.of_staff(staff), id).details })
+  seen.check_unchanged(Entry(id, access.repair(db, User.of_staff(staff), id)))
   if db.is_rated(id) {
     fail calls.invalid("This repair has been rated, so it can't be deleted.")
   }
@@ -106,7 +110,7 @@ export mutation remove(staff: Staff, edit db: State, seen: Seen<Entry>) {
   db.repairs.remove(id)
 }
 
-fn check_work(db: State, tx: Tx, work: records.Work) {
+fn check_work(db: State, tx: Tx, work: Work) {
   if not db.workshops.has(work.workshop_id) {
     fail calls.invalid("Choose a workshop from the register.", field: "work.workshop_id")
   }

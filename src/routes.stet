@@ -9,6 +9,7 @@ import ./rankings
 import ./repairs
 import ./replies
 import ./reset
+import ./retiring
 import ./reviews
 import ./state { database }
 import ./to_do
@@ -30,6 +31,7 @@ pub fn add(edit router: backend.Router) {
   repairs.add_routes(edit router)
   replies.add_routes(edit router)
   reset.add_routes(edit router)
+  retiring.add_routes(edit router)
   reviews.add_routes(edit router)
   to_do.add_routes(edit router)
   workshops.add_routes(edit router)

@@ -73,7 +73,10 @@ pub State is saved_state.Stored {
 
     today = calendar.today(tx.now)
     in_time = reviews.all_changes(before.reviews, ((repair_id, age, _), _, review) => {
-      repairs.get(repair_id)?.age_on(today) == age and (review?.made_on else today) == today
+      repairs.get(repair_id) is some(repair)
+        and repair.retirement is none
+        and repair.age_on(today) == age
+        and (review?.made_on else today) == today
     })
 
     kept_in_time = tx.keeps_rule("a review is only written while its visit is open", in_time)

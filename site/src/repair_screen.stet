@@ -1,12 +1,10 @@
 // One repair, and its reviews at each age.
-import calls
 import locale
-import router
-import widgets/dialog
 import ../../src/account
 import ../../src/repairs { ListedRepair }
 import ../../src/reviews
 import ./layout { Shell }
+import ./repair_buttons { RepairButtons }
 import ./timeline { Timeline }
 
 view RepairScreen(id: Text) at "/repairs/{id}" in Shell {
@@ -18,10 +16,15 @@ view RepairScreen(id: Text) at "/repairs/{id}" in Shell {
   <title>{@details.title}</title>
   <header>
     <hgroup><h1>{@details.title}</h1><p>"{@details.building}, {@details.quarter}"</p></hgroup>
-    if @me.role == :office { <OfficeButtons repair={@repair}/> }
+    if @me.role == :office { <RepairButtons repair={@repair}/> }
   </header>
   <Facts repair={@repair}/>
   if not @details.notes.is_blank() { <p class="prose" dir="auto">{@details.notes}</p> }
+  if @repair.entry.retirement is some(retirement) {
+    <p class="alert">
+      "Its visits were ended on {locale.date(retirement.day)}: {retirement.reason}"
+    </p>
+  }
   <section aria-label="Visits"><Timeline repair={@repair} reviews={@written}/></section>
 }
 
@@ -36,26 +39,4 @@ view Facts(repair: ListedRepair) {
     <div><dt>"Finished"</dt><dd>{locale.date(@work.finished_on)}</dd></div>
     <div><dt>"Commissioned by"</dt><dd>{repair.commissioner}</dd></div>
   </dl>
-}
-
-view OfficeButtons(repair: ListedRepair) {
-  live decision = calls.deciding_on(repair.entry)
-
-  <div class="row">
-    <a class="button" href="/repairs/{repair.entry.id}/edit">"Edit"</a>
-    if not repair.is_rated {
-      <button
-        class="ghost"
-        on.click={
-          question = "Delete {repair.entry.details.title}?"
-          if await dialog.confirm(question, accept: "Delete the repair", is_destructive: true) {
-            await Server.repairs.remove(@decision.seen)
-            router.push("/repairs")
-          }
-        }
-      >
-        "Delete"
-      </button>
-    }
-  </div>
 }

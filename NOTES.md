@@ -19,7 +19,7 @@ The brief leaves these open. Each says what the app does until the owner decides
 - Once a repair has been rated, it can't be deleted, and its workshop, craft, finish date and commissioner can't change.
 - Only the office records workshops and repairs, and says who heads a workshop.
 - Only a head of the workshop that made a repair can reply to its reviews.
-- A workshop head never reads another workshop's repairs, reviews or replies.
+- A workshop head never reads another workshop's repairs, reviews, photographs or replies.
 
 ## Who may do what
 Nobody joins by themselves, and a visitor sees only the sign-in form. The office invites everyone, and gives each person one role.
@@ -35,6 +35,7 @@ Nobody joins by themselves, and a visitor sees only the sign-in form. The office
 - A visit stops being due once any architect has rated it.
 - A review is a score from 1 to 5 and some words. Several architects may review the same visit, and correcting a review dates it afresh.
 - A workshop's average counts each repair once, however many architects rated it. It's rounded to two decimals, and workshops that are then equal share a place.
+- A review can have four photographs of up to 10 MB each. Adding or removing one counts as correcting it. They're kept as they came, with whatever the camera recorded in them, such as the place.
 - A review has one reply, which can be written at any time. Any head of the workshop can reword it, which puts it in their name, but nobody can remove it.
 - The count beside a head's Reviews link is of the last 30 days' reviews that have no reply.
 - A repair is recorded once it's finished, with a date from 1950 on. Its commissioner is an architect or someone in the office.

@@ -6,7 +6,7 @@ import server/backend { User }
 import server/private_rows { Private }
 import ../share/ages { Age }
 import ../share/roles { Role }
-import ./records { Remarks, Repair, Review, ReviewKey, Workshop }
+import ./records { Repair, Review, ReviewKey, Workshop }
 import ./state { State }
 
 pub fn role_of(user: User) -> Role { roles.with_rank(user.role) }
@@ -62,16 +62,16 @@ pub fn review(db: State, user: User, key: ReviewKey) -> Review {
   db.reviews.get(key) else fail calls.not_found("That review has been withdrawn.")
 }
 
-// This is the only way to read what's been written about a workshop's repairs.
-pub fn open(db: State, user: User, words: Private<Remarks>) -> Remarks {
+// This is the only way to read the words and photographs that belong to a workshop.
+pub fn open<T: Copy + Owned>(db: State, user: User, hidden: Private<T>) -> T {
   claim if succeeds {
     user.role == Role.office.rank
       or user.role == Role.architect.rank
-      or db.heads.row(user.id)?.workshop_id == words.owner
+      or db.heads.row(user.id)?.workshop_id == hidden.owner
   }
 
-  if not may_read(db, user, words.owner) { fail calls.not_found() }
-  words.read(private_rows.read_as(words.owner)) else panic("that's its owner's Reader")
+  if not may_read(db, user, hidden.owner) { fail calls.not_found() }
+  hidden.read(private_rows.read_as(hidden.owner)) else panic("that's its owner's Reader")
 }
 
 // Returns why `user` may not rate this repair at `age` today, or none if they may. The screens ask

@@ -6,6 +6,7 @@ import ./account { joined, signed_in }
 import ./cast { Cast, rate, reviews_of }
 import ./main { play }
 import ./people { Post, invited }
+import ./photos { attach, first_photo, png }
 import ./repairs { details_of }
 import ./replies
 import ./reviews { Entry, Opinion }
@@ -89,6 +90,7 @@ fn set_up_users(name: Str) -> Customer {
   _ = office.send(Server.repairs.add(details_of("Floor {name}", workshop_id, leaver_id)))
   door = office.send(Server.repairs.add(details_of("Door {name}", workshop_id, leaver_id)))
   review_twice(architect, door, name)
+  show_photos(architect, head, door)
   reviewed = reviews_of(head, door)[0].entry
   head.send(Server.replies.add(Seen.of(reviewed), "Thanks, {name}."))
   _ = head.send(
@@ -99,6 +101,7 @@ fn set_up_users(name: Str) -> Customer {
     staff: [copy office, copy architect],  // They may see every workshop's records.
     staff_only: [
       "/_calls/people/*",
+      "/_calls/photos/*",
       "/_calls/repairs/add",
       "/_calls/repairs/commissioners",
       "/_calls/repairs/update",
@@ -124,4 +127,12 @@ fn review_twice(architect: TestClient, repair_id: Str, name: Str) {
   entry = reviews_of(architect, repair_id)[0].entry
   corrected = Opinion { score: 4, remarks: "Well hung, {name}." }
   _ = architect.send(Server.reviews.correct(entry.id, Edit.of(entry.opinion, corrected)))
+}
+
+// Nor can it make up a picture.
+fn show_photos(architect: TestClient, head: TestClient, repair_id: Str) {
+  id = reviews_of(architect, repair_id)[0].entry.id
+  for _ in 0..2 { attach(architect, id, png()) }
+  architect.send(Server.photos.remove(id, reviews_of(architect, repair_id)[0].entry.photo_ids[1]))
+  expect head.get(first_photo(head, repair_id)).status() == 200
 }

@@ -17,7 +17,7 @@ import ./people
 import ./routes
 import ./state { database }
 
-// Only access.open can look inside the words of a saved review.
+// Only access.open can look inside the words and photographs of a saved review or reply.
 claim never uses private_rows.read_as except [access.open]
 
 fn main() {

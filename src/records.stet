@@ -1,6 +1,7 @@
 // The rows that the server saves. A form shows the message that follows each `where`.
 import time { Date }
 import unicode
+import server/backend_uploads { SavedFile }
 import server/private_rows { Private }
 import server/store
 import ../share/ages { Age }
@@ -81,8 +82,10 @@ pub type Remarks = Text
 // The repair's id, its age and the architect's id. So an architect has one review for each visit.
 pub type ReviewKey = (Text, Age, Text)
 
-// The score goes into rankings that everyone sees. The remarks belong to the repair's workshop.
-pub data Review { score: Score, made_on: Date, remarks: Private<Remarks> }
+pub data Photo { id: Text, file: Private<SavedFile> }
+
+// The score goes into rankings that everyone sees. The rest belongs to the repair's workshop.
+pub data Review { score: Score, made_on: Date, remarks: Private<Remarks>, photos: List<Photo> = [] }
 
 // A reply has the key of the review that it answers.
 pub data Reply { head_id: Text, made_on: Date, words: Private<Remarks> }

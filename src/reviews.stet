@@ -18,7 +18,7 @@ pub fn ReviewId.as_key(self) -> ReviewKey { (@repair_id, @age, @architect_id) }
 pub data Opinion { score: Score, remarks: Remarks }
 
 // A review as someone saw it when they chose to act on it.
-pub data Entry { id: ReviewId, opinion: Opinion }
+pub data Entry { id: ReviewId, opinion: Opinion, photo_ids: List<Text> = [] }
 
 pub data ListedReply { head: Text, made_on: Date, words: Remarks }
 
@@ -53,7 +53,11 @@ pub fn entry_at(db: State, user: User, key: ReviewKey) -> Entry {
   (repair_id, age, architect_id) = key
   review = access.review(db, user, key)
   opinion = Opinion { score: review.score, remarks: access.open(db, user, review.remarks) }
-  Entry { id: ReviewId { repair_id, age, architect_id }, opinion }
+  Entry {
+    id: ReviewId { repair_id, age, architect_id },
+    opinion,
+    photo_ids: review.photos.map(it => it.id),
+  }
 }
 
 fn reply_to(db: State, user: User, key: ReviewKey) -> ListedReply? {
@@ -98,7 +102,9 @@ export mutation correct(
   saved = entry_at(db, user, id.as_key()).opinion
   opinion = change.over(saved)
   if opinion != saved {
-    db.reviews.put(id.as_key(), review_of(access.repair(db, user, id.repair_id), opinion, today))
+    corrected = review_of(access.repair(db, user, id.repair_id), opinion, today)
+    photos = access.review(db, user, id.as_key()).photos
+    db.reviews.put(id.as_key(), Review { ..corrected, photos })
   }
 
   opinion

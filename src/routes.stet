@@ -1,10 +1,12 @@
 // The server's routes.
 import server/backend
 import server/http
+import server/verbs { Verbs }
 import ./account
 import ./account_mail
 import ./feed
 import ./people
+import ./photos
 import ./rankings
 import ./repairs
 import ./replies
@@ -35,6 +37,11 @@ pub fn add(edit router: backend.Router) {
   reviews.add_routes(edit router)
   to_do.add_routes(edit router)
   workshops.add_routes(edit router)
+
+  // A photograph from a phone in the old city can take minutes to arrive.
+  router.with(http.Options { time_limit: 5m }, group => photos.add_routes(edit group))
+  router.stream("GET /photos/:repair_id/:age/:architect_id/:id", photos.send)
+
   backend.add_sign_out(edit router, database)
   router.background(() => account_mail.send_codes(database))
   router.background(() => account_mail.send_links(database))

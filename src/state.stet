@@ -45,6 +45,7 @@ pub const store_options: saved_state.Options = saved_state.Options {
 pub State is saved_state.Stored {
   keeps_members = true
   keeps_jobs = true
+  keeps_files = true
   staff_role = Role.office.rank  // An export that takes `Staff` is for the office alone.
 
   // This runs after every change, whichever mutation, job or sign-up made it. If a rule is broken,

@@ -1,4 +1,5 @@
-// One review and its reply, with the buttons that its reader may use.
+// One review and its reply, with the buttons that its reader may use. Its children go
+// under the architect's words.
 import calls
 import icons { Icon }
 import locale
@@ -9,7 +10,7 @@ import ./reply_forms { NewReplyForm, RewordForm }
 import ./review_form { CorrectionForm }
 import ./stars { Star }
 
-pub view ReviewCard(review: ListedReview) {
+pub view ReviewCard(review: ListedReview, children: view()) {
   live opinion = review.entry.opinion
   live decision = calls.deciding_on(review.entry)
   var is_correcting = false
@@ -43,6 +44,7 @@ pub view ReviewCard(review: ListedReview) {
         }
       </header>
       <p class="prose" dir="auto">{@opinion.remarks}</p>
+      children()
       <Answer review={review}/>
     }
   </article>

@@ -49,6 +49,7 @@ view ReviewsScreen(edit show: Filter = :latest, edit page: Int = 1) at "/reviews
 
 view FeedRow(item: FeedItem, shows_workshop: Bool) {
   live id = item.review.entry.id
+  live photo_count = item.review.entry.photo_ids.size
 
   <div class="feed-row">
     <div>
@@ -57,6 +58,13 @@ view FeedRow(item: FeedItem, shows_workshop: Bool) {
       if shows_workshop { <p class="muted">{item.workshop}</p> }
       <span class="badge">{ages.describe(@id.age)}</span>
     </div>
-    <ReviewCard review={item.review}/>
+    <ReviewCard review={item.review}>
+      // Photographs are kept at their full size, which is too much for a page of twenty reviews.
+      if @photo_count > 0 {
+        <a href="/repairs/{@id.repair_id}">
+          "See {@photo_count.with_noun("photograph", "photographs")}"
+        </a>
+      }
+    </ReviewCard>
   </div>
 }

@@ -4,6 +4,7 @@ import ../../share/ages
 import ../../share/visits { Visit }
 import ../../src/repairs { ListedRepair }
 import ../../src/reviews { ListedReview }
+import ./gallery { Gallery }
 import ./review_card { ReviewCard }
 import ./review_form { NewReviewForm }
 import ./stars { OutcomeStar }
@@ -23,7 +24,7 @@ pub view Timeline(repair: ListedRepair, reviews: List<ListedReview>) {
           for review in reviews
               if review.entry.id.age == visit.age
               key review.entry.id.architect_id {
-            <ReviewCard review={review}/>
+            <ReviewCard review={review}><Gallery review={review}/></ReviewCard>
           }
           if repair.may_rate_at == visit.age {
             <NewReviewForm repair_id={repair.entry.id} age={visit.age}/>

@@ -1,0 +1,102 @@
+import calls { Edit, Seen }
+import codec
+import test_tabs { css }
+import server/scenarios { TestClient, anonymous, becomes_true, kill, start }
+import ./cast { Cast, rate, reviews_of }
+import ./main { play }
+import ./people { invited }
+import ./replies
+import ./reviews { Opinion }
+import ./workshops { add_workshop }
+
+with scenarios
+
+// A picture of one pixel.
+pub fn png() -> List<u8> {
+  codec.from_base64(
+    "iVBORw0KGgoAAAANSUhEUgAAAAEAAAABCAYAAAAfFcSJAAAADUlEQVR42mP8z8BQDwAEhQGAhKmMIQAAAABJRU5ErkJggg=="
+  ) else never
+}
+
+pub fn attach(architect: TestClient, id: ReviewId, bytes: [u8]) {
+  photo: calls.Upload<10_000_000> = calls.Upload {
+    client_file_name: "a.png",
+    client_content_type: "image/png",
+    bytes,
+  }
+
+  architect.send(Server.photos.add(id, photo))
+}
+
+pub fn first_photo(reader: TestClient, repair_id: Str) -> Text {
+  entry = reviews_of(reader, repair_id)[0].entry
+  "/photos/{repair_id}/{entry.id.age}/{entry.id.architect_id}/{entry.photo_ids[0]}"
+}
+
+fn reviewed_door(cast: Cast) -> ReviewId {
+  door = cast.record("Door")
+  rate(cast.salma, door, 0, 3)
+  copy reviews_of(cast.salma, door)[0].entry.id
+}
+
+test "a photograph outlasts a correction and a restart, and only its own workshop sees it" {
+  play(() => {
+    cast = Cast()
+    id = reviewed_door(cast)
+    attach(cast.salma, id, png())
+    opinion = reviews_of(cast.salma, id.repair_id)[0].entry.opinion
+    _ = cast.salma.send(Server.reviews.correct(id, Edit.of(opinion, Opinion {
+      ..opinion,
+      score: 2,
+    })))
+
+    kill()
+    start([])
+
+    address = first_photo(cast.salma, id.repair_id)
+    (rival, _) = invited("Hassan", :head, workshop_id: add_workshop(cast.office, "Bennani"))
+    expect cast.driss.get(address).bytes() == png()
+    expect rival.get(address).status() == 404 and anonymous().get(address).status() == 401
+
+    cast.salma.send(Server.reviews.withdraw(Seen.of(reviews_of(cast.salma, id.repair_id)[0].entry)))
+    expect cast.driss.get(address).status() == 404
+  })
+}
+
+test "only its author adds to a review, up to four pictures, until it's answered" {
+  play(() => {
+    cast = Cast()
+    id = reviewed_door(cast)
+    expect attach(cast.omar, id, png()) fails e
+      and e.message == "Only its author can change a review."
+    expect attach(cast.salma, id, "<script>") fails e and e.message.starts_with("Choose a JPEG")
+    for _ in 0..4 { attach(cast.salma, id, png()) }
+    expect attach(cast.salma, id, png()) fails e and e.message == "A review can have 4 photographs."
+
+    entry = reviews_of(cast.driss, id.repair_id)[0].entry
+    removal = Server.photos.remove(id, entry.photo_ids[0])
+    expect cast.driss.send(removal) fails e and e.kind is :forbidden
+    cast.driss.send(Server.replies.add(Seen.of(entry), "That crack is old."))
+    expect cast.salma.send(removal) fails e and e.message.contains("has replied")
+  })
+}
+
+test "an architect adds a photograph, enlarges it and removes it" with test_tabs {
+  play(() => {
+    cast = Cast()
+    door = reviewed_door(cast).repair_id
+    tab = cast.salma.open_tab("/repairs/{door}")
+    tab.add_file("crack.png", "image/png", png())
+    tab.type(css("input[type=file]"), "crack.png")
+    expect becomes_true(10s, () => tab.count(css(".photos img")) == 1)
+    expect tab.attribute(css(".photos img"), "src") == first_photo(cast.salma, door)
+    expect cast.driss.open_tab("/reviews").is_visible("See 1 photograph")
+
+    tab.click("Enlarge photograph 1")
+    expect tab.attribute(css("dialog img"), "src") == first_photo(cast.salma, door)
+    tab.click("Close")
+    tab.click("Remove photograph 1")
+    tab.click("Remove it")
+    expect tab.count(css(".photos img")) == 0
+  })
+}

@@ -1,5 +1,6 @@
 import test_tabs { css }
 import server/scenarios { becomes_true }
+import ./account { signed_in }
 import ./cast { Cast, rate }
 import ./main { play }
 import ./workshops { add_workshop }
@@ -113,4 +114,19 @@ test "the chart has a point for each average, and no line across a missed age" {
 
 fn percent(attribute: Text?) -> F64 {
   attribute?.strip_suffix("%")?.to_float() else panic("not a percentage")
+}
+
+test "a new office is told where to begin, and can try a worked example" {
+  play(() => {
+    tab = signed_in("admin").open_tab("/")
+    expect tab.is_visible("Add the workshops")
+    tab.click("See a worked example")
+    tab.click("New")
+    expect tab.texts(css("td .name, td .average")).join(", ")
+      == "The polisher, 5.00, The steady hand, 4.33, The far quarter, 4.33"
+    tab.click("2 seasons")
+    expect tab.texts(css("td .name, td .average"))
+      == ["The steady hand", "4.00", "The polisher", "2.67"]
+    expect tab.texts(unranked) == ["The far quarter", "3 visits missed"]
+  })
 }

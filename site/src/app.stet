@@ -2,6 +2,7 @@
 import calls { CallError }
 import site
 import ./account_screen
+import ./guide_screen
 import ./layout { Layout, Welcome }
 import ./people_screen
 import ./rankings_screen

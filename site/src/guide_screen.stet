@@ -1,0 +1,64 @@
+// Explains ages, scores and rankings, so that a workshop can see how it's judged.
+import ../../share/ages { Age, days_new }
+import ../../share/ranking { enough_repairs }
+import ../../share/scores
+import ./example { example_league }
+import ./layout { Shell }
+import ./league_board { LeagueBoard }
+import ./stars { Star }
+
+view GuideScreen() at "/guide" in Shell {
+  var chosen_age: Age? = none
+
+  <title>"How it works"</title>
+  <header>
+    <hgroup>
+      <h1>"How it works"</h1>
+      <p>
+        "Any repair can look good on the day that it's finished. The rains show which were well made."
+      </p>
+    </hgroup>
+  </header>
+  <div class="columns">
+    <div class="card stack">
+      <h2>"Visits"</h2>
+      <p>
+        "A repair is new for {days_new} days. It's then visited each year between 1 May and 31 October, and its age is the number of rainy seasons behind it."
+      </p>
+      <p>
+        "A season counts for work that was finished by 31 January. Later work waits for the next."
+      </p>
+      <p>
+        "A review is dated on the day that it's saved. Whoever commissioned a repair can't rate it."
+      </p>
+    </div>
+    <div class="card stack">
+      <h2>"Scores"</h2>
+      for score in scores.best_first {
+        <div class="score">
+          <Star average={score * 100}/>
+          <div class="two-lines">
+            <strong>{scores.word(score)}</strong> <small>{scores.meaning(score)}</small>
+          </div>
+        </div>
+      }
+    </div>
+    <div class="card stack">
+      <h2>"Rankings"</h2>
+      <p>
+        "A ranking is for one craft at one age, and uses only the ratings that were made at that age."
+      </p>
+      <p>
+        "Each repair counts once, however many architects rated it. A place that rests on fewer than {enough_repairs} is marked."
+      </p>
+      <p>"A missed visit is left empty. Nothing is carried forward or guessed."</p>
+    </div>
+  </div>
+  <section class="stack">
+    <hgroup>
+      <h2>"An example"</h2>
+      <p>"These three workshops are made up. Choose an age, and watch the order change."</p>
+    </hgroup>
+    <LeagueBoard league={example_league()} chosen_age={edit @chosen_age}/>
+  </section>
+}

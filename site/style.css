@@ -10,7 +10,7 @@
   --background: light-dark(#fdfaf4, #181613);
   --sidebar: light-dark(#f8f2e6, #12110e);
   --secondary: light-dark(#f4eddf, #2b2823);
-  --accent: light-dark(#efe6d4, #36322b);
+  --accent: light-dark(#f1e8d8, #36322b);
   --border: light-dark(#e6dcc9, #35312a);
 }
 
@@ -18,7 +18,7 @@ h1 { font-size: 2rem }
 h2 { font: 700 1.35rem / 1.25 var(--font-heading) }
 .card p { margin-block: 0 }
 main > section { border-top: 1px solid var(--border); padding-top: 1.5rem }
-.prose { max-width: 68ch; white-space: pre-line; overflow-wrap: anywhere }
+.prose { width: fit-content; max-width: 68ch; white-space: pre-line; overflow-wrap: anywhere }
 [role=tab] i { margin-inline-start: 0.2rem; font-family: var(--font-heading); font-weight: 400 }
 .slim { max-width: 28rem }
 .two-lines small { display: block; color: var(--muted-foreground); font-weight: 400 }
@@ -41,6 +41,8 @@ main > section { border-top: 1px solid var(--border); padding-top: 1.5rem }
 .cards > li { position: relative; display: grid; gap: 0.4rem; align-content: start; overflow-wrap: anywhere }
 .cards > li:hover { border-color: var(--ring) }
 .cards .craft { display: grid; grid-template-columns: 3.75rem 1fr; align-items: center }
+.cards h2 { margin: 0 }
+.cards h2 + p { margin: -0.25rem 0 0.5rem }
 .cards h2 a { color: inherit; text-decoration: none }
 .cards h2 a::after { content: ""; position: absolute; inset: 0 }
 
@@ -52,6 +54,7 @@ main > section { border-top: 1px solid var(--border); padding-top: 1.5rem }
 .app-name { margin-bottom: 1rem; font: 600 2.4rem / 1.1 var(--font-heading); color: var(--primary-text) }
 
 @media (width < 48rem) {
+  .shell > header { border-top: 0; border-image: none; background: var(--sidebar) }
   .doorway { grid-template: auto 1fr / 1fr }
   .doorway > aside > div { padding: 3rem 1.5rem 1.5rem }
   .doorway > main { align-self: start }

@@ -145,9 +145,9 @@ test "an architect writes a review, corrects it and withdraws it" with test_tabs
       == ["4", "Good", "Salma, 1 Mar 2027", "Tight joints."]
     expect not tab.is_visible("Save my review")
     expect becomes_true(15s, () => heads_tab.is_visible("Tight joints."))
-    expect not heads_tab.is_visible("Correct") and not heads_tab.is_visible("Save my review")
+    expect not heads_tab.is_visible("Amend") and not heads_tab.is_visible("Save my review")
 
-    tab.click("Correct")
+    tab.click("Amend")
     tab.click(css("input[aria-label=Fair]"))
     tab.click("Save the correction")
     expect tab.texts(css(".review .star")) == ["3"]

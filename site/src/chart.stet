@@ -26,11 +26,13 @@ pub fn lines_of(league: League) -> List<Line> {
 }
 
 const color_count = 8
+const fewest_ages = 3
 const most_age_labels = 8
 
 // `marked_age` is shaded, and if a line has the id `focus`, the others fade.
 pub view AgeingChart(label: Str, lines: List<Line>, marked_age: Age? = none, focus: Text? = none) {
-  live age_count = 1 + (lines.flat_map(line => line.points.map(point => point.age)).max() else 0)
+  live oldest = lines.flat_map(line => line.points.map(point => point.age)).max() else 0
+  live age_count = max(fewest_ages, 1 + @oldest)
   live band = 100.0 / F64(@age_count)
 
   <figure>
@@ -48,7 +50,12 @@ pub view AgeingChart(label: Str, lines: List<Line>, marked_age: Age? = none, foc
         </text>
       }
       for line in lines {
-        <Trace line={line} band={@band} is_faded={focus is not none and focus != line.id}/>
+        <Trace
+          line={line}
+          band={@band}
+          nudge={nudge(lines, line)}
+          is_faded={focus is not none and focus != line.id}
+        />
       }
     </svg>
     <figcaption>"Rainy seasons since the repair"</figcaption>
@@ -56,9 +63,10 @@ pub view AgeingChart(label: Str, lines: List<Line>, marked_age: Age? = none, foc
 }
 
 // Only neighboring ages are joined, so nothing is drawn over an age that has no rating.
-view Trace(line: Line, band: F64, is_faded: Bool) {
+view Trace(line: Line, band: F64, nudge: F64, is_faded: Bool) {
   <g
     class="trace color-{line.color % color_count}"
+    transform="translate({nudge})"
     class.dashed={line.color >= color_count}
     class.faint={line.is_faint}
     class.faded={is_faded}
@@ -76,6 +84,13 @@ view Trace(line: Line, band: F64, is_faded: Bool) {
       />
     }
   </g>
+}
+
+// Moves each bold line a few pixels to one side, so that workshops which tie don't hide each other.
+fn nudge(lines: [Line], line: Line) -> F64 {
+  bold = lines.filter(it => not it.is_faint)
+  position = bold.find_where(it => it.id == line.id) else return 0.0
+  (F64(position) - F64(bold.size - 1) / 2.0) * min(5.0, 24.0 / F64(bold.size))
 }
 
 fn x_of(age: Age, band: F64) -> F64 { (F64(age) + 0.5) * band }

@@ -18,7 +18,7 @@ pub view CraftRecord(workshop_id: Text, league: League, listed: List<ListedRepai
         if @averages.is_empty() {
           "{@in_craft.size.with_noun("repair", "repairs")}, not yet rated."
         } else {
-          "{@in_craft.size.with_noun("repair", "repairs")}. Each faint line is one, and the bold line is their average."
+          "{@in_craft.size.with_noun("repair", "repairs")}. Faint lines are single repairs, and the bold line is the average."
         }
       </p>
     </hgroup>

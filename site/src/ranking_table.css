@@ -1,5 +1,5 @@
-.place { font: 600 1.5rem / 1 var(--font-heading); font-variant-numeric: lining-nums }
-.name { margin-inline-end: 0.5rem; font-weight: 600 }
+.place { display: flex; align-items: center; justify-content: space-between; gap: 0.4rem; font: 600 1.5rem / 1 var(--font-heading); font-variant-numeric: lining-nums }
+.name { font-weight: 600 }
 .average { font-size: 1.15rem; font-weight: 600; font-variant-numeric: tabular-nums }
 .few { color: var(--warning) }
 .unranked h3 { margin-bottom: 0.4rem; color: var(--muted-foreground); font: 400 0.9rem var(--font-sans); letter-spacing: 0 }

@@ -21,7 +21,7 @@ fn rows_for(league: League, age: Age) -> List<RankingRow> {
 }
 
 const columns = [
-  data_table.column("place", "Place", width: 64, has_data: false),
+  data_table.column("place", "Place", width: 72, has_data: false),
   data_table.column("workshop", "Workshop", cell_class: "wrap", has_data: false),
   data_table.column("average", "Average", numeric: true, has_data: false),
 ]
@@ -42,6 +42,7 @@ pub view RankingTable(league: League, age: Age) {
       match field {
         "place" => <span class="place">
           if row.is_tied { "=" } "{row.placing.place}"
+          <Swatch color={row.color}/>
         </span>
         "workshop" => <WorkshopCell row={row} age={age}/>
         else => <span class="average">{scores.in_full(row.placing.standing.average)}</span>
@@ -68,7 +69,6 @@ view WorkshopCell(row: RankingRow, age: Age) {
 
   <div class="two-lines">
     <WorkshopName contender={row.contender}/>
-    <Swatch color={row.color}/>
     <small>
       <span class.few={@repair_count < enough_repairs}>
         if @repair_count < enough_repairs { "Only " }

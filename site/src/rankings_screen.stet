@@ -19,7 +19,7 @@ view RankingsScreen(edit craft: Craft? = none, edit age: Age? = none) at "/" in 
     <hgroup>
       <h1>"Rankings"</h1><p>"Workshops are only compared on repairs of the same age."</p>
     </hgroup>
-    <a class="button ghost" href="/guide"><Icon name={icons.book_open}/>"How it works"</a>
+    <a class="button" href="/guide"><Icon name={icons.book_open}/>"How it works"</a>
   </header>
   if @leagues.all(league => league.rankings.is_empty()) {
     <FirstSteps role={@me.role}/>
@@ -55,6 +55,6 @@ view CraftTabs(leagues: List<League>, edit craft: Craft?, edit age: Age?) {
 // that it works in, if there is one.
 fn first_craft(leagues: [League]) -> Craft {
   ranked = leagues.filter(league => not league.rankings.is_empty())
-  own = ranked.first_where(league => league.contenders.any(it => it.may_open))
-  own?.craft else ranked.first()?.craft else :plaster
+  own = ranked.filter(league => league.contenders.any(it => it.may_open))
+  own.first()?.craft else ranked.first()?.craft else :plaster
 }

@@ -26,7 +26,7 @@ pub view ReviewCard(review: ListedReview, children: view()) {
           <small>"{review.architect}, {locale.date(review.made_on)}"</small>
         </div>
         if review.may_change {
-          <button class="ghost small end" on.click={@is_correcting = true}>"Correct"</button>
+          <button class="ghost small end" on.click={@is_correcting = true}>"Amend"</button>
           <button
             class="ghost small"
             on.click={

@@ -1,5 +1,5 @@
 import test_tabs { css }
-import server/scenarios { TestClient, kill, start }
+import server/scenarios { TestClient, becomes_true, kill, start }
 import ../share/ages { date }
 import ../share/crafts { Craft }
 import ./account { signed_in }
@@ -159,5 +159,21 @@ test "each repair's row has a star for every visit so far" with scenarios, test_
     expect tab.texts(css(".star")) == ["4.5", "–", "?"]
     expect tab.attribute(css(".strip > :nth-child(2)"), "aria-label")
       == "After 1 rainy season: visit missed"
+  })
+}
+
+test "if a repair is rated while it's being edited, the rest of the edit can still be saved"
+    with scenarios, test_tabs {
+  play(() => {
+    cast = Cast()
+    door = cast.record("Door")
+    tab = cast.office.open_tab("/repairs/{door}/edit")
+    tab.type("What was repaired", "Gate")
+    tab.type("Craft", "timber")
+    rate(cast.salma, door, 0, 4)
+    expect becomes_true(15s, () => tab.is_disabled("Craft"))
+    expect tab.value("Craft") == "tile"
+    tab.click("Save")
+    expect tab.texts(css("h1")) == ["Gate"]
   })
 }

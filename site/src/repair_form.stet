@@ -59,6 +59,13 @@ view EditRepairScreen(id: Text) at "/repairs/{id}/edit" in Shell {
     @commissioners + [@recorded]
   }
 
+  // If it's rated meanwhile, what was typed in the fields that lock could be neither saved nor undone.
+  task restore_facts {
+    restart on @repair.is_rated
+
+    if @repair.is_rated { @draft.work.set(@repair.entry.details.work) }
+  }
+
   <title>"Edit the repair"</title>
   <h1>"Edit the repair"</h1>
   <form

@@ -10,7 +10,7 @@
   --background: light-dark(#fdfaf4, #181613);
   --sidebar: light-dark(#f8f2e6, #12110e);
   --secondary: light-dark(#f4eddf, #2b2823);
-  --accent: light-dark(#f1e8d8, #36322b);
+  --accent: light-dark(#f1e8d8, #332f29);
   --border: light-dark(#e6dcc9, #35312a);
 }
 

@@ -23,9 +23,18 @@ pub type State {
 
 pub State is store.Tables
 
-pub fn State.workshop_headed_by(self, user_id: Str) -> Text? { @heads.get(user_id)?.workshop_id }
+// The rules and the mutations both call these two, so only their claims would notice a mistake.
+pub fn State.workshop_headed_by(self, user_id: Str) -> Text? {
+  claim result == @heads.row(user_id)?.workshop_id
 
-pub fn State.is_rated(self, repair_id: Str) -> Bool { @reviews.count_under(repair_id) > 0 }
+  @heads.get(user_id)?.workshop_id
+}
+
+pub fn State.is_rated(self, repair_id: Str) -> Bool {
+  claim result == (any key: ReviewKey { key.0 == repair_id and @reviews.row(key) is not none })
+
+  @reviews.count_under(repair_id) > 0
+}
 
 pub fn State.ratings_of(self, repair_id: Str) -> List<Rating> {
   @reviews.all().under(repair_id).map(row => Rating { age: row.key().1, score: row.value().score })

@@ -59,7 +59,8 @@ view EditRepairScreen(id: Text) at "/repairs/{id}/edit" in Shell {
     @commissioners + [@recorded]
   }
 
-  // If it's rated meanwhile, what was typed in the fields that lock could be neither saved nor undone.
+  // If it's rated meanwhile, what was typed in the fields that lock could be neither saved nor
+  // undone.
   task restore_facts {
     restart on @repair.is_rated
 

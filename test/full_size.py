@@ -1,0 +1,120 @@
+#!/usr/bin/env python3
+"""Fills the built server with a large city's register, checks its lists, and sends it the largest
+photograph that it accepts."""
+import datetime
+import http.cookiejar
+import json
+import os
+import re
+import subprocess
+import time
+import urllib.request
+
+URL = os.environ["URL"]
+WORKSHOPS, REPAIRS = 40, 2000
+CRAFTS = ["plaster", "timber", "tile"]
+LONGEST_TEXT = "ج" * 2000
+
+
+class Person:
+    def __init__(self):
+        cookies = urllib.request.HTTPCookieProcessor(http.cookiejar.CookieJar())
+        self.browser = urllib.request.build_opener(urllib.request.ProxyHandler({}), cookies)
+
+    def fetch(self, path, body=None, content_type="application/json"):
+        request = urllib.request.Request(URL + path, body, {"content-type": content_type})
+        return self.browser.open(request, timeout=60).read()
+
+    def call(self, export, **arguments):
+        return json.loads(self.fetch(f"/_calls/{export}", json.dumps(arguments).encode()))
+
+    def timed(self, export, **arguments):
+        start = time.monotonic()
+        result = self.call(export, **arguments)
+        print(f"{export} took {time.monotonic() - start:.2f} s")
+        return result
+
+
+def from_log(pattern):
+    for _ in range(300):
+        if found := re.search(pattern, open("server.log").read()):
+            return found[1]
+        time.sleep(0.1)
+    raise TimeoutError(f"the server never logged {pattern}")
+
+
+def sign_in(email):
+    person = Person()
+    person.call("account/sign_in", email=email, password="a-password")
+    return person
+
+
+def invite_architect(office):
+    office.call("people/invite", email="salma@example.com", post={"name": "Salma", "role": "architect"})
+    Person().call("reset/set_password", code=from_log(r"/reset#(\w+)"), password="a-password")
+    return sign_in("salma@example.com")
+
+
+def fill(office, architect):
+    """Half of the repairs are new and rated, and the rest have missed ten years of visits."""
+    workshops = [
+        office.call("workshops/add", profile={"name": f"Workshop {n}", "quarter": "Rcif"})
+        for n in range(WORKSHOPS)
+    ]
+    commissioner = office.call("repairs/commissioners")[0]["id"]
+    for n in range(REPAIRS):
+        is_new = n < REPAIRS // 2
+        work = {
+            "workshop_id": workshops[n % WORKSHOPS],
+            "craft": CRAFTS[n % 3],
+            "finished_on": str(datetime.date.today() - datetime.timedelta(2 if is_new else 3650)),
+            "commissioner_id": commissioner,
+        }
+        details = {"title": f"Repair {n}", "building": "Dar", "quarter": "Rcif", "work": work}
+        repair = office.call("repairs/add", details=details)
+        if is_new:
+            opinion = {"score": 1 + n % 5, "remarks": LONGEST_TEXT}
+            architect.call("reviews/add", repair_id=repair, age=0, opinion=opinion)
+
+
+def check_lists(architect):
+    assert len(architect.timed("repairs/list")) == REPAIRS
+    assert architect.timed("feed/page", filter="latest", wanted=1)["page_count"] == 50
+    architect.timed("to_do/counts")
+    for league in architect.timed("rankings/leagues"):
+        # Each workshop always got the same score, so eight of them share each of five places.
+        places = [placing["place"] for placing in league["rankings"][0]["placings"]]
+        assert places == [1] * 8 + [9] * 8 + [17] * 8 + [25] * 8 + [33] * 8, places
+
+
+def check_photograph(architect):
+    def newest():
+        return architect.call("feed/page", filter="latest", wanted=1)["items"][0]["review"]["entry"]
+
+    review = newest()["id"]
+    picture = b"\xff\xd8\xff\xe0" + os.urandom(10_000_000 - 4)
+    part = b'--edge\r\nContent-Disposition: form-data; name="%s"%s\r\n\r\n%s\r\n'
+    form = part % (b"arguments", b"", json.dumps({"id": review, "photo": 1}).encode())
+    form += part % (b"photo", b'; filename="a.jpg"', picture) + b"--edge--\r\n"
+    architect.fetch("/_calls/photos/add", form, "multipart/form-data; boundary=edge")
+    address = f"/photos/{review['repair_id']}/0/{review['architect_id']}/{newest()['photo_ids'][0]}"
+    assert architect.fetch(address) == picture
+
+
+def main():
+    settings = {"ADMIN_EMAIL": "office@example.com", "ADMIN_PASSWORD": "a-password", "SMTP": "log"}
+    with open("server.log", "w") as log:
+        server = subprocess.Popen(os.environ["PROGRAM"], env=os.environ | settings, stdout=log, stderr=log)
+    try:
+        from_log(r"ready (\d+)")
+        office = sign_in("office@example.com")
+        architect = invite_architect(office)
+        fill(office, architect)
+        check_lists(architect)
+        check_photograph(architect)
+    finally:
+        server.terminate()
+        server.wait()
+
+
+main()

@@ -9,6 +9,7 @@ The brief leaves these open. Each says what the app does until the owner decides
 4. **May a visit be written up afterwards?** No. A review is dated on the day that it's saved, since a date that could be typed would let a missed visit be filled in. So paper reviews from earlier years can't be entered either.
 5. **May workshop heads see how other workshops do?** They see every ranking and its chart, but no other workshop's repairs or reviews.
 6. **Is one repair enough to be ranked on?** Yes, but a place that rests on fewer than three is marked.
+7. **What if a rated repair turns out to have the wrong workshop, date or commissioner?** That can be corrected only if its reviews are withdrawn while their visit is open. After that, the office can only end its visits and record it again, and the old ratings go on counting.
 
 ## Rules that must always hold
 - An architect never rates a repair that they commissioned.

@@ -112,3 +112,22 @@ test "a head reads only their own workshop, and loses it with their role"
     expect office.send(Server.workshops.get(tazi)).heads.is_empty()
   })
 }
+
+test "the list says who is active, invited or disabled" with scenarios, test_tabs {
+  play(() => {
+    (office, (architect, _), (_, leaver_id)) =
+      (signed_in("admin"), invited("Ann", :architect), invited("Bo", :architect))
+    office.send(Server.people.set_disabled(leaver_id, true))
+    for name in ["Di", "Ed"] {
+      office.send(Server.people.invite("{name}@example.com", Post { name, role: :head }))
+    }
+
+    tab = office.open_tab("/people")
+    tab.click("Change Ed")
+    tab.click("Withdraw the invitation")
+    expect tab.texts(css("td:nth-child(1), td:nth-child(3), td:nth-child(5)")).join(", ")
+      == "Ann, Architect, Active, Bo, Architect, Disabled, Conservation office, Office, Active, Di, Workshop head, Invited"
+    expect architect.open_tab("/people").texts(css("h1"))
+      == ["You don't have permission to do that."]
+  })
+}

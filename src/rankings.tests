@@ -1,5 +1,5 @@
-import test_tabs { css }
-import server/scenarios { becomes_true }
+import test_tabs { css, open_tab }
+import server/scenarios { anonymous, becomes_true }
 import ./account { signed_in }
 import ./cast { Cast, rate }
 import ./main { play }
@@ -128,5 +128,15 @@ test "a new office is told where to begin, and can try a worked example" {
     expect tab.texts(css("td .name, td .average"))
       == ["The steady hand", "4.00", "The polisher", "2.67"]
     expect tab.texts(unranked) == ["The far quarter", "3 visits missed"]
+  })
+}
+
+test "a visitor gets the sign-in form, and no ranking" {
+  play(() => {
+    cast = Cast()
+    rate(cast.salma, cast.record("Door"), 0, 4)
+    expect anonymous().send(Server.rankings.leagues()) fails e and e.kind is :signed_out
+    tab = open_tab("/")
+    expect tab.is_visible("Sign in") and not tab.received_text().contains("Tazi")
   })
 }

@@ -46,3 +46,13 @@ test "after the rains a repair is due again, until any architect has rated it" {
     expect salmas.count(css("nav .badge")) == 0
   })
 }
+
+test "when the rains come back, the next visits are those of the following May" {
+  play(() => {
+    var cast = Cast()
+    cast.skip_to("2027-11-01")
+    tab = cast.driss.open_tab("/visits")
+    expect tab.has_text(css(".seasons"), "Only new repairs are rated until 1 May 2028.")
+    expect tab.texts(css(".seasons .dry")) == ["May", "Jun", "Jul", "Aug", "Sep", "Oct"]
+  })
+}

@@ -89,3 +89,17 @@ test "a head sees how each of their repairs has aged, and their place at each ag
     expect tab.is_visible("Tile after 2 rainy seasons")
   })
 }
+
+test "a workshop's crafts are charted apart" with scenarios, test_tabs {
+  play(() => {
+    var cast = Cast()
+    three_years(edit cast)
+    tab = cast.salma.open_tab("/workshops")
+    tab.click("Bennani")
+    expect tab.texts(css("main h2")) == ["Timber", "Tile", "Its repairs"]
+    for (craft, title) in [("timber", "Ceiling"), ("tile", "Pool")] {
+      points = "svg[aria-label*={craft}] .faint circle"
+      expect tab.count(css(points)) == 2 and tab.count(css("{points}[data-tip^={title}]")) == 2
+    }
+  })
+}

@@ -20,6 +20,7 @@ h2 { font: 700 1.35rem / 1.25 var(--font-heading) }
 main > section { border-top: 1px solid var(--border); padding-top: 1.5rem }
 .prose { width: fit-content; max-width: 68ch; white-space: pre-line; overflow-wrap: anywhere }
 [role=tab] i { margin-inline-start: 0.2rem; font-family: var(--font-heading); font-weight: 400 }
+.refusal { display: grid; justify-items: center; gap: 1rem; max-width: 36rem; margin-inline: auto; padding: 20vh 1rem 0; text-align: center }
 .slim { max-width: 28rem }
 .two-lines small { display: block; color: var(--muted-foreground); font-weight: 400 }
 .repair-form { max-width: 46rem }

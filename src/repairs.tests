@@ -145,6 +145,7 @@ test "repairs are listed newest first, and a head sees only their own" with scen
     expect not tab.is_visible("Record a repair")
     tab.visit("/repairs/{fountain}")
     expect tab.is_visible("There's no such repair among those that you can see.")
+    expect tab.count(css(".doorway")) == 0
   })
 }
 

@@ -22,13 +22,13 @@ const config = site.Config {}
 // This takes a screen's place if there's no such address, or if a query that the screen awaits is
 // refused.
 view ErrorPage(error: CallError) at else in Layout {
-  <Welcome>
-    // If a session has just ended, the layout is already offering a sign-in.
-    if error.kind is :signed_out and not Server.session_ended {
-      <SignInForm/>
-    } else {
+  // If a session has just ended, the layout is already offering a sign-in.
+  if error.kind is :signed_out and not Server.session_ended {
+    <Welcome><SignInForm/></Welcome>
+  } else {
+    <div class="refusal">
       <h1>{error.message}</h1>
       <a href="/">"Go to the rankings"</a>
-    }
-  </Welcome>
+    </div>
+  }
 }

@@ -28,6 +28,9 @@ pub fn rank(marks: [Mark], craft: Craft, age: Age) -> List<Placing> {
     }
   }
 
+  // The higher averages come first.
+  claim every i in 1..result.size { result[i - 1].standing.average >= result[i].standing.average }
+
   in_order(standings(marks.filter(mark => mark.craft == craft and mark.age == age)))
 }
 

@@ -16,8 +16,8 @@ import ./visits_screen
 import ./workshop_screen
 import ./workshops_screen
 
-// The page's settings, which an ordinary app leaves as they are.
-const config = site.Config {}
+// The browser draws every screen, so that dates follow the language in index.html.
+const config = site.Config { render: :in_browser }
 
 // This takes a screen's place if there's no such address, or if a query that the screen awaits is
 // refused.

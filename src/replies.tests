@@ -68,15 +68,15 @@ test "a reply always sits under the words that it answered" {
 
 test "of two replies and a withdrawal that are sent at once, exactly one succeeds" {
   play(() => {
+    cast = Cast()
+    (seen, (son, _)) =
+      (Seen.of(reviewed_door(cast)), invited("Anas", :head, workshop_id: cast.tazi))
+    requests = [
+      cast.driss.new_call(Server.replies.add(seen, "It's the damp.")),
+      son.new_call(Server.replies.add(seen, "We'll mend it.")),
+      cast.salma.new_call(Server.reviews.withdraw(seen)),
+    ]
     simulate(only: [], () => {
-      cast = Cast()
-      (seen, (son, _)) =
-        (Seen.of(reviewed_door(cast)), invited("Anas", :head, workshop_id: cast.tazi))
-      requests = [
-        cast.driss.new_call(Server.replies.add(seen, "It's the damp.")),
-        son.new_call(Server.replies.add(seen, "We'll mend it.")),
-        cast.salma.new_call(Server.reviews.withdraw(seen)),
-      ]
       statuses = tasks.map_index(3, i => requests[i].send().status())
       expect statuses == [200, 400, 403]
         or statuses == [400, 200, 403]

@@ -96,18 +96,18 @@ test "a rated repair can be renamed, but not redated or deleted" {
 
 test "if the office names an architect as commissioner while they rate, just one succeeds" {
   play(() => {
+    cast = Cast()
+    door = cast.record("Door")
+    details = cast.office.send(Server.repairs.get(door)).entry.details
+    work = Work { ..details.work, commissioner_id: people.id_of(cast.office, "salma") }
+    requests = [
+      cast.office.new_call(Server.repairs.update(door, Edit.of(details, Details {
+        ..details,
+        work,
+      }))),
+      cast.salma.new_call(Server.reviews.add(door, 0, cracked)),
+    ]
     simulate(only: [], () => {
-      cast = Cast()
-      door = cast.record("Door")
-      details = cast.office.send(Server.repairs.get(door)).entry.details
-      work = Work { ..details.work, commissioner_id: people.id_of(cast.office, "salma") }
-      requests = [
-        cast.office.new_call(Server.repairs.update(door, Edit.of(details, Details {
-          ..details,
-          work,
-        }))),
-        cast.salma.new_call(Server.reviews.add(door, 0, cracked)),
-      ]
       statuses = tasks.map_index(2, i => requests[i].send().status())
       expect statuses == [200, 403] or statuses == [400, 200]
     })

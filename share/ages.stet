@@ -52,6 +52,13 @@ pub proof fn visits_never_reopen(finished: Date, first: Date, between: Date, las
 pub data Window { opens: Date, closes: Date }
 
 pub fn window(finished: Date, age: Age) -> Window {
+  // The days that are shown for a visit are just those on which a review counts for its age.
+  claim every day: Date {
+    (result.opens <= day <= result.closes) == (age_on(finished, day) == age)
+  }
+
+  claim result.opens <= result.closes
+
   if age > 0 { return dry_months(first_visit_year(finished) + age - 1) }
   Window { opens: finished, closes: Date.from_day_number(finished.day_number() + days_new) }
 }

@@ -26,9 +26,27 @@ pub type Average = Int where 100 <= it <= 500
 // Every count from 1 to 16 divides this, so one repair's average loses nothing to rounding.
 const parts = 720_720
 
+// Whether `value` is the mean of each rated repair's own mean, to the nearest hundredth, with a
+// half going up. It's false if no repair has a score.
+pub spec fn is_average(value: Int, repairs: [List<Score>]) -> Bool {
+  total = repairs.sum(scores => mean_in_parts(scores))
+  whole = repairs.count(scores => scores.size > 0) * 720_720
+  (2 * value - 1) * whole <= 200 * total < (2 * value + 1) * whole
+}
+
+// One repair's mean, in 720,720ths. It's exact for up to 16 scores, and rounded down beyond that.
+spec fn mean_in_parts(scores: [Score]) -> Int {
+  claim if scores.size <= 16 { result * scores.size == scores.sum() * 720_720 }
+
+  if scores.size == 0 { 0 } else { scores.sum() * 720_720 / scores.size }
+}
+
 // The average of several repairs, each given as its scores. A repair counts once, however many
 // architects rated it, and one that has no scores doesn't count.
 pub fn average(repairs: [List<Score>]) -> Average? {
+  claim (result is none) == (every scores in repairs { scores.is_empty() })
+  claim if result is some(value) { is_average(value, repairs) }
+
   var total = 0, count = 0
   for scores in repairs {
     if scores.is_empty() { continue }

@@ -7,10 +7,39 @@ pub data Rating { age: Age, score: Score }
 pub type Outcome = rated(Average) | due | missed | to_come
 pub data Visit { key age: Age, window: Window, outcome: Outcome }
 
+// Whether `visit` is a true account, as of `today`, of a repair that has these ratings.
+pub spec fn is_true_visit(visit: Visit, finished: Date, ratings: [Rating], today: Date) -> Bool {
+  made_then = ratings.filter(rating => rating.age == visit.age).map(rating => rating.score)
+  has_its_days = every day: Date {
+    (visit.window.opens <= day <= visit.window.closes) == (ages.age_on(finished, day) == visit.age)
+  }
+
+  has_its_outcome = match visit.outcome {
+    :rated(average) => made_then.size > 0 and scores.is_average(average, [made_then])
+    :due => made_then.size == 0 and ages.age_on(finished, today) == visit.age
+    :missed => made_then.size == 0 and visit.window.closes < today
+    :to_come => made_then.size == 0 and today < visit.window.opens
+  }
+
+  visit.window.opens <= visit.window.closes and has_its_days and has_its_outcome
+}
+
 // Every visit that has opened, and then the next one. Each is at the index of its age.
 pub fn schedule(finished: Date, ratings: [Rating], today: Date) -> List<Visit> {
+  claim every age, visit in result { visit.age == age }
+  claim every visit in result { is_true_visit(visit, finished, ratings, today) }
+  claim result.size > 0
+  claim every age, visit in result { (today < visit.window.opens) == (age == result.size - 1) }
+
+  // No visit that has opened is left out, so none that's due or missed goes unlisted.
+  claim every day: Date {
+    if day <= today and ages.age_on(finished, day) is some(age) { age < result.size }
+  }
+
   var visits = List<Visit>()
   loop {
+    invariant every visit in visits { is_true_visit(visit, finished, ratings, today) }
+
     age = visits.size
     window = ages.window(finished, age)
     visits.push(Visit { age, window, outcome: outcome_at(age, window, ratings, today) })
@@ -21,6 +50,11 @@ pub fn schedule(finished: Date, ratings: [Rating], today: Date) -> List<Visit> {
 fn outcome_at(age: Age, window: Window, ratings: [Rating], today: Date) -> Outcome {
   // A visit has a score only if the repair was rated at that very age.
   claim (result is :rated(_)) == (any rating in ratings { rating.age == age })
+
+  // The score comes from those ratings alone.
+  claim if result is :rated(average) {
+    scores.is_average(average, [ratings.filter(it => it.age == age).map(it => it.score)])
+  }
 
   made_then = ratings.filter(rating => rating.age == age).map(rating => rating.score)
   if scores.average([made_then]) is some(average) { return :rated(average) }

@@ -58,6 +58,26 @@ pub data Repair { details: Details, retirement: Retirement? = none }
 pub fn Repair.age_on(self, day: Date) -> Age? { ages.age_on(@details.work.finished_on, day) }
 
 pub fn Repair.schedule(self, ratings: [Rating], today: Date) -> List<Visit> {
+  // Time stops for a repair on the day that its visits are ended.
+  spec last_day = @retirement?.day else today
+  claim every visit in result {
+    visits.is_true_visit(visit, @details.work.finished_on, ratings, last_day)
+  }
+
+  claim result.all_distinct(visit => visit.age)
+
+  // From then on it's never due, and it misses no more visits.
+  claim if @retirement is some(ended) {
+    every visit in result {
+      visit.outcome is :rated(_) or (visit.outcome == :missed and visit.window.closes < ended.day)
+    }
+  }
+
+  // Ending its visits hides none that was made or missed.
+  claim every visit in visits.schedule(@details.work.finished_on, ratings, last_day) {
+    if @retirement is none or visit.outcome is not :due | :to_come { result.has(visit) }
+  }
+
   finished = @details.work.finished_on
   retirement = @retirement else return visits.schedule(finished, ratings, today)
   visits.schedule(finished, ratings, retirement.day)

@@ -6,25 +6,73 @@ import ../share/ages { Age }
 import ../share/crafts { Craft }
 import ../share/league { Contender, League }
 import ../share/ranking { Mark }
-import ../share/visits { Visit }
+import ../share/visits { Rating, Visit }
 import ./access
 import ./calendar
 import ./records { Repair }
 import ./state { State }
 
 export query leagues(user: User, now: Now, db: State) -> List<League> {
+  claim succeeds and result.map(it => it.craft) == Craft.all
+  claim succeeds and every served in result { served.is_ranked_on(saved_marks(db, served.craft)) }
+
   today = calendar.today(now)
   Craft.all.map(craft => league_of(db, user, craft, today))
 }
 
+// One mark for each saved review of each workshop's repairs in this craft.
+spec fn saved_marks(db: State, craft: Craft) -> [Mark] {
+  db.workshops.entries().flat_map(((id, _)) => workshop_marks(db, id, craft))
+}
+
+spec fn workshop_marks(db: State, workshop_id: Text, craft: Craft) -> [Mark] {
+  saved_repairs(db, workshop_id, craft)
+    .flat_map(((repair_id, _)) => repair_marks(db, workshop_id, repair_id, craft))
+}
+
+spec fn repair_marks(db: State, workshop_id: Text, repair_id: Text, craft: Craft) -> [Mark] {
+  db.saved_ratings(repair_id)
+    .map(Rating { age, score } => Mark { workshop_id, repair_id, craft, age, score })
+}
+
+spec fn saved_repairs(db: State, workshop_id: Str, craft: Craft) -> [(Text, Repair)] {
+  db.repairs.entries()
+    .filter(((_, repair)) => repair.details.work.workshop_id == workshop_id)
+    .filter(((_, repair)) => repair.details.work.craft == craft)
+}
+
 fn league_of(db: State, user: User, craft: Craft, today: Date) -> League {
+  claim result.craft == craft and result.is_ranked_on(saved_marks(db, craft))
+
+  // The page names a placing by its contender, and would drop one that had none.
+  claim every (id, _) in db.workshops.entries() {
+    if saved_repairs(db, id, craft).size > 0 {
+      any contender in result.contenders { contender.id == id }
+    }
+  }
+
+  claim every contender in result.contenders {
+    db.workshops.row(contender.id)?.profile.name == contender.name
+  }
+
   var contenders = List<Contender>(), marks = List<Mark>()
-  for workshop in db.workshops.all() {
-    id = workshop.key()
+  workshops = db.workshops.all().to_list()
+  for done, (id, workshop) in workshops {
+    invariant identical(
+      marks,
+      workshops[..done].flat_map(((it, _)) => workshop_marks(db, it, craft)),
+    )
+
     repairs = repairs_in(db, id, craft)
     if repairs.is_empty() { continue }
     var missed = List<Age>()
-    for (repair_id, repair) in repairs {
+    spec earlier = marks
+    for at, (repair_id, repair) in repairs {
+      invariant identical(
+        marks,
+        earlier + repairs[..at].flat_map(((it, _)) => repair_marks(db, id, it, craft)),
+      )
+
       ratings = db.ratings_of(repair_id)
       marks.append(ratings.map(rating => Mark {
         workshop_id: id,
@@ -37,7 +85,7 @@ fn league_of(db: State, user: User, craft: Craft, today: Date) -> League {
       missed.append(missed_ages(repair.schedule(ratings, today)))
     }
 
-    (name, may_open) = (workshop.value().profile.name, access.may_read(db, user, id))
+    (name, may_open) = (workshop.profile.name, access.may_read(db, user, id))
     contenders.push(Contender { id, name, missed: missed.sorted(), may_open })
   }
 
@@ -46,7 +94,22 @@ fn league_of(db: State, user: User, craft: Craft, today: Date) -> League {
 
 // A workshop's repairs in one craft, each with its id.
 fn repairs_in(db: State, workshop_id: Str, craft: Craft) -> List<(Text, Repair)> {
+  claim identical(result, saved_repairs(db, workshop_id, craft))
+
   repairs = db.repairs.all_with_key(it => it.workshop, workshop_id).to_list()
+
+  // The index and the filter have the same rows, and both are in the order of their keys.
+  spec saved =
+    db.repairs.entries().filter(((_, repair)) => repair.details.work.workshop_id == workshop_id)
+  prove every row in repairs { db.repairs.entries().has(row) }
+  prove every row in repairs { saved.has(row) }
+  prove every (id, repair) in saved {
+    identical(db.repairs.row(id), some(repair)) and repair.details.work.workshop_id == workshop_id
+  }
+
+  prove every (id, _) in saved { db.repairs.rows_with(it => it.workshop, workshop_id).has(id) }
+  prove every row in saved { repairs.has(row) }
+  proof same_members_sorted(repairs, saved, (a, b) => a.0 < b.0)
   repairs.filter(((_, repair)) => repair.details.work.craft == craft)
 }
 

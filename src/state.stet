@@ -36,8 +36,29 @@ pub fn State.is_rated(self, repair_id: Str) -> Bool {
   @reviews.count_under(repair_id) > 0
 }
 
+// One rating for each saved review of this repair.
+pub spec fn State.saved_ratings(self, repair_id: Str) -> [Rating] {
+  @reviews.entries()
+    .filter(((key, _)) => key.0 == repair_id)
+    .map(((key, review)) => Rating { age: key.1, score: review.score })
+}
+
 pub fn State.ratings_of(self, repair_id: Str) -> List<Rating> {
-  @reviews.all().under(repair_id).map(row => Rating { age: row.key().1, score: row.value().score })
+  claim identical(result, @saved_ratings(repair_id))
+
+  found = @reviews.all().under(repair_id).to_list()
+
+  // The walk and the filter have the same rows, and both are in the order of their keys.
+  spec saved = @reviews.entries().filter(((key, _)) => key.0 == repair_id)
+  prove every (key, review) in found {
+    key.0 == repair_id and identical(@reviews.row(key), some(review))
+  }
+
+  prove every row in found { @reviews.entries().has(row) }
+  prove every row in found { saved.has(row) }
+  prove every row in saved { found.has(row) }
+  proof same_members_sorted(found, saved, (a, b) => a.0 < b.0)
+  found.map(((key, review)) => Rating { age: key.1, score: review.score })
 }
 
 pub const database = saved_state.Database<State>.new()

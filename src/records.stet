@@ -107,5 +107,9 @@ pub data Photo { id: Text, file: Private<SavedFile> }
 // The score goes into rankings that everyone sees. The rest belongs to the repair's workshop.
 pub data Review { score: Score, made_on: Date, remarks: Private<Remarks>, photos: List<Photo> = [] }
 
+pub fn Review.is_filed_under(self, workshop_id: Str) -> Bool {
+  @remarks.owner == workshop_id and @photos.all(photo => photo.file.owner == workshop_id)
+}
+
 // A reply has the key of the review that it answers.
 pub data Reply { head_id: Text, made_on: Date, words: Private<Remarks> }

@@ -142,7 +142,7 @@ pub State is saved_state.Stored {
 
   // These are true of all the rows, so a new release also tests them on the rows that it finds.
   fn invariants(before: State, after: State, edit checks: saved_state.Checks) {
-    State { workshops, repairs, reviews, .. } = after
+    State { workshops, repairs, reviews, replies, .. } = after
 
     has_workshop = repairs.all_new_values(
       before.repairs,
@@ -175,5 +175,30 @@ pub State is saved_state.Stored {
 
     kept_ages = checks.keeps_rule("a review counts for the age at which it was made", has_true_age)
     proved require kept_ages
+
+    // access.open goes by where words and photographs are filed. An edit keeps a review's older
+    // photographs, so it only has to keep this true. At a start there are no old rows to excuse
+    // one.
+    is_review_filed = reviews.all_changes(
+      before.reviews,
+      ((repair_id, _, _), old_review, new_review) => {
+        review = new_review else return true
+        workshop_id = repairs.get(repair_id)?.details.work.workshop_id else return false
+        review.is_filed_under(workshop_id) or old_review?.is_filed_under(workshop_id) == false
+      },
+    )
+
+    kept_reviews_filed =
+      checks.keeps_rule("a review is filed under its repair's workshop", is_review_filed)
+    proved require kept_reviews_filed
+
+    is_reply_filed = replies.all_changes(before.replies, ((repair_id, _, _), _, new_reply) => {
+      reply = new_reply else return true
+      repairs.get(repair_id)?.details.work.workshop_id == reply.words.owner
+    })
+
+    kept_replies_filed =
+      checks.keeps_rule("a reply is filed under its repair's workshop", is_reply_filed)
+    proved require kept_replies_filed
   }
 }

@@ -1,9 +1,11 @@
 // These tests break each rule on purpose. The mutations never do, so nothing else would notice if a
 // rule were weakened or removed.
 
+import server/attachments
+import server/backend_uploads { SavedFile }
 import server/private_rows { Private }
 import ../share/ages { date }
-import ./records { Details, Profile, Work }
+import ./records { Details, Photo, Profile, Work }
 
 fn workshop_named(name: Str) -> Workshop { Workshop { profile: Profile { name, quarter: "Rcif" } } }
 
@@ -27,6 +29,13 @@ fn review_on(day: Str) -> Review {
   }
 }
 
+// Today's review, with a photograph filed under each of these workshops.
+fn review_with_photos(workshop_ids: [Str]) -> Review {
+  file = SavedFile { file: attachments.fake_file(), name: "a.png", media_type: "image/png" }
+  photos = workshop_ids.map(owner => Photo { id: "crack", file: Private(owner, file) })
+  Review { ..review_on(test_day), photos }
+}
+
 fn reply_by(head_id: Str) -> Reply {
   Reply {
     head_id,
@@ -36,6 +45,7 @@ fn reply_by(head_id: Str) -> Reply {
 }
 
 const answered: ReviewKey = ("fountain", 1, "nadia")
+const unanswered: ReviewKey = ("fountain", 1, "yasmin")
 
 // The fountain was rated when it was new, and today it has been through one rainy season.
 const test_day = "2027-06-01"
@@ -48,6 +58,7 @@ fn sample_state() -> State {
   sample.heads.insert("driss", Head { workshop_id: "bennani" })
   sample.reviews.insert(answered, review_on(test_day))
   sample.replies.insert(answered, reply_by("driss"))
+  sample.reviews.insert(unanswered, review_on(test_day))
   sample
 }
 
@@ -136,4 +147,24 @@ test "a review that has been answered is final" {
   harsher = Review { ..review_on(test_day), score: 1 }
   expect broken_rule("nadia", :architect, db => db.reviews.put(answered, harsher)) == rule
   expect broken_rule("nadia", :architect, db => db.reviews.remove(answered)) == rule
+}
+
+test "a review is filed under its repair's workshop" {
+  rule = "a review is filed under its repair's workshop"
+  author = each("yasmin", "salma")  // One edits a review, and the other adds one.
+  stray_words = Private<records.Remarks>("tazi", "Even joints.")
+  expect broken_by_review(author, review_with_photos(["bennani", "bennani"])) is none
+  expect broken_by_review(author, review_with_photos(["bennani", "tazi"])) == rule
+  expect broken_by_review(author, Review { ..review_on(test_day), remarks: stray_words }) == rule
+}
+
+fn broken_by_review(author: Str, review: Review) -> Text? {
+  broken_rule(author, :architect, db => db.reviews.put(("fountain", 1, author), review))
+}
+
+test "a reply is filed under its repair's workshop" {
+  stray = Reply { ..reply_by("driss"), words: Private<records.Remarks>("tazi", "Thank you.") }
+  key = each(answered, unanswered)
+  expect broken_rule("driss", :head, db => db.replies.put(key, stray))
+    == "a reply is filed under its repair's workshop"
 }

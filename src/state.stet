@@ -142,7 +142,7 @@ pub State is saved_state.Stored {
 
   // These are true of all the rows, so a new release also tests them on the rows that it finds.
   fn invariants(before: State, after: State, edit checks: saved_state.Checks) {
-    State { workshops, repairs, reviews, replies, .. } = after
+    State { workshops, heads, repairs, reviews, replies, .. } = after
 
     has_workshop = repairs.all_new_values(
       before.repairs,
@@ -155,6 +155,38 @@ pub State is saved_state.Stored {
 
     kept_workshops = checks.keeps_rule("a repair's workshop is in the register", has_workshop)
     proved require kept_workshops
+
+    heads_a_workshop = heads.all_new_values(
+      before.heads,
+      head => head.workshop_id,
+      id => workshops.has(id),
+    )
+      and workshops.all_changes(before.workshops, (id, _, workshop) => {
+        workshop is not none or heads.count_by(it => it.workshop, id) == 0
+      })
+
+    kept_headed = checks.keeps_rule("a head's workshop is in the register", heads_a_workshop)
+    proved require kept_headed
+
+    has_review = replies.all_changes(
+      before.replies,
+      (key, _, reply) => reply is none or reviews.has(key),
+    )
+      and reviews.all_changes(
+        before.reviews,
+        (key, _, review) => review is not none or not replies.has(key),
+      )
+    kept_reviews = checks.keeps_rule("a reply has a review", has_review)
+    proved require kept_reviews
+
+    // This doesn't use max_photos, so that a slip there would be noticed. An edit only has to keep
+    // it true, and at a start there are no old rows to excuse one.
+    has_few_photos = reviews.all_changes(before.reviews, (_, old_review, review) => {
+      (review?.photos.size else 0) <= max(4, old_review?.photos.size else 0)
+    })
+
+    kept_photos = checks.keeps_rule("a review has at most four photographs", has_few_photos)
+    proved require kept_photos
 
     // The rules keep a repair's commissioner and date from changing under these two.
     is_impartial = reviews.all_changes(

@@ -56,6 +56,8 @@ fn sample_state() -> State {
   sample.repairs.insert("fountain", repair_by("bennani"))
   sample.reviews.insert(("fountain", 0, "salma"), review_on("2026-06-20"))
   sample.heads.insert("driss", Head { workshop_id: "bennani" })
+  sample.workshops.insert("alami", workshop_named("Alami"))
+  sample.heads.insert("anas", Head { workshop_id: "alami" })
   sample.reviews.insert(answered, review_on(test_day))
   sample.replies.insert(answered, reply_by("driss"))
   sample.reviews.insert(unanswered, review_on(test_day))
@@ -167,4 +169,26 @@ test "a reply is filed under its repair's workshop" {
   key = each(answered, unanswered)
   expect broken_rule("driss", :head, db => db.replies.put(key, stray))
     == "a reply is filed under its repair's workshop"
+}
+
+test "a head's workshop is in the register" {
+  rule = "a head's workshop is in the register"
+  expect broken_rule("ann", :office, db => db.heads.put("driss", Head { workshop_id: "alami" }))
+    is none
+  expect broken_rule("ann", :office, db => db.heads.put("driss", Head { workshop_id: "tazi" }))
+    == rule
+  expect broken_rule("ann", :office, db => db.workshops.remove("alami")) == rule
+}
+
+test "a reply has a review" {
+  key: ReviewKey = ("fountain", 1, "omar")
+  expect broken_rule("driss", :head, db => db.replies.put(key, reply_by("driss")))
+    == "a reply has a review"
+}
+
+test "a review has at most four photographs" {
+  author = each("yasmin", "salma")
+  expect broken_by_review(author, review_with_photos(["bennani"; 4])) is none
+  expect broken_by_review(author, review_with_photos(["bennani"; 5]))
+    == "a review has at most four photographs"
 }

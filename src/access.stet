@@ -123,7 +123,12 @@ pub fn permit_change(db: State, user: User, key: ReviewKey, today: Date) {
 // ## Replies
 
 pub fn may_reply(db: State, user: User, answered: Repair) -> Bool {
-  db.workshop_headed_by(user.id) == answered.details.work.workshop_id
+  claim result
+    == (user.role == Role.head.rank
+      and db.heads.row(user.id)?.workshop_id == answered.details.work.workshop_id)
+
+  user.role == Role.head.rank
+    and db.workshop_headed_by(user.id) == answered.details.work.workshop_id
 }
 
 // Returns the id of the workshop whose repair this review is of, if `user` may reply for it.

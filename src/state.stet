@@ -86,13 +86,23 @@ pub State is saved_state.Stored {
     is_office = tx.role >= Role.office.rank
 
     only_own_name = names.all_changes(before.names, (id, _, _) => id == tx.user_id)
-    tx.guard_rule("only the office can set someone else's name", only_own_name or is_office)
+    kept_names =
+      tx.keeps_rule("only the office can set someone else's name", only_own_name or is_office)
+    proved require kept_names
 
     only_office = workshops.all_changes(before.workshops, (_, _, _) => is_office)
       and heads.all_changes(before.heads, (_, _, _) => is_office)
       and repairs.all_changes(before.repairs, (_, _, _) => is_office)
     kept_register = tx.keeps_rule("only the office keeps the register", only_office)
     proved require kept_register
+
+    // The prover doesn't follow the library's accounts, so this one is only checked as it runs.
+    roles_fit = heads.all_changes(before.heads, (id, _, head) => {
+      head is none or tx.members.get(id)?.role == Role.head.rank
+    })
+      and tx.members.new_roles()
+        .all(given => given.role == Role.head.rank or not heads.has(given.id))
+    tx.guard_rule("whoever heads a workshop has the role of head", roles_fit)
 
     only_author = reviews.all_changes(before.reviews, ((_, _, architect_id), _, _) => {
       architect_id == tx.user_id and tx.role == Role.architect.rank
@@ -124,6 +134,7 @@ pub State is saved_state.Stored {
 
     only_head = replies.all_changes(before.replies, ((repair_id, _, _), _, reply) => {
       reply?.head_id == tx.user_id
+        and tx.role == Role.head.rank
         and repairs.get(repair_id) is some(repair)
         and before.workshop_headed_by(tx.user_id) == repair.details.work.workshop_id
     })

@@ -1,6 +1,7 @@
 // These tests break each rule on purpose. The mutations never do, so nothing else would notice if a
 // rule were weakened or removed.
 
+import error
 import server/attachments
 import server/backend_uploads { SavedFile }
 import server/private_rows { Private }
@@ -71,7 +72,7 @@ fn broken_rule(user_id: Str, role: Role, make_edit: fn(edit State)) -> Text? {
   var tx = saved_state.fake_tx(user_id, date(test_day).start_of_day() + 12h, role.rank)
   make_edit(edit after)
   saved_state.run_rules(before, after, edit tx)
-  tx.broken_rule.map(error => "{error.text()}")
+  tx.broken_rule.map(broken => "{broken.text()}")
 }
 
 test "only the office can set someone else's name" {
@@ -141,6 +142,10 @@ test "only a workshop's head replies for it, in their own name" {
   expect broken_rule("driss", :head, db => db.replies.put(key, reply_by("hassan"))) == rule
   expect broken_rule("hassan", each(Role.all), db => db.replies.put(key, reply_by("hassan")))
     == rule
+  for role in [Role.architect, Role.office] {
+    expect broken_rule("driss", role, db => db.replies.put(key, reply_by("driss"))) == rule
+  }
+
   expect broken_rule("driss", :head, db => db.replies.remove(answered)) == rule
 }
 
@@ -171,13 +176,42 @@ test "a reply is filed under its repair's workshop" {
     == "a reply is filed under its repair's workshop"
 }
 
+// Like broken_rule, where the office edits the rows or the role of someone who has a real account.
+// They start with the role of head, and head Alami.
+fn broken_for_head(make_edit: fn(edit State, edit Tx, Text) fails error.Error) -> Text? {
+  var tx = saved_state.fake_tx("ann", date(test_day).start_of_day(), Role.office.rank)
+  id = members.add_account(edit tx, "hassan", members.no_password(), database).id
+  var before = sample_state()
+  before.heads.insert(id, Head { workshop_id: "alami" })
+  var after = copy before
+  make_edit(edit after, edit tx, id)
+  saved_state.run_rules(before, after, edit tx)
+  tx.broken_rule.map(broken => "{broken.text()}")
+}
+
+fn give_role(edit tx: Tx, id: Str, role: Role) {
+  members.set_role(edit tx, id, role.rank, members.allowed_by_app(), database)
+}
+
 test "a head's workshop is in the register" {
   rule = "a head's workshop is in the register"
-  expect broken_rule("ann", :office, db => db.heads.put("driss", Head { workshop_id: "alami" }))
-    is none
-  expect broken_rule("ann", :office, db => db.heads.put("driss", Head { workshop_id: "tazi" }))
-    == rule
+  expect broken_for_head((db, _, id) => db.heads.put(id, Head { workshop_id: "bennani" })) is none
+  expect broken_for_head((db, _, id) => db.heads.put(id, Head { workshop_id: "tazi" })) == rule
   expect broken_rule("ann", :office, db => db.workshops.remove("alami")) == rule
+}
+
+test "whoever heads a workshop has the role of head" {
+  (other, rule) =
+    (each(Role.architect, Role.office), "whoever heads a workshop has the role of head")
+  expect broken_for_head((_, tx, id) => give_role(edit tx, id, :head)) is none
+  expect broken_for_head((_, tx, id) => give_role(edit tx, id, other)) == rule
+  expect broken_for_head((db, tx, id) => {
+    give_role(edit tx, id, other)
+    db.heads.remove(id)
+  }) is none
+
+  expect broken_rule("ann", :office, db => db.heads.put("nobody", Head { workshop_id: "alami" }))
+    == rule
 }
 
 test "a reply has a review" {

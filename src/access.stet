@@ -14,7 +14,15 @@ pub fn role_of(user: User) -> Role { roles.with_rank(user.role) }
 // ## Workshops
 
 // Architects and the office read every workshop's records, and a head reads only their own.
+pub spec fn is_reader(db: State, user: User, workshop_id: Str) -> Bool {
+  user.role == Role.office.rank
+    or user.role == Role.architect.rank
+    or db.heads.row(user.id)?.workshop_id == workshop_id
+}
+
 pub fn may_read(db: State, user: User, workshop_id: Str) -> Bool {
+  claim result == is_reader(db, user, workshop_id)
+
   role_of(user) != :head or db.workshop_headed_by(user.id) == workshop_id
 }
 
@@ -23,22 +31,40 @@ pub fn workshop_ids(db: State, user: User) -> List<Text> {
 }
 
 pub fn workshop(db: State, user: User, id: Str) -> Workshop {
+  claim succeeds == (db.workshops.row(id) is not none and is_reader(db, user, id))
+  claim if succeeds { db.workshops.row(id) == result }
+
   if may_read(db, user, id) and db.workshops.get(id) is some(saved) { return saved }
   fail calls.not_found("There's no such workshop among those that you can see.")
 }
 
 // ## Repairs
 
+pub spec fn reads_repair(db: State, user: User, id: Str) -> Bool {
+  db.repairs.row(id) is some(saved) and is_reader(db, user, saved.details.work.workshop_id)
+}
+
 pub fn repair_ids(db: State, user: User) -> List<Text> {
+  claim if succeeds {
+    every id in result { reads_repair(db, user, id) }
+  }
+
   workshop_ids(db, user).flat_map(id => repair_ids_of(db, user, id))
 }
 
 pub fn repair_ids_of(db: State, user: User, workshop_id: Str) -> List<Text> {
+  claim if succeeds {
+    every id in result { reads_repair(db, user, id) }
+  }
+
   _ = workshop(db, user, workshop_id)
   db.repairs.all_with_key(it => it.workshop, workshop_id).keys()
 }
 
 pub fn repair(db: State, user: User, id: Str) -> Repair {
+  claim succeeds == reads_repair(db, user, id)
+  claim if succeeds { db.repairs.row(id) == result }
+
   if db.repairs.get(id) is some(saved) and may_read(db, user, saved.details.work.workshop_id) {
     return saved
   }
@@ -49,26 +75,31 @@ pub fn repair(db: State, user: User, id: Str) -> Repair {
 // ## Reviews
 
 pub fn review_keys(db: State, user: User, repair_id: Str) -> List<ReviewKey> {
+  claim succeeds == reads_repair(db, user, repair_id)
+
   _ = repair(db, user, repair_id)
   db.reviews.all().under(repair_id).keys()
 }
 
 pub fn all_review_keys(db: State, user: User) -> List<ReviewKey> {
+  claim if succeeds {
+    every key in result { reads_repair(db, user, key.0) }
+  }
+
   repair_ids(db, user).flat_map(id => db.reviews.all().under(id).keys())
 }
 
 pub fn review(db: State, user: User, key: ReviewKey) -> Review {
+  claim succeeds == (reads_repair(db, user, key.0) and db.reviews.row(key) is not none)
+  claim if succeeds { identical(db.reviews.row(key), some(result)) }
+
   _ = repair(db, user, key.0)
   db.reviews.get(key) else fail calls.not_found("That review has been withdrawn.")
 }
 
 // This is the only way to read the words and photographs that belong to a workshop.
 pub fn open<T: Copy + Owned>(db: State, user: User, hidden: Private<T>) -> T {
-  claim if succeeds {
-    user.role == Role.office.rank
-      or user.role == Role.architect.rank
-      or db.heads.row(user.id)?.workshop_id == hidden.owner
-  }
+  claim succeeds == is_reader(db, user, hidden.owner)
 
   if not may_read(db, user, hidden.owner) { fail calls.not_found() }
   hidden.read(private_rows.read_as(hidden.owner)) else panic("that's its owner's Reader")

@@ -17,6 +17,12 @@ pub data FeedPage { items: List<FeedItem>, number: Size, page_count: Size }
 const page_size = 20
 
 export query page(user: User, now: Now, db: State, filter: Filter, wanted: Int) -> FeedPage {
+  claim if succeeds {
+    every item in result.items {
+      access.reads_repair(db, user, item.review.entry.id.repair_id)
+    }
+  }
+
   keys = access.all_review_keys(db, user).filter(key => passes(db, user, key, filter))
   newest_first = keys.sorted_by(key => last_news(db, user, key)).reversed()
   page_count = max(1, keys.size.ceil_div(page_size))

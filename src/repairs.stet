@@ -28,21 +28,51 @@ pub data ListedRepair {
   may_rate_at: Age?,  // the age at which the user may add a review today
 }
 
+// Whether this is a repair that `user` may read, with its own details.
+spec fn is_for(db: State, user: User, listed: ListedRepair) -> Bool {
+  Entry { id, details, retirement } = listed.entry
+  access.reads_repair(db, user, id) and db.repairs.row(id) == Repair { details, retirement }
+}
+
 export query list(user: User, now: Now, db: State) -> List<ListedRepair> {
+  claim if succeeds {
+    every listed in result { is_for(db, user, listed) }
+  }
+
   today = calendar.today(now)
   access.repair_ids(db, user).map(id => describe(db, user, id, today))
 }
 
 export query by_workshop(user: User, now: Now, db: State, workshop_id: Text) -> List<ListedRepair> {
+  claim if succeeds {
+    every listed in result { is_for(db, user, listed) }
+  }
+
   today = calendar.today(now)
   access.repair_ids_of(db, user, workshop_id).map(id => describe(db, user, id, today))
 }
 
 export query get(user: User, now: Now, db: State, id: Text) -> ListedRepair {
+  claim if succeeds { result.entry.id == id and is_for(db, user, result) }
+
   describe(db, user, id, calendar.today(now))
 }
 
 fn describe(db: State, user: User, id: Str, today: Date) -> ListedRepair {
+  claim if succeeds { result.entry.id == id and is_for(db, user, result) }
+
+  // Its visits are worked out from its own saved reviews, and no other repair's.
+  claim if succeeds {
+    every visit in result.schedule {
+      visits.is_true_visit(
+        visit,
+        result.entry.details.work.finished_on,
+        db.saved_ratings(id),
+        result.entry.retirement?.day else today,
+      )
+    }
+  }
+
   repair = access.repair(db, user, id)
   work = repair.details.work
   ListedRepair {

@@ -33,6 +33,11 @@ pub data ListedReview {
 
 // Gives a repair's reviews, from the youngest age to the oldest.
 export query of_repair(user: User, now: Now, db: State, repair_id: Text) -> List<ListedReview> {
+  claim if succeeds {
+    access.reads_repair(db, user, repair_id)
+      and every listed in result { listed.entry.id.repair_id == repair_id }
+  }
+
   today = calendar.today(now)
   access.review_keys(db, user, repair_id).map(key => describe(db, user, key, today))
 }

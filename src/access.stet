@@ -105,15 +105,18 @@ pub fn open<T: Copy + Owned>(db: State, user: User, hidden: Private<T>) -> T {
   hidden.read(private_rows.read_as(hidden.owner)) else panic("that's its owner's Reader")
 }
 
+pub spec fn is_rater(user: User, rated: Repair, age: Age, today: Date) -> Bool {
+  user.role == Role.architect.rank
+    and rated.retirement is none
+    and user.id != rated.details.work.commissioner_id
+    and ages.age_on(rated.details.work.finished_on, today) == age
+}
+
 // Returns why `user` may not rate this repair at `age` today, or none if they may. The screens ask
 // this too, so they offer only what the server would allow.
 pub fn rating_refusal(user: User, rated: Repair, age: Age, today: Date) -> Text? {
   // The rules would all hold if every review were refused, so this says exactly when one isn't.
-  claim (result is none)
-    == (user.role == Role.architect.rank
-      and rated.retirement is none
-      and user.id != rated.details.work.commissioner_id
-      and ages.age_on(rated.details.work.finished_on, today) == age)
+  claim (result is none) == is_rater(user, rated, age, today)
 
   if role_of(user) != :architect { return "Only architects rate repairs." }
   if user.id == rated.details.work.commissioner_id {
@@ -138,6 +141,12 @@ pub fn age_to_rate(db: State, user: User, repair_id: Str, today: Date) -> Age? {
 
 // Like rating_refusal, but for correcting a review or withdrawing it.
 pub fn change_refusal(db: State, user: User, key: ReviewKey, today: Date) -> Text? {
+  claim (result is none)
+    == (key.2 == user.id
+      and db.replies.row(key) is none
+      and db.repairs.row(key.0) is some(saved)
+      and is_rater(user, saved, key.1, today))
+
   (repair_id, age, architect_id) = key
   if architect_id != user.id { return "Only its author can change a review." }
   rated = db.repairs.get(repair_id) else return "That repair has been deleted."

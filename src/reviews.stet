@@ -81,6 +81,15 @@ export mutation add(
   age: Age,
   opinion: Opinion,
 ) {
+  // A review that the rules allow is accepted, with the score that was given.
+  spec own_key = (repair_id, age, user.id)
+  claim succeeds
+    == ((old db).reviews.row(own_key) is none
+      and (old db).repairs.row(repair_id) is some(rated)
+      and access.is_rater(user, rated, age, calendar.today(tx.now)))
+  claim if succeeds { db.reviews.row(own_key)?.score == opinion.score }
+  claim db.reviews.differs_only_at((old db).reviews, own_key)
+
   today = calendar.today(tx.now)
   repair = access.repair(db, user, repair_id)
   if access.rating_refusal(user, repair, age, today) is some(reason) {
@@ -102,6 +111,8 @@ export mutation correct(
   id: ReviewId,
   change: Edit<Opinion>,
 ) -> Opinion {
+  claim if succeeds { db.reviews.row(id.as_key())?.score == result.score }
+
   today = calendar.today(tx.now)
   access.permit_change(db, user, id.as_key(), today)
   saved = entry_at(db, user, id.as_key()).opinion

@@ -10,6 +10,13 @@ pub data Line { key id: Text, name: Text, color: Int, points: List<Point>, is_fa
 
 // A line for each workshop that has been rated. Its color is its place in the list of contenders.
 pub fn lines_of(league: League) -> List<Line> {
+  // Each point is that workshop's average at that very age, and never an estimate.
+  claim every line in result {
+    every point in line.points {
+      league.placing_of(line.id, point.age)?.standing.average == point.average
+    }
+  }
+
   var lines = List<Line>()
   for color, contender in league.contenders {
     points = league.rankings.filter_map(ranking => Point {

@@ -5,8 +5,8 @@ import server/two_worlds
 import ./account { joined, signed_in }
 import ./cast { Cast, rate, reviews_of }
 import ./main { play }
-import ./people { Post, invited }
-import ./photos { attach, first_photo, png }
+import ./people { Post, id_of, invited }
+import ./photos { attach, first_photo, png, upload }
 import ./repairs { details_of }
 import ./replies
 import ./reviews { Entry, Opinion }
@@ -29,6 +29,8 @@ test "only the office can tell what someone's email address is" with scenarios {
   set_time_limit(5m)
   two_worlds.run(play, worlds => {
     (office, (bo, _)) = (signed_in("admin"), invited("bo", :architect))
+    details = details_of("Door", add_workshop(office, "Tazi"), id_of(office, "admin"))
+    entry = review_with_photo(bo, office.send(Server.repairs.add(details)), "It sticks.")
     ann = Post { name: "Ann", role: :head }
     _ = worlds.secretly_either(
       owner: office,
@@ -36,6 +38,8 @@ test "only the office can tell what someone's email address is" with scenarios {
       () => office.post_call(Server.people.invite("ann@example.com", ann)),
       () => office.post_call(Server.people.invite("amy@example.com", ann)),
     )
+
+    pry([bo, anonymous()], entry)
   })
 }
 
@@ -44,8 +48,7 @@ test "a head can't tell what was written in another workshop's review, or in its
   set_time_limit(5m)
   two_worlds.run(play, worlds => {
     cast = Cast()
-    (rival, _) = invited("Hassan", :head, workshop_id: add_workshop(cast.office, "Bennani"))
-    door = cast.record("Door")
+    (rival, door) = (rival_of(cast), cast.record("Door"))
     _ = worlds.secretly_either(
       owner: cast.salma,
       outsiders: [rival, anonymous()],
@@ -53,21 +56,40 @@ test "a head can't tell what was written in another workshop's review, or in its
       () => review_and_reply(cast, door, "It creaks."),
     )
 
-    // These need several inputs to agree, which the test wouldn't manage by itself.
-    id = reviews_of(cast.salma, door)[0].entry.id
     guess = Opinion { score: 3, remarks: "It sticks." }
-    _ = rival.post_call(Server.reviews.correct(id, Edit.of(guess, guess)))
-    _ = rival.post_call(Server.reviews.withdraw(Seen.of(Entry { id, opinion: guess })))
-    _ = rival.post_call(Server.replies.add(Seen.of(Entry { id, opinion: guess }), "Ha."))
-    _ = rival.post_call(Server.replies.reword(id, Edit.of("It sticks.", "Ha.")))
+    pry([rival, anonymous()], Entry { ..reviews_of(cast.salma, door)[0].entry, opinion: guess })
   })
 }
 
+// The head of a second workshop, Bennani.
+fn rival_of(cast: Cast) -> TestClient {
+  invited("Hassan", :head, workshop_id: add_workshop(cast.office, "Bennani")).0
+}
+
+fn review_with_photo(architect: TestClient, repair_id: Str, words: Str) -> Entry {
+  rate(architect, repair_id, 0, 3, remarks: words)
+  attach(architect, reviews_of(architect, repair_id)[0].entry.id, png())
+  copy reviews_of(architect, repair_id)[0].entry
+}
+
 fn review_and_reply(cast: Cast, repair_id: Str, words: Str) -> Reply {
-  rate(cast.salma, repair_id, 0, 3, remarks: words)
-  cast.driss.post_call(
-    Server.replies.add(Seen.of(reviews_of(cast.driss, repair_id)[0].entry), words)
-  )
+  entry = review_with_photo(cast.salma, repair_id, words)
+  cast.driss.post_call(Server.replies.add(Seen.of(entry), words))
+}
+
+// Has outsiders try a guess at a review. These calls need several inputs to agree, which the test
+// wouldn't manage by itself.
+fn pry(outsiders: [TestClient], guess: Entry) {
+  Entry { id, opinion, photo_ids } = guess
+  for outsider in outsiders {
+    _ = outsider.get("/photos/{id.repair_id}/{id.age}/{id.architect_id}/{photo_ids[0]}")
+    _ = outsider.post_call(Server.replies.add(Seen.of(guess), "Ha."))
+    _ = outsider.post_call(Server.replies.reword(id, Edit.of(opinion.remarks, "Ha.")))
+    _ = outsider.post_call(Server.reviews.correct(id, Edit.of(opinion, opinion)))
+    _ = outsider.post_call(Server.photos.add(id, upload(png())))
+    _ = outsider.post_call(Server.photos.remove(id, photo_ids[0]))
+    _ = outsider.post_call(Server.reviews.withdraw(Seen.of(guess)))
+  }
 }
 
 // What an architect may use comes after `except`, so that a route that's added later is refused

@@ -18,14 +18,12 @@ pub fn png() -> List<u8> {
   ) else never
 }
 
-pub fn attach(architect: TestClient, id: ReviewId, bytes: [u8]) {
-  photo: calls.Upload<10_000_000> = calls.Upload {
-    client_file_name: "a.png",
-    client_content_type: "image/png",
-    bytes,
-  }
+pub fn upload(bytes: [u8]) -> calls.Upload<10_000_000> {
+  calls.Upload { client_file_name: "a.png", client_content_type: "image/png", bytes }
+}
 
-  architect.send(Server.photos.add(id, photo))
+pub fn attach(architect: TestClient, id: ReviewId, bytes: [u8]) {
+  architect.send(Server.photos.add(id, upload(bytes)))
 }
 
 pub fn first_photo(reader: TestClient, repair_id: Str) -> Text {

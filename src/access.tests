@@ -7,9 +7,12 @@ import ./cast { Cast, rate, reviews_of }
 import ./main { play }
 import ./people { Post, id_of, invited }
 import ./photos { attach, first_photo, png, upload }
+import ./records { Details }
 import ./repairs { details_of }
 import ./replies
+import ./retiring
 import ./reviews { Entry, Opinion }
+import ./to_do
 import ./workshops { add_workshop }
 
 // This fails if a workshop head can see or change what's another's, or use what's only for the
@@ -58,6 +61,86 @@ test "a head can't tell what was written in another workshop's review, or in its
 
     guess = Opinion { score: 3, remarks: "It sticks." }
     pry([rival, anonymous()], Entry { ..reviews_of(cast.salma, door)[0].entry, opinion: guess })
+  })
+}
+
+test "a head can't tell another workshop's repair's details, or why its visits were ended"
+    with scenarios {
+  set_time_limit(5m)
+  two_worlds.run(play, worlds => {
+    cast = Cast()
+    rival = rival_of(cast)
+    entry = review_with_photo(cast.salma, cast.record("Door"), "It sticks.")
+    first = details_of("Basin", cast.tazi, cast.karim_id)
+    second = Details {
+      ..details_of("Floor", cast.tazi, id_of(cast.office, "omar"), finished_on: "2027-02-10"),
+      building: "Fondouk Nejjarine",
+      quarter: "Rcif",
+      notes: "Relaid twice.",
+    }
+
+    id = worlds
+      .secretly_either(
+        owner: cast.driss,
+        outsiders: [rival, anonymous()],
+        () => record_and_retire(cast.office, first, "Replaced"),
+        () => record_and_retire(cast.office, second, "Collapsed"),
+      )
+      .text_at("entry.id")
+
+    _ = rival.post_call(Server.repairs.get(id))
+    pry([rival, anonymous()], entry)
+  })
+}
+
+fn record_and_retire(office: TestClient, details: Details, reason: Str) -> Reply {
+  id = office.send(Server.repairs.add(details))
+  office.send(Server.retiring.retire(Seen.of(office.send(Server.repairs.get(id)).entry), reason))
+  office.post_call(Server.repairs.get(id))
+}
+
+test "a head can't tell what another workshop's photographs show, or how many there are"
+    with scenarios {
+  set_time_limit(5m)
+  two_worlds.run(play, worlds => {
+    cast = Cast()
+    (rival, door) = (rival_of(cast), cast.record("Door"))
+    rate(cast.salma, door, 0, 3)
+    id = reviews_of(cast.salma, door)[0].entry.id
+    _ = worlds.secretly_either(
+      owner: cast.driss,
+      outsiders: [rival, anonymous()],
+      () => cast.salma.post_call(Server.photos.add(id, upload(png()))),
+      () => {
+        // With four, the next is refused for a reason of its own.
+        other_picture = concat([png(), "a crack"])
+        for _ in 0..3 { attach(cast.salma, id, other_picture) }
+        cast.salma.post_call(Server.photos.add(id, upload(other_picture)))
+      },
+    )
+
+    pry([rival, anonymous()], reviews_of(cast.salma, door)[0].entry)
+  })
+}
+
+// The first test knows a leak by a name, so it learns nothing from to_do/counts. Here a count that
+// took in another workshop's reviews would differ.
+test "a head can't tell whether another workshop has replied, even by their own count"
+    with scenarios {
+  set_time_limit(5m)
+  two_worlds.run(play, worlds => {
+    cast = Cast()
+    rival = rival_of(cast)
+    rate(cast.salma, cast.record("Pool", by: rival.send(Server.account.me()).workshop_id), 0, 4)
+    entry = review_with_photo(cast.salma, cast.record("Door"), "It sticks.")
+    _ = worlds.secretly(
+      owner: cast.driss,
+      outsiders: [rival, anonymous()],
+      () => cast.driss.post_call(Server.replies.add(Seen.of(entry), "It sticks.")),
+    )
+
+    expect rival.send(Server.to_do.counts()).replies == 1
+    pry([rival, anonymous()], entry)
   })
 }
 

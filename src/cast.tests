@@ -1,10 +1,11 @@
 // The people whom most scenes need, and short ways to have them act.
-import server/scenarios { TestClient, move_clock, wait }
+import tasks
+import server/scenarios { Call, TestClient, move_clock, wait }
 import ../share/ages { Age, date }
 import ../share/crafts { Craft }
 import ../share/scores { Score }
 import ./account { signed_in }
-import ./people { invited }
+import ./people { id_of, invited }
 import ./repairs { details_of }
 import ./reviews { ListedReview, Opinion }
 import ./workshops { add_workshop }
@@ -46,6 +47,29 @@ pub fn Cast.skip_to(edit self, day: Str) {
   wait(3s)
   (@office, @driss) = (signed_in("admin"), signed_in("driss"))
   (@karim, @salma, @omar) = (signed_in("karim"), signed_in("salma"), signed_in("omar"))
+}
+
+// Just the office, Salma and one new repair of Tazi's. A race starts from this, since a longer
+// set-up is tried in fewer orders.
+pub data SmallCast { office: TestClient, salma: TestClient, salma_id: Text, tazi: Text, door: Text }
+
+pub fn SmallCast.new() -> SmallCast {
+  (office, (salma, salma_id)) = (signed_in("admin"), invited("Salma", :architect))
+  tazi = add_workshop(office, "Tazi")
+  door = office.send(Server.repairs.add(details_of("Door", tazi, id_of(office, "admin"))))
+  SmallCast { office, salma, salma_id, tazi, door }
+}
+
+// Sends the requests at once, in many orders, and returns their statuses. That's all done again
+// with each of them setting out a moment late.
+pub fn race(requests: [Call]) -> List<Int> {
+  late = each(0..=requests.size)
+  simulate(only: [], () => {
+    tasks.map_index(requests.size, i => {
+      if i == late { wait(1ms) }
+      requests[i].send().status()
+    })
+  })
 }
 
 pub fn rate(

@@ -2,7 +2,7 @@ import calls { Edit, Seen }
 import codec
 import test_tabs { css }
 import server/scenarios { TestClient, anonymous, becomes_true, kill, start }
-import ./cast { Cast, rate, reviews_of }
+import ./cast { Cast, SmallCast, race, rate, reviews_of }
 import ./main { play }
 import ./people { invited }
 import ./replies
@@ -76,6 +76,18 @@ test "only its author adds to a review, up to four pictures, until it's answered
     expect cast.driss.send(removal) fails e and e.kind is :forbidden
     cast.driss.send(Server.replies.add(Seen.of(entry), "That crack is old."))
     expect cast.salma.send(removal) fails e and e.message.contains("has replied")
+  })
+}
+
+test "of two photographs that are sent at once for the last place, just one is kept" {
+  play(() => {
+    SmallCast { salma, salma_id, door, .. } = SmallCast()
+    rate(salma, door, 0, 3)
+    id = ReviewId { repair_id: door, age: 0, architect_id: salma_id }
+    for _ in 0..3 { attach(salma, id, png()) }
+    adding = Server.photos.add(id, upload(png()))
+    expect race([salma.new_call(adding), salma.new_call(adding)]).sorted() == [200, 400]
+    expect reviews_of(salma, door)[0].entry.photo_ids.size == 4
   })
 }
 

@@ -1,7 +1,7 @@
 import tasks
 import test_tabs { css }
 import server/scenarios
-import ./cast { Cast, rate, reviews_of }
+import ./cast { Cast, SmallCast, race, rate, reviews_of }
 import ./main { play }
 import ./people { invited }
 import ./reviews { Opinion }
@@ -68,19 +68,19 @@ test "a reply always sits under the words that it answered" {
 
 test "of two replies and a withdrawal that are sent at once, exactly one succeeds" {
   play(() => {
-    cast = Cast()
-    (seen, (son, _)) =
-      (Seen.of(reviewed_door(cast)), invited("Anas", :head, workshop_id: cast.tazi))
-    requests = [
-      cast.driss.new_call(Server.replies.add(seen, "It's the damp.")),
+    SmallCast { salma, tazi, door, .. } = SmallCast()
+    (driss, _) = invited("Driss", :head, workshop_id: tazi)
+    (son, _) = invited("Anas", :head, workshop_id: tazi)
+    rate(salma, door, 0, 2)
+    seen = Seen.of(reviews_of(salma, door)[0].entry)
+    statuses = race([
+      driss.new_call(Server.replies.add(seen, "It's the damp.")),
       son.new_call(Server.replies.add(seen, "We'll mend it.")),
-      cast.salma.new_call(Server.reviews.withdraw(seen)),
-    ]
-    simulate(only: [], () => {
-      statuses = tasks.map_index(3, i => requests[i].send().status())
-      expect statuses == [200, 400, 403]
-        or statuses == [400, 200, 403]
-        or statuses == [404, 404, 200]
-    })
+      salma.new_call(Server.reviews.withdraw(seen)),
+    ])
+    saved = reviews_of(salma, door).map(it => it.reply?.words else "")
+    expect (statuses == [200, 400, 403] and saved == ["It's the damp."])
+      or (statuses == [400, 200, 403] and saved == ["We'll mend it."])
+      or (statuses == [404, 404, 200] and saved.is_empty())
   })
 }

@@ -1,9 +1,8 @@
 import tasks
 import test_tabs { css }
 import server/scenarios { anonymous, becomes_true, kill, move_clock, start, wait }
-import ./cast { Cast, rate, reviews_of }
+import ./cast { Cast, SmallCast, race, rate, reviews_of }
 import ./main { play }
-import ./people
 import ./records { Details, Work }
 import ./repairs
 
@@ -96,21 +95,18 @@ test "a rated repair can be renamed, but not redated or deleted" {
 
 test "if the office names an architect as commissioner while they rate, just one succeeds" {
   play(() => {
-    cast = Cast()
-    door = cast.record("Door")
-    details = cast.office.send(Server.repairs.get(door)).entry.details
-    work = Work { ..details.work, commissioner_id: people.id_of(cast.office, "salma") }
-    requests = [
-      cast.office.new_call(Server.repairs.update(door, Edit.of(details, Details {
-        ..details,
-        work,
-      }))),
-      cast.salma.new_call(Server.reviews.add(door, 0, cracked)),
-    ]
-    simulate(only: [], () => {
-      statuses = tasks.map_index(2, i => requests[i].send().status())
-      expect statuses == [200, 403] or statuses == [400, 200]
-    })
+    SmallCast { office, salma, salma_id, door, .. } = SmallCast()
+    details = office.send(Server.repairs.get(door)).entry.details
+    hers = Details { ..details, work: Work { ..details.work, commissioner_id: salma_id } }
+    statuses = race([
+      office.new_call(Server.repairs.update(door, Edit.of(details, hers))),
+      salma.new_call(Server.reviews.add(door, 0, cracked)),
+    ])
+    expect statuses == [200, 403] or statuses == [400, 200]
+
+    saved = office.send(Server.repairs.get(door))
+    expect saved.is_rated == (statuses[1] == 200)
+    expect saved.entry.details == if saved.is_rated { details } else { hers }
   })
 }
 

@@ -61,6 +61,25 @@ test "a photograph outlasts a correction and a restart, and only its own worksho
   })
 }
 
+test "each address has its own photograph, and adding or removing one dates the review afresh" {
+  play(() => {
+    var cast = Cast()
+    id = reviewed_door(cast)
+    pictures = [png(), concat([png(), "a crack"])]
+    cast.skip_to("2027-03-02")
+    for picture in pictures { attach(cast.salma, id, picture) }
+    review = reviews_of(cast.driss, id.repair_id)[0]
+    addresses = review.entry.photo_ids.map(it => "/photos/{id.repair_id}/0/{id.architect_id}/{it}")
+    expect addresses.map(address => cast.driss.get(address).bytes()) == pictures
+    expect "{review.made_on}" == "2027-03-02"
+
+    cast.skip_to("2027-03-03")
+    cast.salma.send(Server.photos.remove(id, review.entry.photo_ids[0]))
+    expect addresses.map(address => cast.driss.get(address).status()) == [404, 200]
+    expect "{reviews_of(cast.driss, id.repair_id)[0].made_on}" == "2027-03-03"
+  })
+}
+
 test "only its author adds to a review, up to four pictures, until it's answered" {
   play(() => {
     cast = Cast()

@@ -3,7 +3,7 @@ import test_tabs { css }
 import server/scenarios
 import ./cast { Cast, SmallCast, race, rate, reviews_of }
 import ./main { play }
-import ./people { invited }
+import ./people { Post, id_of, invited }
 import ./reviews { Opinion }
 import ./workshops { add_workshop }
 
@@ -45,6 +45,24 @@ test "nobody but the workshop's own head can reply" {
     expect cast.salma.send(replying) fails e and e.message == "Only the workshop's head can reply."
     expect cast.office.send(replying) fails e and e.message == "Only the workshop's head can reply."
     expect reviews_of(cast.driss, entry.id.repair_id)[0].reply is none
+  })
+}
+
+test "a head who is moved loses their old workshop, and its new head can reword their reply" {
+  play(() => {
+    cast = Cast()
+    entry = reviewed_door(cast)
+    cast.driss.send(Server.replies.add(Seen.of(entry), "It's the damp."))
+    post = Post { name: "Driss", role: :head, workshop_id: cast.tazi }
+    moved = Post { ..post, workshop_id: add_workshop(cast.office, "Bennani") }
+    _ = cast.office.send(Server.people.update(id_of(cast.office, "driss"), Edit.of(post, moved)))
+
+    rewording = Server.replies.reword(entry.id, Edit.of("It's the damp.", "We'll mend it."))
+    expect reviews_of(cast.driss, entry.id.repair_id) fails e and e.kind is :not_found
+    expect cast.driss.send(rewording) fails e and e.kind is :not_found
+    _ = invited("Anas", :head, workshop_id: cast.tazi).0.send(rewording)
+    reply = reviews_of(cast.salma, entry.id.repair_id)[0].reply
+    expect reply?.head == "Anas" and reply?.words == "We'll mend it."
   })
 }
 

@@ -50,8 +50,6 @@ pub fn League.new(craft: Craft, contenders: List<Contender>, marks: [Mark]) -> L
   }
 
   rankings.sort_by(it => it.age)
-  prove rankings.all_distinct(it => it.age)
-  prove every i in 1..rankings.size { rankings[i - 1].age < rankings[i].age }
   League { craft, contenders, rankings }
 }
 

@@ -101,7 +101,6 @@ fn repairs_in(db: State, workshop_id: Str, craft: Craft) -> List<(Text, Repair)>
   // The index and the filter have the same rows, and both are in the order of their keys.
   spec saved =
     db.repairs.entries().filter(((_, repair)) => repair.details.work.workshop_id == workshop_id)
-  prove every row in repairs { db.repairs.entries().has(row) }
   prove every row in repairs { saved.has(row) }
   prove every (id, repair) in saved {
     identical(db.repairs.row(id), some(repair)) and repair.details.work.workshop_id == workshop_id

@@ -73,6 +73,13 @@ fn describe(db: State, user: User, id: Str, today: Date) -> ListedRepair {
     }
   }
 
+  // Unless its visits were ended, none is left out, from new work up to the next to come.
+  claim if succeeds and result.entry.retirement is none {
+    (every age, visit in result.schedule { visit.age == age })
+      and result.schedule.last() is some(next)
+      and today < next.window.opens
+  }
+
   repair = access.repair(db, user, id)
   work = repair.details.work
   ListedRepair {

@@ -59,6 +59,40 @@ pub fn average(repairs: [List<Score>]) -> Average? {
   (total * 100 + whole / 2) / whole
 }
 
+// However it's weighted or rounded, work never looks worse than its lowest score, or better than
+// its highest.
+pub proof fn stays_between_its_scores(
+  value: Average,
+  repairs: [List<Score>],
+  low: Score,
+  high: Score,
+) {
+  require is_average(value, repairs)
+  require every scores in repairs {
+    every score in scores { low <= score <= high }
+  }
+
+  claim 100 * low <= value <= 100 * high
+
+  prove every scores in repairs { low * scores.size <= scores.sum() <= high * scores.size }
+  prove every scores in repairs {
+    if scores.size > 0 { low * 720_720 <= mean_in_parts(scores) <= high * 720_720 }
+  }
+
+  total_is_between(repairs, low * 720_720, high * 720_720)
+}
+
+proof fn total_is_between(repairs: [List<Score>], low: Int, high: Int) {
+  require every scores in repairs {
+    if scores.size > 0 { low <= mean_in_parts(scores) <= high }
+  }
+
+  spec rated = repairs.count(scores => scores.size > 0)
+  claim low * rated <= repairs.sum(scores => mean_in_parts(scores)) <= high * rated
+
+  if repairs.size > 0 { total_is_between(repairs[..repairs.size - 1], low, high) }
+}
+
 // As in "4.50", for figures that are compared.
 pub fn in_full(value: Average) -> Text { "{value / 100}.{(value % 100).zero_pad(2)}" }
 

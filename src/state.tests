@@ -62,6 +62,8 @@ fn sample_state() -> State {
   sample.reviews.insert(answered, review_on(test_day))
   sample.replies.insert(answered, reply_by("driss"))
   sample.reviews.insert(unanswered, review_on(test_day))
+  ended = records.Retirement { day: date(test_day), reason: "Replaced" }
+  sample.repairs.insert("gate", Repair { ..repair_by("bennani"), retirement: ended })
   sample
 }
 
@@ -115,6 +117,10 @@ test "a review is only written while its visit is open" {
   }
 
   expect broken_rule("salma", :architect, db => db.reviews.remove(("fountain", 0, "salma"))) == rule
+
+  // The gate is as old as the fountain, but its visits have been ended.
+  review = review_on(test_day)
+  expect broken_rule("omar", :architect, db => db.reviews.put(("gate", 1, "omar"), review)) == rule
 }
 
 test "a rated repair keeps the facts that it was rated on" {
@@ -122,7 +128,13 @@ test "a rated repair keeps the facts that it was rated on" {
   var changed = repair_by("bennani")
   changed.details.title = "Basin"
   expect broken_rule("ann", :office, db => db.repairs.put("fountain", changed)) is none
-  changed.details.work.commissioner_id = "salma"
+  work = changed.details.work
+  changed.details.work = each(
+    Work { ..work, commissioner_id: "salma" },
+    Work { ..work, workshop_id: "alami" },
+    Work { ..work, craft: :timber },
+    Work { ..work, finished_on: date("2025-06-10") },
+  )
   expect broken_rule("ann", :office, db => db.repairs.put("fountain", changed)) == rule
   expect broken_rule("ann", :office, db => db.repairs.remove("fountain")) == rule
 }

@@ -7,7 +7,7 @@ The brief leaves these open. Each says what the app does until the owner decides
 2. **Does a season count for a repair that was finished during it?** Only if the repair stood through about half of it or more, which means that it was finished by 31 January. A later one waits for the next season.
 3. **How long is a repair new?** From the day that it's finished until 30 days later.
 4. **May a visit be written up afterwards?** No. A review is dated on the day that it's saved, since a date that could be typed would let a missed visit be filled in. So paper reviews from earlier years can't be entered either.
-5. **May workshop heads see how other workshops do?** They see every ranking and its chart, but no other workshop's repairs or reviews.
+5. **May workshop heads see how other workshops do?** They see every ranking and its chart, but no other workshop's repairs or reviews. A ranking does show how many of a workshop's repairs were rated or missed at each age, and an average of one repair is that repair's score.
 6. **Is one repair enough to be ranked on?** Yes, but a place that rests on fewer than three is marked.
 7. **What if a rated repair turns out to have the wrong workshop, date or commissioner?** That can be corrected only if its reviews are withdrawn while their visit is open. After that, the office can only end its visits and record it again, and the old ratings go on counting.
 
@@ -19,7 +19,8 @@ The brief leaves these open. Each says what the app does until the owner decides
 - Only its author can correct or withdraw a review, and only while its visit is open and the workshop hasn't replied.
 - Once a repair has been rated, it can't be deleted, and its workshop, craft, finish date and commissioner can't change.
 - Only the office records workshops and repairs, and says who heads a workshop.
-- Only a head of the workshop that made a repair can reply to its reviews.
+- Only a head of the workshop that made a repair can reply to its reviews, and a reply always has its review.
+- Whoever heads a workshop has the role of head, and their workshop is in the register.
 - A workshop head never reads another workshop's repairs, reviews, photographs or replies.
 
 ## Who may do what

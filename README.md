@@ -15,24 +15,50 @@ Open http://127.0.0.1:8081 and sign in with those, as the office. Add a workshop
     stet release           # writes a release of the server, with the page in it, to out/
 
 ## What's proved
-For every change that the server can make (src/state.stet):
+The proofs take Stet's word for its store, and for who is signed in and in what role. They say nothing of a call that panics.
+
+**Every change that the server can make** (src/state.stet)
 - Nobody rates a repair that they're on record as having commissioned. The record is the office's word.
 - A review is written, changed or withdrawn only by its own architect, on a day when the repair has that age. Once the workshop has replied, it doesn't change.
 - A rated repair isn't deleted, and keeps its workshop, craft, finish date and commissioner.
-- Only the office changes workshops, repairs and who heads a workshop. Only a workshop's head replies for it.
+- Only the office changes workshops, repairs, who heads a workshop, or someone else's name.
+- Whoever replies has the role of head, and heads the workshop that made the repair.
+- Every reply has a review, every repair's and head's workshop exists, and no review has over four photographs.
+- A review's words and photographs, and a reply's words, are filed under the workshop that made the repair.
 
-For the functions that decide (share/ and src/access.stet):
+A server that refused everything would keep those too. So it's also proved that an allowed review is accepted, with the score that was given (src/reviews.stet). That the other allowed actions succeed is only tested.
+
+**Rankings,** from the saved reviews to what the server's query returns (src/rankings.stet, and league, ranking and scores in share/)
+- Each craft has one ranking for each age at which it has been rated. That counts each saved review of that age and craft once, and nothing else.
+- It has each workshop that was rated at that age, once, and no other. The higher averages come first, and a place is one more than the number of workshops that did better.
+- A workshop's average is the mean of its rated repairs' own means, to the nearest hundredth, and its count is of those repairs. The average lies between its lowest and highest scores. If over 16 architects rate one visit, that repair's mean may first be rounded down, by less than 0.000002.
+- Each point on a workshop's line in a chart is its average at that very age (site/src/chart.stet). Drawing the points, and leaving a gap at a missed age, is only tested.
+
+**Visits,** given today's date (ages and visits in share/, and records and repairs in src/)
 - Work is new for just its first 30 days. After that it's rated only from May to October, at an age that fits its finish date, and a visit that has closed never reopens.
-- A ranking doesn't depend on any rating of another age or craft. It has every workshop that was rated at its age and no other, with the higher averages first.
-- A visit has a score only if the repair was rated at that very age.
-- A review's words and photographs, and a reply's words, are opened only for an architect, the office or a head of the workshop that they're filed under.
+- The dates that a visit gives are just the days on which a review counts for its age.
+- A visit has a score if, and only if, the repair was rated at that age, and the score is the average of those saved reviews alone.
+- A visit with no score is due while it's open, and missed once it has closed. A repair's schedule leaves none out, up to the next that's to come.
+- Once a repair's visits are ended, it's never due and misses no more. It keeps those that were made or missed by then.
+
+**Who reads what** (access, repairs, reviews and feed in src/)
+- src/access.stet gives a workshop, a repair or a review to an architect, the office or a head of that workshop, and to nobody else.
+- Words and photographs are opened only for those people. The compiler checks that no other code can open them.
+- The lists of repairs, a repair's reviews and the feed have only entries for repairs that the reader may see. That they have all of those is only tested.
+
+Those proofs don't stop a new query from reading a repair or a score straight from its table, and they don't cover what a count or a refusal gives away. The leak tests below look for both.
+
+## What's checked as it runs
+- Whoever heads a workshop has the role of head. This is checked at each change, since the prover can't follow the accounts.
+- No two workshops share a name, and each text, score and date fits its type.
+- The proved rules about changes are also checked at each change. When a new release starts, it checks `State.invariants` on the rows that it finds.
 
 ## What's only tested
-- Finding today's date in Morocco, on which the ages rest.
-- The averages themselves, gathering the saved ratings for a ranking, and which visits are due or missed.
-- That words and photographs are filed under the right workshop, and that a head sees no other workshop's repairs.
-- That allowed actions succeed, and survive crashes, lost replies and people acting at once.
-- Everything on the page, including the charts, and all that concerns accounts.
+- Finding today's date in Morocco, and passing it to the lists of visits.
+- That no route tells a head another workshop's repair details, words or photographs, or whether it has replied, and that only the office learns an email address. src/access.tests plays each secret in two worlds and compares the replies, though not how long they take. Its first test reports that it learns nothing from to_do/counts, whose reply has no names, so that count has a test in two worlds.
+- The counts beside the links, and each workshop's missed visits in a ranking. src/model.tests compares these, the averages and what's refused with a plain model, on generated histories.
+- That actions survive crashes, lost replies and people acting at once. Each of three races is run some 80 times, which isn't every order.
+- The rest of the page, and all that concerns accounts.
 - A register of 2,000 repairs, and a photograph of 10 MB (test/full_size.py).
 
 ## Finding your way

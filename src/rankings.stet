@@ -1,5 +1,5 @@
-// The rankings, which everyone who is signed in may see. They hold averages and counts, and nothing
-// about any one repair.
+// The rankings, which everyone who is signed in may see. They hold averages and counts, and never
+// say which repair those came from.
 import time { Date }
 import server/backend { Now, User }
 import ../share/ages { Age }

@@ -75,9 +75,6 @@ pub proof fn stays_between_its_scores(
   claim 100 * low <= value <= 100 * high
 
   prove every scores in repairs { low * scores.size <= scores.sum() <= high * scores.size }
-  prove every scores in repairs {
-    if scores.size > 0 { low * 720_720 <= mean_in_parts(scores) <= high * 720_720 }
-  }
 
   total_is_between(repairs, low * 720_720, high * 720_720)
 }

@@ -39,7 +39,7 @@ A server that refused everything would keep those too. So it's also proved that 
 - The dates that a visit gives are just the days on which a review counts for its age.
 - A visit has a score if, and only if, the repair was rated at that age, and the score is the average of those saved reviews alone.
 - A visit with no score is due while it's open, and missed once it has closed. A repair's schedule leaves none out, up to the next that's to come.
-- Once a repair's visits are ended, it's never due and misses no more. It keeps those that were made or missed by then.
+- Once a repair's visits are ended, it's never due and misses no more. Its schedule keeps those that were made or missed by then, though sending all of them to the page is only tested.
 
 **Who reads what** (access, repairs, reviews and feed in src/)
 - src/access.stet gives a workshop, a repair or a review to an architect, the office or a head of that workshop, and to nobody else.

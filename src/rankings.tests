@@ -1,5 +1,6 @@
 import test_tabs { css, open_tab }
 import server/scenarios { anonymous, becomes_true }
+import ../share/ages
 import ./account { signed_in }
 import ./cast { Cast, rate }
 import ./main { play }
@@ -110,6 +111,33 @@ test "the chart has a point for each average, and no line across a missed age" {
     tab.hover(css(".legend li", text: "Bennani"))
     expect tab.count(css(".faded")) == 2 and tab.count(css(".faded.color-1")) == 0
   })
+}
+
+test "on a phone, a chart that reaches an old repair still has each point over its own age" {
+  play(() => expect_points_over_their_ages([1, 1, 1, 1, 20], chart_width: 250.0))
+}
+
+// Gives each of several workshops one repair, which is rated at that age. Then it chooses each age,
+// and looks for the point in the band that's shaded.
+fn expect_points_over_their_ages(rated_ages: [Age], chart_width: F64) {
+  var cast = Cast()
+  cast.skip_to("2027-06-01")
+  for i, age in rated_ages {
+    finished_on = if age == 0 { "2027-06-01" } else { "{2027 - age}-06-01" }
+    id = cast.record("Door", by: add_workshop(cast.office, "No. {i}"), finished_on: finished_on)
+    rate(cast.salma, id, age, 3)
+  }
+
+  tab = cast.office.open_tab("/")
+  for i, age in rated_ages {
+    tab.click(ages.label(age))
+    left = percent(tab.attribute(css(".marked"), "x"))
+    right = left + percent(tab.attribute(css(".marked"), "width"))
+    moved = tab.attribute(css(".trace:nth-of-type({i + 1})"), "transform")
+    pixels = moved?.strip_prefix("translate(")?.strip_suffix(")")?.to_float() else 0.0
+    x = percent(tab.attribute(css("circle[data-tip^='No. {i}:']"), "cx"))
+    expect left < x + pixels * 100.0 / chart_width < right
+  }
 }
 
 fn percent(attribute: Text?) -> F64 {

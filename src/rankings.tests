@@ -117,6 +117,20 @@ test "on a phone, a chart that reaches an old repair still has each point over i
   play(() => expect_points_over_their_ages([1, 1, 1, 1, 20], chart_width: 250.0))
 }
 
+// No repair is older than this in 2027, since the register begins in 1950.
+type PossibleAge = Int where 0 <= it <= 77
+type ChartWidth = Int where 200 <= it <= 900
+
+test "each point is over its own age, whatever the ages and however many workshops there are" (
+  first_age: PossibleAge,
+  other_ages: [PossibleAge?; 11],
+  chart_width: ChartWidth,
+) {
+  set_time_limit(2m)
+  rated_ages: List<Age> = [first_age] + other_ages.filter_map(age => age)
+  play(() => expect_points_over_their_ages(rated_ages, chart_width: F64(chart_width)))
+}
+
 // Gives each of several workshops one repair, which is rated at that age. Then it chooses each age,
 // and looks for the point in the band that's shaded.
 fn expect_points_over_their_ages(rated_ages: [Age], chart_width: F64) {

@@ -94,16 +94,17 @@ test "the chart has a point for each average, and no line across a missed age" {
     expect tab.texts(css("text.age")) == ["New", "1", "2"]
 
     // A height is a percentage down from 5 to 1. Tazi has 5, 2.75 and 2, and Bennani has 4 twice.
+    // Tazi's line is the first of three, so it's 1.5 to the left of each age's middle.
     expect [0, 1, 2].map(color => tab.count(css(".trace.color-{color} circle"))) == [3, 2, 1]
     expect [0, 1, 2].map(color => tab.count(css(".trace.color-{color} line"))) == [2, 0, 0]
     for (tip, x, y) in [
-      ("Tazi: 5.00 when new", 17.0, 0.0),
-      ("Tazi: 2.75 after 1 rainy season", 50.0, 56.25),
-      ("Tazi: 2.00 after 2 rainy seasons", 83.0, 75.0),
-      ("Bennani: 4.00 after 2 rainy seasons", 83.0, 25.0),
+      ("Tazi: 5.00 when new", "15.2", 0.0),
+      ("Tazi: 2.75 after 1 rainy season", "48.5", 56.25),
+      ("Tazi: 2.00 after 2 rainy seasons", "81.8", 75.0),
+      ("Bennani: 4.00 after 2 rainy seasons", "83.3", 25.0),
     ] {
       point = css("circle[data-tip='{tip}']")
-      expect percent(tab.attribute(point, "cx")).round() == x
+      expect percent(tab.attribute(point, "cx")).to_fixed(1) == x
         and percent(tab.attribute(point, "cy")) == y
     }
 
@@ -113,27 +114,26 @@ test "the chart has a point for each average, and no line across a missed age" {
   })
 }
 
-test "on a phone, a chart that reaches an old repair still has each point over its own age" {
-  play(() => expect_points_over_their_ages([1, 1, 1, 1, 20], chart_width: 250.0))
+test "a chart that reaches an old repair still has each point over its own age" {
+  play(() => expect_points_over_their_ages([1, 1, 1, 1, 20]))
+  play(() => expect_points_over_their_ages([0, 39]))
 }
 
 // No repair is older than this in 2027, since the register begins in 1950.
 type PossibleAge = Int where 0 <= it <= 77
-type ChartWidth = Int where 200 <= it <= 900
 
 test "each point is over its own age, whatever the ages and however many workshops there are" (
   first_age: PossibleAge,
   other_ages: [PossibleAge?; 11],
-  chart_width: ChartWidth,
 ) {
   set_time_limit(2m)
   rated_ages: List<Age> = [first_age] + other_ages.filter_map(age => age)
-  play(() => expect_points_over_their_ages(rated_ages, chart_width: F64(chart_width)))
+  play(() => expect_points_over_their_ages(rated_ages))
 }
 
 // Gives each of several workshops one repair, which is rated at that age. Then it chooses each age,
 // and looks for the point in the band that's shaded.
-fn expect_points_over_their_ages(rated_ages: [Age], chart_width: F64) {
+fn expect_points_over_their_ages(rated_ages: [Age]) {
   var cast = Cast()
   cast.skip_to("2027-06-01")
   for i, age in rated_ages {
@@ -147,11 +147,11 @@ fn expect_points_over_their_ages(rated_ages: [Age], chart_width: F64) {
     tab.click(ages.label(age))
     left = percent(tab.attribute(css(".marked"), "x"))
     right = left + percent(tab.attribute(css(".marked"), "width"))
-    moved = tab.attribute(css(".trace:nth-of-type({i + 1})"), "transform")
-    pixels = moved?.strip_prefix("translate(")?.strip_suffix(")")?.to_float() else 0.0
-    x = percent(tab.attribute(css("circle[data-tip^='No. {i}:']"), "cx"))
-    expect left < x + pixels * 100.0 / chart_width < right
+    expect left < percent(tab.attribute(css("circle[data-tip^='No. {i}:']"), "cx")) < right
   }
+
+  // Those places are percentages, so they're right at every width unless something moves them.
+  expect tab.count(css(".trace[transform], .trace [transform]")) == 0
 }
 
 fn percent(attribute: Text?) -> F64 {

@@ -36,6 +36,10 @@ const color_count = 8
 const fewest_ages = 3
 const most_age_labels = 8
 
+// How far apart two lines that tie are drawn, and how far all of them are spread.
+const widest_gap = 1.5
+const widest_spread = 7.0
+
 // `marked_age` is shaded, and if a line has the id `focus`, the others fade.
 pub view AgeingChart(label: Str, lines: List<Line>, marked_age: Age? = none, focus: Text? = none) {
   live oldest = lines.flat_map(line => line.points.map(point => point.age)).max() else 0
@@ -60,7 +64,7 @@ pub view AgeingChart(label: Str, lines: List<Line>, marked_age: Age? = none, foc
         <Trace
           line={line}
           band={@band}
-          nudge={nudge(lines, line)}
+          nudge={nudge(lines, line, @band)}
           is_faded={focus is not none and focus != line.id}
         />
       }
@@ -73,15 +77,14 @@ pub view AgeingChart(label: Str, lines: List<Line>, marked_age: Age? = none, foc
 view Trace(line: Line, band: F64, nudge: F64, is_faded: Bool) {
   <g
     class="trace color-{line.color % color_count}"
-    transform="translate({nudge})"
     class.dashed={line.color >= color_count}
     class.faint={line.is_faint}
     class.faded={is_faded}
   >
     for i, point in line.points key point.age {
-      (x, y) = (x_of(point.age, band), y_of(point.average))
+      (x, y) = (x_of(point.age, band) + nudge, y_of(point.average))
       if line.points.get(i + 1) is some(next) and next.age == point.age + 1 {
-        <line x1="{x}%" y1="{y}%" x2="{x_of(next.age, band)}%" y2="{y_of(next.average)}%"/>
+        <line x1="{x}%" y1="{y}%" x2="{x + band}%" y2="{y_of(next.average)}%"/>
       }
       <circle
         cx="{x}%"
@@ -93,11 +96,13 @@ view Trace(line: Line, band: F64, nudge: F64, is_faded: Bool) {
   </g>
 }
 
-// Moves each bold line a few pixels to one side, so that workshops which tie don't hide each other.
-fn nudge(lines: [Line], line: Line) -> F64 {
+// Moves each bold line a little to one side, so that workshops which tie don't hide each other.
+// Together they take up half of an age's band at most, so none strays over another age.
+fn nudge(lines: [Line], line: Line, band: F64) -> F64 {
   bold = lines.filter(it => not it.is_faint)
   position = bold.find_where(it => it.id == line.id) else return 0.0
-  (F64(position) - F64(bold.size - 1) / 2.0) * min(5.0, 24.0 / F64(bold.size))
+  gap = min(widest_gap, min(widest_spread, band / 2.0) / F64(bold.size))
+  (F64(position) - F64(bold.size - 1) / 2.0) * gap
 }
 
 fn x_of(age: Age, band: F64) -> F64 { (F64(age) + 0.5) * band }

@@ -127,6 +127,19 @@ test "the office records a repair, corrects it and deletes it" with scenarios, t
   })
 }
 
+test "the office can tell which of two namesakes it names as commissioner"
+    with scenarios, test_tabs {
+  play(() => {
+    (office, _) = office_with_details()
+    for email in ["alaoui@example.com", "m.alaoui@example.com"] {
+      office.send(Server.people.invite(email, Post { name: "Mohammed Alaoui", role: :architect }))
+    }
+
+    offered = office.open_tab("/repairs/new").texts(css("option", showing: "Mohammed"))
+    expect offered.size == 2 and offered[0] != offered[1]
+  })
+}
+
 test "repairs are listed newest first, and a head sees only their own" with scenarios, test_tabs {
   play(() => {
     (office, details) = office_with_details()

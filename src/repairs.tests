@@ -2,6 +2,7 @@ import test_tabs { css }
 import server/scenarios { TestClient, becomes_true, kill, start }
 import ../share/ages { date }
 import ../share/crafts { Craft }
+import ../share/roles { Role }
 import ./account { signed_in }
 import ./cast { Cast, rate }
 import ./main { play }
@@ -137,6 +138,37 @@ test "the office can tell which of two namesakes it names as commissioner"
 
     offered = office.open_tab("/repairs/new").texts(css("option", showing: "Mohammed"))
     expect offered.size == 2 and offered[0] != offered[1]
+  })
+}
+
+// Two of these read alike, and the last is the first account's name too.
+const common_names: List<Text> = ["Karim", "Karim ", "Salma", "Conservation office"]
+
+data Colleague { name_choice: u8, is_in_office: Bool, has_left: Bool }
+
+// An address is the only thing about a person that the office knows and that nobody shares.
+test "wherever the office chooses a commissioner, each choice shows that account's address" (
+  colleagues: [Colleague; 3],
+) with scenarios, test_tabs {
+  play(() => {
+    (office, details) = office_with_details()
+    for i, Colleague { name_choice, is_in_office, has_left } in colleagues {
+      role: Role = if is_in_office { :office } else { :architect }
+      post = Post { name: common_names[name_choice % common_names.size], role }
+      office.send(Server.people.invite("no{i}@example.com", post))
+      if has_left {
+        office.send(Server.people.set_disabled(id_of(office, "no{i}"), true))
+      }
+    }
+
+    for address in ["/repairs/new", "/repairs/{office.send(Server.repairs.add(details))}/edit"] {
+      tab = office.open_tab(address)
+      for person in office.send(Server.people.list()) {
+        choices = tab.texts(css("option[value='{person.id}']"))
+        expect choices.size == 1 and choices[0].contains(person.post.name.trim())
+        expect choices[0].contains(person.email)
+      }
+    }
   })
 }
 

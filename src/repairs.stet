@@ -93,7 +93,8 @@ fn describe(db: State, user: User, id: Str, today: Date) -> ListedRepair {
   }
 }
 
-pub data Commissioner { key id: Text, name: Text }
+// Two people may share a name, so `label` has their email address too.
+pub data Commissioner { key id: Text, label: Text }
 
 // The people who can be named as having commissioned a repair. Those who have left are among them,
 // since their repairs may be recorded later.
@@ -102,9 +103,9 @@ export query commissioners(_: Staff) -> List<Commissioner> {
   people
     .map(member => Commissioner {
       id: member.id,
-      name: account.name_of(database.state(), member.id),
+      label: "{account.name_of(database.state(), member.id)} ({member.name})",
     })
-    .sorted_by(commissioner => commissioner.name[..])
+    .sorted_by(commissioner => commissioner.label[..])
 }
 
 export mutation add(_: Staff, edit db: State, edit tx: Tx, details: Details) -> Text {

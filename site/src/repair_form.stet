@@ -50,10 +50,10 @@ view EditRepairScreen(id: Text) at "/repairs/{id}/edit" in Shell {
   // Whoever commissioned it may no longer have a role that's offered.
   live recorded = Commissioner {
     id: @repair.entry.details.work.commissioner_id,
-    name: @repair.commissioner,
+    label: @repair.commissioner,
   }
 
-  live offered = if @commissioners.has(@recorded) {
+  live offered = if @commissioners.any(it => it.id == @recorded.id) {
     @commissioners
   } else {
     @commissioners + [@recorded]
@@ -120,7 +120,7 @@ view WorkFields(
     </Choice>
     <Field label="Finished on" type="date" value={edit @work.finished_on} required/>
     <Choice label="Commissioned by" value={edit @work.commissioner_id}>
-      for person in commissioners { <option value={person.id}>{person.name}</option> }
+      for person in commissioners { <option value={person.id}>{person.label}</option> }
     </Choice>
   </fieldset>
   <p class="muted">

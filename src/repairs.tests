@@ -60,6 +60,23 @@ test "a repair needs a workshop, a commissioner and a date that has come" with s
   })
 }
 
+test "a repair's date can be corrected after its commissioner has become a head" with scenarios {
+  play(() => {
+    cast = Cast()
+    door = cast.record("Door")
+    make_head(cast.office, "karim")
+    saved = details_of("Door", cast.tazi, cast.karim_id)
+    redated = details_of("Door", cast.tazi, cast.karim_id, finished_on: "2027-02-10")
+    expect cast.office.send(Server.repairs.update(door, Edit.of(saved, redated))) == redated
+  })
+}
+
+fn make_head(office: TestClient, login: Str) {
+  id = id_of(office, login)
+  post = copy (office.send(Server.people.list()).first_where(it => it.id == id) else never).post
+  _ = office.send(Server.people.update(id, Edit.of(post, Post { ..post, role: :head })))
+}
+
 test "a repair isn't edited or deleted from a screen that's out of date" with scenarios {
   play(() => {
     (office, details) = office_with_details()

@@ -64,17 +64,59 @@ test "a repair's date can be corrected after its commissioner has become a head"
   play(() => {
     cast = Cast()
     door = cast.record("Door")
-    make_head(cast.office, "karim")
+    change_role(cast.office, "karim", :head)
     saved = details_of("Door", cast.tazi, cast.karim_id)
     redated = details_of("Door", cast.tazi, cast.karim_id, finished_on: "2027-02-10")
     expect cast.office.send(Server.repairs.update(door, Edit.of(saved, redated))) == redated
   })
 }
 
-fn make_head(office: TestClient, login: Str) {
+type Correction = left_alone | valid | invalid
+
+fn Correction.choose<T: Copy + Owned>(self, saved: T, valid: T, invalid: T) -> T {
+  match self {
+    :left_alone => saved
+    :valid => valid
+    :invalid => invalid
+  }
+}
+
+test "an unrated repair's correction is saved just if each fact that it changes is valid" (
+  corrections: [(Correction, Craft, Correction, Correction); 8],
+) with scenarios {
+  play(() => {
+    cast = Cast()
+    (bennani, doors) =
+      (add_workshop(cast.office, "Bennani"), corrections.map(_ => cast.record("Door")))
+    saved = details_of("Door", cast.tazi, cast.karim_id)
+    (salma, driss) = (id_of(cast.office, "salma"), id_of(cast.office, "driss"))
+    change_role(cast.office, "karim", each(Role.all))
+    if each(false, true) {
+      cast.office.send(Server.people.set_disabled(cast.karim_id, true))
+    }
+
+    for i, (workshop, craft, day, commissioner) in corrections {
+      corrected = details_of(
+        "Door",
+        workshop.choose<Text>(cast.tazi, bennani, "gone"),
+        commissioner.choose<Text>(cast.karim_id, salma, driss),
+        craft: craft,
+        finished_on: day.choose<Text>("2027-02-20", "2027-03-01", "2027-03-02"),
+      )
+
+      is_valid = not [workshop, day, commissioner].has(:invalid)
+      reply = cast.office.post_call(Server.repairs.update(doors[i], Edit.of(saved, corrected)))
+      expect reply.status() == if is_valid { 200 } else { 400 }
+      expect cast.office.send(Server.repairs.get(doors[i])).entry.details
+        == if is_valid { corrected } else { saved }
+    }
+  })
+}
+
+fn change_role(office: TestClient, login: Str, role: Role) {
   id = id_of(office, login)
   post = copy (office.send(Server.people.list()).first_where(it => it.id == id) else never).post
-  _ = office.send(Server.people.update(id, Edit.of(post, Post { ..post, role: :head })))
+  _ = office.send(Server.people.update(id, Edit.of(post, Post { ..post, role })))
 }
 
 test "a repair isn't edited or deleted from a screen that's out of date" with scenarios {

@@ -40,7 +40,7 @@ Nobody joins by themselves, and a visitor sees only the sign-in form. The office
 - A review can have four photographs of up to 10 MB each. Adding or removing one counts as correcting it. They're kept as they came, with whatever the camera recorded in them, such as the place.
 - A review has one reply, which can be written at any time. Any head of the workshop can reword it, which puts it in their name, but nobody can remove it.
 - The count beside a head's Reviews link is of the last 30 days' reviews that have no reply.
-- A repair is recorded once it's finished, with a date from 1950 on. Its commissioner is an architect or someone in the office.
+- A repair is recorded once it's finished, with a date from 1950 on. Its commissioner is an architect or someone in the office when they're named, and stays on record if their role changes.
 - The office can end the visits to a repair that's no longer there, with a reason that its workshop sees. It's then neither due nor missed, and its ratings still count. If they're resumed, any visit that closed meanwhile shows as missed.
 - No two workshops share a name. One that has a repair or a head can't be deleted.
 - A workshop may have several heads, but a person heads one workshop, and loses it if their role changes.

@@ -110,6 +110,7 @@ export query commissioners(_: Staff) -> List<Commissioner> {
 
 export mutation add(_: Staff, edit db: State, edit tx: Tx, details: Details) -> Text {
   check_work(db, tx, details.work)
+  check_commissioner(tx, details.work.commissioner_id)
   id = tx.new_id()
   db.repairs.insert(id, Repair { details })
   id
@@ -134,6 +135,11 @@ export mutation update(
     check_work(db, tx, details.work)
   }
 
+  // Whoever is on record did commission it, whatever their role has since become.
+  if details.work.commissioner_id != saved.details.work.commissioner_id {
+    check_commissioner(tx, details.work.commissioner_id)
+  }
+
   db.repairs.put(id, Repair { ..saved, details })
   details
 }
@@ -153,18 +159,18 @@ fn check_work(db: State, tx: Tx, work: Work) {
     fail calls.invalid("Choose a workshop from the register.", field: "work.workshop_id")
   }
 
-  commissioner = tx.members.get(work.commissioner_id)
-  if commissioner is none or roles.with_rank(commissioner?.role else 0) == :head {
-    fail calls.invalid(
-      "Choose an architect, or someone in the office.",
-      field: "work.commissioner_id",
-    )
-  }
-
   if work.finished_on > calendar.today(tx.now) {
     fail calls.invalid(
       "Record a repair once it's finished, and not before.",
       field: "work.finished_on",
     )
   }
+}
+
+fn check_commissioner(tx: Tx, id: Str) {
+  if tx.members.get(id) is some(member) and roles.with_rank(member.role) != :head { return }
+  fail calls.invalid(
+    "Choose an architect, or someone in the office.",
+    field: "work.commissioner_id",
+  )
 }

@@ -44,6 +44,15 @@ test "no two workshops share a name, however it's capitalized" with scenarios {
   })
 }
 
+test "a workshop isn't added again with a double space, or a pasted direction mark" with scenarios {
+  play(() => {
+    office = signed_in("admin")
+    _ = add_workshop(office, "Dar Tazi")
+    expect add_workshop(office, each("Dar  Tazi", "Dar Tazi\u{200f}")) fails e
+      and e.message == "Another workshop has that name."
+  })
+}
+
 test "an architect reads the workshops in order, but can't add one" with scenarios, test_tabs {
   play(() => {
     for name in ["Tazi", "bennani"] { _ = add_workshop(signed_in("admin"), name) }

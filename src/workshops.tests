@@ -53,6 +53,48 @@ test "a workshop isn't added again with a double space, or a pasted direction ma
   })
 }
 
+// Any of these reads as one space, and none of the marks can be seen.
+const spaces: List<Text> = [" ", "  ", "\t", "\u{a0}", " \u{202f}", " \u{200f} "]
+const marks: List<Text> = ["", "\u{200e}", "\u{200f}", "\u{61c}", "\u{202b}", "\u{200b}", "\u{ad}"]
+
+// Each row has the ways to write one word. The last has the joined letters that a PDF gives.
+const words: List<List<Text>> = [
+  ["Dar", "DAR"],
+  ["Frères", "fre\u{300}res"],
+  ["Freres"],
+  ["دار"],
+  ["زليج", "\u{feaf}\u{fedf}\u{fef4}\u{fe9e}"],
+]
+
+data TypedWord { word: u8, spelling: u8, mark: u8, space: u8 }
+
+fn TypedWord.text(self) -> Text {
+  spellings = words[@word % words.size]
+  spellings[@spelling % spellings.size] + marks[@mark % marks.size] + spaces[@space % spaces.size]
+}
+
+test "a workshop's name is refused just if it has the same words as another's, however typed" (
+  names: [(TypedWord, TypedWord); 12],
+) with scenarios {
+  play(() => {
+    (office, is_renamed) = (signed_in("admin"), each(false, true))
+    var taken = Set<(Int, Int)>()
+    for i, (first, second) in names {
+      profile = Profile { name: first.text() + second.text(), quarter: "Rcif" }
+      reply = if is_renamed {
+        id = add_workshop(office, "No. {i}")
+        saved = office.send(Server.workshops.get(id)).profile
+        office.post_call(Server.workshops.update(id, Edit.of(saved, profile)))
+      } else {
+        office.post_call(Server.workshops.add(profile))
+      }
+
+      is_new = taken.add((first.word % words.size, second.word % words.size))
+      expect reply.status() == if is_new { 200 } else { 400 }
+    }
+  })
+}
+
 test "an architect reads the workshops in order, but can't add one" with scenarios, test_tabs {
   play(() => {
     for name in ["Tazi", "bennani"] { _ = add_workshop(signed_in("admin"), name) }

@@ -42,5 +42,5 @@ Nobody joins by themselves, and a visitor sees only the sign-in form. The office
 - The count beside a head's Reviews link is of the last 30 days' reviews that have no reply.
 - A repair is recorded once it's finished, with a date from 1950 on. Its commissioner is an architect or someone in the office when they're named, and stays on record if their role changes.
 - The office can end the visits to a repair that's no longer there, with a reason that its workshop sees. It's then neither due nor missed, and its ratings still count. If they're resumed, any visit that closed meanwhile shows as missed.
-- No two workshops share a name. One that has a repair or a head can't be deleted.
+- No two workshops share a name, whatever its capitals, spacing or unseen marks. Accents do count. One that has a repair or a head can't be deleted.
 - A workshop may have several heads, but a person heads one workshop, and loses it if their role changes.

@@ -30,8 +30,9 @@ export mutation add(_: Staff, edit db: State, edit tx: Tx, profile: Profile) -> 
 }
 
 export mutation update(staff: Staff, edit db: State, id: Text, change: Edit<Profile>) -> Profile {
-  profile = change.over(access.workshop(db, User.of_staff(staff), id).profile)
-  check_name_is_free(db, id, profile.name)
+  saved = access.workshop(db, User.of_staff(staff), id).profile
+  profile = change.over(saved)
+  if profile.name != saved.name { check_name_is_free(db, id, profile.name) }
   db.workshops.put(id, Workshop { profile })
   profile
 }
@@ -50,9 +51,20 @@ export mutation remove(staff: Staff, edit db: State, seen: Seen<ListedWorkshop>)
   db.workshops.remove(id)
 }
 
+// This is stricter than the table's index. If that were as strict, a store that already had two
+// such names wouldn't open.
 fn check_name_is_free(db: State, id: Str, name: Str) {
-  (holder_id, _) = db.workshops.find(it => it.name, unicode.name_key(name)) else return
-  if holder_id != id {
-    fail calls.invalid("Another workshop has that name.", field: "name")
+  wanted = as_read(name)
+  for (other_id, other) in db.workshops.all().to_list() {
+    if other_id != id and as_read(other.profile.name) == wanted {
+      fail calls.invalid("Another workshop has that name.", field: "name")
+    }
   }
+}
+
+// A name's words, whatever their case and spacing. Arabic that's pasted often brings direction
+// marks, which can't be seen, or letters in their joined forms.
+fn as_read(name: Str) -> Text {
+  visible = unicode.split_where(name, unicode.is_default_ignorable).join("")
+  unicode.name_key(unicode.words(unicode.nfkc(visible)).join(" "))
 }

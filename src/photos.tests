@@ -80,6 +80,19 @@ test "each address has its own photograph, and adding or removing one dates the 
   })
 }
 
+test "removing a photograph that has already gone leaves the review's date alone" {
+  play(() => {
+    var cast = Cast()
+    id = reviewed_door(cast)
+    attach(cast.salma, id, png())
+    removal = Server.photos.remove(id, reviews_of(cast.salma, id.repair_id)[0].entry.photo_ids[0])
+    cast.salma.send(removal)
+    cast.skip_to("2027-03-20")
+    cast.salma.send(removal)
+    expect "{reviews_of(cast.driss, id.repair_id)[0].made_on}" == "2027-03-01"
+  })
+}
+
 test "only its author adds to a review, up to four pictures, until it's answered" {
   play(() => {
     cast = Cast()

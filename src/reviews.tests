@@ -3,8 +3,10 @@ import test_tabs { css }
 import server/scenarios { anonymous, becomes_true, kill, move_clock, start, wait }
 import ./cast { Cast, SmallCast, race, rate, reviews_of }
 import ./main { play }
+import ./photos { attach, png }
 import ./records { Details, Work }
 import ./repairs
+import ./replies
 
 with scenarios
 
@@ -74,6 +76,55 @@ test "only its author can change a review, and only until the visit closes" {
     expect cast.salma.send(Server.reviews.withdraw(Seen.of(closed.entry))) fails e
       and e.kind is :forbidden
   })
+}
+
+// There are few choices, so that many of these change nothing.
+type Revision = correct(Bool) | add_photo | remove_photo(u8) | reply(Bool)
+
+test "a review and its reply are each dated on the last day that they changed" (
+  revisions: [Revision; 12],
+) {
+  set_time_limit(2m)
+  play(() => {
+    var cast = Cast(), every_photo: List<Text> = ["never added"]
+    door = cast.record("Door")
+    rate(cast.salma, door, 0, 2, remarks: cracked.remarks)
+
+    // A reply makes the review final, so those come last.
+    for i, revision in revisions.sorted_by(it => it is :reply(_)) {
+      today = ages.date("2027-03-02").plus_days(i) else never
+      cast.skip_to("{today}")
+      before = copy reviews_of(cast.office, door)[0]
+      revise(cast, before, revision, every_photo)
+      after = copy reviews_of(cast.office, door)[0]
+      every_photo.extend(after.entry.photo_ids)
+      expect after.made_on == if after.entry == before.entry { before.made_on } else { today }
+      expect after.reply?.made_on
+        == if after.reply?.words == before.reply?.words { before.reply?.made_on } else { today }
+    }
+  })
+}
+
+fn revise(cast: Cast, review: ListedReview, revision: Revision, every_photo: [Text]) {
+  Entry { id, opinion, photo_ids } = review.entry
+  match revision {
+    :correct(is_milder) => {
+      corrected = Opinion { ..cracked, score: if is_milder { 3 } else { 2 } }
+      _ = cast.salma.send(Server.reviews.correct(id, Edit.of(opinion, corrected)))
+    }
+    :add_photo => if photo_ids.size < 4 { attach(cast.salma, id, png()) }
+    :remove_photo(choice) => {
+      cast.salma.send(Server.photos.remove(id, every_photo[choice % every_photo.size]))
+    }
+    :reply(agrees) => {
+      words: Remarks = if agrees { "Agreed." } else { "Unfair." }
+      if review.reply is some(saved) {
+        _ = cast.driss.send(Server.replies.reword(id, Edit.of(saved.words, words)))
+      } else {
+        cast.driss.send(Server.replies.add(Seen.of(review.entry), words))
+      }
+    }
+  }
 }
 
 test "a rated repair can be renamed, but not redated or deleted" {

@@ -44,7 +44,8 @@ export mutation remove(user: User, edit db: State, edit tx: Tx, id: ReviewId, ph
   (key, today) = (id.as_key(), calendar.today(tx.now))
   access.permit_change(db, user, key, today)
   var review = access.review(db, user, key)
-  review.photos.retain(photo => photo.id != photo_id)
+  at = review.photos.find_where(photo => photo.id == photo_id) else return  // It's already gone.
+  review.photos.remove(at)
   review.made_on = today
   db.reviews.put(key, review)
 }

@@ -39,7 +39,8 @@ A server that refused everything would keep those too. So it's also proved that 
 - The dates that a visit gives are just the days on which a review counts for its age.
 - A visit has a score if, and only if, the repair was rated at that age, and the score is the average of those saved reviews alone.
 - A visit with no score is due while it's open, and missed once it has closed. A repair's schedule leaves none out, up to the next that's to come.
-- Once a repair's visits are ended, it's never due and misses no more. Its schedule keeps those that were made or missed by then, though sending all of them to the page is only tested.
+- Once a repair's visits are ended, it's never due and misses no more. Its schedule keeps those that were made or missed by then.
+- Each repair that the server sends has that whole schedule, from its own saved reviews.
 
 **Who reads what** (access, repairs, reviews and feed in src/)
 - src/access.stet gives a workshop, a repair or a review to an architect, the office or a head of that workshop, and to nobody else.
@@ -54,7 +55,7 @@ Those proofs don't stop a new query from reading a repair or a score straight fr
 - The proved rules about changes are also checked at each change. When a new release starts, it checks `State.invariants` on the rows that it finds.
 
 ## What's only tested
-- Finding today's date in Morocco, and passing it to the lists of visits.
+- Finding today's date in Morocco.
 - That no route tells a head another workshop's repair details, words or photographs, or whether it has replied, and that only the office learns an email address. src/access.tests plays each secret in two worlds and compares the replies, though not how long they take. Its first test reports that it learns nothing from to_do/counts, whose reply has no names, so that count has a test in two worlds.
 - The counts beside the links, and each workshop's missed visits in a ranking. src/model.tests compares these, the averages and what's refused with a plain model, on generated histories.
 - That actions survive crashes, lost replies and people acting at once. Each of three races is run some 80 times, which isn't every order.

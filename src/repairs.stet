@@ -28,15 +28,18 @@ pub data ListedRepair {
   may_rate_at: Age?,  // the age at which the user may add a review today
 }
 
-// Whether this is a repair that `user` may read, with its own details.
-spec fn is_for(db: State, user: User, listed: ListedRepair) -> Bool {
+// Whether this is a repair that `user` may read, with its own details and its whole schedule.
+spec fn is_for(db: State, user: User, today: Date, listed: ListedRepair) -> Bool {
   Entry { id, details, retirement } = listed.entry
-  access.reads_repair(db, user, id) and db.repairs.row(id) == Repair { details, retirement }
+  repair = Repair { details, retirement }
+  access.reads_repair(db, user, id)
+    and db.repairs.row(id) == repair
+    and listed.schedule == repair.schedule(db.ratings_of(id), today)
 }
 
 export query list(user: User, now: Now, db: State) -> List<ListedRepair> {
   claim if succeeds {
-    every listed in result { is_for(db, user, listed) }
+    every listed in result { is_for(db, user, calendar.today(now), listed) }
   }
 
   today = calendar.today(now)
@@ -45,7 +48,7 @@ export query list(user: User, now: Now, db: State) -> List<ListedRepair> {
 
 export query by_workshop(user: User, now: Now, db: State, workshop_id: Text) -> List<ListedRepair> {
   claim if succeeds {
-    every listed in result { is_for(db, user, listed) }
+    every listed in result { is_for(db, user, calendar.today(now), listed) }
   }
 
   today = calendar.today(now)
@@ -53,13 +56,15 @@ export query by_workshop(user: User, now: Now, db: State, workshop_id: Text) -> 
 }
 
 export query get(user: User, now: Now, db: State, id: Text) -> ListedRepair {
-  claim if succeeds { result.entry.id == id and is_for(db, user, result) }
+  claim if succeeds {
+    result.entry.id == id and is_for(db, user, calendar.today(now), result)
+  }
 
   describe(db, user, id, calendar.today(now))
 }
 
 fn describe(db: State, user: User, id: Str, today: Date) -> ListedRepair {
-  claim if succeeds { result.entry.id == id and is_for(db, user, result) }
+  claim if succeeds { result.entry.id == id and is_for(db, user, today, result) }
 
   // Its visits are worked out from its own saved reviews, and no other repair's.
   claim if succeeds {

@@ -32,7 +32,7 @@ A server that refused everything would keep those too. So it's also proved that 
 - Each craft has one ranking for each age at which it has been rated. That counts each saved review of that age and craft once, and nothing else.
 - It has each workshop that was rated at that age, once, and no other. The higher averages come first, and a place is one more than the number of workshops that did better.
 - A workshop's average is the mean of its rated repairs' own means, to the nearest hundredth, and its count is of those repairs. The average lies between its lowest and highest scores. If over 16 architects rate one visit, that repair's mean may first be rounded down, by less than 0.000002.
-- Each point on a workshop's line in a chart is its average at that very age (site/src/chart.stet). Drawing the points, and leaving a gap at a missed age, is only tested.
+- Each point on a workshop's line in a chart is its average at that very age, and every average has its point (site/src/chart.stet). Drawing each point over its own age, and leaving a gap at a missed age, is only tested.
 
 **Visits,** given today's date (ages and visits in share/, and records and repairs in src/)
 - Work is new for just its first 30 days. After that it's rated only from May to October, at an age that fits its finish date, and a visit that has closed never reopens.
@@ -45,7 +45,7 @@ A server that refused everything would keep those too. So it's also proved that 
 **Who reads what** (access, repairs, reviews and feed in src/)
 - src/access.stet gives a workshop, a repair or a review to an architect, the office or a head of that workshop, and to nobody else.
 - Words and photographs are opened only for those people. The compiler checks that no other code can open them.
-- The lists of repairs, a repair's reviews and the feed have only entries for repairs that the reader may see. That they have all of those is only tested.
+- The lists of repairs, a repair's reviews and the feed have only entries for repairs that the reader may see. The lists of repairs, from which the visits that are due are drawn, have every one of those, and a repair's reviews have all of its own. That the feed leaves none out is only tested.
 
 Those proofs don't stop a new query from reading a repair or a score straight from its table, and they don't cover what a count or a refusal gives away. The leak tests below look for both.
 

@@ -27,6 +27,10 @@ pub fn may_read(db: State, user: User, workshop_id: Str) -> Bool {
 }
 
 pub fn workshop_ids(db: State, user: User) -> List<Text> {
+  claim every id: Text {
+    result.has(id) == (db.workshops.row(id) is not none and is_reader(db, user, id))
+  }
+
   db.workshops.all().keys().filter(id => may_read(db, user, id))
 }
 
@@ -44,9 +48,18 @@ pub spec fn reads_repair(db: State, user: User, id: Str) -> Bool {
   db.repairs.row(id) is some(saved) and is_reader(db, user, saved.details.work.workshop_id)
 }
 
+// Whether a list of repairs has to have this one. State.invariants keeps each repair's workshop in
+// the register.
+pub spec fn is_listed(db: State, user: User, id: Str) -> Bool {
+  reads_repair(db, user, id)
+    and db.repairs.row(id) is some(saved)
+    and db.workshops.row(saved.details.work.workshop_id) is not none
+}
+
 pub fn repair_ids(db: State, user: User) -> List<Text> {
-  claim if succeeds {
-    every id in result { reads_repair(db, user, id) }
+  claim succeeds and every id in result { is_listed(db, user, id) }
+  claim succeeds and every id: Text {
+    if is_listed(db, user, id) { result.has(id) }
   }
 
   workshop_ids(db, user).flat_map(id => repair_ids_of(db, user, id))
@@ -54,7 +67,13 @@ pub fn repair_ids(db: State, user: User) -> List<Text> {
 
 pub fn repair_ids_of(db: State, user: User, workshop_id: Str) -> List<Text> {
   claim if succeeds {
-    every id in result { reads_repair(db, user, id) }
+    every id in result { is_listed(db, user, id) }
+  }
+
+  claim if succeeds {
+    every id: Text {
+      result.has(id) == (db.repairs.row(id)?.details.work.workshop_id == workshop_id)
+    }
   }
 
   _ = workshop(db, user, workshop_id)

@@ -42,6 +42,13 @@ export query list(user: User, now: Now, db: State) -> List<ListedRepair> {
     every listed in result { is_for(db, user, calendar.today(now), listed) }
   }
 
+  // No repair is left out, and so no visit that's due.
+  claim succeeds and every id: Text {
+    if access.is_listed(db, user, id) {
+      any listed in result { listed.entry.id == id }
+    }
+  }
+
   today = calendar.today(now)
   access.repair_ids(db, user).map(id => describe(db, user, id, today))
 }
@@ -49,6 +56,13 @@ export query list(user: User, now: Now, db: State) -> List<ListedRepair> {
 export query by_workshop(user: User, now: Now, db: State, workshop_id: Text) -> List<ListedRepair> {
   claim if succeeds {
     every listed in result { is_for(db, user, calendar.today(now), listed) }
+  }
+
+  claim if succeeds {
+    every id: Text {
+      (any listed in result { listed.entry.id == id })
+        == (db.repairs.row(id)?.details.work.workshop_id == workshop_id)
+    }
   }
 
   today = calendar.today(now)
@@ -64,6 +78,7 @@ export query get(user: User, now: Now, db: State, id: Text) -> ListedRepair {
 }
 
 fn describe(db: State, user: User, id: Str, today: Date) -> ListedRepair {
+  claim succeeds == access.is_listed(db, user, id)
   claim if succeeds { result.entry.id == id and is_for(db, user, today, result) }
 
   // Its visits are worked out from its own saved reviews, and no other repair's.

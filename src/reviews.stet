@@ -38,6 +38,14 @@ export query of_repair(user: User, now: Now, db: State, repair_id: Text) -> List
       and every listed in result { listed.entry.id.repair_id == repair_id }
   }
 
+  claim if succeeds {
+    every key: ReviewKey {
+      if key.0 == repair_id and db.reviews.row(key) is not none {
+        any listed in result { listed.entry.id.as_key() == key }
+      }
+    }
+  }
+
   today = calendar.today(now)
   access.review_keys(db, user, repair_id).map(key => describe(db, user, key, today))
 }

@@ -17,6 +17,17 @@ pub fn lines_of(league: League) -> List<Line> {
     }
   }
 
+  // No average is left out, which would look like a missed visit.
+  claim every contender in league.contenders {
+    every ranking in league.rankings {
+      if league.placing_of(contender.id, ranking.age) is not none {
+        any line in result {
+          line.id == contender.id and line.points.any(it => it.age == ranking.age)
+        }
+      }
+    }
+  }
+
   var lines = List<Line>()
   for color, contender in league.contenders {
     points = league.rankings.filter_map(ranking => Point {

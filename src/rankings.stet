@@ -44,7 +44,7 @@ spec fn saved_repairs(db: State, workshop_id: Str, craft: Craft) -> [(Text, Repa
 fn league_of(db: State, user: User, craft: Craft, today: Date) -> League {
   claim result.craft == craft and result.is_ranked_on(saved_marks(db, craft))
 
-  // The page names a placing by its contender, and would drop one that had none.
+  // The page names a placing by its contender, so each needs one.
   claim every (id, _) in db.workshops.entries() {
     if saved_repairs(db, id, craft).size > 0 {
       any contender in result.contenders { contender.id == id }

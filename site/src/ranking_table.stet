@@ -13,8 +13,9 @@ RankingRow is fields.Fields
 
 fn rows_for(league: League, age: Age) -> List<RankingRow> {
   placings = league.placings_at(age)
-  placings.filter_map(placing => {
-    color = try league.contenders.find_where(it => it.id == placing.standing.workshop_id)
+  placings.map(placing => {
+    color = league.contenders.find_where(it => it.id == placing.standing.workshop_id)
+      else panic("every workshop that's ranked is a contender")
     is_tied = placings.count(other => other.place == placing.place) > 1
     RankingRow { contender: league.contenders[color], color, placing, is_tied }
   })

@@ -18,7 +18,7 @@ Open http://127.0.0.1:8081 and sign in with those, as the office. Add a workshop
 The proofs take Stet's word for its store, and for who is signed in and in what role. They say nothing of a call that panics.
 
 **Every change that the server can make** (src/state.stet)
-- Nobody rates a repair that they're on record as having commissioned. The record is the office's word.
+- Nobody rates a repair that they're on record as having commissioned. The record is the office's word, and names an account, so it doesn't stop someone who has a second one.
 - A review is written, changed or withdrawn only by its own architect, on a day when the repair has that age. Once the workshop has replied, it doesn't change.
 - A rated repair isn't deleted, and keeps its workshop, craft, finish date and commissioner.
 - Only the office changes workshops, repairs, who heads a workshop, or someone else's name.
@@ -51,7 +51,7 @@ Those proofs don't stop a new query from reading a repair or a score straight fr
 
 ## What's checked as it runs
 - Whoever heads a workshop has the role of head. This is checked at each change, since the prover can't follow the accounts.
-- No two workshops share a name, and each text, score and date fits its type.
+- No two workshops have the very same name, and each text, score and date fits its type.
 - The proved rules about changes are also checked at each change. When a new release starts, it checks `State.invariants` on the rows that it finds.
 
 ## What's only tested
@@ -59,6 +59,7 @@ Those proofs don't stop a new query from reading a repair or a score straight fr
 - That no route tells a head another workshop's repair details, words or photographs, or whether it has replied, and that only the office learns an email address. src/access.tests plays each secret in two worlds and compares the replies, though not how long they take. Its first test reports that it learns nothing from to_do/counts, whose reply has no names, so that count has a test in two worlds.
 - The counts beside the links, and each workshop's missed visits in a ranking. src/model.tests compares these, the averages and what's refused with a plain model, on generated histories.
 - That actions survive crashes, lost replies and people acting at once. Each of three races is run some 80 times, which isn't every order.
+- That a workshop's name is taken however it's typed, that a valid correction to a repair is accepted, and that a review is redated only when it changes.
 - The rest of the page, and all that concerns accounts.
 - A register of 2,000 repairs, and a photograph of 10 MB (test/full_size.py).
 

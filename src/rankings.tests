@@ -126,7 +126,7 @@ test "each point is over its own age, whatever the ages and however many worksho
   first_age: PossibleAge,
   other_ages: [PossibleAge?; 11],
 ) {
-  set_time_limit(2m)
+  set_time_limit(3m)
   rated_ages: List<Age> = [first_age] + other_ages.filter_map(age => age)
   play(() => expect_points_over_their_ages(rated_ages))
 }

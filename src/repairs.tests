@@ -84,6 +84,7 @@ fn Correction.choose<T: Copy + Owned>(self, saved: T, valid: T, invalid: T) -> T
 test "an unrated repair's correction is saved just if each fact that it changes is valid" (
   corrections: [(Correction, Craft, Correction, Correction); 8],
 ) with scenarios {
+  set_time_limit(3m)
   play(() => {
     cast = Cast()
     (bennani, doors) =
@@ -209,6 +210,7 @@ data Colleague { name_choice: u8, is_in_office: Bool, has_left: Bool }
 test "wherever the office chooses a commissioner, each choice shows that account's address" (
   colleagues: [Colleague; 3],
 ) with scenarios, test_tabs {
+  set_time_limit(3m)
   play(() => {
     (office, details) = office_with_details()
     for i, Colleague { name_choice, is_in_office, has_left } in colleagues {

@@ -284,3 +284,19 @@ test "if a repair is rated while it's being edited, the rest of the edit can sti
     expect tab.texts(css("h1")) == ["Gate"]
   })
 }
+
+// ## Missed visits
+
+test "a missed visit can't be filled in by giving the repair a later date" with scenarios {
+  play(() => {
+    var cast = Cast()
+    door = cast.record("Door", finished_on: "2027-02-25")
+    cast.skip_to("2027-04-20")
+    saved = details_of("Door", cast.tazi, cast.karim_id, finished_on: "2027-02-25")
+    redated = details_of("Door", cast.tazi, cast.karim_id, finished_on: "2027-04-10")
+    expect cast.office.send(Server.repairs.update(door, Edit.of(saved, redated))) fails e
+      and e.message.contains("are fixed")
+    expect rate(cast.salma, door, 0, 5) fails e and e.message.starts_with("That visit isn't open")
+    expect cast.office.send(Server.repairs.get(door)).schedule[0].outcome == :missed
+  })
+}

@@ -1,0 +1,86 @@
+// Whatever the office does to a repair, a visit that it has missed stays on its workshop's record.
+import calls { Edit, Seen }
+import server/scenarios
+import ../share/ages { date }
+import ../share/crafts { Craft }
+import ./cast { Cast, rate }
+import ./main { play }
+import ./people { id_of }
+import ./rankings
+import ./repairs { ListedRepair }
+import ./retiring
+import ./workshops { add_workshop }
+
+with scenarios
+
+type Deed =
+  | redate(days_ago: u8)
+  | move
+  | change_craft(Craft)
+  | recommission
+  | delete
+  | end_or_resume
+
+// These are on both sides of the days on which the repairs' visits close.
+const days: List<Text> = [
+  "2027-03-02", "2027-03-27", "2027-03-28", "2027-04-20", "2027-10-31", "2027-11-01", "2028-06-01",
+]
+
+const finish_dates: List<Text> = ["2020-06-10", "2027-01-29", "2027-01-30", "2027-02-25"]
+
+test "once a visit has been missed, nothing that the office does hides that or lets it be rated" (
+  plans: [[Deed?; 4]; 7],
+) {
+  set_time_limit(3m)
+  play(() => {
+    var cast = Cast()
+    bennani = add_workshop(cast.office, "Bennani")
+    ids = finish_dates.map(day => cast.record("Door", finished_on: day))
+    for i, deeds in plans {
+      cast.skip_to(days[i])
+      before = cast.office.send(Server.repairs.list())
+      for repair in before {
+        deed = deeds[ids.find(repair.entry.id) else never] else continue
+        attempt(cast, repair, deed, days[i], bennani)
+      }
+
+      for repair in before { expect_misses_to_stay(cast, repair) }
+    }
+  })
+}
+
+// The server may refuse, but a 500 would mean that only State.rules had stopped it.
+fn attempt(cast: Cast, repair: ListedRepair, deed: Deed, today: Str, other_workshop: Str) {
+  entry = repair.entry
+  var details = copy entry.details
+  match deed {
+    :redate(days_ago) => details.work.finished_on = date(today).plus_days(-Int(days_ago)) else never
+    :move => details.work.workshop_id = other_workshop
+    :change_craft(craft) => details.work.craft = craft
+    :recommission => details.work.commissioner_id = id_of(cast.office, "omar")
+    :delete | :end_or_resume => {}
+  }
+
+  reply = if deed is :delete {
+    cast.office.post_call(Server.repairs.remove(Seen.of(entry)))
+  } else if deed is not :end_or_resume {
+    cast.office.post_call(Server.repairs.update(entry.id, Edit.of(entry.details, details)))
+  } else if entry.retirement is none {
+    cast.office.post_call(Server.retiring.retire(Seen.of(entry), "Replaced"))
+  } else {
+    cast.office.post_call(Server.retiring.resume(Seen.of(entry)))
+  }
+
+  expect reply.status() is 200 | 400
+}
+
+fn expect_misses_to_stay(cast: Cast, before: ListedRepair) {
+  (id, work) = (before.entry.id, before.entry.details.work)
+  for visit in before.schedule.filter(it => it.outcome == :missed) {
+    expect rate(cast.salma, id, visit.age, 5) fails e and e.kind is :forbidden
+    after = cast.office.send(Server.repairs.get(id))
+    expect after.entry.details.work == work and after.schedule.has(visit)
+    expect cast.driss.send(Server.rankings.leagues())[Int(work.craft)].contenders
+      .any(it => it.id == work.workshop_id and it.missed.has(visit.age))
+  }
+}

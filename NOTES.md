@@ -11,7 +11,8 @@ Each says what the app does until the owner decides otherwise. They keep the num
 - A missed visit is never filled in, whether by a late review, by an estimate or by a line on a chart.
 - Only an architect writes a review. It's in their own name, and they have at most one for each repair at each age.
 - Only its author can correct or withdraw a review, and only while its visit is open and the workshop hasn't replied.
-- Once a repair has been rated, it can't be deleted, and its workshop, craft, finish date and commissioner can't change.
+- Once a repair has been rated, or a visit has closed on or after the day that it was recorded, it's fixed: it can't be deleted, and its workshop, craft, finish date and commissioner can't change. Ending its visits doesn't avoid this.
+- Once a repair has missed a visit, no edit or deletion makes that visit ratable or hides the miss. Only striking out, which stays on show, takes it off the lists.
 - A struck-out repair never changes, nor do its reviews, photographs and replies, and it counts in no ranking.
 - Only the office records workshops and repairs, strikes out a repair, and says who heads a workshop.
 - Only a head of the workshop that made a repair can reply to its reviews, and a reply always has its review.
@@ -46,6 +47,8 @@ Nobody joins by themselves, and a visitor sees only the sign-in form. The office
 - The Reviews screen goes by the day of the latest review or reply. Within a day, it isn't in order of time.
 - The count beside a head's Reviews link is of the last 30 days' reviews that have no reply, and can be given one today.
 - A repair is recorded once it's finished, with a date from 1950 on. Its commissioner is an architect or someone in the office when they're named, and stays on record if their role changes.
+- A visit that closed before its repair was recorded isn't missed. It shows as "Before it was recorded", is in no missed list or count, and fixes nothing. Repairs that were saved before that day was kept count as recorded on the finish date that they had then.
+- Correcting a finish date doesn't move the day of recording. So if a visit would have closed since that day, the repair has missed it, and is fixed at once.
 - The office can end the visits to a repair that's no longer there, with a reason that its workshop sees. It's then neither due nor missed, and its ratings still count. If they're resumed, any visit that closed meanwhile shows as missed.
 - The office can strike out any repair, with a reason of up to 2,000 characters, and that's final. It then counts in no ranking, chart, average, list of visits or count beside a link. Whoever could read it and its reviews still can, with the reason, the day and who struck it. Its own screen keeps the visits that were made or missed by then. If it's recorded again, the new record has none of its ratings.
 - When someone changes their address, they keep their account and stay signed in, and the old address is told, but not what the new one is. An address that's in use is refused only once the code that was mailed to it is given, so nobody else learns that it's in use.

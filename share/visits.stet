@@ -4,11 +4,19 @@ import ./ages { Age, Window }
 import ./scores { Average, Score }
 
 pub data Rating { age: Age, score: Score }
-pub type Outcome = rated(Average) | due | missed | to_come
+
+// A visit that closed before its repair was recorded isn't missed, since nobody could have made it.
+pub type Outcome = rated(Average) | due | missed | before_recorded | to_come
 pub data Visit { key age: Age, window: Window, outcome: Outcome }
 
 // Whether `visit` is a true account, as of `today`, of a repair that has these ratings.
-pub spec fn is_true_visit(visit: Visit, finished: Date, ratings: [Rating], today: Date) -> Bool {
+pub spec fn is_true_visit(
+  visit: Visit,
+  finished: Date,
+  recorded: Date,
+  ratings: [Rating],
+  today: Date,
+) -> Bool {
   made_then = ratings.filter(rating => rating.age == visit.age).map(rating => rating.score)
   has_its_days = every day: Date {
     (visit.window.opens <= day <= visit.window.closes) == (ages.age_on(finished, day) == visit.age)
@@ -17,7 +25,9 @@ pub spec fn is_true_visit(visit: Visit, finished: Date, ratings: [Rating], today
   has_its_outcome = match visit.outcome {
     :rated(average) => made_then.size > 0 and scores.is_average(average, [made_then])
     :due => made_then.size == 0 and ages.age_on(finished, today) == visit.age
-    :missed => made_then.size == 0 and visit.window.closes < today
+    :missed => made_then.size == 0 and recorded <= visit.window.closes < today
+    :before_recorded =>
+      made_then.size == 0 and visit.window.closes < today and visit.window.closes < recorded
     :to_come => made_then.size == 0 and today < visit.window.opens
   }
 
@@ -25,9 +35,9 @@ pub spec fn is_true_visit(visit: Visit, finished: Date, ratings: [Rating], today
 }
 
 // Every visit that has opened, and then the next one. Each is at the index of its age.
-pub fn schedule(finished: Date, ratings: [Rating], today: Date) -> List<Visit> {
+pub fn schedule(finished: Date, recorded: Date, ratings: [Rating], today: Date) -> List<Visit> {
   claim every age, visit in result { visit.age == age }
-  claim every visit in result { is_true_visit(visit, finished, ratings, today) }
+  claim every visit in result { is_true_visit(visit, finished, recorded, ratings, today) }
   claim result.size > 0
   claim every age, visit in result { (today < visit.window.opens) == (age == result.size - 1) }
 
@@ -38,16 +48,16 @@ pub fn schedule(finished: Date, ratings: [Rating], today: Date) -> List<Visit> {
 
   var visits = List<Visit>()
   loop {
-    invariant every visit in visits { is_true_visit(visit, finished, ratings, today) }
+    invariant every visit in visits { is_true_visit(visit, finished, recorded, ratings, today) }
 
     age = visits.size
     window = ages.window(finished, age)
-    visits.push(Visit { age, window, outcome: outcome_at(age, window, ratings, today) })
+    visits.push(Visit { age, window, outcome: outcome_at(age, window, recorded, ratings, today) })
     if today < window.opens { return visits }
   }
 }
 
-fn outcome_at(age: Age, window: Window, ratings: [Rating], today: Date) -> Outcome {
+fn outcome_at(age: Age, window: Window, recorded: Date, ratings: [Rating], today: Date) -> Outcome {
   // A visit has a score only if the repair was rated at that very age.
   claim (result is :rated(_)) == (any rating in ratings { rating.age == age })
 
@@ -58,5 +68,7 @@ fn outcome_at(age: Age, window: Window, ratings: [Rating], today: Date) -> Outco
 
   made_then = ratings.filter(rating => rating.age == age).map(rating => rating.score)
   if scores.average([made_then]) is some(average) { return :rated(average) }
-  if today < window.opens { :to_come } else if today <= window.closes { :due } else { :missed }
+  if today < window.opens { return :to_come }
+  if today <= window.closes { return :due }
+  if window.closes < recorded { :before_recorded } else { :missed }
 }

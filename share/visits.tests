@@ -1,7 +1,7 @@
 import ./ages { date }
 
-fn outcomes(ratings: [Rating], on: Str) -> List<Outcome> {
-  schedule(date("2025-06-10"), ratings, date(on)).map(visit => visit.outcome)
+fn outcomes(ratings: [Rating], on: Str, recorded: Str = "2025-06-10") -> List<Outcome> {
+  schedule(date("2025-06-10"), date(recorded), ratings, date(on)).map(visit => visit.outcome)
 }
 
 test "a visit is due from the day that it opens, and missed the day after it closes" {
@@ -14,4 +14,12 @@ test "a visit is due from the day that it opens, and missed the day after it clo
 test "a missed visit stays empty between two that were made" {
   ratings = [Rating { age: 2, score: 3 }, Rating { age: 0, score: 5 }, Rating { age: 2, score: 2 }]
   expect outcomes(ratings, "2027-06-01") == [:rated(500), :missed, :rated(250), :to_come]
+}
+
+test "a visit isn't missed if it closed before the day on which its repair was recorded" {
+  expect outcomes([], "2026-11-01", recorded: "2025-07-10") == [:missed, :missed, :to_come]
+  expect outcomes([], "2026-11-01", recorded: each("2025-07-11", "2026-10-31"))
+    == [:before_recorded, :missed, :to_come]
+  expect outcomes([], "2026-11-01", recorded: "2026-11-01")
+    == [:before_recorded, :before_recorded, :to_come]
 }

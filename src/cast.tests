@@ -1,4 +1,5 @@
 // The people whom most scenes need, and short ways to have them act.
+import calls { Seen }
 import tasks
 import server/scenarios { Call, TestClient, move_clock, wait }
 import ../share/ages { Age, date }
@@ -6,7 +7,7 @@ import ../share/crafts { Craft }
 import ../share/scores { Score }
 import ./account { signed_in }
 import ./people { id_of, invited }
-import ./repairs { details_of }
+import ./repairs { Entry, details_of }
 import ./reviews { ListedReview, Opinion }
 import ./workshops { add_workshop }
 
@@ -39,6 +40,11 @@ pub fn Cast.record(
 ) -> Text {
   details = details_of(title, by else @tazi, @karim_id, craft: craft, finished_on: finished_on)
   @office.send(Server.repairs.add(details))
+}
+
+// A repair as the office sees it now.
+pub fn Cast.seen(self, repair_id: Str) -> Seen<Entry> {
+  Seen.of(@office.send(Server.repairs.get(repair_id)).entry)
 }
 
 // Moves the clock on to that day. Everyone signs in again, since their sessions may have ended.

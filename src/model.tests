@@ -23,6 +23,8 @@ table Job | craft: Craft | finished: Str | new_until: Str | first_year: Int {
   pool    | :tile        | "2026-06-10"  | "2026-07-10"   | 2027
 }
 
+const recorded_on: Text = "2027-03-01"
+
 fn Job.workshop(self) -> Text {
   if self == :pool { "Bennani" } else { "Tazi" }
 }
@@ -66,7 +68,14 @@ fn Model.is_due(self, job: Job) -> Bool {
 
 fn Model.missed(self, job: Job) -> List<Int> {
   last_day = @ended_on.get(job) else @today
-  [0, 1, 2].filter(age => job.days_at(age).1 < last_day and @scores(job, age).is_empty())
+  [0, 1, 2].filter(
+    age => recorded_on <= job.days_at(age).1 < last_day and @scores(job, age).is_empty()
+  )
+}
+
+fn Model.is_fixed(self, job: Job) -> Bool {
+  @notes.any(note => note.job == job)
+    or [0, 1, 2].any(age => recorded_on <= job.days_at(age).1 < @today)
 }
 
 // In hundredths. With two architects and two repairs at most, nothing needs rounding.
@@ -158,6 +167,7 @@ fn compare_visits(cast: Cast, ids: [Text], model: Model) {
     schedule = listed[Int(job)].schedule
     expect schedule.filter(it => it.outcome == :missed).map(it => Int(it.age)) == model.missed(job)
     expect schedule.any(it => it.outcome == :due) == model.is_due(job)
+    expect listed[Int(job)].is_fixed == model.is_fixed(job)
   }
 
   waiting = model.notes.count(note => {

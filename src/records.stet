@@ -53,15 +53,40 @@ pub data Details { title: Name, building: Name, quarter: Name, notes: Notes = ""
 // That the office has ended a repair's visits, since the work is no longer there to see.
 pub data Retirement { day: Date, reason: Name }
 
-pub data Repair { details: Details, retirement: Retirement? = none }
+pub data Repair { details: Details, recorded_on: Date, retirement: Retirement? = none }
+
+pub Repair is store.Row {
+  version = 2
+
+  fn upgrade(take old: RepairV1) -> Repair {
+    recorded_on = old.details.work.finished_on
+    Repair { details: old.details, recorded_on, retirement: old.retirement }
+  }
+}
+
+// A repair from before the day of recording was kept. It counts as recorded on its finish date.
+data RepairV1 { details: Details, retirement: Retirement? = none }
+
+pub RepairV1 is store.Row
 
 pub fn Repair.age_on(self, day: Date) -> Age? { ages.age_on(@details.work.finished_on, day) }
+
+// Whether a visit has closed on or after the day that it was recorded, even if its visits had been
+// ended. From then on, a change to its facts could hide a miss.
+pub fn Repair.has_closed_visit(self, today: Date) -> Bool {
+  claim result == (any day: Date {
+    @recorded_on <= day < today and @age_on(day) is not none and @age_on(day) != @age_on(today)
+  })
+
+  visits.schedule(@details.work.finished_on, @recorded_on, [], today)
+    .any(visit => visit.outcome == :missed)
+}
 
 pub fn Repair.schedule(self, ratings: [Rating], today: Date) -> List<Visit> {
   // Time stops for a repair on the day that its visits are ended.
   spec last_day = @retirement?.day else today
   claim every visit in result {
-    visits.is_true_visit(visit, @details.work.finished_on, ratings, last_day)
+    visits.is_true_visit(visit, @details.work.finished_on, @recorded_on, ratings, last_day)
   }
 
   claim result.all_distinct(visit => visit.age)
@@ -69,19 +94,36 @@ pub fn Repair.schedule(self, ratings: [Rating], today: Date) -> List<Visit> {
   // From then on it's never due, and it misses no more visits.
   claim if @retirement is some(ended) {
     every visit in result {
-      visit.outcome is :rated(_) or (visit.outcome == :missed and visit.window.closes < ended.day)
+      visit.outcome is :rated(_)
+        or (visit.outcome is :missed | :before_recorded and visit.window.closes < ended.day)
     }
   }
 
   // Ending its visits hides none that was made or missed.
-  claim every visit in visits.schedule(@details.work.finished_on, ratings, last_day) {
+  claim every visit in visits.schedule(@details.work.finished_on, @recorded_on, ratings, last_day) {
     if @retirement is none or visit.outcome is not :due | :to_come { result.has(visit) }
   }
 
   finished = @details.work.finished_on
-  retirement = @retirement else return visits.schedule(finished, ratings, today)
-  visits.schedule(finished, ratings, retirement.day)
-    .filter(visit => visit.outcome is :rated(_) | :missed)
+  retirement = @retirement else return visits.schedule(finished, @recorded_on, ratings, today)
+  visits.schedule(finished, @recorded_on, ratings, retirement.day)
+    .filter(visit => visit.outcome is not :due | :to_come)
+}
+
+// A repair that has missed a visit is fixed, and no edit that State.rules then allows hides the
+// miss.
+pub proof fn misses_stay(before: Repair, after: Repair, ratings: [Rating], today: Date) {
+  require (before.retirement?.day else today) <= today
+  require if before.has_closed_visit(today) { after.details.work == before.details.work }
+  require after.recorded_on == before.recorded_on
+  require after.retirement == before.retirement or (after.retirement?.day else today) == today
+  claim every visit in before.schedule(ratings, today) {
+    if visit.outcome == :missed {
+      before.has_closed_visit(today)
+        and after.schedule(ratings, today).has(visit)
+        and after.age_on(today) != visit.age
+    }
+  }
 }
 
 pub data RepairIndexes { workshop: store.Index<Text>, commissioner: store.Index<Text> }

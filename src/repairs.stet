@@ -23,17 +23,17 @@ pub data ListedRepair {
   workshop: Text,
   commissioner: Text,
   schedule: List<Visit>,
-  is_rated: Bool,
+  is_fixed: Bool,  // whether it's too late to delete it, or to change its Work
   is_my_commission: Bool,
   may_rate_at: Age?,  // the age at which the user may add a review today
 }
 
 // Whether this is a repair that `user` may read, with its own details and its whole schedule.
 spec fn is_for(db: State, user: User, today: Date, listed: ListedRepair) -> Bool {
-  Entry { id, details, retirement } = listed.entry
-  repair = Repair { details, retirement }
+  id = listed.entry.id
   access.reads_repair(db, user, id)
-    and db.repairs.row(id) == repair
+    and db.repairs.row(id) is some(repair)
+    and listed.entry == Entry(id, repair)
     and listed.schedule == repair.schedule(db.ratings_of(id), today)
 }
 
@@ -82,11 +82,12 @@ fn describe(db: State, user: User, id: Str, today: Date) -> ListedRepair {
   claim if succeeds { result.entry.id == id and is_for(db, user, today, result) }
 
   // Its visits are worked out from its own saved reviews, and no other repair's.
-  claim if succeeds {
+  claim if succeeds and db.repairs.row(id) is some(saved) {
     every visit in result.schedule {
       visits.is_true_visit(
         visit,
         result.entry.details.work.finished_on,
+        saved.recorded_on,
         db.saved_ratings(id),
         result.entry.retirement?.day else today,
       )
@@ -107,10 +108,19 @@ fn describe(db: State, user: User, id: Str, today: Date) -> ListedRepair {
     workshop: access.workshop(db, user, work.workshop_id).profile.name,
     commissioner: account.name_of(db, work.commissioner_id),
     schedule: repair.schedule(db.ratings_of(id), today),
-    is_rated: db.is_rated(id),
+    is_fixed: why_fixed(db, id, repair, today) is not none,
     is_my_commission: work.commissioner_id == user.id,
     may_rate_at: access.age_to_rate(db, user, id, today),
   }
+}
+
+// Returns why it's too late to delete a repair or to change its Work, or none if it isn't.
+fn why_fixed(db: State, id: Str, repair: Repair, today: Date) -> Text? {
+  claim (result is not none) == (db.is_rated(id) or repair.has_closed_visit(today))
+
+  if db.is_rated(id) { return "This repair has been rated" }
+  if repair.has_closed_visit(today) { return "A visit has closed since this repair was recorded" }
+  none
 }
 
 // Two people may share a name, so `label` has their email address too.
@@ -132,7 +142,7 @@ export mutation add(_: Staff, edit db: State, edit tx: Tx, details: Details) -> 
   check_work(db, tx, details.work)
   check_commissioner(tx, details.work.commissioner_id)
   id = tx.new_id()
-  db.repairs.insert(id, Repair { details })
+  db.repairs.insert(id, Repair { details, recorded_on: calendar.today(tx.now) })
   id
 }
 
@@ -146,10 +156,8 @@ export mutation update(
   saved = access.repair(db, User.of_staff(staff), id)
   details = change.over(saved.details)
   if details.work != saved.details.work {
-    if db.is_rated(id) {
-      fail calls.invalid(
-        "This repair has been rated, so its workshop, craft, date and commissioner are fixed."
-      )
+    if why_fixed(db, id, saved, calendar.today(tx.now)) is some(reason) {
+      fail calls.invalid("{reason}, so its workshop, craft, date and commissioner are fixed.")
     }
 
     check_work(db, tx, details.work)
@@ -164,11 +172,12 @@ export mutation update(
   details
 }
 
-export mutation remove(staff: Staff, edit db: State, seen: Seen<Entry>) {
+export mutation remove(staff: Staff, edit db: State, edit tx: Tx, seen: Seen<Entry>) {
   id = seen.value.id
-  seen.check_unchanged(Entry(id, access.repair(db, User.of_staff(staff), id)))
-  if db.is_rated(id) {
-    fail calls.invalid("This repair has been rated, so it can't be deleted.")
+  saved = access.repair(db, User.of_staff(staff), id)
+  seen.check_unchanged(Entry(id, saved))
+  if why_fixed(db, id, saved, calendar.today(tx.now)) is some(reason) {
+    fail calls.invalid("{reason}, so it can't be deleted.")
   }
 
   db.repairs.remove(id)

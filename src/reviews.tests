@@ -156,8 +156,8 @@ test "if the office names an architect as commissioner while they rate, just one
     expect statuses == [200, 403] or statuses == [400, 200]
 
     saved = office.send(Server.repairs.get(door))
-    expect saved.is_rated == (statuses[1] == 200)
-    expect saved.entry.details == if saved.is_rated { details } else { hers }
+    expect saved.is_fixed == (statuses[1] == 200)
+    expect saved.entry.details == if saved.is_fixed { details } else { hers }
   })
 }
 

@@ -132,6 +132,26 @@ pub State is saved_state.Stored {
     kept_facts = tx.keeps_rule("a rated repair keeps the facts that it was rated on", facts_stay)
     proved require kept_facts
 
+    misses_stay = repairs.all_changes(before.repairs, (_, old_repair, new_repair) => {
+      saved = old_repair else return true
+      new_repair?.details.work == saved.details.work or not saved.has_closed_visit(today)
+    })
+
+    kept_misses = tx.keeps_rule("a repair keeps its facts once a visit has closed", misses_stay)
+    proved require kept_misses
+
+    // Either day, if it could be chosen, would turn a missed visit into one that wasn't.
+    has_true_days = repairs.all_changes(before.repairs, (_, old_repair, new_repair) => {
+      repair = new_repair else return true
+      repair.recorded_on == (old_repair?.recorded_on else today)
+        and (repair.retirement == old_repair?.retirement
+          or (repair.retirement?.day else today) == today)
+    })
+
+    kept_days =
+      tx.keeps_rule("a repair is recorded, and its visits are ended, as of that day", has_true_days)
+    proved require kept_days
+
     only_head = replies.all_changes(before.replies, ((repair_id, _, _), _, reply) => {
       reply?.head_id == tx.user_id
         and tx.role == Role.head.rank

@@ -11,7 +11,7 @@ import ./records { Details, Photo, Profile, Work }
 fn workshop_named(name: Str) -> Workshop { Workshop { profile: Profile { name, quarter: "Rcif" } } }
 
 // Karim commissioned it.
-fn repair_by(workshop_id: Str) -> Repair {
+fn repair_by(workshop_id: Str, recorded_on: Str = "2026-06-10") -> Repair {
   work = Work {
     workshop_id,
     craft: :tile,
@@ -19,7 +19,8 @@ fn repair_by(workshop_id: Str) -> Repair {
     commissioner_id: "karim",
   }
 
-  Repair { details: Details { title: "Fountain", building: "Dar Adiyel", quarter: "Rcif", work } }
+  details = Details { title: "Fountain", building: "Dar Adiyel", quarter: "Rcif", work }
+  Repair { details, recorded_on: date(recorded_on) }
 }
 
 fn review_on(day: Str) -> Review {
@@ -48,7 +49,8 @@ fn reply_by(head_id: Str) -> Reply {
 const answered: ReviewKey = ("fountain", 1, "nadia")
 const unanswered: ReviewKey = ("fountain", 1, "yasmin")
 
-// The fountain was rated when it was new, and today it has been through one rainy season.
+// The fountain was rated when it was new, and today it has been through one rainy season. The gate
+// and the wall missed that first visit, and the roof was recorded just too late for it.
 const test_day = "2027-06-01"
 
 fn sample_state() -> State {
@@ -64,6 +66,8 @@ fn sample_state() -> State {
   sample.reviews.insert(unanswered, review_on(test_day))
   ended = records.Retirement { day: date(test_day), reason: "Replaced" }
   sample.repairs.insert("gate", Repair { ..repair_by("bennani"), retirement: ended })
+  sample.repairs.insert("wall", repair_by("bennani"))
+  sample.repairs.insert("roof", repair_by("bennani", recorded_on: "2026-07-11"))
   sample
 }
 
@@ -88,7 +92,11 @@ test "only the office keeps the register" {
   (outsider, rule) = (each(Role.head, Role.architect), "only the office keeps the register")
   workshop = workshop_named("Tazi")
   expect broken_rule("ann", :office, db => db.workshops.put("tazi", workshop)) is none
-  expect broken_rule("ann", outsider, db => db.repairs.put("door", repair_by("bennani"))) == rule
+  expect broken_rule(
+    "ann",
+    outsider,
+    db => db.repairs.put("door", repair_by("bennani", recorded_on: test_day)),
+  ) == rule
   expect broken_rule("ann", outsider, db => db.heads.put("ann", Head { workshop_id: "bennani" }))
     == rule
   expect broken_rule("ann", outsider, db => db.workshops.put("tazi", workshop)) == rule
@@ -96,7 +104,11 @@ test "only the office keeps the register" {
 
 test "a repair's workshop is in the register" {
   rule = "a repair's workshop is in the register"
-  expect broken_rule("ann", :office, db => db.repairs.put("door", repair_by("tazi"))) == rule
+  expect broken_rule(
+    "ann",
+    :office,
+    db => db.repairs.put("door", repair_by("tazi", recorded_on: test_day)),
+  ) == rule
   expect broken_rule("ann", :office, db => db.workshops.remove("bennani")) == rule
 }
 
@@ -137,6 +149,43 @@ test "a rated repair keeps the facts that it was rated on" {
   )
   expect broken_rule("ann", :office, db => db.repairs.put("fountain", changed)) == rule
   expect broken_rule("ann", :office, db => db.repairs.remove("fountain")) == rule
+}
+
+test "a repair keeps its facts once a visit has closed" {
+  id = each("wall", "gate", "roof")
+  rule: Text? = if id == "roof" { none } else { "a repair keeps its facts once a visit has closed" }
+  var changed = sample_state().repairs.get(id) else never
+  changed.details.title = "Basin"
+  expect broken_rule("ann", :office, db => db.repairs.put(id, changed)) is none
+  work = changed.details.work
+  changed.details.work = each(
+    Work { ..work, commissioner_id: "salma" },
+    Work { ..work, workshop_id: "alami" },
+    Work { ..work, craft: :timber },
+    Work { ..work, finished_on: date(test_day) },
+  )
+  expect broken_rule("ann", :office, db => db.repairs.put(id, changed)) == rule
+  expect broken_rule("ann", :office, db => db.repairs.remove(id)) == rule
+}
+
+test "a repair is recorded, and its visits are ended, as of that day" {
+  rule = "a repair is recorded, and its visits are ended, as of that day"
+  (earlier, todays) = (repair_by("bennani"), repair_by("bennani", recorded_on: test_day))
+  expect broken_rule("ann", :office, db => db.repairs.put("door", todays)) is none
+  expect broken_rule("ann", :office, db => db.repairs.put("door", earlier)) == rule
+  expect broken_rule("ann", :office, db => db.repairs.put("wall", todays)) == rule
+
+  ended = records.Retirement { day: date(test_day), reason: "Replaced" }
+  backdated = records.Retirement { ..ended, day: date("2026-07-01") }
+  expect broken_rule("ann", :office, db => db.repairs.put("wall", Repair {
+    ..earlier,
+    retirement: ended,
+  })) is none
+
+  expect broken_rule("ann", :office, db => db.repairs.put(each("wall", "gate"), Repair {
+    ..earlier,
+    retirement: backdated,
+  })) == rule
 }
 
 test "nobody rates a repair that they commissioned" {

@@ -9,21 +9,25 @@ const rows = css(".row-link, td:nth-child(5), .deadline > *")
 
 test "during the rains only new repairs are due, and the most urgent comes first" {
   play(() => {
-    cast = Cast()
+    var cast = Cast()
     _ = cast.record("Floor", finished_on: "2027-02-25")
     _ = cast.record("Step", finished_on: "2027-01-30")
     _ = cast.record("Basin", finished_on: "2026-08-01")
     tab = cast.salma.open_tab("/visits")
     expect tab.has_text(css(".seasons"), "Only new repairs are rated until 1 May 2027.")
-    expect tab.texts(css("[role=tab]")) == ["Due now (2)", "Coming up (3)", "Missed (1)"]
+    expect tab.texts(css("[role=tab]")) == ["Due now (2)", "Coming up (3)", "Missed (0)"]
     expect tab.texts(rows)
       == ["Step", "New", "1 Mar 2027", "Last day", "Floor", "New", "27 Mar 2027", "27 days left"]
     expect tab.texts(css(".urgent")) == ["Last day"]
 
     tab.click("Coming up (3)")
     expect tab.texts(css(".deadline")) == ["1 May 2027", "1 May 2027", "1 May 2028"]
-    tab.click("Missed (1)")
-    expect tab.texts(rows) == ["Basin", "New", "31 Aug 2026"]
+
+    // Basin's first visit closed before it was recorded, so only Step's is missed.
+    cast.skip_to("2027-03-02")
+    later = cast.salma.open_tab("/visits")
+    later.click("Missed (1)")
+    expect later.texts(rows) == ["Step", "New", "1 Mar 2027"]
   })
 }
 

@@ -51,7 +51,9 @@ view GuideScreen() at "/guide" in Shell {
       <p>
         "Each repair counts once, however many architects rated it. A place that rests on fewer than {enough_repairs} is marked."
       </p>
-      <p>"A missed visit is left empty. Nothing is carried forward or guessed."</p>
+      <p>
+        "A missed visit is left empty. Nothing is carried forward or guessed. A visit that closed before its repair was recorded isn't counted as missed."
+      </p>
     </div>
   </div>
   <section class="stack">

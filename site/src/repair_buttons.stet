@@ -19,7 +19,7 @@ pub view RepairButtons(repair: ListedRepair) {
         "Resume its visits"
       </button>
     }
-    if not repair.is_rated {
+    if not repair.is_fixed {
       <button
         class="ghost"
         on.click={

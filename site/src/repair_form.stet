@@ -59,12 +59,12 @@ view EditRepairScreen(id: Text) at "/repairs/{id}/edit" in Shell {
     @commissioners + [@recorded]
   }
 
-  // If it's rated meanwhile, what was typed in the fields that lock could be neither saved nor
-  // undone.
+  // If it becomes fixed meanwhile, what was typed in the fields that lock could be neither saved
+  // nor undone.
   task restore_facts {
-    restart on @repair.is_rated
+    restart on @repair.is_fixed
 
-    if @repair.is_rated { @draft.work.set(@repair.entry.details.work) }
+    if @repair.is_fixed { @draft.work.set(@repair.entry.details.work) }
   }
 
   <title>"Edit the repair"</title>
@@ -83,7 +83,7 @@ view EditRepairScreen(id: Text) at "/repairs/{id}/edit" in Shell {
       work={edit @draft.work}
       register={@register}
       commissioners={@offered}
-      is_fixed={@repair.is_rated}
+      is_fixed={@repair.is_fixed}
     />
     <FormButtons label="Save" on.cancel={router.push("/repairs/{id}")}/>
   </form>
@@ -125,9 +125,9 @@ view WorkFields(
   </fieldset>
   <p class="muted">
     if is_fixed {
-      "This repair has been rated, so these four facts are fixed."
+      "This repair has been rated, or a visit has closed, so these four facts are fixed."
     } else {
-      "Whoever commissioned a repair can never rate it. These four facts are fixed once it's been rated."
+      "Whoever commissioned a repair can never rate it. These four facts are fixed once it's been rated, or its next visit has closed."
     }
   </p>
 }

@@ -2,7 +2,7 @@
 // test the user themselves. An export that takes `Staff` is for the office alone.
 import calls
 import time { Date }
-import server/backend { User }
+import server/backend { Staff, User }
 import server/private_rows { Private }
 import ../share/ages { Age }
 import ../share/roles { Role }
@@ -91,6 +91,14 @@ pub fn repair(db: State, user: User, id: Str) -> Repair {
   fail calls.not_found("There's no such repair among those that you can see.")
 }
 
+const struck_out = "This repair has been struck out, so nothing about it can change."
+
+pub fn repair_to_change(db: State, staff: Staff, id: Str) -> Repair {
+  saved = repair(db, User.of_staff(staff), id)
+  if saved.strike is not none { fail calls.invalid(struck_out) }
+  saved
+}
+
 // ## Reviews
 
 pub fn review_keys(db: State, user: User, repair_id: Str) -> List<ReviewKey> {
@@ -127,6 +135,7 @@ pub fn open<T: Copy + Owned>(db: State, user: User, hidden: Private<T>) -> T {
 pub spec fn is_rater(user: User, rated: Repair, age: Age, today: Date) -> Bool {
   user.role == Role.architect.rank
     and rated.retirement is none
+    and rated.strike is none
     and user.id != rated.details.work.commissioner_id
     and ages.age_on(rated.details.work.finished_on, today) == age
 }
@@ -138,6 +147,7 @@ pub fn rating_refusal(user: User, rated: Repair, age: Age, today: Date) -> Text?
   claim (result is none) == is_rater(user, rated, age, today)
 
   if role_of(user) != :architect { return "Only architects rate repairs." }
+  if rated.strike is not none { return struck_out }
   if user.id == rated.details.work.commissioner_id {
     return "You commissioned this repair, so another architect has to rate it."
   }
@@ -184,9 +194,11 @@ pub fn permit_change(db: State, user: User, key: ReviewKey, today: Date) {
 pub fn may_reply(db: State, user: User, answered: Repair) -> Bool {
   claim result
     == (user.role == Role.head.rank
+      and answered.strike is none
       and db.heads.row(user.id)?.workshop_id == answered.details.work.workshop_id)
 
   user.role == Role.head.rank
+    and answered.strike is none
     and db.workshop_headed_by(user.id) == answered.details.work.workshop_id
 }
 
@@ -194,6 +206,7 @@ pub fn may_reply(db: State, user: User, answered: Repair) -> Bool {
 pub fn workshop_to_reply_for(db: State, user: User, key: ReviewKey) -> Text {
   _ = review(db, user, key)
   answered = repair(db, user, key.0)
+  if answered.strike is not none { fail calls.forbidden(struck_out) }
   if not may_reply(db, user, answered) {
     fail calls.forbidden("Only the workshop's head can reply.")
   }

@@ -64,7 +64,7 @@ test "a head can't tell what was written in another workshop's review, or in its
   })
 }
 
-test "a head can't tell another workshop's repair's details, or why its visits were ended"
+test "a head can't tell another workshop's repair's details, or why it was ended and struck out"
     with scenarios {
   set_time_limit(5m)
   two_worlds.run(play, worlds => {
@@ -83,8 +83,8 @@ test "a head can't tell another workshop's repair's details, or why its visits w
       .secretly_either(
         owner: cast.driss,
         outsiders: [rival, anonymous()],
-        () => record_and_retire(cast.office, first, "Replaced"),
-        () => record_and_retire(cast.office, second, "Collapsed"),
+        () => record_and_strike(cast.office, first, "Replaced"),
+        () => record_and_strike(cast.office, second, "Collapsed"),
       )
       .text_at("entry.id")
 
@@ -93,9 +93,10 @@ test "a head can't tell another workshop's repair's details, or why its visits w
   })
 }
 
-fn record_and_retire(office: TestClient, details: Details, reason: Str) -> Reply {
+fn record_and_strike(office: TestClient, details: Details, reason: Str) -> Reply {
   id = office.send(Server.repairs.add(details))
   office.send(Server.retiring.retire(Seen.of(office.send(Server.repairs.get(id)).entry), reason))
+  office.send(Server.repairs.strike_out(Seen.of(office.send(Server.repairs.get(id)).entry), reason))
   office.post_call(Server.repairs.get(id))
 }
 
@@ -210,6 +211,7 @@ fn set_up_users(name: Str) -> Customer {
       "/_calls/repairs/add",
       "/_calls/repairs/commissioners",
       "/_calls/repairs/update",
+      "/_calls/repairs/strike_out",
       "/_calls/repairs/remove",
       "/_calls/retiring/*",
       "/_calls/reviews/add",

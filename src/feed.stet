@@ -4,12 +4,19 @@ import server/backend { Now, User }
 import ./access
 import ./calendar
 import ./records { ReviewKey }
+import ./repairs { ListedStrike }
 import ./reviews { ListedReview }
 import ./state { State }
 
 pub type Filter = latest | mine | unanswered | answered
 
-pub data FeedItem { review: ListedReview, title: Text, building: Text, workshop: Text }
+pub data FeedItem {
+  review: ListedReview,
+  title: Text,
+  building: Text,
+  workshop: Text,
+  strike: ListedStrike?,
+}
 
 // `number` starts at 1. It's the nearest that there is to the one that was asked for.
 pub data FeedPage { items: List<FeedItem>, number: Size, page_count: Size }
@@ -48,11 +55,13 @@ fn last_news(db: State, user: User, key: ReviewKey) -> Int {
 }
 
 fn item_at(db: State, user: User, key: ReviewKey, today: Date) -> FeedItem {
-  details = access.repair(db, user, key.0).details
+  repair = access.repair(db, user, key.0)
+  details = repair.details
   FeedItem {
     review: reviews.describe(db, user, key, today),
     title: details.title,
     building: details.building,
     workshop: access.workshop(db, user, details.work.workshop_id).profile.name,
+    strike: repairs.strike_of(db, repair),
   }
 }

@@ -51,10 +51,16 @@ type Action = rate(Architect, Job, Score) | withdraw(u8) | reply(u8) | end_or_re
 data DayPlan { ratings: [(Architect, Job, Score); 2], actions: [Action; 2] }
 
 data Note { by: Architect, job: Job, age: Int, score: Int, day: Text, is_answered: Bool = false }
-data Model { today: Text = "", notes: List<Note> = [], ended_on: Map<Job, Text> = Map() }
+
+data Model {
+  today: Text = "",
+  notes: List<Note> = [],
+  ended_on: Map<Job, Text> = Map(),
+  struck_on: Map<Job, Text> = Map(),
+}
 
 fn Model.open_age(self, job: Job) -> Int? {
-  if @ended_on.has(job) { return none }
+  if @ended_on.has(job) or @struck_on.has(job) { return none }
   [0, 1, 2].find_where(age => job.days_at(age).0 <= @today <= job.days_at(age).1)
 }
 
@@ -67,7 +73,7 @@ fn Model.is_due(self, job: Job) -> Bool {
 }
 
 fn Model.missed(self, job: Job) -> List<Int> {
-  last_day = @ended_on.get(job) else @today
+  last_day = @ended_on.get(job) else @struck_on.get(job) else @today
   [0, 1, 2].filter(
     age => recorded_on <= job.days_at(age).1 < last_day and @scores(job, age).is_empty()
   )
@@ -85,8 +91,10 @@ fn Model.average(self, jobs: [Job], age: Int) -> Int? {
   rated.sum(given => given.sum() * 100 / given.size) / rated.size
 }
 
-test "the server agrees with a plain model, through two rainy seasons" (plans: [DayPlan; 8])
-    with scenarios {
+test "the server agrees with a plain model, through two rainy seasons" (
+  plans: [DayPlan; 8],
+  strikes: [(u8, Job)?; 2],
+) with scenarios {
   set_time_limit(2m)
   play(() => {
     var cast = Cast(), model = Model {}
@@ -101,6 +109,12 @@ test "the server agrees with a plain model, through two rainy seasons" (plans: [
       model.today = days[i]
       for (by, job, score) in plan.ratings { act(cast, ids, edit model, :rate(by, job, score)) }
       for action in plan.actions { act(cast, ids, edit model, action) }
+
+      // These are drawn apart, and few, so that most repairs go on counting.
+      for (day, job) in strikes.filter_map(it => it) {
+        if day % days.size == i { strike_out(cast, ids, edit model, job) }
+      }
+
       compare_visits(cast, ids, model)
       compare_leagues(cast, model)
     }
@@ -132,6 +146,8 @@ fn act(cast: Cast, ids: [Text], edit model: Model, action: Action) {
       reply = cast.driss.post_call(Server.replies.add(seen(cast, ids, note), "Noted."))
       expected = if note.job.workshop() != "Tazi" {
         404
+      } else if model.struck_on.has(note.job) {
+        403
       } else if note.is_answered {
         400
       } else {
@@ -142,8 +158,11 @@ fn act(cast: Cast, ids: [Text], edit model: Model, action: Action) {
       if expected == 200 { note.is_answered = true }
     }
     :end_or_resume(job) => {
-      entry = Seen.of(cast.office.send(Server.repairs.get(ids[Int(job)])).entry)
-      if model.ended_on.swap_remove(job) is none {
+      entry = cast.seen(ids[Int(job)])
+      if model.struck_on.has(job) {
+        expect cast.office.post_call(Server.retiring.retire(entry, "Replaced")).status() == 400
+        expect cast.office.post_call(Server.retiring.resume(entry)).status() == 400
+      } else if model.ended_on.swap_remove(job) is none {
         cast.office.send(Server.retiring.retire(entry, "Replaced"))
         model.ended_on[job] = model.today
       } else {
@@ -151,6 +170,12 @@ fn act(cast: Cast, ids: [Text], edit model: Model, action: Action) {
       }
     }
   }
+}
+
+fn strike_out(cast: Cast, ids: [Text], edit model: Model, job: Job) {
+  reply = cast.office.post_call(Server.repairs.strike_out(cast.seen(ids[Int(job)]), "Wrong"))
+  expect reply.status() == if model.struck_on.has(job) { 400 } else { 200 }
+  _ = model.struck_on.get_or_insert(job, model.today)
 }
 
 fn seen(cast: Cast, ids: [Text], note: Note) -> Seen<Entry> {
@@ -172,7 +197,10 @@ fn compare_visits(cast: Cast, ids: [Text], model: Model) {
 
   waiting = model.notes.count(note => {
     is_recent = ages.date(model.today).day_number() - ages.date(note.day).day_number() <= 30
-    is_recent and note.job.workshop() == "Tazi" and not note.is_answered
+    is_recent
+      and note.job.workshop() == "Tazi"
+      and not note.is_answered
+      and not model.struck_on.has(note.job)
   })
 
   counts =
@@ -184,7 +212,9 @@ fn compare_visits(cast: Cast, ids: [Text], model: Model) {
 fn compare_leagues(cast: Cast, model: Model) {
   for league in cast.driss.send(Server.rankings.leagues()) {
     for name in ["Tazi", "Bennani"] {
-      jobs = Job.all.filter(job => job.craft == league.craft and job.workshop() == name)
+      jobs = Job.all
+        .filter(job => job.craft == league.craft and job.workshop() == name)
+        .filter(job => not model.struck_on.has(job))
       found = league.contenders.filter(it => it.name == name)
       expect found.size == min(1, jobs.size)
       contender = found.first() else continue

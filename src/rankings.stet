@@ -20,7 +20,8 @@ export query leagues(user: User, now: Now, db: State) -> List<League> {
   Craft.all.map(craft => league_of(db, user, craft, today))
 }
 
-// One mark for each saved review of each workshop's repairs in this craft.
+// One mark for each saved review of each workshop's repairs in this craft, apart from those that
+// are struck out.
 spec fn saved_marks(db: State, craft: Craft) -> [Mark] {
   db.workshops.entries().flat_map(((id, _)) => workshop_marks(db, id, craft))
 }
@@ -38,11 +39,14 @@ spec fn repair_marks(db: State, workshop_id: Text, repair_id: Text, craft: Craft
 spec fn saved_repairs(db: State, workshop_id: Str, craft: Craft) -> [(Text, Repair)] {
   db.repairs.entries()
     .filter(((_, repair)) => repair.details.work.workshop_id == workshop_id)
-    .filter(((_, repair)) => repair.details.work.craft == craft)
+    .filter(((_, repair)) => repair.details.work.craft == craft and repair.strike is none)
 }
 
 fn league_of(db: State, user: User, craft: Craft, today: Date) -> League {
   claim result.craft == craft and result.is_ranked_on(saved_marks(db, craft))
+
+  // A workshop whose repairs in this craft have all been struck out isn't even named.
+  claim every contender in result.contenders { saved_repairs(db, contender.id, craft).size > 0 }
 
   // The page names a placing by its contender, so each needs one.
   claim every (id, _) in db.workshops.entries() {
@@ -92,7 +96,7 @@ fn league_of(db: State, user: User, craft: Craft, today: Date) -> League {
   League(craft, contenders, marks)
 }
 
-// A workshop's repairs in one craft, each with its id.
+// The repairs that count for a workshop in one craft, each with its id.
 fn repairs_in(db: State, workshop_id: Str, craft: Craft) -> List<(Text, Repair)> {
   claim identical(result, saved_repairs(db, workshop_id, craft))
 
@@ -109,7 +113,7 @@ fn repairs_in(db: State, workshop_id: Str, craft: Craft) -> List<(Text, Repair)>
   prove every (id, _) in saved { db.repairs.rows_with(it => it.workshop, workshop_id).has(id) }
   prove every row in saved { repairs.has(row) }
   proof same_members_sorted(repairs, saved, (a, b) => a.0 < b.0)
-  repairs.filter(((_, repair)) => repair.details.work.craft == craft)
+  repairs.filter(((_, repair)) => repair.details.work.craft == craft and repair.strike is none)
 }
 
 fn missed_ages(schedule: [Visit]) -> List<Age> {

@@ -53,7 +53,16 @@ pub data Details { title: Name, building: Name, quarter: Name, notes: Notes = ""
 // That the office has ended a repair's visits, since the work is no longer there to see.
 pub data Retirement { day: Date, reason: Name }
 
-pub data Repair { details: Details, recorded_on: Date, retirement: Retirement? = none }
+// That the office has found a repair's record to be wrong. It stays on show, and counts for
+// nothing.
+pub data Strike { day: Date, reason: Remarks, by_id: Text }
+
+pub data Repair {
+  details: Details,
+  recorded_on: Date,
+  retirement: Retirement? = none,
+  strike: Strike? = none,
+}
 
 pub Repair is store.Row {
   version = 2
@@ -71,6 +80,11 @@ pub RepairV1 is store.Row
 
 pub fn Repair.age_on(self, day: Date) -> Age? { ages.age_on(@details.work.finished_on, day) }
 
+// Time stops for a repair on the day that its visits are ended, or else that it's struck out.
+pub fn Repair.stopped_on(self) -> Date? {
+  if @retirement is some(ended) { ended.day } else { @strike?.day }
+}
+
 // Whether a visit has closed on or after the day that it was recorded, even if its visits had been
 // ended. From then on, a change to its facts could hide a miss.
 pub fn Repair.has_closed_visit(self, today: Date) -> Bool {
@@ -83,37 +97,37 @@ pub fn Repair.has_closed_visit(self, today: Date) -> Bool {
 }
 
 pub fn Repair.schedule(self, ratings: [Rating], today: Date) -> List<Visit> {
-  // Time stops for a repair on the day that its visits are ended.
-  spec last_day = @retirement?.day else today
+  spec last_day = @retirement?.day else @strike?.day else today
   claim every visit in result {
     visits.is_true_visit(visit, @details.work.finished_on, @recorded_on, ratings, last_day)
   }
 
   claim result.all_distinct(visit => visit.age)
 
-  // From then on it's never due, and it misses no more visits.
-  claim if @retirement is some(ended) {
+  // Once its visits are ended or it's struck out, it's never due, and it misses no more visits.
+  claim if @retirement is not none or @strike is not none {
     every visit in result {
       visit.outcome is :rated(_)
-        or (visit.outcome is :missed | :before_recorded and visit.window.closes < ended.day)
+        or (visit.outcome is :missed | :before_recorded and visit.window.closes < last_day)
     }
   }
 
-  // Ending its visits hides none that was made or missed.
+  // Neither hides a visit that was made or missed.
   claim every visit in visits.schedule(@details.work.finished_on, @recorded_on, ratings, last_day) {
-    if @retirement is none or visit.outcome is not :due | :to_come { result.has(visit) }
+    if @stopped_on() is none or visit.outcome is not :due | :to_come { result.has(visit) }
   }
 
   finished = @details.work.finished_on
-  retirement = @retirement else return visits.schedule(finished, @recorded_on, ratings, today)
-  visits.schedule(finished, @recorded_on, ratings, retirement.day)
+  stopped = @stopped_on() else return visits.schedule(finished, @recorded_on, ratings, today)
+  visits.schedule(finished, @recorded_on, ratings, stopped)
     .filter(visit => visit.outcome is not :due | :to_come)
 }
 
 // A repair that has missed a visit is fixed, and no edit that State.rules then allows hides the
 // miss.
 pub proof fn misses_stay(before: Repair, after: Repair, ratings: [Rating], today: Date) {
-  require (before.retirement?.day else today) <= today
+  require before.strike is none and (before.retirement?.day else today) <= today
+  require (after.strike?.day else today) == today
   require if before.has_closed_visit(today) { after.details.work == before.details.work }
   require after.recorded_on == before.recorded_on
   require after.retirement == before.retirement or (after.retirement?.day else today) == today

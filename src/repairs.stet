@@ -8,7 +8,7 @@ import ../share/visits { Visit }
 import ./access
 import ./account
 import ./calendar
-import ./records { Details, Repair, Retirement, Work }
+import ./records { Details, Remarks, Repair, Retirement, Strike, Work }
 import ./state { database, State }
 
 // A repair as someone saw it when they chose to act on it.
@@ -18,8 +18,23 @@ pub fn Entry.new(id: Str, repair: Repair) -> Entry {
   Entry { id, details: repair.details, retirement: repair.retirement }
 }
 
+// Returns the repair that the office was looking at, if it's unchanged and may still be changed.
+pub fn as_seen(db: State, staff: Staff, seen: Seen<Entry>) -> Repair {
+  saved = access.repair_to_change(db, staff, seen.value.id)
+  seen.check_unchanged(Entry(seen.value.id, saved))
+  saved
+}
+
+pub data ListedStrike { day: Date, reason: Remarks, by: Text }
+
+pub fn strike_of(db: State, repair: Repair) -> ListedStrike? {
+  Strike { day, reason, by_id } = try repair.strike
+  ListedStrike { day, reason, by: account.name_of(db, by_id) }
+}
+
 pub data ListedRepair {
   entry: Entry,
+  strike: ListedStrike?,
   workshop: Text,
   commissioner: Text,
   schedule: List<Visit>,
@@ -34,6 +49,8 @@ spec fn is_for(db: State, user: User, today: Date, listed: ListedRepair) -> Bool
   access.reads_repair(db, user, id)
     and db.repairs.row(id) is some(repair)
     and listed.entry == Entry(id, repair)
+    and listed.strike?.day == repair.strike?.day
+    and listed.strike?.reason == repair.strike?.reason
     and listed.schedule == repair.schedule(db.ratings_of(id), today)
 }
 
@@ -89,13 +106,14 @@ fn describe(db: State, user: User, id: Str, today: Date) -> ListedRepair {
         result.entry.details.work.finished_on,
         saved.recorded_on,
         db.saved_ratings(id),
-        result.entry.retirement?.day else today,
+        saved.retirement?.day else saved.strike?.day else today,
       )
     }
   }
 
-  // Unless its visits were ended, none is left out, from new work up to the next to come.
-  claim if succeeds and result.entry.retirement is none {
+  // Unless its visits were ended or it was struck out, none is left out, from new work up to the
+  // next to come.
+  claim if succeeds and result.entry.retirement is none and result.strike is none {
     (every age, visit in result.schedule { visit.age == age })
       and result.schedule.last() is some(next)
       and today < next.window.opens
@@ -105,6 +123,7 @@ fn describe(db: State, user: User, id: Str, today: Date) -> ListedRepair {
   work = repair.details.work
   ListedRepair {
     entry: Entry(id, repair),
+    strike: strike_of(db, repair),
     workshop: access.workshop(db, user, work.workshop_id).profile.name,
     commissioner: account.name_of(db, work.commissioner_id),
     schedule: repair.schedule(db.ratings_of(id), today),
@@ -122,6 +141,8 @@ fn why_fixed(db: State, id: Str, repair: Repair, today: Date) -> Text? {
   if repair.has_closed_visit(today) { return "A visit has closed since this repair was recorded" }
   none
 }
+
+const remedy = "If it's wrong, strike it out and record it again."
 
 // Two people may share a name, so `label` has their email address too.
 pub data Commissioner { key id: Text, label: Text }
@@ -153,11 +174,13 @@ export mutation update(
   id: Text,
   change: Edit<Details>,
 ) -> Details {
-  saved = access.repair(db, User.of_staff(staff), id)
+  saved = access.repair_to_change(db, staff, id)
   details = change.over(saved.details)
   if details.work != saved.details.work {
     if why_fixed(db, id, saved, calendar.today(tx.now)) is some(reason) {
-      fail calls.invalid("{reason}, so its workshop, craft, date and commissioner are fixed.")
+      fail calls.invalid(
+        "{reason}, so its workshop, craft, date and commissioner are fixed. {remedy}"
+      )
     }
 
     check_work(db, tx, details.work)
@@ -173,14 +196,25 @@ export mutation update(
 }
 
 export mutation remove(staff: Staff, edit db: State, edit tx: Tx, seen: Seen<Entry>) {
-  id = seen.value.id
-  saved = access.repair(db, User.of_staff(staff), id)
-  seen.check_unchanged(Entry(id, saved))
+  (id, saved) = (seen.value.id, as_seen(db, staff, seen))
   if why_fixed(db, id, saved, calendar.today(tx.now)) is some(reason) {
-    fail calls.invalid("{reason}, so it can't be deleted.")
+    fail calls.invalid("{reason}, so it can't be deleted. {remedy}")
   }
 
   db.repairs.remove(id)
+}
+
+// This is final. The repair stays on show, with its reviews, but no longer counts.
+export mutation strike_out(
+  staff: Staff,
+  edit db: State,
+  edit tx: Tx,
+  seen: Seen<Entry>,
+  reason: Remarks,
+) {
+  saved = as_seen(db, staff, seen)
+  strike = Strike { day: calendar.today(tx.now), reason, by_id: tx.user_id }
+  db.repairs.put(seen.value.id, Repair { ..saved, strike })
 }
 
 fn check_work(db: State, tx: Tx, work: Work) {

@@ -331,11 +331,12 @@ test "a repair is fixed the day after its visit closes, even if its visits were 
         work,
       }))) fails e
         and e.message
-          == "A visit has closed since this repair was recorded, so its workshop, craft, date and commissioner are fixed."
+          == "A visit has closed since this repair was recorded, so its workshop, craft, date and commissioner are fixed. If it's wrong, strike it out and record it again."
     }
 
     expect cast.office.send(Server.repairs.remove(cast.seen(door))) fails e
-      and e.message == "A visit has closed since this repair was recorded, so it can't be deleted."
+      and e.message
+        == "A visit has closed since this repair was recorded, so it can't be deleted. If it's wrong, strike it out and record it again."
 
     tab = cast.office.open_tab("/repairs/{door}")
     expect not tab.is_visible("Delete")

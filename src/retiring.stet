@@ -1,14 +1,13 @@
 // Ending the visits to a repair that's no longer there to see. Its ratings go on counting.
 import calls { Seen }
-import server/backend { Staff, Tx, User }
-import ./access
+import server/backend { Staff, Tx }
 import ./calendar
 import ./records { Name, Repair, Retirement }
 import ./repairs { Entry }
 import ./state { State }
 
 export mutation retire(staff: Staff, edit db: State, edit tx: Tx, seen: Seen<Entry>, reason: Name) {
-  saved = unchanged(db, staff, seen)
+  saved = repairs.as_seen(db, staff, seen)
   if saved.retirement is not none { fail calls.invalid("Its visits have already been ended.") }
   retirement = Retirement { day: calendar.today(tx.now), reason }
   db.repairs.put(seen.value.id, Repair { ..saved, retirement })
@@ -16,12 +15,6 @@ export mutation retire(staff: Staff, edit db: State, edit tx: Tx, seen: Seen<Ent
 
 // Any visit that closed meanwhile then shows as missed.
 export mutation resume(staff: Staff, edit db: State, seen: Seen<Entry>) {
-  saved = unchanged(db, staff, seen)
+  saved = repairs.as_seen(db, staff, seen)
   db.repairs.put(seen.value.id, Repair { ..saved, retirement: none })
-}
-
-fn unchanged(db: State, staff: Staff, seen: Seen<Entry>) -> Repair {
-  saved = access.repair(db, User.of_staff(staff), seen.value.id)
-  seen.check_unchanged(Entry(seen.value.id, saved))
-  saved
 }

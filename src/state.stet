@@ -152,6 +152,24 @@ pub State is saved_state.Stored {
       tx.keeps_rule("a repair is recorded, and its visits are ended, as of that day", has_true_days)
     proved require kept_days
 
+    stays_struck = repairs.all_changes(
+      before.repairs,
+      (_, old_repair, _) => old_repair?.strike is none,
+    )
+      and reviews.all_changes(before.reviews, ((id, _, _), _, _) => repairs.get(id)?.strike is none)
+      and replies.all_changes(before.replies, ((id, _, _), _, _) => repairs.get(id)?.strike is none)
+    kept_struck = tx.keeps_rule("a struck-out repair never changes", stays_struck)
+    proved require kept_struck
+
+    is_signed = repairs.all_changes(before.repairs, (_, _, new_repair) => {
+      strike = new_repair?.strike else return true
+      strike.day == today and strike.by_id == tx.user_id
+    })
+
+    kept_signed =
+      tx.keeps_rule("a repair is struck out in one's own name, as of that day", is_signed)
+    proved require kept_signed
+
     only_head = replies.all_changes(before.replies, ((repair_id, _, _), _, reply) => {
       reply?.head_id == tx.user_id
         and tx.role == Role.head.rank

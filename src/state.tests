@@ -46,6 +46,10 @@ fn reply_by(head_id: Str) -> Reply {
   }
 }
 
+fn strike_by(by_id: Str, day: Str) -> records.Strike {
+  records.Strike { day: date(day), reason: "Wrong commissioner", by_id }
+}
+
 const answered: ReviewKey = ("fountain", 1, "nadia")
 const unanswered: ReviewKey = ("fountain", 1, "yasmin")
 
@@ -68,6 +72,14 @@ fn sample_state() -> State {
   sample.repairs.insert("gate", Repair { ..repair_by("bennani"), retirement: ended })
   sample.repairs.insert("wall", repair_by("bennani"))
   sample.repairs.insert("roof", repair_by("bennani", recorded_on: "2026-07-11"))
+  sample.repairs.insert("pool", Repair {
+    ..repair_by("bennani"),
+    strike: strike_by("ann", test_day),
+  })
+
+  sample.reviews.insert(("pool", 1, "nadia"), review_on(test_day))
+  sample.replies.insert(("pool", 1, "nadia"), reply_by("driss"))
+  sample.reviews.insert(("pool", 1, "yasmin"), review_on(test_day))
   sample
 }
 
@@ -186,6 +198,36 @@ test "a repair is recorded, and its visits are ended, as of that day" {
     ..earlier,
     retirement: backdated,
   })) == rule
+}
+
+test "a struck-out repair never changes" {
+  rule = "a struck-out repair never changes"
+  var renamed = sample_state().repairs.get("pool") else never
+  renamed.details.title = "Basin"
+  expect broken_rule("ann", :office, db => db.repairs.put("pool", renamed)) == rule
+  expect broken_rule("ann", :office, db => db.repairs.put("pool", repair_by("bennani"))) == rule
+
+  harsher = Review { ..review_on(test_day), score: 1 }
+  expect broken_rule("omar", :architect, db => db.reviews.put(("pool", 1, "omar"), harsher)) == rule
+  expect broken_rule("yasmin", :architect, db => db.reviews.put(("pool", 1, "yasmin"), harsher))
+    == rule
+  expect broken_rule("yasmin", :architect, db => db.reviews.remove(("pool", 1, "yasmin"))) == rule
+
+  reply = Reply { ..reply_by("driss"), words: Private<records.Remarks>("bennani", "Unfair.") }
+  expect broken_rule(
+    "driss",
+    :head,
+    db => db.replies.put(("pool", 1, each("nadia", "yasmin")), reply),
+  ) == rule
+}
+
+test "a repair is struck out in one's own name, as of that day" {
+  rule = "a repair is struck out in one's own name, as of that day"
+  struck = Repair { ..repair_by("bennani"), strike: strike_by("ann", test_day) }
+  backdated = Repair { ..struck, strike: strike_by("ann", "2026-07-01") }
+  expect broken_rule("ann", :office, db => db.repairs.put("wall", struck)) is none
+  expect broken_rule("bo", :office, db => db.repairs.put("wall", struck)) == rule
+  expect broken_rule("ann", :office, db => db.repairs.put("wall", backdated)) == rule
 }
 
 test "nobody rates a repair that they commissioned" {

@@ -19,6 +19,7 @@ fn reviews_to_answer(db: State, user: User, today: Date) -> Int {
   if db.workshop_headed_by(user.id) is none { return 0 }
   access.all_review_keys(db, user).count(key => {
     not db.replies.has(key)
+      and access.may_reply(db, user, access.repair(db, user, key.0))
       and time.days_between(access.review(db, user, key).made_on, today) <= days_counted
   })
 }

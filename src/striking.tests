@@ -1,0 +1,162 @@
+// Striking out a repair whose record is wrong.
+import calls { Edit, Seen }
+import server/scenarios
+import ../share/crafts { Craft }
+import ./cast { Cast, SmallCast, race, rate, reviews_of }
+import ./feed
+import ./main { play }
+import ./people { invited }
+import ./photos { attach, first_photo, png, upload }
+import ./rankings
+import ./records { Details }
+import ./repairs
+import ./replies
+import ./retiring
+import ./reviews { Opinion }
+import ./to_do
+import ./workshops { add_workshop }
+
+with scenarios
+
+const refusal = "This repair has been struck out, so nothing about it can change."
+
+// Each workshop's place in new tile, its average and its count of repairs.
+fn new_tile(cast: Cast) -> List<Text> {
+  league = cast.driss.send(Server.rankings.leagues())[Int(Craft.tile)]
+  league.contenders.map(workshop => {
+    placing = league.placing_of(workshop.id, 0) else return "{workshop.name} unranked"
+    "{workshop.name} {placing.place}: {placing.standing.average} on {placing.standing.repair_count}"
+  })
+}
+
+test "only the office strikes out a repair, which stops counting but can still be read" {
+  play(() => {
+    var cast = Cast()
+    bennani = add_workshop(cast.office, "Bennani")
+    (door, step, pool) =
+      (cast.record("Door"), cast.record("Step"), cast.record("Pool", by: bennani))
+    for (id, score) in [(door, 5), (step, 3), (pool, 4)] { rate(cast.salma, id, 0, score) }
+    expect new_tile(cast) == ["Tazi 1: 400 on 2", "Bennani 1: 400 on 1"]
+
+    striking = Server.repairs.strike_out(cast.seen(door), "Wrong commissioner")
+    for outsider in [cast.salma, cast.driss] {
+      expect outsider.send(striking) fails e and e.kind is :forbidden
+    }
+
+    cast.office.send(striking)
+    expect new_tile(cast) == ["Tazi 2: 300 on 1", "Bennani 1: 400 on 1"]
+
+    cast.skip_to("2027-03-02")
+    strike = cast.driss.send(Server.repairs.get(door)).strike else panic("not struck out")
+    expect "{strike.day}, {strike.by}: {strike.reason}"
+      == "2027-03-01, Conservation office: Wrong commissioner"
+    review = reviews_of(cast.driss, door)[0]
+    expect review.entry.opinion.score == 5 and not review.may_reply
+    expect cast.driss.send(Server.replies.add(Seen.of(review.entry), "Thanks.")) fails e
+      and e.message == refusal
+    expect cast.driss.send(Server.to_do.counts()).replies == 1
+
+    (rival, _) = invited("Hassan", :head, workshop_id: bennani)
+    expect rival.send(Server.repairs.get(door)) fails e and e.kind is :not_found
+    expect reviews_of(rival, door) fails e and e.kind is :not_found
+    expect rival.send(Server.feed.page(:latest, 1)).items.map(it => it.title) == ["Pool"]
+
+    // The new record starts with nothing.
+    expect reviews_of(cast.office, cast.record("Door")).is_empty()
+    expect new_tile(cast) == ["Tazi 2: 300 on 1", "Bennani 1: 400 on 1"]
+
+    cast.skip_to("2028-05-01")
+    expect cast.salma.send(Server.repairs.get(door)).schedule.map(it => it.outcome) == [:rated(500)]
+    expect rate(cast.salma, door, 1, 5) fails e and e.message == refusal
+    expect cast.salma.send(Server.to_do.counts()).visits == 3
+  })
+}
+
+test "a struck-out repair's reviews, photographs and replies stay as they are" {
+  play(() => {
+    var cast = Cast()
+    door = cast.record("Door")
+    for architect in [cast.salma, cast.omar] { rate(architect, door, 0, 5) }
+    attach(cast.salma, reviews_of(cast.salma, door)[0].entry.id, png())
+    cast.skip_to("2027-03-02")
+    [salmas, omars] = reviews_of(cast.office, door).map(it => it.entry) else never
+    cast.driss.send(Server.replies.add(Seen.of(omars), "Thanks."))
+    cast.office.send(Server.repairs.strike_out(cast.seen(door), "Wrong workshop"))
+    before = reviews_of(cast.office, door)
+
+    correction = Edit.of(salmas.opinion, Opinion { ..salmas.opinion, score: 1 })
+    for call in [
+      cast.salma.new_call(Server.reviews.correct(salmas.id, correction)),
+      cast.salma.new_call(Server.reviews.withdraw(Seen.of(salmas))),
+      cast.salma.new_call(Server.photos.add(salmas.id, upload(png()))),
+      cast.salma.new_call(Server.photos.remove(salmas.id, salmas.photo_ids[0])),
+      cast.driss.new_call(Server.replies.add(Seen.of(salmas), "Thanks.")),
+      cast.driss.new_call(Server.replies.reword(omars.id, Edit.of("Thanks.", "Unfair."))),
+    ] {
+      reply = call.send()
+      expect reply.status() == 403 and reply.contains(refusal)
+    }
+
+    expect reviews_of(cast.office, door) == before
+      and not reviews_of(cast.salma, door)[0].may_change
+    expect cast.driss.get(first_photo(cast.driss, door)).bytes() == png()
+  })
+}
+
+test "a struck-out repair can't be edited, deleted, ended, resumed or struck out again" {
+  play(() => {
+    cast = Cast()
+    door = cast.record("Door")
+    if each(false, true) {
+      cast.office.send(Server.retiring.retire(cast.seen(door), "Replaced"))
+    }
+
+    cast.office.send(Server.repairs.strike_out(cast.seen(door), "Recorded twice"))
+    (office, seen) = (cast.office, cast.seen(door))
+    details = seen.value.details
+    for call in [
+      office.new_call(Server.repairs.update(door, Edit.of(details, Details {
+        ..details,
+        title: "Gate",
+      }))),
+      office.new_call(Server.repairs.remove(seen)),
+      office.new_call(Server.retiring.retire(seen, "Replaced")),
+      office.new_call(Server.retiring.resume(seen)),
+      office.new_call(Server.repairs.strike_out(seen, "Another reason")),
+    ] {
+      reply = call.send()
+      expect reply.status() == 400 and reply.contains(refusal)
+    }
+
+    expect new_tile(cast).is_empty()
+  })
+}
+
+test "a repair isn't struck out from a screen that's out of date" {
+  play(() => {
+    cast = Cast()
+    seen = cast.seen(cast.record("Door"))
+    details = seen.value.details
+    _ = cast.office.send(Server.repairs.update(seen.value.id, Edit.of(details, Details {
+      ..details,
+      title: "Gate",
+    })))
+
+    expect cast.office.send(Server.repairs.strike_out(seen, "Wrong title")) fails e
+      and e.code == "changed_elsewhere"
+  })
+}
+
+test "a rating that's sent as its repair is struck out never counts" {
+  play(() => {
+    SmallCast { office, salma, door, .. } = SmallCast()
+    seen = Seen.of(office.send(Server.repairs.get(door)).entry)
+    statuses = race([
+      office.new_call(Server.repairs.strike_out(seen, "Recorded twice")),
+      salma.new_call(Server.reviews.add(door, 0, Opinion { score: 5, remarks: "Crisp." })),
+    ])
+    expect statuses == [200, 200] or statuses == [200, 403]
+    expect reviews_of(office, door).size == if statuses[1] == 200 { 1 } else { 0 }
+    expect office.send(Server.rankings.leagues()).all(league => league.rankings.is_empty())
+  })
+}

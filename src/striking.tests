@@ -1,5 +1,6 @@
 // Striking out a repair whose record is wrong.
 import calls { Edit, Seen }
+import test_tabs { css }
 import server/scenarios
 import ../share/crafts { Craft }
 import ./cast { Cast, SmallCast, race, rate, reviews_of }
@@ -9,7 +10,7 @@ import ./people { invited }
 import ./photos { attach, first_photo, png, upload }
 import ./rankings
 import ./records { Details }
-import ./repairs
+import ./repairs { missed_in_tile }
 import ./replies
 import ./retiring
 import ./reviews { Opinion }
@@ -158,5 +159,74 @@ test "a rating that's sent as its repair is struck out never counts" {
     expect statuses == [200, 200] or statuses == [200, 403]
     expect reviews_of(office, door).size == if statuses[1] == 200 { 1 } else { 0 }
     expect office.send(Server.rankings.leagues()).all(league => league.rankings.is_empty())
+  })
+}
+
+// ## Through the page
+
+const notice = css(".struck strong, .struck .prose")
+
+test "the office gives a reason and confirms, and the repair is marked wherever it's read"
+    with test_tabs {
+  play(() => {
+    var cast = Cast()
+    (door, step) = (cast.record("Door"), cast.record("Step"))
+    for (id, score) in [(door, 5), (step, 3)] { rate(cast.salma, id, 0, score) }
+    expect not cast.salma.open_tab("/repairs/{door}").is_visible("Strike out")
+
+    tab = cast.office.open_tab("/repairs/{door}")
+    tab.click("Strike out")
+    tab.type("Why", "  ")
+    tab.click("Strike it out for good")
+    expect tab.count(css(".field-error")) == 1
+    expect cast.office.send(Server.repairs.get(door)).strike is none
+
+    tab.type("Why", "Wrong commissioner")
+    tab.click("Strike it out for good")
+    mark: List<Text> = ["Struck out on 1 Mar 2027 by Conservation office", "Wrong commissioner"]
+    expect tab.texts(notice) == mark and tab.count(css("main button, main .button")) == 0
+    tab.visit("/repairs/{door}/edit")
+    expect tab.texts(notice) == mark and not tab.is_visible("Save")
+
+    cast.skip_to("2027-03-02")
+    for reader in [cast.driss, cast.salma, cast.omar] {
+      theirs = reader.open_tab("/repairs/{door}")
+      expect theirs.texts(notice) == mark and theirs.texts(css(".review .star")) == ["5"]
+      expect theirs.count(css("main button")) == 0
+      theirs.visit("/reviews")
+      expect theirs.texts(notice) == mark
+      expect theirs.texts(css(".feed-row:has(.struck) h2")) == ["Door"]
+    }
+
+    workshop = cast.driss.open_tab("/workshops/{cast.tazi}")
+    expect workshop.is_visible(
+      "1 repair. Faint lines are single repairs, and the bold line is the average."
+    )
+    expect workshop.count(css(".faint circle")) == 1
+      and workshop.texts(css(".places strong")) == ["3.00"]
+    expect workshop.texts(css(".row-link, td .badge, td .star"))
+      == ["Door", "Struck out", "Step", "3"]
+  })
+}
+
+test "striking out takes a missed visit off the lists, and leaves it on the repair's own screen"
+    with test_tabs {
+  play(() => {
+    var cast = Cast()
+    door = cast.record("Door", finished_on: "2027-03-01")
+    _ = cast.record("Step", finished_on: "2020-06-10")
+    cast.skip_to("2027-04-01")
+    tab = cast.driss.open_tab("/visits?show=missed")
+    expect tab.texts(css("[role=tab]")) == ["Due now (0)", "Coming up (2)", "Missed (1)"]
+    expect tab.texts(css(".row-link")) == ["Door"] and missed_in_tile(cast) == [0]
+
+    cast.office.send(Server.repairs.strike_out(cast.seen(door), "Wrong date"))
+    tab.reload()
+    expect tab.texts(css("[role=tab]")) == ["Due now (0)", "Coming up (1)", "Missed (0)"]
+    expect missed_in_tile(cast).is_empty()
+    tab.visit("/repairs")
+    expect tab.texts(css(".row-link, td .badge")) == ["Door", "Struck out", "Step"]
+    tab.click("Door")
+    expect tab.texts(css(".timeline > li > .star")) == ["–"]
   })
 }

@@ -6,7 +6,8 @@ import ../../src/repairs { ListedRepair }
 import ./chart { AgeingChart, Line, Point }
 
 pub view CraftRecord(workshop_id: Text, league: League, listed: List<ListedRepair>) {
-  live in_craft = listed.filter(repair => repair.entry.details.work.craft == league.craft)
+  live in_craft =
+    listed.filter(it => it.entry.details.work.craft == league.craft and it.strike is none)
   live averages = chart.lines_of(league).filter(line => line.id == workshop_id)
   live lines =
     @in_craft.map(line_of) + @averages.map(line => Line { ..line, name: "Average", color: 0 })

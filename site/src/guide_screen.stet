@@ -54,6 +54,7 @@ view GuideScreen() at "/guide" in Shell {
       <p>
         "A missed visit is left empty. Nothing is carried forward or guessed. A visit that closed before its repair was recorded isn't counted as missed."
       </p>
+      <p>"The office can strike out a wrong record. It stays on show, but no longer counts."</p>
     </div>
   </div>
   <section class="stack">

@@ -5,10 +5,12 @@ import widgets/dialog { Dialog }
 import ../../src/repairs { ListedRepair }
 import ../../src/retiring
 import ./fields { Field, FormButtons }
+import ./strike { StrikeDialog }
 
 pub view RepairButtons(repair: ListedRepair) {
   live decision = calls.deciding_on(repair.entry)
   var is_retiring = false
+  var is_striking = false
 
   <div class="row">
     <a class="button" href="/repairs/{repair.entry.id}/edit">"Edit"</a>
@@ -19,6 +21,7 @@ pub view RepairButtons(repair: ListedRepair) {
         "Resume its visits"
       </button>
     }
+    <button class="ghost" on.click={@is_striking = true}>"Strike out"</button>
     if not repair.is_fixed {
       <button
         class="ghost"
@@ -32,6 +35,9 @@ pub view RepairButtons(repair: ListedRepair) {
       >
         "Delete"
       </button>
+    }
+    if @is_striking {
+      <StrikeDialog entry={repair.entry} on.close={@is_striking = false}/>
     }
     if @is_retiring {
       <Dialog aria-label="End the visits to this repair" on.close={@is_retiring = false}>

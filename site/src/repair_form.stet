@@ -7,6 +7,7 @@ import ../../src/repairs { Commissioner }
 import ../../src/workshops { ListedWorkshop }
 import ./fields { Field, FormButtons, LongField }
 import ./layout { Shell }
+import ./strike { StrikeNotice }
 
 view NewRepairScreen() at "/repairs/new" in Shell {
   live register = await Server.workshops.list()
@@ -69,6 +70,10 @@ view EditRepairScreen(id: Text) at "/repairs/{id}/edit" in Shell {
 
   <title>"Edit the repair"</title>
   <h1>"Edit the repair"</h1>
+  if @repair.strike is some(struck) {
+    <StrikeNotice strike={struck}/>
+    return
+  }
   <form
     class="card repair-form"
     edits={edit @draft}
@@ -125,7 +130,7 @@ view WorkFields(
   </fieldset>
   <p class="muted">
     if is_fixed {
-      "This repair has been rated, or a visit has closed, so these four facts are fixed."
+      "This repair has been rated, or a visit has closed, so these four facts are fixed. If one is wrong, strike the repair out and record it again."
     } else {
       "Whoever commissioned a repair can never rate it. These four facts are fixed once it's been rated, or its next visit has closed."
     }

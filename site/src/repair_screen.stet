@@ -5,6 +5,7 @@ import ../../src/repairs { ListedRepair }
 import ../../src/reviews
 import ./layout { Shell }
 import ./repair_buttons { RepairButtons }
+import ./strike { StrikeNotice }
 import ./timeline { Timeline }
 
 view RepairScreen(id: Text) at "/repairs/{id}" in Shell {
@@ -16,8 +17,9 @@ view RepairScreen(id: Text) at "/repairs/{id}" in Shell {
   <title>{@details.title}</title>
   <header>
     <hgroup><h1>{@details.title}</h1><p>"{@details.building}, {@details.quarter}"</p></hgroup>
-    if @me.role == :office { <RepairButtons repair={@repair}/> }
+    if @me.role == :office and @repair.strike is none { <RepairButtons repair={@repair}/> }
   </header>
+  if @repair.strike is some(struck) { <StrikeNotice strike={struck}/> }
   <Facts repair={@repair}/>
   if not @details.notes.is_blank() { <p class="prose" dir="auto">{@details.notes}</p> }
   if @repair.entry.retirement is some(retirement) {

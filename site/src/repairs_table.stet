@@ -15,6 +15,7 @@ data RepairRow {
   craft: Craft,
   workshop: Text,
   finished_on: Date,
+  is_struck: Bool,
 }
 
 RepairRow is fields.Fields
@@ -29,6 +30,7 @@ fn row_for(repair: ListedRepair) -> RepairRow {
     craft: details.work.craft,
     workshop: repair.workshop,
     finished_on: details.work.finished_on,
+    is_struck: repair.strike is not none,
   }
 }
 
@@ -56,7 +58,11 @@ pub view RepairsTable(listed: List<ListedRepair>, shows_workshop: Bool) {
       match field {
         "title" => <RepairLink id={row.id} title={row.title} building={row.building}/>
         "finished_on" => "{locale.date(row.finished_on)}"
-        "ratings" => <VisitStrip schedule={@schedules.get(row.id) else []}/>
+        "ratings" => if row.is_struck {
+          <span class="badge danger">"Struck out"</span>
+        } else {
+          <VisitStrip schedule={@schedules.get(row.id) else []}/>
+        }
         else => "{@table.cell_text(row, field)}"
       }
     }

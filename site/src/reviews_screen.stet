@@ -7,6 +7,7 @@ import ../../src/account
 import ../../src/feed { FeedItem, Filter }
 import ./layout { Shell }
 import ./review_card { ReviewCard }
+import ./strike { StrikeNotice }
 
 table label_of(filter: Filter) -> Str {
   :latest     => "All"
@@ -59,6 +60,8 @@ view FeedRow(item: FeedItem, shows_workshop: Bool) {
       <span class="badge">{ages.describe(@id.age)}</span>
     </div>
     <ReviewCard review={item.review}>
+      if item.strike is some(struck) { <StrikeNotice strike={struck}/> }
+
       // Photographs are kept at their full size, which is too much for a page of twenty reviews.
       if @photo_count > 0 {
         <a href="/repairs/{@id.repair_id}">

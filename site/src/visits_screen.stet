@@ -40,7 +40,7 @@ data VisitRow {
 VisitRow is fields.Fields
 
 fn rows_for(listed: [ListedRepair], listing: Listing) -> List<VisitRow> {
-  listed.flat_map(repair => {
+  listed.filter(repair => repair.strike is none).flat_map(repair => {
     repair.schedule
       .filter(visit => visit.outcome == listing.outcome())
       .map(visit => row_for(repair, visit))

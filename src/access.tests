@@ -3,7 +3,7 @@ import server/access_test { Customer }
 import server/scenarios { Reply, TestClient, anonymous }
 import server/two_worlds
 import ./account { joined, signed_in }
-import ./cast { Cast, rate, reviews_of }
+import ./cast { Cast, rate, reviews_of, skip_to_tomorrow }
 import ./main { play }
 import ./people { Post, id_of, invited }
 import ./photos { attach, first_photo, png, upload }
@@ -134,6 +134,7 @@ test "a head can't tell whether another workshop has replied, even by their own 
     rival = rival_of(cast)
     rate(cast.salma, cast.record("Pool", by: rival.send(Server.account.me()).workshop_id), 0, 4)
     entry = review_with_photo(cast.salma, cast.record("Door"), "It sticks.")
+    skip_to_tomorrow()
     _ = worlds.secretly(
       owner: cast.driss,
       outsiders: [rival, anonymous()],
@@ -158,6 +159,7 @@ fn review_with_photo(architect: TestClient, repair_id: Str, words: Str) -> Entry
 
 fn review_and_reply(cast: Cast, repair_id: Str, words: Str) -> Reply {
   entry = review_with_photo(cast.salma, repair_id, words)
+  skip_to_tomorrow()
   cast.driss.post_call(Server.replies.add(Seen.of(entry), words))
 }
 
@@ -198,6 +200,7 @@ fn set_up_users(name: Str) -> Customer {
   review_twice(architect, door, name)
   show_photos(architect, head, door)
   reviewed = reviews_of(head, door)[0].entry
+  skip_to_tomorrow()
   head.send(Server.replies.add(Seen.of(reviewed), "Thanks, {name}."))
   _ = head.send(
     Server.replies.reword(reviewed.id, Edit.of("Thanks, {name}.", "Thank you, {name}."))

@@ -1,6 +1,7 @@
 // The people whom most scenes need, and short ways to have them act.
 import calls { Seen }
 import tasks
+import time
 import server/scenarios { Call, TestClient, move_clock, wait }
 import ../share/ages { Age, date }
 import ../share/crafts { Craft }
@@ -53,6 +54,13 @@ pub fn Cast.skip_to(edit self, day: Str) {
   wait(3s)
   (@office, @driss) = (signed_in("admin"), signed_in("driss"))
   (@karim, @salma, @omar) = (signed_in("karim"), signed_in("salma"), signed_in("omar"))
+}
+
+// Moves the clock to the next midnight, which sessions outlast. A whole day would set off the
+// server's upkeep, which shifts the random session tokens that a test in two worlds compares.
+pub fn skip_to_tomorrow() {
+  move_clock(time.date(Clock.now()).start_of_day() + 24h - Clock.now())
+  wait(3s)
 }
 
 // Just the office, Salma and one new repair of Tazi's. A race starts from this, since a longer

@@ -20,6 +20,7 @@ test "a head reads only their own workshop's reviews, newest first, and replies 
     rate(cast.salma, pool, 0, 1)
     cast.skip_to("2028-05-02")
     rate(cast.omar, door, 1, 2)
+    cast.skip_to("2028-05-03")
 
     tab = cast.driss.open_tab("/reviews")
     expect tab.texts(css(".feed-row h2, .feed-row .badge"))

@@ -148,7 +148,7 @@ fn act(cast: Cast, ids: [Text], edit model: Model, action: Action) {
         404
       } else if model.struck_on.has(note.job) {
         403
-      } else if note.is_answered {
+      } else if note.is_answered or note.day == model.today {
         400
       } else {
         200
@@ -196,7 +196,7 @@ fn compare_visits(cast: Cast, ids: [Text], model: Model) {
   }
 
   waiting = model.notes.count(note => {
-    is_recent = ages.date(model.today).day_number() - ages.date(note.day).day_number() <= 30
+    is_recent = 1 <= ages.date(model.today).day_number() - ages.date(note.day).day_number() <= 30
     is_recent
       and note.job.workshop() == "Tazi"
       and not note.is_answered

@@ -95,7 +95,7 @@ test "removing a photograph that has already gone leaves the review's date alone
 
 test "only its author adds to a review, up to four pictures, until it's answered" {
   play(() => {
-    cast = Cast()
+    var cast = Cast()
     id = reviewed_door(cast)
     expect attach(cast.omar, id, png()) fails e
       and e.message == "Only its author can change a review."
@@ -106,6 +106,7 @@ test "only its author adds to a review, up to four pictures, until it's answered
     entry = reviews_of(cast.driss, id.repair_id)[0].entry
     removal = Server.photos.remove(id, entry.photo_ids[0])
     expect cast.driss.send(removal) fails e and e.kind is :forbidden
+    cast.skip_to("2027-03-02")
     cast.driss.send(Server.replies.add(Seen.of(entry), "That crack is old."))
     expect cast.salma.send(removal) fails e and e.message.contains("has replied")
   })

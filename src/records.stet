@@ -167,5 +167,12 @@ pub fn Review.is_filed_under(self, workshop_id: Str) -> Bool {
   @remarks.owner == workshop_id and @photos.all(photo => photo.file.owner == workshop_id)
 }
 
+// A reply makes a review final, so its architect first has the rest of the day to finish it.
+pub fn Review.replies_open_on(self) -> Date {
+  claim result.day_number() == @made_on.day_number() + 1
+
+  Date.from_day_number(@made_on.day_number() + 1)
+}
+
 // A reply has the key of the review that it answers.
 pub data Reply { head_id: Text, made_on: Date, words: Private<Remarks> }

@@ -17,6 +17,10 @@ export mutation add(user: User, edit db: State, edit tx: Tx, seen: Seen<Entry>, 
     fail calls.invalid("Your workshop has already replied to this.")
   }
 
+  if calendar.today(tx.now) < access.review(db, user, id.as_key()).replies_open_on() {
+    fail calls.invalid("Replies open on the day after a review was written or last corrected.")
+  }
+
   db.replies.insert(id.as_key(), signed(tx, workshop_id, words))
 }
 

@@ -1,25 +1,28 @@
 import tasks
 import test_tabs { css }
-import server/scenarios
-import ./cast { Cast, SmallCast, race, rate, reviews_of }
+import server/scenarios { move_clock }
+import ../share/ages { date }
+import ./cast { Cast, SmallCast, race, rate, reviews_of, skip_to_tomorrow }
 import ./main { play }
 import ./people { Post, id_of, invited }
+import ./photos { attach, png }
 import ./reviews { Opinion }
 import ./workshops { add_workshop }
 
 with scenarios
 
-// Has Salma review a new repair of Tazi's, and returns her review.
-fn reviewed_door(cast: Cast) -> Entry {
+// Has Salma review a new repair of Tazi's, and returns her review on the next day.
+fn reviewed_door(edit cast: Cast) -> Entry {
   door = cast.record("Door")
   rate(cast.salma, door, 0, 2, remarks: "It sticks.")
+  cast.skip_to("2027-03-02")
   copy reviews_of(cast.salma, door)[0].entry
 }
 
 test "a head replies and rewords the reply, and the architect reads it" with test_tabs {
   play(() => {
-    cast = Cast()
-    address = "/repairs/{reviewed_door(cast).id.repair_id}"
+    var cast = Cast()
+    address = "/repairs/{reviewed_door(edit cast).id.repair_id}"
     tab = cast.driss.open_tab(address)
     tab.click("Reply")
     tab.type("Your reply", "The cedar swelled.")
@@ -30,15 +33,90 @@ test "a head replies and rewords the reply, and the architect reads it" with tes
 
     theirs = cast.salma.open_tab(address)
     expect theirs.texts(css(".reply small, .reply p"))
-      == ["Driss replied on 1 Mar 2027", "We'll plane it on Monday."]
+      == ["Driss replied on 2 Mar 2027", "We'll plane it on Monday."]
     expect theirs.count(css(".review button")) == 0
+  })
+}
+
+const too_soon = "Replies open on the day after a review was written or last corrected."
+
+test "replies open on the day after a review's date, which a correction moves" with test_tabs {
+  play(() => {
+    var cast = Cast()
+    door = cast.record("Door")
+    rate(cast.salma, door, 0, 5)
+    first = reviews_of(cast.driss, door)[0].entry
+    expect cast.driss.send(Server.replies.add(Seen.of(first), "Thanks.")) fails e
+      and e.message == too_soon
+    tab = cast.driss.open_tab(each("/reviews", "/repairs/{door}"))
+    expect tab.is_visible("As seen.") and tab.is_visible("You can reply from 2 Mar 2027.")
+    expect not tab.is_visible("Reply") and tab.count(css("nav .badge")) == 0
+    expect reviews_of(cast.salma, door)[0].may_reply_from is none
+
+    cast.skip_to("2027-03-02")
+    tab.reload()
+    expect tab.is_visible("Reply") and tab.texts(css("nav .badge")) == ["1"]
+    expect not tab.has_text(css(".review"), "You can reply from")
+
+    corrected = Entry { ..first, opinion: Opinion { ..first.opinion, score: 2 } }
+    _ = cast.salma.send(Server.reviews.correct(first.id, Edit.of(first.opinion, corrected.opinion)))
+    replying = Server.replies.add(Seen.of(corrected), "Unfair.")
+    expect cast.driss.send(replying) fails e and e.message == too_soon
+    tab.reload()
+    expect tab.is_visible("You can reply from 3 Mar 2027.") and tab.count(css("nav .badge")) == 0
+
+    cast.skip_to("2027-03-03")
+    cast.driss.send(replying)
+    expect cast.salma.send(Server.reviews.withdraw(Seen.of(corrected))) fails e
+      and e.message == "The workshop has replied, so this review is final."
+  })
+}
+
+test "replies open at midnight in Morocco, and a photograph delays them too" {
+  play(() => {
+    var cast = Cast()
+    cast.skip_to("2026-06-01")
+    door = cast.record("Door", finished_on: "2026-06-01")
+    rate(cast.salma, door, 0, 5)
+
+    // In June 2026, Morocco was an hour ahead of UTC.
+    move_clock(date("2026-06-02").start_of_day() - 61m - Clock.now())
+    expect not reviews_of(cast.driss, door)[0].may_reply
+    move_clock(2m)
+    expect reviews_of(cast.driss, door)[0].may_reply
+
+    attach(cast.salma, reviews_of(cast.salma, door)[0].entry.id, png())
+    review = reviews_of(cast.driss, door)[0]
+    expect review.may_reply_from == date("2026-06-03")
+    expect cast.driss.send(Server.replies.add(Seen.of(review.entry), "Thanks.")) fails e
+      and e.message == too_soon
+  })
+}
+
+test "if a head replies while the architect corrects, just one succeeds" {
+  play(() => {
+    SmallCast { salma, tazi, door, .. } = SmallCast()
+    (driss, _) = invited("Driss", :head, workshop_id: tazi)
+    rate(salma, door, 0, 5)
+    skip_to_tomorrow()
+    entry = reviews_of(salma, door)[0].entry
+    statuses = race([
+      driss.new_call(Server.replies.add(Seen.of(entry), "Thanks.")),
+      salma.new_call(Server.reviews.correct(entry.id, Edit.of(entry.opinion, Opinion {
+        ..entry.opinion,
+        score: 2,
+      }))),
+    ])
+    saved = reviews_of(salma, door)[0]
+    expect (statuses == [200, 403] and saved.reply is not none and saved.entry == entry)
+      or (statuses == [400, 200] and saved.reply is none and saved.entry.opinion.score == 2)
   })
 }
 
 test "nobody but the workshop's own head can reply" {
   play(() => {
-    cast = Cast()
-    entry = reviewed_door(cast)
+    var cast = Cast()
+    entry = reviewed_door(edit cast)
     (rival, _) = invited("Hassan", :head, workshop_id: add_workshop(cast.office, "Bennani"))
     replying = Server.replies.add(Seen.of(entry), "Ours never stick.")
     expect rival.send(replying) fails e and e.kind is :not_found
@@ -50,8 +128,8 @@ test "nobody but the workshop's own head can reply" {
 
 test "a head who is moved loses their old workshop, and its new head can reword their reply" {
   play(() => {
-    cast = Cast()
-    entry = reviewed_door(cast)
+    var cast = Cast()
+    entry = reviewed_door(edit cast)
     cast.driss.send(Server.replies.add(Seen.of(entry), "It's the damp."))
     post = Post { name: "Driss", role: :head, workshop_id: cast.tazi }
     moved = Post { ..post, workshop_id: add_workshop(cast.office, "Bennani") }
@@ -68,13 +146,14 @@ test "a head who is moved loses their old workshop, and its new head can reword 
 
 test "a reply always sits under the words that it answered" {
   play(() => {
-    cast = Cast()
-    entry = reviewed_door(cast)
+    var cast = Cast()
+    entry = reviewed_door(edit cast)
     milder = Opinion { score: 3, remarks: "It sticks a little." }
     _ = cast.salma.send(Server.reviews.correct(entry.id, Edit.of(entry.opinion, milder)))
     expect cast.driss.send(Server.replies.add(Seen.of(entry), "Unfair.")) fails e
       and e.code == "changed_elsewhere"
 
+    cast.skip_to("2027-03-03")
     corrected = Seen.of(Entry { ..entry, opinion: milder })
     cast.driss.send(Server.replies.add(corrected, "Agreed."))
     final = "The workshop has replied, so this review is final."
@@ -90,6 +169,7 @@ test "of two replies and a withdrawal that are sent at once, exactly one succeed
     (driss, _) = invited("Driss", :head, workshop_id: tazi)
     (son, _) = invited("Anas", :head, workshop_id: tazi)
     rate(salma, door, 0, 2)
+    skip_to_tomorrow()
     seen = Seen.of(reviews_of(salma, door)[0].entry)
     statuses = race([
       driss.new_call(Server.replies.add(seen, "It's the damp.")),

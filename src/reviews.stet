@@ -28,7 +28,8 @@ pub data ListedReview {
   made_on: Date,
   reply: ListedReply?,
   may_change: Bool,
-  may_reply: Bool,
+  may_reply: Bool,        // or reword the reply, if there is one
+  may_reply_from: Date?,  // for a head who has to wait
 }
 
 // Gives a repair's reviews, from the youngest age to the oldest.
@@ -52,13 +53,17 @@ export query of_repair(user: User, now: Now, db: State, repair_id: Text) -> List
 
 pub fn describe(db: State, user: User, key: ReviewKey, today: Date) -> ListedReview {
   (repair_id, _, architect_id) = key
+  review = access.review(db, user, key)
+  is_replier = access.may_reply(db, user, access.repair(db, user, repair_id))
+  is_too_soon = not db.replies.has(key) and today < review.replies_open_on()
   ListedReview {
     entry: entry_at(db, user, key),
     architect: account.name_of(db, architect_id),
-    made_on: access.review(db, user, key).made_on,
+    made_on: review.made_on,
     reply: reply_to(db, user, key),
     may_change: access.change_refusal(db, user, key, today) is none,
-    may_reply: access.may_reply(db, user, access.repair(db, user, repair_id)),
+    may_reply: is_replier and not is_too_soon,
+    may_reply_from: if is_replier and is_too_soon { review.replies_open_on() } else { none },
   }
 }
 

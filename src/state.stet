@@ -181,6 +181,15 @@ pub State is saved_state.Stored {
       tx.keeps_rule("only a workshop's head replies for it, in their own name", only_head)
     proved require kept_heads
 
+    has_waited = replies.all_changes(before.replies, (key, old_reply, _) => {
+      review = reviews.get(key) else return true  // State.invariants refuses this.
+      old_reply is not none or review.made_on < today
+    })
+
+    kept_waiting =
+      tx.keeps_rule("a review is first answered on a later day than its own", has_waited)
+    proved require kept_waiting
+
     is_unanswered = reviews.all_changes(before.reviews, (key, old_review, _) => {
       old_review is none or not before.replies.has(key)
     })

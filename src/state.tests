@@ -52,6 +52,7 @@ fn strike_by(by_id: Str, day: Str) -> records.Strike {
 
 const answered: ReviewKey = ("fountain", 1, "nadia")
 const unanswered: ReviewKey = ("fountain", 1, "yasmin")
+const fresh: ReviewKey = ("fountain", 1, "leila")
 
 // The fountain was rated when it was new, and today it has been through one rainy season. The gate
 // and the wall missed that first visit, and the roof was recorded just too late for it.
@@ -67,7 +68,8 @@ fn sample_state() -> State {
   sample.heads.insert("anas", Head { workshop_id: "alami" })
   sample.reviews.insert(answered, review_on(test_day))
   sample.replies.insert(answered, reply_by("driss"))
-  sample.reviews.insert(unanswered, review_on(test_day))
+  sample.reviews.insert(unanswered, review_on("2027-05-31"))
+  sample.reviews.insert(fresh, review_on(test_day))
   ended = records.Retirement { day: date(test_day), reason: "Replaced" }
   sample.repairs.insert("gate", Repair { ..repair_by("bennani"), retirement: ended })
   sample.repairs.insert("wall", repair_by("bennani"))
@@ -250,6 +252,16 @@ test "only a workshop's head replies for it, in their own name" {
   }
 
   expect broken_rule("driss", :head, db => db.replies.remove(answered)) == rule
+}
+
+test "a review is first answered on a later day than its own" {
+  expect broken_rule("driss", :head, db => db.replies.put(unanswered, reply_by("driss"))) is none
+  expect broken_rule("driss", :head, db => db.replies.put(fresh, reply_by("driss")))
+    == "a review is first answered on a later day than its own"
+
+  // An earlier release let this one be written on its review's own day.
+  reworded = Reply { ..reply_by("driss"), words: Private<records.Remarks>("bennani", "Unfair.") }
+  expect broken_rule("driss", :head, db => db.replies.put(answered, reworded)) is none
 }
 
 test "a review that has been answered is final" {

@@ -18,9 +18,11 @@ export query counts(user: User, now: Now, db: State) -> ToDo {
 fn reviews_to_answer(db: State, user: User, today: Date) -> Int {
   if db.workshop_headed_by(user.id) is none { return 0 }
   access.all_review_keys(db, user).count(key => {
+    review = access.review(db, user, key)
     not db.replies.has(key)
       and access.may_reply(db, user, access.repair(db, user, key.0))
-      and time.days_between(access.review(db, user, key).made_on, today) <= days_counted
+      and review.replies_open_on() <= today
+      and time.days_between(review.made_on, today) <= days_counted
   })
 }
 

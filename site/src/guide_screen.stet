@@ -31,6 +31,7 @@ view GuideScreen() at "/guide" in Shell {
       <p>
         "A review is dated on the day that it's saved. Whoever commissioned a repair can't rate it."
       </p>
+      <p>"The workshop can reply from the next day, and its reply makes the review final."</p>
     </div>
     <div class="card stack">
       <h2>"Scores"</h2>

@@ -76,4 +76,7 @@ view Answer(review: ListedReview) {
       <Icon name={icons.reply}/>"Reply"
     </button>
   }
+  if review.may_reply_from is some(day) {
+    <small class="muted">"You can reply from {locale.date(day)}."</small>
+  }
 }

@@ -17,7 +17,7 @@ table label_of(filter: Filter) -> Str {
 }
 
 table introduction(role: Role) -> Str {
-  :head => "What the architects have said about your workshop's repairs. You can reply to each."
+  :head => "What the architects have said about your workshop's repairs. You can reply to each from the next day."
   _     => "What the architects have seen, and what the workshops have answered."
 }
 

@@ -2,7 +2,7 @@ import calls { Edit, Seen }
 import server/access_test { Customer }
 import server/scenarios { Reply, TestClient, anonymous }
 import server/two_worlds
-import ./account { joined, signed_in }
+import ./account { code_for, joined, move_to, signed_in }
 import ./cast { Cast, rate, reviews_of, skip_to_tomorrow }
 import ./main { play }
 import ./people { Post, id_of, invited }
@@ -205,6 +205,7 @@ fn set_up_users(name: Str) -> Customer {
   _ = head.send(
     Server.replies.reword(reviewed.id, Edit.of("Thanks, {name}.", "Thank you, {name}."))
   )
+  move_to(head, "moved-{name}", code_for(head, "moved-{name}"))
   Customer {
     people: [head],
     staff: [copy office, copy architect],  // They may see every workshop's records.

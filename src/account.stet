@@ -2,10 +2,12 @@
 import calls
 import time { Date }
 import server/backend { Now, Password, Session, User }
+import server/email_codes
+import server/jobs { Queue }
 import ../share/joining { anyone_may_join }
 import ../share/roles { Role }
 import ./access
-import ./account_mail
+import ./account_mail { AddressNotices }
 import ./calendar
 import ./records { UserName }
 import ./state { database, State }
@@ -57,4 +59,32 @@ export mutation change_password(
   new_password: Password,
 ) {
   backend.change_password(edit session, user, old_password, new_password, database, (_, _) => {})
+}
+
+// The page calls this twice: the first call mails a code to the new address, and the second brings
+// it. The code is checked before the address is looked up, so only its owner can learn that it's in
+// use. The account keeps its id, and so its commissions and its reviews.
+export mutation change_email(
+  edit session: Session,
+  user: User,
+  email: Text,
+  password: Password,
+  code: Text?,
+) {
+  account_mail.check_can_send()
+  typed = code else {
+    backend.confirm_password(session.request, user, password, database)
+    return email_codes.request(session.request, email, database)
+  }
+
+  if not email_codes.is_valid(email, typed, database) {
+    fail calls.invalid("That code is wrong or has expired.", field: "code")
+  }
+
+  backend.change_name(session, user, email, password, database, (draft, member, old_email) => {
+    email_codes.confirm(edit draft.tx, user.owner(), typed, database)
+    if not member.name.equals_no_case_ascii(old_email) {
+      AddressNotices {}.add(edit draft.tx, user.id, old_email)
+    }
+  })
 }

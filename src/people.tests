@@ -27,6 +27,7 @@ test "the office invites a colleague, makes them an architect, and disables them
     (office, since) = (signed_in("admin").open_tab("/account"), checkpoint())
     office.click("People")
     office.click("Invite someone")
+    expect office.has_text(css("dialog .alert"), "Don't invite anyone twice.")
     office.type("Name", "ann")
     office.type("Email", "ann@example.com")
     office.type("Role", "office")

@@ -12,6 +12,9 @@ pub view InviteDialog(register: List<ListedWorkshop>, on.close) {
 
   <Dialog aria-label="Invitation" on.close={on.close()}>
     <h2>"Invitation"</h2>
+    <p class="alert warning">
+      "Don't invite anyone twice. A second account could rate the repairs that they commissioned. Someone who has a new address can change it under Your account."
+    </p>
     <form
       edits={edit @draft}
       key={1}

@@ -1,8 +1,15 @@
 // How the screens fit a phone. These tests need layout, so they run in Chromium.
+import calls { Edit, Seen }
 import test_tabs { BrowserTab, css }
 import server/scenarios { TestClient }
-import ./cast { Cast, rate }
+import ./account { signed_in }
+import ./cast { Cast, rate, reviews_of }
 import ./main { play }
+import ./people { Post, id_of }
+import ./records { Details, Profile }
+import ./repairs { details_of }
+import ./replies
+import ./retiring
 import ./workshops { add_workshop }
 
 with scenarios, test_tabs
@@ -35,5 +42,93 @@ test "a long unbroken name leaves every average in sight, and fits its repair's 
     tab.visit("/repairs/{pool}")
     expect tab.is_visible(name)
     expect is_in_sight(tab, ".facts a") and not tab.overflows_horizontally(css("html"))
+  })
+}
+
+// Puts `word` in every text that people type. Returns the ids of a repair that's due, and of one
+// that has been reviewed, ended and struck out.
+fn fill_with(edit cast: Cast, word: Str) -> (Text, Text) {
+  office = copy cast.office
+  for person in office.send(Server.people.list()) {
+    _ = office.send(Server.people.update(person.id, Edit.of(person.post, Post {
+      ..person.post,
+      name: word,
+    })))
+  }
+
+  office.send(Server.people.invite("{word.first_bytes(64)}@example.com", Post {
+    name: word,
+    role: :architect,
+  }))
+
+  profile = office.send(Server.workshops.get(cast.tazi)).profile
+  _ = office.send(Server.workshops.update(cast.tazi, Edit.of(profile, Profile {
+    name: word,
+    quarter: word,
+    notes: word,
+  })))
+
+  unranked = add_workshop(office, "{word[1..]}2")
+  [due, rated, struck, _] = [cast.tazi, cast.tazi, cast.tazi, unranked].map(workshop_id => {
+    details = details_of(word, workshop_id, cast.karim_id)
+    office.send(Server.repairs.add(Details {
+      ..details,
+      building: word,
+      quarter: word,
+      notes: word,
+    }))
+  }) else never
+
+  for id in [rated, struck] { rate(cast.salma, id, 0, 4, remarks: word) }
+  cast.skip_to("2027-03-02")
+  cast.driss.send(Server.replies.add(Seen.of(reviews_of(cast.driss, struck)[0].entry), word))
+  cast.office.send(Server.retiring.retire(cast.seen(struck), word))
+  cast.office.send(Server.repairs.strike_out(cast.seen(struck), word))
+  (due, struck)
+}
+
+// Nothing that shows the word spills out, is cut off or has to be scrolled to.
+fn expect_to_fit(tab: BrowserTab, word: Str) {
+  showing_it = css(
+    ":is(main, dialog, [role=dialog], [role=menu]) :not(select, option, textarea, svg *)",
+    showing: word,
+  )
+  expect not tab.overflows_horizontally(css("html"))
+  if tab.count(showing_it) == 0 { return }
+  expect not tab.overflows_horizontally(showing_it)
+  expect tab.bounding_boxes(showing_it)
+    .all(box => box.x >= 0.0 and box.x + box.width <= F64(phone_width))
+}
+
+test "every screen and dialog fits a phone, with one long word in every text that people type" {
+  set_time_limit(3m)
+  word = each("M".repeat(30), "M".repeat(100))
+  play(() => {
+    var cast = Cast()
+    (due, struck) = fill_with(edit cast, word)
+    tab = on_phone(cast.office, "/")
+    for (address, button) in [
+      ("/", ""),
+      ("/visits", ""),
+      ("/visits?show=coming", "Quarter"),
+      ("/reviews", ""),
+      ("/repairs", "Workshop"),
+      ("/repairs/new", ""),
+      ("/repairs/{due}", "Delete"),
+      ("/repairs/{due}", "Strike out"),
+      ("/repairs/{due}/edit", ""),
+      ("/repairs/{struck}", ""),
+      ("/workshops", ""),
+      ("/workshops/{cast.tazi}", "Edit"),
+      ("/people", "Invite someone"),
+      ("/account", ""),
+      ("/guide", ""),
+    ] {
+      tab.visit(address)
+      expect_to_fit(tab, word)
+      if button.is_empty() { continue }
+      tab.click(css("main button", showing: button))
+      expect_to_fit(tab, word)
+    }
   })
 }

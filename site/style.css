@@ -14,11 +14,14 @@
   --border: light-dark(#e6dcc9, #35312a);
 }
 
+/* A name or an address may be one long word. Unlike break-word, this lets its box shrink too. */
+body { overflow-wrap: anywhere }
+
 h1 { font-size: 2rem }
 h2 { font: 700 1.35rem / 1.25 var(--font-heading) }
 .card p { margin-block: 0 }
 main > section { border-top: 1px solid var(--border); padding-top: 1.5rem }
-.prose { width: fit-content; max-width: 68ch; white-space: pre-line; overflow-wrap: anywhere }
+.prose { width: fit-content; max-width: 68ch; white-space: pre-line }
 [role=tab] i { margin-inline-start: 0.2rem; font-family: var(--font-heading); font-weight: 400 }
 .refusal { display: grid; justify-items: center; gap: 1rem; max-width: 36rem; margin-inline: auto; padding: 20vh 1rem 0; text-align: center }
 .slim { max-width: 28rem }
@@ -39,7 +42,7 @@ main > section { border-top: 1px solid var(--border); padding-top: 1.5rem }
 
 /* A grid of cards, each of which is one link. */
 .cards { display: grid; grid-template-columns: repeat(auto-fill, minmax(min(18rem, 100%), 1fr)); gap: 1rem; padding: 0; list-style: none }
-.cards > li { position: relative; display: grid; gap: 0.4rem; align-content: start; overflow-wrap: anywhere }
+.cards > li { position: relative; display: grid; gap: 0.4rem; align-content: start }
 .cards > li:hover { border-color: var(--ring) }
 .cards .craft { display: grid; grid-template-columns: 3.75rem 1fr; align-items: center }
 .cards h2 { margin: 0 }

@@ -1,8 +1,7 @@
 // How the screens fit a phone. These tests need layout, so they run in Chromium.
 import calls { Edit, Seen }
 import test_tabs { BrowserTab, css }
-import server/scenarios { TestClient }
-import ./account { signed_in }
+import server/scenarios { TestClient, wait }
 import ./cast { Cast, rate, reviews_of }
 import ./main { play }
 import ./people { Post, id_of }
@@ -23,9 +22,8 @@ fn on_phone(person: TestClient, address: Str) -> BrowserTab {
 }
 
 // Whether every match is whole, and within the screen's edges.
-fn is_in_sight(tab: BrowserTab, selector: Str) -> Bool {
-  tab.bounding_boxes(css(selector))
-    .all(box => box.x >= 0.0 and box.x + box.width <= F64(phone_width))
+fn is_in_sight(tab: BrowserTab, target: Str) -> Bool {
+  tab.bounding_boxes(target).all(box => box.x >= 0.0 and box.x + box.width <= F64(phone_width))
 }
 
 test "a long unbroken name leaves every average in sight, and fits its repair's screen" {
@@ -37,11 +35,12 @@ test "a long unbroken name leaves every average in sight, and fits its repair's 
 
     tab = on_phone(cast.office, "/")
     expect tab.texts(css("td .name, td .average")) == [name, "5.00", "Tazi", "4.00"]
-    expect is_in_sight(tab, "td .name, td .average") and not tab.overflows_horizontally(css("html"))
+    expect is_in_sight(tab, css("td .name, td .average"))
+      and not tab.overflows_horizontally(css("html"))
 
     tab.visit("/repairs/{pool}")
     expect tab.is_visible(name)
-    expect is_in_sight(tab, ".facts a") and not tab.overflows_horizontally(css("html"))
+    expect is_in_sight(tab, css(".facts a")) and not tab.overflows_horizontally(css("html"))
   })
 }
 
@@ -87,17 +86,17 @@ fn fill_with(edit cast: Cast, word: Str) -> (Text, Text) {
   (due, struck)
 }
 
-// Nothing that shows the word spills out, is cut off or has to be scrolled to.
+// Nothing that shows the word spills out, is cut off or has to be scrolled to. A data table's
+// buttons overhang its boxes by a few pixels whatever the text, so only those boxes' edges count.
 fn expect_to_fit(tab: BrowserTab, word: Str) {
-  showing_it = css(
-    ":is(main, dialog, [role=dialog], [role=menu]) :not(select, option, textarea, svg *)",
-    showing: word,
-  )
+  boxes: Text =
+    ":is(main, dialog, [role=dialog], [role=menu]) :not(select, option, textarea, svg *)"
   expect not tab.overflows_horizontally(css("html"))
-  if tab.count(showing_it) == 0 { return }
-  expect not tab.overflows_horizontally(showing_it)
-  expect tab.bounding_boxes(showing_it)
-    .all(box => box.x >= 0.0 and box.x + box.width <= F64(phone_width))
+  if tab.count(css(boxes, showing: word)) == 0 { return }
+  expect not tab.overflows_horizontally(
+    css("{boxes}:not(table, tbody, tr, :has(table))", showing: word)
+  )
+  expect is_in_sight(tab, css(boxes, showing: word))
 }
 
 test "every screen and dialog fits a phone, with one long word in every text that people type" {
@@ -130,5 +129,13 @@ test "every screen and dialog fits a phone, with one long word in every text tha
       tab.click(css("main button", showing: button))
       expect_to_fit(tab, word)
     }
+
+    // Scrolling to a chart's point would close its tooltip, so the whole screen is in view.
+    tab.resize(phone_width, 2_000)
+    tab.visit("/")
+    tab.hover(css("circle"))
+    wait(2s)
+    expect is_in_sight(tab, css("[role=tooltip]", showing: word))
+      and not tab.overflows_horizontally(css("[role=tooltip]"))
   })
 }

@@ -28,10 +28,10 @@ fn row_for(person: Person, workshops: [ListedWorkshop]) -> PersonRow {
 }
 
 const columns = [
-  data_table.column("person.post.name", "Name"),
-  data_table.column("person.email", "Email"),
+  data_table.column("person.post.name", "Name", cell_class: "wrap"),
+  data_table.column("person.email", "Email", cell_class: "wrap"),
   data_table.column("role", "Role"),
-  data_table.column("workshop", "Workshop"),
+  data_table.column("workshop", "Workshop", cell_class: "wrap"),
   data_table.column("account", "Account"),
   data_table.actions_column("Change"),
 ]

@@ -43,9 +43,15 @@ pub fn craft_column() -> Column {
 pub view RepairsTable(listed: List<ListedRepair>, shows_workshop: Bool) {
   live columns = [
     data_table.column("title", "Repair", cell_class: "wrap", also_shows: ["building"]),
-    data_table.column("quarter", "Quarter", filter: true),
+    data_table.column("quarter", "Quarter", filter: true, cell_class: "wrap"),
     craft_column(),
-    data_table.column("workshop", "Workshop", filter: shows_workshop, hidden: not shows_workshop),
+    data_table.column(
+      "workshop",
+      "Workshop",
+      filter: shows_workshop,
+      hidden: not shows_workshop,
+      cell_class: "wrap",
+    ),
     data_table.column("finished_on", "Finished"),
     data_table.column("ratings", "Ratings, from new onwards", has_data: false),
   ]

@@ -93,7 +93,7 @@ view VisitsScreen(edit show: Listing = :due) at "/visits" in Shell {
 view VisitsTable(rows: List<VisitRow>, listing: Listing, today: Date) {
   live columns = [
     data_table.column("title", "Repair", cell_class: "wrap", also_shows: ["building"]),
-    data_table.column("quarter", "Quarter", filter: true),
+    data_table.column("quarter", "Quarter", filter: true, cell_class: "wrap"),
     craft_column(),
     data_table.column("workshop", "Workshop", cell_class: "wrap"),
     data_table.column("age", "Age"),

@@ -139,3 +139,49 @@ test "every screen and dialog fits a phone, with one long word in every text tha
       and not tab.overflows_horizontally(css("[role=tooltip]"))
   })
 }
+
+test "a count of missed visits stays on one line" {
+  play(() => {
+    var cast = Cast()
+    rate(cast.salma, cast.record("Door"), 0, 4)
+    for workshop_id in [cast.tazi, add_workshop(cast.office, "Alami")] {
+      _ = cast.record("Step", by: workshop_id)
+    }
+
+    cast.skip_to("2027-04-01")
+    tab = on_phone(cast.office, "/")
+    expect tab.texts(css("main .missed")) == ["1 visit missed", "1 visit missed"]
+    line = tab.bounding_box(css(".few")).height
+    expect tab.bounding_boxes(css("main .missed")).all(box => box.height < 1.5 * line)
+  })
+}
+
+test "an ordinary due visit takes four lines, and leaves nothing out" {
+  play(() => {
+    var cast = Cast()
+    workshop_id = add_workshop(cast.office, "Atelier Bennani")
+    _ = cast.record(
+      "Courtyard fountain",
+      by: workshop_id,
+      craft: :plaster,
+      finished_on: "2025-06-10",
+    )
+    cast.skip_to("2027-05-01")
+    tab = on_phone(cast.karim, "/visits")
+    expect tab.texts(css("td .row-link, td:first-child > div > small, .summary > div")) == [
+      "Courtyard fountain",
+      "Dar Adiyel, Talaa Seghira",
+      "2 seasons · Plaster · Atelier Bennani",
+      "Rate by 31 Oct 2027 · 184 days left · your commission",
+    ]
+    line = tab.bounding_box(css(".summary > :first-child")).height
+    expect tab.texts(css("tbody td")).size == 1
+      and tab.bounding_box(css("tbody td")).height < 4.5 * line
+
+    // At any width, it's either that or the six columns.
+    for width in [480, 600, 639, 640, 641, 700, 767, 768, 769, 1_280] {
+      tab.resize(width, 800)
+      expect (tab.texts(css("tbody td")).size, tab.texts(css(".summary")).size) is (1, 1) | (6, 0)
+    }
+  })
+}

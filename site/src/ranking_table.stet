@@ -57,7 +57,9 @@ pub view RankingTable(league: League, age: Age) {
         for contender in @unranked {
           <li class="two-lines">
             <WorkshopName contender={contender}/>
-            if missed_visits(contender, age) is some(missed) { <small>{missed}</small> }
+            if missed_visits(contender, age) is some(missed) {
+              <small class="missed">{missed}</small>
+            }
           </li>
         }
       </ul>
@@ -75,7 +77,9 @@ view WorkshopCell(row: RankingRow, age: Age) {
         if @repair_count < enough_repairs { "Only " }
         "{@repair_count.with_noun("repair", "repairs")} rated"
       </span>
-      if missed_visits(row.contender, age) is some(missed) { " · {missed}" }
+      if missed_visits(row.contender, age) is some(missed) {
+        " · " <span class="missed">{missed}</span>
+      }
     </small>
   </div>
 }

@@ -75,7 +75,7 @@ pub view RepairsTable(listed: List<ListedRepair>, shows_workshop: Bool) {
   </data_table.DataTable>
 }
 
-pub view RepairLink(id: Str, title: Str, building: Str) {
+view RepairLink(id: Str, title: Str, building: Str) {
   <div class="two-lines">
     <a class="row-link" href="/repairs/{id}">{title}</a> <small>{building}</small>
   </div>

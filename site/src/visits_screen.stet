@@ -2,7 +2,7 @@
 import fields
 import locale
 import time { Date }
-import extra/data_table
+import extra/data_table { Column }
 import widgets/tabs
 import ../../share/ages { Age }
 import ../../share/crafts { Craft }
@@ -10,7 +10,7 @@ import ../../share/visits { Outcome, Visit }
 import ../../src/account
 import ../../src/repairs { ListedRepair }
 import ./layout { Shell }
-import ./repairs_table { RepairLink, craft_column }
+import ./repairs_table { craft_column }
 import ./seasons { Seasons }
 
 table Listing | label: Str  | date_label: Str | order: Str | when_empty: Str {
@@ -93,11 +93,11 @@ view VisitsScreen(edit show: Listing = :due) at "/visits" in Shell {
 view VisitsTable(rows: List<VisitRow>, listing: Listing, today: Date) {
   live columns = [
     data_table.column("title", "Repair", cell_class: "wrap", also_shows: ["building"]),
-    data_table.column("quarter", "Quarter", filter: true, cell_class: "wrap"),
-    craft_column(),
-    data_table.column("workshop", "Workshop", cell_class: "wrap"),
-    data_table.column("age", "Age"),
-    data_table.column("day", listing.date_label),
+    data_table.column("quarter", "Quarter", filter: true, cell_class: "wrap wide-only"),
+    Column { ..craft_column(), cell_class: "wide-only" },
+    data_table.column("workshop", "Workshop", cell_class: "wrap wide-only"),
+    data_table.column("age", "Age", cell_class: "wide-only"),
+    data_table.column("day", listing.date_label, cell_class: "wide-only"),
   ]
   live table = data_table.table(
     rows,
@@ -109,7 +109,7 @@ view VisitsTable(rows: List<VisitRow>, listing: Listing, today: Date) {
   <data_table.DataTable table={@table} label={listing.label} empty={listing.when_empty}>
     view cell(row, field) {
       match field {
-        "title" => <RepairLink id={row.repair_id} title={row.title} building={row.building}/>
+        "title" => <VisitSummary row={row} listing={listing} today={today}/>
         "age" => "{ages.label(row.age)}"
         "day" => <Deadline row={row} listing={listing} today={today}/>
         else => "{@table.cell_text(row, field)}"
@@ -118,19 +118,36 @@ view VisitsTable(rows: List<VisitRow>, listing: Listing, today: Date) {
   </data_table.DataTable>
 }
 
+// On a phone this stands for the whole row, which would otherwise take a line for each column.
+view VisitSummary(row: VisitRow, listing: Listing, today: Date) {
+  <div class="two-lines">
+    <a class="row-link" href="/repairs/{row.repair_id}">{row.title}</a>
+    <small>{row.building} <span class="narrow-only">", {row.quarter}"</span></small>
+    <div class="narrow-only summary">
+      <div>"{ages.label(row.age)} · {row.craft.label} · {row.workshop}"</div>
+      <div>
+        "{listing.date_label} {locale.date(row.day)}"
+        if listing == :due { " · " <TimeLeft row={row} today={today}/> }
+      </div>
+    </div>
+  </div>
+}
+
 // From this many days before it closes, a visit is marked as urgent.
 const urgent_days = 7
 
 view Deadline(row: VisitRow, listing: Listing, today: Date) {
-  live days_left = time.days_between(today, row.day) + 1
-
   <div class="two-lines deadline">
     <span>{locale.date(row.day)}</span>
-    if listing == :due {
-      <small class.urgent={@days_left <= urgent_days}>
-        if @days_left == 1 { "Last day" } else { "{@days_left} days left" }
-        if row.is_my_commission { " · your commission" }
-      </small>
-    }
+    if listing == :due { <TimeLeft row={row} today={today}/> }
   </div>
+}
+
+view TimeLeft(row: VisitRow, today: Date) {
+  live days_left = time.days_between(today, row.day) + 1
+
+  <small class.urgent={@days_left <= urgent_days}>
+    if @days_left == 1 { "Last day" } else { "{@days_left} days left" }
+    if row.is_my_commission { " · your commission" }
+  </small>
 }

@@ -19,7 +19,7 @@ body { overflow-wrap: anywhere }
 
 h1 { font-size: 2rem }
 h2 { font: 700 1.35rem / 1.25 var(--font-heading) }
-.card p { margin-block: 0 }
+.card p, .card .alert { margin-block: 0 }
 main > section { border-top: 1px solid var(--border); padding-top: 1.5rem }
 .prose { width: fit-content; max-width: 68ch; white-space: pre-line }
 [role=tab] i { margin-inline-start: 0.2rem; font-family: var(--font-heading); font-weight: 400 }

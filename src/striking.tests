@@ -226,6 +226,7 @@ test "striking out takes a missed visit off the lists, and leaves it on the repa
     expect missed_in_tile(cast).is_empty()
     tab.visit("/repairs")
     expect tab.texts(css(".row-link, td .badge")) == ["Door", "Struck out", "Step"]
+    expect tab.texts(css("td s")) == ["Door"]
     tab.click("Door")
     expect tab.texts(css(".timeline > li > .star")) == ["–"]
   })

@@ -62,7 +62,7 @@ pub view RepairsTable(listed: List<ListedRepair>, shows_workshop: Bool) {
   <data_table.DataTable table={@table} label="Repairs" empty="No repairs have been recorded yet.">
     view cell(row, field) {
       match field {
-        "title" => <RepairLink id={row.id} title={row.title} building={row.building}/>
+        "title" => <RepairLink row={row}/>
         "finished_on" => "{locale.date(row.finished_on)}"
         "ratings" => if row.is_struck {
           <span class="badge danger">"Struck out"</span>
@@ -75,8 +75,11 @@ pub view RepairsTable(listed: List<ListedRepair>, shows_workshop: Bool) {
   </data_table.DataTable>
 }
 
-view RepairLink(id: Str, title: Str, building: Str) {
+view RepairLink(row: RepairRow) {
   <div class="two-lines">
-    <a class="row-link" href="/repairs/{id}">{title}</a> <small>{building}</small>
+    <a class="row-link" href="/repairs/{row.id}">
+      if row.is_struck { <s>{row.title}</s> } else { {row.title} }
+    </a>
+    <small>{row.building}</small>
   </div>
 }

@@ -20,7 +20,7 @@
 .score-1 { background: #9c2f22 }
 .due { background: var(--primary); color: var(--primary-foreground) }
 .missed { background: repeating-linear-gradient(135deg, var(--accent) 0 3px, var(--secondary) 3px 6px); color: var(--muted-foreground) }
-.before-recorded { background: var(--secondary); color: var(--muted-foreground) }
+.before-recorded { background: var(--border); scale: 0.4 }
 .to-come { background: var(--secondary) }
 
 .strip { display: inline-flex; flex-wrap: wrap; gap: 1px; vertical-align: middle }

@@ -13,7 +13,7 @@ pub view OutcomeStar(outcome: Outcome) {
     :rated(average) => <Star average={average}/>
     :due => <span class="star due">"?"</span>
     :missed => <span class="star missed">"–"</span>
-    :before_recorded => <span class="star before-recorded">"·"</span>
+    :before_recorded => <span class="star before-recorded"></span>
     :to_come => <span class="star to-come"></span>
   }
 }

@@ -92,8 +92,14 @@ pub fn Repair.has_closed_visit(self, today: Date) -> Bool {
     @recorded_on <= day < today and @age_on(day) is not none and @age_on(day) != @age_on(today)
   })
 
-  visits.schedule(@details.work.finished_on, @recorded_on, [], today)
-    .any(visit => visit.outcome == :missed)
+  if_unrated = visits.schedule(@details.work.finished_on, @recorded_on, [], today)
+  prove every day: Date {
+    if @recorded_on <= day < today and @age_on(day) is some(age) and @age_on(today) != age {
+      age < if_unrated.size and if_unrated[age].outcome == :missed
+    }
+  }
+
+  if_unrated.any(visit => visit.outcome == :missed)
 }
 
 pub fn Repair.schedule(self, ratings: [Rating], today: Date) -> List<Visit> {
@@ -117,27 +123,55 @@ pub fn Repair.schedule(self, ratings: [Rating], today: Date) -> List<Visit> {
     if @stopped_on() is none or visit.outcome is not :due | :to_come { result.has(visit) }
   }
 
-  finished = @details.work.finished_on
-  stopped = @stopped_on() else return visits.schedule(finished, @recorded_on, ratings, today)
-  visits.schedule(finished, @recorded_on, ratings, stopped)
-    .filter(visit => visit.outcome is not :due | :to_come)
+  // A visit that could have been made since it was recorded, and that closed unrated, is missed.
+  claim every day: Date {
+    if @recorded_on <= day < last_day
+        and @age_on(day) is some(age)
+        and @age_on(last_day) != age
+        and not ratings.any(it => it.age == age) {
+      any visit in result { visit.age == age and visit.outcome == :missed }
+    }
+  }
+
+  whole =
+    visits.schedule(@details.work.finished_on, @recorded_on, ratings, @stopped_on() else today)
+  prove every day: Date {
+    if @recorded_on <= day < last_day
+        and @age_on(day) is some(age)
+        and @age_on(last_day) != age
+        and not ratings.any(it => it.age == age) {
+      age < whole.size and whole[age].age == age and whole[age].outcome == :missed
+    }
+  }
+
+  if @stopped_on() is none { return whole }
+  whole.filter(visit => visit.outcome is not :due | :to_come)
 }
 
 // A repair that has missed a visit is fixed, and no edit that State.rules then allows hides the
-// miss.
-pub proof fn misses_stay(before: Repair, after: Repair, ratings: [Rating], today: Date) {
+// miss or lets the visit be rated.
+pub proof fn misses_stay(
+  before: Repair,
+  after: Repair,
+  ratings: [Rating],
+  today: Date,
+  visit: Visit,
+) {
+  require visit.outcome == :missed and before.schedule(ratings, today).has(visit)
   require before.strike is none and (before.retirement?.day else today) <= today
-  require (after.strike?.day else today) == today
   require if before.has_closed_visit(today) { after.details.work == before.details.work }
   require after.recorded_on == before.recorded_on
   require after.retirement == before.retirement or (after.retirement?.day else today) == today
-  claim every visit in before.schedule(ratings, today) {
-    if visit.outcome == :missed {
-      before.has_closed_visit(today)
-        and after.schedule(ratings, today).has(visit)
-        and after.age_on(today) != visit.age
-    }
+  require (after.strike?.day else today) == today
+  claim before.has_closed_visit(today) and after.age_on(today) != visit.age
+  claim if after.schedule(ratings, today) returns schedule {
+    any later in schedule { later.age == visit.age and later.outcome == :missed }
   }
+
+  prove before.age_on(visit.window.closes) == visit.age
+  prove before.has_closed_visit(today)
+  prove after.age_on(visit.window.closes) == visit.age
+  prove after.age_on(after.stopped_on() else today) != visit.age
 }
 
 pub data RepairIndexes { workshop: store.Index<Text>, commissioner: store.Index<Text> }

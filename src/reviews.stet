@@ -52,6 +52,8 @@ export query of_repair(user: User, now: Now, db: State, repair_id: Text) -> List
 }
 
 pub fn describe(db: State, user: User, key: ReviewKey, today: Date) -> ListedReview {
+  claim if succeeds { result.entry.id.as_key() == key }
+
   (repair_id, _, architect_id) = key
   review = access.review(db, user, key)
   is_replier = access.may_reply(db, user, access.repair(db, user, repair_id))

@@ -1,6 +1,6 @@
 #!/usr/bin/env python3
-"""Fills the built server with a large city's register, checks its lists, and sends it the largest
-photograph that it accepts."""
+"""Fills the built server with a large city's register, checks its lists, sends it the largest
+photograph that it accepts, and strikes out a repair."""
 import datetime
 import http.cookiejar
 import json
@@ -56,7 +56,7 @@ def invite_architect(office):
 
 
 def fill(office, architect):
-    """Half of the repairs are new and rated, and the rest have missed ten years of visits."""
+    """Half of the repairs are new and rated, and the rest have ten years of visits behind them."""
     workshops = [
         office.call("workshops/add", profile={"name": f"Workshop {n}", "quarter": "Rcif"})
         for n in range(WORKSHOPS)
@@ -87,6 +87,19 @@ def check_lists(architect):
         assert places == [1] * 8 + [9] * 8 + [17] * 8 + [25] * 8 + [33] * 8, places
 
 
+def check_strike(office, architect):
+    """Striking out one rated repair, for the longest reason, takes just that one off the rankings."""
+
+    def counted():
+        rankings = [league["rankings"][0] for league in architect.timed("rankings/leagues")]
+        return sum(placing["standing"]["repair_count"] for it in rankings for placing in it["placings"])
+
+    entry = office.call("repairs/list")[0]["entry"]
+    office.timed("repairs/strike_out", seen=entry, reason=LONGEST_TEXT)
+    assert architect.call("repairs/get", id=entry["id"])["strike"]["reason"] == LONGEST_TEXT
+    assert counted() == REPAIRS // 2 - 1
+
+
 def check_photograph(architect):
     def newest():
         return architect.call("feed/page", filter="latest", wanted=1)["items"][0]["review"]["entry"]
@@ -112,6 +125,7 @@ def main():
         fill(office, architect)
         check_lists(architect)
         check_photograph(architect)
+        check_strike(office, architect)
     finally:
         server.terminate()
         server.wait()

@@ -48,7 +48,8 @@ spec fn is_for(db: State, user: User, today: Date, listed: ListedRepair) -> Bool
   id = listed.entry.id
   access.reads_repair(db, user, id)
     and db.repairs.row(id) is some(repair)
-    and listed.entry == Entry(id, repair)
+    and listed.entry.details == repair.details
+    and listed.entry.retirement == repair.retirement
     and listed.strike?.day == repair.strike?.day
     and listed.strike?.reason == repair.strike?.reason
     and listed.schedule == repair.schedule(db.ratings_of(id), today)

@@ -5,6 +5,8 @@ Each says what the app does until the owner decides otherwise. They keep the num
 
 11. **Should a ranking show repairs whose visits were ended?** It doesn't. One that fails and is replaced before it's rated is neither scored nor missed, which flatters its workshop. The alternative is to count them beside the missed visits. The owner has left this for a ticket of its own.
 
+13. **May a finish date be moved to after the day of recording?** Yes, until the repair is fixed, as long as that date has come. So on a visit's last day the office can still give an unrated repair a later date, which puts off the miss and leaves no trace, and it can do so again. The alternative is to refuse a finish date that's later than the day of recording.
+
 ## Rules that must always hold
 - An architect never rates a repair that they commissioned, under whatever address their account has.
 - A ranking for an age uses only ratings that were made at that age, of repairs in that craft.

@@ -21,7 +21,7 @@ The proofs take Stet's word for its store, and for who is signed in and in what 
 - Nobody rates a repair that they're on record as having commissioned. The record is the office's word, and names an account, whatever its address. So it doesn't stop someone who is invited twice and has a second account. The invitation form warns against that, and people can change their own address instead.
 - A review is written, changed or withdrawn only by its own architect, on a day when the repair has that age. Once the workshop has replied, it doesn't change.
 - A repair isn't deleted, and keeps its workshop, craft, finish date and commissioner, once it has been rated or a visit has closed on or after the day that it was recorded.
-- A repair's day of recording never changes, and neither that day nor the end of its visits can be backdated. Given these rules, a visit that has been missed stays missed and can't be rated (`misses_stay` in src/records.stet).
+- A repair's day of recording never changes, and neither that day nor the end of its visits can be backdated. Given these rules, and a clock that doesn't go back, a visit that has been missed stays missed and can't be rated (`misses_stay` in src/records.stet).
 - A struck-out repair never changes, nor do its reviews, photographs and replies. It bears the day that it was struck out, and the account that struck it.
 - A review is first replied to on a later day than its own date.
 - Only the office changes workshops, repairs, who heads a workshop, or someone else's name. That includes striking out.

@@ -3,9 +3,9 @@
 ## Open questions
 Each says what the app does until the owner decides otherwise. They keep the numbers that tickets know them by.
 
-11. **Should a ranking show repairs whose visits were ended?** It doesn't. One that fails and is replaced before it's rated is neither scored nor missed, which flatters its workshop. The alternative is to count them beside the missed visits. The owner has left this for a ticket of its own.
+14. **Should taking back a failure leave a trace?** It doesn't. Unless the repair has a replacement, the office can correct its cause or resume its visits, and its losses then leave every ranking with no record that they were there. The alternative is to keep each change on the repair's screen, with its day and author, as a note is kept.
 
-13. **May a finish date be moved to after the day of recording?** Yes, until the repair is fixed, as long as that date has come. So on a visit's last day the office can still give an unrated repair a later date, which puts off the miss and leaves no trace, and it can do so again. The alternative is to refuse a finish date that's later than the day of recording.
+15. **Which review is "the oldest such review" under Needs attention?** The oldest that gives the repair's lowest score. So a repair with a 2 from May and a 1 from July waits from July. The alternative is its oldest 1 or 2.
 
 ## Rules that must always hold
 - An architect never rates a repair that they commissioned, under whatever address their account has.
@@ -13,22 +13,25 @@ Each says what the app does until the owner decides otherwise. They keep the num
 - A missed visit is never filled in, whether by a late review, by an estimate or by a line on a chart.
 - Only an architect writes a review. It's in their own name, and they have at most one for each repair at each age.
 - Only its author can correct or withdraw a review, and only while its visit is open and the workshop hasn't replied.
-- Once a repair has been rated, or a visit has closed on or after the day that it was recorded, it's fixed: it can't be deleted, and its workshop, craft, finish date and commissioner can't change. Ending its visits doesn't avoid this.
+- Once a repair has been rated, or a visit has closed on or after the day that it was recorded, it's fixed: it can't be deleted, and its workshop, craft, finish date and commissioner can't change. Ending its visits doesn't avoid this. It's also fixed for as long as it stands as failed.
+- A repair is never given a finish date that's later than its day of recording. One that was saved before this rule stays.
 - Once a repair has missed a visit, no edit or deletion makes that visit ratable or hides the miss. Only striking out, which stays on show, takes it off the lists.
+- At any age a repair counts as at most one of rated, missed and lost. A loss is never a score: it changes no average or place, and hides no miss.
+- A repair has one replacement at a time. While it has one it stands as failed and can't be rated, so fresh work is never judged at the old work's age.
 - A struck-out repair never changes, nor do its reviews, photographs and replies, and it counts in no ranking.
-- Only the office records workshops and repairs, strikes out a repair, and says who heads a workshop.
+- Only the office records workshops, repairs and replacements, ends a repair's visits, keeps watching it or strikes it out, and says who heads a workshop.
 - Only a head of the workshop that made a repair can reply to its reviews, and a reply always has its review.
 - A review is never first replied to on the day that it's dated.
 - Only its owner changes an account's address, with their password and a code that was mailed to the new one.
 - Whoever heads a workshop has the role of head, and their workshop is in the register.
-- A workshop head never reads another workshop's repairs, reviews, photographs or replies.
+- A workshop head never reads another workshop's repairs, reviews, photographs or replies. No list, note or link shows them one.
 
 ## Who may do what
 Nobody joins by themselves, and a visitor sees only the sign-in form. The office invites everyone, and gives each person one role.
 
 | Role | Sees | Does |
 |-|-|-|
-| Office | Everything, including email addresses | Invites people, records workshops and repairs, and strikes out a wrong repair. It can't rate or reply |
+| Office | Everything, including email addresses | Invites people, records workshops and repairs, follows up those that need attention, and strikes out a wrong one. It can't rate or reply |
 | Architect | Every workshop, repair, review and ranking | Rates the repairs that others commissioned |
 | Workshop head | The rankings, and their own workshop's repairs and reviews | Replies to those reviews |
 
@@ -38,7 +41,7 @@ Nobody joins by themselves, and a visitor sees only the sign-in form. The office
 - A season counts for a repair that was finished by 31 January. A later one waits for the next season, so "after 1 rainy season" can compare work that's 3 months old with work that's 21.
 - A repair is new from the day that it's finished until 30 days later.
 - A review is dated on the day that it's saved, so a visit can't be written up afterwards, and paper reviews from earlier years can't be entered.
-- Heads see every ranking and its chart, with how many repairs were rated or missed, even where that lets them work out a rival's score.
+- Heads see every ranking and its chart, with how many repairs were rated, missed, lost or are still due, even where that lets them work out a rival's score.
 - One repair is enough to be ranked on, but a place that rests on fewer than three is marked.
 - A former head who becomes an architect may rate their old workshop's repairs.
 - A visit stops being due once any architect has rated it.
@@ -51,7 +54,17 @@ Nobody joins by themselves, and a visitor sees only the sign-in form. The office
 - A repair is recorded once it's finished, with a date from 1950 on. Its commissioner is an architect or someone in the office when they're named, and stays on record if their role changes.
 - A visit that closed before its repair was recorded isn't missed. It shows as "Before it was recorded", is in no missed list or count, and fixes nothing. Repairs that were saved before that day was kept count as recorded on the finish date that they had then.
 - Correcting a finish date doesn't move the day of recording. So if a visit would have closed since that day, the repair has missed it, and is fixed at once.
-- The office can end the visits to a repair that's no longer there, with a reason that its workshop sees. It's then neither due nor missed, and its ratings still count. If they're resumed, any visit that closed meanwhile shows as missed.
+- A repair needs attention if any architect scored it 1 or 2 at its latest rated age, unless it's ended or struck out. The lowest score comes first, then the oldest review, and then the repair that was recorded first. Only the office has a count of them.
+- "Keep watching" takes a note of up to 2,000 characters, and is only for a repair that's on that list. The repair then stays off it unless it has a lower score at that age than the one that was watched, or a 1 or 2 at a later age. So withdrawing the review that was watched doesn't bring back an earlier age's.
+- Whoever reads a repair sees every note, with its day and author. A note can't be changed, and goes only if its repair is deleted.
+- The office can end the visits to a repair that's no longer there, with a reason and a cause that its workshop sees: "The work failed" or "Another cause". It's then neither due nor missed, and its ratings still count. Endings from before there were causes count as another cause, and correcting a cause keeps the day.
+- Resuming a repair's visits undoes its failure, and any visit that closed meanwhile shows as missed.
+- A failed repair is lost at each age whose visit has opened by today, has no rating, and hadn't closed before the day of the ending. A struck-out repair is never lost, and the lists mark it only as struck out.
+- A workshop's share lost at an age is of its repairs that were lost or rated then, to the nearest percent with halves up. It's shown even when it's 0%, and not at all where nothing was lost or rated. "Still due" counts the visits at that age that are open today and unrated.
+- A place is marked where there are losses at that age, and so is its point in the chart. A workshop with only losses has no place. An age with only losses can be chosen, but the rankings open on one only if nothing in that craft has been rated.
+- The office can record a replacement, by any workshop, for a failed repair that isn't struck out. It's a new repair, whose finish date can't be before the old one's finish date or latest review, even if the old one has since been struck out.
+- While a repair has a replacement, it can't be resumed or have its cause changed, and its losses go on counting. Deleting or striking out the replacement frees it. A struck-out replacement still shows what it was recorded as replacing.
+- A repair and its replacement link to each other. A head whose workshop made just one of them is told only that the other is another workshop's.
 - The office can strike out any repair, with a reason of up to 2,000 characters, and that's final. It then counts in no ranking, chart, average, list of visits or count beside a link. Whoever could read it and its reviews still can, with the reason, the day and who struck it. Its own screen keeps the visits that were made or missed by then. If it's recorded again, the new record has none of its ratings.
 - When someone changes their address, they keep their account and stay signed in, and the old address is told, but not what the new one is. An address that's in use is refused only once the code that was mailed to it is given, so nobody else learns that it's in use.
 - Someone who is invited under a second address gets a second account, which the app can't tell is theirs. The invitation form warns against that.

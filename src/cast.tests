@@ -1,5 +1,5 @@
 // The people whom most scenes need, and short ways to have them act.
-import calls { Seen }
+import calls { Edit, Seen }
 import tasks
 import time
 import server/scenarios { Call, TestClient, move_clock, wait }
@@ -46,6 +46,13 @@ pub fn Cast.record(
 // A repair as the office sees it now.
 pub fn Cast.seen(self, repair_id: Str) -> Seen<Entry> {
   Seen.of(@office.send(Server.repairs.get(repair_id)).entry)
+}
+
+pub fn Cast.redate(self, repair_id: Str, finished_on: Str) {
+  saved = @seen(repair_id).value.details
+  var corrected = copy saved
+  corrected.work.finished_on = date(finished_on)
+  _ = @office.send(Server.repairs.update(repair_id, Edit.of(saved, corrected)))
 }
 
 // Moves the clock on to that day. Everyone signs in again, since their sessions may have ended.

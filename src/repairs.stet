@@ -187,6 +187,11 @@ export mutation update(
     check_work(db, tx, details.work)
   }
 
+  // An earlier release may have saved a date that would now be refused, and that one can stay.
+  if details.work.finished_on != saved.details.work.finished_on {
+    check_corrected_date(saved, details.work.finished_on)
+  }
+
   // Whoever is on record did commission it, whatever their role has since become.
   if details.work.commissioner_id != saved.details.work.commissioner_id {
     check_commissioner(tx, details.work.commissioner_id)
@@ -226,6 +231,16 @@ fn check_work(db: State, tx: Tx, work: Work) {
   if work.finished_on > calendar.today(tx.now) {
     fail calls.invalid(
       "Record a repair once it's finished, and not before.",
+      field: "work.finished_on",
+    )
+  }
+}
+
+// A later date would put off a visit that's about to be missed.
+fn check_corrected_date(saved: Repair, finished_on: Date) {
+  if finished_on > saved.recorded_on {
+    fail calls.invalid(
+      "This repair was recorded on {saved.recorded_on}, so it can't have been finished later.",
       field: "work.finished_on",
     )
   }

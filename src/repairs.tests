@@ -303,6 +303,19 @@ test "a missed visit can't be filled in by giving the repair a later date" with 
   })
 }
 
+test "a miss can't be put off by a finish date that's after the day of recording" with scenarios {
+  play(() => {
+    var cast = Cast()
+    door = cast.record("Door", finished_on: "2027-02-25")
+    cast.skip_to("2027-03-27")
+    expect cast.redate(door, "2027-03-02") fails e
+      and e.message
+        == "This repair was recorded on 2027-03-01, so it can't have been finished later."
+    cast.redate(door, "2027-03-01")
+    expect cast.seen(door).value.details.work.finished_on == date("2027-03-01")
+  })
+}
+
 test "a repair is fixed the day after its visit closes, even if its visits were ended"
     with scenarios, test_tabs {
   play(() => {

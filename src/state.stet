@@ -152,6 +152,16 @@ pub State is saved_state.Stored {
       tx.keeps_rule("a repair is recorded, and its visits are ended, as of that day", has_true_days)
     proved require kept_days
 
+    was_finished = repairs.all_changes(before.repairs, (_, old_repair, new_repair) => {
+      repair = new_repair else return true
+      finished_on = repair.details.work.finished_on
+      finished_on <= repair.recorded_on or finished_on == old_repair?.details.work.finished_on
+    })
+
+    kept_finished =
+      tx.keeps_rule("a finish date isn't put after the day of recording", was_finished)
+    proved require kept_finished
+
     stays_struck = repairs.all_changes(
       before.repairs,
       (_, old_repair, _) => old_repair?.strike is none,

@@ -74,6 +74,9 @@ fn sample_state() -> State {
   sample.repairs.insert("gate", Repair { ..repair_by("bennani"), retirement: ended })
   sample.repairs.insert("wall", repair_by("bennani"))
   sample.repairs.insert("roof", repair_by("bennani", recorded_on: "2026-07-11"))
+  var sill = repair_by("bennani", recorded_on: "2027-05-20")
+  sill.details.work.finished_on = date("2027-05-25")
+  sample.repairs.insert("sill", sill)
   sample.repairs.insert("pool", Repair {
     ..repair_by("bennani"),
     strike: strike_by("ann", test_day),
@@ -176,7 +179,7 @@ test "a repair keeps its facts once a visit has closed" {
     Work { ..work, commissioner_id: "salma" },
     Work { ..work, workshop_id: "alami" },
     Work { ..work, craft: :timber },
-    Work { ..work, finished_on: date(test_day) },
+    Work { ..work, finished_on: date("2026-07-11") },
   )
   expect broken_rule("ann", :office, db => db.repairs.put(id, changed)) == rule
   expect broken_rule("ann", :office, db => db.repairs.remove(id)) == rule
@@ -200,6 +203,18 @@ test "a repair is recorded, and its visits are ended, as of that day" {
     ..earlier,
     retirement: backdated,
   })) == rule
+}
+
+test "a finish date isn't put after the day of recording" {
+  var roof = sample_state().repairs.get("roof") else never
+  roof.details.work.finished_on = date("2026-07-12")
+  expect broken_rule("ann", :office, db => db.repairs.put("roof", roof))
+    == "a finish date isn't put after the day of recording"
+
+  // An earlier release let the sill have such a date.
+  var sill = sample_state().repairs.get("sill") else never
+  sill.details.work.craft = :timber
+  expect broken_rule("ann", :office, db => db.repairs.put("sill", sill)) is none
 }
 
 test "a struck-out repair never changes" {

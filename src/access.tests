@@ -95,7 +95,9 @@ test "a head can't tell another workshop's repair's details, or why it was ended
 
 fn record_and_strike(office: TestClient, details: Details, reason: Str) -> Reply {
   id = office.send(Server.repairs.add(details))
-  office.send(Server.retiring.retire(Seen.of(office.send(Server.repairs.get(id)).entry), reason))
+  office.send(
+    Server.retiring.retire(Seen.of(office.send(Server.repairs.get(id)).entry), reason, :other)
+  )
   office.send(Server.repairs.strike_out(Seen.of(office.send(Server.repairs.get(id)).entry), reason))
   office.post_call(Server.repairs.get(id))
 }

@@ -9,6 +9,7 @@ import ../share/scores { Score }
 import ./account { signed_in }
 import ./people { id_of, invited }
 import ./repairs { Entry, details_of }
+import ./retiring
 import ./reviews { ListedReview, Opinion }
 import ./workshops { add_workshop }
 
@@ -41,6 +42,21 @@ pub fn Cast.record(
 ) -> Text {
   details = details_of(title, by else @tazi, @karim_id, craft: craft, finished_on: finished_on)
   @office.send(Server.repairs.add(details))
+}
+
+// Records a tile repair that the office commissioned, so that any of the architects may rate it.
+pub fn Cast.commission(
+  self,
+  title: Str,
+  by: Text? = none,
+  finished_on: Str = "2027-01-15",
+) -> Text {
+  details = details_of(title, by else @tazi, id_of(@office, "admin"), finished_on: finished_on)
+  @office.send(Server.repairs.add(details))
+}
+
+pub fn Cast.end_as_failed(self, repair_id: Str) {
+  @office.send(Server.retiring.retire(@seen(repair_id), "The tiles lifted", :failed))
 }
 
 // A repair as the office sees it now.

@@ -66,7 +66,7 @@ fn attempt(cast: Cast, repair: ListedRepair, deed: Deed, today: Str, other_works
   } else if deed is not :end_or_resume {
     cast.office.post_call(Server.repairs.update(entry.id, Edit.of(entry.details, details)))
   } else if entry.retirement is none {
-    cast.office.post_call(Server.retiring.retire(Seen.of(entry), "Replaced"))
+    cast.office.post_call(Server.retiring.retire(Seen.of(entry), "Replaced", :other))
   } else {
     cast.office.post_call(Server.retiring.resume(Seen.of(entry)))
   }

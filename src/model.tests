@@ -160,10 +160,11 @@ fn act(cast: Cast, ids: [Text], edit model: Model, action: Action) {
     :end_or_resume(job) => {
       entry = cast.seen(ids[Int(job)])
       if model.struck_on.has(job) {
-        expect cast.office.post_call(Server.retiring.retire(entry, "Replaced")).status() == 400
+        expect cast.office.post_call(Server.retiring.retire(entry, "Replaced", :other)).status()
+          == 400
         expect cast.office.post_call(Server.retiring.resume(entry)).status() == 400
       } else if model.ended_on.swap_remove(job) is none {
-        cast.office.send(Server.retiring.retire(entry, "Replaced"))
+        cast.office.send(Server.retiring.retire(entry, "Replaced", :other))
         model.ended_on[job] = model.today
       } else {
         cast.office.send(Server.retiring.resume(entry))

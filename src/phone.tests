@@ -81,7 +81,7 @@ fn fill_with(edit cast: Cast, word: Str) -> (Text, Text) {
   for id in [rated, struck] { rate(cast.salma, id, 0, 4, remarks: word) }
   cast.skip_to("2027-03-02")
   cast.driss.send(Server.replies.add(Seen.of(reviews_of(cast.driss, struck)[0].entry), word))
-  cast.office.send(Server.retiring.retire(cast.seen(struck), word))
+  cast.office.send(Server.retiring.retire(cast.seen(struck), word, :other))
   cast.office.send(Server.repairs.strike_out(cast.seen(struck), word))
   (due, struck)
 }

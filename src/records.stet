@@ -5,6 +5,7 @@ import server/backend_uploads { SavedFile }
 import server/private_rows { Private }
 import server/store
 import ../share/ages { Age }
+import ../share/causes { Cause }
 import ../share/crafts { Craft }
 import ../share/scores { Score }
 import ../share/visits { Rating, Visit }
@@ -50,8 +51,9 @@ pub data Work { workshop_id: Text, craft: Craft, finished_on: FinishDate, commis
 
 pub data Details { title: Name, building: Name, quarter: Name, notes: Notes = "", work: Work }
 
-// That the office has ended a repair's visits, since the work is no longer there to see.
-pub data Retirement { day: Date, reason: Name }
+// That the office has ended a repair's visits, since the work has failed or is no longer there to
+// see. An ending that was saved before there were causes has the default.
+pub data Retirement { day: Date, reason: Name, cause: Cause = :other }
 
 // That the office has found a repair's record to be wrong. It stays on show, and counts for
 // nothing.
@@ -79,6 +81,8 @@ data RepairV1 { details: Details, retirement: Retirement? = none }
 pub RepairV1 is store.Row
 
 pub fn Repair.age_on(self, day: Date) -> Age? { ages.age_on(@details.work.finished_on, day) }
+
+pub fn Repair.has_failed(self) -> Bool { @retirement?.cause == :failed }
 
 // Time stops for a repair on the day that its visits are ended, or else that it's struck out.
 pub fn Repair.stopped_on(self) -> Date? {
@@ -161,7 +165,8 @@ pub proof fn misses_stay(
   require before.strike is none and (before.retirement?.day else today) <= today
   require if before.has_closed_visit(today) { after.details.work == before.details.work }
   require after.recorded_on == before.recorded_on
-  require after.retirement == before.retirement or (after.retirement?.day else today) == today
+  require after.retirement?.day == before.retirement?.day
+    or (after.retirement?.day else today) == today
   require (after.strike?.day else today) == today
   claim before.has_closed_visit(today) and after.age_on(today) != visit.age
   claim if after.schedule(ratings, today) returns schedule {

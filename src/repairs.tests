@@ -324,7 +324,7 @@ test "a repair is fixed the day after its visit closes, even if its visits were 
       (cast.record("Door", finished_on: "2027-02-25"), add_workshop(cast.office, "Bennani"))
     if each(false, true) {
       cast.skip_to("2027-03-20")
-      cast.office.send(Server.retiring.retire(cast.seen(door), "Replaced"))
+      cast.office.send(Server.retiring.retire(cast.seen(door), "Replaced", :other))
     }
 
     cast.skip_to("2027-03-27")

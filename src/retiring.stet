@@ -1,19 +1,33 @@
-// Ending the visits to a repair that's no longer there to see. Its ratings go on counting.
+// Ending the visits to a repair that has failed or is no longer there. Its ratings go on counting.
 import calls { Seen }
 import server/backend { Staff, Tx }
+import ../share/causes { Cause }
 import ./calendar
 import ./records { Name, Repair, Retirement }
 import ./repairs { Entry }
 import ./state { State }
 
-export mutation retire(staff: Staff, edit db: State, edit tx: Tx, seen: Seen<Entry>, reason: Name) {
+export mutation retire(
+  staff: Staff,
+  edit db: State,
+  edit tx: Tx,
+  seen: Seen<Entry>,
+  reason: Name,
+  cause: Cause,
+) {
   saved = repairs.as_seen(db, staff, seen)
   if saved.retirement is not none { fail calls.invalid("Its visits have already been ended.") }
-  retirement = Retirement { day: calendar.today(tx.now), reason }
+  retirement = Retirement { day: calendar.today(tx.now), reason, cause }
   db.repairs.put(seen.value.id, Repair { ..saved, retirement })
 }
 
-// Any visit that closed meanwhile then shows as missed.
+export mutation correct_cause(staff: Staff, edit db: State, seen: Seen<Entry>, cause: Cause) {
+  saved = repairs.as_seen(db, staff, seen)
+  ended = saved.retirement else fail calls.invalid("Its visits haven't been ended.")
+  db.repairs.put(seen.value.id, Repair { ..saved, retirement: Retirement { ..ended, cause } })
+}
+
+// This undoes a failure, and any visit that closed meanwhile then shows as missed.
 export mutation resume(staff: Staff, edit db: State, seen: Seen<Entry>) {
   saved = repairs.as_seen(db, staff, seen)
   db.repairs.put(seen.value.id, Repair { ..saved, retirement: none })

@@ -1,7 +1,9 @@
+import calls { Edit }
 import test_tabs { css }
 import server/scenarios
 import ./cast { Cast, rate }
 import ./main { play }
+import ./workshops { add_workshop }
 
 with scenarios, test_tabs
 
@@ -14,6 +16,7 @@ test "a repair that's gone is neither due nor missed, and its ratings still coun
     tab = cast.office.open_tab("/repairs/{door}")
     tab.click("End its visits")
     tab.type("Why", "Replaced")
+    tab.click("Another cause")
     tab.click("End them")
     expect tab.is_visible("Its visits were ended on 1 Jun 2029: Replaced")
     expect rate(cast.salma, door, 2, 1) fails e
@@ -35,10 +38,68 @@ test "only the office ends a repair's visits, and not from a screen that's out o
   play(() => {
     cast = Cast()
     seen = Seen.of(cast.office.send(Server.repairs.get(cast.record("Door"))).entry)
-    retiring = Server.retiring.retire(seen, "Replaced")
+    retiring = Server.retiring.retire(seen, "Replaced", :other)
     expect cast.driss.send(retiring) fails e and e.kind is :forbidden
     expect cast.salma.send(retiring) fails e and e.kind is :forbidden
     cast.office.send(retiring)
     expect cast.office.send(Server.retiring.resume(seen)) fails e and e.code == "changed_elsewhere"
+  })
+}
+
+const notice = css(".ended strong, .ended p")
+
+test "an ending needs a cause, and correcting that keeps its day" {
+  play(() => {
+    var cast = Cast()
+    door = cast.record("Door")
+    tab = cast.office.open_tab("/repairs/{door}")
+    tab.click("End its visits")
+    tab.type("Why", "It split")
+    tab.click("End them")
+    expect cast.seen(door).value.retirement is none
+    tab.click("The work failed")
+    tab.click("End them")
+    expect tab.texts(notice) == ["The work failed", "Its visits were ended on 1 Mar 2027: It split"]
+
+    cast.skip_to("2027-03-09")
+    for outsider in [cast.salma, cast.driss] {
+      expect outsider.send(Server.retiring.correct_cause(cast.seen(door), :other)) fails e
+        and e.kind is :forbidden
+    }
+
+    later = cast.office.open_tab("/repairs/{door}")
+    later.click("Correct the cause")
+    expect later.is_checked("The work failed")
+    later.click("Another cause")
+    later.click("Save the cause")
+    expect cast.driss.open_tab("/repairs/{door}").texts(notice)
+      == ["Another cause", "Its visits were ended on 1 Mar 2027: It split"]
+  })
+}
+
+test "a repair is fixed for just as long as it stands as failed" {
+  play(() => {
+    cast = Cast()
+    door = cast.record("Door")
+    expect cast.office.send(Server.retiring.correct_cause(cast.seen(door), :failed)) fails e
+      and e.message == "Its visits haven't been ended."
+
+    cast.end_as_failed(door)
+    saved = cast.seen(door).value.details
+    var moved = copy saved
+    moved.work.workshop_id = add_workshop(cast.office, "Bennani")
+    moving = Server.repairs.update(door, Edit.of(saved, moved))
+    expect cast.office.send(moving) fails e and e.message.starts_with("This repair has failed, so")
+    expect cast.office.send(Server.repairs.remove(cast.seen(door))) fails e
+      and e.message.starts_with("This repair has failed, so it can't be deleted.")
+
+    if each(false, true) {
+      cast.office.send(Server.retiring.resume(cast.seen(door)))
+    } else {
+      cast.office.send(Server.retiring.correct_cause(cast.seen(door), :other))
+    }
+
+    expect cast.office.send(moving) == moved
+    cast.office.send(Server.repairs.remove(cast.seen(door)))
   })
 }

@@ -140,11 +140,19 @@ pub State is saved_state.Stored {
     kept_misses = tx.keeps_rule("a repair keeps its facts once a visit has closed", misses_stay)
     proved require kept_misses
 
+    failures_stay = repairs.all_changes(before.repairs, (_, old_repair, new_repair) => {
+      old_repair?.retirement?.cause != :failed
+        or new_repair?.details.work == old_repair?.details.work
+    })
+
+    kept_failures = tx.keeps_rule("a failed repair keeps its facts", failures_stay)
+    proved require kept_failures
+
     // Either day, if it could be chosen, would turn a missed visit into one that wasn't.
     has_true_days = repairs.all_changes(before.repairs, (_, old_repair, new_repair) => {
       repair = new_repair else return true
       repair.recorded_on == (old_repair?.recorded_on else today)
-        and (repair.retirement == old_repair?.retirement
+        and (repair.retirement?.day == old_repair?.retirement?.day
           or (repair.retirement?.day else today) == today)
     })
 

@@ -23,6 +23,12 @@ fn repair_by(workshop_id: Str, recorded_on: Str = "2026-06-10") -> Repair {
   Repair { details, recorded_on: date(recorded_on) }
 }
 
+// Nothing but its failure fixes this one.
+fn failed_repair() -> Repair {
+  ended = records.Retirement { day: date("2027-05-25"), reason: "It sank", cause: :failed }
+  Repair { ..repair_by("bennani", recorded_on: "2027-05-20"), retirement: ended }
+}
+
 fn review_on(day: Str) -> Review {
   Review {
     score: 4,
@@ -77,6 +83,7 @@ fn sample_state() -> State {
   var sill = repair_by("bennani", recorded_on: "2027-05-20")
   sill.details.work.finished_on = date("2027-05-25")
   sample.repairs.insert("sill", sill)
+  sample.repairs.insert("step", failed_repair())
   sample.repairs.insert("pool", Repair {
     ..repair_by("bennani"),
     strike: strike_by("ann", test_day),
@@ -183,6 +190,17 @@ test "a repair keeps its facts once a visit has closed" {
   )
   expect broken_rule("ann", :office, db => db.repairs.put(id, changed)) == rule
   expect broken_rule("ann", :office, db => db.repairs.remove(id)) == rule
+}
+
+test "a failed repair keeps its facts" {
+  rule = "a failed repair keeps its facts"
+  var changed = failed_repair()
+  changed.retirement =
+    changed.retirement.map(ended => records.Retirement { ..ended, cause: :other })
+  expect broken_rule("ann", :office, db => db.repairs.put("step", changed)) is none
+  changed.details.work.workshop_id = "alami"
+  expect broken_rule("ann", :office, db => db.repairs.put("step", changed)) == rule
+  expect broken_rule("ann", :office, db => db.repairs.remove("step")) == rule
 }
 
 test "a repair is recorded, and its visits are ended, as of that day" {

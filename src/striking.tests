@@ -109,7 +109,7 @@ test "a struck-out repair can't be edited, deleted, ended, resumed or struck out
     cast = Cast()
     door = cast.record("Door")
     if each(false, true) {
-      cast.office.send(Server.retiring.retire(cast.seen(door), "Replaced"))
+      cast.office.send(Server.retiring.retire(cast.seen(door), "Replaced", :other))
     }
 
     cast.office.send(Server.repairs.strike_out(cast.seen(door), "Recorded twice"))
@@ -121,7 +121,8 @@ test "a struck-out repair can't be edited, deleted, ended, resumed or struck out
         title: "Gate",
       }))),
       office.new_call(Server.repairs.remove(seen)),
-      office.new_call(Server.retiring.retire(seen, "Replaced")),
+      office.new_call(Server.retiring.retire(seen, "Replaced", :other)),
+      office.new_call(Server.retiring.correct_cause(seen, :failed)),
       office.new_call(Server.retiring.resume(seen)),
       office.new_call(Server.repairs.strike_out(seen, "Another reason")),
     ] {

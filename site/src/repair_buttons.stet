@@ -1,15 +1,16 @@
 // What the office can do to a repair.
 import calls
 import router
-import widgets/dialog { Dialog }
+import widgets/dialog
 import ../../src/repairs { ListedRepair }
 import ../../src/retiring
-import ./fields { Field, FormButtons }
+import ./ending { CauseDialog, EndingDialog }
 import ./strike { StrikeDialog }
 
 pub view RepairButtons(repair: ListedRepair) {
   live decision = calls.deciding_on(repair.entry)
   var is_retiring = false
+  var is_correcting = false
   var is_striking = false
 
   <div class="row">
@@ -17,6 +18,7 @@ pub view RepairButtons(repair: ListedRepair) {
     if repair.entry.retirement is none {
       <button class="ghost" on.click={@is_retiring = true}>"End its visits"</button>
     } else {
+      <button class="ghost" on.click={@is_correcting = true}>"Correct the cause"</button>
       <button class="ghost" on.click={await Server.retiring.resume(@decision.seen)}>
         "Resume its visits"
       </button>
@@ -40,21 +42,10 @@ pub view RepairButtons(repair: ListedRepair) {
       <StrikeDialog entry={repair.entry} on.close={@is_striking = false}/>
     }
     if @is_retiring {
-      <Dialog aria-label="End the visits to this repair" on.close={@is_retiring = false}>
-        <h2>"End the visits to this repair"</h2>
-        <p>
-          "This is for work that's been replaced or covered up. Its ratings go on counting. If it has failed, have it rated first, or the rankings won't show that."
-        </p>
-        <form
-          on.submit={
-            await Server.retiring.retire(@decision.seen, form)
-            @is_retiring = false
-          }
-        >
-          <Field label="Why" name="reason" placeholder="The wall was rebuilt" required autofocus/>
-          <FormButtons label="End them" on.cancel={@is_retiring = false}/>
-        </form>
-      </Dialog>
+      <EndingDialog entry={repair.entry} on.close={@is_retiring = false}/>
+    }
+    if @is_correcting {
+      <CauseDialog entry={repair.entry} on.close={@is_correcting = false}/>
     }
   </div>
 }

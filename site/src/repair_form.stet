@@ -130,9 +130,9 @@ view WorkFields(
   </fieldset>
   <p class="muted">
     if is_fixed {
-      "This repair has been rated, or a visit has closed, so these four facts are fixed. If one is wrong, strike the repair out and record it again."
+      "This repair has been rated or has failed, or a visit has closed, so these four facts are fixed. If one is wrong, strike the repair out and record it again."
     } else {
-      "Whoever commissioned a repair can never rate it. These four facts are fixed once it's been rated, or its next visit has closed."
+      "Whoever commissioned a repair can never rate it. These four facts are fixed once it's been rated or has failed, or its next visit has closed."
     }
   </p>
 }

@@ -3,6 +3,7 @@ import locale
 import ../../src/account
 import ../../src/repairs { ListedRepair }
 import ../../src/reviews
+import ./ending { EndingNotice }
 import ./layout { Shell }
 import ./repair_buttons { RepairButtons }
 import ./strike { StrikeNotice }
@@ -22,11 +23,7 @@ view RepairScreen(id: Text) at "/repairs/{id}" in Shell {
   if @repair.strike is some(struck) { <StrikeNotice strike={struck}/> }
   <Facts repair={@repair}/>
   if not @details.notes.is_blank() { <p class="prose" dir="auto">{@details.notes}</p> }
-  if @repair.entry.retirement is some(retirement) {
-    <p class="alert">
-      "Its visits were ended on {locale.date(retirement.day)}: {retirement.reason}"
-    </p>
-  }
+  if @repair.entry.retirement is some(ended) { <EndingNotice ended={ended}/> }
   <section aria-label="Visits"><Timeline repair={@repair} reviews={@written}/></section>
 }
 

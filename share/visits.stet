@@ -1,4 +1,4 @@
-// The visits that a repair has had, has missed and is waiting for.
+// The visits that a repair has had, has missed, has lost and is waiting for.
 import time { Date }
 import ./ages { Age, Window }
 import ./scores { Average, Score }
@@ -6,10 +6,12 @@ import ./scores { Average, Score }
 pub data Rating { age: Age, score: Score }
 
 // A visit that closed before its repair was recorded isn't missed, since nobody could have made it.
-pub type Outcome = rated(Average) | due | missed | before_recorded | to_come
+// Nor is one that's lost, which is one that the work failed too soon for.
+pub type Outcome = rated(Average) | due | missed | lost | before_recorded | to_come
 pub data Visit { key age: Age, window: Window, outcome: Outcome }
 
-// Whether `visit` is a true account, as of `today`, of a repair that has these ratings.
+// Whether `visit` is a true account, as of `today`, of a repair that has these ratings and has
+// stood until then.
 pub spec fn is_true_visit(
   visit: Visit,
   finished: Date,
@@ -26,6 +28,7 @@ pub spec fn is_true_visit(
     :rated(average) => made_then.size > 0 and scores.is_average(average, [made_then])
     :due => made_then.size == 0 and ages.age_on(finished, today) == visit.age
     :missed => made_then.size == 0 and recorded <= visit.window.closes < today
+    :lost => false
     :before_recorded =>
       made_then.size == 0 and visit.window.closes < today and visit.window.closes < recorded
     :to_come => made_then.size == 0 and today < visit.window.opens
@@ -71,4 +74,44 @@ fn outcome_at(age: Age, window: Window, recorded: Date, ratings: [Rating], today
   if today < window.opens { return :to_come }
   if today <= window.closes { return :due }
   if window.closes < recorded { :before_recorded } else { :missed }
+}
+
+// Whether a repair with these ratings, which was ended as failed on `failed_on`, has lost `visit`.
+pub spec fn is_true_loss(
+  visit: Visit,
+  finished: Date,
+  failed_on: Date,
+  ratings: [Rating],
+  today: Date,
+) -> Bool {
+  has_its_days = every day: Date {
+    (visit.window.opens <= day <= visit.window.closes) == (ages.age_on(finished, day) == visit.age)
+  }
+
+  has_its_days
+    and visit.window.opens <= visit.window.closes
+    and visit.window.opens <= today
+    and failed_on <= visit.window.closes
+    and not ratings.any(rating => rating.age == visit.age)
+}
+
+// The visits that a failed repair has lost so far, from the youngest.
+pub fn losses(finished: Date, failed_on: Date, ratings: [Rating], today: Date) -> List<Visit> {
+  claim every visit in result {
+    visit.outcome == :lost and is_true_loss(visit, finished, failed_on, ratings, today)
+  }
+
+  claim result.all_distinct(visit => visit.age)
+  claim every day: Date {
+    if failed_on <= day <= today
+        and ages.age_on(finished, day) is some(age)
+        and not ratings.any(rating => rating.age == age) {
+      any visit in result { visit.age == age }
+    }
+  }
+
+  // They're the ones that would be due or missed if it had been recorded on the day that it failed.
+  schedule(finished, failed_on, ratings, today)
+    .filter(visit => visit.outcome is :due | :missed)
+    .map(visit => Visit { ..visit, outcome: :lost })
 }

@@ -23,3 +23,15 @@ test "a visit isn't missed if it closed before the day on which its repair was r
   expect outcomes([], "2026-11-01", recorded: "2026-11-01")
     == [:before_recorded, :before_recorded, :to_come]
 }
+
+fn lost_ages(ratings: [Rating], failed_on: Str, on: Str) -> List<Age> {
+  losses(date("2025-06-10"), date(failed_on), ratings, date(on)).map(visit => visit.age)
+}
+
+test "a visit is lost from the day that it opens, unless it was rated or had closed" {
+  expect lost_ages([], "2025-07-10", each("2025-07-10", "2026-04-30")) == [0]
+  expect lost_ages([], "2025-07-11", "2026-04-30").is_empty()
+  expect lost_ages([], "2025-07-11", "2026-05-01") == [1]
+  expect lost_ages([Rating { age: 1, score: 1 }], "2026-06-01", "2028-11-01") == [2, 3]
+  expect lost_ages([], "2026-11-01", "2126-05-01").size == 100
+}

@@ -84,6 +84,14 @@ pub fn Repair.age_on(self, day: Date) -> Age? { ages.age_on(@details.work.finish
 
 pub fn Repair.has_failed(self) -> Bool { @retirement?.cause == :failed }
 
+// The day from which it loses its visits. A struck-out repair loses none.
+pub fn Repair.lost_since(self) -> Date? {
+  claim result
+    == (if @retirement?.cause == :failed and @strike is none { @retirement?.day } else { none })
+
+  if @has_failed() and @strike is none { @retirement?.day } else { none }
+}
+
 // Time stops for a repair on the day that its visits are ended, or else that it's struck out.
 pub fn Repair.stopped_on(self) -> Date? {
   if @retirement is some(ended) { ended.day } else { @strike?.day }
@@ -107,6 +115,39 @@ pub fn Repair.has_closed_visit(self, today: Date) -> Bool {
 }
 
 pub fn Repair.schedule(self, ratings: [Rating], today: Date) -> List<Visit> {
+  spec finished = @details.work.finished_on
+
+  // Each age has one outcome, so it's at most one of rated, missed and lost.
+  claim result.all_distinct(visit => visit.age)
+
+  // A loss takes the place of no visit that was made or missed.
+  claim every visit in @visits_while_standing(ratings, today) { result.has(visit) }
+  claim every visit in result {
+    if visit.outcome == :lost {
+      @lost_since() is some(failed_on)
+        and visits.is_true_loss(visit, finished, failed_on, ratings, today)
+    } else {
+      @visits_while_standing(ratings, today).has(visit)
+    }
+  }
+
+  // Once it has failed, each visit that could have been made since is lost, unless it was made.
+  claim every day: Date {
+    if @lost_since() is some(failed_on)
+        and failed_on <= day <= today
+        and @age_on(day) is some(age)
+        and not ratings.any(it => it.age == age) {
+      any visit in result { visit.age == age and visit.outcome == :lost }
+    }
+  }
+
+  standing = @visits_while_standing(ratings, today)
+  failed_on = @lost_since() else return standing
+  standing + visits.losses(@details.work.finished_on, failed_on, ratings, today)
+}
+
+// Its schedule without its losses. This is the same whatever the cause of its ending.
+pub fn Repair.visits_while_standing(self, ratings: [Rating], today: Date) -> List<Visit> {
   spec last_day = @retirement?.day else @strike?.day else today
   claim every visit in result {
     visits.is_true_visit(visit, @details.work.finished_on, @recorded_on, ratings, last_day)

@@ -101,14 +101,15 @@ fn describe(db: State, user: User, id: Str, today: Date) -> ListedRepair {
 
   // Its visits are worked out from its own saved reviews, and no other repair's.
   claim if succeeds and db.repairs.row(id) is some(saved) {
+    (finished, ratings) = (result.entry.details.work.finished_on, db.saved_ratings(id))
+    last_day = saved.retirement?.day else saved.strike?.day else today
     every visit in result.schedule {
-      visits.is_true_visit(
-        visit,
-        result.entry.details.work.finished_on,
-        saved.recorded_on,
-        db.saved_ratings(id),
-        saved.retirement?.day else saved.strike?.day else today,
-      )
+      if visit.outcome == :lost {
+        saved.lost_since() is not none
+          and visits.is_true_loss(visit, finished, last_day, ratings, today)
+      } else {
+        visits.is_true_visit(visit, finished, saved.recorded_on, ratings, last_day)
+      }
     }
   }
 

@@ -59,7 +59,11 @@ test "an ending needs a cause, and correcting that keeps its day" {
     expect cast.seen(door).value.retirement is none
     tab.click("The work failed")
     tab.click("End them")
-    expect tab.texts(notice) == ["The work failed", "Its visits were ended on 1 Mar 2027: It split"]
+    expect tab.texts(notice) == [
+      "The work failed",
+      "Its visits were ended on 1 Mar 2027: It split",
+      "It counts as lost when new, and at every later age.",
+    ]
 
     cast.skip_to("2027-03-09")
     for outsider in [cast.salma, cast.driss] {

@@ -2,7 +2,9 @@
 import calls
 import locale
 import widgets/dialog { Dialog }
+import ../../share/ages
 import ../../share/causes { Cause }
+import ../../share/visits { Visit }
 import ../../src/records { Retirement }
 import ../../src/repairs { Entry }
 import ../../src/retiring
@@ -65,11 +67,14 @@ view CauseField(saved: Cause? = none) {
   </fieldset>
 }
 
-pub view EndingNotice(ended: Retirement) {
+pub view EndingNotice(ended: Retirement, schedule: List<Visit>) {
   <div class="alert ended" class.danger={ended.cause == :failed}>
     <div>
       <strong>{ended.cause.label}</strong>
       <p>"Its visits were ended on {locale.date(ended.day)}: {ended.reason}"</p>
+      if schedule.first_where(visit => visit.outcome == :lost) is some(first) {
+        <p>"It counts as lost {ages.describe(first.age).lower_ascii()}, and at every later age."</p>
+      }
     </div>
   </div>
 }

@@ -23,7 +23,9 @@ view RepairScreen(id: Text) at "/repairs/{id}" in Shell {
   if @repair.strike is some(struck) { <StrikeNotice strike={struck}/> }
   <Facts repair={@repair}/>
   if not @details.notes.is_blank() { <p class="prose" dir="auto">{@details.notes}</p> }
-  if @repair.entry.retirement is some(ended) { <EndingNotice ended={ended}/> }
+  if @repair.entry.retirement is some(ended) {
+    <EndingNotice ended={ended} schedule={@repair.schedule}/>
+  }
   <section aria-label="Visits"><Timeline repair={@repair} reviews={@written}/></section>
 }
 

@@ -16,6 +16,7 @@ data RepairRow {
   workshop: Text,
   finished_on: Date,
   is_struck: Bool,
+  has_failed: Bool,
 }
 
 RepairRow is fields.Fields
@@ -31,6 +32,7 @@ fn row_for(repair: ListedRepair) -> RepairRow {
     workshop: repair.workshop,
     finished_on: details.work.finished_on,
     is_struck: repair.strike is not none,
+    has_failed: repair.entry.retirement?.cause == :failed,
   }
 }
 
@@ -81,5 +83,6 @@ view RepairLink(row: RepairRow) {
       if row.is_struck { <s>{row.title}</s> } else { {row.title} }
     </a>
     <small>{row.building}</small>
+    if row.has_failed and not row.is_struck { <span class="badge danger">"Failed"</span> }
   </div>
 }

@@ -20,6 +20,7 @@
 .score-1 { background: #9c2f22 }
 .due { background: var(--primary); color: var(--primary-foreground) }
 .missed { background: repeating-linear-gradient(135deg, var(--accent) 0 3px, var(--secondary) 3px 6px); color: var(--muted-foreground) }
+.lost { background: var(--foreground); color: var(--background); font-size: calc(var(--star-size, 2.2rem) * 0.5) }
 .before-recorded { background: var(--border); scale: 0.4 }
 .to-come { background: var(--secondary) }
 

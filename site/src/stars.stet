@@ -13,6 +13,7 @@ pub view OutcomeStar(outcome: Outcome) {
     :rated(average) => <Star average={average}/>
     :due => <span class="star due">"?"</span>
     :missed => <span class="star missed">"–"</span>
+    :lost => <span class="star lost">"×"</span>
     :before_recorded => <span class="star before-recorded"></span>
     :to_come => <span class="star to-come"></span>
   }
@@ -55,6 +56,7 @@ fn describe(outcome: Outcome) -> Text {
     :rated(average) => "{scores.in_short(average)} out of 5"
     :due => "visit due"
     :missed => "visit missed"
+    :lost => "lost"
     :before_recorded => "before it was recorded"
     :to_come => "visit to come"
   }

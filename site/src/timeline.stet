@@ -41,6 +41,7 @@ fn standing(visit: Visit) -> Text {
     :rated(_) => "{opens} to {closes}"
     :due => "Due now, until {closes}"
     :missed => "Nobody rated it between {opens} and {closes}, so this age stays empty."
+    :lost => "Lost, since the work had failed."
     :before_recorded => "Before it was recorded"
     :to_come => "Opens on {opens}"
   }

@@ -1,10 +1,19 @@
 // One craft's rankings at every age.
 import ./ages { Age }
 import ./crafts { Craft }
+import ./losses { Tally }
 import ./ranking { Mark, Placing }
 
-// A workshop that has done work in the craft. `missed` has the age of each visit that was missed.
-pub data Contender { key id: Text, name: Text, missed: List<Age> = [], may_open: Bool = false }
+// A workshop that has done work in the craft. Each list has the age of each of its visits that was
+// missed, is lost or is due.
+pub data Contender {
+  key id: Text,
+  name: Text,
+  missed: List<Age> = [],
+  lost: List<Age> = [],
+  due: List<Age> = [],
+  may_open: Bool = false,
+}
 
 pub data Ranking { key age: Age, placings: List<Placing> }
 
@@ -72,6 +81,29 @@ pub fn League.placing_of(self, workshop_id: Str, age: Int) -> Placing? {
   }
 
   @placings_at(age).first_where(placing => placing.standing.workshop_id == workshop_id)
+}
+
+// The ages at which something has been rated or lost, from the youngest.
+pub fn League.ages(self) -> List<Age> {
+  claim every age: Age {
+    result.has(age)
+      == (@rankings.any(it => it.age == age) or @contenders.any(it => it.lost.has(age)))
+  }
+
+  var found = Set.of(@rankings.map(it => it.age))
+  for contender in @contenders {
+    for age in contender.lost { found.add(age) }
+  }
+
+  found.into_list().sorted()
+}
+
+pub fn League.tally_of(self, contender: Contender, age: Age) -> Tally {
+  Tally {
+    lost: contender.lost.count(it => it == age),
+    rated: @placing_of(contender.id, age)?.standing.repair_count else 0,
+    due: contender.due.count(it => it == age),
+  }
 }
 
 pub fn League.has_contender(self, workshop_id: Str) -> Bool {

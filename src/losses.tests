@@ -1,11 +1,14 @@
 // Repairs that have failed, and the visits that they lose.
-import test_tabs { css }
+import calls { Edit }
+import test_tabs { BrowserTab, css }
 import server/scenarios
+import ../share/ages { date }
 import ../share/visits { Outcome }
 import ./cast { Cast, rate }
 import ./main { play }
 import ./repairs
 import ./retiring
+import ./workshops { add_workshop }
 
 with scenarios, test_tabs
 
@@ -60,5 +63,127 @@ test "a failed repair is marked, and its screen says from which age it's lost, o
     tab.reload()
     expect tab.texts(row) == ["Door", "Struck out", "Step"]
     expect outcomes(cast, door) == [:rated(100)]
+  })
+}
+
+// ## In the rankings
+
+const ranked = css("td .place, td .name, td .losses, td .average")
+const unranked = css(".unranked .name, .unranked .losses")
+const age_choices = css("[aria-label=Age] button")
+const places = css(".places a, .places small, .places .losses, .places strong")
+
+// Tazi's three repairs are rated 5, 1 and 1 after one season, and Bennani's 4, 4 and 4. Returns the
+// six ids, in that order.
+pub fn one_bad_season(edit cast: Cast) -> List<Text> {
+  bennani = add_workshop(cast.office, "Bennani")
+  ids = ["Door", "Step", "Sill"].map(title => cast.commission(title))
+    + ["Pool", "Wall", "Arch"].map(title => cast.commission(title, by: bennani))
+  cast.skip_to("2027-05-10")
+  for i, score in [5, 1, 1, 4, 4, 4] { rate(cast.salma, ids[i], 1, score) }
+  ids
+}
+
+fn end_the_bad_ones(edit cast: Cast, ids: [Text]) {
+  cast.skip_to("2027-06-01")
+  for id in ids[1..3] { cast.end_as_failed(id) }
+}
+
+fn rate_the_rest(edit cast: Cast, ids: [Text]) {
+  cast.skip_to("2028-05-10")
+  for (i, score) in [(0, 5), (3, 4), (4, 4), (5, 4)] { rate(cast.salma, ids[i], 2, score) }
+}
+
+fn shown(tab: BrowserTab, target: Str) -> Text { tab.texts(target).join(", ") }
+
+test "failed work stays in the later rankings, as losses that change no average or place" {
+  play(() => {
+    var cast = Cast()
+    ids = one_bad_season(edit cast)
+    end_the_bad_ones(edit cast, ids)
+    cast.skip_to("2028-04-30")
+    before = cast.driss.open_tab("/")
+    expect shown(before, ranked)
+      == "1, Bennani, 0 of 3 lost (0%), 4.00, 2, Tazi, 0 of 3 lost (0%), 2.33"
+    expect before.texts(age_choices) == ["1 season"] and before.count(css(".loss-mark")) == 0
+
+    cast.skip_to("2028-05-01")
+    opened = cast.driss.open_tab("/")
+    opened.click("2 seasons")
+    expect opened.texts(ranked).is_empty()
+    expect shown(opened, unranked) == "Tazi, 2 of 2 lost (100%) · 1 still due, Bennani, 3 still due"
+    opened.click("Workshop")
+    expect opened.texts(places)[4..]
+      == ["After 2 rainy seasons", "No rating, so no place", "2 of 2 lost (100%) · 1 still due"]
+
+    rate_the_rest(edit cast, ids)
+    for reader in [cast.driss, cast.salma, cast.office] {
+      tab = reader.open_tab("/?age=2")
+      expect shown(tab, ranked)
+        == "1†, Tazi, 2 of 3 lost (67%), 5.00, 2, Bennani, 0 of 3 lost (0%), 4.00"
+      tab.click("Tazi")
+      expect tab.texts(places) == [
+        "After 1 rainy season", "Place 2 of 2, on 3 repairs", "0 of 3 lost (0%)", "2.33",
+        "After 2 rainy seasons", "Place 1† of 2, on 1 repair", "2 of 3 lost (67%)", "5.00",
+      ]
+    }
+  })
+}
+
+test "a failure whose cause is corrected, or that's struck out, is no longer a loss" {
+  play(() => {
+    var cast = Cast()
+    ids = one_bad_season(edit cast)
+    end_the_bad_ones(edit cast, ids)
+    rate_the_rest(edit cast, ids)
+    cast.office.send(Server.retiring.correct_cause(cast.seen(ids[1]), :other))
+    expect cast.seen(ids[1]).value.retirement?.day == date("2027-06-01")
+    tab = cast.office.open_tab("/?age=2")
+    expect shown(tab, ranked).starts_with("1†, Tazi, 1 of 2 lost (50%), 5.00")
+
+    cast.office.send(Server.repairs.strike_out(cast.seen(ids[2]), "Wrong workshop"))
+    tab.reload()
+    expect shown(tab, ranked).starts_with("1, Tazi, 0 of 1 lost (0%), 5.00")
+    expect tab.count(css(".loss-mark, .some-lost")) == 0
+    tab.click("1 season")
+    expect tab.texts(css("td .name, td .average")) == ["Bennani", "4.00", "Tazi", "3.00"]
+  })
+}
+
+test "new work that fails unrated is lost when new, and only the office can say that it failed" {
+  play(() => {
+    var cast = Cast()
+    ids = List.filled_by(8, _ => cast.commission("Door", finished_on: "2027-03-01"))
+    for id in ids[..7] { rate(cast.salma, id, 0, 4) }
+    cast.skip_to("2027-03-05")
+    ending = Server.retiring.retire(cast.seen(ids[7]), "It split", :failed)
+    for outsider in [cast.salma, cast.driss] {
+      expect outsider.send(ending) fails e and e.kind is :forbidden
+    }
+
+    cast.office.send(ending)
+    expect cast.driss.open_tab("/").texts(css("td .place, td small, td .losses, td .average"))
+      == ["1†", "7 repairs rated", "1 of 8 lost (13%)", "4.00"]
+
+    saved = cast.seen(ids[7]).value.details
+    var moved = copy saved
+    moved.work.workshop_id = add_workshop(cast.office, "Bennani")
+    expect cast.office.send(Server.repairs.update(ids[7], Edit.of(saved, moved))) fails e
+      and e.message.contains("are fixed")
+    expect cast.office.send(Server.repairs.remove(cast.seen(ids[7]))) fails e
+      and e.message.contains("can't be deleted")
+  })
+}
+
+test "a loss is shown even if nothing has ever been rated" {
+  play(() => {
+    var cast = Cast()
+    cast.end_as_failed(cast.commission("Door"))
+    cast.skip_to("2027-05-01")
+    tab = cast.driss.open_tab("/")
+    expect tab.is_visible("Tile after 1 rainy season") and tab.texts(age_choices) == ["1 season"]
+    expect shown(tab, unranked) == "Tazi, 1 of 1 lost (100%)"
+    tab.click("Workshop")
+    expect shown(tab, places) == "After 1 rainy season, No rating, so no place, 1 of 1 lost (100%)"
   })
 }

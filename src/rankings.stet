@@ -6,7 +6,7 @@ import ../share/ages { Age }
 import ../share/crafts { Craft }
 import ../share/league { Contender, League }
 import ../share/ranking { Mark }
-import ../share/visits { Rating, Visit }
+import ../share/visits { Outcome, Rating, Visit }
 import ./access
 import ./calendar
 import ./records { Repair }
@@ -69,7 +69,7 @@ fn league_of(db: State, user: User, craft: Craft, today: Date) -> League {
 
     repairs = repairs_in(db, id, craft)
     if repairs.is_empty() { continue }
-    var missed = List<Age>()
+    var all_visits = List<Visit>()
     spec earlier = marks
     for at, (repair_id, repair) in repairs {
       invariant identical(
@@ -86,11 +86,17 @@ fn league_of(db: State, user: User, craft: Craft, today: Date) -> League {
         score: rating.score,
       }))
 
-      missed.append(missed_ages(repair.schedule(ratings, today)))
+      all_visits.append(repair.schedule(ratings, today))
     }
 
-    (name, may_open) = (workshop.profile.name, access.may_read(db, user, id))
-    contenders.push(Contender { id, name, missed: missed.sorted(), may_open })
+    contenders.push(Contender {
+      id,
+      name: workshop.profile.name,
+      missed: ages_with(:missed, all_visits),
+      lost: ages_with(:lost, all_visits),
+      due: ages_with(:due, all_visits),
+      may_open: access.may_read(db, user, id),
+    })
   }
 
   League(craft, contenders, marks)
@@ -116,6 +122,7 @@ fn repairs_in(db: State, workshop_id: Str, craft: Craft) -> List<(Text, Repair)>
   repairs.filter(((_, repair)) => repair.details.work.craft == craft and repair.strike is none)
 }
 
-fn missed_ages(schedule: [Visit]) -> List<Age> {
-  schedule.filter(visit => visit.outcome == :missed).map(visit => visit.age)
+// They're sorted, so that they don't tell which visits were to the same repair.
+fn ages_with(outcome: Outcome, all_visits: [Visit]) -> List<Age> {
+  all_visits.filter(visit => visit.outcome == outcome).map(visit => visit.age).sorted()
 }

@@ -1,14 +1,15 @@
 // How one workshop's repairs in one craft have aged, and where that places it at each age.
 import ../../share/ages
-import ../../share/league { League }
+import ../../share/league { Contender, League }
 import ../../share/scores
 import ../../src/repairs { ListedRepair }
 import ./chart { AgeingChart, Line, Point }
+import ./loss_figures { LossFigures, LossKey, LossMark }
 
-pub view CraftRecord(workshop_id: Text, league: League, listed: List<ListedRepair>) {
+pub view CraftRecord(contender: Contender, league: League, listed: List<ListedRepair>) {
   live in_craft =
     listed.filter(it => it.entry.details.work.craft == league.craft and it.strike is none)
-  live averages = chart.lines_of(league).filter(line => line.id == workshop_id)
+  live averages = chart.lines_of(league).filter(line => line.id == contender.id)
   live lines =
     @in_craft.map(line_of) + @averages.map(line => Line { ..line, name: "Average", color: 0 })
 
@@ -23,10 +24,10 @@ pub view CraftRecord(workshop_id: Text, league: League, listed: List<ListedRepai
         }
       </p>
     </hgroup>
-    if not @averages.is_empty() {
+    if not @averages.is_empty() or not contender.lost.is_empty() {
       <div class="record">
         <AgeingChart label="How its {league.craft.name} repairs have aged" lines={@lines}/>
-        <Places workshop_id={workshop_id} league={league}/>
+        <Places contender={contender} league={league}/>
       </div>
     }
   </div>
@@ -40,20 +41,32 @@ fn line_of(repair: ListedRepair) -> Line {
   Line { id: repair.entry.id, name: repair.entry.details.title, color: 0, points, is_faint: true }
 }
 
-view Places(workshop_id: Text, league: League) {
-  <ul class="list places">
-    for ranking in league.rankings {
-      placing = league.placing_of(workshop_id, ranking.age) else continue
-      <li>
-        <div>
-          <a href="/?craft={league.craft.name}&age={ranking.age}">{ages.describe(ranking.age)}</a>
-          <small>
-            "Place {placing.place} of {ranking.placings.size}, on "
-            {placing.standing.repair_count.with_noun("repair", "repairs")}
-          </small>
-        </div>
-        <strong class="number">{scores.in_full(placing.standing.average)}</strong>
-      </li>
-    }
-  </ul>
+view Places(contender: Contender, league: League) {
+  <div class="stack">
+    <ul class="list places">
+      for age in league.ages() {
+        (placing, tally) = (league.placing_of(contender.id, age), league.tally_of(contender, age))
+        if tally.share_lost() is none and tally.due == 0 { continue }
+        <li>
+          <div>
+            <a href="/?craft={league.craft.name}&age={age}">{ages.describe(age)}</a>
+            <small>
+              if placing is some(placed) {
+                "Place {placed.place}"
+                if tally.lost > 0 { <LossMark/> }
+                " of {league.placings_at(age).size}, on {tally.rated.with_noun("repair", "repairs")}"
+              } else {
+                "No rating, so no place"
+              }
+            </small>
+            <LossFigures tally={tally}/>
+          </div>
+          if placing is some(placed) {
+            <strong class="number">{scores.in_full(placed.standing.average)}</strong>
+          }
+        </li>
+      }
+    </ul>
+    if contender.lost.any(age => league.placing_of(contender.id, age) is not none) { <LossKey/> }
+  </div>
 }

@@ -4,11 +4,16 @@ import ../../share/league { League }
 import ./chart { AgeingChart, Legend }
 import ./ranking_table { RankingTable }
 
-// Until they choose, it shows the first age at which the weather has had a say.
+// Until they choose, it shows the first rated age at which the weather has had a say.
 pub view LeagueBoard(league: League, edit chosen_age: Age?) {
   live rated_ages = league.rankings.map(ranking => ranking.age)
-  live age: Age = @chosen_age else @rated_ages.first_where(it => it > 0) else 0
-  live choices = if @rated_ages.has(@age) { @rated_ages } else { (@rated_ages + [@age]).sorted() }
+  live all_ages = league.ages()
+  live age: Age = @chosen_age
+    else @rated_ages.first_where(it => it > 0)
+    else @rated_ages.first()
+    else @all_ages.first()
+    else 0
+  live choices = if @all_ages.has(@age) { @all_ages } else { (@all_ages + [@age]).sorted() }
   live lines = chart.lines_of(league)
   var focus: Text? = none
 

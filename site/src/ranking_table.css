@@ -1,4 +1,5 @@
 .place { display: flex; align-items: center; justify-content: space-between; gap: 0.4rem; font: 600 1.5rem / 1 var(--font-heading); font-variant-numeric: lining-nums }
+.place > span { white-space: nowrap }
 .name { font-weight: 600 }
 .average { font-size: 1.15rem; font-weight: 600; font-variant-numeric: tabular-nums }
 .few { color: var(--warning) }

@@ -3,11 +3,13 @@ import fields
 import extra/data_table
 import ../../share/ages { Age }
 import ../../share/league { Contender, League }
+import ../../share/losses { Tally }
 import ../../share/ranking { Placing, enough_repairs }
 import ../../share/scores
 import ./chart { Swatch }
+import ./loss_figures { LossFigures, LossKey, LossMark }
 
-data RankingRow { contender: Contender, color: Int, placing: Placing, is_tied: Bool }
+data RankingRow { contender: Contender, color: Int, placing: Placing, is_tied: Bool, tally: Tally }
 
 RankingRow is fields.Fields
 
@@ -17,7 +19,8 @@ fn rows_for(league: League, age: Age) -> List<RankingRow> {
     color = league.contenders.find_where(it => it.id == placing.standing.workshop_id)
       else panic("every workshop that's ranked is a contender")
     is_tied = placings.count(other => other.place == placing.place) > 1
-    RankingRow { contender: league.contenders[color], color, placing, is_tied }
+    contender = league.contenders[color]
+    RankingRow { contender, color, placing, is_tied, tally: league.tally_of(contender, age) }
   })
 }
 
@@ -30,7 +33,8 @@ const columns = [
 const one_page = data_table.Query { page_size: 1_000 }
 
 pub view RankingTable(league: League, age: Age) {
-  live table = data_table.table(rows_for(league, age), row => row.contender.id, columns, one_page)
+  live rows = rows_for(league, age)
+  live table = data_table.table(@rows, row => row.contender.id, columns, one_page)
   live unranked = league.contenders.filter(it => league.placing_of(it.id, age) is none)
 
   <data_table.Table
@@ -42,7 +46,10 @@ pub view RankingTable(league: League, age: Age) {
     view cell(row, field) {
       match field {
         "place" => <span class="place">
-          if row.is_tied { "=" } "{row.placing.place}"
+          <span>
+            if row.is_tied { "=" } "{row.placing.place}"
+            if row.tally.lost > 0 { <LossMark/> }
+          </span>
           <Swatch color={row.color}/>
         </span>
         "workshop" => <WorkshopCell row={row} age={age}/>
@@ -50,6 +57,7 @@ pub view RankingTable(league: League, age: Age) {
       }
     }
   </data_table.Table>
+  if @rows.any(row => row.tally.lost > 0) { <LossKey/> }
   if not @unranked.is_empty() {
     <div class="unranked">
       <h3>"No rating at this age, so no place"</h3>
@@ -60,6 +68,7 @@ pub view RankingTable(league: League, age: Age) {
             if missed_visits(contender, age) is some(missed) {
               <small class="missed">{missed}</small>
             }
+            <LossFigures tally={league.tally_of(contender, age)}/>
           </li>
         }
       </ul>
@@ -81,6 +90,7 @@ view WorkshopCell(row: RankingRow, age: Age) {
         " · " <span class="missed">{missed}</span>
       }
     </small>
+    <LossFigures tally={row.tally}/>
   </div>
 }
 

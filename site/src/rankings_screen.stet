@@ -21,7 +21,7 @@ view RankingsScreen(edit craft: Craft? = none, edit age: Age? = none) at "/" in 
     </hgroup>
     <a class="button" href="/guide"><Icon name={icons.book_open}/>"How it works"</a>
   </header>
-  if @leagues.all(league => league.rankings.is_empty()) {
+  if @leagues.all(league => league.ages().is_empty()) {
     <FirstSteps role={@me.role}/>
   } else {
     <CraftTabs leagues={@leagues} craft={edit @craft} age={edit @age}/>
@@ -42,7 +42,7 @@ view CraftTabs(leagues: List<League>, edit craft: Craft?, edit age: Age?) {
   </tabs.Tabs>
   <tabs.Panel id="crafts" class="stack">
     for league in leagues if league.craft == @shown {
-      if league.rankings.is_empty() {
+      if league.ages().is_empty() {
         <p class="empty">"No {league.craft.name} repair has been rated yet."</p>
       } else {
         <LeagueBoard league={league} chosen_age={edit @age}/>
@@ -54,7 +54,7 @@ view CraftTabs(leagues: List<League>, edit craft: Craft?, edit age: Age?) {
 // The first craft that has a ranking. A head can only open their own workshop, so they get a craft
 // that it works in, if there is one.
 fn first_craft(leagues: [League]) -> Craft {
-  ranked = leagues.filter(league => not league.rankings.is_empty())
+  ranked = leagues.filter(league => not league.ages().is_empty())
   own = ranked.filter(league => league.contenders.any(it => it.may_open))
   own.first()?.craft else ranked.first()?.craft else :plaster
 }

@@ -27,8 +27,9 @@ view WorkshopScreen(id: Text) at "/workshops/{id}" in Shell {
     }
   </header>
   if not @profile.notes.is_blank() { <p class="prose" dir="auto">{@profile.notes}</p> }
-  for league in @leagues if league.has_contender(id) {
-    <CraftRecord workshop_id={id} league={league} listed={@listed}/>
+  for league in @leagues {
+    contender = league.contenders.first_where(it => it.id == id) else continue
+    <CraftRecord contender={contender} league={league} listed={@listed}/>
   }
   <section>
     <h2>"Its repairs"</h2>

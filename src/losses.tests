@@ -130,6 +130,80 @@ test "failed work stays in the later rankings, as losses that change no average 
   })
 }
 
+// Each point's tooltip, and its height as a percentage down from the top.
+fn points(tab: BrowserTab) -> List<Text> {
+  var found = List<Text>()
+  for line in 1..=tab.count(css(".trace:not(.faint)")) {
+    trace = "g:nth-child({line} of .trace:not(.faint))"
+    for at in 1..=tab.count(css("{trace} [data-tip]")) {
+      point = css("{trace} > :nth-child({at} of [data-tip])")
+      found.push(
+        "{tab.attribute(point, "data-tip") else ""} at {tab.attribute(point, "cy") else ""}"
+      )
+    }
+  }
+
+  found
+}
+
+test "the chart marks an average that has losses, and can switch to the share lost" {
+  play(() => {
+    var cast = Cast()
+    ids = one_bad_season(edit cast)
+    end_the_bad_ones(edit cast, ids)
+    cast.skip_to("2028-05-01")
+    early = cast.driss.open_tab("/")
+    expect early.count(css(".ring")) == 0
+    early.click("Share lost")
+    expect points(early) == [
+      "Tazi: 0 of 3 lost (0%) after 1 rainy season at 100%",
+      "Tazi: 2 of 2 lost (100%) after 2 rainy seasons at 0%",
+      "Bennani: 0 of 3 lost (0%) after 1 rainy season at 100%",
+    ]
+
+    rate_the_rest(edit cast, ids)
+    tab = cast.driss.open_tab("/")
+    marked = css(".ring + .dagger + circle")
+    expect tab.attribute(marked, "data-tip")
+      == "Tazi: 5.00 after 2 rainy seasons, with 2 of 3 lost (67%)"
+    expect tab.attribute(css(".ring"), "cx") == tab.attribute(marked, "cx")
+    tab.click("Share lost")
+    expect tab.texts(css("text.score")) == ["100%", "75%", "50%", "25%", "0%"]
+    expect points(tab) == [
+      "Tazi: 0 of 3 lost (0%) after 1 rainy season at 100%",
+      "Tazi: 2 of 3 lost (67%) after 2 rainy seasons at 33%",
+      "Bennani: 0 of 3 lost (0%) after 1 rainy season at 100%",
+      "Bennani: 0 of 3 lost (0%) after 2 rainy seasons at 100%",
+    ]
+
+    tab.click("Workshop")
+    expect tab.attribute(marked, "data-tip")
+      == "Average: 5.00 after 2 rainy seasons, with 2 of 3 lost (67%)"
+    tab.click("Share lost")
+    expect tab.count(css(".faint")) == 0
+      and points(tab) == [
+        "Share lost: 0 of 3 lost (0%) after 1 rainy season at 100%",
+        "Share lost: 2 of 3 lost (67%) after 2 rainy seasons at 33%",
+      ]
+  })
+}
+
+test "the line of losses breaks at an age where nothing was rated or lost" {
+  play(() => {
+    var cast = Cast()
+    door = cast.record("Door")
+    rate(cast.salma, door, 0, 4)
+    cast.skip_to("2028-11-01")
+    cast.end_as_failed(door)
+    cast.skip_to("2030-05-01")
+    tab = cast.office.open_tab("/")
+    expect tab.is_visible("Tile when new")
+      and tab.texts(age_choices) == ["New", "2 seasons", "3 seasons"]
+    tab.click("Share lost")
+    expect tab.count(css(".trace circle")) == 3 and tab.attribute(css(".trace line"), "y1") == "0%"
+  })
+}
+
 test "a failure whose cause is corrected, or that's struck out, is no longer a loss" {
   play(() => {
     var cast = Cast()

@@ -10,10 +10,14 @@ text { fill: var(--muted-foreground); font-size: 0.8rem }
 .trace { transition: opacity 150ms }
 .trace line { stroke: currentColor; stroke-width: 2.5; stroke-linecap: round }
 .trace circle { fill: currentColor; stroke: var(--card); stroke-width: 1.5 }
+.trace .ring { fill: none; stroke: var(--destructive); stroke-width: 2 }
+.trace .dagger { fill: var(--destructive); font-size: 1rem; font-weight: 700 }
 .trace.dashed line { stroke-dasharray: 6 6 }
 .trace.faint { opacity: 0.35 }
 .trace.faint line { stroke-width: 1.25 }
 .trace.faded { opacity: 0.12 }
+
+.segmented { justify-self: start; align-self: start }
 
 .swatch { display: inline-block; flex: none; width: 1rem; border-top: 4px solid; vertical-align: middle }
 .swatch.dashed { border-top-style: dotted }

@@ -3,30 +3,40 @@ import ../../share/ages
 import ../../share/league { Contender, League }
 import ../../share/scores
 import ../../src/repairs { ListedRepair }
-import ./chart { AgeingChart, Line, Point }
+import ./chart { AgeingChart, Line, Measure, MeasureSwitch, Point }
 import ./loss_figures { LossFigures, LossKey, LossMark }
 
 pub view CraftRecord(contender: Contender, league: League, listed: List<ListedRepair>) {
   live in_craft =
     listed.filter(it => it.entry.details.work.craft == league.craft and it.strike is none)
-  live averages = chart.lines_of(league).filter(line => line.id == contender.id)
-  live lines =
-    @in_craft.map(line_of) + @averages.map(line => Line { ..line, name: "Average", color: 0 })
+  live is_rated = league.rankings.any(it => league.placing_of(contender.id, it.age) is not none)
+  var measure = Measure.average
+  live own = chart.lines_of(league, @measure)
+    .filter(line => line.id == contender.id)
+    .map(line => Line { ..line, name: @measure.label, color: 0 })
+  live lines = if @measure == :average { @in_craft.map(line_of) + @own } else { @own }
 
   <div class="card stack">
     <hgroup>
       <h2>{league.craft.label}</h2>
       <p>
-        if @averages.is_empty() {
+        if @measure == :share_lost {
+          "{@in_craft.size.with_noun("repair", "repairs")}. The line is the share lost, of those that were lost or rated at each age."
+        } else if not @is_rated {
           "{@in_craft.size.with_noun("repair", "repairs")}, not yet rated."
         } else {
           "{@in_craft.size.with_noun("repair", "repairs")}. Faint lines are single repairs, and the bold line is the average."
         }
       </p>
     </hgroup>
-    if not @averages.is_empty() or not contender.lost.is_empty() {
+    if @is_rated or not contender.lost.is_empty() {
+      <MeasureSwitch measure={edit @measure}/>
       <div class="record">
-        <AgeingChart label="How its {league.craft.name} repairs have aged" lines={@lines}/>
+        <AgeingChart
+          label="How its {league.craft.name} repairs have aged"
+          measure={@measure}
+          lines={@lines}
+        />
         <Places contender={contender} league={league}/>
       </div>
     }
@@ -35,7 +45,7 @@ pub view CraftRecord(contender: Contender, league: League, listed: List<ListedRe
 
 fn line_of(repair: ListedRepair) -> Line {
   points = repair.schedule.filter_map(visit => {
-    if visit.outcome is :rated(average) { Point { age: visit.age, average } } else { none }
+    if visit.outcome is :rated(average) { Point { age: visit.age, value: average } } else { none }
   })
 
   Line { id: repair.entry.id, name: repair.entry.details.title, color: 0, points, is_faint: true }

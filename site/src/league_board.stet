@@ -1,7 +1,7 @@
 // One craft's ranking, at an age that the reader chooses, beside a chart of every age.
 import ../../share/ages { Age }
 import ../../share/league { League }
-import ./chart { AgeingChart, Legend }
+import ./chart { AgeingChart, Legend, Measure, MeasureSwitch }
 import ./ranking_table { RankingTable }
 
 // Until they choose, it shows the first rated age at which the weather has had a say.
@@ -14,7 +14,8 @@ pub view LeagueBoard(league: League, edit chosen_age: Age?) {
     else @all_ages.first()
     else 0
   live choices = if @all_ages.has(@age) { @all_ages } else { (@all_ages + [@age]).sorted() }
-  live lines = chart.lines_of(league)
+  var measure = Measure.average
+  live lines = chart.lines_of(league, @measure)
   var focus: Text? = none
 
   <div class="row ages">
@@ -34,16 +35,21 @@ pub view LeagueBoard(league: League, edit chosen_age: Age?) {
     </div>
     <div class="card stack">
       <h2>"How their work ages"</h2>
+      <MeasureSwitch measure={edit @measure}/>
       <AgeingChart
-        label="Each workshop's average at each age"
+        label="Each workshop's {@measure.label.lower_ascii()} at each age"
+        measure={@measure}
         lines={@lines}
         marked_age={@age}
         focus={@focus}
       />
       <Legend lines={@lines} focus={edit @focus}/>
-      <small class="muted">
-        "Each point averages the repairs that were rated at that age. A line breaks where there were none."
-      </small>
+      <small class="muted">{caption(@measure)}</small>
     </div>
   </div>
+}
+
+table caption(measure: Measure) -> Str {
+  :average    => "Each point averages the repairs that were rated at that age. A line breaks where there were none. A ringed point † has losses, which aren't in its average."
+  :share_lost => "Each point is the share lost, of the repairs that were lost or rated at that age. A line breaks where there were none."
 }

@@ -99,6 +99,9 @@ pub fn repair_to_change(db: State, staff: Staff, id: Str) -> Repair {
   saved
 }
 
+// Others can read which of their repairs need attention, but can do nothing about it.
+pub fn may_follow_up(user: User) -> Bool { role_of(user) == :office }
+
 // ## Reviews
 
 pub fn review_keys(db: State, user: User, repair_id: Str) -> List<ReviewKey> {

@@ -199,6 +199,8 @@ fn set_up_users(name: Str) -> Customer {
   (head, _) = invited(name, :head, workshop_id: workshop_id)
   _ = office.send(Server.repairs.add(details_of("Floor {name}", workshop_id, leaver_id)))
   door = office.send(Server.repairs.add(details_of("Door {name}", workshop_id, leaver_id)))
+  step = office.send(Server.repairs.add(details_of("Step {name}", workshop_id, leaver_id)))
+  rate(architect, step, 0, 2, remarks: "It rocks, {name}.")
   review_twice(architect, door, name)
   show_photos(architect, head, door)
   reviewed = reviews_of(head, door)[0].entry

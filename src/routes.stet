@@ -4,6 +4,7 @@ import server/http
 import server/verbs { Verbs }
 import ./account
 import ./account_mail
+import ./attention
 import ./feed
 import ./people
 import ./photos
@@ -27,6 +28,7 @@ pub fn config() -> http.Config {
 // A file's add_routes serves its queries and mutations.
 pub fn add(edit router: backend.Router) {
   account.add_routes(edit router)
+  attention.add_routes(edit router)
   feed.add_routes(edit router)
   people.add_routes(edit router)
   rankings.add_routes(edit router)

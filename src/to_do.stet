@@ -2,17 +2,22 @@
 import time { Date }
 import server/backend { Now, User }
 import ./access
+import ./attention
 import ./calendar
 import ./state { State }
 
-pub data ToDo { visits: Int, replies: Int }
+pub data ToDo { visits: Int, replies: Int, attention: Int }
 
 // A head needn't reply, so a review stops being counted after this long.
 const days_counted = 30
 
 export query counts(user: User, now: Now, db: State) -> ToDo {
   today = calendar.today(now)
-  ToDo { visits: visits_to_make(db, user, today), replies: reviews_to_answer(db, user, today) }
+  ToDo {
+    visits: visits_to_make(db, user, today),
+    replies: reviews_to_answer(db, user, today),
+    attention: repairs_to_follow_up(db, user),
+  }
 }
 
 fn reviews_to_answer(db: State, user: User, today: Date) -> Int {
@@ -32,4 +37,9 @@ fn visits_to_make(db: State, user: User, today: Date) -> Int {
     age = access.age_to_rate(db, user, id, today) else return false
     not db.ratings_of(id).any(rating => rating.age == age)
   })
+}
+
+fn repairs_to_follow_up(db: State, user: User) -> Int {
+  if not access.may_follow_up(user) { return 0 }
+  access.repair_ids(db, user).count(id => attention.concern_about(db, user, id) is not none)
 }

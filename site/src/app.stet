@@ -2,6 +2,7 @@
 import calls { CallError }
 import site
 import ./account_screen
+import ./attention_screen
 import ./guide_screen
 import ./layout { Layout, Welcome }
 import ./people_screen

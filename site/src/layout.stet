@@ -74,6 +74,14 @@ pub view Shell(children: view()) in Layout {
         >
           "Reviews"
         </NavLink>
+        <NavLink
+          href="/attention"
+          section="attention"
+          icon={icons.triangle_alert}
+          count={@waiting.attention}
+        >
+          "Needs attention"
+        </NavLink>
         <NavLink href="/repairs" section="repairs" icon={icons.brick_wall}>"Repairs"</NavLink>
         if @me.workshop_id is some(id) {
           <NavLink href="/workshops/{id}" section="workshops" icon={icons.hammer}>

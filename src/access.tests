@@ -3,6 +3,7 @@ import server/access_test { Customer }
 import server/scenarios { Reply, TestClient, anonymous }
 import server/two_worlds
 import ./account { code_for, joined, move_to, signed_in }
+import ./attention { watch_first }
 import ./cast { Cast, rate, reviews_of, skip_to_tomorrow }
 import ./main { play }
 import ./people { Post, id_of, invited }
@@ -64,7 +65,7 @@ test "a head can't tell what was written in another workshop's review, or in its
   })
 }
 
-test "a head can't tell another workshop's repair's details, or why it was ended and struck out"
+test "a head can't tell another workshop's repair's details, or why it was watched, ended and struck out"
     with scenarios {
   set_time_limit(5m)
   two_worlds.run(play, worlds => {
@@ -83,18 +84,22 @@ test "a head can't tell another workshop's repair's details, or why it was ended
       .secretly_either(
         owner: cast.driss,
         outsiders: [rival, anonymous()],
-        () => record_and_strike(cast.office, first, "Replaced"),
-        () => record_and_strike(cast.office, second, "Collapsed"),
+        () => record_and_strike(cast, first, "Replaced"),
+        () => record_and_strike(cast, second, "Collapsed"),
       )
       .text_at("entry.id")
 
     _ = rival.post_call(Server.repairs.get(id))
+    _ = rival.post_call(Server.attention.notes(id))
     pry([rival, anonymous()], entry)
   })
 }
 
-fn record_and_strike(office: TestClient, details: Details, reason: Str) -> Reply {
+fn record_and_strike(cast: Cast, details: Details, reason: Str) -> Reply {
+  office = cast.office
   id = office.send(Server.repairs.add(details))
+  rate(cast.salma, id, 0, 2)
+  watch_first(office, reason)
   office.send(
     Server.retiring.retire(Seen.of(office.send(Server.repairs.get(id)).entry), reason, :other)
   )
@@ -184,8 +189,9 @@ fn pry(outsiders: [TestClient], guess: Entry) {
 // too.
 const refused_to_architects = """
   /_calls/people/* /_calls/replies/* /_calls/repairs/* /_calls/retiring/* /_calls/workshops/*
+  /_calls/attention/*
   except /_calls/repairs/list /_calls/repairs/get /_calls/repairs/by_workshop
-  /_calls/workshops/list /_calls/workshops/get
+  /_calls/workshops/list /_calls/workshops/get /_calls/attention/list /_calls/attention/notes
   """
 
 // This is called for each of two workshops, on one server. If the test can't make an export work,
@@ -201,6 +207,10 @@ fn set_up_users(name: Str) -> Customer {
   door = office.send(Server.repairs.add(details_of("Door {name}", workshop_id, leaver_id)))
   step = office.send(Server.repairs.add(details_of("Step {name}", workshop_id, leaver_id)))
   rate(architect, step, 0, 2, remarks: "It rocks, {name}.")
+  watched = Seen.of(head.send(Server.attention.list())[0])
+  office.send(Server.attention.watch(watched, "It's no worse, {name}."))
+  sill = office.send(Server.repairs.add(details_of("Sill {name}", workshop_id, leaver_id)))
+  rate(architect, sill, 0, 2, remarks: "It leaks, {name}.")
   review_twice(architect, door, name)
   show_photos(architect, head, door)
   reviewed = reviews_of(head, door)[0].entry
@@ -214,6 +224,7 @@ fn set_up_users(name: Str) -> Customer {
     people: [head],
     staff: [copy office, copy architect],  // They may see every workshop's records.
     staff_only: [
+      "/_calls/attention/watch",
       "/_calls/people/*",
       "/_calls/photos/*",
       "/_calls/repairs/add",

@@ -1,10 +1,11 @@
-import calls { Edit, Seen }
+import calls { Edit }
 import test_tabs { css }
 import server/scenarios { TestClient }
-import ./cast { Cast, rate, reviews_of }
+import ./cast { Cast, SmallCast, race, rate, reviews_of }
 import ./losses { one_bad_season }
 import ./main { play }
 import ./people { invited }
+import ./records { Details }
 import ./retiring
 import ./reviews { Opinion }
 import ./to_do
@@ -91,5 +92,102 @@ test "only the latest rated age counts, and only while a repair is neither ended
     cast.office.send(Server.retiring.resume(cast.seen(step)))
     rescore(cast.salma, door, 1)
     expect titles(cast.office) == ["Door", "Step"]
+  })
+}
+
+// ## Watching
+
+fn first_concern(office: TestClient) -> Seen<Concern> {
+  Seen.of(office.send(Server.attention.list())[0])
+}
+
+pub fn watch_first(office: TestClient, note: Str) {
+  office.send(Server.attention.watch(first_concern(office), note))
+}
+
+test "watching takes a repair off the list until it's scored lower, or badly at a later age" {
+  play(() => {
+    var cast = Cast()
+    door = cast.commission("Door", finished_on: "2027-02-25")
+    rate(cast.salma, door, 0, 2)
+    rate(cast.omar, door, 0, 4)
+    expect cast.office.send(Server.repairs.get(door)).schedule[0].outcome == :rated(300)
+    for outsider in [cast.salma, cast.driss] {
+      expect watch_first(outsider, "It's fine.") fails e and e.kind is :forbidden
+    }
+
+    tab = cast.office.open_tab("/attention")
+    tab.click("Keep watching: Door")
+    tab.type("Note", "  ")
+    tab.click("Save the note")
+    expect tab.count(css(".field-error")) == 1 and titles(cast.office) == ["Door"]
+    tab.type("Note", "The crack hasn't grown.")
+    tab.click("Save the note")
+    expect tab.is_visible("No repair needs attention.") and tab.count(count) == 0
+    expect titles(cast.driss).is_empty()
+
+    cast.skip_to("2027-03-02")
+    rate(cast.karim, door, 0, 2)
+    expect titles(cast.office).is_empty()
+    rescore(cast.karim, door, 1)
+    expect titles(cast.office) == ["Door"]
+    watch_first(cast.office, "We'll see after the rains.")
+    expect titles(cast.office).is_empty()
+
+    cast.skip_to("2028-05-10")
+    rate(cast.salma, door, 1, 2)
+    expect titles(cast.office) == ["Door"]
+    rescore(cast.salma, door, 3)
+    expect titles(cast.office).is_empty()
+    for reader in [cast.driss, cast.omar, cast.office] {
+      expect reader.open_tab("/repairs/{door}").texts(css(".notes :is(p, small)")) == [
+        "The crack hasn't grown.",
+        "Conservation office chose to keep watching on 1 Mar 2027",
+        "We'll see after the rains.",
+        "Conservation office chose to keep watching on 2 Mar 2027",
+      ]
+    }
+  })
+}
+
+test "a repair stays watched through an edit, an ending and the withdrawal of its review" {
+  play(() => {
+    var cast = Cast()
+    door = cast.record("Door")
+    rate(cast.salma, door, 0, 1)
+    cast.skip_to("2028-05-10")
+    rate(cast.salma, door, 1, 2)
+    seen = first_concern(cast.office)
+    cast.office.send(Server.attention.watch(seen, "It's no worse."))
+    expect cast.office.send(Server.attention.watch(seen, "Again.")) fails e
+      and e.message == "This repair doesn't need attention now."
+
+    details = seen.value.entry.details
+    _ = cast.office.send(Server.repairs.update(door, Edit.of(details, Details {
+      ..details,
+      title: "Gate",
+    })))
+
+    cast.end_as_failed(door)
+    cast.office.send(Server.retiring.resume(cast.seen(door)))
+    cast.salma.send(Server.reviews.withdraw(Seen.of(reviews_of(cast.salma, door)[1].entry)))
+    expect titles(cast.office).is_empty()
+    expect cast.driss.send(Server.attention.notes(door)).map(it => it.words) == ["It's no worse."]
+  })
+}
+
+test "a lower score that's sent as a repair is watched always needs attention" {
+  play(() => {
+    SmallCast { office, salma, door, .. } = SmallCast()
+    rate(salma, door, 0, 2)
+    entry = reviews_of(salma, door)[0].entry
+    harsher = Edit.of(entry.opinion, Opinion { ..entry.opinion, score: 1 })
+    statuses = race([
+      office.new_call(Server.attention.watch(first_concern(office), "It's only a 2.")),
+      salma.new_call(Server.reviews.correct(entry.id, harsher)),
+    ])
+    expect statuses == [200, 200] or statuses == [400, 200]
+    expect titles(office) == ["Door"]
+    expect office.send(Server.attention.notes(door)).size == if statuses[0] == 200 { 1 } else { 0 }
   })
 }

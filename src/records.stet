@@ -59,11 +59,15 @@ pub data Retirement { day: Date, reason: Name, cause: Cause = :other }
 // nothing.
 pub data Strike { day: Date, reason: Remarks, by_id: Text }
 
+// That the office chose to keep watching a repair, whose lowest score at `age` was then `score`.
+pub data Watch { day: Date, note: Remarks, by_id: Text, age: Age, score: Score }
+
 pub data Repair {
   details: Details,
   recorded_on: Date,
   retirement: Retirement? = none,
   strike: Strike? = none,
+  watches: List<Watch> = [],  // from the oldest
 }
 
 pub Repair is store.Row {

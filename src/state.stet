@@ -188,6 +188,20 @@ pub State is saved_state.Stored {
       tx.keeps_rule("a repair is struck out in one's own name, as of that day", is_signed)
     proved require kept_signed
 
+    notes_stay = repairs.all_changes(before.repairs, (_, old_repair, new_repair) => {
+      watches = new_repair?.watches else return true
+      earlier = old_repair?.watches else []
+      watches == earlier
+        or (watches.last() is some(added)
+          and added.day == today
+          and added.by_id == tx.user_id
+          and watches[..watches.size - 1] == earlier)
+    })
+
+    kept_notes =
+      tx.keeps_rule("a note is only added, in one's own name, as of that day", notes_stay)
+    proved require kept_notes
+
     only_head = replies.all_changes(before.replies, ((repair_id, _, _), _, reply) => {
       reply?.head_id == tx.user_id
         and tx.role == Role.head.rank

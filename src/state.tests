@@ -56,6 +56,10 @@ fn strike_by(by_id: Str, day: Str) -> records.Strike {
   records.Strike { day: date(day), reason: "Wrong commissioner", by_id }
 }
 
+fn watch_by(by_id: Str, day: Str) -> records.Watch {
+  records.Watch { day: date(day), note: "It hasn't spread.", by_id, age: 0, score: 2 }
+}
+
 const answered: ReviewKey = ("fountain", 1, "nadia")
 const unanswered: ReviewKey = ("fountain", 1, "yasmin")
 const fresh: ReviewKey = ("fountain", 1, "leila")
@@ -79,6 +83,11 @@ fn sample_state() -> State {
   ended = records.Retirement { day: date(test_day), reason: "Replaced" }
   sample.repairs.insert("gate", Repair { ..repair_by("bennani"), retirement: ended })
   sample.repairs.insert("wall", repair_by("bennani"))
+  sample.repairs.insert("arch", Repair {
+    ..repair_by("bennani"),
+    watches: [watch_by("bo", "2026-06-21")],
+  })
+
   sample.repairs.insert("roof", repair_by("bennani", recorded_on: "2026-07-11"))
   var sill = repair_by("bennani", recorded_on: "2027-05-20")
   sill.details.work.finished_on = date("2027-05-25")
@@ -263,6 +272,21 @@ test "a repair is struck out in one's own name, as of that day" {
   expect broken_rule("ann", :office, db => db.repairs.put("wall", struck)) is none
   expect broken_rule("bo", :office, db => db.repairs.put("wall", struck)) == rule
   expect broken_rule("ann", :office, db => db.repairs.put("wall", backdated)) == rule
+}
+
+test "a note is only added, in one's own name, as of that day" {
+  (earlier, todays) = (watch_by("bo", "2026-06-21"), watch_by("ann", test_day))
+  var arch = Repair { ..repair_by("bennani"), watches: [earlier, todays] }
+  expect broken_rule("ann", :office, db => db.repairs.put("arch", arch)) is none
+  arch.watches = each(
+    [],
+    [todays],
+    [records.Watch { ..earlier, note: "It has spread." }, todays],
+    [earlier, watch_by("bo", test_day)],
+    [earlier, watch_by("ann", "2027-05-31")],
+  )
+  expect broken_rule("ann", :office, db => db.repairs.put("arch", arch))
+    == "a note is only added, in one's own name, as of that day"
 }
 
 test "nobody rates a repair that they commissioned" {

@@ -10,6 +10,7 @@ import ../../src/attention { Concern }
 import ./ending { EndingDialog }
 import ./layout { Shell }
 import ./stars { Star }
+import ./watching { WatchDialog }
 
 data ConcernRow { title: Text, building: Text, workshop: Text, concern: Concern }
 
@@ -88,11 +89,18 @@ view Worst(concern: Concern) {
 view ConcernButtons(concern: Concern) {
   live title = concern.entry.details.title
   var is_ending = false
+  var is_watching = false
 
   <div class="row">
     <button class="small" aria-label="End its visits: {@title}" on.click={@is_ending = true}>
       "End its visits"
     </button>
+    <button class="small" aria-label="Keep watching: {@title}" on.click={@is_watching = true}>
+      "Keep watching"
+    </button>
+    if @is_watching {
+      <WatchDialog concern={concern} on.close={@is_watching = false}/>
+    }
     if @is_ending {
       <EndingDialog entry={concern.entry} on.close={@is_ending = false}/>
     }

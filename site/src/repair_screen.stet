@@ -1,6 +1,7 @@
 // One repair, and its reviews at each age.
 import locale
 import ../../src/account
+import ../../src/attention
 import ../../src/repairs { ListedRepair }
 import ../../src/reviews
 import ./ending { EndingNotice }
@@ -8,11 +9,13 @@ import ./layout { Shell }
 import ./repair_buttons { RepairButtons }
 import ./strike { StrikeNotice }
 import ./timeline { Timeline }
+import ./watching { WatchNotes }
 
 view RepairScreen(id: Text) at "/repairs/{id}" in Shell {
   live me = await Server.account.me()
   live repair = await Server.repairs.get(id)
   live written = await Server.reviews.of_repair(id)
+  live notes = await Server.attention.notes(id)
   live details = @repair.entry.details
 
   <title>{@details.title}</title>
@@ -26,6 +29,7 @@ view RepairScreen(id: Text) at "/repairs/{id}" in Shell {
   if @repair.entry.retirement is some(ended) {
     <EndingNotice ended={ended} schedule={@repair.schedule}/>
   }
+  if not @notes.is_empty() { <WatchNotes notes={@notes}/> }
   <section aria-label="Visits"><Timeline repair={@repair} reviews={@written}/></section>
 }
 

@@ -1,0 +1,1 @@
+.notes p { margin: 0 }

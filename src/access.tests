@@ -10,6 +10,7 @@ import ./people { Post, id_of, invited }
 import ./photos { attach, first_photo, png, upload }
 import ./records { Details }
 import ./repairs { details_of }
+import ./replacements { redo }
 import ./replies
 import ./retiring
 import ./reviews { Entry, Opinion }
@@ -107,6 +108,37 @@ fn record_and_strike(cast: Cast, details: Details, reason: Str) -> Reply {
   office.post_call(Server.repairs.get(id))
 }
 
+test "a head can't tell which repair replaced theirs, or which one theirs replaces" with scenarios {
+  set_time_limit(5m)
+  two_worlds.run(play, worlds => {
+    cast = Cast()
+    rival = rival_of(cast)
+    bennani = rival.send(Server.account.me()).workshop_id else never
+    entry = review_with_photo(cast.salma, cast.record("Door"), "It sticks.")
+    pool = cast.record("Pool", by: bennani, finished_on: "2027-02-01")
+    cast.end_as_failed(pool)
+    _ = worlds.secretly_either(
+      owner: cast.driss,
+      outsiders: [rival, anonymous()],
+      () => redo_and_hand_back(cast, pool, bennani, "Basin", "2027-02-10"),
+      () => redo_and_hand_back(cast, pool, bennani, "Floor", "2027-02-20"),
+    )
+
+    [first, last] = rival.send(Server.repairs.list()).map(it => it.entry.id) else never
+    expect rival.send(Server.replacements.links(first)).replaced_by == :another_workshops
+    expect rival.send(Server.replacements.links(last)).replaces == :another_workshops
+    pry([rival, anonymous()], entry)
+  })
+}
+
+// Tazi redoes Bennani's work, that fails too, and Bennani does it once more.
+fn redo_and_hand_back(cast: Cast, failed_id: Str, bennani: Str, secret: Str, day: Str) -> Reply {
+  id = redo(cast, failed_id, cast.tazi, day, title: secret)
+  cast.office.send(Server.retiring.retire(cast.seen(id), "The {secret} sank", :failed))
+  _ = redo(cast, id, bennani, "2027-03-01")
+  cast.office.post_call(Server.repairs.get(id))
+}
+
 test "a head can't tell what another workshop's photographs show, or how many there are"
     with scenarios {
   set_time_limit(5m)
@@ -189,9 +221,10 @@ fn pry(outsiders: [TestClient], guess: Entry) {
 // too.
 const refused_to_architects = """
   /_calls/people/* /_calls/replies/* /_calls/repairs/* /_calls/retiring/* /_calls/workshops/*
-  /_calls/attention/*
+  /_calls/attention/* /_calls/replacements/*
   except /_calls/repairs/list /_calls/repairs/get /_calls/repairs/by_workshop
   /_calls/workshops/list /_calls/workshops/get /_calls/attention/list /_calls/attention/notes
+  /_calls/replacements/links
   """
 
 // This is called for each of two workshops, on one server. If the test can't make an export work,
@@ -205,12 +238,11 @@ fn set_up_users(name: Str) -> Customer {
   (head, _) = invited(name, :head, workshop_id: workshop_id)
   _ = office.send(Server.repairs.add(details_of("Floor {name}", workshop_id, leaver_id)))
   door = office.send(Server.repairs.add(details_of("Door {name}", workshop_id, leaver_id)))
-  step = office.send(Server.repairs.add(details_of("Step {name}", workshop_id, leaver_id)))
-  rate(architect, step, 0, 2, remarks: "It rocks, {name}.")
-  watched = Seen.of(head.send(Server.attention.list())[0])
-  office.send(Server.attention.watch(watched, "It's no worse, {name}."))
-  sill = office.send(Server.repairs.add(details_of("Sill {name}", workshop_id, leaver_id)))
-  rate(architect, sill, 0, 2, remarks: "It leaks, {name}.")
+  for _ in 0..3 {
+    step = office.send(Server.repairs.add(details_of("Step {name}", workshop_id, leaver_id)))
+    rate(architect, step, 0, 2, remarks: "It rocks, {name}.")
+  }
+
   review_twice(architect, door, name)
   show_photos(architect, head, door)
   reviewed = reviews_of(head, door)[0].entry
@@ -219,6 +251,7 @@ fn set_up_users(name: Str) -> Customer {
   _ = head.send(
     Server.replies.reword(reviewed.id, Edit.of("Thanks, {name}.", "Thank you, {name}."))
   )
+  follow_up(office, head, name)
   move_to(head, "moved-{name}", code_for(head, "moved-{name}"))
   Customer {
     people: [head],
@@ -232,6 +265,7 @@ fn set_up_users(name: Str) -> Customer {
       "/_calls/repairs/update",
       "/_calls/repairs/strike_out",
       "/_calls/repairs/remove",
+      "/_calls/replacements/add",
       "/_calls/retiring/*",
       "/_calls/reviews/add",
       "/_calls/reviews/correct",
@@ -243,6 +277,25 @@ fn set_up_users(name: Str) -> Customer {
     refused: [(signed_out, "/_calls/account/me"), (architect, refused_to_architects)],
     leavers: [(leaver, office.new_call(Server.people.set_disabled(leaver_id, true)))],
   }
+}
+
+// Leaves one repair that's watched, one that needs attention, and one that has been replaced.
+fn follow_up(office: TestClient, head: TestClient, name: Str) {
+  [watched, _, failed] = head.send(Server.attention.list()) else never
+  office.send(Server.attention.watch(Seen.of(watched), "It's no worse, {name}."))
+  expect head.send(Server.attention.notes(watched.entry.id)).size == 1
+
+  id = failed.entry.id
+  office.send(Server.retiring.retire(Seen.of(failed.entry), "It split, {name}.", :other))
+  office.send(
+    Server.retiring.correct_cause(Seen.of(office.send(Server.repairs.get(id)).entry), :failed)
+  )
+  var redone = copy failed.entry.details
+  redone.work.finished_on = office.send(Server.account.me()).today
+  _ = office.send(
+    Server.replacements.add(Seen.of(office.send(Server.repairs.get(id)).entry), redone)
+  )
+  expect head.send(Server.replacements.links(id)).replaced_by is some(:shown(_))
 }
 
 // The test can't make up a review's id, so this shows it a withdrawal and a correction that work.

@@ -68,6 +68,7 @@ pub data Repair {
   retirement: Retirement? = none,
   strike: Strike? = none,
   watches: List<Watch> = [],  // from the oldest
+  replaces: Text? = none,     // the id of the failed repair that it was recorded as replacing
 }
 
 pub Repair is store.Row {
@@ -224,12 +225,21 @@ pub proof fn misses_stay(
   prove after.age_on(after.stopped_on() else today) != visit.age
 }
 
-pub data RepairIndexes { workshop: store.Index<Text>, commissioner: store.Index<Text> }
+pub data RepairIndexes {
+  workshop: store.Index<Text>,
+  commissioner: store.Index<Text>,
+  replaces: store.Index<Text>,
+}
 
 pub RepairIndexes is store.Indexes<Text, Repair> {
   fn add_keys(edit self, _id: Text, repair: Repair) {
     @workshop.add(repair.details.work.workshop_id)
     @commissioner.add(repair.details.work.commissioner_id)
+
+    // A repair has one replacement at a time, and striking that out frees it.
+    if repair.strike is none and repair.replaces is some(failed_id) {
+      @replaces.add_unique(failed_id)
+    }
   }
 }
 

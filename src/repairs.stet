@@ -164,10 +164,15 @@ export query commissioners(_: Staff) -> List<Commissioner> {
 }
 
 export mutation add(_: Staff, edit db: State, edit tx: Tx, details: Details) -> Text {
+  record(edit db, edit tx, details)
+}
+
+pub fn record(edit db: State, edit tx: Tx, details: Details, replaces: Text? = none) -> Text {
   check_work(db, tx, details.work)
+  check_date_against_replaced(db, replaces, details.work.finished_on)
   check_commissioner(tx, details.work.commissioner_id)
   id = tx.new_id()
-  db.repairs.insert(id, Repair { details, recorded_on: calendar.today(tx.now) })
+  db.repairs.insert(id, Repair { details, recorded_on: calendar.today(tx.now), replaces })
   id
 }
 
@@ -193,6 +198,7 @@ export mutation update(
   // An earlier release may have saved a date that would now be refused, and that one can stay.
   if details.work.finished_on != saved.details.work.finished_on {
     check_corrected_date(saved, details.work.finished_on)
+    check_date_against_replaced(db, saved.replaces, details.work.finished_on)
   }
 
   // Whoever is on record did commission it, whatever their role has since become.
@@ -244,6 +250,18 @@ fn check_corrected_date(saved: Repair, finished_on: Date) {
   if finished_on > saved.recorded_on {
     fail calls.invalid(
       "This repair was recorded on {saved.recorded_on}, so it can't have been finished later.",
+      field: "work.finished_on",
+    )
+  }
+}
+
+fn check_date_against_replaced(db: State, replaces: Text?, finished_on: Date) {
+  failed_id = replaces else return
+  first_day =
+    db.replaceable_from(failed_id) else panic("a repair that has a replacement isn't deleted")
+  if finished_on < first_day {
+    fail calls.invalid(
+      "The repair that it replaces was finished or last reviewed on {first_day}, so it can't be earlier.",
       field: "work.finished_on",
     )
   }

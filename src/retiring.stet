@@ -23,6 +23,7 @@ export mutation retire(
 
 export mutation correct_cause(staff: Staff, edit db: State, seen: Seen<Entry>, cause: Cause) {
   saved = repairs.as_seen(db, staff, seen)
+  check_not_replaced(db, seen.value.id)
   ended = saved.retirement else fail calls.invalid("Its visits haven't been ended.")
   db.repairs.put(seen.value.id, Repair { ..saved, retirement: Retirement { ..ended, cause } })
 }
@@ -30,5 +31,13 @@ export mutation correct_cause(staff: Staff, edit db: State, seen: Seen<Entry>, c
 // This undoes a failure, and any visit that closed meanwhile then shows as missed.
 export mutation resume(staff: Staff, edit db: State, seen: Seen<Entry>) {
   saved = repairs.as_seen(db, staff, seen)
+  check_not_replaced(db, seen.value.id)
   db.repairs.put(seen.value.id, Repair { ..saved, retirement: none })
+}
+
+// An architect would otherwise rate the fresh work at the old work's age.
+fn check_not_replaced(db: State, id: Str) {
+  if db.replacement_of(id) is not none {
+    fail calls.invalid("This repair has a replacement. Delete that or strike it out first.")
+  }
 }

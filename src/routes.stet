@@ -10,6 +10,7 @@ import ./people
 import ./photos
 import ./rankings
 import ./repairs
+import ./replacements
 import ./replies
 import ./reset
 import ./retiring
@@ -33,6 +34,7 @@ pub fn add(edit router: backend.Router) {
   people.add_routes(edit router)
   rankings.add_routes(edit router)
   repairs.add_routes(edit router)
+  replacements.add_routes(edit router)
   replies.add_routes(edit router)
   reset.add_routes(edit router)
   retiring.add_routes(edit router)

@@ -1,5 +1,6 @@
 // What the server saves, and the rules that it follows. Rows are held in memory, and each change is
 // synced to a log on disk before the reply is sent.
+import time { Date }
 import server/members
 import server/saved_state { Tx }
 import server/store { InMemory, Table }
@@ -59,6 +60,21 @@ pub fn State.ratings_of(self, repair_id: Str) -> List<Rating> {
   prove every row in saved { found.has(row) }
   proof same_members_sorted(found, saved, (a, b) => a.0 < b.0)
   found.map(((key, review)) => Rating { age: key.1, score: review.score })
+}
+
+// The id of the repair that stands as this one's replacement.
+pub fn State.replacement_of(self, repair_id: Str) -> Text? {
+  @repairs.find(it => it.replaces, repair_id)?.0
+}
+
+// The first day on which this repair's replacement can have been finished.
+pub fn State.replaceable_from(self, repair_id: Str) -> Date? {
+  var latest: Date = (try @repairs.get(repair_id)).details.work.finished_on
+  for (_, review) in @reviews.all().under(repair_id).to_list() {
+    if review.made_on > latest { latest = review.made_on }
+  }
+
+  latest
 }
 
 pub const database = saved_state.Database<State>.new()
@@ -202,6 +218,31 @@ pub State is saved_state.Stored {
       tx.keeps_rule("a note is only added, in one's own name, as of that day", notes_stay)
     proved require kept_notes
 
+    links_stay = repairs.all_changes(before.repairs, (_, old_repair, new_repair) => {
+      repair = new_repair else return true
+      if old_repair is some(saved) { return repair.replaces == saved.replaces }
+      failed_id = repair.replaces else return true
+      before.repairs.get(failed_id) is some(failed) and failed.strike is none
+    })
+
+    kept_links = tx.keeps_rule(
+      "only a new repair becomes a replacement, and not of a struck-out one",
+      links_stay,
+    )
+    proved require kept_links
+
+    came_after = repairs.all_changes(before.repairs, (_, old_repair, new_repair) => {
+      repair = new_repair else return true
+      failed_id = repair.replaces else return true
+      finished_on = repair.details.work.finished_on
+      finished_on == old_repair?.details.work.finished_on
+        or (before.replaceable_from(failed_id) is some(first_day) and first_day <= finished_on)
+    })
+
+    kept_order =
+      tx.keeps_rule("a replacement isn't dated before the work that it replaces", came_after)
+    proved require kept_order
+
     only_head = replies.all_changes(before.replies, ((repair_id, _, _), _, reply) => {
       reply?.head_id == tx.user_id
         and tx.role == Role.head.rank
@@ -245,6 +286,20 @@ pub State is saved_state.Stored {
 
     kept_workshops = checks.keeps_rule("a repair's workshop is in the register", has_workshop)
     proved require kept_workshops
+
+    // Its visits have then been ended, so it can't be rated.
+    stands_failed = repairs.all_changes(before.repairs, (id, _, repair) => {
+      if repair?.retirement?.cause != :failed and after.replacement_of(id) is not none {
+        return false
+      }
+
+      failed_id = repair?.replaces else return true
+      repair?.strike is not none or repairs.get(failed_id)?.retirement?.cause == :failed
+    })
+
+    kept_failed =
+      checks.keeps_rule("a repair that has a replacement stands as failed", stands_failed)
+    proved require kept_failed
 
     heads_a_workshop = heads.all_new_values(
       before.heads,

@@ -29,6 +29,12 @@ fn failed_repair() -> Repair {
   Repair { ..repair_by("bennani", recorded_on: "2027-05-20"), retirement: ended }
 }
 
+fn replacement_for(failed_id: Str, finished_on: Str = "2027-05-22") -> Repair {
+  var repair = Repair { ..repair_by("bennani", recorded_on: test_day), replaces: failed_id }
+  repair.details.work.finished_on = date(finished_on)
+  repair
+}
+
 fn review_on(day: Str) -> Review {
   Review {
     score: 4,
@@ -93,6 +99,10 @@ fn sample_state() -> State {
   sill.details.work.finished_on = date("2027-05-25")
   sample.repairs.insert("sill", sill)
   sample.repairs.insert("step", failed_repair())
+  sample.repairs.insert("basin", failed_repair())
+  sample.reviews.insert(("basin", 1, "salma"), review_on("2027-05-22"))
+  sample.repairs.insert("new basin", replacement_for("basin"))
+  sample.repairs.insert("spout", Repair { ..failed_repair(), strike: strike_by("ann", test_day) })
   sample.repairs.insert("pool", Repair {
     ..repair_by("bennani"),
     strike: strike_by("ann", test_day),
@@ -287,6 +297,35 @@ test "a note is only added, in one's own name, as of that day" {
   )
   expect broken_rule("ann", :office, db => db.repairs.put("arch", arch))
     == "a note is only added, in one's own name, as of that day"
+}
+
+fn broken_by_repair(id: Str, repair: Repair) -> Text? {
+  broken_rule("ann", :office, db => db.repairs.put(id, repair))
+}
+
+test "only a new repair becomes a replacement, and not of a struck-out one" {
+  rule = "only a new repair becomes a replacement, and not of a struck-out one"
+  expect broken_by_repair("door", replacement_for("step")) is none
+  expect broken_by_repair("door", replacement_for(each("spout", "nothing"))) == rule
+  expect broken_by_repair("new basin", replacement_for("step")) == rule
+  expect broken_by_repair("new basin", Repair { ..replacement_for("basin"), replaces: none })
+    == rule
+}
+
+test "a replacement isn't dated before the work that it replaces" {
+  rule = "a replacement isn't dated before the work that it replaces"
+  expect broken_by_repair("door", replacement_for("step", finished_on: "2026-06-10")) is none
+  expect broken_by_repair("door", replacement_for("step", finished_on: "2026-06-09")) == rule
+  expect broken_by_repair("new basin", replacement_for("basin", finished_on: "2027-05-21")) == rule
+}
+
+test "a repair that has a replacement stands as failed" {
+  rule = "a repair that has a replacement stands as failed"
+  expect broken_by_repair("door", replacement_for(each("wall", "gate"))) == rule
+  demolished = records.Retirement { day: date("2027-05-25"), reason: "Demolished" }
+  freed = Repair { ..failed_repair(), retirement: each(none, some(demolished)) }
+  expect broken_by_repair("step", freed) is none
+  expect broken_by_repair("basin", freed) == rule
 }
 
 test "nobody rates a repair that they commissioned" {

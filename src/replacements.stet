@@ -1,0 +1,52 @@
+// Work that's done again after it has failed. The replacement is a repair of its own, which names
+// the one that it replaces.
+import calls { Seen }
+import server/backend { Staff, Tx, User }
+import ./access
+import ./records { Details }
+import ./repairs { Entry }
+import ./state { State }
+
+// `seen` is the repair that failed.
+export mutation add(
+  staff: Staff,
+  edit db: State,
+  edit tx: Tx,
+  seen: Seen<Entry>,
+  details: Details,
+) -> Text {
+  failed_id = seen.value.id
+  if not repairs.as_seen(db, staff, seen).has_failed() {
+    fail calls.invalid("Only a repair that was ended as failed can have a replacement.")
+  }
+
+  if db.replacement_of(failed_id) is not none {
+    fail calls.invalid("This repair already has a replacement.")
+  }
+
+  repairs.record(edit db, edit tx, details, replaces: failed_id)
+}
+
+pub data Linked { id: Text, title: Text, workshop: Text }
+
+// A head is told no more of another workshop's repair than that there is one.
+pub type Link = shown(Linked) | another_workshops
+
+pub data Links { replaces: Link?, replaced_by: Link? }
+
+export query links(user: User, db: State, repair_id: Text) -> Links {
+  repair = access.repair(db, user, repair_id)
+  Links {
+    replaces: link_to(db, user, repair.replaces),
+    replaced_by: link_to(db, user, db.replacement_of(repair_id)),
+  }
+}
+
+// What a struck-out repair replaced may since have been deleted.
+fn link_to(db: State, user: User, repair_id: Text?) -> Link? {
+  id = try repair_id
+  details = (try db.repairs.get(id)).details
+  if not access.may_read(db, user, details.work.workshop_id) { return :another_workshops }
+  workshop = access.workshop(db, user, details.work.workshop_id).profile.name
+  :shown(Linked { id, title: details.title, workshop })
+}

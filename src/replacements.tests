@@ -1,0 +1,128 @@
+import server/scenarios
+import ../share/ages { date }
+import ./cast { Cast, SmallCast, race, rate }
+import ./main { play }
+import ./repairs { details_of }
+import ./retiring
+import ./workshops { add_workshop }
+
+with scenarios
+
+// Tazi's door is rated 1 on 10 May and ended as failed on 1 June, and it's now 1 July. Returns the
+// door's id and Bennani's.
+fn failed_door(edit cast: Cast) -> (Text, Text) {
+  door = cast.commission("Door")
+  cast.skip_to("2027-05-10")
+  rate(cast.salma, door, 1, 1)
+  cast.skip_to("2027-06-01")
+  cast.end_as_failed(door)
+  cast.skip_to("2027-07-01")
+  (door, add_workshop(cast.office, "Bennani"))
+}
+
+pub fn redo(cast: Cast, failed_id: Str, by: Str, finished_on: Str, title: Str = "Gate") -> Text {
+  details = details_of(title, by, cast.karim_id, finished_on: finished_on)
+  cast.office.send(Server.replacements.add(cast.seen(failed_id), details))
+}
+
+const too_early =
+  "The repair that it replaces was finished or last reviewed on 2027-05-10, so it can't be earlier."
+
+const has_replacement = "This repair has a replacement. Delete that or strike it out first."
+
+test "a replacement is new work, and holds the old repair as failed until it's gone" {
+  play(() => {
+    var cast = Cast()
+    (door, bennani) = failed_door(edit cast)
+    expect redo(cast, door, bennani, "2027-05-09") fails e and e.message == too_early
+    gate = redo(cast, door, bennani, "2027-06-20")
+    visit = cast.office.send(Server.repairs.get(gate)).schedule[0]
+    expect visit.outcome == :due and visit.window.closes == date("2027-07-20")
+
+    expect cast.redate(gate, "2027-05-09") fails e and e.message == too_early
+    cast.redate(gate, "2027-05-10")
+    expect redo(cast, door, cast.tazi, "2027-06-20") fails e
+      and e.message == "This repair already has a replacement."
+    expect cast.office.send(Server.retiring.resume(cast.seen(door))) fails e
+      and e.message == has_replacement
+    expect cast.office.send(Server.retiring.correct_cause(cast.seen(door), :other)) fails e
+      and e.message == has_replacement
+    expect rate(cast.omar, door, 1, 5) fails e and e.kind is :forbidden
+
+    if each(false, true) {
+      cast.office.send(Server.repairs.remove(cast.seen(gate)))
+    } else {
+      cast.office.send(Server.repairs.strike_out(cast.seen(gate), "Wrong workshop"))
+    }
+
+    expect cast.office.send(Server.replacements.links(door)).replaced_by is none
+    if each(false, true) {
+      cast.office.send(Server.retiring.resume(cast.seen(door)))
+      rate(cast.omar, door, 1, 5)
+    } else {
+      _ = redo(cast, door, cast.tazi, "2027-06-20")
+    }
+  })
+}
+
+test "only the office records a replacement, and only of a failed repair that isn't struck out" {
+  play(() => {
+    cast = Cast()
+    door = cast.record("Door")
+    not_failed = "Only a repair that was ended as failed can have a replacement."
+    expect redo(cast, door, cast.tazi, "2027-03-01") fails e and e.message == not_failed
+    cast.office.send(Server.retiring.retire(cast.seen(door), "Demolished", :other))
+    expect redo(cast, door, cast.tazi, "2027-03-01") fails e and e.message == not_failed
+
+    cast.office.send(Server.retiring.correct_cause(cast.seen(door), :failed))
+    adding = Server.replacements.add(cast.seen(door), details_of("Gate", cast.tazi, cast.karim_id))
+    for outsider in [cast.salma, cast.driss] {
+      expect outsider.send(adding) fails e and e.kind is :forbidden
+    }
+
+    expect redo(cast, door, cast.tazi, "2027-02-19") fails e and e.message.contains("2027-02-20")
+    expect redo(cast, door, cast.tazi, "2027-03-02") fails e
+      and e.message.contains("once it's finished")
+    cast.office.send(Server.repairs.strike_out(cast.seen(door), "Recorded twice"))
+    expect cast.office.send(adding) fails e and e.message.contains("struck out")
+  })
+}
+
+test "a replacement can fail and be replaced, and a struck-out one outlasts what it replaced" {
+  play(() => {
+    cast = Cast()
+    door = cast.record("Door")
+    cast.end_as_failed(door)
+    gate = redo(cast, door, cast.tazi, "2027-02-20")
+    cast.end_as_failed(gate)
+    grille = redo(cast, gate, cast.tazi, "2027-02-25", title: "Grille")
+    expect cast.driss.send(Server.replacements.links(gate)) == Links {
+      replaces: :shown(Linked { id: door, title: "Door", workshop: "Tazi" }),
+      replaced_by: :shown(Linked { id: grille, title: "Grille", workshop: "Tazi" }),
+    }
+
+    cast.office.send(Server.repairs.strike_out(cast.seen(gate), "Recorded twice"))
+    cast.office.send(Server.retiring.resume(cast.seen(door)))
+    cast.office.send(Server.repairs.remove(cast.seen(door)))
+    expect cast.driss.send(Server.replacements.links(gate)).replaces is none
+    cast.redate(grille, "2027-02-26")
+    cast.office.send(Server.repairs.remove(cast.seen(grille)))
+  })
+}
+
+test "of two replacements and a resuming that are sent at once, just one is saved" {
+  play(() => {
+    SmallCast { office, door, .. } = SmallCast()
+    standing = office.send(Server.repairs.get(door)).entry
+    office.send(Server.retiring.retire(Seen.of(standing), "It split", :failed))
+    seen = Seen.of(office.send(Server.repairs.get(door)).entry)
+    statuses = race([
+      office.new_call(Server.replacements.add(seen, standing.details)),
+      office.new_call(Server.replacements.add(seen, standing.details)),
+      office.new_call(Server.retiring.resume(seen)),
+    ])
+    expect statuses.sorted() == [200, 400, 400]
+    expect office.send(Server.repairs.list()).map(it => it.entry.retirement is none)
+      == if statuses[2] == 200 { [true] } else { [false, true] }
+  })
+}

@@ -1,7 +1,9 @@
+import test_tabs { css }
 import server/scenarios
 import ../share/ages { date }
 import ./cast { Cast, SmallCast, race, rate }
 import ./main { play }
+import ./people { invited }
 import ./repairs { details_of }
 import ./retiring
 import ./workshops { add_workshop }
@@ -124,5 +126,81 @@ test "of two replacements and a resuming that are sent at once, just one is save
     expect statuses.sorted() == [200, 400, 400]
     expect office.send(Server.repairs.list()).map(it => it.entry.retirement is none)
       == if statuses[2] == 200 { [true] } else { [false, true] }
+  })
+}
+
+// ## Through the page
+
+const link = css(".replacement")
+
+test "the form starts from the old repair, and each screen then links to the other" with test_tabs {
+  play(() => {
+    var cast = Cast()
+    (door, bennani) = failed_door(edit cast)
+    expect not cast.salma.open_tab("/repairs/{door}").is_visible("Record its replacement")
+    tab = cast.office.open_tab("/repairs/{door}")
+    tab.click("Record its replacement")
+    expect ["What was repaired", "Building", "Quarter", "Craft", "Workshop", "Finished on"].map(
+      field => tab.value(field)
+    ) == ["Door", "Dar Adiyel", "Talaa Seghira", "tile", "", ""]
+    tab.type("What was repaired", "Gate")
+    tab.type("Workshop", bennani)
+    tab.type("Commissioned by", cast.karim_id)
+    tab.type("Finished on", "2027-05-09")
+    tab.click("Save")
+    expect tab.texts(css(".field-error")) == [too_early]
+    tab.type("Finished on", "2027-06-20")
+    tab.click("Save")
+    expect tab.texts(css(".facts dd")) == ["Bennani", "Tile", "20 Jun 2027", "Karim"]
+    expect tab.is_visible("Due now, until 20 Jul 2027") and tab.count(css(".review")) == 0
+
+    for reader in [cast.salma, cast.office] {
+      theirs = reader.open_tab("/repairs/{door}")
+      expect theirs.texts(link) == ["It was replaced by Gate (Bennani)."]
+      theirs.click("Gate")
+      expect theirs.texts(link) == ["It replaces Door (Tazi)."]
+      theirs.click("Door")
+      expect theirs.address() == "/repairs/{door}"
+    }
+
+    tab.click("Strike out")
+    tab.type("Why", "Wrong workshop")
+    other_tab = cast.office.open_tab("/repairs/{door}")
+    expect other_tab.texts(css("main header .row > *")) == ["Edit", "Strike out"]
+    tab.click("Strike it out for good")
+    expect tab.texts(link) == ["It was recorded as replacing Door (Tazi)."]
+    tab.click("Door")
+    expect tab.texts(link).is_empty() and tab.is_visible("Resume its visits")
+  })
+}
+
+test "each head is told only that the other repair is another workshop's, and each counts at its own age"
+    with test_tabs {
+  play(() => {
+    var cast = Cast()
+    (door, bennani) = failed_door(edit cast)
+    gate = redo(cast, door, bennani, "2027-06-20")
+    (hassan, _) = invited("Hassan", :head, workshop_id: bennani)
+
+    tazis = cast.driss.open_tab("/repairs/{door}")
+    expect tazis.texts(link) == ["It was replaced by another workshop's repair."]
+    for secret in [gate, bennani, "Gate", "Bennani", "2027-06-20"] {
+      expect not tazis.received_text().contains(secret)
+    }
+
+    bennanis = hassan.open_tab("/repairs/{gate}")
+    expect bennanis.texts(link) == ["It replaces another workshop's repair."]
+    for secret in [door, cast.tazi, "Door", "Tazi", "2027-01-15", "The tiles lifted"] {
+      expect not bennanis.received_text().contains(secret)
+    }
+
+    cast.skip_to("2028-05-10")
+    rate(cast.salma, gate, 1, 5)
+    expect rate(cast.salma, door, 2, 5) fails e and e.kind is :forbidden
+    tab = cast.driss.open_tab("/?age=1")
+    expect tab.texts(css("td .name, td .average")) == ["Bennani", "5.00", "Tazi", "1.00"]
+    tab.click("2 seasons")
+    expect tab.texts(css("td .name, .unranked .name, .losses"))
+      == ["Tazi", "1 of 1 lost (100%)", "Bennani"]
   })
 }

@@ -7,7 +7,7 @@ import ../../src/retiring
 import ./ending { CauseDialog, EndingDialog }
 import ./strike { StrikeDialog }
 
-pub view RepairButtons(repair: ListedRepair) {
+pub view RepairButtons(repair: ListedRepair, is_replaced: Bool) {
   live decision = calls.deciding_on(repair.entry)
   var is_retiring = false
   var is_correcting = false
@@ -17,7 +17,10 @@ pub view RepairButtons(repair: ListedRepair) {
     <a class="button" href="/repairs/{repair.entry.id}/edit">"Edit"</a>
     if repair.entry.retirement is none {
       <button class="ghost" on.click={@is_retiring = true}>"End its visits"</button>
-    } else {
+    } else if not is_replaced {
+      if repair.entry.retirement?.cause == :failed {
+        <a class="button" href="/repairs/{repair.entry.id}/replace">"Record its replacement"</a>
+      }
       <button class="ghost" on.click={@is_correcting = true}>"Correct the cause"</button>
       <button class="ghost" on.click={await Server.retiring.resume(@decision.seen)}>
         "Resume its visits"

@@ -1,9 +1,11 @@
-// The screens on which the office records a repair and corrects one.
+// The screens on which the office records a repair or a replacement, and corrects one.
+import calls
 import editing { Draft }
 import router
 import ../../share/crafts { Craft }
 import ../../src/records { Details, Work }
 import ../../src/repairs { Commissioner }
+import ../../src/replacements
 import ../../src/workshops { ListedWorkshop }
 import ./fields { Field, FormButtons, LongField }
 import ./layout { Shell }
@@ -40,6 +42,44 @@ view NewRepairScreen() at "/repairs/new" in Shell {
       <FormButtons label="Save" on.cancel={router.push("/repairs")}/>
     </form>
   }
+}
+
+view ReplacementScreen(id: Text) at "/repairs/{id}/replace" in Shell {
+  live failed = await Server.repairs.get(id)
+  live register = await Server.workshops.list()
+  live commissioners = await Server.repairs.commissioners()
+  live decision = calls.deciding_on(@failed.entry)
+  live old_details = @failed.entry.details
+  var draft = Draft<Details>.blank().preset((edit new) => {
+    new.title.set(@old_details.title)
+    new.building.set(@old_details.building)
+    new.quarter.set(@old_details.quarter)
+    new.work.craft.set(@old_details.work.craft)
+  })
+
+  <title>"Record a replacement"</title>
+  <header>
+    <hgroup>
+      <h1>"Record a replacement"</h1>
+      <p>
+        "It replaces {@old_details.title} ({@failed.workshop}). It's a new repair, aged from its own finish date, and the old one's losses go on counting."
+      </p>
+    </hgroup>
+  </header>
+  <form
+    class="card repair-form"
+    edits={edit @draft}
+    key={id}
+    on.submit={
+      new_id = await Server.replacements.add(@decision.seen, form)
+      form.reset()
+      router.push("/repairs/{new_id}")
+    }
+  >
+    <DescriptionFields details={edit @draft}/>
+    <WorkFields work={edit @draft.work} register={@register} commissioners={@commissioners}/>
+    <FormButtons label="Save" on.cancel={router.push("/repairs/{id}")}/>
+  </form>
 }
 
 view EditRepairScreen(id: Text) at "/repairs/{id}/edit" in Shell {

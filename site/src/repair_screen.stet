@@ -3,10 +3,12 @@ import locale
 import ../../src/account
 import ../../src/attention
 import ../../src/repairs { ListedRepair }
+import ../../src/replacements
 import ../../src/reviews
 import ./ending { EndingNotice }
 import ./layout { Shell }
 import ./repair_buttons { RepairButtons }
+import ./replacement_links { ReplacementLinks }
 import ./strike { StrikeNotice }
 import ./timeline { Timeline }
 import ./watching { WatchNotes }
@@ -16,12 +18,15 @@ view RepairScreen(id: Text) at "/repairs/{id}" in Shell {
   live repair = await Server.repairs.get(id)
   live written = await Server.reviews.of_repair(id)
   live notes = await Server.attention.notes(id)
+  live links = await Server.replacements.links(id)
   live details = @repair.entry.details
 
   <title>{@details.title}</title>
   <header>
     <hgroup><h1>{@details.title}</h1><p>"{@details.building}, {@details.quarter}"</p></hgroup>
-    if @me.role == :office and @repair.strike is none { <RepairButtons repair={@repair}/> }
+    if @me.role == :office and @repair.strike is none {
+      <RepairButtons repair={@repair} is_replaced={@links.replaced_by is not none}/>
+    }
   </header>
   if @repair.strike is some(struck) { <StrikeNotice strike={struck}/> }
   <Facts repair={@repair}/>
@@ -29,6 +34,7 @@ view RepairScreen(id: Text) at "/repairs/{id}" in Shell {
   if @repair.entry.retirement is some(ended) {
     <EndingNotice ended={ended} schedule={@repair.schedule}/>
   }
+  <ReplacementLinks links={@links} is_struck={@repair.strike is not none}/>
   if not @notes.is_empty() { <WatchNotes notes={@notes}/> }
   <section aria-label="Visits"><Timeline repair={@repair} reviews={@written}/></section>
 }

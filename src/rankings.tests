@@ -170,6 +170,9 @@ test "a new office is told where to begin, and can try a worked example" {
     expect tab.texts(css("td .name, td .average"))
       == ["The steady hand", "4.00", "The polisher", "2.67"]
     expect tab.texts(unranked) == ["The far quarter", "3 visits missed"]
+    expect tab.is_visible("Losses")
+      and tab.texts(css("td .place, td .losses"))
+        == ["1", "0 of 3 lost (0%)", "2†", "1 of 4 lost (25%)"]
   })
 }
 

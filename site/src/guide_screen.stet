@@ -1,4 +1,4 @@
-// Explains ages, scores and rankings, so that a workshop can see how it's judged.
+// Explains ages, scores, rankings and losses, so that a workshop can see how it's judged.
 import ../../share/ages { Age, days_new }
 import ../../share/ranking { enough_repairs }
 import ../../share/scores
@@ -56,6 +56,30 @@ view GuideScreen() at "/guide" in Shell {
         "A missed visit is left empty. Nothing is carried forward or guessed. A visit that closed before its repair was recorded isn't counted as missed."
       </p>
       <p>"The office can strike out a wrong record. It stays on show, but no longer counts."</p>
+    </div>
+  </div>
+  <div class="columns">
+    <div class="card stack">
+      <h2>"Losses"</h2>
+      <p>
+        "When work fails, the office ends its visits. The repair is then lost at each age that it would have reached, from the day that visit opens. Visits that it had already made or missed stay as they were."
+      </p>
+      <p>
+        "A ranking shows each workshop's losses out of its repairs that were lost or rated at that age, as in “2 of 3 lost (67%)”. While some are still due, that share may yet fall."
+      </p>
+      <p>
+        "A loss is never a score, so it changes no average or place. But an average is then only of the work that lasted, so its place is marked †, and its point in the chart is ringed."
+      </p>
+      <p>"Work that's gone for another cause, such as demolition, isn't lost."</p>
+    </div>
+    <div class="card stack">
+      <h2>"Following up"</h2>
+      <p>
+        "A repair needs attention once any architect scores it 1 or 2 at its latest rated age. The office then ends its visits, or keeps watching it and leaves a note."
+      </p>
+      <p>
+        "Failed work can be redone by any workshop. The replacement is a new repair, aged from its own finish date, and the old one's losses go on counting."
+      </p>
     </div>
   </div>
   <section class="stack">

@@ -2,11 +2,13 @@
 import calls { Edit, Seen }
 import test_tabs { BrowserTab, css }
 import server/scenarios { TestClient, wait }
+import ./attention { watch_first }
 import ./cast { Cast, rate, reviews_of }
 import ./main { play }
 import ./people { Post, id_of }
 import ./records { Details, Profile }
 import ./repairs { details_of }
+import ./replacements { redo }
 import ./replies
 import ./retiring
 import ./workshops { add_workshop }
@@ -86,6 +88,21 @@ fn fill_with(edit cast: Cast, word: Str) -> (Text, Text) {
   (due, struck)
 }
 
+// Leaves a repair that needs attention, and returns the ids of two that have failed. The first has
+// a note and a replacement, and the second is lost when new.
+fn follow_up_with(cast: Cast, word: Str) -> (Text, Text) {
+  [replaced, failed, flagged] = List.filled_by(3, _ => cast.record(word)) else never
+  rate(cast.salma, replaced, 0, 1)
+  watch_first(cast.office, word)
+  rate(cast.salma, flagged, 0, 2)
+  for id in [replaced, failed] {
+    cast.office.send(Server.retiring.retire(cast.seen(id), word, :failed))
+  }
+
+  _ = redo(cast, replaced, cast.tazi, "2027-03-02", title: word)
+  (replaced, failed)
+}
+
 // Nothing that shows the word spills out, is cut off or has to be scrolled to. A data table's
 // buttons overhang its boxes by a few pixels whatever the text, so only those boxes' edges count.
 fn expect_to_fit(tab: BrowserTab, word: Str) {
@@ -105,9 +122,12 @@ test "every screen and dialog fits a phone, with one long word in every text tha
   play(() => {
     var cast = Cast()
     (due, struck) = fill_with(edit cast, word)
+    (replaced, failed) = follow_up_with(cast, word)
     tab = on_phone(cast.office, "/")
     for (address, button) in [
-      ("/", ""),
+      ("/", "Share lost"),
+      ("/attention", "End its visits"),
+      ("/attention", "Keep watching"),
       ("/visits", ""),
       ("/visits?show=coming", "Quarter"),
       ("/reviews", ""),
@@ -117,6 +137,9 @@ test "every screen and dialog fits a phone, with one long word in every text tha
       ("/repairs/{due}", "Strike out"),
       ("/repairs/{due}/edit", ""),
       ("/repairs/{struck}", ""),
+      ("/repairs/{replaced}", ""),
+      ("/repairs/{failed}", "Correct the cause"),
+      ("/repairs/{failed}/replace", ""),
       ("/workshops", ""),
       ("/workshops/{cast.tazi}", "Edit"),
       ("/people", "Invite someone"),
@@ -133,10 +156,28 @@ test "every screen and dialog fits a phone, with one long word in every text tha
     // Scrolling to a chart's point would close its tooltip, so the whole screen is in view.
     tab.resize(phone_width, 2_000)
     tab.visit("/")
-    tab.hover(css("circle"))
+    tab.hover(css("circle[data-tip]"))
     wait(2s)
     expect is_in_sight(tab, css("[role=tooltip]", showing: word))
       and not tab.overflows_horizontally(css("[role=tooltip]"))
+  })
+}
+
+test "a marked place, its losses and all seven of the office's links are in sight" {
+  play(() => {
+    cast = Cast()
+    rate(cast.salma, cast.record("Door"), 0, 2)
+    for _ in 0..12 {
+      cast.end_as_failed(cast.record("Step"))
+      _ = cast.record("Sill")
+    }
+
+    tab = on_phone(cast.office, "/")
+    figures = css("td .place, td .losses, td .average")
+    expect tab.texts(figures) == ["1†", "12 of 13 lost (92%) · 12 still due", "2.00"]
+    expect is_in_sight(tab, figures) and not tab.overflows_horizontally(css("html"))
+    expect tab.count(css("nav a")) == 7 and tab.texts(css("nav .badge")) == ["1"]
+    expect is_in_sight(tab, css("nav a")) and not tab.overflows_horizontally(css("nav a"))
   })
 }
 

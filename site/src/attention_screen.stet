@@ -1,10 +1,9 @@
 // The repairs that were rated badly, with the most pressing first.
 import fields
 import locale
-import extra/data_table { Column }
+import extra/data_table
 import ../../share/ages
 import ../../share/roles { Role }
-import ../../share/scores
 import ../../src/account
 import ../../src/attention { Concern }
 import ./ending { EndingDialog }
@@ -55,8 +54,8 @@ view ConcernsTable(listed: List<Concern>, role: Role) {
       cell_class: "wrap",
     ),
     data_table.column("worst", "Lowest score", has_data: false),
-    Column { ..data_table.actions_column("What to do", width: 270), hidden: role != :office },
-  ]
+    data_table.actions_column("What to do", width: 270),
+  ].filter(column => role == :office or not column.is_actions)
   live table = data_table.table(listed.map(row_for), row => row.concern.entry.id, @columns)
 
   <data_table.DataTable table={@table} label="Needs attention" empty="No repair needs attention.">
@@ -80,7 +79,7 @@ view Worst(concern: Concern) {
   <div class="worst">
     <Star average={@worst.score * 100}/>
     <div class="two-lines">
-      "{scores.word(@worst.score)} {ages.describe(@worst.age).lower_ascii()}"
+      {ages.describe(@worst.age)}
       <small>{locale.date(@worst.made_on)}</small>
     </div>
   </div>
@@ -91,7 +90,7 @@ view ConcernButtons(concern: Concern) {
   var is_ending = false
   var is_watching = false
 
-  <div class="row">
+  <div class="row choices">
     <button class="small" aria-label="End its visits: {@title}" on.click={@is_ending = true}>
       "End its visits"
     </button>

@@ -80,7 +80,8 @@ pub view Shell(children: view()) in Layout {
           icon={icons.triangle_alert}
           count={@waiting.attention}
         >
-          "Needs attention"
+          <span class="wide-only">"Needs attention"</span>
+          <span class="narrow-only">"Attention"</span>
         </NavLink>
         <NavLink href="/repairs" section="repairs" icon={icons.brick_wall}>"Repairs"</NavLink>
         if @me.workshop_id is some(id) {

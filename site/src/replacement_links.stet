@@ -12,7 +12,7 @@ pub view ReplacementLinks(links: Links, is_struck: Bool) {
 }
 
 view LinkNotice(words: Str, link: Link) {
-  <p class="alert replacement">
+  <div class="alert replacement">
     <span>
       match link {
         :shown(other) => {
@@ -21,5 +21,5 @@ view LinkNotice(words: Str, link: Link) {
         :another_workshops => "{words} another workshop's repair."
       }
     </span>
-  </p>
+  </div>
 }

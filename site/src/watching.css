@@ -1,1 +1,2 @@
 .notes p { margin: 0 }
+.notes small { white-space: normal }

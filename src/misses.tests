@@ -2,6 +2,7 @@
 import calls { Edit, Seen }
 import server/scenarios
 import ../share/ages { date }
+import ../share/causes { Cause }
 import ../share/crafts { Craft }
 import ./cast { Cast, rate }
 import ./main { play }
@@ -19,7 +20,8 @@ type Deed =
   | change_craft(Craft)
   | recommission
   | delete
-  | end_or_resume
+  | end_or_resume(Cause)
+  | correct_cause(Cause)
 
 // These are on both sides of the days on which the repairs' visits close.
 const days: List<Text> = [
@@ -58,17 +60,17 @@ fn attempt(cast: Cast, repair: ListedRepair, deed: Deed, today: Str, other_works
     :move => details.work.workshop_id = other_workshop
     :change_craft(craft) => details.work.craft = craft
     :recommission => details.work.commissioner_id = id_of(cast.office, "omar")
-    :delete | :end_or_resume => {}
+    :delete | :end_or_resume(_) | :correct_cause(_) => {}
   }
 
-  reply = if deed is :delete {
-    cast.office.post_call(Server.repairs.remove(Seen.of(entry)))
-  } else if deed is not :end_or_resume {
-    cast.office.post_call(Server.repairs.update(entry.id, Edit.of(entry.details, details)))
-  } else if entry.retirement is none {
-    cast.office.post_call(Server.retiring.retire(Seen.of(entry), "Replaced", :other))
-  } else {
-    cast.office.post_call(Server.retiring.resume(Seen.of(entry)))
+  (office, seen) = (cast.office, Seen.of(entry))
+  reply = match deed {
+    :delete => office.post_call(Server.repairs.remove(seen))
+    :end_or_resume(cause) if entry.retirement is none =>
+      office.post_call(Server.retiring.retire(seen, "Replaced", cause))
+    :end_or_resume(_) => office.post_call(Server.retiring.resume(seen))
+    :correct_cause(cause) => office.post_call(Server.retiring.correct_cause(seen, cause))
+    else => office.post_call(Server.repairs.update(entry.id, Edit.of(entry.details, details)))
   }
 
   expect reply.status() is 200 | 400

@@ -1,13 +1,16 @@
 // Plays generated histories on the server and on a plain model, and compares what each then shows.
 // The model is written from NOTES.md, and calls none of the app's calendar or ranking.
 import calls { Seen }
-import server/scenarios
+import server/scenarios { TestClient }
+import ../share/causes { Cause }
 import ../share/crafts { Craft }
 import ../share/scores { Score }
+import ./attention { Concern }
 import ./cast { Cast, rate, reviews_of }
 import ./main { play }
 import ./rankings
-import ./repairs
+import ./repairs { details_of }
+import ./replacements
 import ./replies
 import ./retiring
 import ./reviews { Entry }
@@ -45,10 +48,12 @@ table Architect | label: Str {
   omar          | "Omar"
 }
 
-type Action = rate(Architect, Job, Score) | withdraw(u8) | reply(u8) | end_or_resume(Job)
+type Action = rate(Architect, Job, Score) | withdraw(u8) | reply(u8) | end_or_resume(Job, Cause)
+
+type FollowUp = end_as_failed(Job) | correct_cause(Job, Cause) | watch(u8) | replace_or_free(Job)
 
 // Ratings are drawn apart from the other actions as well, so that every history has plenty.
-data DayPlan { ratings: [(Architect, Job, Score); 2], actions: [Action; 2] }
+data DayPlan { ratings: [(Architect, Job, Score); 2], actions: [Action; 2], follow_up: FollowUp? }
 
 data Note { by: Architect, job: Job, age: Int, score: Int, day: Text, is_answered: Bool = false }
 
@@ -57,6 +62,9 @@ data Model {
   notes: List<Note> = [],
   ended_on: Map<Job, Text> = Map(),
   struck_on: Map<Job, Text> = Map(),
+  failed: Set<Job> = Set(),
+  watched: Map<Job, (Int, Int)> = Map(),  // the age and the score
+  replacement_ids: Map<Job, Text> = Map(),
 }
 
 fn Model.open_age(self, job: Job) -> Int? {
@@ -79,8 +87,32 @@ fn Model.missed(self, job: Job) -> List<Int> {
   )
 }
 
+fn Model.is_lost(self, job: Job, age: Int) -> Bool {
+  if not @failed.has(job) or @struck_on.has(job) { return false }
+  (opens, closes) = job.days_at(age)
+  opens <= @today
+    and @scores(job, age).is_empty()
+    and not (closes < (@ended_on.get(job) else never))
+}
+
+// The review for which a repair needs attention, if it does.
+fn Model.bad_note(self, job: Job) -> Note? {
+  if @ended_on.has(job) or @struck_on.has(job) { return none }
+  age = try [2, 1, 0].first_where(it => not @scores(job, it).is_empty())
+  bad = @notes.filter(it => it.job == job and it.age == age and it.score is 1 | 2)
+  note = try bad.sorted_by(it => (it.score, it.day[..])).first()
+  (watched_age, watched_score) = @watched.get(job) else return note
+  is_back = (age == watched_age and note.score < watched_score) or age > watched_age
+  if is_back { note } else { none }
+}
+
+fn Model.needing_attention(self) -> List<Note> {
+  Job.all.filter_map(job => @bad_note(job)).sorted_by(it => (it.score, it.day[..]))
+}
+
 fn Model.is_fixed(self, job: Job) -> Bool {
-  @notes.any(note => note.job == job)
+  @failed.has(job)
+    or @notes.any(note => note.job == job)
     or [0, 1, 2].any(age => recorded_on <= job.days_at(age).1 < @today)
 }
 
@@ -99,6 +131,7 @@ test "the server agrees with a plain model, through two rainy seasons" (
   play(() => {
     var cast = Cast(), model = Model {}
     bennani = add_workshop(cast.office, "Bennani")
+    alami = add_workshop(cast.office, "Alami")
     ids = Job.all.map(job => {
       by = if job.workshop() == "Tazi" { cast.tazi } else { bennani }
       cast.record(job.name, by: by, craft: job.craft, finished_on: job.finished)
@@ -109,6 +142,7 @@ test "the server agrees with a plain model, through two rainy seasons" (
       model.today = days[i]
       for (by, job, score) in plan.ratings { act(cast, ids, edit model, :rate(by, job, score)) }
       for action in plan.actions { act(cast, ids, edit model, action) }
+      if plan.follow_up is some(step) { follow_up(cast, ids, edit model, step, alami) }
 
       // These are drawn apart, and few, so that most repairs go on counting.
       for (day, job) in strikes.filter_map(it => it) {
@@ -117,6 +151,7 @@ test "the server agrees with a plain model, through two rainy seasons" (
 
       compare_visits(cast, ids, model)
       compare_leagues(cast, model)
+      compare_attention(cast, ids, model)
     }
   })
 }
@@ -157,20 +192,75 @@ fn act(cast: Cast, ids: [Text], edit model: Model, action: Action) {
       expect reply.status() == expected
       if expected == 200 { note.is_answered = true }
     }
-    :end_or_resume(job) => {
+    :end_or_resume(job, cause) => {
       entry = cast.seen(ids[Int(job)])
-      if model.struck_on.has(job) {
-        expect cast.office.post_call(Server.retiring.retire(entry, "Replaced", :other)).status()
+      if model.struck_on.has(job) or model.replacement_ids.has(job) {
+        expect cast.office.post_call(Server.retiring.retire(entry, "Replaced", cause)).status()
           == 400
         expect cast.office.post_call(Server.retiring.resume(entry)).status() == 400
       } else if model.ended_on.swap_remove(job) is none {
-        cast.office.send(Server.retiring.retire(entry, "Replaced", :other))
+        cast.office.send(Server.retiring.retire(entry, "Replaced", cause))
         model.ended_on[job] = model.today
+        if cause == :failed { model.failed.add(job) }
       } else {
         cast.office.send(Server.retiring.resume(entry))
+        _ = model.failed.swap_remove(job)
       }
     }
   }
+}
+
+fn follow_up(cast: Cast, ids: [Text], edit model: Model, step: FollowUp, alami: Str) {
+  match step {
+    :end_as_failed(job) => if not model.ended_on.has(job) {
+      act(cast, ids, edit model, :end_or_resume(job, :failed))
+    }
+    :correct_cause(job, cause) => {
+      is_allowed = model.ended_on.has(job)
+        and not model.struck_on.has(job)
+        and not model.replacement_ids.has(job)
+      reply = cast.office.post_call(Server.retiring.correct_cause(cast.seen(ids[Int(job)]), cause))
+      expect reply.status() == if is_allowed { 200 } else { 400 }
+      if not is_allowed { return }
+      if cause == :failed { model.failed.add(job) } else { _ = model.failed.swap_remove(job) }
+    }
+    :watch(choice) => {
+      notes = model.needing_attention()
+      if notes.is_empty() { return }
+      at = choice % notes.size
+      cast.office.send(Server.attention.watch(Seen.of(concerns(cast.office)[at]), "It may settle."))
+      model.watched[notes[at].job] = (notes[at].age, notes[at].score)
+    }
+    :replace_or_free(job) => if model.replacement_ids.swap_remove(job) is some(id) {
+      cast.office.send(Server.repairs.strike_out(cast.seen(id), "Wrong"))
+    } else {
+      replace_job(cast, ids, edit model, job, alami)
+    }
+  }
+}
+
+// The replacement is Alami's, and is ended at once, so that it's in nothing else that's compared.
+fn replace_job(cast: Cast, ids: [Text], edit model: Model, job: Job, alami: Str) {
+  details = details_of("Redone", alami, cast.karim_id, finished_on: model.today)
+  adding = Server.replacements.add(cast.seen(ids[Int(job)]), details)
+  if not model.failed.has(job) or model.struck_on.has(job) {
+    expect cast.office.post_call(adding).status() == 400
+    return
+  }
+
+  id = cast.office.send(adding)
+  cast.office.send(Server.retiring.retire(cast.seen(id), "Covered up", :other))
+  model.replacement_ids[job] = id
+}
+
+fn concerns(reader: TestClient) -> List<Concern> { reader.send(Server.attention.list()) }
+
+fn compare_attention(cast: Cast, ids: [Text], model: Model) {
+  notes = model.needing_attention()
+  expect concerns(cast.salma)
+      .map(it => "{it.entry.id} {it.worst.age} {it.worst.score} {it.worst.made_on}")
+    == notes.map(it => "{ids[Int(it.job)]} {it.age} {it.score} {it.day}")
+  expect concerns(cast.driss) == concerns(cast.office).filter(it => it.workshop == "Tazi")
 }
 
 fn strike_out(cast: Cast, ids: [Text], edit model: Model, job: Job) {
@@ -187,11 +277,13 @@ fn seen(cast: Cast, ids: [Text], note: Note) -> Seen<Entry> {
 }
 
 fn compare_visits(cast: Cast, ids: [Text], model: Model) {
-  listed = cast.office.send(Server.repairs.list())
+  listed = cast.office.send(Server.repairs.list()).filter(it => it.workshop != "Alami")
   expect listed.map(it => it.entry.id) == ids
   for job in Job.all {
     schedule = listed[Int(job)].schedule
     expect schedule.filter(it => it.outcome == :missed).map(it => Int(it.age)) == model.missed(job)
+    expect schedule.filter(it => it.outcome == :lost).map(it => Int(it.age))
+      == [0, 1, 2].filter(age => model.is_lost(job, age))
     expect schedule.any(it => it.outcome == :due) == model.is_due(job)
     expect listed[Int(job)].is_fixed == model.is_fixed(job)
   }
@@ -208,6 +300,7 @@ fn compare_visits(cast: Cast, ids: [Text], model: Model) {
     [cast.salma, cast.karim, cast.driss, cast.office].map(it => it.send(Server.to_do.counts()))
   expect counts.map(it => it.visits) == [Job.all.count(job => model.is_due(job)), 0, 0, 0]
   expect counts.map(it => it.replies) == [0, 0, waiting, 0]
+  expect counts.map(it => it.attention) == [0, 0, 0, model.needing_attention().size]
 }
 
 fn compare_leagues(cast: Cast, model: Model) {
@@ -224,6 +317,10 @@ fn compare_leagues(cast: Cast, model: Model) {
       for age in 0..=2 {
         shown = league.placing_of(contender.id, age).map(it => Int(it.standing.average))
         expect shown == model.average(jobs, age)
+        tally = league.tally_of(contender, age)
+        expect tally.lost == jobs.count(job => model.is_lost(job, age))
+        expect tally.rated == jobs.count(job => not model.scores(job, age).is_empty())
+        expect tally.due == jobs.count(job => model.is_due(job) and model.open_age(job) == age)
       }
     }
   }

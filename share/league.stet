@@ -90,12 +90,7 @@ pub fn League.ages(self) -> List<Age> {
       == (@rankings.any(it => it.age == age) or @contenders.any(it => it.lost.has(age)))
   }
 
-  var found = Set.of(@rankings.map(it => it.age))
-  for contender in @contenders {
-    for age in contender.lost { found.add(age) }
-  }
-
-  found.into_list().sorted()
+  Set.of(@rankings.map(it => it.age) + @contenders.flat_map(it => it.lost)).into_list().sorted()
 }
 
 pub fn League.tally_of(self, contender: Contender, age: Age) -> Tally {

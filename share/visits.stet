@@ -110,8 +110,26 @@ pub fn losses(finished: Date, failed_on: Date, ratings: [Rating], today: Date) -
     }
   }
 
-  // They're the ones that would be due or missed if it had been recorded on the day that it failed.
-  schedule(finished, failed_on, ratings, today)
-    .filter(visit => visit.outcome is :due | :missed)
-    .map(visit => Visit { ..visit, outcome: :lost })
+  // Had it been recorded at once and stood until today, each would be due or missed.
+  whole = schedule(finished, finished, ratings, today)
+  unmade =
+    whole.filter(visit => visit.outcome is :due | :missed and failed_on <= visit.window.closes)
+  prove every visit in unmade { is_true_visit(visit, finished, finished, ratings, today) }
+  prove every visit in unmade { not ratings.any(rating => rating.age == visit.age) }
+  prove every visit in unmade {
+    visit.window.opens <= today and failed_on <= visit.window.closes
+  }
+
+  prove every day: Date {
+    if failed_on <= day <= today
+        and ages.age_on(finished, day) is some(age)
+        and not ratings.any(rating => rating.age == age) {
+      age < whole.size
+        and whole[age].age == age
+        and whole[age].outcome is :due | :missed
+        and failed_on <= whole[age].window.closes
+    }
+  }
+
+  unmade.map(visit => Visit { ..visit, outcome: :lost })
 }

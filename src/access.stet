@@ -163,6 +163,19 @@ pub fn rating_refusal(user: User, rated: Repair, age: Age, today: Date) -> Text?
   none
 }
 
+// Fresh work is never judged at the age of the work that it replaced.
+pub proof fn replaced_is_never_rated(
+  db: State,
+  id: Text,
+  failed_id: Text,
+  user: User,
+  age: Age,
+  today: Date,
+) {
+  require db.is_valid() and db.is_replacement(id, failed_id)
+  claim db.repairs.row(failed_id) is some(failed) and not is_rater(user, failed, age, today)
+}
+
 // The age at which `user` may add a review of this repair today, if there is one.
 pub fn age_to_rate(db: State, user: User, repair_id: Str, today: Date) -> Age? {
   rated = try db.repairs.get(repair_id)

@@ -16,6 +16,12 @@ export query leagues(user: User, now: Now, db: State) -> List<League> {
   claim succeeds and result.map(it => it.craft) == Craft.all
   claim succeeds and every served in result { served.is_ranked_on(saved_marks(db, served.craft)) }
 
+  claim succeeds and every served in result {
+    every contender in served.contenders {
+      has_own_visits(db, contender, served.craft, calendar.today(now))
+    }
+  }
+
   today = calendar.today(now)
   Craft.all.map(craft => league_of(db, user, craft, today))
 }
@@ -42,6 +48,19 @@ spec fn saved_repairs(db: State, workshop_id: Str, craft: Craft) -> [(Text, Repa
     .filter(((_, repair)) => repair.details.work.craft == craft and repair.strike is none)
 }
 
+spec fn visits_to(db: State, repairs: [(Text, Repair)], today: Date) -> [Visit] {
+  repairs.flat_map(((id, repair)) => repair.schedule(db.ratings_of(id), today))
+}
+
+spec fn has_own_visits(db: State, contender: Contender, craft: Craft, today: Date) -> Bool {
+  opaque
+
+  own = visits_to(db, saved_repairs(db, contender.id, craft), today)
+  is_permutation(contender.missed, own.filter(it => it.outcome == :missed).map(it => it.age))
+    and is_permutation(contender.lost, own.filter(it => it.outcome == :lost).map(it => it.age))
+    and is_permutation(contender.due, own.filter(it => it.outcome == :due).map(it => it.age))
+}
+
 fn league_of(db: State, user: User, craft: Craft, today: Date) -> League {
   claim result.craft == craft and result.is_ranked_on(saved_marks(db, craft))
 
@@ -59,6 +78,9 @@ fn league_of(db: State, user: User, craft: Craft, today: Date) -> League {
     db.workshops.row(contender.id)?.profile.name == contender.name
   }
 
+  // Its misses, losses and due visits are those in its own repairs' schedules.
+  claim every contender in result.contenders { has_own_visits(db, contender, craft, today) }
+
   var contenders = List<Contender>(), marks = List<Mark>()
   workshops = db.workshops.all().to_list()
   for done, (id, workshop) in workshops {
@@ -66,6 +88,8 @@ fn league_of(db: State, user: User, craft: Craft, today: Date) -> League {
       marks,
       workshops[..done].flat_map(((it, _)) => workshop_marks(db, it, craft)),
     )
+
+    invariant every it in contenders { has_own_visits(db, it, craft, today) }
 
     repairs = repairs_in(db, id, craft)
     if repairs.is_empty() { continue }
@@ -76,6 +100,8 @@ fn league_of(db: State, user: User, craft: Craft, today: Date) -> League {
         marks,
         earlier + repairs[..at].flat_map(((it, _)) => repair_marks(db, id, it, craft)),
       )
+
+      invariant identical(all_visits, visits_to(db, repairs[..at], today))
 
       ratings = db.ratings_of(repair_id)
       marks.append(ratings.map(rating => Mark {
@@ -89,14 +115,18 @@ fn league_of(db: State, user: User, craft: Craft, today: Date) -> League {
       all_visits.append(repair.schedule(ratings, today))
     }
 
-    contenders.push(Contender {
+    contender = Contender {
       id,
       name: workshop.profile.name,
       missed: ages_with(:missed, all_visits),
       lost: ages_with(:lost, all_visits),
       due: ages_with(:due, all_visits),
       may_open: access.may_read(db, user, id),
-    })
+    }
+
+    prove identical(all_visits, visits_to(db, saved_repairs(db, id, craft), today))
+    prove has_own_visits(db, contender, craft, today)
+    contenders.push(contender)
   }
 
   League(craft, contenders, marks)
@@ -124,5 +154,7 @@ fn repairs_in(db: State, workshop_id: Str, craft: Craft) -> List<(Text, Repair)>
 
 // They're sorted, so that they don't tell which visits were to the same repair.
 fn ages_with(outcome: Outcome, all_visits: [Visit]) -> List<Age> {
+  claim is_permutation(result, all_visits.filter(it => it.outcome == outcome).map(it => it.age))
+
   all_visits.filter(visit => visit.outcome == outcome).map(visit => visit.age).sorted()
 }

@@ -89,6 +89,11 @@ pub fn Repair.age_on(self, day: Date) -> Age? { ages.age_on(@details.work.finish
 
 pub fn Repair.has_failed(self) -> Bool { @retirement?.cause == :failed }
 
+// The id of the repair that it stands as replacing. Striking it out frees that one.
+pub fn Repair.stands_in_for(self) -> Text? {
+  if @strike is none { @replaces } else { none }
+}
+
 // The day from which it loses its visits. A struck-out repair loses none.
 pub fn Repair.lost_since(self) -> Date? {
   claim result
@@ -236,10 +241,8 @@ pub RepairIndexes is store.Indexes<Text, Repair> {
     @workshop.add(repair.details.work.workshop_id)
     @commissioner.add(repair.details.work.commissioner_id)
 
-    // A repair has one replacement at a time, and striking that out frees it.
-    if repair.strike is none and repair.replaces is some(failed_id) {
-      @replaces.add_unique(failed_id)
-    }
+    // A repair has one replacement at a time.
+    if repair.stands_in_for() is some(failed_id) { @replaces.add_unique(failed_id) }
   }
 }
 

@@ -35,6 +35,17 @@ pub type Link = shown(Linked) | another_workshops
 pub data Links { replaces: Link?, replaced_by: Link? }
 
 export query links(user: User, db: State, repair_id: Text) -> Links {
+  claim if succeeds { access.reads_repair(db, user, repair_id) }
+
+  // A link shows a repair only to someone who may read it.
+  claim if succeeds and result.replaces is some(:shown(other)) {
+    access.reads_repair(db, user, other.id) and db.repairs.row(repair_id)?.replaces == other.id
+  }
+
+  claim if succeeds and result.replaced_by is some(:shown(other)) {
+    access.reads_repair(db, user, other.id) and db.is_replacement(other.id, repair_id)
+  }
+
   repair = access.repair(db, user, repair_id)
   Links {
     replaces: link_to(db, user, repair.replaces),

@@ -62,13 +62,47 @@ pub fn State.ratings_of(self, repair_id: Str) -> List<Rating> {
   found.map(((key, review)) => Rating { age: key.1, score: review.score })
 }
 
+// Whether the first of these repairs stands as the second's replacement.
+pub spec fn State.is_replacement(self, id: Str, failed_id: Str) -> Bool {
+  @repairs.row(id) is some(repair) and repair.strike is none and repair.replaces == failed_id
+}
+
+// State.invariants keeps this true.
+pub spec fn State.is_valid(self) -> Bool {
+  every id: Text {
+    if @repairs.row(id) is some(repair)
+        and repair.strike is none
+        and repair.replaces is some(failed_id) {
+      @repairs.row(failed_id)?.retirement?.cause == :failed
+    }
+  }
+}
+
+pub proof fn new_state_is_valid() { claim State {}.is_valid() }
+
 // The id of the repair that stands as this one's replacement.
 pub fn State.replacement_of(self, repair_id: Str) -> Text? {
+  claim if result is some(id) { @is_replacement(id, repair_id) }
+  claim every id: Text {
+    if @is_replacement(id, repair_id) { result is not none }
+  }
+
   @repairs.find(it => it.replaces, repair_id)?.0
 }
 
 // The first day on which this repair's replacement can have been finished.
 pub fn State.replaceable_from(self, repair_id: Str) -> Date? {
+  claim (result is none) == (@repairs.row(repair_id) is none)
+  claim if result is some(day) and @repairs.row(repair_id) is some(repair) {
+    finished_on = repair.details.work.finished_on
+    finished_on <= day
+      and (every key: ReviewKey {
+        if key.0 == repair_id and @reviews.row(key) is some(review) { review.made_on <= day }
+      })
+      and (day == finished_on
+        or any key: ReviewKey { key.0 == repair_id and @reviews.row(key)?.made_on == day })
+  }
+
   var latest: Date = (try @repairs.get(repair_id)).details.work.finished_on
   for (_, review) in @reviews.all().under(repair_id).to_list() {
     if review.made_on > latest { latest = review.made_on }
@@ -288,14 +322,17 @@ pub State is saved_state.Stored {
     proved require kept_workshops
 
     // Its visits have then been ended, so it can't be rated.
-    stands_failed = repairs.all_changes(before.repairs, (id, _, repair) => {
-      if repair?.retirement?.cause != :failed and after.replacement_of(id) is not none {
-        return false
-      }
-
-      failed_id = repair?.replaces else return true
-      repair?.strike is not none or repairs.get(failed_id)?.retirement?.cause == :failed
-    })
+    stands_failed = repairs.all_new_values(
+      before.repairs,
+      repair => repair.stands_in_for(),
+      replaced => replaced is none
+        or (replaced is some(id) and repairs.get(id)?.retirement?.cause == :failed),
+    )
+      and repairs.all_changes(before.repairs, (id, old_repair, new_repair) => {
+        old_repair?.retirement?.cause != :failed
+          or new_repair?.retirement?.cause == :failed
+          or after.replacement_of(id) is none
+      })
 
     kept_failed =
       checks.keeps_rule("a repair that has a replacement stands as failed", stands_failed)
@@ -377,5 +414,7 @@ pub State is saved_state.Stored {
     kept_replies_filed =
       checks.keeps_rule("a reply is filed under its repair's workshop", is_reply_filed)
     proved require kept_replies_filed
+
+    proved require if before.is_valid() and checks.have_passed() { after.is_valid() }
   }
 }

@@ -1,6 +1,6 @@
 #!/usr/bin/env python3
 """Fills the built server with a large city's register, checks its lists, sends it the largest
-photograph that it accepts, and strikes out a repair."""
+photograph that it accepts, strikes out a repair, and follows up each badly rated one."""
 import datetime
 import http.cookiejar
 import json
@@ -100,6 +100,35 @@ def check_strike(office, architect):
     assert counted() == REPAIRS // 2 - 1
 
 
+def check_follow_up(office, architect):
+    """Each repair that scored 2 is watched, with the longest note. Each that scored 1 fails, and so
+    does its first replacement, which is then lost when new."""
+    concerns = office.timed("attention/list")
+    scores = [concern["worst"]["score"] for concern in concerns]
+    assert scores == [1] * 199 + [2] * 200, "one of those that scored 1 has been struck out"
+    assert office.timed("to_do/counts")["attention"] == len(concerns)
+    for concern in concerns[199:]:
+        office.call("attention/watch", seen=concern, note=LONGEST_TEXT)
+    assert architect.timed("attention/notes", repair_id=concerns[-1]["entry"]["id"])[0]["words"] == LONGEST_TEXT
+
+    def fail_and_replace(entry):
+        office.call("retiring/retire", seen=entry, reason="It split", cause="failed")
+        failed = office.call("repairs/get", id=entry["id"])["entry"]
+        work = entry["details"]["work"] | {"finished_on": failed["retirement"]["day"]}
+        return office.call("replacements/add", seen=failed, details=entry["details"] | {"work": work})
+
+    for concern in concerns[:199]:
+        replacement = fail_and_replace(concern["entry"])
+        fail_and_replace(office.call("repairs/get", id=replacement)["entry"])
+    assert None not in architect.timed("replacements/links", repair_id=replacement).values()
+    assert office.timed("attention/list") == [] and office.timed("to_do/counts")["attention"] == 0
+
+    contenders = [it for league in architect.timed("rankings/leagues") for it in league["contenders"]]
+    assert sum(it["lost"].count(0) for it in contenders) == 199
+    assert sum(it["due"].count(0) for it in contenders) == 199
+    assert len(architect.timed("repairs/list")) == REPAIRS + 2 * 199
+
+
 def check_photograph(architect):
     def newest():
         return architect.call("feed/page", filter="latest", wanted=1)["items"][0]["review"]["entry"]
@@ -126,6 +155,7 @@ def main():
         check_lists(architect)
         check_photograph(architect)
         check_strike(office, architect)
+        check_follow_up(office, architect)
     finally:
         server.terminate()
         server.wait()

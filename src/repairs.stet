@@ -193,12 +193,7 @@ export mutation update(
     }
 
     check_work(db, tx, details.work)
-  }
-
-  // An earlier release may have saved a date that would now be refused, and that one can stay.
-  if details.work.finished_on != saved.details.work.finished_on {
-    check_corrected_date(saved, details.work.finished_on)
-    check_date_against_replaced(db, saved.replaces, details.work.finished_on)
+    check_corrected_date(db, saved, details.work.finished_on)
   }
 
   // Whoever is on record did commission it, whatever their role has since become.
@@ -245,8 +240,12 @@ fn check_work(db: State, tx: Tx, work: Work) {
   }
 }
 
-// A later date would put off a visit that's about to be missed.
-fn check_corrected_date(saved: Repair, finished_on: Date) {
+fn check_corrected_date(db: State, saved: Repair, finished_on: Date) {
+  // An earlier release may have saved a date that would now be refused, and that one can stay.
+  if finished_on == saved.details.work.finished_on { return }
+  check_date_against_replaced(db, saved.replaces, finished_on)
+
+  // A later date would put off a visit that's about to be missed.
   if finished_on > saved.recorded_on {
     fail calls.invalid(
       "This repair was recorded on {saved.recorded_on}, so it can't have been finished later.",

@@ -316,6 +316,13 @@ test "a miss can't be put off by a finish date that's after the day of recording
   })
 }
 
+test "a date that an earlier release put after the day of recording can stay, but not move there" {
+  details = details_of("Door", "tazi", "karim", finished_on: "2027-03-20")
+  saved = Repair { details, recorded_on: date("2027-03-01") }
+  expect check_corrected_date(State {}, saved, date(each("2027-03-20", "2027-03-01"))) succeeds
+  expect check_corrected_date(State {}, saved, date("2027-03-19")) fails _
+}
+
 test "a repair is fixed the day after its visit closes, even if its visits were ended"
     with scenarios, test_tabs {
   play(() => {

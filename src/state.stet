@@ -202,7 +202,8 @@ pub State is saved_state.Stored {
     has_true_days = repairs.all_changes(before.repairs, (_, old_repair, new_repair) => {
       repair = new_repair else return true
       repair.recorded_on == (old_repair?.recorded_on else today)
-        and (repair.retirement?.day == old_repair?.retirement?.day
+        and ((repair.retirement?.day == old_repair?.retirement?.day
+            and repair.retirement?.reason == old_repair?.retirement?.reason)
           or (repair.retirement?.day else today) == today)
     })
 

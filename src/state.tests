@@ -240,6 +240,9 @@ test "a repair is recorded, and its visits are ended, as of that day" {
     ..earlier,
     retirement: backdated,
   })) == rule
+
+  reworded = failed_repair().retirement.map(it => records.Retirement { ..it, reason: "It rose" })
+  expect broken_by_repair("step", Repair { ..failed_repair(), retirement: reworded }) == rule
 }
 
 test "a finish date isn't put after the day of recording" {
@@ -322,8 +325,8 @@ test "a replacement isn't dated before the work that it replaces" {
 test "a repair that has a replacement stands as failed" {
   rule = "a repair that has a replacement stands as failed"
   expect broken_by_repair("door", replacement_for(each("wall", "gate"))) == rule
-  demolished = records.Retirement { day: date("2027-05-25"), reason: "Demolished" }
-  freed = Repair { ..failed_repair(), retirement: each(none, some(demolished)) }
+  corrected = failed_repair().retirement.map(ended => records.Retirement { ..ended, cause: :other })
+  freed = Repair { ..failed_repair(), retirement: each(none, corrected) }
   expect broken_by_repair("step", freed) is none
   expect broken_by_repair("basin", freed) == rule
 }

@@ -1,6 +1,6 @@
 # Judged After the Rains
 
-A web app for the conservation office of a Moroccan old city. The office records plaster, timber and tile repairs. Architects review each one when it's new and again after every rainy season, and the workshop's head can reply. The app lists the visits that are due, charts how each workshop's repairs age, and ranks the workshops of a craft on repairs of the same age. The office can strike out a wrong record, which stays on show but no longer counts. NOTES.md has its rules, and the questions that are still open.
+A web app for the conservation office of a Moroccan old city. The office records plaster, timber and tile repairs. Architects review each one when it's new and again after every rainy season, and the workshop's head can reply. The app lists the visits that are due, charts how each workshop's repairs age, and ranks the workshops of a craft on repairs of the same age. It lists badly rated repairs for the office to follow up. Work that fails counts as lost at each later age, beside its workshop's average, and is tied to the repair that replaces it. The office can strike out a wrong record, which stays on show but no longer counts. NOTES.md has its rules, and the questions that are still open.
 
 ## Starting it
 It's written in Stet. Its tests and `stet run --watch` need Node 22.15 or later, and the tests of layout need Chromium.
@@ -20,11 +20,13 @@ The proofs take Stet's word for its store, and for who is signed in and in what 
 **Every change that the server can make** (src/state.stet)
 - Nobody rates a repair that they're on record as having commissioned. The record is the office's word, and names an account, whatever its address. So it doesn't stop someone who is invited twice and has a second account. The invitation form warns against that, and people can change their own address instead.
 - A review is written, changed or withdrawn only by its own architect, on a day when the repair has that age. Once the workshop has replied, it doesn't change.
-- A repair isn't deleted, and keeps its workshop, craft, finish date and commissioner, once it has been rated or a visit has closed on or after the day that it was recorded.
-- A repair's day of recording never changes, and neither that day nor the end of its visits can be backdated. Given these rules, and a clock that doesn't go back, a visit that has been missed stays missed and can't be rated (`misses_stay` in src/records.stet).
+- A repair isn't deleted, and keeps its workshop, craft, finish date and commissioner, once it has been rated or a visit has closed on or after the day that it was recorded, or while it stands as failed.
+- No repair is given a finish date after its day of recording. That day never changes, and neither that day nor the end of its visits can be backdated. Given these rules, and a clock that doesn't go back, a visit that has been missed stays missed and can't be rated (`misses_stay` in src/records.stet).
 - A struck-out repair never changes, nor do its reviews, photographs and replies. It bears the day that it was struck out, and the account that struck it.
+- A repair that has a replacement stands as failed, and so nobody may rate it (`replaced_is_never_rated` in src/access.stet). Only a new repair becomes a replacement, and never of a struck-out one. It's never given a finish date before the old one's, or before the old one's latest review.
+- A note is only ever added to a repair, in its author's name and with that day's date.
 - A review is first replied to on a later day than its own date.
-- Only the office changes workshops, repairs, who heads a workshop, or someone else's name. That includes striking out.
+- Only the office changes workshops, repairs, who heads a workshop, or someone else's name. That includes ending, watching, replacing and striking out.
 - Whoever replies has the role of head, and heads the workshop that made the repair.
 - Every reply has a review, every repair's and head's workshop exists, and no review has over four photographs.
 - A review's words and photographs, and a reply's words, are filed under the workshop that made the repair.
@@ -35,7 +37,10 @@ A server that refused everything would keep those too. So it's also proved that 
 - Each craft has one ranking for each age at which it has been rated. That counts each saved review of that age and craft once, apart from those of struck-out repairs, and nothing else.
 - It has each workshop that was rated at that age, once, and no other. The higher averages come first, and a place is one more than the number of workshops that did better.
 - A workshop's average is the mean of its rated repairs' own means, to the nearest hundredth, and its count is of those repairs. The average lies between its lowest and highest scores. If over 16 architects rate one visit, that repair's mean may first be rounded down, by less than 0.000002.
-- Each point on a workshop's line in a chart is its average at that very age, and every average has its point (site/src/chart.stet). Drawing each point over its own age, and leaving a gap at a missed age, is only tested.
+- A loss changes no average or place, since those come from the reviews alone.
+- A workshop's missed, lost and due visits are just those in the schedules of its own repairs in that craft, apart from struck-out ones. `League.ages` gives just the ages that have a rating or a loss.
+- A share lost is of those lost or rated, to the nearest percent with halves up (share/losses.stet). Picking out one age's counts for it, and wording it, is only tested.
+- Each point on a workshop's line in a chart is its average, or its share lost, at that very age, and each of those has its point (site/src/chart.stet). Drawing each point over its own age, leaving a gap, and marking losses, is only tested.
 
 **Visits,** given today's date (ages and visits in share/, and records and repairs in src/)
 - Work is new for just its first 30 days. After that it's rated only from May to October, at an age that fits its finish date, and a visit that has closed never reopens.
@@ -43,35 +48,43 @@ A server that refused everything would keep those too. So it's also proved that 
 - A visit has a score if, and only if, the repair was rated at that age, and the score is the average of those saved reviews alone.
 - A visit with no score is due while it's open, and missed once it has closed, unless it closed before the repair was recorded. A repair's schedule leaves none out, up to the next that's to come.
 - Once a repair's visits are ended, or it's struck out, it's never due and misses no more. Its schedule keeps those that were made or missed by then.
+- A visit is lost only if its repair stands as failed and isn't struck out, and it has opened, is unrated and hadn't closed before the ending. Given a clock that doesn't go back, every such visit is lost.
+- Each age has one outcome, so it's at most one of rated, missed and lost. No loss takes the place of a visit that was made or missed.
 - Each repair that the server sends has that whole schedule, from its own saved reviews, and the day and reason if it was struck out.
 
-**Who reads what** (access, repairs, reviews and feed in src/)
+**Needs attention** (src/attention.stet)
+- The list has just those of the reader's repairs that were scored 1 or 2 at their latest rated age, and aren't ended, struck out or covered by a note. A note covers its own age, down to the score that it was saved with, and earlier ages. That it's saved with the score that the office was shown is only tested.
+- The lowest score comes first, and then the oldest review that gives it.
+
+**Who reads what** (access, repairs, reviews, feed, attention and replacements in src/)
 - src/access.stet gives a workshop, a repair or a review to an architect, the office or a head of that workshop, and to nobody else.
 - Words and photographs are opened only for those people. The compiler checks that no other code can open them.
 - The lists of repairs, a repair's reviews and the feed have only entries for repairs that the reader may see. The lists of repairs, from which the visits that are due are drawn, have every one of those, and a repair's reviews have all of its own. That the feed leaves none out is only tested.
+- A repair's notes, all of them, go to just those who may read it. A link between a repair and its replacement leads to the other only for someone who may read that too. That they do get the link, with the right title, is only tested.
 
 Those proofs don't stop a new query from reading a repair or a score straight from its table, and they don't cover what a count or a refusal gives away. The leak tests below look for both.
 
 ## What's checked as it runs
 - Whoever heads a workshop has the role of head. This is checked at each change, since the prover can't follow the accounts.
+- A repair has one replacement at a time, which the store's index refuses to break.
 - No two workshops have the very same name, and each text, score and date fits its type.
 - The proved rules about changes are also checked at each change. When a new release starts, it checks `State.invariants` on the rows that it finds.
 
 ## What's only tested
 - Finding today's date in Morocco.
-- That no route tells a head another workshop's repair details, reasons for striking out, words or photographs, or whether it has replied, and that only the office learns an email address. src/access.tests plays each secret in two worlds and compares the replies, though not how long they take. Its first test reports that it learns nothing from to_do/counts, whose reply has no names, so that count has a test in two worlds.
-- The counts beside the links, and each workshop's missed visits in a ranking. src/model.tests compares these, the averages and what's refused with a plain model, on generated histories.
-- That the page marks a struck-out repair, and leaves it off the lists of visits and its workshop's faint lines. That a head is shown the day on which they can reply.
+- That no route tells a head another workshop's repair details, notes, reasons for ending or striking out, words or photographs, whether it has replied, or which of its repairs is linked to theirs, and that only the office learns an email address. src/access.tests plays each secret in two worlds and compares the replies, though not how long they take. Its first test reports that it learns nothing from to_do/counts, whose reply has no names, so that count has a test in two worlds.
+- The counts beside the links. src/model.tests compares these, the averages, the losses, what needs attention and what's refused with a plain model, on generated histories.
+- That the page marks a failed repair and a place that has losses. That it marks a struck-out repair, and leaves it off the lists of visits and its workshop's faint lines. That a head is shown the day on which they can reply.
 - Changing an address: that it takes the password and the mailed code, keeps the account, tells the old address, and doesn't give away an address that's in use.
-- That actions survive crashes, lost replies and people acting at once. Each of six races is run many times, which isn't every order.
+- That actions survive crashes, lost replies and people acting at once. Each of eight races is run many times, which isn't every order.
 - That the screens fit a phone 390 pixels wide, with a long word in each text (src/phone.tests).
-- That repairs from an earlier release count as recorded on their finish date.
+- That repairs from an earlier release count as recorded on their finish date, that their endings count as another cause, and that a finish date which would now be refused can stay.
 - That a workshop's name is taken however it's typed, that a valid correction to a repair is accepted, and that a review is redated only when it changes.
 - The rest of the page, and all that concerns accounts.
-- A register of 2,000 repairs, and a photograph of 10 MB (test/full_size.py).
+- A register of 2,000 repairs, of which 399 are followed up, and a photograph of 10 MB (test/full_size.py).
 
 ## Finding your way
-- share/ has the calendar, the scores and the ranking, as plain functions that both sides use.
+- share/ has the calendar, the scores, the losses and the ranking, as plain functions that both sides use.
 - src/ is the server. Start with records.stet, state.stet and access.stet. Each feature then has a file, with its tests beside it.
 - site/ is the page, which starts in site/src/app.stet. It's in English, and takes text in any script.
 
@@ -83,6 +96,6 @@ Stet's pages are experimental, and `stet doc KNOWN.pages` lists their known bugs
 For a hosting service, run `stet release --verify --target x86_64-linux-gnu` and then `stet deploy docker`, which adds a Dockerfile and out/backup. Ship everything in out/, and give it these settings. `stet doc DEPLOY BACKUPS` has the rest.
 - HOST=0.0.0.0 serves other machines, and PORT is 8080 by default. HOSTS lists the names that people call it by, separated by commas, such as notes.example.com or a router's nas.lan or nas.fritz.box. The server refuses any other, apart from an address or a local name such as localhost.
 - STET_BEHIND_PROXY=https says that a proxy in front of it handles TLS. With no proxy, as on a local network, set it to `none`. Passwords and cookies then travel unencrypted.
-- DATA is the folder that it saves in, which has to be on a disk that lasts. After the first start, set DATA_THERE=1, so that it won't start empty if that disk is missing. Back it up with `out/backup --from FOLDER --to NEW_FOLDER`, and never with cp. Do that before an upgrade too: a release from before repairs could be struck out won't open this one's data.
+- DATA is the folder that it saves in, which has to be on a disk that lasts. After the first start, set DATA_THERE=1, so that it won't start empty if that disk is missing. Back it up with `out/backup --from FOLDER --to NEW_FOLDER`, and never with cp. Do that before an upgrade too: a release from before endings had causes won't open this one's data.
 - ADMIN_EMAIL and ADMIN_PASSWORD add the office's first account. Use an address that's yours, since its mail can reset the password. If nobody in the office can sign in, a new address adds another. Anyone in the office can demote or disable anyone else.
 - SMTP is the mail relay's HOST:PORT, and SMTP_LOGIN is user:password@HOST if it needs a login. MAIL_FROM is the sender's address, and SITE_URL is where a mail's links lead. Nobody can be invited or change their address without these.

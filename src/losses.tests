@@ -253,11 +253,15 @@ test "a loss is shown even if nothing has ever been rated" {
   play(() => {
     var cast = Cast()
     cast.end_as_failed(cast.commission("Door"))
+    bennani = add_workshop(cast.office, "Bennani")
+    _ = cast.commission("Pool", by: bennani)
     cast.skip_to("2027-05-01")
     tab = cast.driss.open_tab("/")
     expect tab.is_visible("Tile after 1 rainy season") and tab.texts(age_choices) == ["1 season"]
-    expect shown(tab, unranked) == "Tazi, 1 of 1 lost (100%)"
+    expect shown(tab, unranked) == "Tazi, 1 of 1 lost (100%), Bennani, 1 still due"
     tab.click("Workshop")
     expect shown(tab, places) == "After 1 rainy season, No rating, so no place, 1 of 1 lost (100%)"
+    expect shown(cast.office.open_tab("/workshops/{bennani}"), places)
+      == "After 1 rainy season, No rating, so no place, 1 still due"
   })
 }

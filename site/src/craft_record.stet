@@ -39,6 +39,8 @@ pub view CraftRecord(contender: Contender, league: League, listed: List<ListedRe
         />
         <Places contender={contender} league={league}/>
       </div>
+    } else if league.ages().any(age => contender.due.has(age)) {
+      <Places contender={contender} league={league}/>
     }
   </div>
 }

@@ -3,9 +3,7 @@
 ## Open questions
 Each says what the app does until the owner decides otherwise. They keep the numbers that tickets know them by.
 
-14. **Should taking back a failure leave a trace?** It doesn't. Unless the repair has a replacement, the office can correct its cause or resume its visits, and its losses then leave every ranking with no record that they were there. The alternative is to keep each change on the repair's screen, with its day and author, as a note is kept.
-
-15. **Which review is "the oldest such review" under Needs attention?** The oldest that gives the repair's lowest score. So a repair with a 2 from May and a 1 from July waits from July. The alternative is its oldest 1 or 2.
+16. **Should renaming a quarter reach struck-out repairs?** It doesn't. The ticket renames "the repairs" in a quarter, but a struck-out repair never changes, and that rule comes first. So it keeps the old spelling, which stays in the Quarter filter on Repairs, though not on Visits. The alternative is to let that rule allow a change of quarter.
 
 ## Rules that must always hold
 - An architect never rates a repair that they commissioned, under whatever address their account has.
@@ -19,7 +17,9 @@ Each says what the app does until the owner decides otherwise. They keep the num
 - At any age a repair counts as at most one of rated, missed and lost. A loss is never a score: it changes no average or place, and hides no miss.
 - A repair has one replacement at a time. While it has one it stands as failed and can't be rated, so fresh work is never judged at the old work's age.
 - A struck-out repair never changes, nor do its reviews, photographs and replies, and it counts in no ranking.
-- Only the office records workshops, repairs and replacements, ends a repair's visits, keeps watching it or strikes it out, and says who heads a workshop.
+- Renaming a quarter changes nothing but quarters' names: no score, place, visit, loss, note or link.
+- A rename is saved whole or not at all.
+- Only the office records workshops, repairs and replacements, ends a repair's visits, keeps watching it or strikes it out, renames a quarter, and says who heads a workshop.
 - Only a head of the workshop that made a repair can reply to its reviews, and a reply always has its review.
 - A review is never first replied to on the day that it's dated.
 - Only its owner changes an account's address, with their password and a code that was mailed to the new one.
@@ -31,7 +31,7 @@ Nobody joins by themselves, and a visitor sees only the sign-in form. The office
 
 | Role | Sees | Does |
 |-|-|-|
-| Office | Everything, including email addresses | Invites people, records workshops and repairs, follows up those that need attention, and strikes out a wrong one. It can't rate or reply |
+| Office | Everything, including email addresses | Invites people, records workshops and repairs, renames quarters, follows up those that need attention, and strikes out a wrong one. It can't rate or reply |
 | Architect | Every workshop, repair, review and ranking | Rates the repairs that others commissioned |
 | Workshop head | The rankings, and their own workshop's repairs and reviews | Replies to those reviews |
 
@@ -54,14 +54,15 @@ Nobody joins by themselves, and a visitor sees only the sign-in form. The office
 - A repair is recorded once it's finished, with a date from 1950 on. Its commissioner is an architect or someone in the office when they're named, and stays on record if their role changes.
 - A visit that closed before its repair was recorded isn't missed. It shows as "Before it was recorded", is in no missed list or count, and fixes nothing. Repairs that were saved before that day was kept count as recorded on the finish date that they had then.
 - Correcting a finish date doesn't move the day of recording. So if a visit would have closed since that day, the repair has missed it, and is fixed at once.
-- A repair needs attention if any architect scored it 1 or 2 at its latest rated age, unless it's ended or struck out. The lowest score comes first, then the oldest review, and then the repair that was recorded first. Only the office has a count of them.
+- A repair needs attention if any architect scored it 1 or 2 at its latest rated age, unless it's ended or struck out. The lowest score comes first, then the oldest review that gives that score, and then the repair that was recorded first. Only the office has a count of them.
 - "Keep watching" takes a note of up to 2,000 characters, and is only for a repair that's on that list. The repair then stays off it unless it has a lower score at that age than the one that was watched, or a 1 or 2 at a later age. So withdrawing the review that was watched doesn't bring back an earlier age's.
 - Whoever reads a repair sees every note, with its day and author. A note can't be changed, and goes only if its repair is deleted.
 - The office can end the visits to a repair that's no longer there, with a reason and a cause that its workshop sees: "The work failed" or "Another cause". It's then neither due nor missed, and its ratings still count. Endings from before there were causes count as another cause, and correcting a cause keeps the day.
-- Resuming a repair's visits undoes its failure, and any visit that closed meanwhile shows as missed.
+- Resuming a repair's visits undoes its failure, and any visit that closed meanwhile shows as missed. Neither that nor correcting a cause leaves a trace of the failure or its losses.
 - A failed repair is lost at each age whose visit has opened by today, has no rating, and hadn't closed before the day of the ending. A struck-out repair is never lost, and the lists mark it only as struck out.
 - A workshop's share lost at an age is of its repairs that were lost or rated then, to the nearest percent with halves up. It's shown even when it's 0%, and not at all where nothing was lost or rated. "Still due" counts the visits at that age that are open today and unrated.
 - A place is marked where there are losses at that age, and so is its point in the chart. A workshop with only losses has no place. An age with only losses can be chosen, but the rankings open on one only if nothing in that craft has been rated.
+- On Workshops, a star is marked as its place is, and an age with only losses shows as lost, even while other visits are still due. Either has the share lost in its tip.
 - The office can record a replacement, by any workshop, for a failed repair that isn't struck out. It's a new repair, whose finish date can't be before the old one's finish date or latest review, even if the old one has since been struck out.
 - While a repair has a replacement, it can't be resumed or have its cause changed, and its losses go on counting. Deleting or striking out the replacement frees it. A struck-out replacement still shows what it was recorded as replacing.
 - A repair and its replacement link to each other. A head whose workshop made just one of them is told only that the other is another workshop's.
@@ -70,3 +71,7 @@ Nobody joins by themselves, and a visitor sees only the sign-in form. The office
 - Someone who is invited under a second address gets a second account, which the app can't tell is theirs. The invitation form warns against that.
 - No two workshops share a name, whatever its capitals, spacing or unseen marks. Accents do count. One that has a repair or a head can't be deleted.
 - A workshop may have several heads, but a person heads one workshop, and loses it if their role changes.
+- A quarter is in use if a workshop is in it, or a repair that isn't struck out. It's matched exactly as it was saved, so capitals, accents and spaces all count.
+- The office can rename a quarter that's in use, to any other name of up to 100 characters that isn't blank. Its workshops and repairs take the new name, even those that are rated, ended or fixed, and the office is told how many. It's also told how many struck-out repairs kept the old one. The old spelling isn't remembered, and may be typed again.
+- If the new name is in use, the two quarters become one, and the form says so first. A rename is refused if the old name has meanwhile gone out of use, or if the new one has come into use and the form hadn't yet said so.
+- The Quarter field for a repair or a workshop suggests the names in use that contain what's been typed, whatever their capitals and accents, up to 100 at a time. It takes any other name too.

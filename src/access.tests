@@ -221,7 +221,7 @@ fn pry(outsiders: [TestClient], guess: Entry) {
 // too.
 const refused_to_architects = """
   /_calls/people/* /_calls/replies/* /_calls/repairs/* /_calls/retiring/* /_calls/workshops/*
-  /_calls/attention/* /_calls/replacements/*
+  /_calls/attention/* /_calls/replacements/* /_calls/quarters/*
   except /_calls/repairs/list /_calls/repairs/get /_calls/repairs/by_workshop
   /_calls/workshops/list /_calls/workshops/get /_calls/attention/list /_calls/attention/notes
   /_calls/replacements/links
@@ -260,6 +260,7 @@ fn set_up_users(name: Str) -> Customer {
       "/_calls/attention/watch",
       "/_calls/people/*",
       "/_calls/photos/*",
+      "/_calls/quarters/*",
       "/_calls/repairs/add",
       "/_calls/repairs/commissioners",
       "/_calls/repairs/update",

@@ -8,6 +8,7 @@ import ./attention
 import ./feed
 import ./people
 import ./photos
+import ./quarters
 import ./rankings
 import ./repairs
 import ./replacements
@@ -32,6 +33,7 @@ pub fn add(edit router: backend.Router) {
   attention.add_routes(edit router)
   feed.add_routes(edit router)
   people.add_routes(edit router)
+  quarters.add_routes(edit router)
   rankings.add_routes(edit router)
   repairs.add_routes(edit router)
   replacements.add_routes(edit router)

@@ -1,12 +1,17 @@
 import calls { Edit }
-import server/scenarios { TestClient, kill, start }
+import test_tabs { BrowserTab, css }
+import server/scenarios { TestClient, kill, start, wait }
+import ./account { signed_in }
+import ./attention { watch_first }
 import ./cast { Cast, SmallCast, race, rate, reviews_of }
 import ./main { play }
 import ./people { id_of }
 import ./records { Details, Profile }
 import ./repairs { details_of }
 import ./reviews { Opinion }
-import ./workshops
+import ./workshops { add_workshop }
+import ./replacements
+import ./rankings
 
 with scenarios
 
@@ -156,5 +161,187 @@ test "a correction that's sent with a rename never brings the old name back" {
     title = if statuses[1] == 200 { "Gate" } else { "Door" }
     expect office.send(Server.repairs.get(door)).entry.details
       == Details { ..saved, title, quarter: "Blida" }
+  })
+}
+
+// ## Through the page
+
+const merge_warning = css("dialog .alert")
+
+fn open_rename_form(office: TestClient) -> BrowserTab {
+  tab = office.open_tab("/repairs")
+  tab.click("Rename a quarter")
+  tab
+}
+
+fn fill_in(tab: BrowserTab, old_name: Str, new_name: Str) {
+  tab.type("Quarter to rename", old_name)
+  tab.type("New name", new_name)
+}
+
+// Renames it in a new tab, and returns what the office is then told.
+fn rename_on_page(office: TestClient, old_name: Str, new_name: Str) -> Text {
+  tab = open_rename_form(office)
+  fill_in(tab, old_name, new_name)
+  tab.click("Rename")
+  tab.texts(css(".toast > span")).join(" ")
+}
+
+// What the Quarter filter on Visits offers, with its counts, and how many rows this choice gives.
+fn due_in(architect: TestClient, quarter: Str) -> (List<Text>, Int) {
+  tab = architect.open_tab("/visits")
+  tab.click(css("main button:not(th *)", showing: "Quarter"))
+  offered = tab.texts(css("[popover] label"))
+  tab.click(css("[popover] label", showing: quarter))
+  (offered, tab.count(css("td .row-link")))
+}
+
+test "three spellings become one, so that a walk leaves no repair out" with test_tabs {
+  play(() => {
+    cast = Cast()
+    move_workshop(cast.office, cast.tazi, "Talâa Kbira")
+    for (quarter, count) in [("Talaa Kebira", 2), ("Talâa Kbira", 3), ("talaa kebira", 1)] {
+      _ = record_in(cast, quarter, count: count)
+    }
+
+    tab = open_rename_form(cast.office)
+    expect tab.texts(css("dialog option"))
+      == ["Choose…", "“Talaa Kebira”", "“talaa kebira”", "“Talâa Kbira”"]
+    for unmerged in ["Talâa Kbira", "TALAA KEBIRA"] {
+      fill_in(tab, "Talâa Kbira", unmerged)
+      expect tab.count(merge_warning) == 0
+    }
+
+    tab.type("New name", "Talaa Kebira")
+    expect tab.texts(merge_warning)
+      == ["That name is already in use, so the two quarters will become one. This can't be undone."]
+    tab.click("Rename")
+    expect tab.is_visible("3 repairs and 1 workshop were changed.")
+      and tab.count(css("dialog")) == 0
+    expect due_in(cast.salma, "Talaa Kebira") == (["talaa kebira 1", "Talaa Kebira 5"], 5)
+
+    expect rename_on_page(cast.office, "talaa kebira", "Talaa Kebira")
+      == "1 repair and 0 workshops were changed."
+    expect due_in(cast.salma, "Talaa Kebira") == (["Talaa Kebira 6"], 6)
+  })
+}
+
+test "a rename reaches rated and ended repairs, and leaves their scores, notes and links"
+    with test_tabs {
+  play(() => {
+    cast = cast_in_batha()
+    bennani = add_workshop(cast.office, "Bennani")
+    move_workshop(cast.office, bennani, "Batha")
+    [good, watched, failed] = record_in(cast, "Blida", count: 3) else never
+    for (id, score) in [(good, 4), (watched, 2)] { rate(cast.salma, id, 0, score) }
+    watch_first(cast.office, "Blida is damp.")
+    cast.end_as_failed(failed)
+    redone = Details {
+      ..details_of("Blida gate", bennani, id_of(cast.office, "admin"), finished_on: "2027-03-01"),
+      building: "Blida",
+      quarter: "Blida",
+      notes: "Enter from Blida.",
+    }
+
+    gate = cast.office.send(Server.replacements.add(cast.seen(failed), redone))
+    leagues = cast.office.send(Server.rankings.leagues())
+    expect rename_on_page(cast.office, "Blida", "البليدة")
+      == "4 repairs and 0 workshops were changed."
+    expect cast.seen(gate).value.details == Details { ..redone, quarter: "البليدة" }
+    expect cast.office.send(Server.rankings.leagues()) == leagues
+    expect cast.office.send(Server.attention.list()).is_empty()
+
+    tab = cast.office.open_tab("/")
+    expect tab.texts(css("main .name, main .losses, main .average"))
+      == ["Tazi", "1 of 3 lost (33%)", "3.00", "Bennani", "1 still due"]
+    for (id, words) in [
+      (watched, "Blida is damp."),
+      (failed, "It was replaced by Blida gate (Bennani)."),
+      (gate, "It replaces Door (Tazi)."),
+    ] {
+      tab.visit("/repairs/{id}")
+      expect tab.is_visible(words)
+    }
+
+    expect cast.driss.open_tab("/repairs").count(css("td", text: "البليدة")) == 3
+  })
+}
+
+test "only the office is offered a rename, and its form says why a name is refused" with test_tabs {
+  play(() => {
+    cast = cast_in_batha()
+    _ = record_in(cast, "Blida")
+    for outsider in [cast.salma, cast.driss] {
+      shown = outsider.open_tab("/repairs")
+      expect shown.is_visible("Door") and not shown.is_visible("Rename a quarter")
+    }
+
+    tab = open_rename_form(cast.office)
+    for (name, reason) in [
+      (" ", "Fill this in, in up to 100 characters."),
+      ("M".repeat(101), "Fill this in, in up to 100 characters."),
+      ("Blida", "Enter a name that differs from the old one."),
+    ] {
+      fill_in(tab, "Blida", name)
+      tab.click("Rename")
+      expect tab.texts(css(".field-error")) == [reason]
+    }
+
+    expect saved_quarters(cast.office) == ["Blida", "Batha"]
+  })
+}
+
+test "a second tab is refused a quarter that the first has renamed" with test_tabs {
+  play(() => {
+    cast = cast_in_batha()
+    _ = record_in(cast, "Blida")
+    (second, has_begun) = (open_rename_form(cast.office), each(false, true))
+    if has_begun { fill_in(second, "Blida", "El Blida") }
+    expect rename_on_page(cast.office, "Blida", "Lablida")
+      == "1 repair and 0 workshops were changed."
+    wait(5s)
+    if not has_begun { fill_in(second, "Blida", "El Blida") }
+    second.click("Rename")
+    expect second.texts(css(".field-error"))
+      == ["That quarter is no longer in use. It may have been renamed since you opened this form."]
+    expect saved_quarters(cast.office) == ["Lablida", "Batha"]
+
+    second.type("Quarter to rename", "Lablida")
+    second.click("Rename")
+    expect saved_quarters(cast.office) == ["El Blida", "Batha"]
+  })
+}
+
+test "the form warns of a merge if the new name comes into use while it's open" with test_tabs {
+  play(() => {
+    cast = cast_in_batha()
+    tab = open_rename_form(cast.office)
+    fill_in(tab, "Batha", "Rcif")
+    _ = record_in(cast, "Rcif")
+    wait(5s)
+    expect tab.count(merge_warning) == 1
+    tab.click("Rename")
+    expect tab.is_visible("0 repairs and 1 workshop were changed.")
+  })
+}
+
+test "a spelling with a space at its end can be chosen, and struck-out repairs are reported"
+    with test_tabs {
+  play(() => {
+    cast = cast_in_batha()
+    [struck, _] = record_in(cast, "Batha ", count: 2) else never
+    cast.office.send(Server.repairs.strike_out(cast.seen(struck), "Recorded twice"))
+    expect rename_on_page(cast.office, "Batha ", "Batha")
+      == "1 repair and 0 workshops were changed. 1 struck-out repair kept the old name."
+    expect saved_quarters(cast.office) == ["Batha ", "Batha", "Batha"]
+  })
+}
+
+test "an empty register has no quarter to rename" with test_tabs {
+  play(() => {
+    tab = open_rename_form(signed_in("admin"))
+    expect tab.is_visible("No quarter is in use yet.")
+    tab.click("Close")
+    expect tab.count(css("dialog")) == 0
   })
 }

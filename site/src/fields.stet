@@ -7,6 +7,14 @@ pub view LongField(label: Str, ...textarea) {
   <div><label>{label} <textarea dir="auto" rows="3" ...></textarea></label></div>
 }
 
+pub view Choice(label: Str, children: view(), ...select) {
+  <div>
+    <label>
+      {label} <select required ...><option value="">"Choose…"</option> children()</select>
+    </label>
+  </div>
+}
+
 pub view FormButtons(label: Str, on.cancel) {
   <footer>
     <button class="primary">{label}</button>

@@ -7,7 +7,7 @@ import ../../src/records { Details, Work }
 import ../../src/repairs { Commissioner }
 import ../../src/replacements
 import ../../src/workshops { ListedWorkshop }
-import ./fields { Field, FormButtons, LongField }
+import ./fields { Choice, Field, FormButtons, LongField }
 import ./layout { Shell }
 import ./strike { StrikeNotice }
 
@@ -175,12 +175,4 @@ view WorkFields(
       "Whoever commissioned a repair can never rate it. These four facts are fixed once it's been rated or has failed, or its next visit has closed."
     }
   </p>
-}
-
-view Choice(label: Str, children: view(), ...select) {
-  <div>
-    <label>
-      {label} <select required ...><option value="">"Choose…"</option> children()</select>
-    </label>
-  </div>
 }

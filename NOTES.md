@@ -75,3 +75,4 @@ Nobody joins by themselves, and a visitor sees only the sign-in form. The office
 - The office can rename a quarter that's in use, to any other name of up to 100 characters that isn't blank. Its workshops and repairs take the new name, even those that are rated, ended or fixed, and the office is told how many. It's also told how many struck-out repairs kept the old one. The old spelling isn't remembered, and may be typed again.
 - If the new name is in use, the two quarters become one, and the form says so first. A rename is refused if the old name has meanwhile gone out of use, or if the new one has come into use and the form hadn't yet said so.
 - The Quarter field for a repair or a workshop suggests the names in use that contain what's been typed, whatever their capitals and accents, up to 100 at a time. It takes any other name too.
+- What's typed in a repair's form stays on that device, for that account, until it's saved or canceled, or for six months.

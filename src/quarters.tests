@@ -345,3 +345,110 @@ test "an empty register has no quarter to rename" with test_tabs {
     expect tab.count(css("dialog")) == 0
   })
 }
+
+// ## Suggestions
+
+const suggestions = css("[role=option]")
+
+test "the form for a repair suggests the new name, and still takes the old one" with test_tabs {
+  play(() => {
+    cast = cast_in_batha()
+    move_workshop(cast.office, add_workshop(cast.office, "Bennani"), "Batha")
+    expect rename_on_page(cast.office, "Batha", "Bou Jeloud")
+      == "0 repairs and 2 workshops were changed."
+
+    tab = cast.office.open_tab("/repairs/new")
+    tab.type("Quarter", "B")
+    expect tab.texts(suggestions) == ["Bou Jeloud"]
+    for (field, typed) in [
+      ("Quarter", "Batha"),
+      ("What was repaired", "Door"),
+      ("Building", "Dar Adiyel"),
+      ("Workshop", cast.tazi),
+      ("Craft", "tile"),
+      ("Finished on", "2027-02-25"),
+      ("Commissioned by", cast.karim_id),
+    ] {
+      tab.type(field, typed)
+    }
+
+    tab.click("Save")
+    expect saved_quarters(cast.office) == ["Batha", "Bou Jeloud", "Bou Jeloud"]
+  })
+}
+
+test "a suggestion is found whatever its capitals and accents, and is saved just as it's spelled"
+    with test_tabs {
+  play(() => {
+    cast = cast_in_batha()
+    door = record_in(cast, "Rcif")[0]
+    for quarter in ["Talâa Kbira ", "Talaa Kebira"] { _ = record_in(cast, quarter) }
+
+    tab = cast.office.open_tab("/repairs/{door}/edit")
+    tab.type("Quarter", "talaa ")
+    expect tab.texts(suggestions) == ["Talaa Kebira", "Talâa Kbira"]
+    tab.click(css("[role=option]", showing: "Kbira"))
+    tab.click("Save")
+    expect cast.seen(door).value.details.quarter == "Talâa Kbira "
+
+    // Enter sends what was typed, and doesn't take a suggestion in its place.
+    tab.visit("/workshops/{cast.tazi}")
+    tab.click("Edit")
+    tab.type("Quarter", "Talaa")
+    expect tab.texts(suggestions) == ["Talaa Kebira", "Talâa Kbira"]
+    tab.press("enter")
+    expect cast.office.send(Server.workshops.get(cast.tazi)).profile.quarter == "Talaa"
+  })
+}
+
+test "the Quarter field says why a name is refused, and follows a rename while it's open"
+    with test_tabs {
+  play(() => {
+    cast = cast_in_batha()
+    door = record_in(cast, "Blida")[0]
+    tab = cast.office.open_tab("/repairs/{door}/edit")
+    _ = rename_as(cast.office, "Blida", "Lablida")
+    wait(5s)
+    expect tab.value("Quarter") == "Lablida"
+
+    tab.type("Quarter", "M".repeat(101))
+    tab.click("Save")
+    expect tab.texts(css(".field-error")) == ["Fill this in, in up to 100 characters."]
+    expect tab.is_focused("Quarter") and saved_quarters(cast.office) == ["Lablida", "Batha"]
+  })
+}
+
+test "each repair form's typing outlasts a suggestion and a reload, but not Cancel" with test_tabs {
+  play(() => {
+    cast = cast_in_batha()
+    door = record_in(cast, "Blida")[0]
+    cast.end_as_failed(door)
+    address = each("/repairs/new", "/repairs/{door}/edit", "/repairs/{door}/replace")
+    tab = cast.office.open_tab(address)
+    untouched = ["Building", "Quarter"].map(field => tab.value(field))
+    tab.type("Building", "Fondouk")
+    tab.type("Quarter", "bat")
+    tab.click(suggestions)
+    tab.reload()
+    expect ["Building", "Quarter"].map(field => tab.value(field)) == ["Fondouk", "Batha"]
+
+    tab.click("Cancel")
+    tab.visit(address)
+    expect ["Building", "Quarter"].map(field => tab.value(field)) == untouched
+  })
+}
+
+test "a correction that was begun before a rename doesn't bring the old name back" with test_tabs {
+  play(() => {
+    cast = cast_in_batha()
+    door = record_in(cast, "Blida")[0]
+    tab = cast.office.open_tab("/repairs/{door}/edit")
+    tab.type("Building", "Fondouk")
+    tab.click("Repairs")
+    _ = rename_as(cast.office, "Blida", "Lablida")
+    tab.visit("/repairs/{door}/edit")
+    tab.click("Save")
+    saved = cast.seen(door).value.details
+    expect saved.building == "Fondouk" and saved.quarter == "Lablida"
+  })
+}

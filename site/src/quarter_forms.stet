@@ -1,8 +1,39 @@
-// The dialog in which the office renames a quarter.
+// The field in which the office types a quarter, and the dialog in which it renames one.
+import editing { Draft }
+import text_search
+import widgets/combobox { Combobox }
 import widgets/dialog { Dialog }
 import widgets/toasts
 import ../../src/quarters { Renamed }
+import ../../src/records { Name }
 import ./fields { Choice, Field, FormButtons }
+
+// The list draws every option that it's given. Typing narrows it to any of the rest.
+const most_suggestions = 100
+
+// Once this has been used, a form gets its typing back after a reload only if it has an Autosave.
+pub view QuarterField(edit quarter: Draft<Name>) {
+  live in_use = Server.quarters.in_use()
+  live matches =
+    (@in_use else []).filter(name => text_search.contains(name, @quarter.text().trim()))
+
+  <div class="quarter">
+    <label for="quarter">"Quarter"</label>
+    <Combobox
+      id="quarter"
+      dir="auto"
+      required
+      form-part={edit @quarter}
+      text={@quarter.text()}
+      options={@matches[..min(@matches.size, most_suggestions)]}
+      no_options=""
+      on.input={editing.enter(edit @quarter, value)}
+      on.pick={@quarter.set(value)}
+    >
+      view row(name) { <bdi>{name}</bdi> }
+    </Combobox>
+  </div>
+}
 
 pub view RenameQuarterDialog(on.close) {
   live in_use = Server.quarters.in_use()
@@ -29,6 +60,7 @@ view RenameForm(in_use: List<Text>, on.close) {
     return
   }
   <p>"Its repairs and workshops take the new name, apart from repairs that are struck out."</p>
+
   // allow(unchecked-edit): both fields start blank, and the server checks each name as it saves.
   <form
     on.submit={

@@ -1,5 +1,6 @@
 // The screens on which the office records a repair or a replacement, and corrects one.
 import calls
+import drafts
 import editing { Draft }
 import router
 import ../../share/crafts { Craft }
@@ -7,8 +8,9 @@ import ../../src/records { Details, Work }
 import ../../src/repairs { Commissioner }
 import ../../src/replacements
 import ../../src/workshops { ListedWorkshop }
-import ./fields { Choice, Field, FormButtons, LongField }
+import ./fields { Choice, Field, LongField }
 import ./layout { Shell }
+import ./quarter_forms { QuarterField }
 import ./strike { StrikeNotice }
 
 view NewRepairScreen() at "/repairs/new" in Shell {
@@ -39,7 +41,8 @@ view NewRepairScreen() at "/repairs/new" in Shell {
     >
       <DescriptionFields details={edit @draft}/>
       <WorkFields work={edit @draft.work} register={@register} commissioners={@commissioners}/>
-      <FormButtons label="Save" on.cancel={router.push("/repairs")}/>
+      <drafts.Autosave name="repair"/>
+      <DraftButtons on.cancel={router.push("/repairs")}/>
     </form>
   }
 }
@@ -78,7 +81,8 @@ view ReplacementScreen(id: Text) at "/repairs/{id}/replace" in Shell {
   >
     <DescriptionFields details={edit @draft}/>
     <WorkFields work={edit @draft.work} register={@register} commissioners={@commissioners}/>
-    <FormButtons label="Save" on.cancel={router.push("/repairs/{id}")}/>
+    <drafts.Autosave name="replacement"/>
+    <DraftButtons on.cancel={router.push("/repairs/{id}")}/>
   </form>
 }
 
@@ -130,7 +134,8 @@ view EditRepairScreen(id: Text) at "/repairs/{id}/edit" in Shell {
       commissioners={@offered}
       is_fixed={@repair.is_fixed}
     />
-    <FormButtons label="Save" on.cancel={router.push("/repairs/{id}")}/>
+    <drafts.Autosave name="correction"/>
+    <DraftButtons on.cancel={router.push("/repairs/{id}")}/>
   </form>
 }
 
@@ -143,7 +148,7 @@ view DescriptionFields(edit details: Draft<Details>) {
   />
   <div class="pair">
     <Field label="Building" value={edit @details.building} required/>
-    <Field label="Quarter" value={edit @details.quarter} required/>
+    <QuarterField quarter={edit @details.quarter}/>
   </div>
   <LongField label="Materials, methods and access (optional)" value={edit @details.notes}/>
 }
@@ -175,4 +180,20 @@ view WorkFields(
       "Whoever commissioned a repair can never rate it. These four facts are fixed once it's been rated or has failed, or its next visit has closed."
     }
   </p>
+}
+
+// Cancel resets the form, or its Autosave would bring the draft back.
+view DraftButtons(on.cancel) {
+  <footer>
+    <button class="primary">"Save"</button>
+    <button
+      type="button"
+      on.click={
+        form.reset()
+        on.cancel()
+      }
+    >
+      "Cancel"
+    </button>
+  </footer>
 }

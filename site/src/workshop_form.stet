@@ -5,6 +5,7 @@ import widgets/dialog { Dialog }
 import ../../src/records { Profile }
 import ../../src/workshops
 import ./fields { Field, FormButtons, LongField }
+import ./quarter_forms { QuarterField }
 
 pub view NewWorkshopDialog(on.close) {
   var draft = Draft<Profile>.blank()
@@ -47,6 +48,6 @@ pub view EditWorkshopDialog(id: Text, profile: Profile, on.close) {
 
 view WorkshopFields(edit workshop: Draft<Profile>) {
   <Field label="Name" value={edit @workshop.name} required autofocus/>
-  <Field label="Quarter" value={edit @workshop.quarter} required/>
+  <QuarterField quarter={edit @workshop.quarter}/>
   <LongField label="About the workshop (optional)" value={edit @workshop.notes}/>
 }

@@ -100,7 +100,3 @@ pub fn League.tally_of(self, contender: Contender, age: Age) -> Tally {
     due: contender.due.count(it => it == age),
   }
 }
-
-pub fn League.has_contender(self, workshop_id: Str) -> Bool {
-  @contenders.any(it => it.id == workshop_id)
-}

@@ -1,7 +1,7 @@
 // Repairs that have failed, and the visits that they lose.
 import calls { Edit }
 import test_tabs { BrowserTab, css }
-import server/scenarios
+import server/scenarios { TestClient }
 import ../share/ages { date }
 import ../share/visits { Outcome }
 import ./cast { Cast, rate }
@@ -263,5 +263,61 @@ test "a loss is shown even if nothing has ever been rated" {
     expect shown(tab, places) == "After 1 rainy season, No rating, so no place, 1 of 1 lost (100%)"
     expect shown(cast.office.open_tab("/workshops/{bennani}"), places)
       == "After 1 rainy season, No rating, so no place, 1 still due"
+  })
+}
+
+// ## On Workshops
+
+// Each star on the reader's cards, with any mark, and its tip.
+fn card_stars(reader: TestClient) -> List<Text> {
+  tab = reader.open_tab("/workshops")
+  var found = List<Text>()
+  for card in 1..=tab.count(css(".cards > li")) {
+    strip = ".cards > :nth-child({card}) .strip"
+    for at in 1..=tab.count(css("{strip} > *")) {
+      star = "{strip} > :nth-child({at})"
+      found.push(
+        "{tab.texts(css("{star} > *")).join("")} {tab.attribute(css(star), "data-tip") else ""}"
+      )
+    }
+  }
+
+  found
+}
+
+test "a workshop's card marks a star that has losses, and shows an age with only losses as lost" {
+  play(() => {
+    var cast = Cast()
+    ids = one_bad_season(edit cast)
+    end_the_bad_ones(edit cast, ids)
+    cast.skip_to("2028-05-01")
+    unrated: Text = "– When new: no rating"
+    bennanis: List<Text> = [unrated, "4 After 1 rainy season: 4.00"]
+    tazis: List<Text> = [unrated, "2.3 After 1 rainy season: 2.33"]
+    expect card_stars(cast.salma)
+      == bennanis + tazis + ["× After 2 rainy seasons: no rating, with 2 of 2 lost (100%)"]
+
+    cast.skip_to("2028-05-10")
+    rate(cast.salma, ids[0], 2, 5)
+    tip = "After 2 rainy seasons: 5.00, with 2 of 3 lost (67%)"
+    expect card_stars(cast.salma) == bennanis + tazis + ["5† {tip}"]
+    expect card_stars(cast.driss) == tazis + ["5† {tip}"]
+    expect cast.office.open_tab("/workshops").attribute(css(".strip .loss-mark"), "data-tip") == tip
+  })
+}
+
+test "a card shows losses even if nothing was rated, and drops them if the repair is struck out" {
+  play(() => {
+    var cast = Cast()
+    (door, _) = (cast.record("Door"), cast.record("Step"))
+    cast.end_as_failed(door)
+    cast.skip_to("2028-05-01")
+    expect card_stars(cast.driss) == [
+      "× When new: no rating, with 1 of 1 lost (100%)",
+      "× After 1 rainy season: no rating, with 1 of 1 lost (100%)",
+    ]
+
+    cast.office.send(Server.repairs.strike_out(cast.seen(door), "Wrong workshop"))
+    expect card_stars(cast.driss) == ["– When new: no rating"]
   })
 }

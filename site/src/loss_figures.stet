@@ -13,8 +13,8 @@ pub view LossFigures(tally: Tally) {
   }
 }
 
-pub view LossMark() {
-  <span class="loss-mark" role="img" aria-label="With losses" data-tip="With losses">"†"</span>
+pub view LossMark(tip: Str = "With losses") {
+  <span class="loss-mark" role="img" aria-label="With losses" data-tip={tip}>"†"</span>
 }
 
 // This goes under any list that has a mark in it.

@@ -1,8 +1,9 @@
 // Scores and visits, drawn as the eight-pointed stars of zellij.
 import ../../share/ages
-import ../../share/league { League }
+import ../../share/league { Contender, League }
 import ../../share/scores { Average }
 import ../../share/visits { Outcome, Visit }
+import ./loss_figures { LossMark }
 
 pub view Star(average: Average) {
   <span class="star score-{scores.nearest(average)}">{scores.in_short(average)}</span>
@@ -31,20 +32,22 @@ pub view VisitStrip(schedule: List<Visit>) {
   </span>
 }
 
-// A workshop's averages in one craft, from new up to the oldest age at which it's been rated.
-pub view AverageStrip(league: League, workshop_id: Text) {
-  live oldest =
-    league.rankings.last_where(it => league.placing_of(workshop_id, it.age) is not none)?.age
+// A workshop's averages and losses in one craft, from new up to the oldest age that has either.
+pub view AverageStrip(league: League, contender: Contender) {
+  live oldest = league.ages().last_where(age => league.tally_of(contender, age).share_lost() is not none)
 
   <span class="strip">
     for age in 0..=(@oldest else 0) {
-      average = league.placing_of(workshop_id, age)?.standing.average
-      summary = "{ages.describe(age)}: {average.map(scores.in_full) else "no rating"}"
+      average = league.placing_of(contender.id, age)?.standing.average
+      tally = league.tally_of(contender, age)
+      losses = if tally.lost > 0 and tally.describe_share() is some(share) { ", with {share}" } else { "" }
+      summary = "{ages.describe(age)}: {average.map(scores.in_full) else "no rating"}{losses}"
       <span role="img" aria-label={summary} data-tip={summary}>
         if average is some(found) {
           <Star average={found}/>
+          if tally.lost > 0 { <LossMark tip={summary}/> }
         } else {
-          <span class="star missed">"–"</span>
+          <OutcomeStar outcome={if tally.lost > 0 { :lost } else { :missed }}/>
         }
       </span>
     }

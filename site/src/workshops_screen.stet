@@ -17,7 +17,7 @@ view WorkshopsScreen() at "/workshops" in Shell {
   <title>"Workshops"</title>
   <header>
     <hgroup>
-      <h1>"Workshops"</h1><p>"Each star is a workshop's average at one age, from new onwards."</p>
+      <h1>"Workshops"</h1><p>"Each star is a workshop's average at one age, from new onwards. † marks an age with losses, and × one with only losses."</p>
     </hgroup>
     if @me.role == :office {
       <button class="primary" on.click={@is_adding = true}>
@@ -45,9 +45,10 @@ view WorkshopCard(workshop: ListedWorkshop, leagues: List<League>) {
   <li class="card">
     <h2><a href="/workshops/{workshop.id}">{workshop.profile.name}</a></h2>
     <p class="muted">{whereabouts(workshop)}</p>
-    for league in leagues if league.has_contender(workshop.id) {
+    for league in leagues {
+      contender = league.contenders.first_where(it => it.id == workshop.id) else continue
       <div class="craft">
-        <span>{league.craft.label}</span> <AverageStrip league={league} workshop_id={workshop.id}/>
+        <span>{league.craft.label}</span> <AverageStrip league={league} contender={contender}/>
       </div>
     }
   </li>

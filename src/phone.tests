@@ -132,6 +132,7 @@ test "every screen and dialog fits a phone, with one long word in every text tha
       ("/visits?show=coming", "Quarter"),
       ("/reviews", ""),
       ("/repairs", "Workshop"),
+      ("/repairs", "Rename a quarter"),
       ("/repairs/new", ""),
       ("/repairs/{due}", "Delete"),
       ("/repairs/{due}", "Strike out"),
@@ -160,6 +161,47 @@ test "every screen and dialog fits a phone, with one long word in every text tha
     wait(2s)
     expect is_in_sight(tab, css("[role=tooltip]", showing: word))
       and not tab.overflows_horizontally(css("[role=tooltip]"))
+  })
+}
+
+test "a rename with its warning, and the suggested quarters, fit a phone" {
+  set_time_limit(2m)
+  word = each("M".repeat(30), "M".repeat(100))
+  play(() => {
+    var cast = Cast()
+    _ = fill_with(edit cast, word)
+    tab = on_phone(cast.office, "/repairs")
+    expect is_in_sight(tab, css("main > header :is(a, button)"))
+    tab.click("Rename a quarter")
+    tab.type("Quarter to rename", word)
+    tab.type("New name", "Talaa Kebira")
+    expect tab.count(css("dialog .alert")) == 1 and not tab.overflows_horizontally(css("dialog"))
+    expect is_in_sight(tab, css("dialog :is(select, input[name=new_name], .alert, button)"))
+    tab.click("Cancel")
+
+    for (address, button) in [("/repairs/new", ""), ("/workshops", "Add a workshop")] {
+      tab.visit(address)
+      if not button.is_empty() { tab.click(button) }
+      tab.type("Quarter", "mm")
+      expect tab.texts(css("[role=option]")) == [word]
+      expect_to_fit(tab, word)
+    }
+  })
+}
+
+test "a card's marked and lost stars, and their tips, fit a phone" {
+  play(() => {
+    var cast = Cast()
+    rate(cast.salma, cast.record("Door"), 0, 5)
+    cast.end_as_failed(cast.record("Step"))
+    cast.skip_to("2037-05-01")
+    tab = on_phone(cast.office, "/workshops")
+    expect tab.texts(css(".strip .star, .strip .loss-mark")).join("") == "5†" + "×".repeat(10)
+    expect is_in_sight(tab, css(".strip > *")) and not tab.overflows_horizontally(css("html"))
+    tab.hover(css(".strip > :first-child"))
+    wait(2s)
+    expect tab.texts(css("[role=tooltip]")) == ["When new: 5.00, with 1 of 2 lost (50%)"]
+    expect is_in_sight(tab, css("[role=tooltip]"))
   })
 }
 

@@ -28,3 +28,6 @@
 
 /* This lifts each star above the link that covers its row, so that its tooltip shows. */
 .strip > span { position: relative; z-index: 1; display: flex }
+
+/* A mark leans on its own star, and not on the next. */
+.mark { margin: -0.2rem 0.15rem 0 -0.2rem; line-height: 1 }

@@ -45,7 +45,7 @@ pub view AverageStrip(league: League, contender: Contender) {
       <span role="img" aria-label={summary} data-tip={summary}>
         if average is some(found) {
           <Star average={found}/>
-          if tally.lost > 0 { <LossMark tip={summary}/> }
+          if tally.lost > 0 { <span class="mark"><LossMark tip={summary}/></span> }
         } else {
           <OutcomeStar outcome={if tally.lost > 0 { :lost } else { :missed }}/>
         }

@@ -8,6 +8,7 @@ import ../share/scores { Score }
 import ./attention { Concern }
 import ./cast { Cast, rate, reviews_of }
 import ./main { play }
+import ./quarters { Renamed }
 import ./rankings
 import ./repairs { details_of }
 import ./replacements
@@ -48,12 +49,24 @@ table Architect | label: Str {
   omar          | "Omar"
 }
 
+// Repairs are recorded in the first, and workshops in the second.
+table Quarter | spelling: Str {
+  seghira     | "Talaa Seghira"
+  kebira      | "Talaa Kebira"
+  lower_case  | "talaa seghira"
+}
+
 type Action = rate(Architect, Job, Score) | withdraw(u8) | reply(u8) | end_or_resume(Job, Cause)
 
 type FollowUp = end_as_failed(Job) | correct_cause(Job, Cause) | watch(u8) | replace_or_free(Job)
 
 // Ratings are drawn apart from the other actions as well, so that every history has plenty.
-data DayPlan { ratings: [(Architect, Job, Score); 2], actions: [Action; 2], follow_up: FollowUp? }
+data DayPlan {
+  ratings: [(Architect, Job, Score); 2],
+  actions: [Action; 2],
+  follow_up: FollowUp?,
+  renaming: (Quarter, Quarter),
+}
 
 data Note { by: Architect, job: Job, age: Int, score: Int, day: Text, is_answered: Bool = false }
 
@@ -65,6 +78,9 @@ data Model {
   failed: Set<Job> = Set(),
   watched: Map<Job, (Int, Int)> = Map(),  // the age and the score
   replacement_ids: Map<Job, Text> = Map(),
+  quarters: Map<Text, Quarter> = Map(),  // by the repair's id, for replacements too
+  struck_ids: Set<Text> = Set(),
+  workshops_quarter: Quarter = :kebira,
 }
 
 fn Model.open_age(self, job: Job) -> Int? {
@@ -137,6 +153,7 @@ test "the server agrees with a plain model, through two rainy seasons" (
       cast.record(job.name, by: by, craft: job.craft, finished_on: job.finished)
     })
 
+    for id in ids { model.quarters[id] = :seghira }
     for i, plan in plans {
       cast.skip_to(days[i])
       model.today = days[i]
@@ -149,6 +166,8 @@ test "the server agrees with a plain model, through two rainy seasons" (
         if day % days.size == i { strike_out(cast, ids, edit model, job) }
       }
 
+      // This comes last, and the model's scores, visits and notes take no notice of it.
+      rename_quarter(cast, edit model, plan.renaming.0, plan.renaming.1)
       compare_visits(cast, ids, model)
       compare_leagues(cast, model)
       compare_attention(cast, ids, model)
@@ -233,6 +252,7 @@ fn follow_up(cast: Cast, ids: [Text], edit model: Model, step: FollowUp, alami: 
     }
     :replace_or_free(job) => if model.replacement_ids.swap_remove(job) is some(id) {
       cast.office.send(Server.repairs.strike_out(cast.seen(id), "Wrong"))
+      model.struck_ids.add(id)
     } else {
       replace_job(cast, ids, edit model, job, alami)
     }
@@ -251,6 +271,35 @@ fn replace_job(cast: Cast, ids: [Text], edit model: Model, job: Job, alami: Str)
   id = cast.office.send(adding)
   cast.office.send(Server.retiring.retire(cast.seen(id), "Covered up", :other))
   model.replacement_ids[job] = id
+  model.quarters[id] = :seghira
+}
+
+fn rename_quarter(cast: Cast, edit model: Model, chosen: Quarter, typed: Quarter) {
+  var expected = Renamed { repairs: 0, workshops: 0, struck_out: 0 }
+  var moved = List<Text>()
+  for id, quarter in model.quarters {
+    if quarter != chosen { continue }
+    if model.struck_ids.has(id) { expected.struck_out += 1 } else { moved.push(id) }
+  }
+
+  expected.repairs = moved.size
+  if model.workshops_quarter == chosen { expected.workshops = 3 }
+  renaming = Server.quarters.rename(chosen.spelling, typed.spelling, true)
+  if chosen == typed or expected.repairs + expected.workshops == 0 {
+    expect cast.office.post_call(renaming).status() == 400
+  } else {
+    expect cast.office.send(renaming) == expected
+    for id in moved { model.quarters[id] = typed }
+    if model.workshops_quarter == chosen { model.workshops_quarter = typed }
+  }
+
+  for listed in cast.office.send(Server.repairs.list()) {
+    expect listed.entry.details.quarter == model.quarters.get(listed.entry.id)?.spelling
+  }
+
+  for listed in cast.office.send(Server.workshops.list()) {
+    expect listed.profile.quarter == model.workshops_quarter.spelling
+  }
 }
 
 fn concerns(reader: TestClient) -> List<Concern> { reader.send(Server.attention.list()) }
@@ -267,6 +316,7 @@ fn strike_out(cast: Cast, ids: [Text], edit model: Model, job: Job) {
   reply = cast.office.post_call(Server.repairs.strike_out(cast.seen(ids[Int(job)]), "Wrong"))
   expect reply.status() == if model.struck_on.has(job) { 400 } else { 200 }
   _ = model.struck_on.get_or_insert(job, model.today)
+  model.struck_ids.add(ids[Int(job)])
 }
 
 fn seen(cast: Cast, ids: [Text], note: Note) -> Seen<Entry> {

@@ -1,6 +1,8 @@
 #!/usr/bin/env python3
 """Fills the built server with a large city's register, checks its lists, sends it the largest
-photograph that it accepts, strikes out a repair, and follows up each badly rated one."""
+photograph that it accepts, strikes out a repair, follows up each badly rated one, and renames its
+quarters."""
+import contextlib
 import datetime
 import http.cookiejar
 import json
@@ -14,6 +16,7 @@ URL = os.environ["URL"]
 WORKSHOPS, REPAIRS = 40, 2000
 CRAFTS = ["plaster", "timber", "tile"]
 LONGEST_TEXT = "ج" * 2000
+LONGEST_NAME = "ج" * 100
 
 
 class Person:
@@ -58,7 +61,7 @@ def invite_architect(office):
 def fill(office, architect):
     """Half of the repairs are new and rated, and the rest have ten years of visits behind them."""
     workshops = [
-        office.call("workshops/add", profile={"name": f"Workshop {n}", "quarter": "Rcif"})
+        office.call("workshops/add", profile={"name": f"Workshop {n}", "quarter": "Batha"})
         for n in range(WORKSHOPS)
     ]
     commissioner = office.call("repairs/commissioners")[0]["id"]
@@ -70,7 +73,8 @@ def fill(office, architect):
             "finished_on": str(datetime.date.today() - datetime.timedelta(2 if is_new else 3650)),
             "commissioner_id": commissioner,
         }
-        details = {"title": f"Repair {n}", "building": "Dar", "quarter": "Rcif", "work": work}
+        quarter = "Blida" if n % 4 else "Rcif"
+        details = {"title": f"Repair {n}", "building": "Dar", "quarter": quarter, "work": work}
         repair = office.call("repairs/add", details=details)
         if is_new:
             opinion = {"score": 1 + n % 5, "remarks": LONGEST_TEXT}
@@ -129,6 +133,25 @@ def check_follow_up(office, architect):
     assert len(architect.timed("repairs/list")) == REPAIRS + 2 * 199
 
 
+def rename(office, old_name, new_name):
+    """Returns the counts, having checked that no list shows any other change."""
+
+    def without_quarters():
+        repairs = office.call("repairs/list")
+        for repair in repairs:
+            del repair["entry"]["details"]["quarter"]
+        return repairs, office.call("rankings/leagues"), office.call("to_do/counts")
+
+    before = without_quarters()
+    renamed = office.timed("quarters/rename", old_name=old_name, new_name=new_name, may_merge=True)
+    assert without_quarters() == before
+    return renamed["repairs"], renamed["workshops"], renamed["struck_out"]
+
+
+def quarters_of_repairs(office):
+    return [repair["entry"]["details"]["quarter"] for repair in office.call("repairs/list")]
+
+
 def check_photograph(architect):
     def newest():
         return architect.call("feed/page", filter="latest", wanted=1)["items"][0]["review"]["entry"]
@@ -143,22 +166,33 @@ def check_photograph(architect):
     assert architect.fetch(address) == picture
 
 
-def main():
+@contextlib.contextmanager
+def running_server():
     settings = {"ADMIN_EMAIL": "office@example.com", "ADMIN_PASSWORD": "a-password", "SMTP": "log"}
     with open("server.log", "w") as log:
         server = subprocess.Popen(os.environ["PROGRAM"], env=os.environ | settings, stdout=log, stderr=log)
     try:
         from_log(r"ready (\d+)")
-        office = sign_in("office@example.com")
+        yield sign_in("office@example.com")
+    finally:
+        server.terminate()
+        server.wait()
+
+
+def main():
+    with running_server() as office:
         architect = invite_architect(office)
         fill(office, architect)
+        assert office.timed("quarters/in_use") == ["Batha", "Blida", "Rcif"]
+        assert rename(office, "Blida", "Rcif") == (1500, 0, 0)
+
+    with running_server() as office:
+        assert quarters_of_repairs(office) == ["Rcif"] * REPAIRS
         check_lists(architect)
         check_photograph(architect)
         check_strike(office, architect)
         check_follow_up(office, architect)
-    finally:
-        server.terminate()
-        server.wait()
+        assert rename(office, "Rcif", LONGEST_NAME) == (REPAIRS + 2 * 199 - 1, 0, 1)
 
 
 main()

@@ -34,13 +34,18 @@ pub view VisitStrip(schedule: List<Visit>) {
 
 // A workshop's averages and losses in one craft, from new up to the oldest age that has either.
 pub view AverageStrip(league: League, contender: Contender) {
-  live oldest = league.ages().last_where(age => league.tally_of(contender, age).share_lost() is not none)
+  live oldest =
+    league.ages().last_where(age => league.tally_of(contender, age).share_lost() is not none)
 
   <span class="strip">
     for age in 0..=(@oldest else 0) {
       average = league.placing_of(contender.id, age)?.standing.average
       tally = league.tally_of(contender, age)
-      losses = if tally.lost > 0 and tally.describe_share() is some(share) { ", with {share}" } else { "" }
+      losses = if tally.lost > 0 and tally.describe_share() is some(share) {
+        ", with {share}"
+      } else {
+        ""
+      }
       summary = "{ages.describe(age)}: {average.map(scores.in_full) else "no rating"}{losses}"
       <span role="img" aria-label={summary} data-tip={summary}>
         if average is some(found) {

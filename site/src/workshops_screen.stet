@@ -17,7 +17,10 @@ view WorkshopsScreen() at "/workshops" in Shell {
   <title>"Workshops"</title>
   <header>
     <hgroup>
-      <h1>"Workshops"</h1><p>"Each star is a workshop's average at one age, from new onwards. † marks an age with losses, and × one with only losses."</p>
+      <h1>"Workshops"</h1>
+      <p>
+        "Each star is a workshop's average at one age, from new onwards. † marks an age with losses, and × one with only losses."
+      </p>
     </hgroup>
     if @me.role == :office {
       <button class="primary" on.click={@is_adding = true}>

@@ -1,6 +1,6 @@
 # Judged After the Rains
 
-A web app for the conservation office of a Moroccan old city. The office records plaster, timber and tile repairs. Architects review each one when it's new and again after every rainy season, and the workshop's head can reply. The app lists the visits that are due, charts how each workshop's repairs age, and ranks the workshops of a craft on repairs of the same age. It lists badly rated repairs for the office to follow up. Work that fails counts as lost at each later age, beside its workshop's average, and is tied to the repair that replaces it. The office can strike out a wrong record, which stays on show but no longer counts. NOTES.md has its rules, and the questions that are still open.
+A web app for the conservation office of a Moroccan old city. The office records plaster, timber and tile repairs. Architects review each one when it's new and again after every rainy season, and the workshop's head can reply. The app lists the visits that are due, charts how each workshop's repairs age, and ranks the workshops of a craft on repairs of the same age. It lists badly rated repairs for the office to follow up. Work that fails counts as lost at each later age, beside its workshop's average, and is tied to the repair that replaces it. The office can strike out a wrong record, which stays on show but no longer counts, and can rename a quarter to bring its spellings together. NOTES.md has its rules, and the questions that are still open.
 
 ## Starting it
 It's written in Stet. Its tests and `stet run --watch` need Node 22.15 or later, and the tests of layout need Chromium.
@@ -26,12 +26,12 @@ The proofs take Stet's word for its store, and for who is signed in and in what 
 - A repair that has a replacement stands as failed, and so nobody may rate it (`replaced_is_never_rated` in src/access.stet). Only a new repair becomes a replacement, and never of a struck-out one. It's never given a finish date before the old one's, or before the old one's latest review.
 - A note is only ever added to a repair, in its author's name and with that day's date.
 - A review is first replied to on a later day than its own date.
-- Only the office changes workshops, repairs, who heads a workshop, or someone else's name. That includes ending, watching, replacing and striking out.
+- Only the office changes workshops, repairs, who heads a workshop, or someone else's name. That includes ending, watching, replacing, striking out and renaming a quarter.
 - Whoever replies has the role of head, and heads the workshop that made the repair.
 - Every reply has a review, every repair's and head's workshop exists, and no review has over four photographs.
 - A review's words and photographs, and a reply's words, are filed under the workshop that made the repair.
 
-A server that refused everything would keep those too. So it's also proved that an allowed review is accepted, with the score that was given (src/reviews.stet). That the other allowed actions succeed is only tested.
+A server that refused everything would keep those too. So it's also proved that an allowed review is accepted, with the score that was given (src/reviews.stet), and that an allowed rename is (below). That the other allowed actions succeed is only tested.
 
 **Rankings,** from the saved reviews to what the server's query returns (src/rankings.stet, and league, ranking and scores in share/)
 - Each craft has one ranking for each age at which it has been rated. That counts each saved review of that age and craft once, apart from those of struck-out repairs, and nothing else.
@@ -56,6 +56,12 @@ A server that refused everything would keep those too. So it's also proved that 
 - The list has just those of the reader's repairs that were scored 1 or 2 at their latest rated age, and aren't ended, struck out or covered by a note. A note covers its own age, down to the score that it was saved with, and earlier ages. That it's saved with the score that the office was shown is only tested.
 - The lowest score comes first, and then the oldest review that gives it.
 
+**Renaming a quarter** (src/quarters.stet)
+- The names that the server lists as in use are just those of the workshops, and of the repairs that aren't struck out.
+- A rename is accepted if, and only if, the old name is in use and the new one differs, and the call agrees to a merge if the new one is in use too. That the form warns before it agrees is only tested.
+- Every workshop and every repair with exactly the old name takes the new one, apart from struck-out repairs, and no other does. The counts in the reply are of just those, and of the struck-out ones that were left.
+- Nothing else in a repair or a workshop changes, none is added or removed, and the reviews, replies, heads and people's names stay as they were. A refused rename changes nothing. That the rankings, visits and links are then shown as before is only tested, as is that a crash leaves all of a rename or none.
+
 **Who reads what** (access, repairs, reviews, feed, attention and replacements in src/)
 - src/access.stet gives a workshop, a repair or a review to an architect, the office or a head of that workshop, and to nobody else.
 - Words and photographs are opened only for those people. The compiler checks that no other code can open them.
@@ -67,28 +73,30 @@ Those proofs don't stop a new query from reading a repair or a score straight fr
 ## What's checked as it runs
 - Whoever heads a workshop has the role of head. This is checked at each change, since the prover can't follow the accounts.
 - A repair has one replacement at a time, which the store's index refuses to break.
+- A rename is one change, and the store refuses a change of over 64 MiB whole. A quarter of 10,000 repairs, each with the longest notes in Arabic, was renamed in 0.3 seconds, and one of 15,000 was refused.
 - No two workshops have the very same name, and each text, score and date fits its type.
 - The proved rules about changes are also checked at each change. When a new release starts, it checks `State.invariants` on the rows that it finds.
 
 ## What's only tested
 - Finding today's date in Morocco.
 - That no route tells a head another workshop's repair details, notes, reasons for ending or striking out, words or photographs, whether it has replied, or which of its repairs is linked to theirs, and that only the office learns an email address. src/access.tests plays each secret in two worlds and compares the replies, though not how long they take. Its first test reports that it learns nothing from to_do/counts, whose reply has no names, so that count has a test in two worlds.
-- The counts beside the links. src/model.tests compares these, the averages, the losses, what needs attention and what's refused with a plain model, on generated histories.
-- That the page marks a failed repair and a place that has losses. That it marks a struck-out repair, and leaves it off the lists of visits and its workshop's faint lines. That a head is shown the day on which they can reply.
+- The counts beside the links. src/model.tests compares these, the averages, the losses, what needs attention, the quarters and what's refused with a plain model, on generated histories.
+- That the page marks a failed repair, and a place or a workshop's star that has losses. That it marks a struck-out repair, and leaves it off the lists of visits and its workshop's faint lines. That a head is shown the day on which they can reply.
 - Changing an address: that it takes the password and the mailed code, keeps the account, tells the old address, and doesn't give away an address that's in use.
-- That actions survive crashes, lost replies and people acting at once. Each of eight races is run many times, which isn't every order.
+- That actions survive crashes, lost replies and people acting at once. Each of ten races is run many times, which isn't every order.
 - That the screens fit a phone 390 pixels wide, with a long word in each text (src/phone.tests).
 - That repairs from an earlier release count as recorded on their finish date, that their endings count as another cause, and that a finish date which would now be refused can stay.
 - That a workshop's name is taken however it's typed, that a valid correction to a repair is accepted, and that a review is redated only when it changes.
+- That the Quarter field suggests the names in use and takes any other, and that a repair's form keeps its typing through a reload.
 - The rest of the page, and all that concerns accounts.
-- A register of 2,000 repairs, of which 399 are followed up, and a photograph of 10 MB (test/full_size.py).
+- A register of 2,000 repairs, of which 1,500 change quarter before a restart and 399 are followed up, and a photograph of 10 MB (test/full_size.py).
 
 ## Finding your way
 - share/ has the calendar, the scores, the losses and the ranking, as plain functions that both sides use.
 - src/ is the server. Start with records.stet, state.stet and access.stet. Each feature then has a file, with its tests beside it.
 - site/ is the page, which starts in site/src/app.stet. It's in English, and takes text in any script.
 
-The page uses Stet's own tables, tabs, dialogs, menus, toasts, tooltips, uploads and zoomable. It leaves out the combobox, since a plain select holds a few dozen workshops and is easier on a phone. Stet has no part for charts, so they're drawn in site/src/chart.stet.
+The page uses Stet's own tables, tabs, dialogs, menus, toasts, tooltips, uploads and zoomable, and its combobox suggests quarters. Choosing a workshop, or a quarter to rename, is left to a plain select, which holds a few dozen and is easier on a phone. Stet has no part for charts, so they're drawn in site/src/chart.stet.
 
 ## Putting it online
 Stet's pages are experimental, and `stet doc KNOWN.pages` lists their known bugs.

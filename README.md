@@ -15,57 +15,60 @@ Open http://127.0.0.1:8081 and sign in with those, as the office. Add a workshop
     stet release           # writes a release of the server, with the page in it, to out/
 
 ## What's proved
-The proofs take Stet's word for its store, and for who is signed in and in what role. They say nothing of a call that panics.
+The proofs take Stet's word for its store, and for who is signed in and in what role. They take today's date as given, assume that the clock doesn't go back, and say nothing of a call that panics. They cover the server and the arithmetic. What the page shows, and what its forms send, is only tested.
 
 **Every change that the server can make** (src/state.stet)
 - Nobody rates a repair that they're on record as having commissioned. The record is the office's word, and names an account, whatever its address. So it doesn't stop someone who is invited twice and has a second account. The invitation form warns against that, and people can change their own address instead.
 - A review is written, changed or withdrawn only by its own architect, on a day when the repair has that age. Once the workshop has replied, it doesn't change.
-- A repair isn't deleted, and keeps its workshop, craft, finish date and commissioner, once it has been rated or a visit has closed on or after the day that it was recorded, or while it stands as failed.
-- No repair is given a finish date after its day of recording. That day never changes, and neither that day nor the end of its visits can be backdated. Given these rules, and a clock that doesn't go back, a visit that has been missed stays missed and can't be rated (`misses_stay` in src/records.stet).
+- A repair is fixed while it has a review or stands as failed, and for good once a visit has closed on or after the day that it was recorded. A fixed repair isn't deleted, and keeps its workshop, craft, finish date and commissioner. Withdrawing its only review can free it, though NOTES.md says that a rated repair stays fixed (see REVIEWS.md).
+- No repair is given a finish date after its day of recording. That day never changes, and neither that day nor the end of its visits can be backdated.
+- A visit that has been missed stays missed, and can't be rated (`misses_stay` in src/records.stet). A loss has no such guarantee: resuming a repair's visits, or correcting the cause of its ending, removes it.
 - A struck-out repair never changes, nor do its reviews, photographs and replies. It bears the day that it was struck out, and the account that struck it.
 - A repair that has a replacement stands as failed, and so nobody may rate it (`replaced_is_never_rated` in src/access.stet). Only a new repair becomes a replacement, and never of a struck-out one. It's never given a finish date before the old one's, or before the old one's latest review.
-- A note is only ever added to a repair, in its author's name and with that day's date.
+- The office's note on a repair bears its author's name and the day that it was written. It never changes, and goes only if the repair is deleted.
 - A review is first replied to on a later day than its own date.
 - Only the office changes workshops, repairs, who heads a workshop, or someone else's name. That includes ending, watching, replacing, striking out and renaming a quarter.
 - Whoever replies has the role of head, and heads the workshop that made the repair.
 - Every reply has a review, every repair's and head's workshop exists, and no review has over four photographs.
-- A review's words and photographs, and a reply's words, are filed under the workshop that made the repair.
 
 A server that refused everything would keep those too. So it's also proved that an allowed review is accepted, with the score that was given (src/reviews.stet), and that an allowed rename is (below). That the other allowed actions succeed is only tested.
 
 **Rankings,** from the saved reviews to what the server's query returns (src/rankings.stet, and league, ranking and scores in share/)
-- Each craft has one ranking for each age at which it has been rated. That counts each saved review of that age and craft once, apart from those of struck-out repairs, and nothing else.
-- It has each workshop that was rated at that age, once, and no other. The higher averages come first, and a place is one more than the number of workshops that did better.
+- Each craft has one ranking for each age at which it has been rated. A ranking uses all the reviews of that age and craft, and no others. It leaves out struck-out repairs.
+- A ranking has each workshop that was rated at that age, once, and no other. The higher averages come first, and a place is one more than the number of workshops that did better.
 - A workshop's average is the mean of its rated repairs' own means, to the nearest hundredth, and its count is of those repairs. The average lies between its lowest and highest scores. If over 16 architects rate one visit, that repair's mean may first be rounded down, by less than 0.000002.
 - A loss changes no average or place, since those come from the reviews alone.
-- A workshop's missed, lost and due visits are just those in the schedules of its own repairs in that craft, apart from struck-out ones. `League.ages` gives just the ages that have a rating or a loss.
-- A share lost is of those lost or rated, to the nearest percent with halves up (share/losses.stet). Picking out one age's counts for it, and wording it, is only tested.
-- Each point on a workshop's line in a chart is its average, or its share lost, at that very age, and each of those has its point (site/src/chart.stet). Drawing each point over its own age, leaving a gap, and marking losses, is only tested.
+- A workshop's missed, lost and due visits are just those of its own repairs in that craft, apart from struck-out ones.
+- A craft's list of ages has just those with a rating or a loss.
+- A share lost is out of the repairs that were lost or rated, to the nearest percent with halves up (share/losses.stet). Counting those repairs at one age is only tested, so the figures in "2 of 3 lost" are too, in a ranking, on a star or in a chart.
+- A workshop's line in a chart has a point for each age at which it has an average, or a share lost, and the point has that age's figure (site/src/chart.stet). Drawing the points, the gaps and the marks for losses is only tested.
 
-**Visits,** given today's date (ages and visits in share/, and records and repairs in src/)
-- Work is new for just its first 30 days. After that it's rated only from May to October, at an age that fits its finish date, and a visit that has closed never reopens.
-- The dates that a visit gives are just the days on which a review counts for its age.
+**Visits** (ages and visits in share/, and records and repairs in src/)
+- Work is new from the day that it's finished until 30 days later. After that it's rated only from May to October, and its age is the number of rainy seasons behind it. A visit that has closed never reopens.
+- A review counts for a visit on every day from its opening date to its closing date, and on no other.
 - A visit has a score if, and only if, the repair was rated at that age, and the score is the average of those saved reviews alone.
 - A visit with no score is due while it's open, and missed once it has closed, unless it closed before the repair was recorded. A repair's schedule leaves none out, up to the next that's to come.
-- Once a repair's visits are ended, or it's struck out, it's never due and misses no more. Its schedule keeps those that were made or missed by then.
-- A visit is lost only if its repair stands as failed and isn't struck out, and it has opened, is unrated and hadn't closed before the ending. Given a clock that doesn't go back, every such visit is lost.
+- While a repair's visits are ended, or once it's struck out, it's never due and misses no more. It keeps the visits that were made or missed by then.
+- A failed repair that isn't struck out loses each unrated visit that has opened, unless it had closed before the repair was ended. No other visit is lost.
 - Each age has one outcome, so it's at most one of rated, missed and lost. No loss takes the place of a visit that was made or missed.
-- Each repair that the server sends has that whole schedule, from its own saved reviews, and the day and reason if it was struck out.
+- Each repair is sent with all of these visits, worked out from its own reviews, and with the day and the reason if it was struck out.
 
 **Needs attention** (src/attention.stet)
-- The list has just those of the reader's repairs that were scored 1 or 2 at their latest rated age, and aren't ended, struck out or covered by a note. A note covers its own age, down to the score that it was saved with, and earlier ages. That it's saved with the score that the office was shown is only tested.
+- Of the repairs that the reader may see, the list has just those that were scored 1 or 2 at their latest rated age, and aren't ended, struck out or being watched.
+- A watched repair comes back when it has a lower score at the age that was watched, or a 1 or 2 at a later age. It never comes back for an earlier age, even if its finish date has since been corrected. That "Keep watching" saves the age and the score that the office was shown is only tested.
 - The lowest score comes first, and then the oldest review that gives it.
 
 **Renaming a quarter** (src/quarters.stet)
 - The names that the server lists as in use are just those of the workshops, and of the repairs that aren't struck out.
-- A rename is accepted if, and only if, the old name is in use and the new one differs, and the call agrees to a merge if the new one is in use too. That the form warns before it agrees is only tested.
+- A rename is refused if the old name isn't in use, if the new one is the same, or if it would merge two quarters and the office hasn't agreed to that. Any other is accepted, unless it's too large for the server (below). That the form warns of a merge before it agrees is only tested.
 - Every workshop and every repair with exactly the old name takes the new one, apart from struck-out repairs, and no other does. The counts in the reply are of just those, and of the struck-out ones that were left.
 - Nothing else in a repair or a workshop changes, none is added or removed, and the reviews, replies, heads and people's names stay as they were. A refused rename changes nothing. That the rankings, visits and links are then shown as before is only tested, as is that a crash leaves all of a rename or none.
 
 **Who reads what** (access, repairs, reviews, feed, attention and replacements in src/)
 - src/access.stet gives a workshop, a repair or a review to an architect, the office or a head of that workshop, and to nobody else.
-- Words and photographs are opened only for those people. The compiler checks that no other code can open them.
-- The lists of repairs, a repair's reviews and the feed have only entries for repairs that the reader may see. The lists of repairs, from which the visits that are due are drawn, have every one of those, and a repair's reviews have all of its own. That the feed leaves none out is only tested.
+- A review's words and photographs, and a reply's words, are locked to the workshop that made the repair, and are opened only for those people. The compiler checks that no other code can open them. The office's notes and reasons have no such lock.
+- The list of repairs has all that the reader may see, and no others. The page makes its lists of visits from it.
+- A reader is sent only the reviews of repairs that they may see, and a repair's screen is sent all of its own. That the Reviews screen leaves none out is only tested, as is that each review comes with its own score, words and reply.
 - A repair's notes, all of them, go to just those who may read it. A link between a repair and its replacement leads to the other only for someone who may read that too. That they do get the link, with the right title, is only tested.
 
 Those proofs don't stop a new query from reading a repair or a score straight from its table, and they don't cover what a count or a refusal gives away. The leak tests below look for both.

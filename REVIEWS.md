@@ -1,5 +1,37 @@
 # Reviews
 
+## 9 January 2027, at 1664b87
+This looks where the review below didn't: accounts, mail, replies, photographs, the charts and damaged data. I found one small bug, which is in what's shown and not in what's saved. The code hasn't changed since that review, so its two bugs are still open.
+
+### Bug
+**3. A name in Arabic splits the date or the figures that follow it.**
+- *Input.* An architect called "سلمى بناني" reviews a repair on 1 March 2027. Separately, a workshop called "ورشة الفاسي" has lost one of its two repairs after 3 seasons, and the reader points at that age in the "Share lost" chart.
+- *Right answer.* The name is followed by "1 Mar 2027", or by "1 of 2 lost (50%)", in one piece. README.md says that the page "takes text in any script", and such names will be common.
+- *What it did.* Chromium draws the first number on the far side of the name. From left to right, the review reads `1 ,NAME Mar 2027`, so it seems to have no day, and the tip reads `1 :NAME of 2 lost (50%) after 3 rainy seasons`. An average's tip reads `2.00 :NAME when new`. The text itself is in the right order, so it takes a picture to see this.
+
+### For the owner to decide
+I saw each of these. They're known or look deliberate, but could hurt someone. The worst come first.
+- **Sending a head's invitation again makes them an architect, unless the office chooses their role again.** Hassan was invited as Tazi's head, and let the week pass. His menu has no way to resend, so the office typed his address and name in "Invite someone", whose role starts as Architect. That replaced his role and workshop, with no word that he'd been invited as anything else. He accepted, and gave a rival's repair a 1.
+- **A mistyped invitation lets an architect rate their own commission.** Nadia was invited as nadai@example.com and named as a repair's commissioner, and Salma rated it 2. That invitation can't then be corrected or withdrawn ("Disable them instead"), and Nadia can't sign in to change the address, as the form's warning advises. Invited at the right one, she rated it 5. It shows "Commissioned by Nadia", her review and 3.5. This is the second account of the review below, but here the office has no other way to let her in.
+- **Work that fails soon after it's rated can look perfect for over a year.** Tazi's only repair was rated 5 when new, and ended as failed on 10 March 2027. On 30 April 2028 Tazi was still first, with an unmarked 5.00 and "0 of 1 lost (0%)", and its card had a plain 5.
+- **A correction of the commissioner is dropped if the repair is rated while the form is open.** The office changed it from Karim to Salma, and Salma rated it 5 before Save was pressed. The field went back to Karim and locked, and the gray note under it changed. Save then succeeded with no message, and her 5 counts.
+- **Workshops draws every unrated age with the star that means "visit missed" on Repairs.** A repair from January 2021 that was recorded in May 2027 and rated at once gave its workshop seven of them, though nothing was missed. A new repair that's still due gets one too. Only the tip differs, with "no rating".
+- **The Quarter filter on Visits is forgotten after each repair of a walk.** Filter by "Blida", open a repair, rate it and go Back, and every quarter is listed again.
+- **The office isn't told when an invitation can't be sent.** The relay refused the address, and only the server's log said so. The call succeeded, and the person is listed as invited.
+- **Disabling someone in the office leaves their invitations good.** One that they'd sent for the office's role was accepted afterwards, and could sign in.
+- **One old repair makes its craft's chart unreadable on a phone.** With a repair from 1990 rated after 40 seasons, ten workshops' points for seasons 1 to 3 fall in a strip about 25 pixels wide.
+
+### Tried, with no bug found
+- Links of invitations that were replaced, withdrawn or disabled. Joining uninvited, a call from another site, other sessions after a change of password, and ADMIN_EMAIL set to an architect's address.
+- A mail relay that refuses or defers one address among good ones, or is down until after a restart, and 130 invitations in a row.
+- A reply while its review is amended or withdrawn, two heads replying and rewording at once, and withdrawing or deleting while someone else acts. Typing was kept or quoted each time.
+- Photographs that are empty, a byte too large, SVG, HEIC or five at once, with a lost reply, or overtaken by a reply or an ending. A rival or a visitor asking for one.
+- Tabs left open over midnight, two architects' drafts on one device, a head who is moved while reading, odd values in the page's address, and searching in Arabic and by date.
+- Opening data from the release at 7b6c637. A log that's cut short stops the server with a clear message, and a photograph that's cut short or missing is refused.
+- With 3,000 repairs and 60 workshops, the lists came in under 0.1 seconds for 20 callers at once, and the seven screens that I timed opened in Chromium in under 0.2.
+
+I couldn't try a backup, since this toolchain doesn't write out/backup.
+
 ## 9 January 2027, at 67c7818
 I found two bugs. Neither changes a score or a place.
 

@@ -1,9 +1,12 @@
 // What the office does about an invitation that hasn't been accepted.
+import calls { Edit }
 import test_tabs { BrowserTab, css }
-import server/scenarios { TestClient, anonymous, checkpoint, kill, move_clock, start }
+import server/scenarios {
+  TestClient, anonymous, checkpoint, kill, move_clock, set_peer, start, wait,
+}
 import ../share/roles { Role }
 import ./account { mailed_code, signed_in }
-import ./cast { Cast, rate }
+import ./cast { Cast, race, rate }
 import ./main { play }
 import ./people { Post, id_of }
 import ./repairs { details_of }
@@ -108,4 +111,117 @@ fn correct_on_page(office: TestClient, email: Str) -> BrowserTab {
   tab.type("Email", email)
   tab.click("Save and send the invitation")
   tab
+}
+
+// Corrects the address that Nadia was invited at.
+fn correct(caller: TestClient, id: Str, email: Text) {
+  _ = caller.send(Server.people.correct_address(id, Edit.of("nadai@example.com", email)))
+}
+
+test "a correction is refused for a bad or taken address, and from outside the office, and changes nothing"
+    with test_tabs {
+  play(() => {
+    cast = Cast()
+    (id, link) = invite(cast.office, "nadai", nadia)
+    _ = invite(cast.office, "hassan", Post { name: "Hassan", role: :head })
+    (everyone, since) = (cast.office.send(Server.people.list()), checkpoint())
+    for taken in ["salma@example.com", "SALMA@example.com", "hassan@example.com"] {
+      tab = correct_on_page(cast.office, taken)
+      expect tab.texts(css(".field-error, .form-error"))
+        == ["That name or email address already has an account."]
+      tab.click("Cancel")
+    }
+
+    for invalid in ["nadia", "", "nadia@", "nadia @example.com", "a@example.com, b@example.com"] {
+      expect correct(cast.office, id, invalid) fails e
+        and e.message == "That isn't a valid name or email address."
+    }
+
+    for outsider in [cast.salma, cast.driss] {
+      expect correct(outsider, id, "nadia@example.com") fails e and e.kind is :forbidden
+    }
+
+    wait(20s)
+    expect cast.office.send(Server.people.list()) == everyone
+    expect since.outgoing_calls("MAIL").is_empty() and accept(link)
+  })
+}
+
+fn address_of(office: TestClient, id: Str) -> Text? {
+  office.send(Server.people.list()).first_where(it => it.id == id)?.email
+}
+
+test "a correction is refused if they accept or are disabled while its form is open"
+    with test_tabs {
+  play(() => {
+    office = signed_in("admin")
+    (id, link) = invite(office, "nadai", nadia)
+    tab = office.open_tab("/people")
+    tab.click("Change Nadia")
+    tab.click("Correct the address")
+    tab.type("Email", "nadia@example.com")
+    reason = if each(false, true) {
+      expect accept(link)
+      "They've already accepted their invitation."
+    } else {
+      office.send(Server.people.set_disabled(id, true))
+      "They've been disabled. Enable them first."
+    }
+
+    since = checkpoint()
+    wait(each(0s, 5s))
+    tab.click("Save and send the invitation")
+    expect tab.texts(css(".form-error")) == [reason]
+    wait(20s)
+    expect address_of(office, id) == "nadai@example.com" and since.outgoing_calls("MAIL").is_empty()
+    tab.click("Cancel")
+    tab.click("Change Nadia")
+    expect tab.is_visible("Edit") and not tab.is_visible("Correct the address")
+  })
+}
+
+test "of an acceptance and two corrections that are sent at once, just one is saved" {
+  play(() => {
+    office = signed_in("admin")
+    (id, link) = invite(office, "nadai", nadia)
+    addresses: [Text] = ["nadai@example.com", "nadia@example.com", "nadja@example.com"]
+    statuses = race([
+      anonymous().new_call(Server.reset.set_password(link, "a-password")),
+      office.new_call(Server.people.correct_address(id, Edit.of(addresses[0], addresses[1]))),
+      office.new_call(Server.people.correct_address(id, Edit.of(addresses[0], addresses[2]))),
+    ])
+    expect statuses.count(it => it == 200) == 1
+    expect address_of(office, id) == addresses[statuses.find(200) else never]
+  })
+}
+
+test "a mail that's still waiting doesn't go to the wrong address, which is then free" {
+  play(() => {
+    office = signed_in("admin")
+    set_peer("smtp", :down)
+    office.send(Server.people.invite("nadai@example.com", nadia))
+    wait(5s)
+    (id, since) = (id_of(office, "nadai"), checkpoint())
+    correct(office, id, "nadia@example.com")
+    set_peer("smtp", :ok)
+    wait(1m)
+    expect since.outgoing_calls("MAIL nadai@example.com").is_empty()
+    expect accept(mailed_code("nadia", since))
+    expect invite(office, "nadai", Post { name: "Nadai", role: :head }).0 != id
+  })
+}
+
+test "someone whose address was corrected can ask for a lost link, before or after they accept" {
+  play(() => {
+    office = signed_in("admin")
+    (id, _) = invite(office, "nadai", nadia)
+    since = checkpoint()
+    correct(office, id, "nadia@example.com")
+    link = mailed_code("nadia", since)
+    if each(false, true) { expect accept(link) }
+    wait(11m)
+    later = checkpoint()
+    anonymous().send(Server.reset.send_link("nadia@example.com"))
+    expect accept(mailed_code("nadia", later))
+  })
 }

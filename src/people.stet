@@ -1,8 +1,8 @@
 // What the office does to other people's accounts. Nobody can change their own, so someone is
 // always left in the office.
 //
-// Nothing here sets a password or an address, since whoever can do that can sign in as anyone, and
-// read what's private to them. People choose their own passwords, by a link that's mailed to them.
+// Nothing here sets a password, or the address of someone who has one, since whoever can do that
+// can sign in as anyone. People choose their own passwords, by a link that's mailed to them.
 import calls { Edit }
 import server/backend { After, Staff, Tx }
 import server/members
@@ -73,6 +73,53 @@ Invitation is backend.Change {
   }
 }
 
+// Returns someone who may be sent another link.
+fn invitee(tx: Tx, id: Str) -> members.Member {
+  claim succeeds == (tx.members.get(id) is some(found) and found.invited and not found.disabled)
+
+  member = tx.members.get(id) else fail calls.not_found("That person has been removed.")
+  if not member.invited {
+    fail calls.invalid("They've already accepted their invitation.")
+  }
+
+  if member.disabled {
+    fail calls.invalid("They've been disabled. Enable them first.")
+  }
+
+  member
+}
+
+// Moves an invitation to another address, and ends its earlier links. The account keeps its id, and
+// so its commissions.
+export mutation correct_address(_: Staff, id: Text, change: Edit<Text>) -> After<Correction, Text> {
+  account_mail.check_can_send()
+  After(Correction { id, change })
+}
+
+data Correction { id: Text, change: Edit<Text> }
+
+Correction is backend.Change {
+  fn save(self, staff: Staff, edit db: State, edit tx: Tx) -> Text {
+    claim identical(db, old db)
+    claim never uses members.set_role
+
+    readdress(staff, edit tx, @id, @change)
+  }
+}
+
+// src/main.stet claims that the office has no other way to set an address.
+pub fn readdress(_: Staff, edit tx: Tx, id: Str, change: Edit<Text>) -> Text {
+  claim before members.set_name(_, moved_id, _, _, _) { invitee(_, moved_id) returned _ }
+
+  email = change.over(invitee(tx, id).name)
+
+  // `as_staff` wouldn't cover someone who is invited to the office. Nobody has yet signed in to
+  // this account, so there's nothing in it to take over.
+  members.set_name(edit tx, id, email, members.allowed_by_app(), database)
+  password_reset.queue_code(edit tx, id, database)
+  email
+}
+
 export mutation update(
   staff: Staff,
   edit db: State,
@@ -108,7 +155,9 @@ fn save_name_and_workshop(edit db: State, id: Str, post: Post) {
 // Removes someone who hasn't accepted, which ends their link and frees their address.
 export mutation withdraw(staff: Staff, edit db: State, edit tx: Tx, id: Text) {
   if db.repairs.count_by(it => it.commissioner, id) > 0 {
-    fail calls.invalid("They're on record as having commissioned a repair. Disable them instead.")
+    fail calls.invalid(
+      "They're on record as having commissioned a repair. Correct their address, or disable them instead."
+    )
   }
 
   members.withdraw_invitation(edit tx, id, members.as_staff(staff), database)

@@ -6,7 +6,7 @@ import widgets/menus { Menu, MenuItem }
 import ../../src/people { Person }
 import ../../src/workshops { ListedWorkshop }
 import ./layout { Shell }
-import ./person_form { EditPersonDialog, InviteDialog }
+import ./person_form { AddressDialog, EditPersonDialog, InviteDialog }
 
 data PersonRow { person: Person, role: Text, workshop: Text, account: Text }
 
@@ -44,6 +44,7 @@ view PeopleScreen() at "/people" in Shell {
     data_table.table(@rows, row => row.person.id, columns, default_sort: "person.post.name")
   var is_inviting = false
   var edited_id: Text? = none
+  var corrected_id: Text? = none
 
   <title>"People"</title>
   <header>
@@ -56,7 +57,11 @@ view PeopleScreen() at "/people" in Shell {
   <data_table.DataTable table={@table} label="People">
     view cell(row, field) {
       match field {
-        "actions" => <PersonMenu person={row.person} on.edit={@edited_id = row.person.id}/>
+        "actions" => <PersonMenu
+          person={row.person}
+          on.edit={@edited_id = row.person.id}
+          on.correct={@corrected_id = row.person.id}
+        />
         else => "{@table.cell_text(row, field)}"
       }
     }
@@ -67,12 +72,18 @@ view PeopleScreen() at "/people" in Shell {
   if @everyone.first_where(it => it.id == @edited_id) is some(person) {
     <EditPersonDialog person={person} register={@register} on.close={@edited_id = none}/>
   }
+  if @everyone.first_where(it => it.id == @corrected_id) is some(person) {
+    <AddressDialog person={person} on.close={@corrected_id = none}/>
+  }
 }
 
-view PersonMenu(person: Person, on.edit) {
+view PersonMenu(person: Person, on.edit, on.correct) {
   <Menu class="ghost icon small" aria-label="Change {person.post.name}">
     view label() { <Icon name={icons.ellipsis}/> }
     <MenuItem on.click={on.edit()}>"Edit"</MenuItem>
+    if person.is_invited and not person.is_disabled {
+      <MenuItem on.click={on.correct()}>"Correct the address"</MenuItem>
+    }
     if not person.is_me {
       <MenuItem on.click={await Server.people.set_disabled(person.id, not person.is_disabled)}>
         if person.is_disabled { "Enable" } else { "Disable" }

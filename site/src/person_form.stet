@@ -1,4 +1,5 @@
-// The dialogs in which the office invites someone, and changes their name, role or workshop.
+// The dialogs in which the office invites someone, corrects an invitation's address, and changes
+// someone's name, role or workshop.
 import editing { Draft }
 import widgets/dialog { Dialog }
 import widgets/toasts
@@ -13,7 +14,7 @@ pub view InviteDialog(register: List<ListedWorkshop>, on.close) {
   <Dialog aria-label="Invitation" on.close={on.close()}>
     <h2>"Invitation"</h2>
     <p class="alert warning">
-      "Don't invite anyone twice. A second account could rate the repairs that they commissioned. Someone who has a new address can change it under Your account."
+      "Don't invite anyone twice. A second account could rate the repairs that they commissioned. If an invitation has the wrong address, choose “Correct the address” in that person's menu. Someone who has accepted can change theirs under Your account."
     </p>
     <form
       edits={edit @draft}
@@ -21,7 +22,7 @@ pub view InviteDialog(register: List<ListedWorkshop>, on.close) {
       on.submit={
         await Server.people.invite(form)
         form.reset()
-        toasts.show("A link to choose a password is on its way to them.", kind: :success)
+        announce_link()
         on.close()
       }
     >
@@ -30,6 +31,33 @@ pub view InviteDialog(register: List<ListedWorkshop>, on.close) {
       <FormButtons label="Send the invitation" on.cancel={on.close()}/>
     </form>
   </Dialog>
+}
+
+pub view AddressDialog(person: Person, on.close) {
+  var draft = Draft.of(person.email)
+
+  <Dialog aria-label="Correct the address" on.close={on.close()}>
+    <h2>"Correct the address"</h2>
+    <p>
+      "{person.post.name} keeps their role, workshop and commissions. A new link goes to this address, and earlier links stop working."
+    </p>
+    <form
+      edits={edit @draft}
+      key={person.id}
+      on.submit={
+        await Server.people.correct_address(person.id, form)
+        announce_link()
+        on.close()
+      }
+    >
+      <Field label="Email" value={edit @draft} type="email" required autocomplete="off" autofocus/>
+      <FormButtons label="Save and send the invitation" on.cancel={on.close()}/>
+    </form>
+  </Dialog>
+}
+
+fn announce_link() {
+  toasts.show("A link to choose a password is on its way to them.", kind: :success)
 }
 
 pub view EditPersonDialog(person: Person, register: List<ListedWorkshop>, on.close) {

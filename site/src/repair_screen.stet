@@ -29,7 +29,7 @@ view RepairScreen(id: Text) at "/repairs/{id}" in Shell {
     }
   </header>
   if @repair.strike is some(struck) { <StrikeNotice strike={struck}/> }
-  <Facts repair={@repair}/>
+  <Facts repair={@repair} is_architect={@me.role == :architect}/>
   if not @details.notes.is_blank() { <p class="prose" dir="auto">{@details.notes}</p> }
   if @repair.entry.retirement is some(ended) {
     <EndingNotice ended={ended} schedule={@repair.schedule}/>
@@ -39,7 +39,7 @@ view RepairScreen(id: Text) at "/repairs/{id}" in Shell {
   <section aria-label="Visits"><Timeline repair={@repair} reviews={@written}/></section>
 }
 
-view Facts(repair: ListedRepair) {
+view Facts(repair: ListedRepair, is_architect: Bool) {
   live work = repair.entry.details.work
 
   <dl class="facts">
@@ -48,6 +48,12 @@ view Facts(repair: ListedRepair) {
     </div>
     <div><dt>"Craft"</dt><dd>{@work.craft.label}</dd></div>
     <div><dt>"Finished"</dt><dd>{locale.date(@work.finished_on)}</dd></div>
-    <div><dt>"Commissioned by"</dt><dd>{repair.commissioner}</dd></div>
+    <div>
+      <dt>"Commissioned by"</dt>
+      <dd>{repair.commissioner}</dd>
+      if is_architect and repair.is_my_commission {
+        <dd><span class="badge">"Your commission"</span></dd>
+      }
+    </div>
   </dl>
 }

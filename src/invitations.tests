@@ -225,3 +225,49 @@ test "someone whose address was corrected can ask for a lost link, before or aft
     expect accept(mailed_code("nadia", later))
   })
 }
+
+// ## Sending it again
+
+test "a head who is invited again is refused, and is sent his invitation again as a head"
+    with test_tabs {
+  play(() => {
+    var cast = Cast()
+    bennani = add_workshop(cast.office, "Bennani")
+    doors =
+      [cast.tazi, bennani].map(it => cast.commission("Door", by: it, finished_on: "2027-02-25"))
+    post = Post { name: "Hassan", role: :head, workshop_id: cast.tazi }
+    (id, first_link) = invite(cast.office, "hassan", post)
+    cast.skip_to("2027-03-10")
+
+    (tab, since) = (cast.office.open_tab("/people"), checkpoint())
+    tab.click("Invite someone")
+    tab.type("Email", "HASSAN@example.com")
+    tab.type("Name", "Hassan")
+    tab.click("Send the invitation")
+    wait(20s)
+    expect cast.office.send(Server.people.list()).first_where(it => it.id == id)?.post == post
+    expect since.outgoing_calls("MAIL").is_empty()
+    expect tab.has_text(css(".field-error"), "“Send the invitation again”")
+    tab.click("Cancel")
+
+    links = List.filled_by(2, _ => {
+      before = checkpoint()
+      tab.click("Change Hassan")
+      tab.click("Send the invitation again")
+      mailed_code("hassan", before)
+    })
+
+    tab.close()
+    cast.skip_to("2027-03-16")
+    expect [first_link, links[0], links[1]].map(accept) == [false, false, true]
+    hassan = signed_in("hassan")
+    expect hassan.send(Server.account.me()).workshop_id == cast.tazi
+    expect hassan.send(Server.repairs.list()).map(it => it.entry.id) == [doors[0]]
+    expect rate(hassan, doors[0], 0, 5) fails e and e.kind is :forbidden
+    expect rate(hassan, doors[1], 0, 1) fails e and e.kind is :not_found
+
+    later = cast.office.open_tab("/people")
+    later.click("Change Hassan")
+    expect later.texts(css("[role=menuitem]")) == ["Edit", "Disable"]
+  })
+}

@@ -23,7 +23,7 @@ fn invite(office: TestClient, login: Str, post: Post) -> (Text, Text) {
 }
 
 // Uses a link, and returns whether it worked.
-fn accept(code: Str) -> Bool {
+pub fn accept(code: Str) -> Bool {
   anonymous().post_call(Server.reset.set_password(code, "a-password")).status() == 200
 }
 

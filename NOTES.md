@@ -23,7 +23,7 @@ Each says what the app does until the owner decides otherwise. They keep the num
 - Only a head of the workshop that made a repair can reply to its reviews, and a reply always has its review.
 - A review is never first replied to on the day that it's dated.
 - Once an invitation has been accepted, only its owner changes that account's address, with their password and a code that was mailed to the new one.
-- Correcting an invitation changes nobody's name, role, workshop or commissions, and only the office can do it.
+- Correcting or resending an invitation changes nobody's name, role, workshop or commissions, and only the office can do it.
 - Whoever heads a workshop has the role of head, and their workshop is in the register.
 - A workshop head never reads another workshop's repairs, reviews, photographs or replies. No list, note or link shows them one.
 
@@ -69,6 +69,7 @@ Nobody joins by themselves, and a visitor sees only the sign-in form. The office
 - A repair and its replacement link to each other. A head whose workshop made just one of them is told only that the other is another workshop's.
 - The office can strike out any repair, with a reason of up to 2,000 characters, and that's final. It then counts in no ranking, chart, average, list of visits or count beside a link. Whoever could read it and its reviews still can, with the reason, the day and who struck it. Its own screen keeps the visits that were made or missed by then. If it's recorded again, the new record has none of its ratings.
 - When someone changes their address, they keep their account and stay signed in, and the old address is told, but not what the new one is. An address that's in use is refused only once the code that was mailed to it is given, so nobody else learns that it's in use.
+- An invitation's link is good for a week. "Send the invitation again" mails a new one and ends the earlier ones, unless the person has accepted or is disabled. "Invite someone" refuses an address that's already invited, whatever its capitals.
 - The office can correct the address of an invitation, even an expired one, unless the person has accepted or is disabled. An address that's invalid or someone else's is refused. A new link goes to the new address, earlier links stop working, and the old address isn't told.
 - Someone who is invited under a second address gets a second account, which the app can't tell is theirs. The invitation form warns against that, and two accounts that already exist stay two.
 - An architect's own commission is marked on its screen, whether or not it has been rated.

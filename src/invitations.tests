@@ -269,5 +269,72 @@ test "a head who is invited again is refused, and is sent his invitation again a
     later = cast.office.open_tab("/people")
     later.click("Change Hassan")
     expect later.texts(css("[role=menuitem]")) == ["Edit", "Disable"]
+    expect cast.office.send(Server.people.resend(id)) fails e
+      and e.message == "They've already accepted their invitation."
+  })
+}
+
+test "only the office sends an invitation again, and not to someone who is disabled"
+    with test_tabs {
+  play(() => {
+    cast = Cast()
+    (id, _) = invite(cast.office, "nadia", nadia)
+    since = checkpoint()
+    for outsider in [cast.salma, cast.driss] {
+      expect outsider.send(Server.people.resend(id)) fails e and e.kind is :forbidden
+    }
+
+    cast.office.send(Server.people.set_disabled(id, true))
+    expect cast.office.send(Server.people.resend(id)) fails e
+      and e.message == "They've been disabled. Enable them first."
+    expect cast.office.send(Server.people.invite("nadia@example.com", nadia)) fails e
+      and e.message.contains("enable them and then choose “Send the invitation again”")
+    tab = cast.office.open_tab("/people")
+    tab.click("Change Nadia")
+    expect tab.texts(css("[role=menuitem]")) == ["Edit", "Enable", "Withdraw the invitation"]
+    wait(20s)
+    expect since.outgoing_calls("MAIL").is_empty()
+  })
+}
+
+test "no spelling of an invited address invites it again" {
+  play(() => {
+    office = signed_in("admin")
+    office.send(Server.people.invite("élise@example.com", Post { name: "Élise", role: :head }))
+    everyone = office.send(Server.people.list())
+    for email in ["ÉLISE@example.com", "élise@EXAMPLE.com", " élise@example.com", "élise@example.com "] {
+      expect office.send(Server.people.invite(email, nadia)) fails _
+    }
+
+    expect office.send(Server.people.list()) == everyone
+  })
+}
+
+test "the earlier link ends before the new one can be mailed, and that one lasts a week" {
+  play(() => {
+    office = signed_in("admin")
+    (id, first_link) = invite(office, "nadia", nadia)
+    move_clock(24h)
+    set_peer("smtp", :down)
+    since = checkpoint()
+    office.send(Server.people.resend(id))
+    expect not accept(first_link)
+    wait(5s)
+    set_peer("smtp", :ok)
+    link = mailed_code("nadia", since)
+    hours = each(167, 169)
+    move_clock(hours * 1h)
+    expect accept(link) == (hours < 168)
+  })
+}
+
+test "of two invitations to one address that are sent at once, just one is saved" {
+  play(() => {
+    office = signed_in("admin")
+    posts = [nadia, Post { ..nadia, role: :head }]
+    statuses = race(posts.map(it => office.new_call(Server.people.invite("nadia@example.com", it))))
+    expect statuses.sorted() == [200, 400]
+    expect office.send(Server.people.list()).filter(it => not it.is_me).map(it => it.post)
+      == [posts[statuses.find(200) else never]]
   })
 }

@@ -55,9 +55,8 @@ fn post_of(db: State, member: members.Member) -> Post {
   }
 }
 
-// Adds a member, and mails them a link. Until they've used it, inviting them again sends a new one.
-// Checking the mail settings needs a port, which a transaction can't use. So this returns `After`,
-// and Invitation's `save` is the transaction.
+// Adds a member, and mails them a link. Checking the mail settings needs a port, which a transaction
+// can't use. So this returns `After`, and Invitation's `save` is the transaction.
 export mutation invite(_: Staff, email: Text, post: Post) -> After<Invitation, ()> {
   account_mail.check_can_send()
   After(Invitation { email, post })
@@ -67,10 +66,23 @@ data Invitation { email: Text, post: Post }
 
 Invitation is backend.Change {
   fn save(self, staff: Staff, edit db: State, edit tx: Tx) {
+    check_not_invited(tx, @email)
     member = password_reset.invite(edit tx, @email, members.as_staff(staff), database)
     members.set_role(edit tx, member.id, @post.role.rank, members.as_staff(staff), database)
     save_name_and_workshop(edit db, member.id, @post)
   }
+}
+
+// `password_reset.invite` refuses any other address that's in use. A corrected one is unconfirmed
+// until its link is used, so `by_name` would miss it.
+fn check_not_invited(tx: Tx, email: Str) {
+  member = tx.members.any_by_name(email) else return
+  if not member.invited { return }
+  first = if member.disabled { "enable them and then " } else { "" }
+  fail calls.invalid(
+    "That address has already been invited. For a new link, {first}choose “Send the invitation again” in that person's menu.",
+    field: "email",
+  )
 }
 
 // Returns someone who may be sent another link.
@@ -87,6 +99,23 @@ fn invitee(tx: Tx, id: Str) -> members.Member {
   }
 
   member
+}
+
+// Mails a new link, and ends the earlier ones.
+export mutation resend(_: Staff, id: Text) -> After<Resending, ()> {
+  account_mail.check_can_send()
+  After(Resending { id })
+}
+
+data Resending { id: Text }
+
+Resending is backend.Change {
+  fn save(self, _: Staff, edit db: State, edit tx: Tx) {
+    claim identical(db, old db)
+    claim never uses members.set_role
+
+    password_reset.queue_code(edit tx, invitee(tx, @id).id, database)
+  }
 }
 
 // Moves an invitation to another address, and ends its earlier links. The account keeps its id, and

@@ -1,39 +1,53 @@
-// Plays generated histories of invitations on the server and on a plain model of NOTES.md. Nothing
-// in them is an edit, so everyone has to keep the name, role and workshop that they were first
-// given.
-import server/scenarios { TestClient, checkpoint, move_clock, wait }
+// Plays generated histories of invitations on the server and on a plain model of NOTES.md. No step
+// is an edit, so everyone has to keep the name, role and workshop that they were first given.
+import calls { Edit }
+import server/scenarios { Checkpoint, TestClient, checkpoint, last_as_reply, move_clock, wait }
 import ../share/roles { Role }
-import ./account { mailed_code, signed_in }
+import ./account { signed_in }
 import ./invitations { accept }
 import ./main { play }
-import ./people { Post, id_of }
+import ./people { Person, Post }
 import ./workshops { add_workshop }
 
-type Login = ann | bo | cy
+table Address | spelling: Str {
+  ann         | "ann@example.com"
+  capital_ann | "ANN@example.com"
+  bo          | "bo@example.com"
+  cy          | "cy@example.com"
+}
 
 // A u8 picks one of the people, or one of the links, that there are so far.
 type Step =
-  | invite(Login, Role, is_in_capitals: Bool)
+  | invite(Address, Role)
+  | resend(u8)
+  | correct(u8, Address)
   | use_link(u8)
   | disable_or_enable(u8)
   | wait_four_days
 
-data Account {
-  id: Text,
-  login: Login,
-  post: Post,
-  is_invited: Bool = true,
-  is_disabled: Bool = false,
+data Link { code: Text, person_id: Text, days_old: Int = 0, is_ended: Bool = false }
+
+data Model { workshop_id: Text, people: List<Person> = [], links: List<Link> = [] }
+
+fn Model.holder_of(self, address: Address) -> Text? {
+  @people.first_where(it => it.email.equals_no_case_ascii(address.spelling))?.id
 }
 
-data Link { code: Text, account_id: Text, days_old: Int = 0, is_ended: Bool = false }
-
-data Model { workshop_id: Text, accounts: List<Account> = [], links: List<Link> = [] }
-
-fn Model.end_links(edit self, account_id: Str) {
+fn Model.end_links(edit self, person_id: Str) {
   for edit link in @links {
-    if link.account_id == account_id { link.is_ended = true }
+    if link.person_id == person_id { link.is_ended = true }
   }
+}
+
+fn Model.add_link(edit self, person_id: Str, email: Str, since: Checkpoint) {
+  wait(5s)
+  link = copy last_as_reply(since.outgoing_calls("MAIL {email}")).body.lines()[0]
+  @end_links(person_id)
+  @links.push(Link { code: link.cut('#').1 else never, person_id })
+}
+
+fn others(office: TestClient) -> List<Person> {
+  office.send(Server.people.list()).filter(it => not it.is_me)
 }
 
 test "the list of people agrees with a plain model, whatever is done about their invitations" (
@@ -43,52 +57,68 @@ test "the list of people agrees with a plain model, whatever is done about their
   set_time_limit(2m)
   play(() => {
     var model = Model { workshop_id: add_workshop(signed_in("admin"), "Tazi") }
-    for step in [Step.invite(:ann, first, false)] + steps[..] {
-      act(signed_in("admin"), edit model, step)
-      listed = signed_in("admin").send(Server.people.list()).filter(it => not it.is_me)
-      expect listed.map(
-        it => (it.id, it.post, it.email.lower_ascii(), it.is_invited, it.is_disabled)
-      )
-        == model.accounts
-          .sorted_by(it => it.id[..])
-          .map(it => (it.id, it.post, "{it.login.name}@example.com", it.is_invited, it.is_disabled))
+    for step in [Step.invite(:ann, first)] + steps[..] {
+      (office, since, link_count) = (signed_in("admin"), checkpoint(), model.links.size)
+      act(office, edit model, step)
+      wait(5s)
+      expect since.outgoing_calls("MAIL").size == model.links.size - link_count
+      expect others(signed_in("admin")) == model.people.sorted_by(it => it.id[..])
     }
   })
 }
 
+// Takes the step in both, and expects the server to refuse just what the model does.
 fn act(office: TestClient, edit model: Model, step: Step) {
   since = checkpoint()
-  mails_before = model.links.size
   match step {
-    :invite(login, role, is_in_capitals) => {
+    :invite(address, role) => {
       workshop_id = if role == :head { some(model.workshop_id) } else { none }
-      post = Post { name: "Person {model.links.size}", role, workshop_id }
-      email = "{login.name}@example.com"
-      inviting =
-        Server.people.invite(if is_in_capitals { email.upper_ascii() } else { email }, post)
-      is_allowed = not model.accounts.any(it => it.login == login)
-      expect (office.send(inviting) fails _) != is_allowed
-      if is_allowed {
-        id = id_of(office, login.name)
-        model.accounts.push(Account { id, login, post })
-        model.links.push(Link { code: mailed_code(login.name, since), account_id: id })
-      }
+      (email, post) = (address.spelling, Post { name: "No. {model.links.size}", role, workshop_id })
+      is_allowed = model.holder_of(address) is none
+      expect (office.send(Server.people.invite(email, post)) fails _) != is_allowed
+      if not is_allowed { return }
+      id = copy others(office).first_where(it => it.email == email)?.id else never
+      model.people.push(Person {
+        id,
+        post,
+        email,
+        is_invited: true,
+        is_disabled: false,
+        is_me: false,
+      })
+
+      model.add_link(id, email, since)
+    }
+    :resend(choice) => {
+      person = copy model.people[choice % model.people.size]
+      is_allowed = person.is_invited and not person.is_disabled
+      expect (office.send(Server.people.resend(person.id)) fails _) != is_allowed
+      if is_allowed { model.add_link(person.id, person.email, since) }
+    }
+    :correct(choice, address) => {
+      at = choice % model.people.size
+      Person { id, email, is_invited, is_disabled, .. } = copy model.people[at]
+      is_allowed = is_invited and not is_disabled and (model.holder_of(address) else id) == id
+      correcting = Server.people.correct_address(id, Edit.of(email, address.spelling))
+      expect (office.send(correcting) fails _) != is_allowed
+      if not is_allowed { return }
+      model.people[at].email = address.spelling
+      model.add_link(id, address.spelling, since)
     }
     :use_link(choice) => {
       link = copy model.links[choice % model.links.size]
       is_good = not link.is_ended and link.days_old < 7
       expect accept(link.code) == is_good
-      if is_good {
-        model.end_links(link.account_id)
-        at = model.accounts.find_where(it => it.id == link.account_id) else never
-        model.accounts[at].is_invited = false
-      }
+      if not is_good { return }
+      model.end_links(link.person_id)
+      at = model.people.find_where(it => it.id == link.person_id) else never
+      model.people[at].is_invited = false
     }
     :disable_or_enable(choice) => {
-      at = choice % model.accounts.size
-      Account { id, is_disabled, .. } = copy model.accounts[at]
+      at = choice % model.people.size
+      Person { id, is_disabled, .. } = copy model.people[at]
       office.send(Server.people.set_disabled(id, not is_disabled))
-      model.accounts[at].is_disabled = not is_disabled
+      model.people[at].is_disabled = not is_disabled
       model.end_links(id)
     }
     :wait_four_days => {
@@ -96,7 +126,4 @@ fn act(office: TestClient, edit model: Model, step: Step) {
       for edit link in model.links { link.days_old += 4 }
     }
   }
-
-  wait(5s)
-  expect since.outgoing_calls("MAIL").size == model.links.size - mails_before
 }

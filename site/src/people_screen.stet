@@ -6,7 +6,7 @@ import widgets/menus { Menu, MenuItem }
 import ../../src/people { Person }
 import ../../src/workshops { ListedWorkshop }
 import ./layout { Shell }
-import ./person_form { AddressDialog, EditPersonDialog, InviteDialog }
+import ./person_form { AddressDialog, EditPersonDialog, InviteDialog, announce_link }
 
 data PersonRow { person: Person, role: Text, workshop: Text, account: Text }
 
@@ -82,6 +82,14 @@ view PersonMenu(person: Person, on.edit, on.correct) {
     view label() { <Icon name={icons.ellipsis}/> }
     <MenuItem on.click={on.edit()}>"Edit"</MenuItem>
     if person.is_invited and not person.is_disabled {
+      <MenuItem
+        on.click={
+          await Server.people.resend(person.id)
+          announce_link()
+        }
+      >
+        "Send the invitation again"
+      </MenuItem>
       <MenuItem on.click={on.correct()}>"Correct the address"</MenuItem>
     }
     if not person.is_me {

@@ -56,7 +56,7 @@ pub view AddressDialog(person: Person, on.close) {
   </Dialog>
 }
 
-fn announce_link() {
+pub fn announce_link() {
   toasts.show("A link to choose a password is on its way to them.", kind: :success)
 }
 

@@ -21,7 +21,7 @@ view ForgotPassword() at "/forgot-password" in Doorway {
     <button class="primary">"Send a link"</button>
     <p role="status">
       if @is_sent {
-        "If that address has an account, a link is on its way. We send at most one every ten minutes. If your invitation has expired, ask to be invited again."
+        "If that address has an account, a link is on its way. We send at most one every ten minutes. If your invitation has expired, ask the office to send it again."
       }
     </p>
     <a href="/">"Back"</a>

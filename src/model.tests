@@ -73,6 +73,7 @@ data Note { by: Architect, job: Job, age: Int, score: Int, day: Text, is_answere
 data Model {
   today: Text = "",
   notes: List<Note> = [],
+  ever_rated: Set<Job> = Set(),
   ended_on: Map<Job, Text> = Map(),
   struck_on: Map<Job, Text> = Map(),
   failed: Set<Job> = Set(),
@@ -128,7 +129,7 @@ fn Model.needing_attention(self) -> List<Note> {
 
 fn Model.is_fixed(self, job: Job) -> Bool {
   @failed.has(job)
-    or @notes.any(note => note.job == job)
+    or @ever_rated.has(job)
     or [0, 1, 2].any(age => recorded_on <= job.days_at(age).1 < @today)
 }
 
@@ -185,6 +186,7 @@ fn act(cast: Cast, ids: [Text], edit model: Model, action: Action) {
       expect (rate(architects[Int(by)], ids[Int(job)], age, score) fails _) != is_allowed
       if is_allowed {
         model.notes.push(Note { by, job, age, score, day: model.today })
+        model.ever_rated.add(job)
       }
     }
     :withdraw(choice) => if not model.notes.is_empty() {

@@ -173,6 +173,11 @@ pub State is saved_state.Stored {
     kept_in_time = tx.keeps_rule("a review is only written while its visit is open", in_time)
     proved require kept_in_time
 
+    // Otherwise one change could free a repair, and the next alter it.
+    stays_rated = reviews.all_changes(before.reviews, ((id, _, _), _, _) => after.is_rated(id))
+    kept_rated = tx.keeps_rule("a repair that has been rated always counts as such", stays_rated)
+    proved require kept_rated
+
     facts_stay = repairs.all_changes(before.repairs, (id, old_repair, new_repair) => {
       old_repair is none
         or old_repair?.details.work == new_repair?.details.work

@@ -11,7 +11,7 @@ Each says what the app does until the owner decides otherwise. They keep the num
 - A missed visit is never filled in, whether by a late review, by an estimate or by a line on a chart.
 - Only an architect writes a review. It's in their own name, and they have at most one for each repair at each age.
 - Only its author can correct or withdraw a review, and only while its visit is open and the workshop hasn't replied.
-- Once a repair has been rated, or a visit has closed on or after the day that it was recorded, it's fixed: it can't be deleted, and its workshop, craft, finish date and commissioner can't change. Ending its visits doesn't avoid this. It's also fixed for as long as it stands as failed.
+- Once a repair has been rated, or a visit has closed on or after the day that it was recorded, it's fixed: it can't be deleted, and its workshop, craft, finish date and commissioner can't change. Neither withdrawing its reviews nor ending its visits avoids this. It's also fixed for as long as it stands as failed.
 - A repair is never given a finish date that's later than its day of recording. One that was saved before this rule stays.
 - Once a repair has missed a visit, no edit or deletion makes that visit ratable or hides the miss. Only striking out, which stays on show, takes it off the lists.
 - At any age a repair counts as at most one of rated, missed and lost. A loss is never a score: it changes no average or place, and hides no miss.
@@ -46,6 +46,7 @@ Nobody joins by themselves, and a visitor sees only the sign-in form. The office
 - One repair is enough to be ranked on, but a place that rests on fewer than three is marked.
 - A former head who becomes an architect may rate their old workshop's repairs.
 - A visit stops being due once any architect has rated it.
+- A withdrawn review counts in no average, and its visit can be rated again while it's open. A repair that was saved before withdrawals were recorded counts as having been rated if it has a review or a "Keep watching" note.
 - A review is a score from 1 to 5 and some words. Several architects may review the same visit, and correcting a review dates it afresh.
 - A workshop's average counts each repair once, however many architects rated it. It's rounded to two decimals, and workshops that are then equal share a place.
 - A review can have four photographs of up to 10 MB each. Adding or removing one counts as correcting it. They're kept as they came, with whatever the camera recorded in them, such as the place.
@@ -57,7 +58,7 @@ Nobody joins by themselves, and a visitor sees only the sign-in form. The office
 - Correcting a finish date doesn't move the day of recording. So if a visit would have closed since that day, the repair has missed it, and is fixed at once.
 - A repair needs attention if any architect scored it 1 or 2 at its latest rated age, unless it's ended or struck out. The lowest score comes first, then the oldest review that gives that score, and then the repair that was recorded first. Only the office has a count of them.
 - "Keep watching" takes a note of up to 2,000 characters, and is only for a repair that's on that list. The repair then stays off it unless it has a lower score at that age than the one that was watched, or a 1 or 2 at a later age. So withdrawing the review that was watched doesn't bring back an earlier age's.
-- Whoever reads a repair sees every note, with its day and author. A note can't be changed, and goes only if its repair is deleted.
+- Whoever reads a repair sees every note, with its day and author. A note can't be changed or removed.
 - The office can end the visits to a repair that's no longer there, with a reason and a cause that its workshop sees: "The work failed" or "Another cause". It's then neither due nor missed, and its ratings still count. Endings from before there were causes count as another cause, and correcting a cause keeps the day.
 - Resuming a repair's visits undoes its failure, and any visit that closed meanwhile shows as missed. Neither that nor correcting a cause leaves a trace of the failure or its losses.
 - A failed repair is lost at each age whose visit has opened by today, has no rating, and hadn't closed before the day of the ending. A struck-out repair is never lost, and the lists mark it only as struck out.

@@ -302,7 +302,9 @@ test "no spelling of an invited address invites it again" {
     office = signed_in("admin")
     office.send(Server.people.invite("élise@example.com", Post { name: "Élise", role: :head }))
     everyone = office.send(Server.people.list())
-    for email in ["ÉLISE@example.com", "élise@EXAMPLE.com", " élise@example.com", "élise@example.com "] {
+    for email in [
+      "ÉLISE@example.com", "élise@EXAMPLE.com", " élise@example.com", "élise@example.com ",
+    ] {
       expect office.send(Server.people.invite(email, nadia)) fails _
     }
 

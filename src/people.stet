@@ -55,8 +55,8 @@ fn post_of(db: State, member: members.Member) -> Post {
   }
 }
 
-// Adds a member, and mails them a link. Checking the mail settings needs a port, which a transaction
-// can't use. So this returns `After`, and Invitation's `save` is the transaction.
+// Adds a member, and mails them a link. Checking the mail settings needs a port, which a
+// transaction can't use. So this returns `After`, and Invitation's `save` is the transaction.
 export mutation invite(_: Staff, email: Text, post: Post) -> After<Invitation, ()> {
   account_mail.check_can_send()
   After(Invitation { email, post })

@@ -174,7 +174,7 @@ fn move_workshops(edit db: State, old_name: Name, new_name: Name) -> Size {
 }
 
 spec fn differs_only_in_quarters(before: State, after: State) -> Bool {
-  State { names, workshops, heads, repairs, reviews, replies } = after
+  State { names, workshops, heads, repairs, reviews, replies, withdrawals } = after
   has_same_repairs = every id: Text {
     if before.repairs.row(id) is some(saved) {
       repairs.row(id) is some(now)
@@ -198,6 +198,7 @@ spec fn differs_only_in_quarters(before: State, after: State) -> Bool {
     and has_same_workshops
     and identical(reviews, before.reviews)
     and identical(replies, before.replies)
+    and identical(withdrawals, before.withdrawals)
     and identical(heads, before.heads)
     and identical(names, before.names)
 }

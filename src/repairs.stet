@@ -138,9 +138,9 @@ fn describe(db: State, user: User, id: Str, today: Date) -> ListedRepair {
 // Returns why it's too late to delete a repair or to change its Work, or none if it isn't.
 fn why_fixed(db: State, id: Str, repair: Repair, today: Date) -> Text? {
   claim (result is not none)
-    == (db.is_rated(id) or repair.has_closed_visit(today) or repair.has_failed())
+    == (db.has_been_rated(id) or repair.has_closed_visit(today) or repair.has_failed())
 
-  if db.is_rated(id) { return "This repair has been rated" }
+  if db.has_been_rated(id) { return "This repair has been rated" }
   if repair.has_closed_visit(today) { return "A visit has closed since this repair was recorded" }
   if repair.has_failed() { return "This repair has failed" }
   none

@@ -8,7 +8,7 @@ import ./cast { Cast, rate }
 import ./main { play }
 import ./people { Post, id_of, invited }
 import ./rankings
-import ./records { Work }
+import ./records { Watch, Work }
 import ./retiring
 import ./workshops { add_workshop }
 
@@ -71,6 +71,17 @@ test "a repair's date can be corrected after its commissioner has become a head"
     redated = details_of("Door", cast.tazi, cast.karim_id, finished_on: "2027-02-10")
     expect cast.office.send(Server.repairs.update(door, Edit.of(saved, redated))) == redated
   })
+}
+
+test "a repair from an earlier release is fixed by a note, though its review has gone" {
+  today = date("2027-03-01")
+  var db = State {}
+  var door = Repair { details: details_of("Door", "tazi", "karim"), recorded_on: today }
+  db.repairs.put("door", door)
+  expect why_fixed(db, "door", door, today) is none
+  door.watches.push(Watch { day: today, note: "It may settle.", by_id: "ann", age: 0, score: 2 })
+  db.repairs.put("door", door)
+  expect why_fixed(db, "door", door, today) == "This repair has been rated"
 }
 
 type Correction = left_alone | valid | invalid

@@ -146,6 +146,7 @@ export mutation withdraw(user: User, edit db: State, edit tx: Tx, seen: Seen<Ent
   access.permit_change(db, user, key, calendar.today(tx.now))
   seen.check_unchanged(entry_at(db, user, key))
   db.reviews.remove(key)
+  db.withdrawals.put(key.0, ())  // so that the repair stays fixed
 }
 
 fn review_of(repair: Repair, opinion: Opinion, today: Date) -> Review {

@@ -20,11 +20,13 @@ pub type State {
   pub repairs: Table<Text, Repair, InMemory, RepairIndexes> = Table(),
   pub reviews: Table<ReviewKey, Review> = Table(),
   pub replies: Table<ReviewKey, Reply> = Table(),
+  // the ids of repairs that have had a review withdrawn
+  pub withdrawals: Table<Text, ()> = Table(),
 }
 
 pub State is store.Tables
 
-// The rules and the mutations both call these two, so only their claims would notice a mistake.
+// The rules and the mutations both call these three, so only their claims would notice a mistake.
 pub fn State.workshop_headed_by(self, user_id: Str) -> Text? {
   claim result == @heads.row(user_id)?.workshop_id
 
@@ -35,6 +37,18 @@ pub fn State.is_rated(self, repair_id: Str) -> Bool {
   claim result == (any key: ReviewKey { key.0 == repair_id and @reviews.row(key) is not none })
 
   @reviews.count_under(repair_id) > 0
+}
+
+// Earlier releases kept no trace of a withdrawal, but only a rated repair is given a note.
+pub fn State.has_been_rated(self, repair_id: Str) -> Bool {
+  claim result
+    == (@is_rated(repair_id)
+      or @withdrawals.row(repair_id) is not none
+      or (@repairs.row(repair_id) is some(saved) and not saved.watches.is_empty()))
+
+  @is_rated(repair_id)
+    or @withdrawals.has(repair_id)
+    or (@repairs.get(repair_id)?.watches.size else 0) > 0
 }
 
 // One rating for each saved review of this repair.
@@ -132,7 +146,7 @@ pub State is saved_state.Stored {
   // nothing is saved. Each `proved require` has the prover show that no mutation can break one.
   fn rules(before: State, after: State, edit tx: Tx) {
     // A new table won't compile until it's listed here.
-    State { names, workshops, heads, repairs, reviews, replies } = after
+    State { names, workshops, heads, repairs, reviews, replies, withdrawals } = after
     is_office = tx.role >= Role.office.rank
 
     only_own_name = names.all_changes(before.names, (id, _, _) => id == tx.user_id)
@@ -174,14 +188,22 @@ pub State is saved_state.Stored {
     proved require kept_in_time
 
     // Otherwise one change could free a repair, and the next alter it.
-    stays_rated = reviews.all_changes(before.reviews, ((id, _, _), _, _) => after.is_rated(id))
+    stays_rated = reviews.all_changes(
+      before.reviews,
+      ((id, _, _), _, _) => after.has_been_rated(id),
+    ) and withdrawals.all_changes(before.withdrawals, (id, _, _) => after.has_been_rated(id))
     kept_rated = tx.keeps_rule("a repair that has been rated always counts as such", stays_rated)
     proved require kept_rated
+
+    was_reviewed = withdrawals.all_changes(before.withdrawals, (id, _, _) => before.is_rated(id))
+    kept_withdrawals =
+      tx.keeps_rule("only a repair that had a review has one withdrawn", was_reviewed)
+    proved require kept_withdrawals
 
     facts_stay = repairs.all_changes(before.repairs, (id, old_repair, new_repair) => {
       old_repair is none
         or old_repair?.details.work == new_repair?.details.work
-        or not after.is_rated(id)
+        or not (before.has_been_rated(id) or after.has_been_rated(id))
     })
 
     kept_facts = tx.keeps_rule("a rated repair keeps the facts that it was rated on", facts_stay)

@@ -95,6 +95,10 @@ fn sample_state() -> State {
   })
 
   sample.repairs.insert("roof", repair_by("bennani", recorded_on: "2026-07-11"))
+  sample.repairs.insert("lintel", repair_by("bennani", recorded_on: "2027-05-20"))
+  sample.reviews.insert(("lintel", 1, "salma"), review_on(test_day))
+  sample.repairs.insert("shutter", repair_by("bennani", recorded_on: "2027-05-20"))
+  sample.withdrawals.insert("shutter", ())
   var sill = repair_by("bennani", recorded_on: "2027-05-20")
   sill.details.work.finished_on = date("2027-05-25")
   sample.repairs.insert("sill", sill)
@@ -178,11 +182,31 @@ test "a review is only written while its visit is open" {
   expect broken_rule("omar", :architect, db => db.reviews.put(("gate", 1, "omar"), review)) == rule
 }
 
+test "a repair that has been rated always counts as such" {
+  rule = "a repair that has been rated always counts as such"
+  only_review: ReviewKey = ("lintel", 1, "salma")
+  expect broken_rule("salma", :architect, db => {
+    db.reviews.remove(only_review)
+    db.withdrawals.put("lintel", ())
+  }) is none
+
+  expect broken_rule("salma", :architect, db => db.reviews.remove(only_review)) == rule
+  expect broken_rule("ann", :office, db => db.withdrawals.remove("shutter")) == rule
+}
+
+test "only a repair that had a review has one withdrawn" {
+  expect broken_rule("salma", :architect, db => db.withdrawals.put("roof", ()))
+    == "only a repair that had a review has one withdrawn"
+}
+
 test "a rated repair keeps the facts that it was rated on" {
   rule = "a rated repair keeps the facts that it was rated on"
-  var changed = repair_by("bennani")
+
+  // These have a review, a review that was withdrawn, and just a note from an earlier release.
+  id = each("fountain", "shutter", "arch")
+  var changed = sample_state().repairs.get(id) else never
   changed.details.title = "Basin"
-  expect broken_rule("ann", :office, db => db.repairs.put("fountain", changed)) is none
+  expect broken_rule("ann", :office, db => db.repairs.put(id, changed)) is none
   work = changed.details.work
   changed.details.work = each(
     Work { ..work, commissioner_id: "salma" },
@@ -190,8 +214,8 @@ test "a rated repair keeps the facts that it was rated on" {
     Work { ..work, craft: :timber },
     Work { ..work, finished_on: date("2025-06-10") },
   )
-  expect broken_rule("ann", :office, db => db.repairs.put("fountain", changed)) == rule
-  expect broken_rule("ann", :office, db => db.repairs.remove("fountain")) == rule
+  expect broken_rule("ann", :office, db => db.repairs.put(id, changed)) == rule
+  expect broken_rule("ann", :office, db => db.repairs.remove(id)) == rule
 }
 
 test "a repair keeps its facts once a visit has closed" {

@@ -4,7 +4,7 @@ import test_tabs { css }
 import server/scenarios { TestClient, kill, start }
 import ../share/ages { date }
 import ./attention { watch_first }
-import ./cast { Cast, rate, reviews_of }
+import ./cast { Cast, SmallCast, race, rate, reviews_of }
 import ./main { play }
 import ./rankings
 import ./records { Details, Work }
@@ -83,5 +83,17 @@ test "a withdrawn review fixes its own repair through a restart, which can still
 
     change(cast, step, it => { it.work.workshop_id = bennani })
     cast.office.send(Server.repairs.remove(cast.seen(step)))
+  })
+}
+
+test "a repair isn't deleted as its only review is withdrawn" {
+  play(() => {
+    SmallCast { office, salma, door, .. } = SmallCast()
+    rate(salma, door, 0, 2)
+    statuses = race([
+      salma.new_call(Server.reviews.withdraw(Seen.of(reviews_of(salma, door)[0].entry))),
+      office.new_call(Server.repairs.remove(Seen.of(office.send(Server.repairs.get(door)).entry))),
+    ])
+    expect statuses == [200, 400]
   })
 }

@@ -1,0 +1,62 @@
+// Names in Arabic, among words and figures that run from left to right. A text can be right and yet
+// be drawn out of order, so these tests run in Chromium.
+import calls { Edit }
+import test_tabs { BrowserTab, css }
+import server/scenarios { wait }
+import ./cast { Cast, rate }
+import ./main { play }
+import ./people { Post }
+import ./workshops { add_workshop }
+
+with scenarios, test_tabs
+
+// What a plain text has around a part that takes its own direction.
+fn marked(typed: Str) -> Text { "\u{2068}{typed}\u{2069}" }
+
+// Whether `typed` is drawn at the left end of the line, so that no figure has jumped in front of
+// it.
+fn is_drawn_first(tab: BrowserTab, line: Str, typed: Str) -> Bool {
+  tab.count(css("{line} > *", text: typed)) == 1
+    and tab.bounding_box(css("{line} > *", text: typed)).x == tab.bounding_box(css(line)).x
+}
+
+fn tip_of(tab: BrowserTab, target: Str) -> List<Text> {
+  tab.hover(target)
+  wait(2s)
+  tab.texts(css("[role=tooltip]"))
+}
+
+test "a name in Arabic comes before a review's date, and before the figures in a chart's tips" {
+  (architect, workshop, width) = ("سلمى بناني", "ورشة الفاسي", each(390, 1_100))
+  play(() => {
+    cast = Cast()
+    salma =
+      cast.office.send(Server.people.list()).first_where(it => it.post.name == "Salma") else never
+    _ = cast.office.send(Server.people.update(salma.id, Edit.of(salma.post, Post {
+      ..salma.post,
+      name: architect,
+    })))
+
+    by = add_workshop(cast.office, workshop)
+    [door, step] =
+      ["Door", "Step"].map(it => cast.commission(it, by: by, finished_on: "2027-02-25")) else never
+    rate(cast.salma, door, 0, 2)
+    cast.end_as_failed(step)
+
+    // Scrolling to a chart's point would close its tooltip, so the whole screen is in view.
+    tab = cast.office.open_tab("/repairs/{door}")
+    tab.resize(width, 1_400)
+    tab.screenshot("arabic-review-{width}")
+    expect tab.texts(css(".review small")) == ["{architect}, 1 Mar 2027"]
+    expect is_drawn_first(tab, ".review small", architect)
+
+    tab.visit("/")
+    expect tip_of(tab, css("circle[data-tip]"))
+      == ["{marked(workshop)}: 2.00 when new, with 1 of 2 lost (50%)"]
+    tab.screenshot("arabic-average-{width}")
+    tab.click("Share lost")
+    expect tip_of(tab, css("circle[data-tip]"))
+      == ["{marked(workshop)}: 1 of 2 lost (50%) when new"]
+    tab.screenshot("arabic-share-lost-{width}")
+  })
+}

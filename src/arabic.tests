@@ -6,6 +6,7 @@ import server/scenarios { wait }
 import ./cast { Cast, rate }
 import ./main { play }
 import ./people { Post }
+import ./phone { tour }
 import ./workshops { add_workshop }
 
 with scenarios, test_tabs
@@ -58,5 +59,22 @@ test "a name in Arabic comes before a review's date, and before the figures in a
     expect tip_of(tab, css("circle[data-tip]"))
       == ["{marked(workshop)}: 1 of 2 lost (50%) when new"]
     tab.screenshot("arabic-share-lost-{width}")
+  })
+}
+
+// Wherever the word shows, it has an element to itself or is marked. In a tip it has to be marked.
+fn expect_to_be_set_apart(tab: BrowserTab, word: Str) {
+  unmarked = tab.texts(css("body")).join("").replace(marked(word), "")
+  email = "{word}@example.com"
+  alone = [word, email].sum(it => tab.texts(css("body :not(:has(*))", text: it)).size)
+  expect unmarked.replace(marked(email), "").split_text(word).list().size - 1 == alone
+  expect tab.count(css("[data-tip*='{word}']:not([data-tip*='{marked(word)}'])")) == 0
+}
+
+test "on every screen and dialog, each text that people type is set apart from its neighbors" {
+  set_time_limit(3m)
+  word = "سلمى"
+  play(() => {
+    _ = tour(word, each(390, 1_100), it => expect_to_be_set_apart(it, word))
   })
 }

@@ -1,6 +1,6 @@
 // How the screens fit a phone. These tests need layout, so they run in Chromium.
 import calls { Edit, Seen }
-import test_tabs { BrowserTab, css }
+import test_tabs { BrowserTab, css, in_row }
 import server/scenarios { TestClient, wait }
 import ./attention { watch_first }
 import ./cast { Cast, rate, reviews_of }
@@ -69,7 +69,7 @@ fn fill_with(edit cast: Cast, word: Str) -> (Text, Text) {
     notes: word,
   })))
 
-  unranked = add_workshop(office, "{word[1..]}2")
+  unranked = add_workshop(office, "{word.first_bytes(word.size - 1)}2")
   [due, rated, struck, _] = [cast.tazi, cast.tazi, cast.tazi, unranked].map(workshop_id => {
     details = details_of(word, workshop_id, cast.karim_id)
     office.send(Server.repairs.add(Details {
@@ -103,6 +103,53 @@ fn follow_up_with(cast: Cast, word: Str) -> (Text, Text) {
   (replaced, failed)
 }
 
+// Puts `word` in every text that people type, and calls `look` on each screen and dialog. Returns the
+// office's tab.
+pub fn tour(word: Str, width: Int, look: fn(BrowserTab)) -> BrowserTab {
+  var cast = Cast()
+  (due, struck) = fill_with(edit cast, word)
+  (replaced, failed) = follow_up_with(cast, word)
+  tab = cast.office.open_tab("/")
+  tab.resize(width, 800)
+  for (address, button) in [
+    ("/", "Share lost"),
+    ("/attention", "End its visits"),
+    ("/attention", "Keep watching"),
+    ("/visits", ""),
+    ("/visits?show=coming", "Quarter"),
+    ("/reviews", ""),
+    ("/repairs", "Workshop"),
+    ("/repairs", "Rename a quarter"),
+    ("/repairs/new", ""),
+    ("/repairs/{due}", "Delete"),
+    ("/repairs/{due}", "Strike out"),
+    ("/repairs/{due}/edit", ""),
+    ("/repairs/{struck}", ""),
+    ("/repairs/{replaced}", ""),
+    ("/repairs/{failed}", "Correct the cause"),
+    ("/repairs/{failed}/replace", ""),
+    ("/workshops", ""),
+    ("/workshops/{cast.tazi}", "Edit"),
+    ("/people", "Invite someone"),
+    ("/account", ""),
+    ("/guide", ""),
+  ] {
+    tab.visit(address)
+    look(tab)
+    if button.is_empty() { continue }
+    tab.click(css("main button:not(th *)", showing: button))
+    look(tab)
+  }
+
+  tab.visit("/people")
+  tab.click(in_row("Invited", css("button")))
+  look(tab)
+  tab.click("Correct the address")
+  look(tab)
+  tab.click("Cancel")
+  tab
+}
+
 // Nothing that shows the word spills out, is cut off or has to be scrolled to. A data table's
 // buttons overhang its boxes by a few pixels whatever the text, so only those boxes' edges count.
 fn expect_to_fit(tab: BrowserTab, word: Str) {
@@ -120,39 +167,7 @@ test "every screen and dialog fits a phone, with one long word in every text tha
   set_time_limit(3m)
   word = each("M".repeat(30), "M".repeat(100))
   play(() => {
-    var cast = Cast()
-    (due, struck) = fill_with(edit cast, word)
-    (replaced, failed) = follow_up_with(cast, word)
-    tab = on_phone(cast.office, "/")
-    for (address, button) in [
-      ("/", "Share lost"),
-      ("/attention", "End its visits"),
-      ("/attention", "Keep watching"),
-      ("/visits", ""),
-      ("/visits?show=coming", "Quarter"),
-      ("/reviews", ""),
-      ("/repairs", "Workshop"),
-      ("/repairs", "Rename a quarter"),
-      ("/repairs/new", ""),
-      ("/repairs/{due}", "Delete"),
-      ("/repairs/{due}", "Strike out"),
-      ("/repairs/{due}/edit", ""),
-      ("/repairs/{struck}", ""),
-      ("/repairs/{replaced}", ""),
-      ("/repairs/{failed}", "Correct the cause"),
-      ("/repairs/{failed}/replace", ""),
-      ("/workshops", ""),
-      ("/workshops/{cast.tazi}", "Edit"),
-      ("/people", "Invite someone"),
-      ("/account", ""),
-      ("/guide", ""),
-    ] {
-      tab.visit(address)
-      expect_to_fit(tab, word)
-      if button.is_empty() { continue }
-      tab.click(css("main button", showing: button))
-      expect_to_fit(tab, word)
-    }
+    tab = tour(word, phone_width, it => expect_to_fit(it, word))
 
     // Scrolling to a chart's point would close its tooltip, so the whole screen is in view.
     tab.resize(phone_width, 2_000)

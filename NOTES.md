@@ -81,3 +81,4 @@ Nobody joins by themselves, and a visitor sees only the sign-in form. The office
 - If the new name is in use, the two quarters become one, and the form says so first. A rename is refused if the old name has meanwhile gone out of use, or if the new one has come into use and the form hadn't yet said so.
 - The Quarter field for a repair or a workshop suggests the names in use that contain what's been typed, whatever their capitals and accents, up to 100 at a time. It takes any other name too.
 - What's typed in a repair's form stays on that device, for that account, until it's saved or canceled, or for six months.
+- Whatever a person typed is drawn in its own direction, and leaves the words and figures beside it in their places, as a Latin name would. That goes for tips and messages too. It's saved as it was typed.

@@ -17,6 +17,9 @@
 /* A name or an address may be one long word. Unlike break-word, this lets its box shrink too. */
 body { overflow-wrap: anywhere }
 
+/* Wide enough for a chart's tip to keep its figures on one line. */
+[role=tooltip] { max-width: min(26rem, 100vw - 0.75rem) }
+
 h1 { font-size: 2rem }
 h2 { font: 700 1.35rem / 1.25 var(--font-heading) }
 .card p, .card .alert { margin-block: 0 }

@@ -1,12 +1,14 @@
 // Names in Arabic, among words and figures that run from left to right. A text can be right and yet
-// be drawn out of order, so these tests run in Chromium.
+// be drawn out of order, so what depends on that is tested in Chromium.
 import calls { Edit }
 import test_tabs { BrowserTab, css }
 import server/scenarios { wait }
+import ./account { signed_in }
 import ./cast { Cast, rate }
 import ./main { play }
 import ./people { Post }
 import ./phone { tour }
+import ./records { Profile }
 import ./workshops { add_workshop }
 
 with scenarios, test_tabs
@@ -55,19 +57,26 @@ test "a name in Arabic comes before a review's date, and before the figures in a
     expect tip_of(tab, css("circle[data-tip]"))
       == ["{marked(workshop)}: 2.00 when new, with 1 of 2 lost (50%)"]
     tab.screenshot("arabic-average-{width}")
+    height = tab.bounding_box(css("[role=tooltip]")).height
     tab.click("Share lost")
     expect tip_of(tab, css("circle[data-tip]"))
       == ["{marked(workshop)}: 1 of 2 lost (50%) when new"]
     tab.screenshot("arabic-share-lost-{width}")
+
+    // The longer tip is on one line too.
+    expect tab.bounding_box(css("[role=tooltip]")).height == height
   })
 }
 
-// Wherever the word shows, it has an element to itself or is marked. In a tip it has to be marked.
+// Wherever the word shows, it's marked, or is all that's in a box or a `bdi`. In a tip it has to be
+// marked. A table's filter draws its own labels, each in a box.
 fn expect_to_be_set_apart(tab: BrowserTab, word: Str) {
-  unmarked = tab.texts(css("body")).join("").replace(marked(word), "")
   email = "{word}@example.com"
-  alone = [word, email].sum(it => tab.texts(css("body :not(:has(*))", text: it)).size)
-  expect unmarked.replace(marked(email), "").split_text(word).list().size - 1 == alone
+  shown = tab.texts(css("body, option")).join("\n")
+  unmarked = shown.replace(marked(word), "").replace(marked(email), "")
+  boxes = "bdi, p[dir=auto], select, option, [role=group] label > span"
+  alone = [word, email].sum(it => tab.texts(css(boxes, text: it)).size)
+  expect unmarked.split_text(word).list().size - 1 == alone
   expect tab.count(css("[data-tip*='{word}']:not([data-tip*='{marked(word)}'])")) == 0
 }
 
@@ -76,5 +85,34 @@ test "on every screen and dialog, each text that people type is set apart from i
   word = "سلمى"
   play(() => {
     _ = tour(word, each(390, 1_100), it => expect_to_be_set_apart(it, word))
+  })
+}
+
+test "a workshop's name is set apart in the messages about it, and is saved as it was typed" {
+  (first, second) = ("ورشة 2 (القديمة)", "\u{2069}3 إخوة.")
+  play(() => {
+    office = signed_in("admin")
+    id = add_workshop(office, first)
+    tab = office.open_tab("/workshops/{id}")
+    tab.click("Delete")
+    expect tab.is_visible("Delete {marked(first)}?")
+    tab.click("Cancel")
+
+    // Stet writes this message, and site/catalogs/en-GB.json gives it the marks.
+    tab.click("Edit")
+    tab.type("Name", second)
+    saved = office.send(Server.workshops.get(id)).profile
+    _ = office.send(Server.workshops.update(id, Edit.of(saved, Profile {
+      ..saved,
+      name: "4 إخوة",
+    })))
+
+    wait(5s)
+    tab.click("Save")
+    expect tab.has_text(css(".field-error"), "This changed to “{marked("4 إخوة")}”")
+    tab.click("Keep mine")
+    tab.click("Save")
+    expect office.send(Server.workshops.get(id)).profile.name == second
+    expect tab.texts(css("h1 bdi")) == ["3 إخوة."]
   })
 }

@@ -103,8 +103,8 @@ fn follow_up_with(cast: Cast, word: Str) -> (Text, Text) {
   (replaced, failed)
 }
 
-// Puts `word` in every text that people type, and calls `look` on each screen and dialog. Returns the
-// office's tab.
+// Puts `word` in every text that people type, and calls `look` on each screen and dialog. Returns
+// the office's tab.
 pub fn tour(word: Str, width: Int, look: fn(BrowserTab)) -> BrowserTab {
   var cast = Cast()
   (due, struck) = fill_with(edit cast, word)

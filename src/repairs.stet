@@ -3,6 +3,7 @@ import calls { Edit, Seen }
 import time { Date }
 import server/backend { Now, Staff, Tx, User }
 import ../share/ages { Age }
+import ../share/direction { isolated }
 import ../share/roles
 import ../share/visits { Visit }
 import ./access
@@ -158,9 +159,9 @@ export query commissioners(_: Staff) -> List<Commissioner> {
   people
     .map(member => Commissioner {
       id: member.id,
-      label: "{account.name_of(database.state(), member.id)} ({member.name})",
+      label: "{isolated(account.name_of(database.state(), member.id))} ({isolated(member.name)})",
     })
-    .sorted_by(commissioner => commissioner.label[..])
+    .sorted_by(commissioner => direction.without_isolates(commissioner.label))
 }
 
 export mutation add(_: Staff, edit db: State, edit tx: Tx, details: Details) -> Text {

@@ -2,6 +2,7 @@
 import ../../src/account
 import ./fields { Field, FormButtons }
 import ./layout { Shell }
+import ./typed { Typed }
 
 view AccountScreen() at "/account" in Shell {
   var is_changed = false
@@ -87,7 +88,7 @@ view AddressForm() {
       <button class="primary">"Send a code"</button>
     }
     <p role="status">
-      if @changed_to is some(email) { "You now sign in as {email}." }
+      if @changed_to is some(email) { "You now sign in as " <Typed text={email}/> "." }
     </p>
   </form>
 }

@@ -9,6 +9,7 @@ import ../../src/attention { Concern }
 import ./ending { EndingDialog }
 import ./layout { Shell }
 import ./stars { Star }
+import ./typed { Typed }
 import ./watching { WatchDialog }
 
 data ConcernRow { title: Text, building: Text, workshop: Text, concern: Concern }
@@ -62,10 +63,10 @@ view ConcernsTable(listed: List<Concern>, role: Role) {
     view cell(row, field) {
       match field {
         "title" => <div class="two-lines">
-          <a class="repair" href="/repairs/{row.concern.entry.id}">{row.title}</a>
-          <small>{row.building}</small>
+          <a class="repair" href="/repairs/{row.concern.entry.id}"><Typed text={row.title}/></a>
+          <small><Typed text={row.building}/></small>
         </div>
-        "workshop" => "{row.workshop}"
+        "workshop" => <Typed text={row.workshop}/>
         "worst" => <Worst concern={row.concern}/>
         else => <ConcernButtons concern={row.concern}/>
       }

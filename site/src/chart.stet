@@ -1,9 +1,11 @@
 // A chart of scores, or of losses, against age. Places are percentages, so its text keeps its size
 // on a phone.
 import ../../share/ages { Age }
+import ../../share/direction { isolated }
 import ../../share/league { Contender, League }
 import ../../share/losses { Tally }
 import ../../share/scores
+import ./typed { Typed }
 
 // What a chart shows. An average is in hundredths, and a share is in percent.
 pub table Measure | label: Str   | bottom: Int | top: Int {
@@ -173,8 +175,9 @@ fn y_of(value: Int, measure: Measure) -> F64 {
 
 fn tip(line: Line, point: Point, measure: Measure) -> Text {
   (when, share) = (ages.describe(point.age).lower_ascii(), point.tally?.describe_share() else "")
-  if measure == :share_lost { return "{line.name}: {share} {when}" }
-  average = "{line.name}: {scores.in_full(point.value)} {when}"
+  name = isolated(line.name)
+  if measure == :share_lost { return "{name}: {share} {when}" }
+  average = "{name}: {scores.in_full(point.value)} {when}"
   if (point.tally?.lost else 0) > 0 { "{average}, with {share}" } else { average }
 }
 
@@ -203,7 +206,7 @@ pub view Legend(lines: List<Line>, edit focus: Text?) {
         on.blur={@focus = none}
       >
         <Swatch color={line.color}/>
-        {line.name}
+        <Typed text={line.name}/>
       </li>
     }
   </ul>

@@ -9,12 +9,13 @@ import ../../src/records { Retirement }
 import ../../src/repairs { Entry }
 import ../../src/retiring
 import ./fields { Field, FormButtons }
+import ./typed { Typed }
 
 pub view EndingDialog(entry: Entry, on.close) {
   live decision = calls.deciding_on(entry)
 
   <Dialog aria-label="End the visits to this repair" on.close={on.close()}>
-    <h2>"End the visits to {entry.details.title}"</h2>
+    <h2>"End the visits to " <Typed text={entry.details.title}/></h2>
     <p>"This is for work that has failed, or is no longer there. Its ratings go on counting."</p>
     <form
       on.submit={
@@ -71,7 +72,7 @@ pub view EndingNotice(ended: Retirement, schedule: List<Visit>) {
   <div class="alert ended" class.danger={ended.cause == :failed}>
     <div>
       <strong>{ended.cause.label}</strong>
-      <p>"Its visits were ended on {locale.date(ended.day)}: {ended.reason}"</p>
+      <p>"Its visits were ended on {locale.date(ended.day)}: " <Typed text={ended.reason}/></p>
       if schedule.first_where(visit => visit.outcome == :lost) is some(first) {
         <p>"It counts as lost {ages.describe(first.age).lower_ascii()}, and at every later age."</p>
       }

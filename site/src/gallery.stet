@@ -3,6 +3,7 @@ import icons { Icon }
 import uploads
 import extra/zoomable { Zoomable }
 import widgets/dialog { Dialog }
+import ../../share/direction { isolated }
 import ../../share/limits { max_photos }
 import ../../src/photos
 import ../../src/reviews { ListedReview, ReviewId }
@@ -75,7 +76,7 @@ pub view Gallery(review: ListedReview) {
         count={@photo_ids.size}
         on.swipe={@open_at = value}
       >
-        <img src={address(@id, photo_id)} alt="The repair, as {review.architect} saw it"/>
+        <img src={address(@id, photo_id)} alt="The repair, as {isolated(review.architect)} saw it"/>
       </Zoomable>
       <button on.click={@open_at = none}>"Close"</button>
     </Dialog>

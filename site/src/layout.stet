@@ -9,6 +9,7 @@ import widgets/tooltips
 import ../../src/account
 import ../../src/to_do
 import ./sign_in { SignInAgain }
+import ./typed { Typed }
 
 const app_name = "Judged After the Rains"
 
@@ -98,7 +99,7 @@ pub view Shell(children: view()) in Layout {
       <div class="row me">
         <a href="/account" aria-label="Your account">
           <Avatar name={@me.name}/>
-          <span class="wide-only">{@me.name} <small>{@me.role.label}</small></span>
+          <span class="wide-only"><Typed text={@me.name}/> <small>{@me.role.label}</small></span>
         </a>
         <button
           class="ghost icon"

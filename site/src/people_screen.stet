@@ -7,6 +7,7 @@ import ../../src/people { Person }
 import ../../src/workshops { ListedWorkshop }
 import ./layout { Shell }
 import ./person_form { AddressDialog, EditPersonDialog, InviteDialog, announce_link }
+import ./typed { Typed }
 
 data PersonRow { person: Person, role: Text, workshop: Text, account: Text }
 
@@ -62,7 +63,7 @@ view PeopleScreen() at "/people" in Shell {
           on.edit={@edited_id = row.person.id}
           on.correct={@corrected_id = row.person.id}
         />
-        else => "{@table.cell_text(row, field)}"
+        else => <Typed text={@table.cell_text(row, field)}/>
       }
     }
   </data_table.DataTable>

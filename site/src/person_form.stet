@@ -7,6 +7,7 @@ import ../../share/roles { Role }
 import ../../src/people { Person, Post }
 import ../../src/workshops { ListedWorkshop }
 import ./fields { Field, FormButtons }
+import ./typed { Typed }
 
 pub view InviteDialog(register: List<ListedWorkshop>, on.close) {
   var draft = Draft<Post>.blank().preset((edit post) => post.role.set(:architect))
@@ -39,7 +40,8 @@ pub view AddressDialog(person: Person, on.close) {
   <Dialog aria-label="Correct the address" on.close={on.close()}>
     <h2>"Correct the address"</h2>
     <p>
-      "{person.post.name} keeps their role, workshop and commissions. A new link goes to this address, and earlier links stop working."
+      <Typed text={person.post.name}/>
+      " keeps their role, workshop and commissions. A new link goes to this address, and earlier links stop working."
     </p>
     <form
       edits={edit @draft}

@@ -4,6 +4,7 @@ import text_search
 import widgets/combobox { Combobox }
 import widgets/dialog { Dialog }
 import widgets/toasts
+import ../../share/direction { isolated }
 import ../../src/quarters { Renamed }
 import ../../src/records { Name }
 import ./fields { Choice, Field, FormButtons }
@@ -71,7 +72,7 @@ view RenameForm(in_use: List<Text>, on.close) {
   >
     // The quotes show up a space at either end, which makes a spelling of its own.
     <Choice label="Quarter to rename" name="old_name" value={edit @old_name} autofocus>
-      for name in @offered { <option value={name}>"“{name}”"</option> }
+      for name in @offered { <option value={name}>"“{isolated(name)}”"</option> }
     </Choice>
     <Field label="New name" name="new_name" value={edit @new_name} required/>
     <input type="hidden" name="may_merge" value="{@is_merge}"/>

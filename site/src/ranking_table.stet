@@ -8,6 +8,7 @@ import ../../share/ranking { Placing, enough_repairs }
 import ../../share/scores
 import ./chart { Swatch }
 import ./loss_figures { LossFigures, LossKey, LossMark }
+import ./typed { Typed }
 
 data RankingRow { contender: Contender, color: Int, placing: Placing, is_tied: Bool, tally: Tally }
 
@@ -96,9 +97,9 @@ view WorkshopCell(row: RankingRow, age: Age) {
 
 view WorkshopName(contender: Contender) {
   if contender.may_open {
-    <a class="name" href="/workshops/{contender.id}">{contender.name}</a>
+    <a class="name" href="/workshops/{contender.id}"><Typed text={contender.name}/></a>
   } else {
-    <span class="name">{contender.name}</span>
+    <span class="name"><Typed text={contender.name}/></span>
   }
 }
 

@@ -2,6 +2,7 @@
 import calls
 import router
 import widgets/dialog
+import ../../share/direction { isolated }
 import ../../src/repairs { ListedRepair }
 import ../../src/retiring
 import ./ending { CauseDialog, EndingDialog }
@@ -31,7 +32,7 @@ pub view RepairButtons(repair: ListedRepair, is_replaced: Bool) {
       <button
         class="ghost"
         on.click={
-          question = "Delete {repair.entry.details.title}?"
+          question = "Delete {isolated(repair.entry.details.title)}?"
           if await dialog.confirm(question, accept: "Delete the repair", is_destructive: true) {
             await Server.repairs.remove(@decision.seen)
             router.push("/repairs")

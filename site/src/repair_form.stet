@@ -12,6 +12,7 @@ import ./fields { Choice, Field, LongField }
 import ./layout { Shell }
 import ./quarter_forms { QuarterField }
 import ./strike { StrikeNotice }
+import ./typed { Typed }
 
 view NewRepairScreen() at "/repairs/new" in Shell {
   live register = await Server.workshops.list()
@@ -65,7 +66,8 @@ view ReplacementScreen(id: Text) at "/repairs/{id}/replace" in Shell {
     <hgroup>
       <h1>"Record a replacement"</h1>
       <p>
-        "It replaces {@old_details.title} ({@failed.workshop}). It's a new repair, aged from its own finish date, and the old one's losses go on counting."
+        "It replaces " <Typed text={@old_details.title}/> " (" <Typed text={@failed.workshop}/>
+        "). It's a new repair, aged from its own finish date, and the old one's losses go on counting."
       </p>
     </hgroup>
   </header>

@@ -11,6 +11,7 @@ import ./repair_buttons { RepairButtons }
 import ./replacement_links { ReplacementLinks }
 import ./strike { StrikeNotice }
 import ./timeline { Timeline }
+import ./typed { Typed }
 import ./watching { WatchNotes }
 
 view RepairScreen(id: Text) at "/repairs/{id}" in Shell {
@@ -23,7 +24,10 @@ view RepairScreen(id: Text) at "/repairs/{id}" in Shell {
 
   <title>{@details.title}</title>
   <header>
-    <hgroup><h1>{@details.title}</h1><p>"{@details.building}, {@details.quarter}"</p></hgroup>
+    <hgroup>
+      <h1><Typed text={@details.title}/></h1>
+      <p><Typed text={@details.building}/> ", " <Typed text={@details.quarter}/></p>
+    </hgroup>
     if @me.role == :office and @repair.strike is none {
       <RepairButtons repair={@repair} is_replaced={@links.replaced_by is not none}/>
     }
@@ -44,13 +48,14 @@ view Facts(repair: ListedRepair, is_architect: Bool) {
 
   <dl class="facts">
     <div>
-      <dt>"Workshop"</dt><dd><a href="/workshops/{@work.workshop_id}">{repair.workshop}</a></dd>
+      <dt>"Workshop"</dt>
+      <dd><a href="/workshops/{@work.workshop_id}"><Typed text={repair.workshop}/></a></dd>
     </div>
     <div><dt>"Craft"</dt><dd>{@work.craft.label}</dd></div>
     <div><dt>"Finished"</dt><dd>{locale.date(@work.finished_on)}</dd></div>
     <div>
       <dt>"Commissioned by"</dt>
-      <dd>{repair.commissioner}</dd>
+      <dd><Typed text={repair.commissioner}/></dd>
       if is_architect and repair.is_my_commission {
         <dd><span class="badge">"Your commission"</span></dd>
       }

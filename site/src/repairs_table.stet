@@ -6,6 +6,7 @@ import extra/data_table { Column }
 import ../../share/crafts { Craft }
 import ../../src/repairs { ListedRepair }
 import ./stars { VisitStrip }
+import ./typed { Typed }
 
 data RepairRow {
   id: Text,
@@ -71,7 +72,7 @@ pub view RepairsTable(listed: List<ListedRepair>, shows_workshop: Bool) {
         } else {
           <VisitStrip schedule={@schedules.get(row.id) else []}/>
         }
-        else => "{@table.cell_text(row, field)}"
+        else => <Typed text={@table.cell_text(row, field)}/>
       }
     }
   </data_table.DataTable>
@@ -80,9 +81,9 @@ pub view RepairsTable(listed: List<ListedRepair>, shows_workshop: Bool) {
 view RepairLink(row: RepairRow) {
   <div class="two-lines">
     <a class="row-link" href="/repairs/{row.id}">
-      if row.is_struck { <s>{row.title}</s> } else { {row.title} }
+      if row.is_struck { <s><Typed text={row.title}/></s> } else { <Typed text={row.title}/> }
     </a>
-    <small>{row.building}</small>
+    <small><Typed text={row.building}/></small>
     if row.has_failed and not row.is_struck { <span class="badge danger">"Failed"</span> }
   </div>
 }

@@ -1,5 +1,6 @@
 // What a repair replaces, and what has replaced it.
 import ../../src/replacements { Link, Links }
+import ./typed { Typed }
 
 pub view ReplacementLinks(links: Links, is_struck: Bool) {
   if links.replaces is some(link) {
@@ -16,7 +17,8 @@ view LinkNotice(words: Str, link: Link) {
     <span>
       match link {
         :shown(other) => {
-          "{words} " <a href="/repairs/{other.id}">{other.title}</a> " ({other.workshop})."
+          "{words} " <a href="/repairs/{other.id}"><Typed text={other.title}/></a>
+          " (" <Typed text={other.workshop}/> ")."
         }
         :another_workshops => "{words} another workshop's repair."
       }

@@ -9,6 +9,7 @@ import ../../src/reviews { ListedReview }
 import ./reply_forms { NewReplyForm, RewordForm }
 import ./review_form { CorrectionForm }
 import ./stars { Star }
+import ./typed { Typed }
 
 pub view ReviewCard(review: ListedReview, children: view()) {
   live opinion = review.entry.opinion
@@ -23,7 +24,7 @@ pub view ReviewCard(review: ListedReview, children: view()) {
         <Star average={@opinion.score * 100}/>
         <div class="two-lines">
           <strong>{scores.word(@opinion.score)}</strong>
-          <small>"{review.architect}, {locale.date(review.made_on)}"</small>
+          <small><Typed text={review.architect}/> ", {locale.date(review.made_on)}"</small>
         </div>
         if review.may_change {
           <button class="ghost small end" on.click={@is_correcting = true}>"Amend"</button>
@@ -61,7 +62,7 @@ view Answer(review: ListedReview) {
       <div class="reply">
         <header>
           <Icon name={icons.corner_down_right}/>
-          <small>"{reply.head} replied on {locale.date(reply.made_on)}"</small>
+          <small><Typed text={reply.head}/> " replied on {locale.date(reply.made_on)}"</small>
           if review.may_reply {
             <button class="ghost small end" on.click={@is_rewording = true}>"Reword"</button>
           }

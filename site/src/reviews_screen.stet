@@ -8,6 +8,7 @@ import ../../src/feed { FeedItem, Filter }
 import ./layout { Shell }
 import ./review_card { ReviewCard }
 import ./strike { StrikeNotice }
+import ./typed { Typed }
 
 table label_of(filter: Filter) -> Str {
   :latest     => "All"
@@ -54,9 +55,9 @@ view FeedRow(item: FeedItem, shows_workshop: Bool) {
 
   <div class="feed-row">
     <div>
-      <h2><a href="/repairs/{@id.repair_id}">{item.title}</a></h2>
-      <p class="muted">{item.building}</p>
-      if shows_workshop { <p class="muted">{item.workshop}</p> }
+      <h2><a href="/repairs/{@id.repair_id}"><Typed text={item.title}/></a></h2>
+      <p class="muted"><Typed text={item.building}/></p>
+      if shows_workshop { <p class="muted"><Typed text={item.workshop}/></p> }
       <span class="badge">{ages.describe(@id.age)}</span>
     </div>
     <ReviewCard review={item.review}>

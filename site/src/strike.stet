@@ -4,12 +4,13 @@ import locale
 import widgets/dialog { Dialog }
 import ../../src/repairs { Entry, ListedStrike }
 import ./fields { LongField }
+import ./typed { Typed }
 
 pub view StrikeDialog(entry: Entry, on.close) {
   live decision = calls.deciding_on(entry)
 
   <Dialog aria-label="Strike out this repair" on.close={on.close()}>
-    <h2>"Strike out {entry.details.title}?"</h2>
+    <h2>"Strike out " <Typed text={entry.details.title}/> "?"</h2>
     <p>
       "This is for a record that's wrong, and it can't be undone. The repair will count in no ranking and have no more visits. Architects and its workshop will still see it, with your name and your reason."
     </p>
@@ -31,7 +32,7 @@ pub view StrikeDialog(entry: Entry, on.close) {
 pub view StrikeNotice(strike: ListedStrike) {
   <div class="alert danger struck">
     <div>
-      <strong>"Struck out on {locale.date(strike.day)} by {strike.by}"</strong>
+      <strong>"Struck out on {locale.date(strike.day)} by " <Typed text={strike.by}/></strong>
       <p class="prose" dir="auto">{strike.reason}</p>
       <p>"This repair and its reviews count in no ranking, and can't be changed."</p>
     </div>

@@ -12,6 +12,7 @@ import ../../src/repairs { ListedRepair }
 import ./layout { Shell }
 import ./repairs_table { craft_column }
 import ./seasons { Seasons }
+import ./typed { Typed }
 
 table Listing | label: Str  | date_label: Str | order: Str | when_empty: Str {
   due         | "Due now"   | "Rate by"       | "day"      | "No visit is due today."
@@ -112,7 +113,7 @@ view VisitsTable(rows: List<VisitRow>, listing: Listing, today: Date) {
         "title" => <VisitSummary row={row} listing={listing} today={today}/>
         "age" => "{ages.label(row.age)}"
         "day" => <Deadline row={row} listing={listing} today={today}/>
-        else => "{@table.cell_text(row, field)}"
+        else => <Typed text={@table.cell_text(row, field)}/>
       }
     }
   </data_table.DataTable>
@@ -121,10 +122,13 @@ view VisitsTable(rows: List<VisitRow>, listing: Listing, today: Date) {
 // On a phone this stands for the whole row, which would otherwise take a line for each column.
 view VisitSummary(row: VisitRow, listing: Listing, today: Date) {
   <div class="two-lines">
-    <a class="row-link" href="/repairs/{row.repair_id}">{row.title}</a>
-    <small>{row.building} <span class="narrow-only">", {row.quarter}"</span></small>
+    <a class="row-link" href="/repairs/{row.repair_id}"><Typed text={row.title}/></a>
+    <small>
+      <Typed text={row.building}/>
+      <span class="narrow-only">", " <Typed text={row.quarter}/></span>
+    </small>
     <div class="narrow-only summary">
-      <div>"{ages.label(row.age)} · {row.craft.label} · {row.workshop}"</div>
+      <div>"{ages.label(row.age)} · {row.craft.label} · " <Typed text={row.workshop}/></div>
       <div>
         "{listing.date_label} {locale.date(row.day)}"
         if listing == :due { " · " <TimeLeft row={row} today={today}/> }

@@ -4,12 +4,13 @@ import locale
 import widgets/dialog { Dialog }
 import ../../src/attention { Concern, ListedNote }
 import ./fields { FormButtons, LongField }
+import ./typed { Typed }
 
 pub view WatchDialog(concern: Concern, on.close) {
   live decision = calls.deciding_on(concern)
 
   <Dialog aria-label="Keep watching this repair" on.close={on.close()}>
-    <h2>"Keep watching {concern.entry.details.title}"</h2>
+    <h2>"Keep watching " <Typed text={concern.entry.details.title}/></h2>
     <p>
       "It leaves this list until it gets a lower score at this age, or a 1 or 2 at a later one. Architects and its workshop will see your note, with your name."
     </p>
@@ -33,7 +34,9 @@ pub view WatchNotes(notes: List<ListedNote>) {
         <li>
           <div>
             <p class="prose" dir="auto">{note.words}</p>
-            <small>"{note.by} chose to keep watching on {locale.date(note.day)}"</small>
+            <small>
+              <Typed text={note.by}/> " chose to keep watching on {locale.date(note.day)}"
+            </small>
           </div>
         </li>
       }

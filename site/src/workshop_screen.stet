@@ -2,6 +2,7 @@
 import calls
 import router
 import widgets/dialog
+import ../../share/direction { isolated }
 import ../../src/account
 import ../../src/rankings
 import ../../src/repairs
@@ -9,8 +10,9 @@ import ../../src/workshops { ListedWorkshop }
 import ./craft_record { CraftRecord }
 import ./layout { Shell }
 import ./repairs_table { RepairsTable }
+import ./typed { Typed }
 import ./workshop_form { EditWorkshopDialog }
-import ./workshops_screen { whereabouts }
+import ./workshops_screen { Whereabouts }
 
 view WorkshopScreen(id: Text) at "/workshops/{id}" in Shell {
   live me = await Server.account.me()
@@ -21,7 +23,9 @@ view WorkshopScreen(id: Text) at "/workshops/{id}" in Shell {
 
   <title>{@profile.name}</title>
   <header>
-    <hgroup><h1>{@profile.name}</h1><p>{whereabouts(@workshop)}</p></hgroup>
+    <hgroup>
+      <h1><Typed text={@profile.name}/></h1><p><Whereabouts workshop={@workshop}/></p>
+    </hgroup>
     if @me.role == :office {
       <OfficeButtons workshop={@workshop} may_delete={@listed.is_empty()}/>
     }
@@ -47,7 +51,7 @@ view OfficeButtons(workshop: ListedWorkshop, may_delete: Bool) {
       <button
         class="ghost"
         on.click={
-          question = "Delete {workshop.profile.name}?"
+          question = "Delete {isolated(workshop.profile.name)}?"
           if await dialog.confirm(question, accept: "Delete the workshop", is_destructive: true) {
             await Server.workshops.remove(@decision.seen)
             router.push("/workshops")

@@ -6,6 +6,7 @@ import ../../src/rankings
 import ../../src/workshops { ListedWorkshop }
 import ./layout { Shell }
 import ./stars { AverageStrip }
+import ./typed { Typed }
 import ./workshop_form { NewWorkshopDialog }
 
 view WorkshopsScreen() at "/workshops" in Shell {
@@ -46,8 +47,8 @@ view WorkshopsScreen() at "/workshops" in Shell {
 
 view WorkshopCard(workshop: ListedWorkshop, leagues: List<League>) {
   <li class="card">
-    <h2><a href="/workshops/{workshop.id}">{workshop.profile.name}</a></h2>
-    <p class="muted">{whereabouts(workshop)}</p>
+    <h2><a href="/workshops/{workshop.id}"><Typed text={workshop.profile.name}/></a></h2>
+    <p class="muted"><Whereabouts workshop={workshop}/></p>
     for league in leagues {
       contender = league.contenders.first_where(it => it.id == workshop.id) else continue
       <div class="craft">
@@ -57,7 +58,10 @@ view WorkshopCard(workshop: ListedWorkshop, leagues: List<League>) {
   </li>
 }
 
-pub fn whereabouts(workshop: ListedWorkshop) -> Text {
-  quarter = workshop.profile.quarter
-  if workshop.heads.is_empty() { quarter } else { "{quarter} · {workshop.heads.join(", ")}" }
+pub view Whereabouts(workshop: ListedWorkshop) {
+  <Typed text={workshop.profile.quarter}/>
+  for i, head in workshop.heads key i {
+    if i == 0 { " · " } else { ", " }
+    <Typed text={head}/>
+  }
 }

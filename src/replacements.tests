@@ -1,9 +1,10 @@
-import test_tabs { css }
-import server/scenarios
+import test_tabs { BrowserTab, css }
+import server/scenarios { wait }
 import ../share/ages { date }
 import ./cast { Cast, SmallCast, race, rate }
 import ./main { play }
-import ./people { invited }
+import ./people { id_of, invited }
+import ./quarters
 import ./repairs { details_of }
 import ./retiring
 import ./workshops { add_workshop }
@@ -202,5 +203,58 @@ test "each head is told only that the other repair is another workshop's, and ea
     tab.click("2 seasons")
     expect tab.texts(css("td .name, .unranked .name, .losses"))
       == ["Tazi", "1 of 1 lost (100%)", "Bennani"]
+  })
+}
+
+// ## Its quarter
+
+// Two repairs are in Blida. Returns the id of the one that has failed, and Bennani's.
+fn failed_in_blida(cast: Cast) -> (Text, Text) {
+  details = details_of("Door", cast.tazi, id_of(cast.office, "admin"), finished_on: "2027-02-25")
+  [door, _] = List.filled_by(2, _ => cast.office.send(Server.repairs.add(Details {
+    ..details,
+    quarter: "Blida",
+  }))) else never
+
+  cast.end_as_failed(door)
+  (door, add_workshop(cast.office, "Bennani"))
+}
+
+fn come_back(tab: BrowserTab, failed_id: Str) {
+  tab.visit("/repairs/{failed_id}")
+  tab.click("Record its replacement")
+  if tab.is_visible("Continue here") { tab.click("Continue here") }
+}
+
+// Fills in what's left, presses Save once, and returns the replacement as it was saved.
+fn finish(cast: Cast, tab: BrowserTab, failed_id: Str) -> Details {
+  tab.type("Finished on", "2027-03-01")
+  tab.type("Commissioned by", cast.karim_id)
+  tab.click("Save")
+  some(:shown(saved)) = cast.office.send(Server.replacements.links(failed_id)).replaced_by
+    else panic("it was not saved")
+  cast.seen(saved.id).value.details
+}
+
+test "a replacement that was begun before a rename takes the new name, unless a quarter is typed"
+    with test_tabs {
+  (typed_before, typed_after, expected): (Text?, Text?, Text) =
+    each((none, none, "Lablida"), ("Rcif", none, "Rcif"), (none, "Blida", "Blida"))
+  stays_open = each(false, true)
+  play(() => {
+    cast = Cast()
+    (door, bennani) = failed_in_blida(cast)
+    tab = cast.office.open_tab("/repairs/{door}")
+    tab.click("Record its replacement")
+    tab.type("Workshop", bennani)
+    if typed_before is some(quarter) { tab.type("Quarter", quarter) }
+    if not stays_open { tab.click("Repairs") }
+    _ = cast.office.send(Server.quarters.rename("Blida", "Lablida", false))
+    if stays_open { wait(5s) } else { come_back(tab, door) }
+
+    if typed_after is some(quarter) { tab.type("Quarter", quarter) }
+    expect tab.value("Workshop") == bennani and tab.value("Quarter") == expected
+    expect finish(cast, tab, door).quarter == expected
+    expect cast.office.send(Server.quarters.in_use()).has("Blida") == (expected == "Blida")
   })
 }

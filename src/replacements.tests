@@ -226,14 +226,16 @@ fn come_back(tab: BrowserTab, failed_id: Str) {
   if tab.is_visible("Continue here") { tab.click("Continue here") }
 }
 
-// Fills in what's left, presses Save once, and returns the replacement as it was saved.
-fn finish(cast: Cast, tab: BrowserTab, failed_id: Str) -> Details {
+// Fills in what's left, and presses Save once.
+fn save(cast: Cast, tab: BrowserTab) {
   tab.type("Finished on", "2027-03-01")
   tab.type("Commissioned by", cast.karim_id)
   tab.click("Save")
-  some(:shown(saved)) = cast.office.send(Server.replacements.links(failed_id)).replaced_by
-    else panic("it was not saved")
-  cast.seen(saved.id).value.details
+}
+
+fn quarter_of_replacement(cast: Cast, failed_id: Str) -> Text? {
+  found = cast.office.send(Server.replacements.links(failed_id)).replaced_by
+  if found is some(:shown(saved)) { cast.seen(saved.id).value.details.quarter } else { none }
 }
 
 test "a replacement that was begun before a rename takes the new name, unless a quarter is typed"
@@ -254,7 +256,64 @@ test "a replacement that was begun before a rename takes the new name, unless a 
 
     if typed_after is some(quarter) { tab.type("Quarter", quarter) }
     expect tab.value("Workshop") == bennani and tab.value("Quarter") == expected
-    expect finish(cast, tab, door).quarter == expected
+    save(cast, tab)
+    expect quarter_of_replacement(cast, door) == expected
     expect cast.office.send(Server.quarters.in_use()).has("Blida") == (expected == "Blida")
   })
+}
+
+table Quarter | spelling: Str {
+  blida       | "Blida"
+  lablida     | "Lablida"
+  rcif        | "Rcif"
+}
+
+// What may happen between opening the form and saving it.
+type Meanwhile = rename_to(Quarter) | enter(Quarter) | choose_workshop | leave_and_return | reload
+
+test "a replacement is only ever in the quarter that was last typed, or else in the failed repair's" (
+  steps: [Meanwhile; 5],
+  renamed_as_it_is_sent: Quarter?,
+) with test_tabs {
+  set_time_limit(3m)
+  play(() => {
+    cast = Cast()
+    (door, bennani) = failed_in_blida(cast)
+    tab = cast.office.open_tab("/repairs/{door}/replace")
+    var current = Quarter.blida, typed: Quarter? = none
+    for step in steps {
+      match step {
+        :rename_to(name) => rename(cast, edit current, name)
+        :enter(name) => {
+          tab.type("Quarter", name.spelling)
+          typed = name
+        }
+        :choose_workshop => tab.type("Workshop", cast.tazi)
+        :leave_and_return => {
+          tab.click("Repairs")
+          come_back(tab, door)
+        }
+        :reload => {
+          tab.reload()
+          if tab.is_visible("Continue here") { tab.click("Continue here") }
+        }
+      }
+
+      wait(5s)
+      expect tab.value("Quarter") == (typed else current).spelling
+    }
+
+    tab.type("Workshop", bennani)
+    tab.set_network(:late_request(5s))
+    save(cast, tab)
+    if renamed_as_it_is_sent is some(name) { rename(cast, edit current, name) }
+    wait(10s)
+    expect quarter_of_replacement(cast, door) == (typed else current).spelling
+  })
+}
+
+fn rename(cast: Cast, edit current: Quarter, name: Quarter) {
+  if name == current { return }
+  _ = cast.office.send(Server.quarters.rename(current.spelling, name.spelling, false))
+  current = name
 }

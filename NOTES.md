@@ -66,6 +66,7 @@ Nobody joins by themselves, and a visitor sees only the sign-in form. The office
 - A place is marked where there are losses at that age, and so is its point in the chart. A workshop with only losses has no place. An age with only losses can be chosen, but the rankings open on one only if nothing in that craft has been rated.
 - On Workshops, a star is marked as its place is, and an age with only losses shows as lost, even while other visits are still due. Either has the share lost in its tip.
 - The office can record a replacement, by any workshop, for a failed repair that isn't struck out. It's a new repair, whose finish date can't be before the old one's finish date or latest review, even if the old one has since been struck out.
+- Until the office types in its Quarter field or picks a suggestion, a replacement shows and takes the quarter that the failed repair has when it's saved, even if the form was left or a rename overtook it. A typed quarter is saved as typed, even if it's the name that the field showed.
 - While a repair has a replacement, it can't be resumed or have its cause changed, and its losses go on counting. Deleting or striking out the replacement frees it. A struck-out replacement still shows what it was recorded as replacing.
 - A repair and its replacement link to each other. A head whose workshop made just one of them is told only that the other is another workshop's.
 - The office can strike out any repair, with a reason of up to 2,000 characters, and that's final. It then counts in no ranking, chart, average, list of visits or count beside a link. Whoever could read it and its reviews still can, with the reason, the day and who struck it. Its own screen keeps the visits that were made or missed by then. If it's recorded again, the new record has none of its ratings.

@@ -10,7 +10,7 @@ import ./people { Post, id_of, invited }
 import ./photos { attach, first_photo, png, upload }
 import ./records { Details }
 import ./repairs { details_of }
-import ./replacements { redo }
+import ./replacements { as_typed, redo, seen_failure }
 import ./replies
 import ./retiring
 import ./reviews { Entry, Opinion }
@@ -294,7 +294,10 @@ fn follow_up(office: TestClient, head: TestClient, name: Str) {
   var redone = copy failed.entry.details
   redone.work.finished_on = office.send(Server.account.me()).today
   _ = office.send(
-    Server.replacements.add(Seen.of(office.send(Server.repairs.get(id)).entry), redone)
+    Server.replacements.add(
+      seen_failure(Seen.of(office.send(Server.repairs.get(id)).entry)),
+      as_typed(redone),
+    )
   )
   expect head.send(Server.replacements.links(id)).replaced_by is some(:shown(_))
 }

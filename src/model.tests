@@ -11,7 +11,7 @@ import ./main { play }
 import ./quarters { Renamed }
 import ./rankings
 import ./repairs { details_of }
-import ./replacements
+import ./replacements { as_typed, seen_failure }
 import ./replies
 import ./retiring
 import ./reviews { Entry }
@@ -264,7 +264,7 @@ fn follow_up(cast: Cast, ids: [Text], edit model: Model, step: FollowUp, alami: 
 // The replacement is Alami's, and is ended at once, so that it's in nothing else that's compared.
 fn replace_job(cast: Cast, ids: [Text], edit model: Model, job: Job, alami: Str) {
   details = details_of("Redone", alami, cast.karim_id, finished_on: model.today)
-  adding = Server.replacements.add(cast.seen(ids[Int(job)]), details)
+  adding = Server.replacements.add(seen_failure(cast.seen(ids[Int(job)])), as_typed(details))
   if not model.failed.has(job) or model.struck_on.has(job) {
     expect cast.office.post_call(adding).status() == 400
     return

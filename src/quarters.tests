@@ -10,7 +10,7 @@ import ./records { Details, Profile }
 import ./repairs { details_of }
 import ./reviews { Opinion }
 import ./workshops { add_workshop }
-import ./replacements
+import ./replacements { as_typed, seen_failure }
 import ./rankings
 
 with scenarios
@@ -243,7 +243,8 @@ test "a rename reaches rated and ended repairs, and leaves their scores, notes a
       notes: "Enter from Blida.",
     }
 
-    gate = cast.office.send(Server.replacements.add(cast.seen(failed), redone))
+    gate =
+      cast.office.send(Server.replacements.add(seen_failure(cast.seen(failed)), as_typed(redone)))
     leagues = cast.office.send(Server.rankings.leagues())
     expect rename_on_page(cast.office, "Blida", "البليدة")
       == "4 repairs and 0 workshops were changed."

@@ -3,20 +3,47 @@
 import calls { Seen }
 import server/backend { Staff, Tx, User }
 import ./access
-import ./records { Details }
-import ./repairs { Entry }
+import ./records { Details, Name, Notes, Repair, Retirement, Work }
+import ./repairs
 import ./state { State }
 
-// `seen` is the repair that failed.
+// A failed repair as the office saw it. Its quarter is left out, since a rename changes nothing
+// that the office has decided.
+pub data Failure {
+  key id: Text,
+  title: Name,
+  building: Name,
+  notes: Notes,
+  work: Work,
+  retirement: Retirement?,
+}
+
+// Its quarter is none unless the office has typed one.
+pub data Replacement {
+  title: Name,
+  building: Name,
+  quarter: Name? = none,
+  notes: Notes = "",
+  work: Work,
+}
+
 export mutation add(
   staff: Staff,
   edit db: State,
   edit tx: Tx,
-  seen: Seen<Entry>,
-  details: Details,
+  seen: Seen<Failure>,
+  details: Replacement,
 ) -> Text {
+  // It's never in a quarter that nobody chose, such as one that has since been renamed.
+  claim if succeeds {
+    db.repairs.row(result)?.details.quarter
+      == (details.quarter else (old db).repairs.row(seen.value.id)?.details.quarter)
+  }
+
   failed_id = seen.value.id
-  if not repairs.as_seen(db, staff, seen).has_failed() {
+  failed = access.repair_to_change(db, staff, failed_id)
+  seen.check_unchanged(failure_of(failed_id, failed))
+  if not failed.has_failed() {
     fail calls.invalid("Only a repair that was ended as failed can have a replacement.")
   }
 
@@ -24,7 +51,14 @@ export mutation add(
     fail calls.invalid("This repair already has a replacement.")
   }
 
-  repairs.record(edit db, edit tx, details, replaces: failed_id)
+  Replacement { title, building, quarter, notes, work } = details
+  whole = Details { title, building, quarter: quarter else failed.details.quarter, notes, work }
+  repairs.record(edit db, edit tx, whole, replaces: failed_id)
+}
+
+fn failure_of(id: Str, repair: Repair) -> Failure {
+  Details { title, building, quarter: _, notes, work } = repair.details
+  Failure { id, title, building, notes, work, retirement: repair.retirement }
 }
 
 pub data Linked { id: Text, title: Text, workshop: Text }

@@ -1,3 +1,4 @@
+import calls { Edit }
 import test_tabs { BrowserTab, css }
 import server/scenarios { wait }
 import ../share/ages { date }
@@ -25,7 +26,17 @@ fn failed_door(edit cast: Cast) -> (Text, Text) {
 
 pub fn redo(cast: Cast, failed_id: Str, by: Str, finished_on: Str, title: Str = "Gate") -> Text {
   details = details_of(title, by, cast.karim_id, finished_on: finished_on)
-  cast.office.send(Server.replacements.add(cast.seen(failed_id), details))
+  cast.office.send(Server.replacements.add(seen_failure(cast.seen(failed_id)), as_typed(details)))
+}
+
+pub fn seen_failure(seen: Seen<repairs.Entry>) -> Seen<Failure> {
+  repairs.Entry { id, details, retirement } = seen.value
+  Seen.of(failure_of(id, Repair { details, retirement, recorded_on: details.work.finished_on }))
+}
+
+pub fn as_typed(details: Details) -> Replacement {
+  Details { title, building, quarter, notes, work } = details
+  Replacement { title, building, quarter, notes, work }
 }
 
 const too_early =
@@ -78,7 +89,10 @@ test "only the office records a replacement, and only of a failed repair that is
     expect redo(cast, door, cast.tazi, "2027-03-01") fails e and e.message == not_failed
 
     cast.office.send(Server.retiring.correct_cause(cast.seen(door), :failed))
-    adding = Server.replacements.add(cast.seen(door), details_of("Gate", cast.tazi, cast.karim_id))
+    adding = Server.replacements.add(
+      seen_failure(cast.seen(door)),
+      as_typed(details_of("Gate", cast.tazi, cast.karim_id)),
+    )
     for outsider in [cast.salma, cast.driss] {
       expect outsider.send(adding) fails e and e.kind is :forbidden
     }
@@ -120,8 +134,8 @@ test "of two replacements and a resuming that are sent at once, just one is save
     office.send(Server.retiring.retire(Seen.of(standing), "It split", :failed))
     seen = Seen.of(office.send(Server.repairs.get(door)).entry)
     statuses = race([
-      office.new_call(Server.replacements.add(seen, standing.details)),
-      office.new_call(Server.replacements.add(seen, standing.details)),
+      office.new_call(Server.replacements.add(seen_failure(seen), as_typed(standing.details))),
+      office.new_call(Server.replacements.add(seen_failure(seen), as_typed(standing.details))),
       office.new_call(Server.retiring.resume(seen)),
     ])
     expect statuses.sorted() == [200, 400, 400]
@@ -316,4 +330,47 @@ fn rename(cast: Cast, edit current: Quarter, name: Quarter) {
   if name == current { return }
   _ = cast.office.send(Server.quarters.rename(current.spelling, name.spelling, false))
   current = name
+}
+
+test "a Quarter field that's cleared stays so and is refused, and a suggestion is saved as it's picked"
+    with test_tabs {
+  play(() => {
+    cast = Cast()
+    (door, bennani) = failed_in_blida(cast)
+    tab = cast.office.open_tab("/repairs/{door}/replace")
+    tab.type("Workshop", bennani)
+    tab.type("Quarter", each("", " "))
+    if each(false, true) { tab.reload() }
+    expect tab.value("Quarter").is_blank()
+    save(cast, tab)
+    expect tab.count(css(".quarter .field-error")) == 1 and tab.is_focused("Quarter")
+    expect quarter_of_replacement(cast, door) is none
+
+    tab.type("Quarter", "keb")
+    tab.click(css("[role=option]"))
+    tab.click("Save")
+    expect quarter_of_replacement(cast, door) == "Talaa Kebira"
+  })
+}
+
+test "any other change to the failed repair stops the first Save" with test_tabs {
+  play(() => {
+    cast = Cast()
+    (door, bennani) = failed_in_blida(cast)
+    tab = cast.office.open_tab("/repairs/{door}/replace")
+    tab.type("Workshop", bennani)
+    (seen, saved) = (seen_failure(cast.seen(door)), cast.seen(door).value.details)
+    _ = cast.office.send(Server.repairs.update(door, Edit.of(saved, Details {
+      ..saved,
+      title: "Gate",
+    })))
+
+    expect cast.office.send(Server.replacements.add(seen, as_typed(saved))) fails e
+      and e.message.contains("has changed")
+    wait(5s)
+    save(cast, tab)
+    expect quarter_of_replacement(cast, door) is none
+    tab.click("Save")
+    expect quarter_of_replacement(cast, door) == "Blida"
+  })
 }

@@ -117,9 +117,11 @@ def check_follow_up(office, architect):
 
     def fail_and_replace(entry):
         office.call("retiring/retire", seen=entry, reason="It split", cause="failed")
-        failed = office.call("repairs/get", id=entry["id"])["entry"]
-        work = entry["details"]["work"] | {"finished_on": failed["retirement"]["day"]}
-        return office.call("replacements/add", seen=failed, details=entry["details"] | {"work": work})
+        ended = office.call("repairs/get", id=entry["id"])["entry"]["retirement"]
+        details = {field: value for field, value in entry["details"].items() if field != "quarter"}
+        seen = details | {"id": entry["id"], "retirement": ended}
+        work = details["work"] | {"finished_on": ended["day"]}
+        return office.call("replacements/add", seen=seen, details=details | {"work": work})
 
     for concern in concerns[:199]:
         replacement = fail_and_replace(concern["entry"])

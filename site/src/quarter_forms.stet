@@ -12,11 +12,32 @@ import ./fields { Choice, Field, FormButtons }
 // The list draws every option that it's given. Typing narrows it to any of the rest.
 const most_suggestions = 100
 
-// Once this has been used, a form gets its typing back after a reload only if it has an Autosave.
 pub view QuarterField(edit quarter: Draft<Name>) {
+  <SuggestingField
+    form-part={edit @quarter}
+    text={@quarter.text()}
+    on.enter={editing.enter(edit @quarter, value)}
+    on.pick={@quarter.set(value)}
+  />
+}
+
+// Shows `inherited`, and leaves `quarter` as none, until something is typed or picked.
+pub view InheritedQuarterField(edit quarter: Draft<Name?>, inherited: Text) {
+  <SuggestingField
+    form-part={edit @quarter}
+    text={if @quarter.is_on() { @quarter.text() } else { inherited }}
+    on.enter={
+      editing.enter(edit @quarter, value)
+      @quarter.switch(true)  // Otherwise clearing the field would bring `inherited` back.
+    }
+    on.pick={@quarter.set(value)}
+  />
+}
+
+// Once this has been used, a form gets its typing back after a reload only if it has an Autosave.
+view SuggestingField(text: Str, on.enter: Text, on.pick: Text, ...input) {
   live in_use = Server.quarters.in_use()
-  live matches =
-    (@in_use else []).filter(name => text_search.contains(name, @quarter.text().trim()))
+  live matches = (@in_use else []).filter(name => text_search.contains(name, text.trim()))
 
   <div class="quarter">
     <label for="quarter">"Quarter"</label>
@@ -24,12 +45,12 @@ pub view QuarterField(edit quarter: Draft<Name>) {
       id="quarter"
       dir="auto"
       required
-      form-part={edit @quarter}
-      text={@quarter.text()}
+      text={text}
       options={@matches[..min(@matches.size, most_suggestions)]}
       no_options=""
-      on.input={editing.enter(edit @quarter, value)}
-      on.pick={@quarter.set(value)}
+      on.input={on.enter(value)}
+      on.pick={on.pick(value)}
+      ...
     >
       view row(name) { <bdi>{name}</bdi> }
     </Combobox>

@@ -4,13 +4,13 @@ import drafts
 import editing { Draft }
 import router
 import ../../share/crafts { Craft }
-import ../../src/records { Details, Work }
+import ../../src/records { Details, Name, Notes, Work }
 import ../../src/repairs { Commissioner }
-import ../../src/replacements
+import ../../src/replacements { Failure, Replacement }
 import ../../src/workshops { ListedWorkshop }
 import ./fields { Choice, Field, LongField }
 import ./layout { Shell }
-import ./quarter_forms { QuarterField }
+import ./quarter_forms { InheritedQuarterField, QuarterField }
 import ./strike { StrikeNotice }
 import ./typed { Typed }
 
@@ -40,7 +40,13 @@ view NewRepairScreen() at "/repairs/new" in Shell {
         router.push("/repairs/{id}")
       }
     >
-      <DescriptionFields details={edit @draft}/>
+      <DescriptionFields
+        title={edit @draft.title}
+        building={edit @draft.building}
+        notes={edit @draft.notes}
+      >
+        <QuarterField quarter={edit @draft.quarter}/>
+      </DescriptionFields>
       <WorkFields work={edit @draft.work} register={@register} commissioners={@commissioners}/>
       <drafts.Autosave name="repair"/>
       <DraftButtons on.cancel={router.push("/repairs")}/>
@@ -52,12 +58,19 @@ view ReplacementScreen(id: Text) at "/repairs/{id}/replace" in Shell {
   live failed = await Server.repairs.get(id)
   live register = await Server.workshops.list()
   live commissioners = await Server.repairs.commissioners()
-  live decision = calls.deciding_on(@failed.entry)
   live old_details = @failed.entry.details
-  var draft = Draft<Details>.blank().preset((edit new) => {
+  live decision = calls.deciding_on(Failure {
+    id,
+    title: @old_details.title,
+    building: @old_details.building,
+    notes: @old_details.notes,
+    work: @old_details.work,
+    retirement: @failed.entry.retirement,
+  })
+
+  var draft = Draft<Replacement>.blank().preset((edit new) => {
     new.title.set(@old_details.title)
     new.building.set(@old_details.building)
-    new.quarter.set(@old_details.quarter)
     new.work.craft.set(@old_details.work.craft)
   })
 
@@ -81,7 +94,13 @@ view ReplacementScreen(id: Text) at "/repairs/{id}/replace" in Shell {
       router.push("/repairs/{new_id}")
     }
   >
-    <DescriptionFields details={edit @draft}/>
+    <DescriptionFields
+      title={edit @draft.title}
+      building={edit @draft.building}
+      notes={edit @draft.notes}
+    >
+      <InheritedQuarterField quarter={edit @draft.quarter} inherited={@old_details.quarter}/>
+    </DescriptionFields>
     <WorkFields work={edit @draft.work} register={@register} commissioners={@commissioners}/>
     <drafts.Autosave name="replacement"/>
     <DraftButtons on.cancel={router.push("/repairs/{id}")}/>
@@ -129,7 +148,13 @@ view EditRepairScreen(id: Text) at "/repairs/{id}/edit" in Shell {
       router.push("/repairs/{id}")
     }
   >
-    <DescriptionFields details={edit @draft}/>
+    <DescriptionFields
+      title={edit @draft.title}
+      building={edit @draft.building}
+      notes={edit @draft.notes}
+    >
+      <QuarterField quarter={edit @draft.quarter}/>
+    </DescriptionFields>
     <WorkFields
       work={edit @draft.work}
       register={@register}
@@ -141,18 +166,19 @@ view EditRepairScreen(id: Text) at "/repairs/{id}/edit" in Shell {
   </form>
 }
 
-view DescriptionFields(edit details: Draft<Details>) {
-  <Field
-    label="What was repaired"
-    value={edit @details.title}
-    placeholder="Courtyard fountain"
-    required
-  />
+// Its child is the field for the quarter.
+view DescriptionFields(
+  edit title: Draft<Name>,
+  edit building: Draft<Name>,
+  edit notes: Draft<Notes>,
+  children: view(),
+) {
+  <Field label="What was repaired" value={edit @title} placeholder="Courtyard fountain" required/>
   <div class="pair">
-    <Field label="Building" value={edit @details.building} required/>
-    <QuarterField quarter={edit @details.quarter}/>
+    <Field label="Building" value={edit @building} required/>
+    children()
   </div>
-  <LongField label="Materials, methods and access (optional)" value={edit @details.notes}/>
+  <LongField label="Materials, methods and access (optional)" value={edit @notes}/>
 }
 
 view WorkFields(

@@ -1,7 +1,7 @@
 #!/usr/bin/env python3
 """Fills the built server with a large city's register, checks its lists, sends it the largest
-photograph that it accepts, strikes out a repair, follows up each badly rated one, and renames its
-quarters."""
+photograph that it accepts, strikes out a repair, follows up each badly rated one, renames its
+quarters, and withdraws the reviews that can still change."""
 import contextlib
 import datetime
 import http.cookiejar
@@ -38,10 +38,10 @@ class Person:
         return result
 
 
-def from_log(pattern):
+def from_log(pattern, nth=1):
     for _ in range(300):
-        if found := re.search(pattern, open("server.log").read()):
-            return found[1]
+        if len(found := re.findall(pattern, open("server.log").read())) >= nth:
+            return found[nth - 1]
         time.sleep(0.1)
     raise TimeoutError(f"the server never logged {pattern}")
 
@@ -53,8 +53,15 @@ def sign_in(email):
 
 
 def invite_architect(office):
-    office.call("people/invite", email="salma@example.com", post={"name": "Salma", "role": "architect"})
-    Person().call("reset/set_password", code=from_log(r"/reset#(\w+)"), password="a-password")
+    """Her invitation is sent again and then corrected, so her link is the third that's mailed."""
+    link, wrong = r"/reset#(\w+)", "s" * 64 + "@example.com"
+    office.call("people/invite", email=wrong, post={"name": LONGEST_NAME, "role": "architect"})
+    from_log(link)
+    [salma] = [person["id"] for person in office.call("people/list") if person["is_invited"]]
+    office.timed("people/resend", id=salma)
+    from_log(link, 2)
+    office.timed("people/correct_address", id=salma, change={"was": wrong, "now": "salma@example.com"})
+    Person().call("reset/set_password", code=from_log(link, 3), password="a-password")
     return sign_in("salma@example.com")
 
 
@@ -150,6 +157,17 @@ def rename(office, old_name, new_name):
     return renamed["repairs"], renamed["workshops"], renamed["struck_out"]
 
 
+def check_withdrawals(office, architect):
+    """Every review that can still change is withdrawn, and each of those repairs stays fixed."""
+    before = office.call("repairs/list")
+    reviews = [it for repair in before for it in architect.call("reviews/of_repair", repair_id=repair["entry"]["id"])]
+    changeable = [review["entry"] for review in reviews if review["may_change"]]
+    assert len(changeable) == 800
+    for entry in changeable:
+        architect.call("reviews/withdraw", seen=entry)
+    assert [it["is_fixed"] for it in office.timed("repairs/list")] == [it["is_fixed"] for it in before]
+
+
 def quarters_of_repairs(office):
     return [repair["entry"]["details"]["quarter"] for repair in office.call("repairs/list")]
 
@@ -195,6 +213,7 @@ def main():
         check_strike(office, architect)
         check_follow_up(office, architect)
         assert rename(office, "Rcif", LONGEST_NAME) == (REPAIRS + 2 * 199 - 1, 0, 1)
+        check_withdrawals(office, architect)
 
 
 main()

@@ -14,10 +14,10 @@ import server/members
 import server/private_rows
 import server/saved_state
 import ./access
+import ./account
 import ./people
 import ./routes
 import ./state { database }
-import ./account
 
 // Only access.open can look inside the words and photographs of a saved review or reply.
 claim never uses private_rows.read_as except [access.open]
@@ -25,6 +25,7 @@ claim never uses private_rows.read_as except [access.open]
 // The office can only correct an invitation's address. Any other is changed by its owner.
 claim never uses members.set_name except [people.readdress]
 claim never uses backend.change_name except [account.change_email]
+claim never uses members.change_name except [account.change_email]
 
 fn main() {
   system.private_file_modes()  // so that this machine's other users can't read what it saves

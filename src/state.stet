@@ -20,8 +20,7 @@ pub type State {
   pub repairs: Table<Text, Repair, InMemory, RepairIndexes> = Table(),
   pub reviews: Table<ReviewKey, Review> = Table(),
   pub replies: Table<ReviewKey, Reply> = Table(),
-  // the ids of repairs that have had a review withdrawn
-  pub withdrawals: Table<Text, ()> = Table(),
+  pub withdrawals: Table<Text, ()> = Table(),  // by the id of a repair whose review was withdrawn
 }
 
 pub State is store.Tables

@@ -66,7 +66,7 @@ pub view EditPersonDialog(person: Person, register: List<ListedWorkshop>, on.clo
   var draft = Draft.of(person.post)
 
   <Dialog aria-label={person.email} on.close={on.close()}>
-    <h2>{person.email}</h2>
+    <h2><Typed text={person.email}/></h2>
     <form
       edits={edit @draft}
       key={person.id}

@@ -3,7 +3,7 @@
 ## Open questions
 Each says what the app does until the owner decides otherwise. They keep the numbers that tickets know them by.
 
-16. **Should renaming a quarter reach struck-out repairs?** It doesn't. The ticket renames "the repairs" in a quarter, but a struck-out repair never changes, and that rule comes first. So it keeps the old spelling, which stays in the Quarter filter on Repairs, though not on Visits. The alternative is to let that rule allow a change of quarter.
+17. **Should anything be done about a watched repair that was changed while a withdrawal still freed it?** Nothing is. It's now fixed as it stands. If its finish date was moved later, its note still keeps scores at earlier ages off Needs attention, and if it was moved to another workshop, that head still reads the note. The office can strike it out and record it again.
 
 ## Rules that must always hold
 - An architect never rates a repair that they commissioned, under whatever address their account has.
@@ -32,7 +32,7 @@ Nobody joins by themselves, and a visitor sees only the sign-in form. The office
 
 | Role | Sees | Does |
 |-|-|-|
-| Office | Everything, including email addresses | Invites people, records workshops and repairs, renames quarters, follows up those that need attention, and strikes out a wrong one. It can't rate or reply |
+| Office | Everything, including email addresses | Invites people, resends and corrects invitations, records workshops and repairs, renames quarters, follows up those that need attention, and strikes out a wrong one. It can't rate or reply |
 | Architect | Every workshop, repair, review and ranking | Rates the repairs that others commissioned |
 | Workshop head | The rankings, and their own workshop's repairs and reviews | Replies to those reviews |
 
@@ -78,7 +78,7 @@ Nobody joins by themselves, and a visitor sees only the sign-in form. The office
 - No two workshops share a name, whatever its capitals, spacing or unseen marks. Accents do count. One that has a repair or a head can't be deleted.
 - A workshop may have several heads, but a person heads one workshop, and loses it if their role changes.
 - A quarter is in use if a workshop is in it, or a repair that isn't struck out. It's matched exactly as it was saved, so capitals, accents and spaces all count.
-- The office can rename a quarter that's in use, to any other name of up to 100 characters that isn't blank. Its workshops and repairs take the new name, even those that are rated, ended or fixed, and the office is told how many. It's also told how many struck-out repairs kept the old one. The old spelling isn't remembered, and may be typed again.
+- The office can rename a quarter that's in use, to any other name of up to 100 characters that isn't blank. Its workshops and repairs take the new name, even those that are rated, ended or fixed, and the office is told how many. Struck-out repairs keep the old one, and it's told how many of those there are too. The old spelling isn't remembered, and may be typed again.
 - If the new name is in use, the two quarters become one, and the form says so first. A rename is refused if the old name has meanwhile gone out of use, or if the new one has come into use and the form hadn't yet said so.
 - The Quarter field for a repair or a workshop suggests the names in use that contain what's been typed, whatever their capitals and accents, up to 100 at a time. It takes any other name too.
 - What's typed in a repair's form stays on that device, for that account, until it's saved or canceled, or for six months.

@@ -18,14 +18,14 @@ Open http://127.0.0.1:8081 and sign in with those, as the office. Add a workshop
 The proofs take Stet's word for its store, and for who is signed in and in what role. They take today's date as given, assume that the clock doesn't go back, and say nothing of a call that panics. They cover the server and the arithmetic. What the page shows, and what its forms send, is only tested.
 
 **Every change that the server can make** (src/state.stet)
-- Nobody rates a repair that they're on record as having commissioned. The record is the office's word, and names an account, whatever its address. So it doesn't stop someone who is invited twice and has a second account. The invitation form warns against that, and people can change their own address instead.
+- Nobody rates a repair that they're on record as having commissioned. The record is the office's word, and names an account, whatever its address. So it doesn't stop someone who is invited twice and has a second account. The invitation form warns against that. The office can correct an invitation's address instead, and people who have accepted can change their own.
 - A review is written, changed or withdrawn only by its own architect, on a day when the repair has that age. Once the workshop has replied, it doesn't change.
-- A repair is fixed while it has a review or stands as failed, and for good once a visit has closed on or after the day that it was recorded. A fixed repair isn't deleted, and keeps its workshop, craft, finish date and commissioner. Withdrawing its only review can free it, though NOTES.md says that a rated repair stays fixed (see REVIEWS.md).
+- A repair is fixed while it stands as failed, and for good once it has been rated, whatever is withdrawn, or a visit has closed on or after the day that it was recorded. A fixed repair isn't deleted, and keeps its workshop, craft, finish date and commissioner. An earlier release kept no trace of a withdrawal, so a repair whose reviews were all withdrawn then counts as rated only if it has a note.
 - No repair is given a finish date after its day of recording. That day never changes, and neither that day nor the end of its visits can be backdated.
 - A visit that has been missed stays missed, and can't be rated (`misses_stay` in src/records.stet). A loss has no such guarantee: resuming a repair's visits, or correcting the cause of its ending, removes it.
 - A struck-out repair never changes, nor do its reviews, photographs and replies. It bears the day that it was struck out, and the account that struck it.
 - A repair that has a replacement stands as failed, and so nobody may rate it (`replaced_is_never_rated` in src/access.stet). Only a new repair becomes a replacement, and never of a struck-out one. It's never given a finish date before the old one's, or before the old one's latest review.
-- The office's note on a repair bears its author's name and the day that it was written. It never changes, and goes only if the repair is deleted.
+- The office's note on a repair bears its author's name and the day that it was written. It's never changed or removed.
 - A review is first replied to on a later day than its own date.
 - Only the office changes workshops, repairs, who heads a workshop, or someone else's name. That includes ending, watching, replacing, striking out and renaming a quarter.
 - Whoever replies has the role of head, and heads the workshop that made the repair.
@@ -55,14 +55,21 @@ A server that refused everything would keep those too. So it's also proved that 
 
 **Needs attention** (src/attention.stet)
 - Of the repairs that the reader may see, the list has just those that were scored 1 or 2 at their latest rated age, and aren't ended, struck out or being watched.
-- A watched repair comes back when it has a lower score at the age that was watched, or a 1 or 2 at a later age. It never comes back for an earlier age, even if its finish date has since been corrected. That "Keep watching" saves the age and the score that the office was shown is only tested.
+- A watched repair comes back when it has a lower score at the age that was watched, or a 1 or 2 at a later age. It never comes back for an earlier age. That "Keep watching" saves the age and the score that the office was shown is only tested.
 - The lowest score comes first, and then the oldest review that gives it.
 
 **Renaming a quarter** (src/quarters.stet)
 - The names that the server lists as in use are just those of the workshops, and of the repairs that aren't struck out.
 - A rename is refused if the old name isn't in use, if the new one is the same, or if it would merge two quarters and the office hasn't agreed to that. Any other is accepted, unless it's too large for the server (below). That the form warns of a merge before it agrees is only tested.
 - Every workshop and every repair with exactly the old name takes the new one, apart from struck-out repairs, and no other does. The counts in the reply are of just those, and of the struck-out ones that were left.
-- Nothing else in a repair or a workshop changes, none is added or removed, and the reviews, replies, heads and people's names stay as they were. A refused rename changes nothing. That the rankings, visits and links are then shown as before is only tested, as is that a crash leaves all of a rename or none.
+- Nothing else in a repair or a workshop changes, none is added or removed, and the reviews, withdrawals, replies, heads and people's names stay as they were. A refused rename changes nothing. That the rankings, visits and links are then shown as before is only tested, as is that a crash leaves all of a rename or none.
+
+**A replacement's quarter** (src/replacements.stet)
+- A replacement is saved in the quarter that the form sent, or if it sent none, in the one that the failed repair has at that moment. That the form sends one only if the office has typed or picked it is only tested.
+
+**Invitations** (people and main in src/)
+- Sending an invitation again, or correcting its address, changes nobody's name, workshop or commissions, and gives nobody a role.
+- The office sets the address only of someone who hasn't accepted and isn't disabled. The only other way to change one is the account's own form, whose password and code are only tested.
 
 **Who reads what** (access, repairs, reviews, feed, attention and replacements in src/)
 - src/access.stet gives a workshop, a repair or a review to an architect, the office or a head of that workshop, and to nobody else.
@@ -86,18 +93,20 @@ Those proofs don't stop a new query from reading a repair or a score straight fr
 - The counts beside the links. src/model.tests compares these, the averages, the losses, what needs attention, the quarters and what's refused with a plain model, on generated histories.
 - That the page marks a failed repair, and a place or a workshop's star that has losses. That it marks a struck-out repair, and leaves it off the lists of visits and its workshop's faint lines. That a head is shown the day on which they can reply.
 - Changing an address: that it takes the password and the mailed code, keeps the account, tells the old address, and doesn't give away an address that's in use.
-- That actions survive crashes, lost replies and people acting at once. Each of ten races is run many times, which isn't every order.
+- Invitations: that only the office sends or corrects one, that only the newest link works, and for a week, and that an address which is invalid, taken or already invited is refused. src/people_model.tests compares these, and everyone's role and workshop, with a plain model.
+- That typed text is set apart from its neighbors on the office's screens and dialogs, so that Arabic leaves them in place (src/arabic.tests). Stet's notices that quote unsaved typing don't set it apart, since the marks would be copied with it. A number that begins such a quote, or a full stop that ends it, may be drawn at its other end.
+- That actions survive crashes, lost replies and people acting at once. Each of thirteen races is run many times, which isn't every order.
 - That the screens fit a phone 390 pixels wide, with a long word in each text (src/phone.tests).
 - That repairs from an earlier release count as recorded on their finish date, that their endings count as another cause, and that a finish date which would now be refused can stay.
 - That a workshop's name is taken however it's typed, that a valid correction to a repair is accepted, and that a review is redated only when it changes.
 - That the Quarter field suggests the names in use and takes any other, and that a repair's form keeps its typing through a reload.
 - The rest of the page, and all that concerns accounts.
-- A register of 2,000 repairs, of which 1,500 change quarter before a restart and 399 are followed up, and a photograph of 10 MB (test/full_size.py).
+- A register of 2,000 repairs, of which 1,500 change quarter before a restart and 399 are followed up, 800 withdrawn reviews, and a photograph of 10 MB (test/full_size.py).
 
 ## Finding your way
 - share/ has the calendar, the scores, the losses and the ranking, as plain functions that both sides use.
 - src/ is the server. Start with records.stet, state.stet and access.stet. Each feature then has a file, with its tests beside it.
-- site/ is the page, which starts in site/src/app.stet. It's in English, and takes text in any script.
+- site/ is the page, which starts in site/src/app.stet. It's in English, and takes text in any script. Draw what someone typed with `Typed` (site/src/typed.stet), or in a tip or an option with `isolated` (share/direction.stet). site/catalogs/en-GB.json does the same for one of Stet's own messages.
 
 The page uses Stet's own tables, tabs, dialogs, menus, toasts, tooltips, uploads and zoomable, and its combobox suggests quarters. Choosing a workshop, or a quarter to rename, is left to a plain select, which holds a few dozen and is easier on a phone. Stet has no part for charts, so they're drawn in site/src/chart.stet.
 
@@ -107,6 +116,6 @@ Stet's pages are experimental, and `stet doc KNOWN.pages` lists their known bugs
 For a hosting service, run `stet release --verify --target x86_64-linux-gnu` and then `stet deploy docker`, which adds a Dockerfile and out/backup. Ship everything in out/, and give it these settings. `stet doc DEPLOY BACKUPS` has the rest.
 - HOST=0.0.0.0 serves other machines, and PORT is 8080 by default. HOSTS lists the names that people call it by, separated by commas, such as notes.example.com or a router's nas.lan or nas.fritz.box. The server refuses any other, apart from an address or a local name such as localhost.
 - STET_BEHIND_PROXY=https says that a proxy in front of it handles TLS. With no proxy, as on a local network, set it to `none`. Passwords and cookies then travel unencrypted.
-- DATA is the folder that it saves in, which has to be on a disk that lasts. After the first start, set DATA_THERE=1, so that it won't start empty if that disk is missing. Back it up with `out/backup --from FOLDER --to NEW_FOLDER`, and never with cp. Do that before an upgrade too: a release from before endings had causes won't open this one's data.
+- DATA is the folder that it saves in, which has to be on a disk that lasts. After the first start, set DATA_THERE=1, so that it won't start empty if that disk is missing. Back it up with `out/backup --from FOLDER --to NEW_FOLDER`, and never with cp. Do that before an upgrade too: an earlier release won't open this one's data once a review has been withdrawn.
 - ADMIN_EMAIL and ADMIN_PASSWORD add the office's first account. Use an address that's yours, since its mail can reset the password. If nobody in the office can sign in, a new address adds another. Anyone in the office can demote or disable anyone else.
 - SMTP is the mail relay's HOST:PORT, and SMTP_LOGIN is user:password@HOST if it needs a login. MAIL_FROM is the sender's address, and SITE_URL is where a mail's links lead. Nobody can be invited or change their address without these.

@@ -1,6 +1,16 @@
 # Judged After the Rains
 
-A web app for the conservation office of a Moroccan old city. The office records plaster, timber and tile repairs. Architects review each one when it's new and again after every rainy season, and the workshop's head can reply. The app lists the visits that are due, charts how each workshop's repairs age, and ranks the workshops of a craft on repairs of the same age. It lists badly rated repairs for the office to follow up. Work that fails counts as lost at each later age, beside its workshop's average, and is tied to the repair that replaces it. The office can strike out a wrong record, which stays on show but no longer counts, and can rename a quarter to bring its spellings together. NOTES.md has its rules, and the questions that are still open.
+A web app for the conservation office of a Moroccan old city. The office records plaster, timber and tile repairs. Architects review each one when it's new and again after every rainy season, and the workshop's head can reply. The app lists the visits that are due, charts how each workshop's repairs age, and ranks the workshops of a craft on repairs of the same age. It lists badly rated repairs for the office to follow up. Work that fails counts as lost at each later age, beside its workshop's average, and is tied to the repair that replaces it. The office can strike out a wrong record, which stays on show but no longer counts, and can rename a quarter to bring its spellings together. NOTES.md has its rules.
+
+A repair can be rated as new from the day that it's finished until 30 days later, and then once a year, between 1 May and 31 October. Each of those chances is called a visit.
+
+The office invites everyone, and gives each person one role. A visitor sees only the sign-in form.
+
+| Role | Sees | Does |
+|-|-|-|
+| Office | Everything, including email addresses | Invites people, keeps the register of workshops and repairs, and follows up bad scores. It can't rate or reply |
+| Architect | Every workshop, repair, review and ranking | Rates the repairs that others commissioned |
+| Workshop head | The rankings, and their own workshop's repairs and reviews | Replies to those reviews |
 
 ## Starting it
 It's written in Stet. Its tests and `stet run --watch` need Node 22.15 or later, and the tests of layout need Chromium.
@@ -102,6 +112,25 @@ Those proofs don't stop a new query from reading a repair or a score straight fr
 - That the Quarter field suggests the names in use and takes any other, and that a repair's form keeps its typing through a reload.
 - The rest of the page, and all that concerns accounts.
 - A register of 2,000 repairs, of which 1,500 change quarter before a restart and 399 are followed up, 800 withdrawn reviews, and a photograph of 10 MB (test/full_size.py).
+
+## Known limits
+**Rankings and follow-up**
+- Work that fails after it's rated isn't counted as lost until its next visit opens, so it can look perfect for over a year.
+- "Resume its visits" doesn't ask first. Neither that nor correcting the cause leaves any trace of a failure or its losses.
+- An earlier release let a watched repair be changed once its reviews were withdrawn, and any that was is now fixed as it stands. If its finish date was moved later, its note can keep a bad score at an earlier age off Needs attention. If it was moved to another workshop, that head reads the note. The office can strike it out and record it again.
+- If a repair is rated while the office is correcting its commissioner, workshop, craft or date, that correction is dropped, and Save doesn't say so.
+
+**People**
+- Someone who is invited under a second address gets a second account, which can rate what the first commissioned. The invitation form only warns against that.
+- The office isn't told when an invitation can't be mailed. Only the server's log says so.
+- Disabling someone in the office leaves the invitations that they sent good, even those to the office.
+
+**Screens**
+- Workshops draws every unrated age with the star that means "visit missed" on Repairs. It shows an age with only losses as lost, without saying how many visits are still due.
+- On a phone, a star's tip doesn't open, and one very old repair squeezes its craft's chart until it can't be read.
+- Visits forgets its Quarter filter when you open a repair and go back.
+- A table filter's labels may misplace a number at the end of an Arabic name. The notices that quote unsaved typing may do the same with a number or a full stop.
+- Renaming a very large quarter is refused, in technical words. With the longest notes, 10,000 repairs were renamed and 15,000 weren't. A new name that's only an unseen direction mark is accepted.
 
 ## Finding your way
 - share/ has the calendar, the scores, the losses and the ranking, as plain functions that both sides use.

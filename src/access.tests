@@ -2,7 +2,7 @@ import calls { Edit, Seen }
 import server/access_test { Customer }
 import server/scenarios { Reply, TestClient, anonymous }
 import server/two_worlds
-import ./account { code_for, joined, move_to, signed_in }
+import ./account { code_for, move_to, signed_in }
 import ./attention { watch_first }
 import ./cast { Cast, rate, reviews_of, skip_to_tomorrow }
 import ./main { play }
@@ -22,7 +22,7 @@ import ./workshops { add_workshop }
 test "each route keeps workshops apart" with scenarios {
   set_time_limit(5m)
   access_test.run(play, set_up_users, [
-    :shared("/_calls/account/join"),
+    :shared("/_calls/account/join"),  // It refuses everyone.
     :shared("/_calls/reset/*"),
     :shared_reply("POST /_calls/rankings/leagues"),
   ])
@@ -230,7 +230,7 @@ const refused_to_architects = """
 // This is called for each of two workshops, on one server. If the test can't make an export work,
 // it prints a line to add here.
 fn set_up_users(name: Str) -> Customer {
-  (signed_out, office) = (joined("old-{name}"), signed_in("admin"))
+  (signed_out, office) = (invited("old-{name}").0, signed_in("admin"))
   expect signed_out.post("/_calls/sign_out", "").status() == 204
   ((architect, _), (leaver, leaver_id)) =
     (invited("architect-{name}", :architect), invited("left-{name}", :office))

@@ -1,10 +1,9 @@
-// Joining, signing in, and a user's own account.
+// Signing in, and a user's own account.
 import calls
 import time { Date }
 import server/backend { Now, Password, Session, User }
 import server/email_codes
 import server/jobs { Queue }
-import ../share/joining { anyone_may_join }
 import ../share/roles { Role }
 import ./access
 import ./account_mail { AddressNotices }
@@ -26,24 +25,12 @@ export query me(user: User, now: Now, db: State) -> Me {
   }
 }
 
-// The page calls this twice: the first call mails a code, and the second brings it. Without that, a
-// stranger could take someone's address, and be given their records by staff who go by it. The
-// function that's passed last runs in the transaction that adds the user. It can refuse them or
-// save rows.
-export mutation join(
-  edit session: Session,
-  name: UserName,
-  email: Text,
-  password: Password,
-  code: Text?,
-) by anyone {
+// The only way in is an invitation. The page never calls this, and anyone who does is told so.
+export mutation join(name: UserName, email: Text, password: Password, code: Text?) by anyone {
   safe to repeat
 
-  if not anyone_may_join { fail calls.forbidden("You need an invitation to join.") }
-  account_mail.check_can_send()
-  backend.sign_up_with_code(edit session, email, password, code, database, (draft, user) => {
-    draft.state.names.insert(user.id, name)
-  })
+  _ = (name, email, password, code)  // Without these, a caller would be told of an unknown field.
+  fail calls.forbidden("You need an invitation to join.")
 }
 
 export mutation sign_in(edit session: Session, email: Text, password: Password) by anyone {

@@ -1,4 +1,3 @@
-// Scenes get their users from `joined`, `signed_in` and `join_by_form`, and from people.tests.
 import calls { Edit }
 import test_tabs { BrowserTab, css, open_tab }
 import server/scenarios {
@@ -11,19 +10,6 @@ import ./people { Post, id_of, invited }
 import ./repairs { details_of }
 import ./reset
 import ./reviews { Opinion }
-
-// `Server.FILE.NAME(…)` makes the call that the page would. A client's `send` sends it and returns
-// the result, or fails as it would on the page. `post_call` returns the whole reply.
-pub fn joined(name: Str) -> TestClient {
-  if not anyone_may_join { return invited(name).0 }
-  since = checkpoint()
-  _ = post_join(name, none)
-  as_user(name).with_login(post_join(name, mailed_code(name, since)))
-}
-
-fn post_join(name: Str, code: Text?) -> Reply {
-  anonymous().post_call(Server.account.join(name, "{name}@example.com", "a-password", code))
-}
 
 // Returns the code in the newest mail to them, which starts with that or with a link that ends in
 // it.
@@ -40,22 +26,6 @@ pub fn signed_in(name: Str) -> TestClient {
   as_user(name).with_login(anonymous().post_call(signing_in))
 }
 
-pub fn join_by_form(tab: BrowserTab, name: Str) {
-  if not anyone_may_join {
-    _ = invited(name)
-    return sign_in_by_form(tab, name, "a-password")
-  }
-
-  tab.click("Create an account")
-  tab.type("Email", "{name}@example.com")
-  tab.type("Name", name)
-  tab.type("Password", "a-password")
-  since = checkpoint()
-  tab.click("Join")
-  tab.type("Code", mailed_code(name, since))
-  tab.click("Join")
-}
-
 pub fn sign_in_by_form(tab: BrowserTab, name: Str, password: Str) {
   tab.type("Email", "{name}@example.com")
   tab.type("Password", password)
@@ -64,7 +34,7 @@ pub fn sign_in_by_form(tab: BrowserTab, name: Str, password: Str) {
 
 test "signing in takes the right password, which its owner can change" with scenarios, test_tabs {
   play(() => {
-    (_, tab) = (joined("ann"), open_tab("/"))
+    (_, tab) = (invited("ann").0, open_tab("/"))
     sign_in_by_form(tab, "ann", "a-wrong-one")
     expect tab.is_visible("Those details don't match an account.")
     sign_in_by_form(tab, "ann", "a-password")
@@ -76,13 +46,20 @@ test "signing in takes the right password, which its owner can change" with scen
   })
 }
 
-test "nobody joins without the code that was mailed to their address" with scenarios {
+test "nobody joins without an invitation, and nothing is mailed to someone who tries"
+    with scenarios, test_tabs {
   play(() => {
-    since = checkpoint()
-    _ = post_join("ann", none)
-    code = if anyone_may_join { mailed_code("ann", since) } else { "" }
-    refusal = if anyone_may_join { "That code is wrong" } else { "You need an invitation" }
-    expect post_join("bo", code).contains(refusal)
+    office = signed_in("admin")
+    (everyone, since) = (office.send(Server.people.list()), checkpoint())
+    expect open_tab("/").texts(css("main :is(a, button)")) == ["Sign in", "Forgot your password?"]
+    person = `"name": "Bo", "email": "bo@example.com", "password": "a-password"`
+    for code in ["", `, "code": ""`, `, "code": "k7qm-2x9d-ht4b"`] {
+      reply = anonymous().post("/_calls/account/join", "\{{person}{code}}")
+      expect reply.status() == 403 and reply.text_at("message") == "You need an invitation to join."
+    }
+
+    wait(20s)
+    expect since.outgoing_calls("MAIL").is_empty() and office.send(Server.people.list()) == everyone
     expect anonymous().send(Server.account.sign_in("bo@example.com", "a-password")) fails _
   })
 }
@@ -154,9 +131,9 @@ test "an address changes only with the password and the mailed code, and the acc
 test "an address that's in use is refused, and only whoever reads its mail learns that"
     with scenarios {
   play(() => {
-    (ann, office) = (joined("ann"), signed_in("admin"))
+    (ann, office) = (invited("ann").0, signed_in("admin"))
     if each(false, true) {
-      _ = joined("bo")
+      _ = invited("bo")
     } else {
       office.send(Server.people.invite("bo@example.com", Post { name: "Bo", role: :head }))
       wait(20s)
@@ -177,7 +154,7 @@ test "an address that's in use is refused, and only whoever reads its mail learn
 
 test "nobody is told of a change if they give the address that they have" with scenarios {
   play(() => {
-    ann = joined("ann")
+    ann = invited("ann").0
     (code, since) = (code_for(ann, "ann"), checkpoint())
     move_to(ann, each("ann", "ANN"), code)
     expect not is_told("ann", since) and can_sign_in("ann")
@@ -186,7 +163,7 @@ test "nobody is told of a change if they give the address that they have" with s
 
 test "a reset link that went to the old address stops working" with scenarios {
   play(() => {
-    (ann, since) = (joined("ann"), checkpoint())
+    (ann, since) = (invited("ann").0, checkpoint())
     anonymous().send(Server.reset.send_link("ann@example.com"))
     link = mailed_code("ann", since)
     move_to(ann, "new", code_for(ann, "new"))
@@ -209,7 +186,7 @@ test "a restart neither loses the notice, nor brings back the first admin's old 
 
 test "of two people who move to one address at once, just one gets it" with scenarios {
   play(() => {
-    (ann, office) = (joined("ann"), signed_in("admin"))
+    (ann, office) = (invited("ann").0, signed_in("admin"))
     moving = Server.account.change_email("new@example.com", "a-password", code_for(ann, "new"))
     statuses = race([ann.new_call(moving), office.new_call(moving)])
     expect statuses.sorted() == [200, 400]
@@ -220,7 +197,7 @@ test "of two people who move to one address at once, just one gets it" with scen
 
 test "someone changes their own address, after a slip in typing it" with scenarios, test_tabs {
   play(() => {
-    (tab, since) = (joined("ann").open_tab("/account"), checkpoint())
+    (tab, since) = (invited("ann").0.open_tab("/account"), checkpoint())
     tab.type("New email address", "mew@example.com")
     tab.type("Your password", "a-password")
     tab.click("Send a code")

@@ -1,4 +1,7 @@
 // The people whom most scenes need, and short ways to have them act.
+//
+// `Server.FILE.NAME(…)` makes the call that the page would. A client's `send` sends it and returns
+// the result, or fails as it would on the page. `post_call` returns the whole reply.
 import calls { Edit, Seen }
 import tasks
 import time

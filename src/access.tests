@@ -2,20 +2,23 @@ import calls { Edit, Seen }
 import server/access_test { Customer }
 import server/scenarios { Reply, TestClient, anonymous }
 import server/two_worlds
-import ./account { code_for, move_to, signed_in }
-import ./attention { watch_first }
-import ./cast { Cast, rate, reviews_of, skip_to_tomorrow }
+import ./account
+import ./attention
+import ./cast {
+  Cast, add_workshop, as_typed, details_of, rate, redo, reviews_of, skip_to_tomorrow, watch_first,
+}
+import ./logins { code_for, id_of, invited, move_to, signed_in }
 import ./main { play }
-import ./people { Post, id_of, invited }
-import ./photos { attach, first_photo, png, upload }
+import ./people { Post }
+import ./photos
+import ./pictures { attach, first_photo, png, upload }
 import ./records { Details }
-import ./repairs { details_of }
-import ./replacements { as_typed, redo, seen_failure }
+import ./repairs
+import ./replacements { seen_failure }
 import ./replies
 import ./retiring
 import ./reviews { Entry, Opinion }
 import ./to_do
-import ./workshops { add_workshop }
 
 // This fails if a workshop head can see or change what's another's, or use what's only for the
 // office. It finds each export by itself.

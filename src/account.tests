@@ -1,36 +1,15 @@
 import calls { Edit }
-import test_tabs { BrowserTab, css, open_tab }
+import test_tabs { css, open_tab }
 import server/scenarios {
-  Checkpoint, Reply, TestClient, anonymous, as_user, becomes_true, checkpoint, kill, last_as_reply,
-  start, wait,
+  Checkpoint, anonymous, becomes_true, checkpoint, kill, last_as_reply, start, wait,
 }
-import ./cast { Cast, race, rate, reviews_of }
+import ./cast { Cast, details_of, race, rate, reviews_of }
+import ./logins { code_for, id_of, invited, mailed_code, move_to, sign_in_by_form, signed_in }
 import ./main { play }
-import ./people { Post, id_of, invited }
-import ./repairs { details_of }
+import ./people { Post }
+import ./repairs
 import ./reset
 import ./reviews { Opinion }
-
-// Returns the code in the newest mail to them, which starts with that or with a link that ends in
-// it.
-pub fn mailed_code(name: Str, since: Checkpoint) -> Text {
-  to_them: Text = "MAIL {name.lower_ascii()}@example.com"
-  expect becomes_true(20s, () => not since.outgoing_calls(to_them).is_empty())
-  line = copy last_as_reply(since.outgoing_calls(to_them)).body.lines()[0]
-  Text(line.cut('#').1 else line)
-}
-
-// The settings in `play` add an admin, who is `signed_in("admin")`.
-pub fn signed_in(name: Str) -> TestClient {
-  signing_in = Server.account.sign_in("{name}@example.com", "a-password")
-  as_user(name).with_login(anonymous().post_call(signing_in))
-}
-
-pub fn sign_in_by_form(tab: BrowserTab, name: Str, password: Str) {
-  tab.type("Email", "{name}@example.com")
-  tab.type("Password", password)
-  tab.click("Sign in")
-}
 
 test "signing in takes the right password, which its owner can change" with scenarios, test_tabs {
   play(() => {
@@ -65,17 +44,6 @@ test "nobody joins without an invitation, and nothing is mailed to someone who t
 }
 
 // ## Changing an address
-
-// Asks to move to that login's address, and returns the code that's mailed there.
-pub fn code_for(person: TestClient, login: Str) -> Text {
-  since = checkpoint()
-  person.send(Server.account.change_email("{login}@example.com", "a-password", none))
-  mailed_code(login, since)
-}
-
-pub fn move_to(person: TestClient, login: Str, code: Str, password: Str = "a-password") {
-  person.send(Server.account.change_email("{login}@example.com", password, code))
-}
 
 fn can_sign_in(login: Str) -> Bool {
   anonymous().post_call(Server.account.sign_in("{login}@example.com", "a-password")).status() == 200

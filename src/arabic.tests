@@ -3,13 +3,13 @@
 import calls { Edit }
 import test_tabs { BrowserTab, css }
 import server/scenarios { wait }
-import ./account { signed_in }
-import ./cast { Cast, rate }
+import ./cast { Cast, add_workshop, rate }
+import ./logins { signed_in }
 import ./main { play }
 import ./people { Post }
-import ./phone { tour }
 import ./records { Profile }
-import ./workshops { add_workshop }
+import ./tour { tour }
+import ./workshops
 
 with scenarios, test_tabs
 

@@ -1,10 +1,10 @@
 import calls { Edit }
 import test_tabs { css }
 import server/scenarios { TestClient }
-import ./cast { Cast, SmallCast, race, rate, reviews_of }
-import ./losses { one_bad_season }
+import ./cast { Cast, SmallCast, first_concern, race, rate, reviews_of, watch_first }
+import ./histories { one_bad_season }
+import ./logins { invited }
 import ./main { play }
-import ./people { invited }
 import ./records { Details }
 import ./retiring
 import ./reviews { Opinion }
@@ -96,14 +96,6 @@ test "only the latest rated age counts, and only while a repair is neither ended
 }
 
 // ## Watching
-
-fn first_concern(office: TestClient) -> Seen<Concern> {
-  Seen.of(office.send(Server.attention.list())[0])
-}
-
-pub fn watch_first(office: TestClient, note: Str) {
-  office.send(Server.attention.watch(first_concern(office), note))
-}
 
 test "watching takes a repair off the list until it's scored lower, or badly at a later age" {
   play(() => {

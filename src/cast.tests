@@ -9,12 +9,16 @@ import server/scenarios { Call, TestClient, move_clock, wait }
 import ../share/ages { Age, date }
 import ../share/crafts { Craft }
 import ../share/scores { Score }
-import ./account { signed_in }
-import ./people { id_of, invited }
-import ./repairs { Entry, details_of }
+import ./attention { Concern }
+import ./logins { id_of, invited, signed_in }
+import ./quarters { Renamed }
+import ./rankings
+import ./records { Details, Profile, Work }
+import ./repairs { Entry }
+import ./replacements { Replacement, seen_failure }
 import ./retiring
 import ./reviews { ListedReview, Opinion }
-import ./workshops { add_workshop }
+import ./workshops
 
 // Karim, Salma and Omar are architects, and Karim commissions every repair. Driss heads Tazi.
 pub data Cast {
@@ -112,6 +116,31 @@ pub fn race(requests: [Call]) -> List<Int> {
   })
 }
 
+// ## Workshops and repairs
+
+pub fn add_workshop(office: TestClient, name: Str) -> Text {
+  office.send(Server.workshops.add(Profile { name, quarter: "Talaa Kebira" }))
+}
+
+// A scene starts on 2027-03-01, when a repair with the default date is new.
+pub fn details_of(
+  title: Str,
+  workshop_id: Str,
+  commissioner_id: Str,
+  craft: Craft = :tile,
+  finished_on: Str = "2027-02-20",
+) -> Details {
+  work = Work { workshop_id, craft, finished_on: date(finished_on), commissioner_id }
+  Details { title, building: "Dar Adiyel", quarter: "Talaa Seghira", work }
+}
+
+// The age of each visit that the tile rankings count as missed.
+pub fn missed_in_tile(cast: Cast) -> List<Age> {
+  cast.driss.send(Server.rankings.leagues())[Int(Craft.tile)].contenders.flat_map(it => it.missed)
+}
+
+// ## Reviews
+
 pub fn rate(
   architect: TestClient,
   repair_id: Str,
@@ -124,4 +153,33 @@ pub fn rate(
 
 pub fn reviews_of(reader: TestClient, repair_id: Str) -> List<ListedReview> {
   reader.send(Server.reviews.of_repair(repair_id))
+}
+
+// ## Following up
+
+pub fn first_concern(office: TestClient) -> Seen<Concern> {
+  Seen.of(office.send(Server.attention.list())[0])
+}
+
+pub fn watch_first(office: TestClient, note: Str) {
+  office.send(Server.attention.watch(first_concern(office), note))
+}
+
+pub fn redo(cast: Cast, failed_id: Str, by: Str, finished_on: Str, title: Str = "Gate") -> Text {
+  details = details_of(title, by, cast.karim_id, finished_on: finished_on)
+  cast.office.send(Server.replacements.add(seen_failure(cast.seen(failed_id)), as_typed(details)))
+}
+
+pub fn as_typed(details: Details) -> Replacement {
+  Details { title, building, quarter, notes, work } = details
+  Replacement { title, building, quarter, notes, work }
+}
+
+pub fn rename_as(
+  user: TestClient,
+  old_name: Str,
+  new_name: Str,
+  may_merge: Bool = false,
+) -> Renamed {
+  user.send(Server.quarters.rename(old_name, new_name, may_merge))
 }

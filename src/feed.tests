@@ -1,10 +1,9 @@
 import calls { Seen }
 import test_tabs { css }
 import server/scenarios
-import ./cast { Cast, rate, reviews_of }
+import ./cast { Cast, add_workshop, rate, reviews_of }
 import ./main { play }
 import ./replies
-import ./workshops { add_workshop }
 
 with scenarios, test_tabs
 

@@ -5,13 +5,13 @@ import server/scenarios {
   TestClient, anonymous, checkpoint, kill, move_clock, set_peer, start, wait,
 }
 import ../share/roles { Role }
-import ./account { mailed_code, signed_in }
-import ./cast { Cast, race, rate }
+import ./account
+import ./cast { Cast, add_workshop, details_of, race, rate }
+import ./logins { accept, id_of, mailed_code, signed_in }
 import ./main { play }
-import ./people { Post, id_of }
-import ./repairs { details_of }
+import ./people { Post }
+import ./repairs
 import ./reset
-import ./workshops { add_workshop }
 
 with scenarios
 
@@ -20,11 +20,6 @@ fn invite(office: TestClient, login: Str, post: Post) -> (Text, Text) {
   since = checkpoint()
   office.send(Server.people.invite("{login}@example.com", post))
   (id_of(office, login), mailed_code(login, since))
-}
-
-// Uses a link, and returns whether it worked.
-pub fn accept(code: Str) -> Bool {
-  anonymous().post_call(Server.reset.set_password(code, "a-password")).status() == 200
 }
 
 const nadia = Post { name: "Nadia", role: :architect }

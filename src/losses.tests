@@ -4,11 +4,11 @@ import test_tabs { BrowserTab, css }
 import server/scenarios { TestClient }
 import ../share/ages { date }
 import ../share/visits { Outcome }
-import ./cast { Cast, rate }
+import ./cast { Cast, add_workshop, rate }
+import ./histories { one_bad_season }
 import ./main { play }
 import ./repairs
 import ./retiring
-import ./workshops { add_workshop }
 
 with scenarios, test_tabs
 
@@ -72,17 +72,6 @@ const ranked = css("td .place, td .name, td .losses, td .average")
 const unranked = css(".unranked .name, .unranked .losses")
 const age_choices = css("[aria-label=Age] button")
 const places = css(".places a, .places small, .places .losses, .places strong")
-
-// Tazi's three repairs are rated 5, 1 and 1 after one season, and Bennani's 4, 4 and 4. Returns the
-// six ids, in that order.
-pub fn one_bad_season(edit cast: Cast) -> List<Text> {
-  bennani = add_workshop(cast.office, "Bennani")
-  ids = ["Door", "Step", "Sill"].map(title => cast.commission(title))
-    + ["Pool", "Wall", "Arch"].map(title => cast.commission(title, by: bennani))
-  cast.skip_to("2027-05-10")
-  for i, score in [5, 1, 1, 4, 4, 4] { rate(cast.salma, ids[i], 1, score) }
-  ids
-}
 
 fn end_the_bad_ones(edit cast: Cast, ids: [Text]) {
   cast.skip_to("2027-06-01")

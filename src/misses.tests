@@ -4,13 +4,12 @@ import server/scenarios
 import ../share/ages { date }
 import ../share/causes { Cause }
 import ../share/crafts { Craft }
-import ./cast { Cast, rate }
+import ./cast { Cast, add_workshop, rate }
+import ./logins { id_of }
 import ./main { play }
-import ./people { id_of }
 import ./rankings
 import ./repairs { ListedRepair }
 import ./retiring
-import ./workshops { add_workshop }
 
 with scenarios
 

@@ -5,19 +5,19 @@ import server/scenarios { TestClient }
 import ../share/causes { Cause }
 import ../share/crafts { Craft }
 import ../share/scores { Score }
+import ../share/ages
 import ./attention { Concern }
-import ./cast { Cast, rate, reviews_of }
+import ./cast { Cast, add_workshop, as_typed, details_of, rate, reviews_of }
 import ./main { play }
 import ./quarters { Renamed }
 import ./rankings
-import ./repairs { details_of }
-import ./replacements { as_typed, seen_failure }
+import ./repairs
+import ./replacements { seen_failure }
 import ./replies
 import ./retiring
 import ./reviews { Entry }
 import ./to_do
-import ./workshops { add_workshop }
-import ../share/ages
+import ./workshops
 
 // `new_until` is a repair's last day as new work, and `first_year` that of its first visit after.
 table Job | craft: Craft | finished: Str | new_until: Str | first_year: Int {

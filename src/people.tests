@@ -1,25 +1,13 @@
 import test_tabs { css }
-import server/scenarios { TestClient, anonymous, checkpoint }
+import server/scenarios { anonymous, checkpoint }
 import ../share/roles { Role }
-import ./account { mailed_code, signed_in }
+import ./account
+import ./cast { add_workshop }
+import ./logins { id_of, invited, mailed_code, signed_in }
 import ./main { play }
 import ./people
 import ./reset
-import ./workshops { add_workshop }
-
-// Returns someone whom the admin has invited, and their account's id.
-pub fn invited(name: Str, role: Role = :head, workshop_id: Text? = none) -> (TestClient, Text) {
-  (admin, since) = (signed_in("admin"), checkpoint())
-  login = name.cut(' ').0.lower_ascii()
-  admin.send(Server.people.invite("{login}@example.com", Post { name, role, workshop_id }))
-  anonymous().send(Server.reset.set_password(mailed_code(login, since), "a-password"))
-  (signed_in(login), id_of(admin, login))
-}
-
-pub fn id_of(staff: TestClient, login: Str) -> Text {
-  everyone = staff.send(Server.people.list())
-  copy (everyone.first_where(it => it.email == "{login}@example.com") else panic("not listed")).id
-}
+import ./workshops
 
 test "the office invites a colleague, makes them an architect, and disables them"
     with scenarios, test_tabs {

@@ -3,11 +3,10 @@
 import calls { Edit }
 import server/scenarios { Checkpoint, TestClient, checkpoint, last_as_reply, move_clock, wait }
 import ../share/roles { Role }
-import ./account { signed_in }
-import ./invitations { accept }
+import ./cast { add_workshop }
+import ./logins { accept, signed_in }
 import ./main { play }
 import ./people { Person, Post }
-import ./workshops { add_workshop }
 
 table Address | spelling: Str {
   ann         | "ann@example.com"

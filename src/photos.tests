@@ -1,35 +1,14 @@
 import calls { Edit, Seen }
-import codec
 import test_tabs { css }
-import server/scenarios { TestClient, anonymous, becomes_true, kill, start }
-import ./cast { Cast, SmallCast, race, rate, reviews_of }
+import server/scenarios { anonymous, becomes_true, kill, start }
+import ./cast { Cast, SmallCast, add_workshop, race, rate, reviews_of }
+import ./logins { invited }
 import ./main { play }
-import ./people { invited }
+import ./pictures { attach, first_photo, png, upload }
 import ./replies
 import ./reviews { Opinion }
-import ./workshops { add_workshop }
 
 with scenarios
-
-// A picture of one pixel.
-pub fn png() -> List<u8> {
-  codec.from_base64(
-    "iVBORw0KGgoAAAANSUhEUgAAAAEAAAABCAYAAAAfFcSJAAAADUlEQVR42mP8z8BQDwAEhQGAhKmMIQAAAABJRU5ErkJggg=="
-  ) else never
-}
-
-pub fn upload(bytes: [u8]) -> calls.Upload<10_000_000> {
-  calls.Upload { client_file_name: "a.png", client_content_type: "image/png", bytes }
-}
-
-pub fn attach(architect: TestClient, id: ReviewId, bytes: [u8]) {
-  architect.send(Server.photos.add(id, upload(bytes)))
-}
-
-pub fn first_photo(reader: TestClient, repair_id: Str) -> Text {
-  entry = reviews_of(reader, repair_id)[0].entry
-  "/photos/{repair_id}/{entry.id.age}/{entry.id.architect_id}/{entry.photo_ids[0]}"
-}
 
 fn reviewed_door(cast: Cast) -> ReviewId {
   door = cast.record("Door")

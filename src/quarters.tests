@@ -1,17 +1,19 @@
 import calls { Edit }
 import test_tabs { BrowserTab, css }
 import server/scenarios { TestClient, kill, start, wait }
-import ./account { signed_in }
-import ./attention { watch_first }
-import ./cast { Cast, SmallCast, race, rate, reviews_of }
+import ./attention
+import ./cast {
+  Cast, SmallCast, add_workshop, as_typed, details_of, race, rate, rename_as, reviews_of,
+  watch_first,
+}
+import ./logins { id_of, signed_in }
 import ./main { play }
-import ./people { id_of }
-import ./records { Details, Profile }
-import ./repairs { details_of }
-import ./reviews { Opinion }
-import ./workshops { add_workshop }
-import ./replacements { as_typed, seen_failure }
 import ./rankings
+import ./records { Details, Profile }
+import ./repairs
+import ./replacements { seen_failure }
+import ./reviews { Opinion }
+import ./workshops
 
 with scenarios
 
@@ -31,15 +33,6 @@ fn move_workshop(office: TestClient, id: Str, quarter: Str) {
 fn record_in(cast: Cast, quarter: Str, count: Size = 1) -> List<Text> {
   details = details_of("Door", cast.tazi, id_of(cast.office, "admin"), finished_on: "2027-02-25")
   List.filled_by(count, _ => cast.office.send(Server.repairs.add(Details { ..details, quarter })))
-}
-
-pub fn rename_as(
-  user: TestClient,
-  old_name: Str,
-  new_name: Str,
-  may_merge: Bool = false,
-) -> Renamed {
-  user.send(Server.quarters.rename(old_name, new_name, may_merge))
 }
 
 // Each repair's quarter, and then each workshop's.

@@ -1,38 +1,12 @@
 import test_tabs { css, open_tab }
 import server/scenarios { anonymous, becomes_true }
 import ../share/ages
-import ./account { signed_in }
-import ./cast { Cast, rate }
+import ./cast { Cast, add_workshop, rate }
+import ./histories { three_years }
+import ./logins { signed_in }
 import ./main { play }
-import ./workshops { add_workshop }
 
 with scenarios, test_tabs
-
-// Plays three years of tile repairs, and ends in June 2029. An x is a missed visit.
-//
-//                  new    1 season   2 seasons
-//   Tazi    door   5      3 and 4    2
-//           step   5      2          due
-//   Bennani pool   4      x          4
-//   Alami   wall   3      x          due
-//
-// Bennani has a ceiling too, which is timber, and was rated 1 at each of its first two ages.
-pub fn three_years(edit cast: Cast) {
-  (bennani, alami) = (add_workshop(cast.office, "Bennani"), add_workshop(cast.office, "Alami"))
-  (door, step) = (cast.record("Door"), cast.record("Step"))
-  (pool, wall) = (cast.record("Pool", by: bennani), cast.record("Wall", by: alami))
-  ceiling = cast.record("Ceiling", by: bennani, craft: :timber)
-  for (id, score) in [(door, 5), (step, 5), (pool, 4), (wall, 3), (ceiling, 1)] {
-    rate(cast.salma, id, 0, score)
-  }
-
-  cast.skip_to("2028-06-01")
-  for (id, score) in [(door, 3), (step, 2), (ceiling, 1)] { rate(cast.salma, id, 1, score) }
-  rate(cast.omar, door, 1, 4)
-
-  cast.skip_to("2029-06-01")
-  for (id, score) in [(door, 2), (pool, 4)] { rate(cast.omar, id, 2, score) }
-}
 
 const ranked = css("td .place, td .name, td small, td .average")
 const unranked = css(".unranked .name, .unranked small")

@@ -3,26 +3,13 @@ import server/scenarios { TestClient, becomes_true, kill, start }
 import ../share/ages { date }
 import ../share/crafts { Craft }
 import ../share/roles { Role }
-import ./account { signed_in }
-import ./cast { Cast, rate }
+import ./cast { Cast, add_workshop, details_of, missed_in_tile, rate }
+import ./logins { id_of, invited, signed_in }
 import ./main { play }
-import ./people { Post, id_of, invited }
-import ./rankings
+import ./people { Post }
 import ./records { Watch, Work }
 import ./retiring
-import ./workshops { add_workshop }
-
-// A scene starts on 2027-03-01, when a repair with the default date is new.
-pub fn details_of(
-  title: Str,
-  workshop_id: Str,
-  commissioner_id: Str,
-  craft: Craft = :tile,
-  finished_on: Str = "2027-02-20",
-) -> Details {
-  work = Work { workshop_id, craft, finished_on: date(finished_on), commissioner_id }
-  Details { title, building: "Dar Adiyel", quarter: "Talaa Seghira", work }
-}
+import ./workshops
 
 // Returns the office, and the details of a repair that it could record.
 fn office_with_details() -> (TestClient, Details) {
@@ -420,9 +407,4 @@ test "a visit that closes on the day of recording can be missed, and one from th
     expect cast.office.send(Server.repairs.remove(cast.seen(ids[1]))) fails e
       and e.message.contains("can't be deleted")
   })
-}
-
-// The age of each visit that the tile rankings count as missed.
-pub fn missed_in_tile(cast: Cast) -> List<Age> {
-  cast.driss.send(Server.rankings.leagues())[Int(Craft.tile)].contenders.flat_map(it => it.missed)
 }

@@ -2,13 +2,12 @@ import calls { Edit }
 import test_tabs { BrowserTab, css }
 import server/scenarios { wait }
 import ../share/ages { date }
-import ./cast { Cast, SmallCast, race, rate }
+import ./cast { Cast, SmallCast, add_workshop, as_typed, details_of, race, rate, redo }
+import ./logins { id_of, invited }
 import ./main { play }
-import ./people { id_of, invited }
 import ./quarters
-import ./repairs { details_of }
+import ./repairs
 import ./retiring
-import ./workshops { add_workshop }
 
 with scenarios
 
@@ -24,19 +23,9 @@ fn failed_door(edit cast: Cast) -> (Text, Text) {
   (door, add_workshop(cast.office, "Bennani"))
 }
 
-pub fn redo(cast: Cast, failed_id: Str, by: Str, finished_on: Str, title: Str = "Gate") -> Text {
-  details = details_of(title, by, cast.karim_id, finished_on: finished_on)
-  cast.office.send(Server.replacements.add(seen_failure(cast.seen(failed_id)), as_typed(details)))
-}
-
 pub fn seen_failure(seen: Seen<repairs.Entry>) -> Seen<Failure> {
   repairs.Entry { id, details, retirement } = seen.value
   Seen.of(failure_of(id, Repair { details, retirement, recorded_on: details.work.finished_on }))
-}
-
-pub fn as_typed(details: Details) -> Replacement {
-  Details { title, building, quarter, notes, work } = details
-  Replacement { title, building, quarter, notes, work }
 }
 
 const too_early =

@@ -2,12 +2,12 @@ import tasks
 import test_tabs { css }
 import server/scenarios { move_clock }
 import ../share/ages { date }
-import ./cast { Cast, SmallCast, race, rate, reviews_of, skip_to_tomorrow }
+import ./cast { Cast, SmallCast, add_workshop, race, rate, reviews_of, skip_to_tomorrow }
+import ./logins { id_of, invited }
 import ./main { play }
-import ./people { Post, id_of, invited }
-import ./photos { attach, png }
+import ./people { Post }
+import ./pictures { attach, png }
 import ./reviews { Opinion }
-import ./workshops { add_workshop }
 
 with scenarios
 

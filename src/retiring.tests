@@ -1,9 +1,8 @@
 import calls { Edit }
 import test_tabs { css }
 import server/scenarios
-import ./cast { Cast, rate }
+import ./cast { Cast, add_workshop, rate }
 import ./main { play }
-import ./workshops { add_workshop }
 
 with scenarios, test_tabs
 

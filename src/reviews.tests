@@ -3,7 +3,8 @@ import test_tabs { css }
 import server/scenarios { anonymous, becomes_true, kill, move_clock, start, wait }
 import ./cast { Cast, SmallCast, race, rate, reviews_of }
 import ./main { play }
-import ./photos { attach, png }
+import ./photos
+import ./pictures { attach, png }
 import ./records { Details, Work }
 import ./repairs
 import ./replies

@@ -3,19 +3,19 @@ import calls { Edit, Seen }
 import test_tabs { css }
 import server/scenarios
 import ../share/crafts { Craft }
-import ./cast { Cast, SmallCast, race, rate, reviews_of }
+import ./cast { Cast, SmallCast, add_workshop, missed_in_tile, race, rate, reviews_of }
 import ./feed
+import ./logins { invited }
 import ./main { play }
-import ./people { invited }
-import ./photos { attach, first_photo, png, upload }
+import ./photos
+import ./pictures { attach, first_photo, png, upload }
 import ./rankings
 import ./records { Details }
-import ./repairs { missed_in_tile }
+import ./repairs
 import ./replies
 import ./retiring
 import ./reviews { Opinion }
 import ./to_do
-import ./workshops { add_workshop }
 
 with scenarios
 

@@ -3,14 +3,13 @@ import calls { Edit, Seen }
 import test_tabs { css }
 import server/scenarios { TestClient, kill, start }
 import ../share/ages { date }
-import ./attention { watch_first }
-import ./cast { Cast, SmallCast, race, rate, reviews_of }
+import ./attention
+import ./cast { Cast, SmallCast, add_workshop, race, rate, reviews_of, watch_first }
 import ./main { play }
 import ./rankings
 import ./records { Details, Work }
-import ./workshops { add_workshop }
-import ./reviews
 import ./repairs
+import ./reviews
 
 with scenarios
 

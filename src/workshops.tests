@@ -1,14 +1,9 @@
 import test_tabs { css }
-import server/scenarios { TestClient }
-import ./account { signed_in }
-import ./cast { Cast }
+import server/scenarios
+import ./cast { Cast, add_workshop }
+import ./histories { three_years }
+import ./logins { invited, signed_in }
 import ./main { play }
-import ./people { invited }
-import ./rankings { three_years }
-
-pub fn add_workshop(office: TestClient, name: Str) -> Text {
-  office.send(Server.workshops.add(Profile { name, quarter: "Talaa Kebira" }))
-}
 
 test "the office adds a workshop, corrects it and deletes it" with scenarios, test_tabs {
   play(() => {

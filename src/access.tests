@@ -5,7 +5,8 @@ import server/two_worlds
 import ./account
 import ./attention
 import ./cast {
-  Cast, add_workshop, as_typed, details_of, rate, redo, reviews_of, skip_to_tomorrow, watch_first,
+  Cast, add_workshop, as_typed, details_of, rate, redo, reviews_of, seen_by, skip_to_tomorrow,
+  watch_first,
 }
 import ./logins { code_for, id_of, invited, move_to, signed_in }
 import ./main { play }
@@ -104,10 +105,8 @@ fn record_and_strike(cast: Cast, details: Details, reason: Str) -> Reply {
   id = office.send(Server.repairs.add(details))
   rate(cast.salma, id, 0, 2)
   watch_first(office, reason)
-  office.send(
-    Server.retiring.retire(Seen.of(office.send(Server.repairs.get(id)).entry), reason, :other)
-  )
-  office.send(Server.repairs.strike_out(Seen.of(office.send(Server.repairs.get(id)).entry), reason))
+  office.send(Server.retiring.retire(seen_by(office, id), reason, :other))
+  office.send(Server.repairs.strike_out(seen_by(office, id), reason))
   office.post_call(Server.repairs.get(id))
 }
 
@@ -291,17 +290,10 @@ fn follow_up(office: TestClient, head: TestClient, name: Str) {
 
   id = failed.entry.id
   office.send(Server.retiring.retire(Seen.of(failed.entry), "It split, {name}.", :other))
-  office.send(
-    Server.retiring.correct_cause(Seen.of(office.send(Server.repairs.get(id)).entry), :failed)
-  )
+  office.send(Server.retiring.correct_cause(seen_by(office, id), :failed))
   var redone = copy failed.entry.details
   redone.work.finished_on = office.send(Server.account.me()).today
-  _ = office.send(
-    Server.replacements.add(
-      seen_failure(Seen.of(office.send(Server.repairs.get(id)).entry)),
-      as_typed(redone),
-    )
-  )
+  _ = office.send(Server.replacements.add(seen_failure(seen_by(office, id)), as_typed(redone)))
   expect head.send(Server.replacements.links(id)).replaced_by is some(:shown(_))
 }
 

@@ -5,7 +5,6 @@ import ./cast { Cast, SmallCast, first_concern, race, rate, reviews_of, watch_fi
 import ./histories { one_bad_season }
 import ./logins { invited }
 import ./main { play }
-import ./records { Details }
 import ./retiring
 import ./reviews { Opinion }
 import ./to_do
@@ -154,12 +153,7 @@ test "a repair stays watched through an edit, an ending and the withdrawal of it
     expect cast.office.send(Server.attention.watch(seen, "Again.")) fails e
       and e.message == "This repair doesn't need attention now."
 
-    details = seen.value.entry.details
-    _ = cast.office.send(Server.repairs.update(door, Edit.of(details, Details {
-      ..details,
-      title: "Gate",
-    })))
-
+    _ = cast.edit_repair(door, it => { it.title = "Gate" })
     cast.end_as_failed(door)
     cast.office.send(Server.retiring.resume(cast.seen(door)))
     cast.salma.send(Server.reviews.withdraw(Seen.of(reviews_of(cast.salma, door)[1].entry)))

@@ -2,7 +2,7 @@
 //
 // `Server.FILE.NAME(…)` makes the call that the page would. A client's `send` sends it and returns
 // the result, or fails as it would on the page. `post_call` returns the whole reply.
-import calls { Edit, Seen }
+import calls { Edit, ExportCall, Seen }
 import tasks
 import time
 import server/scenarios { Call, TestClient, move_clock, wait }
@@ -66,16 +66,11 @@ pub fn Cast.end_as_failed(self, repair_id: Str) {
   @office.send(Server.retiring.retire(@seen(repair_id), "The tiles lifted", :failed))
 }
 
-// A repair as the office sees it now.
-pub fn Cast.seen(self, repair_id: Str) -> Seen<Entry> {
-  Seen.of(@office.send(Server.repairs.get(repair_id)).entry)
-}
+pub fn Cast.seen(self, repair_id: Str) -> Seen<Entry> { seen_by(@office, repair_id) }
 
-pub fn Cast.redate(self, repair_id: Str, finished_on: Str) {
-  saved = @seen(repair_id).value.details
-  var corrected = copy saved
-  corrected.work.finished_on = date(finished_on)
-  _ = @office.send(Server.repairs.update(repair_id, Edit.of(saved, corrected)))
+// Has the office edit a repair as it is now, and returns what's saved.
+pub fn Cast.edit_repair(self, repair_id: Str, make_edit: fn(edit Details)) -> Details {
+  @office.send(repair_edit(@seen(repair_id), make_edit))
 }
 
 // Moves the clock on to that day. Everyone signs in again, since their sessions may have ended.
@@ -132,6 +127,18 @@ pub fn details_of(
 ) -> Details {
   work = Work { workshop_id, craft, finished_on: date(finished_on), commissioner_id }
   Details { title, building: "Dar Adiyel", quarter: "Talaa Seghira", work }
+}
+
+// A repair as that reader sees it now.
+pub fn seen_by(reader: TestClient, repair_id: Str) -> Seen<Entry> {
+  Seen.of(reader.send(Server.repairs.get(repair_id)).entry)
+}
+
+// The call that edits a repair as it was seen, for a test that sends it late or in a race.
+pub fn repair_edit(seen: Seen<Entry>, make_edit: fn(edit Details)) -> ExportCall<Details> {
+  var corrected = copy seen.value.details
+  make_edit(edit corrected)
+  Server.repairs.update(seen.value.id, Edit.of(seen.value.details, corrected))
 }
 
 // The age of each visit that the tile rankings count as missed.

@@ -1,5 +1,5 @@
 // Repairs that have failed, and the visits that they lose.
-import calls { Edit }
+import calls
 import test_tabs { BrowserTab, css }
 import server/scenarios { TestClient }
 import ../share/ages { date }
@@ -228,10 +228,8 @@ test "new work that fails unrated is lost when new, and only the office can say 
     expect cast.driss.open_tab("/").texts(css("td .place, td small, td .losses, td .average"))
       == ["1†", "7 repairs rated", "1 of 8 lost (13%)", "4.00"]
 
-    saved = cast.seen(ids[7]).value.details
-    var moved = copy saved
-    moved.work.workshop_id = add_workshop(cast.office, "Bennani")
-    expect cast.office.send(Server.repairs.update(ids[7], Edit.of(saved, moved))) fails e
+    bennani = add_workshop(cast.office, "Bennani")
+    expect cast.edit_repair(ids[7], it => { it.work.workshop_id = bennani }) fails e
       and e.message.contains("are fixed")
     expect cast.office.send(Server.repairs.remove(cast.seen(ids[7]))) fails e
       and e.message.contains("can't be deleted")

@@ -1,10 +1,10 @@
 // Whatever the office does to a repair, a visit that it has missed stays on its workshop's record.
-import calls { Edit, Seen }
+import calls { Seen }
 import server/scenarios
 import ../share/ages { date }
 import ../share/causes { Cause }
 import ../share/crafts { Craft }
-import ./cast { Cast, add_workshop, rate }
+import ./cast { Cast, add_workshop, rate, repair_edit }
 import ./logins { id_of }
 import ./main { play }
 import ./rankings
@@ -52,24 +52,23 @@ test "once a visit has been missed, nothing that the office does hides that or l
 
 // The server may refuse, but a 500 would mean that only State.rules had stopped it.
 fn attempt(cast: Cast, repair: ListedRepair, deed: Deed, today: Str, other_workshop: Str) {
-  entry = repair.entry
-  var details = copy entry.details
-  match deed {
-    :redate(days_ago) => details.work.finished_on = date(today).plus_days(-Int(days_ago)) else never
-    :move => details.work.workshop_id = other_workshop
-    :change_craft(craft) => details.work.craft = craft
-    :recommission => details.work.commissioner_id = id_of(cast.office, "omar")
-    :delete | :end_or_resume(_) | :correct_cause(_) => {}
-  }
-
-  (office, seen) = (cast.office, Seen.of(entry))
+  (office, seen) = (cast.office, Seen.of(repair.entry))
   reply = match deed {
+    :redate(days_ago) => {
+      day = date(today).plus_days(-Int(days_ago)) else never
+      office.post_call(repair_edit(seen, it => { it.work.finished_on = day }))
+    }
+    :move => office.post_call(repair_edit(seen, it => { it.work.workshop_id = other_workshop }))
+    :change_craft(craft) => office.post_call(repair_edit(seen, it => { it.work.craft = craft }))
+    :recommission => {
+      omar = id_of(office, "omar")
+      office.post_call(repair_edit(seen, it => { it.work.commissioner_id = omar }))
+    }
     :delete => office.post_call(Server.repairs.remove(seen))
-    :end_or_resume(cause) if entry.retirement is none =>
+    :end_or_resume(cause) if repair.entry.retirement is none =>
       office.post_call(Server.retiring.retire(seen, "Replaced", cause))
     :end_or_resume(_) => office.post_call(Server.retiring.resume(seen))
     :correct_cause(cause) => office.post_call(Server.retiring.correct_cause(seen, cause))
-    else => office.post_call(Server.repairs.update(entry.id, Edit.of(entry.details, details)))
   }
 
   expect reply.status() is 200 | 400

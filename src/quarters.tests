@@ -3,8 +3,8 @@ import test_tabs { BrowserTab, css }
 import server/scenarios { TestClient, kill, start, wait }
 import ./attention
 import ./cast {
-  Cast, SmallCast, add_workshop, as_typed, details_of, race, rate, rename_as, reviews_of,
-  watch_first,
+  Cast, SmallCast, add_workshop, as_typed, details_of, race, rate, rename_as, repair_edit,
+  reviews_of, seen_by, watch_first,
 }
 import ./logins { id_of, signed_in }
 import ./main { play }
@@ -142,18 +142,15 @@ test "of two renames at once just one is saved, and a rating that's sent with th
 test "a correction that's sent with a rename never brings the old name back" {
   play(() => {
     SmallCast { office, door, .. } = SmallCast()
-    saved = office.send(Server.repairs.get(door)).entry.details
+    seen = seen_by(office, door)
     statuses = race([
       office.new_call(Server.quarters.rename("Talaa Seghira", "Blida", false)),
-      office.new_call(Server.repairs.update(door, Edit.of(saved, Details {
-        ..saved,
-        title: "Gate",
-      }))),
+      office.new_call(repair_edit(seen, it => { it.title = "Gate" })),
     ])
     expect statuses == [200, 200] or statuses == [200, 400]
     title = if statuses[1] == 200 { "Gate" } else { "Door" }
-    expect office.send(Server.repairs.get(door)).entry.details
-      == Details { ..saved, title, quarter: "Blida" }
+    expect seen_by(office, door).value.details
+      == Details { ..seen.value.details, title, quarter: "Blida" }
   })
 }
 

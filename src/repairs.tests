@@ -3,7 +3,7 @@ import server/scenarios { TestClient, becomes_true, kill, start }
 import ../share/ages { date }
 import ../share/crafts { Craft }
 import ../share/roles { Role }
-import ./cast { Cast, add_workshop, details_of, missed_in_tile, rate }
+import ./cast { Cast, add_workshop, details_of, missed_in_tile, rate, repair_edit, seen_by }
 import ./logins { id_of, invited, signed_in }
 import ./main { play }
 import ./people { Post }
@@ -41,9 +41,9 @@ test "a repair needs a workshop, a commissioner and a date that has come" with s
       (Work { ..work, commissioner_id: invited("driss").1 }, "Choose an architect"),
       (Work { ..work, finished_on: date("2027-03-02") }, "Record a repair once it's finished"),
     ] {
-      changed = Details { ..details, work: wrong }
-      expect office.send(Server.repairs.add(changed)) fails e and e.message.starts_with(reason)
-      expect office.send(Server.repairs.update(id, Edit.of(details, changed))) fails e
+      expect office.send(Server.repairs.add(Details { ..details, work: wrong })) fails e
+        and e.message.starts_with(reason)
+      expect office.send(repair_edit(seen_by(office, id), it => { it.work = wrong })) fails e
         and e.message.starts_with(reason)
     }
   })
@@ -54,9 +54,8 @@ test "a repair's date can be corrected after its commissioner has become a head"
     cast = Cast()
     door = cast.record("Door")
     change_role(cast.office, "karim", :head)
-    saved = details_of("Door", cast.tazi, cast.karim_id)
-    redated = details_of("Door", cast.tazi, cast.karim_id, finished_on: "2027-02-10")
-    expect cast.office.send(Server.repairs.update(door, Edit.of(saved, redated))) == redated
+    expect cast.edit_repair(door, it => { it.work.finished_on = date("2027-02-10") })
+      == details_of("Door", cast.tazi, cast.karim_id, finished_on: "2027-02-10")
   })
 }
 
@@ -106,10 +105,9 @@ test "an unrated repair's correction is saved just if each fact that it changes 
       )
 
       is_valid = not [workshop, day, commissioner].has(:invalid)
-      reply = cast.office.post_call(Server.repairs.update(doors[i], Edit.of(saved, corrected)))
+      reply = cast.office.post_call(repair_edit(cast.seen(doors[i]), it => { it = corrected }))
       expect reply.status() == if is_valid { 200 } else { 400 }
-      expect cast.office.send(Server.repairs.get(doors[i])).entry.details
-        == if is_valid { corrected } else { saved }
+      expect cast.seen(doors[i]).value.details == if is_valid { corrected } else { saved }
     }
   })
 }
@@ -123,17 +121,11 @@ fn change_role(office: TestClient, login: Str, role: Role) {
 test "a repair isn't edited or deleted from a screen that's out of date" with scenarios {
   play(() => {
     (office, details) = office_with_details()
-    id = office.send(Server.repairs.add(details))
-    _ = office.send(Server.repairs.update(id, Edit.of(details, Details {
-      ..details,
-      title: "Basin",
-    })))
-
-    late_edit = Edit.of(details, Details { ..details, title: "Spout" })
-    expect office.send(Server.repairs.update(id, late_edit)) fails e
+    seen = seen_by(office, office.send(Server.repairs.add(details)))
+    _ = office.send(repair_edit(seen, it => { it.title = "Basin" }))
+    expect office.send(repair_edit(seen, it => { it.title = "Spout" })) fails e
       and e.code == "changed_elsewhere"
-    expect office.send(Server.repairs.remove(Seen.of(Entry { id, details }))) fails e
-      and e.code == "changed_elsewhere"
+    expect office.send(Server.repairs.remove(seen)) fails e and e.code == "changed_elsewhere"
   })
 }
 
@@ -292,9 +284,7 @@ test "a missed visit can't be filled in by giving the repair a later date" with 
     var cast = Cast()
     door = cast.record("Door", finished_on: "2027-02-25")
     cast.skip_to("2027-04-20")
-    saved = details_of("Door", cast.tazi, cast.karim_id, finished_on: "2027-02-25")
-    redated = details_of("Door", cast.tazi, cast.karim_id, finished_on: "2027-04-10")
-    expect cast.office.send(Server.repairs.update(door, Edit.of(saved, redated))) fails e
+    expect cast.edit_repair(door, it => { it.work.finished_on = date("2027-04-10") }) fails e
       and e.message.contains("are fixed")
     expect rate(cast.salma, door, 0, 5) fails e and e.message.starts_with("That visit isn't open")
     expect cast.office.send(Server.repairs.get(door)).schedule[0].outcome == :missed
@@ -306,10 +296,10 @@ test "a miss can't be put off by a finish date that's after the day of recording
     var cast = Cast()
     door = cast.record("Door", finished_on: "2027-02-25")
     cast.skip_to("2027-03-27")
-    expect cast.redate(door, "2027-03-02") fails e
+    expect cast.edit_repair(door, it => { it.work.finished_on = date("2027-03-02") }) fails e
       and e.message
         == "This repair was recorded on 2027-03-01, so it can't have been finished later."
-    cast.redate(door, "2027-03-01")
+    _ = cast.edit_repair(door, it => { it.work.finished_on = date("2027-03-01") })
     expect cast.seen(door).value.details.work.finished_on == date("2027-03-01")
   })
 }
@@ -333,9 +323,8 @@ test "a repair is fixed the day after its visit closes, even if its visits were 
     }
 
     cast.skip_to("2027-03-27")
-    recorded = details_of("Door", cast.tazi, cast.karim_id, finished_on: "2027-02-25")
     saved = details_of("Door", bennani, cast.karim_id, finished_on: "2027-02-25")
-    expect cast.office.send(Server.repairs.update(door, Edit.of(recorded, saved))) == saved
+    expect cast.edit_repair(door, it => { it.work.workshop_id = bennani }) == saved
 
     cast.skip_to("2027-03-28")
     for work in [
@@ -344,10 +333,7 @@ test "a repair is fixed the day after its visit closes, even if its visits were 
       Work { ..saved.work, craft: :timber },
       Work { ..saved.work, commissioner_id: id_of(cast.office, "omar") },
     ] {
-      expect cast.office.send(Server.repairs.update(door, Edit.of(saved, Details {
-        ..saved,
-        work,
-      }))) fails e
+      expect cast.edit_repair(door, it => { it.work = work }) fails e
         and e.message
           == "A visit has closed since this repair was recorded, so its workshop, craft, date and commissioner are fixed. If it's wrong, strike it out and record it again."
     }

@@ -2,7 +2,7 @@ import calls { Edit }
 import test_tabs { BrowserTab, css }
 import server/scenarios { wait }
 import ../share/ages { date }
-import ./cast { Cast, SmallCast, add_workshop, as_typed, details_of, race, rate, redo }
+import ./cast { Cast, SmallCast, add_workshop, as_typed, details_of, race, rate, redo, seen_by }
 import ./logins { id_of, invited }
 import ./main { play }
 import ./quarters
@@ -42,8 +42,9 @@ test "a replacement is new work, and holds the old repair as failed until it's g
     visit = cast.office.send(Server.repairs.get(gate)).schedule[0]
     expect visit.outcome == :due and visit.window.closes == date("2027-07-20")
 
-    expect cast.redate(gate, "2027-05-09") fails e and e.message == too_early
-    cast.redate(gate, "2027-05-10")
+    expect cast.edit_repair(gate, it => { it.work.finished_on = date("2027-05-09") }) fails e
+      and e.message == too_early
+    _ = cast.edit_repair(gate, it => { it.work.finished_on = date("2027-05-10") })
     expect redo(cast, door, cast.tazi, "2027-06-20") fails e
       and e.message == "This repair already has a replacement."
     expect cast.office.send(Server.retiring.resume(cast.seen(door))) fails e
@@ -111,7 +112,7 @@ test "a replacement can fail and be replaced, and a struck-out one outlasts what
     cast.office.send(Server.retiring.resume(cast.seen(door)))
     cast.office.send(Server.repairs.remove(cast.seen(door)))
     expect cast.driss.send(Server.replacements.links(gate)).replaces is none
-    cast.redate(grille, "2027-02-26")
+    _ = cast.edit_repair(grille, it => { it.work.finished_on = date("2027-02-26") })
     cast.office.send(Server.repairs.remove(cast.seen(grille)))
   })
 }
@@ -119,12 +120,11 @@ test "a replacement can fail and be replaced, and a struck-out one outlasts what
 test "of two replacements and a resuming that are sent at once, just one is saved" {
   play(() => {
     SmallCast { office, door, .. } = SmallCast()
-    standing = office.send(Server.repairs.get(door)).entry
-    office.send(Server.retiring.retire(Seen.of(standing), "It split", :failed))
-    seen = Seen.of(office.send(Server.repairs.get(door)).entry)
+    office.send(Server.retiring.retire(seen_by(office, door), "It split", :failed))
+    seen = seen_by(office, door)
     statuses = race([
-      office.new_call(Server.replacements.add(seen_failure(seen), as_typed(standing.details))),
-      office.new_call(Server.replacements.add(seen_failure(seen), as_typed(standing.details))),
+      office.new_call(Server.replacements.add(seen_failure(seen), as_typed(seen.value.details))),
+      office.new_call(Server.replacements.add(seen_failure(seen), as_typed(seen.value.details))),
       office.new_call(Server.retiring.resume(seen)),
     ])
     expect statuses.sorted() == [200, 400, 400]
@@ -349,11 +349,7 @@ test "any other change to the failed repair stops the first Save" with test_tabs
     tab = cast.office.open_tab("/repairs/{door}/replace")
     tab.type("Workshop", bennani)
     (seen, saved) = (seen_failure(cast.seen(door)), cast.seen(door).value.details)
-    _ = cast.office.send(Server.repairs.update(door, Edit.of(saved, Details {
-      ..saved,
-      title: "Gate",
-    })))
-
+    _ = cast.edit_repair(door, it => { it.title = "Gate" })
     expect cast.office.send(Server.replacements.add(seen, as_typed(saved))) fails e
       and e.message.contains("has changed")
     wait(5s)

@@ -1,7 +1,7 @@
-import calls { Edit }
+import calls
 import test_tabs { css }
 import server/scenarios
-import ./cast { Cast, add_workshop, rate }
+import ./cast { Cast, add_workshop, details_of, rate }
 import ./main { play }
 
 with scenarios, test_tabs
@@ -36,7 +36,7 @@ test "a repair that's gone is neither due nor missed, and its ratings still coun
 test "only the office ends a repair's visits, and not from a screen that's out of date" {
   play(() => {
     cast = Cast()
-    seen = Seen.of(cast.office.send(Server.repairs.get(cast.record("Door"))).entry)
+    seen = cast.seen(cast.record("Door"))
     retiring = Server.retiring.retire(seen, "Replaced", :other)
     expect cast.driss.send(retiring) fails e and e.kind is :forbidden
     expect cast.salma.send(retiring) fails e and e.kind is :forbidden
@@ -88,11 +88,9 @@ test "a repair is fixed for just as long as it stands as failed" {
       and e.message == "Its visits haven't been ended."
 
     cast.end_as_failed(door)
-    saved = cast.seen(door).value.details
-    var moved = copy saved
-    moved.work.workshop_id = add_workshop(cast.office, "Bennani")
-    moving = Server.repairs.update(door, Edit.of(saved, moved))
-    expect cast.office.send(moving) fails e and e.message.starts_with("This repair has failed, so")
+    bennani = add_workshop(cast.office, "Bennani")
+    expect cast.edit_repair(door, it => { it.work.workshop_id = bennani }) fails e
+      and e.message.starts_with("This repair has failed, so")
     expect cast.office.send(Server.repairs.remove(cast.seen(door))) fails e
       and e.message.starts_with("This repair has failed, so it can't be deleted.")
 
@@ -102,7 +100,8 @@ test "a repair is fixed for just as long as it stands as failed" {
       cast.office.send(Server.retiring.correct_cause(cast.seen(door), :other))
     }
 
-    expect cast.office.send(moving) == moved
+    expect cast.edit_repair(door, it => { it.work.workshop_id = bennani })
+      == details_of("Door", bennani, cast.karim_id)
     cast.office.send(Server.repairs.remove(cast.seen(door)))
   })
 }

@@ -1,7 +1,7 @@
 import tasks
 import test_tabs { css }
 import server/scenarios { anonymous, becomes_true, kill, move_clock, start, wait }
-import ./cast { Cast, SmallCast, race, rate, reviews_of }
+import ./cast { Cast, SmallCast, details_of, race, rate, repair_edit, reviews_of, seen_by }
 import ./main { play }
 import ./photos
 import ./pictures { attach, png }
@@ -133,25 +133,23 @@ test "a rated repair can be renamed, but not redated or deleted" {
     cast = Cast()
     door = cast.record("Door")
     rate(cast.salma, door, 0, 1)
-    entry = cast.office.send(Server.repairs.get(door)).entry
-    var redated = copy entry.details
-    redated.work.finished_on = ages.date("2025-02-20")
-    expect cast.office.send(Server.repairs.update(door, Edit.of(entry.details, redated))) fails e
+    expect cast.edit_repair(door, it => { it.work.finished_on = ages.date("2025-02-20") }) fails e
       and e.message.contains("are fixed")
-    expect cast.office.send(Server.repairs.remove(Seen.of(entry))) fails e
+    expect cast.office.send(Server.repairs.remove(cast.seen(door))) fails e
       and e.message.contains("has been rated")
-    renamed = Details { ..entry.details, title: "Gate" }
-    expect cast.office.send(Server.repairs.update(door, Edit.of(entry.details, renamed))) == renamed
+    expect cast.edit_repair(door, it => { it.title = "Gate" })
+      == details_of("Gate", cast.tazi, cast.karim_id)
   })
 }
 
 test "if the office names an architect as commissioner while they rate, just one succeeds" {
   play(() => {
     SmallCast { office, salma, salma_id, door, .. } = SmallCast()
-    details = office.send(Server.repairs.get(door)).entry.details
+    seen = seen_by(office, door)
+    details = seen.value.details
     hers = Details { ..details, work: Work { ..details.work, commissioner_id: salma_id } }
     statuses = race([
-      office.new_call(Server.repairs.update(door, Edit.of(details, hers))),
+      office.new_call(repair_edit(seen, it => { it.work = hers.work })),
       salma.new_call(Server.reviews.add(door, 0, cracked)),
     ])
     expect statuses == [200, 403] or statuses == [400, 200]

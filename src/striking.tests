@@ -3,14 +3,15 @@ import calls { Edit, Seen }
 import test_tabs { css }
 import server/scenarios
 import ../share/crafts { Craft }
-import ./cast { Cast, SmallCast, add_workshop, missed_in_tile, race, rate, reviews_of }
+import ./cast {
+  Cast, SmallCast, add_workshop, missed_in_tile, race, rate, repair_edit, reviews_of, seen_by,
+}
 import ./feed
 import ./logins { invited }
 import ./main { play }
 import ./photos
 import ./pictures { attach, first_photo, png, upload }
 import ./rankings
-import ./records { Details }
 import ./repairs
 import ./replies
 import ./retiring
@@ -114,12 +115,8 @@ test "a struck-out repair can't be edited, deleted, ended, resumed or struck out
 
     cast.office.send(Server.repairs.strike_out(cast.seen(door), "Recorded twice"))
     (office, seen) = (cast.office, cast.seen(door))
-    details = seen.value.details
     for call in [
-      office.new_call(Server.repairs.update(door, Edit.of(details, Details {
-        ..details,
-        title: "Gate",
-      }))),
+      office.new_call(repair_edit(seen, it => { it.title = "Gate" })),
       office.new_call(Server.repairs.remove(seen)),
       office.new_call(Server.retiring.retire(seen, "Replaced", :other)),
       office.new_call(Server.retiring.correct_cause(seen, :failed)),
@@ -138,12 +135,7 @@ test "a repair isn't struck out from a screen that's out of date" {
   play(() => {
     cast = Cast()
     seen = cast.seen(cast.record("Door"))
-    details = seen.value.details
-    _ = cast.office.send(Server.repairs.update(seen.value.id, Edit.of(details, Details {
-      ..details,
-      title: "Gate",
-    })))
-
+    _ = cast.edit_repair(seen.value.id, it => { it.title = "Gate" })
     expect cast.office.send(Server.repairs.strike_out(seen, "Wrong title")) fails e
       and e.code == "changed_elsewhere"
   })
@@ -152,7 +144,7 @@ test "a repair isn't struck out from a screen that's out of date" {
 test "a rating that's sent as its repair is struck out never counts" {
   play(() => {
     SmallCast { office, salma, door, .. } = SmallCast()
-    seen = Seen.of(office.send(Server.repairs.get(door)).entry)
+    seen = seen_by(office, door)
     statuses = race([
       office.new_call(Server.repairs.strike_out(seen, "Recorded twice")),
       salma.new_call(Server.reviews.add(door, 0, Opinion { score: 5, remarks: "Crisp." })),

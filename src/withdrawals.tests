@@ -4,10 +4,10 @@ import test_tabs { css }
 import server/scenarios { TestClient, kill, start }
 import ../share/ages { date }
 import ./attention
-import ./cast { Cast, SmallCast, add_workshop, race, rate, reviews_of, watch_first }
+import ./cast { Cast, SmallCast, add_workshop, race, rate, reviews_of, seen_by, watch_first }
 import ./main { play }
 import ./rankings
-import ./records { Details, Work }
+import ./records { Work }
 import ./repairs
 import ./reviews
 
@@ -15,13 +15,6 @@ with scenarios
 
 fn withdraw(architect: TestClient, repair_id: Str) {
   architect.send(Server.reviews.withdraw(Seen.of(reviews_of(architect, repair_id)[0].entry)))
-}
-
-fn change(cast: Cast, id: Str, make_edit: fn(edit Details)) {
-  saved = cast.seen(id).value.details
-  var changed = copy saved
-  make_edit(edit changed)
-  _ = cast.office.send(Server.repairs.update(id, Edit.of(saved, changed)))
 }
 
 const was_rated = "This repair has been rated"
@@ -43,13 +36,13 @@ test "a watched repair stays fixed when its review is withdrawn, and a lower sco
       Work { ..work, craft: :timber },
       Work { ..work, commissioner_id: cast.karim_id },
     ] {
-      expect change(cast, door, it => { it.work = other }) fails e
+      expect cast.edit_repair(door, it => { it.work = other }) fails e
         and e.message.starts_with(was_rated)
     }
 
     expect cast.office.send(Server.repairs.remove(cast.seen(door))) fails e
       and e.message.starts_with(was_rated)
-    change(cast, door, it => { it.title = "Gate" })
+    _ = cast.edit_repair(door, it => { it.title = "Gate" })
     expect cast.office.send(Server.repairs.get(door)).schedule[2].outcome == :due
     expect cast.office.send(Server.rankings.leagues()).all(it => it.rankings.is_empty())
 
@@ -72,7 +65,7 @@ test "a withdrawn review fixes its own repair through a restart, which can still
     kill()
     start([])
 
-    expect change(cast, door, it => { it.work.workshop_id = bennani }) fails e
+    expect cast.edit_repair(door, it => { it.work.workshop_id = bennani }) fails e
       and e.message.starts_with(was_rated)
     expect cast.office.send(Server.repairs.remove(cast.seen(door))) fails e
       and e.message.starts_with(was_rated)
@@ -80,7 +73,7 @@ test "a withdrawn review fixes its own repair through a restart, which can still
       == ["Edit", "End its visits", "Strike out"]
     cast.office.send(Server.repairs.strike_out(cast.seen(door), "Wrong workshop"))
 
-    change(cast, step, it => { it.work.workshop_id = bennani })
+    _ = cast.edit_repair(step, it => { it.work.workshop_id = bennani })
     cast.office.send(Server.repairs.remove(cast.seen(step)))
   })
 }
@@ -91,7 +84,7 @@ test "a repair isn't deleted as its only review is withdrawn" {
     rate(salma, door, 0, 2)
     statuses = race([
       salma.new_call(Server.reviews.withdraw(Seen.of(reviews_of(salma, door)[0].entry))),
-      office.new_call(Server.repairs.remove(Seen.of(office.send(Server.repairs.get(door)).entry))),
+      office.new_call(Server.repairs.remove(seen_by(office, door))),
     ])
     expect statuses == [200, 400]
   })

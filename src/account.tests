@@ -3,11 +3,10 @@ import test_tabs { css, open_tab }
 import server/scenarios {
   Checkpoint, anonymous, becomes_true, checkpoint, kill, last_as_reply, start, wait,
 }
-import ./cast { Cast, details_of, race, rate, reviews_of }
+import ./cast { Cast, race, rate, reviews_of }
 import ./logins { code_for, id_of, invited, mailed_code, move_to, sign_in_by_form, signed_in }
 import ./main { play }
 import ./people { Post }
-import ./repairs
 import ./reset
 import ./reviews { Opinion }
 
@@ -61,9 +60,7 @@ test "an address changes only with the password and the mailed code, and the acc
   play(() => {
     cast = Cast()
     door = cast.record("Door")
-    step = cast.office.send(
-      Server.repairs.add(details_of("Step", cast.tazi, id_of(cast.office, "omar")))
-    )
+    step = cast.record("Step", commissioner_id: id_of(cast.office, "omar"))
     rate(cast.karim, step, 0, 4)
 
     since = checkpoint()

@@ -42,7 +42,7 @@ test "a name in Arabic comes before a review's date, and before the figures in a
 
     by = add_workshop(cast.office, workshop)
     [door, step] =
-      ["Door", "Step"].map(it => cast.commission(it, by: by, finished_on: "2027-02-25")) else never
+      ["Door", "Step"].map(it => cast.record(it, by: by, finished_on: "2027-02-25")) else never
     rate(cast.salma, door, 0, 2)
     cast.end_as_failed(step)
 

@@ -99,7 +99,7 @@ test "only the latest rated age counts, and only while a repair is neither ended
 test "watching takes a repair off the list until it's scored lower, or badly at a later age" {
   play(() => {
     var cast = Cast()
-    door = cast.commission("Door", finished_on: "2027-02-25")
+    door = cast.record("Door", finished_on: "2027-02-25", commissioner_id: cast.office_id)
     rate(cast.salma, door, 0, 2)
     rate(cast.omar, door, 0, 4)
     expect cast.office.send(Server.repairs.get(door)).schedule[0].outcome == :rated(300)

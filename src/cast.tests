@@ -20,13 +20,14 @@ import ./retiring
 import ./reviews { ListedReview, Opinion }
 import ./workshops
 
-// Karim, Salma and Omar are architects, and Karim commissions every repair. Driss heads Tazi.
+// Karim, Salma and Omar are architects, and Driss heads Tazi.
 pub data Cast {
   office: TestClient,
   karim: TestClient,
   salma: TestClient,
   omar: TestClient,
   driss: TestClient,
+  office_id: Text,
   karim_id: Text,
   tazi: Text,
 }
@@ -36,30 +37,40 @@ pub fn Cast.new() -> Cast {
   (tazi, (karim, karim_id)) = (add_workshop(office, "Tazi"), invited("Karim", :architect))
   (salma, omar) = (invited("Salma", :architect).0, invited("Omar", :architect).0)
   driss = invited("Driss", :head, workshop_id: tazi).0
-  Cast { office, karim, salma, omar, driss, karim_id, tazi }
+  Cast { office, karim, salma, omar, driss, office_id: id_of(office, "admin"), karim_id, tazi }
 }
 
-// Records a repair and returns its id. Unless the caller says otherwise, it's new tile by Tazi.
+// Records a repair and returns its id. Unless the caller says otherwise, it's new tile by Tazi,
+// which Karim commissioned.
 pub fn Cast.record(
   self,
   title: Str,
   by: Text? = none,
   craft: Craft = :tile,
   finished_on: Str = "2027-02-20",
+  commissioner_id: Text? = none,
 ) -> Text {
-  details = details_of(title, by else @tazi, @karim_id, craft: craft, finished_on: finished_on)
+  details = details_of(
+    title,
+    by else @tazi,
+    commissioner_id else @karim_id,
+    craft: craft,
+    finished_on: finished_on,
+  )
   @office.send(Server.repairs.add(details))
 }
 
-// Records a tile repair that the office commissioned, so that any of the architects may rate it.
-pub fn Cast.commission(
-  self,
-  title: Str,
-  by: Text? = none,
-  finished_on: Str = "2027-01-15",
-) -> Text {
-  details = details_of(title, by else @tazi, id_of(@office, "admin"), finished_on: finished_on)
-  @office.send(Server.repairs.add(details))
+// Records new doors by Tazi in that quarter, and returns their ids.
+pub fn Cast.record_in(self, quarter: Str, count: Size = 1) -> List<Text> {
+  details = details_of("Door", @tazi, @office_id, finished_on: "2027-02-25")
+  List.filled_by(count, _ => @office.send(Server.repairs.add(Details { ..details, quarter })))
+}
+
+// Records a new door by Tazi, and returns Salma's review of it.
+pub fn Cast.reviewed_door(self, score: Score, remarks: Str = "As seen.") -> reviews.Entry {
+  door = @record("Door")
+  rate(@salma, door, 0, score, remarks: remarks)
+  copy reviews_of(@salma, door)[0].entry
 }
 
 pub fn Cast.end_as_failed(self, repair_id: Str) {

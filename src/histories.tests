@@ -31,8 +31,11 @@ pub fn three_years(edit cast: Cast) {
 // six ids, in that order.
 pub fn one_bad_season(edit cast: Cast) -> List<Text> {
   bennani = add_workshop(cast.office, "Bennani")
-  ids = ["Door", "Step", "Sill"].map(title => cast.commission(title))
-    + ["Pool", "Wall", "Arch"].map(title => cast.commission(title, by: bennani))
+  finished_on = "2027-01-15"
+  ids = ["Door", "Step", "Sill"].map(title => cast.record(title, finished_on: finished_on))
+    + ["Pool", "Wall", "Arch"].map(
+      title => cast.record(title, by: bennani, finished_on: finished_on)
+    )
   cast.skip_to("2027-05-10")
   for i, score in [5, 1, 1, 4, 4, 4] { rate(cast.salma, ids[i], 1, score) }
   ids

@@ -28,8 +28,7 @@ test "an architect whose address is corrected can't rate what she commissioned" 
   play(() => {
     cast = Cast()
     (id, first_link) = invite(cast.office, "nadai", nadia)
-    hers = details_of("Door", cast.tazi, id, finished_on: "2027-02-25")
-    door = cast.office.send(Server.repairs.add(hers))
+    door = cast.record("Door", finished_on: "2027-02-25", commissioner_id: id)
     rate(cast.salma, door, 0, 2)
 
     (tab, since) = (cast.office.open_tab("/people"), checkpoint())
@@ -47,7 +46,7 @@ test "an architect whose address is corrected can't rate what she commissioned" 
     expect her_tab.is_visible("Your commission") and not her_tab.is_visible("Save my review")
     her_tab.visit("/")
     expect her_tab.texts(css("td .name, td .average")) == ["Tazi", "2.00"]
-    rate(her, cast.commission("Step", finished_on: "2027-02-25"), 0, 5)
+    rate(her, cast.record("Step", finished_on: "2027-02-25", commissioner_id: cast.office_id), 0, 5)
   })
 }
 
@@ -228,8 +227,7 @@ test "a head who is invited again is refused, and is sent his invitation again a
   play(() => {
     var cast = Cast()
     bennani = add_workshop(cast.office, "Bennani")
-    doors =
-      [cast.tazi, bennani].map(it => cast.commission("Door", by: it, finished_on: "2027-02-25"))
+    doors = [cast.tazi, bennani].map(it => cast.record("Door", by: it, finished_on: "2027-02-25"))
     post = Post { name: "Hassan", role: :head, workshop_id: cast.tazi }
     (id, first_link) = invite(cast.office, "hassan", post)
     cast.skip_to("2027-03-10")

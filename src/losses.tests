@@ -19,7 +19,8 @@ fn outcomes(cast: Cast, repair_id: Str) -> List<Outcome> {
 test "a visit that's still open when the work fails is lost, and one that has closed is missed" {
   play(() => {
     var cast = Cast()
-    (first, second) = (cast.commission("Door"), cast.commission("Step"))
+    [first, second] =
+      ["Door", "Step"].map(it => cast.record(it, finished_on: "2027-01-15")) else never
     cast.skip_to("2027-10-31")
     cast.end_as_failed(first)
     cast.skip_to("2027-11-01")
@@ -216,7 +217,7 @@ test "a failure whose cause is corrected, or that's struck out, is no longer a l
 test "new work that fails unrated is lost when new, and only the office can say that it failed" {
   play(() => {
     var cast = Cast()
-    ids = List.filled_by(8, _ => cast.commission("Door", finished_on: "2027-03-01"))
+    ids = List.filled_by(8, _ => cast.record("Door", finished_on: "2027-03-01"))
     for id in ids[..7] { rate(cast.salma, id, 0, 4) }
     cast.skip_to("2027-03-05")
     ending = Server.retiring.retire(cast.seen(ids[7]), "It split", :failed)
@@ -239,9 +240,9 @@ test "new work that fails unrated is lost when new, and only the office can say 
 test "a loss is shown even if nothing has ever been rated" {
   play(() => {
     var cast = Cast()
-    cast.end_as_failed(cast.commission("Door"))
+    cast.end_as_failed(cast.record("Door", finished_on: "2027-01-15"))
     bennani = add_workshop(cast.office, "Bennani")
-    _ = cast.commission("Pool", by: bennani)
+    _ = cast.record("Pool", by: bennani, finished_on: "2027-01-15")
     cast.skip_to("2027-05-01")
     tab = cast.driss.open_tab("/")
     expect tab.is_visible("Tile after 1 rainy season") and tab.texts(age_choices) == ["1 season"]

@@ -10,16 +10,10 @@ import ./reviews { Opinion }
 
 with scenarios
 
-fn reviewed_door(cast: Cast) -> ReviewId {
-  door = cast.record("Door")
-  rate(cast.salma, door, 0, 3)
-  copy reviews_of(cast.salma, door)[0].entry.id
-}
-
 test "a photograph outlasts a correction and a restart, and only its own workshop sees it" {
   play(() => {
     cast = Cast()
-    id = reviewed_door(cast)
+    id = cast.reviewed_door(3).id
     attach(cast.salma, id, png())
     opinion = reviews_of(cast.salma, id.repair_id)[0].entry.opinion
     _ = cast.salma.send(Server.reviews.correct(id, Edit.of(opinion, Opinion {
@@ -43,7 +37,7 @@ test "a photograph outlasts a correction and a restart, and only its own worksho
 test "each address has its own photograph, and adding or removing one dates the review afresh" {
   play(() => {
     var cast = Cast()
-    id = reviewed_door(cast)
+    id = cast.reviewed_door(3).id
     pictures = [png(), concat([png(), "a crack"])]
     cast.skip_to("2027-03-02")
     for picture in pictures { attach(cast.salma, id, picture) }
@@ -62,7 +56,7 @@ test "each address has its own photograph, and adding or removing one dates the 
 test "removing a photograph that has already gone leaves the review's date alone" {
   play(() => {
     var cast = Cast()
-    id = reviewed_door(cast)
+    id = cast.reviewed_door(3).id
     attach(cast.salma, id, png())
     removal = Server.photos.remove(id, reviews_of(cast.salma, id.repair_id)[0].entry.photo_ids[0])
     cast.salma.send(removal)
@@ -75,7 +69,7 @@ test "removing a photograph that has already gone leaves the review's date alone
 test "only its author adds to a review, up to four pictures, until it's answered" {
   play(() => {
     var cast = Cast()
-    id = reviewed_door(cast)
+    id = cast.reviewed_door(3).id
     expect attach(cast.omar, id, png()) fails e
       and e.message == "Only its author can change a review."
     expect attach(cast.salma, id, "<script>") fails e and e.message.starts_with("Choose a JPEG")
@@ -106,7 +100,7 @@ test "of two photographs that are sent at once for the last place, just one is k
 test "an architect adds a photograph, enlarges it and removes it" with test_tabs {
   play(() => {
     cast = Cast()
-    door = reviewed_door(cast).repair_id
+    door = cast.reviewed_door(3).id.repair_id
     tab = cast.salma.open_tab("/repairs/{door}")
     tab.add_file("crack.png", "image/png", png())
     tab.type(css("input[type=file]"), "crack.png")

@@ -6,7 +6,7 @@ import ./cast {
   Cast, SmallCast, add_workshop, as_typed, details_of, race, rate, rename_as, repair_edit,
   reviews_of, seen_by, watch_first,
 }
-import ./logins { id_of, signed_in }
+import ./logins { signed_in }
 import ./main { play }
 import ./rankings
 import ./records { Details, Profile }
@@ -29,12 +29,6 @@ fn move_workshop(office: TestClient, id: Str, quarter: Str) {
   _ = office.send(Server.workshops.update(id, Edit.of(saved, Profile { ..saved, quarter })))
 }
 
-// Records new tile by Tazi, which the office commissioned, and returns the ids.
-fn record_in(cast: Cast, quarter: Str, count: Size = 1) -> List<Text> {
-  details = details_of("Door", cast.tazi, id_of(cast.office, "admin"), finished_on: "2027-02-25")
-  List.filled_by(count, _ => cast.office.send(Server.repairs.add(Details { ..details, quarter })))
-}
-
 // Each repair's quarter, and then each workshop's.
 fn saved_quarters(office: TestClient) -> List<Text> {
   office.send(Server.repairs.list()).map(it => it.entry.details.quarter)
@@ -45,7 +39,7 @@ test "each spelling is a quarter of its own, and only the chosen one is renamed"
   play(() => {
     cast = cast_in_batha()
     spellings: List<Text> = ["blida", "Blida", "Blida ", "Blîda", "Blida\u{200f}", "El Blida"]
-    for spelling in spellings { _ = record_in(cast, spelling, count: 2) }
+    for spelling in spellings { _ = cast.record_in(spelling, count: 2) }
     expect cast.office.send(Server.quarters.in_use()).sorted() == (spellings + ["Batha"]).sorted()
 
     chosen = spellings[each(0..spellings.size)]
@@ -60,7 +54,7 @@ test "each spelling is a quarter of its own, and only the chosen one is renamed"
 test "a rename needs the office, and a new name that fits" {
   play(() => {
     cast = cast_in_batha()
-    _ = record_in(cast, "Blida")
+    _ = cast.record_in("Blida")
     for name in ["", "  ", "ج".repeat(101)] {
       body = "\{\"old_name\": \"Blida\", \"new_name\": \"{name}\", \"may_merge\": true}"
       reply = cast.office.post("/_calls/quarters/rename", body)
@@ -84,7 +78,7 @@ test "a rename needs the office, and a new name that fits" {
 test "two quarters become one only if the office was told" {
   play(() => {
     cast = cast_in_batha()
-    _ = (record_in(cast, "Blida"), record_in(cast, "Rcif"))
+    _ = (cast.record_in("Blida"), cast.record_in("Rcif"))
     taken = each("Rcif", "Batha")
     expect rename_as(cast.office, "Blida", taken) fails e and e.message.contains("come into use")
     expect saved_quarters(cast.office) == ["Blida", "Rcif", "Batha"]
@@ -96,7 +90,7 @@ test "two quarters become one only if the office was told" {
 test "a struck-out repair keeps the old name, which is then no longer in use" {
   play(() => {
     cast = cast_in_batha()
-    ids = record_in(cast, "Blida", count: 3)
+    ids = cast.record_in("Blida", count: 3)
     cast.office.send(Server.repairs.strike_out(cast.seen(ids[1]), "Recorded twice"))
     expect rename_as(cast.office, "Blida", "Rcif")
       == Renamed { repairs: 2, workshops: 0, struck_out: 1 }
@@ -110,7 +104,7 @@ test "a struck-out repair keeps the old name, which is then no longer in use" {
 test "a rename is saved whole or not at all, even if the server crashes or its disk fails" {
   play(() => {
     cast = cast_in_batha()
-    _ = record_in(cast, "Batha", count: 3)
+    _ = cast.record_in("Batha", count: 3)
     same_call = cast.office.with_header("idempotency-key", "first-rename")
     _ = simulate(() => same_call.post_call(Server.quarters.rename("Batha", "Rcif", false)))
     kill()
@@ -191,7 +185,7 @@ test "three spellings become one, so that a walk leaves no repair out" with test
     cast = Cast()
     move_workshop(cast.office, cast.tazi, "Talâa Kbira")
     for (quarter, count) in [("Talaa Kebira", 2), ("Talâa Kbira", 3), ("talaa kebira", 1)] {
-      _ = record_in(cast, quarter, count: count)
+      _ = cast.record_in(quarter, count: count)
     }
 
     tab = open_rename_form(cast.office)
@@ -222,12 +216,12 @@ test "a rename reaches rated and ended repairs, and leaves their scores, notes a
     cast = cast_in_batha()
     bennani = add_workshop(cast.office, "Bennani")
     move_workshop(cast.office, bennani, "Batha")
-    [good, watched, failed] = record_in(cast, "Blida", count: 3) else never
+    [good, watched, failed] = cast.record_in("Blida", count: 3) else never
     for (id, score) in [(good, 4), (watched, 2)] { rate(cast.salma, id, 0, score) }
     watch_first(cast.office, "Blida is damp.")
     cast.end_as_failed(failed)
     redone = Details {
-      ..details_of("Blida gate", bennani, id_of(cast.office, "admin"), finished_on: "2027-03-01"),
+      ..details_of("Blida gate", bennani, cast.office_id, finished_on: "2027-03-01"),
       building: "Blida",
       quarter: "Blida",
       notes: "Enter from Blida.",
@@ -261,7 +255,7 @@ test "a rename reaches rated and ended repairs, and leaves their scores, notes a
 test "only the office is offered a rename, and its form says why a name is refused" with test_tabs {
   play(() => {
     cast = cast_in_batha()
-    _ = record_in(cast, "Blida")
+    _ = cast.record_in("Blida")
     for outsider in [cast.salma, cast.driss] {
       shown = outsider.open_tab("/repairs")
       expect shown.is_visible("Door") and not shown.is_visible("Rename a quarter")
@@ -285,7 +279,7 @@ test "only the office is offered a rename, and its form says why a name is refus
 test "a second tab is refused a quarter that the first has renamed" with test_tabs {
   play(() => {
     cast = cast_in_batha()
-    _ = record_in(cast, "Blida")
+    _ = cast.record_in("Blida")
     (second, has_begun) = (open_rename_form(cast.office), each(false, true))
     if has_begun { fill_in(second, "Blida", "El Blida") }
     expect rename_on_page(cast.office, "Blida", "Lablida")
@@ -308,7 +302,7 @@ test "the form warns of a merge if the new name comes into use while it's open" 
     cast = cast_in_batha()
     tab = open_rename_form(cast.office)
     fill_in(tab, "Batha", "Rcif")
-    _ = record_in(cast, "Rcif")
+    _ = cast.record_in("Rcif")
     wait(5s)
     expect tab.count(merge_warning) == 1
     tab.click("Rename")
@@ -320,7 +314,7 @@ test "a spelling with a space at its end can be chosen, and struck-out repairs a
     with test_tabs {
   play(() => {
     cast = cast_in_batha()
-    [struck, _] = record_in(cast, "Batha ", count: 2) else never
+    [struck, _] = cast.record_in("Batha ", count: 2) else never
     cast.office.send(Server.repairs.strike_out(cast.seen(struck), "Recorded twice"))
     expect rename_on_page(cast.office, "Batha ", "Batha")
       == "1 repair and 0 workshops were changed. 1 struck-out repair kept the old name."
@@ -372,8 +366,8 @@ test "a suggestion is found whatever its capitals and accents, and is saved just
     with test_tabs {
   play(() => {
     cast = cast_in_batha()
-    door = record_in(cast, "Rcif")[0]
-    for quarter in ["Talâa Kbira ", "Talaa Kebira"] { _ = record_in(cast, quarter) }
+    door = cast.record_in("Rcif")[0]
+    for quarter in ["Talâa Kbira ", "Talaa Kebira"] { _ = cast.record_in(quarter) }
 
     tab = cast.office.open_tab("/repairs/{door}/edit")
     tab.type("Quarter", "talaa ")
@@ -396,7 +390,7 @@ test "the Quarter field says why a name is refused, and follows a rename while i
     with test_tabs {
   play(() => {
     cast = cast_in_batha()
-    door = record_in(cast, "Blida")[0]
+    door = cast.record_in("Blida")[0]
     tab = cast.office.open_tab("/repairs/{door}/edit")
     _ = rename_as(cast.office, "Blida", "Lablida")
     wait(5s)
@@ -412,7 +406,7 @@ test "the Quarter field says why a name is refused, and follows a rename while i
 test "each repair form's typing outlasts a suggestion and a reload, but not Cancel" with test_tabs {
   play(() => {
     cast = cast_in_batha()
-    door = record_in(cast, "Blida")[0]
+    door = cast.record_in("Blida")[0]
     cast.end_as_failed(door)
     address = each("/repairs/new", "/repairs/{door}/edit", "/repairs/{door}/replace")
     tab = cast.office.open_tab(address)
@@ -432,7 +426,7 @@ test "each repair form's typing outlasts a suggestion and a reload, but not Canc
 test "a correction that was begun before a rename doesn't bring the old name back" with test_tabs {
   play(() => {
     cast = cast_in_batha()
-    door = record_in(cast, "Blida")[0]
+    door = cast.record_in("Blida")[0]
     tab = cast.office.open_tab("/repairs/{door}/edit")
     tab.type("Building", "Fondouk")
     tab.click("Repairs")

@@ -2,8 +2,10 @@ import calls { Edit }
 import test_tabs { BrowserTab, css }
 import server/scenarios { wait }
 import ../share/ages { date }
-import ./cast { Cast, SmallCast, add_workshop, as_typed, details_of, race, rate, redo, seen_by }
-import ./logins { id_of, invited }
+import ./cast {
+  Cast, SmallCast, add_workshop, as_typed, details_of, race, rate, redo, rename_as, seen_by,
+}
+import ./logins { invited }
 import ./main { play }
 import ./quarters
 import ./repairs
@@ -14,7 +16,7 @@ with scenarios
 // Tazi's door is rated 1 on 10 May and ended as failed on 1 June, and it's now 1 July. Returns the
 // door's id and Bennani's.
 fn failed_door(edit cast: Cast) -> (Text, Text) {
-  door = cast.commission("Door")
+  door = cast.record("Door", finished_on: "2027-01-15", commissioner_id: cast.office_id)
   cast.skip_to("2027-05-10")
   rate(cast.salma, door, 1, 1)
   cast.skip_to("2027-06-01")
@@ -213,12 +215,7 @@ test "each head is told only that the other repair is another workshop's, and ea
 
 // Two repairs are in Blida. Returns the id of the one that has failed, and Bennani's.
 fn failed_in_blida(cast: Cast) -> (Text, Text) {
-  details = details_of("Door", cast.tazi, id_of(cast.office, "admin"), finished_on: "2027-02-25")
-  [door, _] = List.filled_by(2, _ => cast.office.send(Server.repairs.add(Details {
-    ..details,
-    quarter: "Blida",
-  }))) else never
-
+  door = cast.record_in("Blida", count: 2)[0]
   cast.end_as_failed(door)
   (door, add_workshop(cast.office, "Bennani"))
 }
@@ -254,7 +251,7 @@ test "a replacement that was begun before a rename takes the new name, unless a 
     tab.type("Workshop", bennani)
     if typed_before is some(quarter) { tab.type("Quarter", quarter) }
     if not stays_open { tab.click("Repairs") }
-    _ = cast.office.send(Server.quarters.rename("Blida", "Lablida", false))
+    _ = rename_as(cast.office, "Blida", "Lablida")
     if stays_open { wait(5s) } else { come_back(tab, door) }
 
     if typed_after is some(quarter) { tab.type("Quarter", quarter) }
@@ -286,7 +283,10 @@ test "a replacement is only ever in the quarter that was last typed, or else in 
     var current = Quarter.blida, typed: Quarter? = none
     for step in steps {
       match step {
-        :rename_to(name) => rename(cast, edit current, name)
+        :rename_to(name) => if name != current {
+          _ = rename_as(cast.office, current.spelling, name.spelling)
+          current = name
+        }
         :enter(name) => {
           tab.type("Quarter", name.spelling)
           typed = name
@@ -309,16 +309,11 @@ test "a replacement is only ever in the quarter that was last typed, or else in 
     tab.type("Workshop", bennani)
     tab.set_network(:late_request(5s))
     save(cast, tab)
-    if renamed_as_it_is_sent is some(name) { rename(cast, edit current, name) }
+    last = renamed_as_it_is_sent else current
+    if last != current { _ = rename_as(cast.office, current.spelling, last.spelling) }
     wait(10s)
-    expect quarter_of_replacement(cast, door) == (typed else current).spelling
+    expect quarter_of_replacement(cast, door) == (typed else last).spelling
   })
-}
-
-fn rename(cast: Cast, edit current: Quarter, name: Quarter) {
-  if name == current { return }
-  _ = cast.office.send(Server.quarters.rename(current.spelling, name.spelling, false))
-  current = name
 }
 
 test "a Quarter field that's cleared stays so and is refused, and a suggestion is saved as it's picked"

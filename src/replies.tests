@@ -11,18 +11,11 @@ import ./reviews { Opinion }
 
 with scenarios
 
-// Has Salma review a new repair of Tazi's, and returns her review on the next day.
-fn reviewed_door(edit cast: Cast) -> Entry {
-  door = cast.record("Door")
-  rate(cast.salma, door, 0, 2, remarks: "It sticks.")
-  cast.skip_to("2027-03-02")
-  copy reviews_of(cast.salma, door)[0].entry
-}
-
 test "a head replies and rewords the reply, and the architect reads it" with test_tabs {
   play(() => {
     var cast = Cast()
-    address = "/repairs/{reviewed_door(edit cast).id.repair_id}"
+    address = "/repairs/{cast.reviewed_door(2, remarks: "It sticks.").id.repair_id}"
+    cast.skip_to("2027-03-02")
     tab = cast.driss.open_tab(address)
     tab.click("Reply")
     tab.type("Your reply", "The cedar swelled.")
@@ -116,7 +109,8 @@ test "if a head replies while the architect corrects, just one succeeds" {
 test "nobody but the workshop's own head can reply" {
   play(() => {
     var cast = Cast()
-    entry = reviewed_door(edit cast)
+    entry = cast.reviewed_door(2, remarks: "It sticks.")
+    cast.skip_to("2027-03-02")
     (rival, _) = invited("Hassan", :head, workshop_id: add_workshop(cast.office, "Bennani"))
     replying = Server.replies.add(Seen.of(entry), "Ours never stick.")
     expect rival.send(replying) fails e and e.kind is :not_found
@@ -129,7 +123,8 @@ test "nobody but the workshop's own head can reply" {
 test "a head who is moved loses their old workshop, and its new head can reword their reply" {
   play(() => {
     var cast = Cast()
-    entry = reviewed_door(edit cast)
+    entry = cast.reviewed_door(2, remarks: "It sticks.")
+    cast.skip_to("2027-03-02")
     cast.driss.send(Server.replies.add(Seen.of(entry), "It's the damp."))
     post = Post { name: "Driss", role: :head, workshop_id: cast.tazi }
     moved = Post { ..post, workshop_id: add_workshop(cast.office, "Bennani") }
@@ -147,7 +142,8 @@ test "a head who is moved loses their old workshop, and its new head can reword 
 test "a reply always sits under the words that it answered" {
   play(() => {
     var cast = Cast()
-    entry = reviewed_door(edit cast)
+    entry = cast.reviewed_door(2, remarks: "It sticks.")
+    cast.skip_to("2027-03-02")
     milder = Opinion { score: 3, remarks: "It sticks a little." }
     _ = cast.salma.send(Server.reviews.correct(entry.id, Edit.of(entry.opinion, milder)))
     expect cast.driss.send(Server.replies.add(Seen.of(entry), "Unfair.")) fails e

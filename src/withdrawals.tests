@@ -24,7 +24,7 @@ test "a watched repair stays fixed when its review is withdrawn, and a lower sco
     var cast = Cast()
     bennani = add_workshop(cast.office, "Bennani")
     cast.skip_to("2027-05-10")
-    door = cast.commission("Door", finished_on: "2026-01-15")
+    door = cast.record("Door", finished_on: "2026-01-15", commissioner_id: cast.office_id)
     rate(cast.salma, door, 2, 2)
     watch_first(cast.office, "Tazi used cement.")
     withdraw(cast.salma, door)
@@ -58,8 +58,7 @@ test "a withdrawn review fixes its own repair through a restart, which can still
   play(() => {
     cast = Cast()
     bennani = add_workshop(cast.office, "Bennani")
-    [door, step] =
-      ["Door", "Step"].map(it => cast.commission(it, finished_on: "2027-02-25")) else never
+    [door, step] = ["Door", "Step"].map(it => cast.record(it, finished_on: "2027-02-25")) else never
     rate(cast.salma, door, 0, 4)
     withdraw(cast.salma, door)
     kill()

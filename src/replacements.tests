@@ -2,9 +2,7 @@ import calls { Edit }
 import test_tabs { BrowserTab, css }
 import server/scenarios { wait }
 import ../share/ages { date }
-import ./cast {
-  Cast, SmallCast, add_workshop, as_typed, details_of, race, rate, redo, rename_as, seen_by,
-}
+import ./cast { Cast, SmallCast, add_workshop, as_typed, details_of, race, rate, redo, rename_as, seen_by }
 import ./logins { invited }
 import ./main { play }
 import ./quarters

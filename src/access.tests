@@ -4,7 +4,10 @@ import server/scenarios { Reply, TestClient, anonymous }
 import server/two_worlds
 import ./account
 import ./attention
-import ./cast { Cast, add_workshop, as_typed, details_of, rate, redo, reviews_of, seen_by, skip_to_tomorrow, watch_first }
+import ./cast {
+  Cast, add_workshop, as_typed, details_of, rate, redo, reviews_of, seen_by, skip_to_tomorrow,
+  watch_first,
+}
 import ./logins { code_for, id_of, invited, move_to, signed_in }
 import ./main { play }
 import ./people { Post }

@@ -1,7 +1,7 @@
 import calls { Edit }
 import test_tabs { css }
 import server/scenarios { TestClient }
-import ./cast { Cast, SmallCast, first_concern, race, rate, reviews_of, watch_first }
+import ./cast { Cast, SmallCast, add_workshop, first_concern, race, rate, reviews_of, watch_first }
 import ./histories { one_bad_season }
 import ./logins { invited }
 import ./main { play }
@@ -72,6 +72,18 @@ test "the lowest score comes first, and then the oldest review that gives it" {
     rate(cast.salma, door, 0, 1)
     rate(cast.omar, step, 0, 1)
     expect cast.salma.open_tab("/attention").texts(listed) == ["Step", "Door", "Sill", "Pool"]
+  })
+}
+
+test "of repairs with the same score on the same day, the one that was recorded first comes first" {
+  play(() => {
+    cast = Cast()
+    bennani = add_workshop(cast.office, "Bennani")
+    fountain = cast.record("Fountain", by: bennani)
+    door = cast.record("Door")
+    frieze = cast.record("Frieze", by: bennani)
+    for id in [frieze, door, fountain] { rate(cast.salma, id, 0, 2) }
+    expect cast.office.open_tab("/attention").texts(listed) == ["Fountain", "Door", "Frieze"]
   })
 }
 

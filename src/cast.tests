@@ -183,8 +183,15 @@ pub fn watch_first(office: TestClient, note: Str) {
   office.send(Server.attention.watch(first_concern(office), note))
 }
 
-pub fn redo(cast: Cast, failed_id: Str, by: Str, finished_on: Str, title: Str = "Gate") -> Text {
-  details = details_of(title, by, cast.karim_id, finished_on: finished_on)
+pub fn redo(
+  cast: Cast,
+  failed_id: Str,
+  by: Str,
+  finished_on: Str,
+  title: Str = "Gate",
+  craft: Craft = :tile,
+) -> Text {
+  details = details_of(title, by, cast.karim_id, craft: craft, finished_on: finished_on)
   cast.office.send(Server.replacements.add(seen_failure(cast.seen(failed_id)), as_typed(details)))
 }
 

@@ -1,5 +1,5 @@
 // What the office does about an invitation that hasn't been accepted.
-import calls { Edit }
+import calls { Edit, Seen }
 import test_tabs { BrowserTab, css }
 import server/scenarios {
   TestClient, anonymous, checkpoint, kill, move_clock, set_peer, start, wait,
@@ -7,11 +7,12 @@ import server/scenarios {
 import ../share/roles { Role }
 import ./account
 import ./cast { Cast, add_workshop, details_of, race, rate }
-import ./logins { accept, id_of, mailed_code, signed_in }
+import ./logins { accept, code_for, id_of, mailed_code, move_to, signed_in }
 import ./main { play }
 import ./people { Post }
 import ./repairs
 import ./reset
+import ./workshops
 
 with scenarios
 
@@ -220,6 +221,24 @@ test "someone whose address was corrected can ask for a lost link, before or aft
   })
 }
 
+test "a correction ends a reset link too, and nobody else can move to the corrected address" {
+  play(() => {
+    cast = Cast()
+    (id, first_link) = invite(cast.office, "nadai", nadia)
+    wait(11m)
+    before_reset = checkpoint()
+    anonymous().send(Server.reset.send_link("nadai@example.com"))
+    reset_link = mailed_code("nadai", before_reset)
+
+    before_correction = checkpoint()
+    correct(cast.office, id, "nadia@example.com")
+    new_link = mailed_code("nadia", before_correction)
+    expect not accept(first_link) and not accept(reset_link)
+    expect move_to(cast.salma, "nadia", code_for(cast.salma, "nadia")) fails e and e.code == "taken"
+    expect accept(new_link) and signed_in("nadia").send(Server.account.me()).name == "Nadia"
+  })
+}
+
 // ## Sending it again
 
 test "a head who is invited again is refused, and is sent his invitation again as a head"
@@ -332,4 +351,27 @@ test "of two invitations to one address that are sent at once, just one is saved
     expect office.send(Server.people.list()).filter(it => not it.is_me).map(it => it.post)
       == [posts[statuses.find(200) else never]]
   })
+}
+
+// ## Withdrawing it
+
+test "withdrawing a head's invitation ends his link for good, and frees his workshop and address" {
+  play(() => {
+    office = signed_in("admin")
+    bennani = add_workshop(office, "Bennani")
+    (id, first_link) =
+      invite(office, "hassan", Post { name: "Hassan", role: :head, workshop_id: bennani })
+    expect delete_workshop(office, bennani) fails e
+      and e.message == "Someone still heads this workshop. Change that under People first."
+
+    office.send(Server.people.withdraw(id))
+    expect not accept(first_link)
+    delete_workshop(office, bennani)
+    (_, new_link) = invite(office, "hassan", Post { name: "Hassan", role: :head })
+    expect not accept(first_link) and accept(new_link)
+  })
+}
+
+fn delete_workshop(office: TestClient, id: Str) {
+  office.send(Server.workshops.remove(Seen.of(office.send(Server.workshops.get(id)))))
 }

@@ -1,4 +1,5 @@
 // Ways for scenes to get people their accounts, and to read the mail that they're sent.
+import calls { Edit }
 import test_tabs { BrowserTab }
 import server/scenarios {
   Checkpoint, TestClient, anonymous, as_user, becomes_true, checkpoint, last_as_reply,
@@ -32,6 +33,12 @@ pub fn invited(name: Str, role: Role = :head, workshop_id: Text? = none) -> (Tes
 pub fn id_of(staff: TestClient, login: Str) -> Text {
   everyone = staff.send(Server.people.list())
   copy (everyone.first_where(it => it.email == "{login}@example.com") else panic("not listed")).id
+}
+
+pub fn change_role(office: TestClient, login: Str, role: Role) {
+  id = id_of(office, login)
+  post = copy (office.send(Server.people.list()).first_where(it => it.id == id) else never).post
+  _ = office.send(Server.people.update(id, Edit.of(post, Post { ..post, role })))
 }
 
 // Returns the code in the newest mail to them, which starts with that or with a link that ends in

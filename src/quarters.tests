@@ -2,7 +2,10 @@ import calls { Edit }
 import test_tabs { BrowserTab, css }
 import server/scenarios { TestClient, kill, start, wait }
 import ./attention
-import ./cast { Cast, SmallCast, add_workshop, as_typed, details_of, race, rate, rename_as, repair_edit, reviews_of, seen_by, watch_first }
+import ./cast {
+  Cast, SmallCast, add_workshop, as_typed, details_of, race, rate, rename_as, repair_edit,
+  reviews_of, seen_by, watch_first,
+}
 import ./logins { signed_in }
 import ./main { play }
 import ./rankings

@@ -4,7 +4,7 @@ import ../share/ages { date }
 import ../share/crafts { Craft }
 import ../share/roles { Role }
 import ./cast { Cast, add_workshop, details_of, rate, repair_edit, seen_by }
-import ./logins { id_of, invited, signed_in }
+import ./logins { change_role, id_of, invited, signed_in }
 import ./main { play }
 import ./people { Post }
 import ./records { Watch, Work }
@@ -118,12 +118,6 @@ test "an unrated repair's correction is saved just if each fact that it changes 
   })
 }
 
-fn change_role(office: TestClient, login: Str, role: Role) {
-  id = id_of(office, login)
-  post = copy (office.send(Server.people.list()).first_where(it => it.id == id) else never).post
-  _ = office.send(Server.people.update(id, Edit.of(post, Post { ..post, role })))
-}
-
 test "a repair isn't edited or deleted from a screen that's out of date" with scenarios {
   play(() => {
     (office, details) = office_with_details()
@@ -196,6 +190,32 @@ test "the office can tell which of two namesakes it names as commissioner"
 
     offered = office.open_tab("/repairs/new").texts(css("option", showing: "Mohammed"))
     expect offered.size == 2 and offered[0] != offered[1]
+  })
+}
+
+test "commissioners are offered in the order of their names, with no head among them"
+    with scenarios, test_tabs {
+  play(() => {
+    (office, _) = office_with_details()
+    _ = invited("Salma", :architect)
+    for (login, name, role) in [
+      ("selma", "سلمى", Role.architect),
+      ("zineb", "Zineb", Role.architect),
+      ("ali", "Ali علي", Role.architect),
+      ("driss", "Driss", Role.head),
+    ] {
+      office.send(Server.people.invite("{login}@example.com", Post { name, role }))
+    }
+
+    offered = office.open_tab("/repairs/new").texts(css("fieldset > :last-child option"))
+    expect offered.map(it => direction.without_isolates(it)) == [
+      "Choose…",
+      "Ali علي (ali@example.com)",
+      "Conservation office (admin@example.com)",
+      "Salma (salma@example.com)",
+      "Zineb (zineb@example.com)",
+      "سلمى (selma@example.com)",
+    ]
   })
 }
 

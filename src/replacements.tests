@@ -2,7 +2,9 @@ import calls { Edit }
 import test_tabs { BrowserTab, css }
 import server/scenarios { wait }
 import ../share/ages { date }
-import ./cast { Cast, SmallCast, add_workshop, as_typed, details_of, race, rate, redo, rename_as, seen_by }
+import ./cast {
+  Cast, SmallCast, add_workshop, as_typed, details_of, race, rate, redo, rename_as, seen_by,
+}
 import ./logins { invited }
 import ./main { play }
 import ./quarters
@@ -206,6 +208,23 @@ test "each head is told only that the other repair is another workshop's, and ea
     tab.click("2 seasons")
     expect tab.texts(css("td .name, .unranked .name, .losses"))
       == ["Tazi", "1 of 1 lost (100%)", "Bennani"]
+  })
+}
+
+test "a replacement in another craft is ranked there, and the loss stays in the old craft"
+    with test_tabs {
+  play(() => {
+    cast = Cast()
+    (door, bennani) =
+      (cast.record("Door", finished_on: "2027-02-25"), add_workshop(cast.office, "Bennani"))
+    cast.end_as_failed(door)
+    rate(cast.salma, redo(cast, door, bennani, "2027-03-01", craft: :plaster), 0, 4)
+
+    figures = css("main :is(.place, .name, .losses, .average, .unranked h3)")
+    expect cast.office.open_tab("/?craft=plaster&age=0").texts(figures)
+      == ["1", "Bennani", "0 of 1 lost (0%)", "4.00"]
+    expect cast.office.open_tab("/?craft=tile&age=0").texts(figures)
+      == ["No rating at this age, so no place", "Tazi", "1 of 1 lost (100%)"]
   })
 }
 

@@ -2,12 +2,14 @@ import tasks
 import test_tabs { css }
 import server/scenarios { move_clock }
 import ../share/ages { date }
+import ./attention
 import ./cast { Cast, SmallCast, add_workshop, race, rate, reviews_of, skip_to_tomorrow }
-import ./logins { id_of, invited }
+import ./logins { change_role, id_of, invited }
 import ./main { play }
 import ./people { Post }
 import ./pictures { attach, png }
 import ./reviews { Opinion }
+import ./workshops
 
 with scenarios
 
@@ -136,6 +138,30 @@ test "a head who is moved loses their old workshop, and its new head can reword 
     _ = invited("Anas", :head, workshop_id: cast.tazi).0.send(rewording)
     reply = reviews_of(cast.salma, entry.id.repair_id)[0].reply
     expect reply?.head == "Anas" and reply?.words == "We'll mend it."
+  })
+}
+
+test "a head who becomes an architect can rate the repair that he answered for, but not reword"
+    with test_tabs {
+  play(() => {
+    var cast = Cast()
+    entry = cast.reviewed_door(2)
+    door = entry.id.repair_id
+    cast.skip_to("2027-03-02")
+    cast.driss.send(Server.replies.add(Seen.of(entry), "It's the damp."))
+    change_role(cast.office, "driss", :architect)
+    rate(cast.driss, door, 0, 5)
+
+    expect cast.office.send(Server.workshops.get(cast.tazi)).heads.is_empty()
+    tab = cast.office.open_tab("/?age=0")
+    expect tab.texts(css("td .name, td small, td .average"))
+      == ["Tazi", "Only 1 repair rated", "3.50"]
+    expect cast.office.send(Server.attention.list()).map(it => it.worst.score) == [2]
+    tab.visit("/repairs/{door}")
+    expect tab.texts(css(".reply small")) == ["Driss replied on 2 Mar 2027"]
+    expect cast.driss.send(
+      Server.replies.reword(entry.id, Edit.of("It's the damp.", "It's fine."))
+    ) fails e and e.message == "Only the workshop's head can reply."
   })
 }
 

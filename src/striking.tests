@@ -3,7 +3,9 @@ import calls { Edit, Seen }
 import test_tabs { css }
 import server/scenarios
 import ../share/crafts { Craft }
-import ./cast { Cast, SmallCast, add_workshop, missed_in_tile, race, rate, repair_edit, reviews_of, seen_by }
+import ./cast {
+  Cast, SmallCast, add_workshop, missed_in_tile, race, rate, repair_edit, reviews_of, seen_by,
+}
 import ./feed
 import ./logins { invited }
 import ./main { play }

@@ -18,7 +18,7 @@ import ./repairs
 import ./replacements { seen_failure }
 import ./replies
 import ./retiring
-import ./reviews { Entry, Opinion }
+import ./reviews { Opinion, ReviewEntry }
 import ./to_do
 
 // This fails if a workshop head can see or change what's another's, or use what's only for the
@@ -66,7 +66,10 @@ test "a head can't tell what was written in another workshop's review, or in its
     )
 
     guess = Opinion { score: 3, remarks: "It sticks." }
-    pry([rival, anonymous()], Entry { ..reviews_of(cast.salma, door)[0].entry, opinion: guess })
+    pry([rival, anonymous()], ReviewEntry {
+      ..reviews_of(cast.salma, door)[0].entry,
+      opinion: guess,
+    })
   })
 }
 
@@ -192,7 +195,7 @@ fn rival_of(cast: Cast) -> TestClient {
   invited("Hassan", :head, workshop_id: add_workshop(cast.office, "Bennani")).0
 }
 
-fn review_with_photo(architect: TestClient, repair_id: Str, words: Str) -> Entry {
+fn review_with_photo(architect: TestClient, repair_id: Str, words: Str) -> ReviewEntry {
   rate(architect, repair_id, 0, 3, remarks: words)
   attach(architect, reviews_of(architect, repair_id)[0].entry.id, png())
   copy reviews_of(architect, repair_id)[0].entry
@@ -206,8 +209,8 @@ fn review_and_reply(cast: Cast, repair_id: Str, words: Str) -> Reply {
 
 // Has outsiders try a guess at a review. These calls need several inputs to agree, which the test
 // wouldn't manage by itself.
-fn pry(outsiders: [TestClient], guess: Entry) {
-  Entry { id, opinion, photo_ids } = guess
+fn pry(outsiders: [TestClient], guess: ReviewEntry) {
+  ReviewEntry { id, opinion, photo_ids } = guess
   for outsider in outsiders {
     _ = outsider.get("/photos/{id.repair_id}/{id.age}/{id.architect_id}/{photo_ids[0]}")
     _ = outsider.post_call(Server.replies.add(Seen.of(guess), "Ha."))

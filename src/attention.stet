@@ -8,13 +8,13 @@ import ./access
 import ./account
 import ./calendar
 import ./records { Remarks, Repair, ReviewKey, Watch }
-import ./repairs { Entry }
+import ./repairs { RepairEntry }
 import ./state { State }
 
 // Of the reviews at a repair's latest rated age, the oldest that gives the lowest score.
 pub data WorstReview { age: Age, score: Score, made_on: Date }
 
-pub data Concern { entry: Entry, workshop: Text, worst: WorstReview }
+pub data Concern { entry: RepairEntry, workshop: Text, worst: WorstReview }
 
 const highest_bad_score = 2
 
@@ -111,7 +111,7 @@ pub fn concern_about(db: State, user: User, id: Str) -> Concern? {
   worst = try worst_review(db, id)
   if worst.score > highest_bad_score or repair.watches.any(it => covers(it, worst)) { return none }
   workshop = access.workshop(db, user, repair.details.work.workshop_id).profile.name
-  Concern { entry: Entry(id, repair), workshop, worst }
+  Concern { entry: RepairEntry(id, repair), workshop, worst }
 }
 
 // The latest rated age is earlier than the one that was watched if that one's reviews were
@@ -124,7 +124,7 @@ fn worst_review(db: State, repair_id: Str) -> WorstReview? {
   claim if result is some(found) {
     is_worst(db, repair_id, found)
   } else {
-    not db.is_rated(repair_id)
+    not db.has_reviews(repair_id)
   }
 
   rows = db.reviews.all().under(repair_id).to_list()

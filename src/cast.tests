@@ -14,10 +14,10 @@ import ./logins { id_of, invited, signed_in }
 import ./quarters { Renamed }
 import ./rankings
 import ./records { Details, Profile, Work }
-import ./repairs { Entry }
+import ./repairs { RepairEntry }
 import ./replacements { Replacement, seen_failure }
 import ./retiring
-import ./reviews { ListedReview, Opinion }
+import ./reviews { ListedReview, Opinion, ReviewEntry }
 import ./workshops
 
 // Karim, Salma and Omar are architects, and Driss heads Tazi.
@@ -67,7 +67,7 @@ pub fn Cast.record_in(self, quarter: Str, count: Size = 1) -> List<Text> {
 }
 
 // Records a new door by Tazi, and returns Salma's review of it.
-pub fn Cast.reviewed_door(self, score: Score, remarks: Str = "As seen.") -> reviews.Entry {
+pub fn Cast.reviewed_door(self, score: Score, remarks: Str = "As seen.") -> ReviewEntry {
   door = @record("Door")
   rate(@salma, door, 0, score, remarks: remarks)
   copy reviews_of(@salma, door)[0].entry
@@ -77,7 +77,7 @@ pub fn Cast.end_as_failed(self, repair_id: Str) {
   @office.send(Server.retiring.retire(@seen(repair_id), "The tiles lifted", :failed))
 }
 
-pub fn Cast.seen(self, repair_id: Str) -> Seen<Entry> { seen_by(@office, repair_id) }
+pub fn Cast.seen(self, repair_id: Str) -> Seen<RepairEntry> { seen_by(@office, repair_id) }
 
 // Has the office edit a repair as it is now, and returns what's saved.
 pub fn Cast.edit_repair(self, repair_id: Str, make_edit: fn(edit Details)) -> Details {
@@ -141,12 +141,12 @@ pub fn details_of(
 }
 
 // A repair as that reader sees it now.
-pub fn seen_by(reader: TestClient, repair_id: Str) -> Seen<Entry> {
+pub fn seen_by(reader: TestClient, repair_id: Str) -> Seen<RepairEntry> {
   Seen.of(reader.send(Server.repairs.get(repair_id)).entry)
 }
 
 // The call that edits a repair as it was seen, for a test that sends it late or in a race.
-pub fn repair_edit(seen: Seen<Entry>, make_edit: fn(edit Details)) -> ExportCall<Details> {
+pub fn repair_edit(seen: Seen<RepairEntry>, make_edit: fn(edit Details)) -> ExportCall<Details> {
   var corrected = copy seen.value.details
   make_edit(edit corrected)
   Server.repairs.update(seen.value.id, Edit.of(seen.value.details, corrected))

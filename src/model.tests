@@ -15,7 +15,7 @@ import ./repairs
 import ./replacements { seen_failure }
 import ./replies
 import ./retiring
-import ./reviews { Entry }
+import ./reviews { ReviewEntry }
 import ./to_do
 import ./workshops
 
@@ -321,7 +321,7 @@ fn strike_out(cast: Cast, ids: [Text], edit model: Model, job: Job) {
   model.struck_ids.add(ids[Int(job)])
 }
 
-fn seen(cast: Cast, ids: [Text], note: Note) -> Seen<Entry> {
+fn seen(cast: Cast, ids: [Text], note: Note) -> Seen<ReviewEntry> {
   found = reviews_of(cast.office, ids[Int(note.job)])
     .filter(it => it.architect == note.by.label and it.entry.id.age == note.age)
   expect found.size == 1

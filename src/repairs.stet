@@ -13,16 +13,16 @@ import ./records { Details, Remarks, Repair, Retirement, Strike, Work }
 import ./state { database, State }
 
 // A repair as someone saw it when they chose to act on it.
-pub data Entry { key id: Text, details: Details, retirement: Retirement? = none }
+pub data RepairEntry { key id: Text, details: Details, retirement: Retirement? = none }
 
-pub fn Entry.new(id: Str, repair: Repair) -> Entry {
-  Entry { id, details: repair.details, retirement: repair.retirement }
+pub fn RepairEntry.new(id: Str, repair: Repair) -> RepairEntry {
+  RepairEntry { id, details: repair.details, retirement: repair.retirement }
 }
 
 // Returns the repair that the office was looking at, if it's unchanged and may still be changed.
-pub fn as_seen(db: State, staff: Staff, seen: Seen<Entry>) -> Repair {
+pub fn as_seen(db: State, staff: Staff, seen: Seen<RepairEntry>) -> Repair {
   saved = access.repair_to_change(db, staff, seen.value.id)
-  seen.check_unchanged(Entry(seen.value.id, saved))
+  seen.check_unchanged(RepairEntry(seen.value.id, saved))
   saved
 }
 
@@ -34,7 +34,7 @@ pub fn strike_of(db: State, repair: Repair) -> ListedStrike? {
 }
 
 pub data ListedRepair {
-  entry: Entry,
+  entry: RepairEntry,
   strike: ListedStrike?,
   workshop: Text,
   commissioner: Text,
@@ -125,7 +125,7 @@ fn describe(db: State, user: User, id: Str, today: Date) -> ListedRepair {
   repair = access.repair(db, user, id)
   work = repair.details.work
   ListedRepair {
-    entry: Entry(id, repair),
+    entry: RepairEntry(id, repair),
     strike: strike_of(db, repair),
     workshop: access.workshop(db, user, work.workshop_id).profile.name,
     commissioner: account.name_of(db, work.commissioner_id),
@@ -139,9 +139,9 @@ fn describe(db: State, user: User, id: Str, today: Date) -> ListedRepair {
 // Returns why it's too late to delete a repair or to change its Work, or none if it isn't.
 fn why_fixed(db: State, id: Str, repair: Repair, today: Date) -> Text? {
   claim (result is not none)
-    == (db.has_been_rated(id) or repair.has_closed_visit(today) or repair.has_failed())
+    == (db.was_ever_rated(id) or repair.has_closed_visit(today) or repair.has_failed())
 
-  if db.has_been_rated(id) { return "This repair has been rated" }
+  if db.was_ever_rated(id) { return "This repair has been rated" }
   if repair.has_closed_visit(today) { return "A visit has closed since this repair was recorded" }
   if repair.has_failed() { return "This repair has failed" }
   none
@@ -206,7 +206,7 @@ export mutation update(
   details
 }
 
-export mutation remove(staff: Staff, edit db: State, edit tx: Tx, seen: Seen<Entry>) {
+export mutation remove(staff: Staff, edit db: State, edit tx: Tx, seen: Seen<RepairEntry>) {
   (id, saved) = (seen.value.id, as_seen(db, staff, seen))
   if why_fixed(db, id, saved, calendar.today(tx.now)) is some(reason) {
     fail calls.invalid("{reason}, so it can't be deleted. {remedy}")
@@ -220,7 +220,7 @@ export mutation strike_out(
   staff: Staff,
   edit db: State,
   edit tx: Tx,
-  seen: Seen<Entry>,
+  seen: Seen<RepairEntry>,
   reason: Remarks,
 ) {
   saved = as_seen(db, staff, seen)

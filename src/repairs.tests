@@ -25,7 +25,7 @@ test "a repair is recorded once, even if it's sent again after a restart" with s
     kill()
     start([])
     expect same_call.send(Server.repairs.add(details)) == id
-    expect office.send(Server.repairs.list()).map(it => it.entry) == [Entry { id, details }]
+    expect office.send(Server.repairs.list()).map(it => it.entry) == [RepairEntry { id, details }]
   })
 }
 

@@ -25,8 +25,8 @@ fn failed_door(edit cast: Cast) -> (Text, Text) {
   (door, add_workshop(cast.office, "Bennani"))
 }
 
-pub fn seen_failure(seen: Seen<repairs.Entry>) -> Seen<Failure> {
-  repairs.Entry { id, details, retirement } = seen.value
+pub fn seen_failure(seen: Seen<repairs.RepairEntry>) -> Seen<Failure> {
+  repairs.RepairEntry { id, details, retirement } = seen.value
   Seen.of(failure_of(id, Repair { details, retirement, recorded_on: details.work.finished_on }))
 }
 

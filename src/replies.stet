@@ -5,11 +5,17 @@ import server/private_rows { Private }
 import ./access
 import ./calendar
 import ./records { Remarks, Reply }
-import ./reviews { Entry, ReviewId }
+import ./reviews { ReviewEntry, ReviewId }
 import ./state { State }
 
 // `seen` is the review as the head read it, so they can't answer words that have since changed.
-export mutation add(user: User, edit db: State, edit tx: Tx, seen: Seen<Entry>, words: Remarks) {
+export mutation add(
+  user: User,
+  edit db: State,
+  edit tx: Tx,
+  seen: Seen<ReviewEntry>,
+  words: Remarks,
+) {
   id = seen.value.id
   workshop_id = access.workshop_to_reply_for(db, user, id.as_key())
   seen.check_unchanged(reviews.entry_at(db, user, id.as_key()))

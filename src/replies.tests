@@ -53,7 +53,7 @@ test "replies open on the day after a review's date, which a correction moves" w
     expect tab.is_visible("Reply") and tab.texts(css("nav .badge")) == ["1"]
     expect not tab.has_text(css(".review"), "You can reply from")
 
-    corrected = Entry { ..first, opinion: Opinion { ..first.opinion, score: 2 } }
+    corrected = ReviewEntry { ..first, opinion: Opinion { ..first.opinion, score: 2 } }
     _ = cast.salma.send(Server.reviews.correct(first.id, Edit.of(first.opinion, corrected.opinion)))
     replying = Server.replies.add(Seen.of(corrected), "Unfair.")
     expect cast.driss.send(replying) fails e and e.message == too_soon
@@ -176,7 +176,7 @@ test "a reply always sits under the words that it answered" {
       and e.code == "changed_elsewhere"
 
     cast.skip_to("2027-03-03")
-    corrected = Seen.of(Entry { ..entry, opinion: milder })
+    corrected = Seen.of(ReviewEntry { ..entry, opinion: milder })
     cast.driss.send(Server.replies.add(corrected, "Agreed."))
     final = "The workshop has replied, so this review is final."
     expect cast.salma.send(Server.reviews.withdraw(corrected)) fails e and e.message == final

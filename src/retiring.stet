@@ -4,14 +4,14 @@ import server/backend { Staff, Tx }
 import ../share/causes { Cause }
 import ./calendar
 import ./records { Name, Repair, Retirement }
-import ./repairs { Entry }
+import ./repairs { RepairEntry }
 import ./state { State }
 
 export mutation retire(
   staff: Staff,
   edit db: State,
   edit tx: Tx,
-  seen: Seen<Entry>,
+  seen: Seen<RepairEntry>,
   reason: Name,
   cause: Cause,
 ) {
@@ -21,7 +21,7 @@ export mutation retire(
   db.repairs.put(seen.value.id, Repair { ..saved, retirement })
 }
 
-export mutation correct_cause(staff: Staff, edit db: State, seen: Seen<Entry>, cause: Cause) {
+export mutation correct_cause(staff: Staff, edit db: State, seen: Seen<RepairEntry>, cause: Cause) {
   saved = repairs.as_seen(db, staff, seen)
   check_not_replaced(db, seen.value.id)
   ended = saved.retirement else fail calls.invalid("Its visits haven't been ended.")
@@ -29,7 +29,7 @@ export mutation correct_cause(staff: Staff, edit db: State, seen: Seen<Entry>, c
 }
 
 // This undoes a failure, and any visit that closed meanwhile then shows as missed.
-export mutation resume(staff: Staff, edit db: State, seen: Seen<Entry>) {
+export mutation resume(staff: Staff, edit db: State, seen: Seen<RepairEntry>) {
   saved = repairs.as_seen(db, staff, seen)
   check_not_replaced(db, seen.value.id)
   db.repairs.put(seen.value.id, Repair { ..saved, retirement: none })

@@ -18,12 +18,12 @@ pub fn ReviewId.as_key(self) -> ReviewKey { (@repair_id, @age, @architect_id) }
 pub data Opinion { score: Score, remarks: Remarks }
 
 // A review as someone saw it when they chose to act on it.
-pub data Entry { id: ReviewId, opinion: Opinion, photo_ids: List<Text> = [] }
+pub data ReviewEntry { id: ReviewId, opinion: Opinion, photo_ids: List<Text> = [] }
 
 pub data ListedReply { head: Text, made_on: Date, words: Remarks }
 
 pub data ListedReview {
-  entry: Entry,
+  entry: ReviewEntry,
   architect: Text,
   made_on: Date,
   reply: ListedReply?,
@@ -69,11 +69,11 @@ pub fn describe(db: State, user: User, key: ReviewKey, today: Date) -> ListedRev
   }
 }
 
-pub fn entry_at(db: State, user: User, key: ReviewKey) -> Entry {
+pub fn entry_at(db: State, user: User, key: ReviewKey) -> ReviewEntry {
   (repair_id, age, architect_id) = key
   review = access.review(db, user, key)
   opinion = Opinion { score: review.score, remarks: access.open(db, user, review.remarks) }
-  Entry {
+  ReviewEntry {
     id: ReviewId { repair_id, age, architect_id },
     opinion,
     photo_ids: review.photos.map(it => it.id),
@@ -141,7 +141,7 @@ export mutation correct(
   opinion
 }
 
-export mutation withdraw(user: User, edit db: State, edit tx: Tx, seen: Seen<Entry>) {
+export mutation withdraw(user: User, edit db: State, edit tx: Tx, seen: Seen<ReviewEntry>) {
   key = seen.value.id.as_key()
   access.permit_change(db, user, key, calendar.today(tx.now))
   seen.check_unchanged(entry_at(db, user, key))

@@ -107,7 +107,7 @@ test "a review and its reply are each dated on the last day that they changed" (
 }
 
 fn revise(cast: Cast, review: ListedReview, revision: Revision, every_photo: [Text]) {
-  Entry { id, opinion, photo_ids } = review.entry
+  ReviewEntry { id, opinion, photo_ids } = review.entry
   match revision {
     :correct(is_milder) => {
       corrected = Opinion { ..cracked, score: if is_milder { 3 } else { 2 } }

@@ -36,20 +36,22 @@ pub fn State.workshop_headed_by(self, user_id: Str) -> Text? {
   @heads.get(user_id)?.workshop_id
 }
 
-pub fn State.is_rated(self, repair_id: Str) -> Bool {
+// Withdrawing them makes this false again, so ask `was_ever_rated` whether a repair is fixed.
+pub fn State.has_reviews(self, repair_id: Str) -> Bool {
   claim result == (any key: ReviewKey { key.0 == repair_id and @reviews.row(key) is not none })
 
   @reviews.count_under(repair_id) > 0
 }
 
-// Earlier releases kept no trace of a withdrawal, but only a rated repair is given a note.
-pub fn State.has_been_rated(self, repair_id: Str) -> Bool {
+// This never becomes false again. Earlier releases kept no trace of a withdrawal, but only a rated
+// repair is given a note.
+pub fn State.was_ever_rated(self, repair_id: Str) -> Bool {
   claim result
-    == (@is_rated(repair_id)
+    == (@has_reviews(repair_id)
       or @withdrawals.row(repair_id) is not none
       or (@repairs.row(repair_id) is some(saved) and not saved.watches.is_empty()))
 
-  @is_rated(repair_id)
+  @has_reviews(repair_id)
     or @withdrawals.has(repair_id)
     or (@repairs.get(repair_id)?.watches.size else 0) > 0
 }
@@ -246,7 +248,7 @@ fn fixed_repair_rules(before: State, after: State, edit tx: Tx) {
   rated_facts_stay = repairs.all_changes(before.repairs, (id, old_repair, new_repair) => {
     old_repair is none
       or old_repair?.details.work == new_repair?.details.work
-      or not (before.has_been_rated(id) or after.has_been_rated(id))
+      or not (before.was_ever_rated(id) or after.was_ever_rated(id))
   })
 
   kept_rated_facts =
@@ -402,12 +404,12 @@ fn review_rules(before: State, after: State, edit tx: Tx) {
   proved require kept_answered
 
   // Otherwise one change could free a repair, and the next alter it.
-  stays_rated = reviews.all_changes(before.reviews, ((id, _, _), _, _) => after.has_been_rated(id))
-    and withdrawals.all_changes(before.withdrawals, (id, _, _) => after.has_been_rated(id))
+  stays_rated = reviews.all_changes(before.reviews, ((id, _, _), _, _) => after.was_ever_rated(id))
+    and withdrawals.all_changes(before.withdrawals, (id, _, _) => after.was_ever_rated(id))
   kept_rated = tx.keeps_rule("a repair that has been rated always counts as such", stays_rated)
   proved require kept_rated
 
-  was_reviewed = withdrawals.all_changes(before.withdrawals, (id, _, _) => before.is_rated(id))
+  was_reviewed = withdrawals.all_changes(before.withdrawals, (id, _, _) => before.has_reviews(id))
   kept_withdrawals =
     tx.keeps_rule("only a repair that had a review has one withdrawn", was_reviewed)
   proved require kept_withdrawals

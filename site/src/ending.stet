@@ -6,12 +6,12 @@ import ../../share/ages
 import ../../share/causes { Cause }
 import ../../share/visits { Visit }
 import ../../src/records { Retirement }
-import ../../src/repairs { Entry }
+import ../../src/repairs { RepairEntry }
 import ../../src/retiring
 import ./fields { Field, FormButtons }
 import ./typed { Typed }
 
-pub view EndingDialog(entry: Entry, on.close) {
+pub view EndingDialog(entry: RepairEntry, on.close) {
   live decision = calls.deciding_on(entry)
 
   <Dialog aria-label="End the visits to this repair" on.close={on.close()}>
@@ -30,7 +30,7 @@ pub view EndingDialog(entry: Entry, on.close) {
   </Dialog>
 }
 
-pub view CauseDialog(entry: Entry, on.close) {
+pub view CauseDialog(entry: RepairEntry, on.close) {
   live decision = calls.deciding_on(entry)
 
   <Dialog aria-label="Correct the cause" on.close={on.close()}>

@@ -3,10 +3,10 @@ import calls
 import editing { Draft }
 import ../../src/records { Remarks }
 import ../../src/replies
-import ../../src/reviews { Entry, ReviewId }
+import ../../src/reviews { ReviewEntry, ReviewId }
 import ./fields { FormButtons, LongField }
 
-pub view NewReplyForm(entry: Entry, on.close) {
+pub view NewReplyForm(entry: ReviewEntry, on.close) {
   live decision = calls.deciding_on(entry)
 
   <form

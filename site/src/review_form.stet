@@ -4,7 +4,7 @@ import editing { Draft }
 import widgets/toasts
 import ../../share/ages { Age }
 import ../../share/scores
-import ../../src/reviews { Entry, Opinion }
+import ../../src/reviews { ReviewEntry, Opinion }
 import ./fields { FormButtons, LongField }
 import ./stars { Star }
 
@@ -28,7 +28,7 @@ pub view NewReviewForm(repair_id: Text, age: Age) {
   </form>
 }
 
-pub view CorrectionForm(entry: Entry, on.close) {
+pub view CorrectionForm(entry: ReviewEntry, on.close) {
   var draft = Draft.of(entry.opinion)
 
   <form

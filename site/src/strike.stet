@@ -2,11 +2,11 @@
 import calls
 import locale
 import widgets/dialog { Dialog }
-import ../../src/repairs { Entry, ListedStrike }
+import ../../src/repairs { RepairEntry, ListedStrike }
 import ./fields { LongField }
 import ./typed { Typed }
 
-pub view StrikeDialog(entry: Entry, on.close) {
+pub view StrikeDialog(entry: RepairEntry, on.close) {
   live decision = calls.deciding_on(entry)
 
   <Dialog aria-label="Strike out this repair" on.close={on.close()}>

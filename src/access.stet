@@ -137,7 +137,7 @@ pub fn open<T: Copy + Owned>(db: State, user: User, hidden: Private<T>) -> T {
 
 pub spec fn is_rater(user: User, rated: Repair, age: Age, today: Date) -> Bool {
   user.role == Role.architect.rank
-    and rated.retirement is none
+    and rated.ending is none
     and rated.strike is none
     and user.id != rated.details.work.commissioner_id
     and ages.age_on(rated.details.work.finished_on, today) == age
@@ -155,7 +155,7 @@ pub fn rating_refusal(user: User, rated: Repair, age: Age, today: Date) -> Text?
     return "You commissioned this repair, so another architect has to rate it."
   }
 
-  if rated.retirement is not none { return "The office has ended this repair's visits." }
+  if rated.ending is not none { return "The office has ended this repair's visits." }
   if rated.age_on(today) != age {
     return "That visit isn't open today. A repair is only rated at the age that it has now."
   }

@@ -40,7 +40,7 @@ spec fn is_worst(db: State, repair_id: Str, worst: WorstReview) -> Bool {
 
 // Whether a repair that has this as its worst review needs attention.
 spec fn needs_attention(repair: Repair, worst: WorstReview) -> Bool {
-  repair.retirement is none
+  repair.ending is none
     and repair.strike is none
     and worst.score is 1 | 2
     and every watched in repair.watches {
@@ -107,7 +107,7 @@ pub fn concern_about(db: State, user: User, id: Str) -> Concern? {
   }
 
   repair = access.repair(db, user, id)
-  if repair.retirement is not none or repair.strike is not none { return none }
+  if repair.ending is not none or repair.strike is not none { return none }
   worst = try worst_review(db, id)
   if worst.score > highest_bad_score or repair.watches.any(it => covers(it, worst)) { return none }
   workshop = access.workshop(db, user, repair.details.work.workshop_id).profile.name

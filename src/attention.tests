@@ -52,7 +52,7 @@ test "the office is told of badly rated repairs until it ends them, and a head s
     }
 
     expect tab.is_visible("No repair needs attention.") and tab.count(count) == 0
-    expect ids.map(id => cast.seen(id).value.retirement?.cause == :failed)
+    expect ids.map(id => cast.seen(id).value.ending?.cause == :failed)
       == [false, true, true, false, false, false]
   })
 }

@@ -201,7 +201,7 @@ test "a failure whose cause is corrected, or that's struck out, is no longer a l
     end_the_bad_ones(edit cast, ids)
     rate_the_rest(edit cast, ids)
     cast.office.send(Server.retiring.correct_cause(cast.seen(ids[1]), :other))
-    expect cast.seen(ids[1]).value.retirement?.day == date("2027-06-01")
+    expect cast.seen(ids[1]).value.ending?.day == date("2027-06-01")
     tab = cast.office.open_tab("/?age=2")
     expect shown(tab, ranked).starts_with("1†, Tazi, 1 of 2 lost (50%), 5.00")
 

@@ -176,7 +176,7 @@ fn attempt(cast: Cast, repair: ListedRepair, deed: Deed, today: Str, other_works
       office.post_call(repair_edit(seen, it => { it.work.commissioner_id = omar }))
     }
     :delete => office.post_call(Server.repairs.remove(seen))
-    :end_or_resume(cause) if repair.entry.retirement is none =>
+    :end_or_resume(cause) if repair.entry.ending is none =>
       office.post_call(Server.retiring.retire(seen, "Replaced", cause))
     :end_or_resume(_) => office.post_call(Server.retiring.resume(seen))
     :correct_cause(cause) => office.post_call(Server.retiring.correct_cause(seen, cause))

@@ -53,7 +53,10 @@ pub data Details { title: Name, building: Name, quarter: Name, notes: Notes = ""
 
 // That the office has ended a repair's visits, since the work has failed or is no longer there to
 // see. An ending that was saved before there were causes has the default.
-pub data Retirement { day: Date, reason: Name, cause: Cause = :other }
+//
+// Saved rows and callers know it by an older word, which has to stay wherever they'd notice. So its
+// fields are written as "retirement", and its calls keep their addresses in src/retiring.stet.
+pub data Ending { day: Date, reason: Name, cause: Cause = :other }
 
 // That the office has found a repair's record to be wrong. It stays on show, and counts for
 // nothing.
@@ -65,7 +68,7 @@ pub data Watch { day: Date, note: Remarks, by_id: Text, age: Age, score: Score }
 pub data Repair {
   details: Details,
   recorded_on: Date,
-  retirement: Retirement? = none,
+  ending: Ending? = none,
   strike: Strike? = none,
   watches: List<Watch> = [],  // from the oldest
   replaces: Text? = none,     // the id of the failed repair that it was recorded as replacing
@@ -73,21 +76,22 @@ pub data Repair {
 
 pub Repair is store.Row {
   version = 2
+  ending as "retirement"
 
   fn upgrade(take old: RepairV1) -> Repair {
     recorded_on = old.details.work.finished_on
-    Repair { details: old.details, recorded_on, retirement: old.retirement }
+    Repair { details: old.details, recorded_on, ending: old.ending }
   }
 }
 
 // A repair from before the day of recording was kept. It counts as recorded on its finish date.
-data RepairV1 { details: Details, retirement: Retirement? = none }
+data RepairV1 { details: Details, ending: Ending? = none }
 
-pub RepairV1 is store.Row
+pub RepairV1 is store.Row { ending as "retirement" }
 
 pub fn Repair.age_on(self, day: Date) -> Age? { ages.age_on(@details.work.finished_on, day) }
 
-pub fn Repair.has_failed(self) -> Bool { @retirement?.cause == :failed }
+pub fn Repair.has_failed(self) -> Bool { @ending?.cause == :failed }
 
 // The id of the repair that it stands as replacing. Striking it out frees that one.
 pub fn Repair.stands_in_for(self) -> Text? {
@@ -96,15 +100,14 @@ pub fn Repair.stands_in_for(self) -> Text? {
 
 // The day from which it loses its visits. A struck-out repair loses none.
 pub fn Repair.lost_since(self) -> Date? {
-  claim result
-    == (if @retirement?.cause == :failed and @strike is none { @retirement?.day } else { none })
+  claim result == (if @ending?.cause == :failed and @strike is none { @ending?.day } else { none })
 
-  if @has_failed() and @strike is none { @retirement?.day } else { none }
+  if @has_failed() and @strike is none { @ending?.day } else { none }
 }
 
 // Time stops for a repair on the day that its visits are ended, or else that it's struck out.
 pub fn Repair.stopped_on(self) -> Date? {
-  if @retirement is some(ended) { ended.day } else { @strike?.day }
+  if @ending is some(ended) { ended.day } else { @strike?.day }
 }
 
 // Whether a visit has closed on or after the day that it was recorded, even if its visits had been
@@ -158,7 +161,7 @@ pub fn Repair.schedule(self, ratings: [Rating], today: Date) -> List<Visit> {
 
 // Its schedule without its losses. This is the same whatever the cause of its ending.
 pub fn Repair.visits_while_standing(self, ratings: [Rating], today: Date) -> List<Visit> {
-  spec last_day = @retirement?.day else @strike?.day else today
+  spec last_day = @ending?.day else @strike?.day else today
   claim every visit in result {
     visits.is_true_visit(visit, @details.work.finished_on, @recorded_on, ratings, last_day)
   }
@@ -166,7 +169,7 @@ pub fn Repair.visits_while_standing(self, ratings: [Rating], today: Date) -> Lis
   claim result.all_distinct(visit => visit.age)
 
   // Once its visits are ended or it's struck out, it's never due, and it misses no more visits.
-  claim if @retirement is not none or @strike is not none {
+  claim if @ending is not none or @strike is not none {
     every visit in result {
       visit.outcome is :rated(_)
         or (visit.outcome is :missed | :before_recorded and visit.window.closes < last_day)
@@ -213,11 +216,10 @@ pub proof fn misses_stay(
   visit: Visit,
 ) {
   require visit.outcome == :missed and before.schedule(ratings, today).has(visit)
-  require before.strike is none and (before.retirement?.day else today) <= today
+  require before.strike is none and (before.ending?.day else today) <= today
   require if before.has_closed_visit(today) { after.details.work == before.details.work }
   require after.recorded_on == before.recorded_on
-  require after.retirement?.day == before.retirement?.day
-    or (after.retirement?.day else today) == today
+  require after.ending?.day == before.ending?.day or (after.ending?.day else today) == today
   require (after.strike?.day else today) == today
   claim before.has_closed_visit(today) and after.age_on(today) != visit.age
   claim if after.schedule(ratings, today) returns schedule {

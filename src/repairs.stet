@@ -1,5 +1,6 @@
 // The register of repairs, which the office keeps.
 import calls { Edit, Seen }
+import json { Json }
 import time { Date }
 import server/backend { Now, Staff, Tx, User }
 import ../share/ages { Age }
@@ -9,14 +10,16 @@ import ../share/visits { Visit }
 import ./access
 import ./account
 import ./calendar
-import ./records { Details, Remarks, Repair, Retirement, Strike, Work }
+import ./records { Details, Ending, Remarks, Repair, Strike, Work }
 import ./state { database, State }
 
 // A repair as someone saw it when they chose to act on it.
-pub data RepairEntry { key id: Text, details: Details, retirement: Retirement? = none }
+pub data RepairEntry { key id: Text, details: Details, ending: Ending? = none }
+
+pub RepairEntry is Json { ending as "retirement" }
 
 pub fn RepairEntry.new(id: Str, repair: Repair) -> RepairEntry {
-  RepairEntry { id, details: repair.details, retirement: repair.retirement }
+  RepairEntry { id, details: repair.details, ending: repair.ending }
 }
 
 // Returns the repair that the office was looking at, if it's unchanged and may still be changed.
@@ -50,7 +53,7 @@ spec fn is_for(db: State, user: User, today: Date, listed: ListedRepair) -> Bool
   access.reads_repair(db, user, id)
     and db.repairs.row(id) is some(repair)
     and listed.entry.details == repair.details
-    and listed.entry.retirement == repair.retirement
+    and listed.entry.ending == repair.ending
     and listed.strike?.day == repair.strike?.day
     and listed.strike?.reason == repair.strike?.reason
     and listed.schedule == repair.schedule(db.ratings_of(id), today)
@@ -103,7 +106,7 @@ fn describe(db: State, user: User, id: Str, today: Date) -> ListedRepair {
   // Its visits are worked out from its own saved reviews, and no other repair's.
   claim if succeeds and db.repairs.row(id) is some(saved) {
     (finished, ratings) = (result.entry.details.work.finished_on, db.saved_ratings(id))
-    last_day = saved.retirement?.day else saved.strike?.day else today
+    last_day = saved.ending?.day else saved.strike?.day else today
     every visit in result.schedule {
       if visit.outcome == :lost {
         saved.lost_since() is not none
@@ -116,7 +119,7 @@ fn describe(db: State, user: User, id: Str, today: Date) -> ListedRepair {
 
   // Unless its visits were ended or it was struck out, none is left out, from new work up to the
   // next to come.
-  claim if succeeds and result.entry.retirement is none and result.strike is none {
+  claim if succeeds and result.entry.ending is none and result.strike is none {
     (every age, visit in result.schedule { visit.age == age })
       and result.schedule.last() is some(next)
       and today < next.window.opens

@@ -1,9 +1,10 @@
 // Work that's done again after it has failed. The replacement is a repair of its own, which names
 // the one that it replaces.
 import calls { Seen }
+import json { Json }
 import server/backend { Staff, Tx, User }
 import ./access
-import ./records { Details, Name, Notes, Repair, Retirement, Work }
+import ./records { Details, Ending, Name, Notes, Repair, Work }
 import ./repairs
 import ./state { State }
 
@@ -15,8 +16,10 @@ pub data Failure {
   building: Name,
   notes: Notes,
   work: Work,
-  retirement: Retirement?,
+  ending: Ending?,
 }
+
+pub Failure is Json { ending as "retirement" }
 
 // Its quarter is none unless the office has typed one.
 pub data Replacement {
@@ -58,7 +61,7 @@ export mutation add(
 
 fn failure_of(id: Str, repair: Repair) -> Failure {
   Details { title, building, quarter: _, notes, work } = repair.details
-  Failure { id, title, building, notes, work, retirement: repair.retirement }
+  Failure { id, title, building, notes, work, ending: repair.ending }
 }
 
 pub data Linked { id: Text, title: Text, workshop: Text }

@@ -26,8 +26,8 @@ fn failed_door(edit cast: Cast) -> (Text, Text) {
 }
 
 pub fn seen_failure(seen: Seen<repairs.RepairEntry>) -> Seen<Failure> {
-  repairs.RepairEntry { id, details, retirement } = seen.value
-  Seen.of(failure_of(id, Repair { details, retirement, recorded_on: details.work.finished_on }))
+  repairs.RepairEntry { id, details, ending } = seen.value
+  Seen.of(failure_of(id, Repair { details, ending, recorded_on: details.work.finished_on }))
 }
 
 const too_early =
@@ -130,7 +130,7 @@ test "of two replacements and a resuming that are sent at once, just one is save
       office.new_call(Server.retiring.resume(seen)),
     ])
     expect statuses.sorted() == [200, 400, 400]
-    expect office.send(Server.repairs.list()).map(it => it.entry.retirement is none)
+    expect office.send(Server.repairs.list()).map(it => it.entry.ending is none)
       == if statuses[2] == 200 { [true] } else { [false, true] }
   })
 }

@@ -3,7 +3,7 @@ import calls { Seen }
 import server/backend { Staff, Tx }
 import ../share/causes { Cause }
 import ./calendar
-import ./records { Name, Repair, Retirement }
+import ./records { Ending, Name, Repair }
 import ./repairs { RepairEntry }
 import ./state { State }
 
@@ -16,23 +16,23 @@ export mutation retire(
   cause: Cause,
 ) {
   saved = repairs.as_seen(db, staff, seen)
-  if saved.retirement is not none { fail calls.invalid("Its visits have already been ended.") }
-  retirement = Retirement { day: calendar.today(tx.now), reason, cause }
-  db.repairs.put(seen.value.id, Repair { ..saved, retirement })
+  if saved.ending is not none { fail calls.invalid("Its visits have already been ended.") }
+  ending = Ending { day: calendar.today(tx.now), reason, cause }
+  db.repairs.put(seen.value.id, Repair { ..saved, ending })
 }
 
 export mutation correct_cause(staff: Staff, edit db: State, seen: Seen<RepairEntry>, cause: Cause) {
   saved = repairs.as_seen(db, staff, seen)
   check_not_replaced(db, seen.value.id)
-  ended = saved.retirement else fail calls.invalid("Its visits haven't been ended.")
-  db.repairs.put(seen.value.id, Repair { ..saved, retirement: Retirement { ..ended, cause } })
+  ended = saved.ending else fail calls.invalid("Its visits haven't been ended.")
+  db.repairs.put(seen.value.id, Repair { ..saved, ending: Ending { ..ended, cause } })
 }
 
 // This undoes a failure, and any visit that closed meanwhile then shows as missed.
 export mutation resume(staff: Staff, edit db: State, seen: Seen<RepairEntry>) {
   saved = repairs.as_seen(db, staff, seen)
   check_not_replaced(db, seen.value.id)
-  db.repairs.put(seen.value.id, Repair { ..saved, retirement: none })
+  db.repairs.put(seen.value.id, Repair { ..saved, ending: none })
 }
 
 // An architect would otherwise rate the fresh work at the old work's age.

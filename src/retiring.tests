@@ -37,10 +37,10 @@ test "only the office ends a repair's visits, and not from a screen that's out o
   play(() => {
     cast = Cast()
     seen = cast.seen(cast.record("Door"))
-    retiring = Server.retiring.retire(seen, "Replaced", :other)
-    expect cast.driss.send(retiring) fails e and e.kind is :forbidden
-    expect cast.salma.send(retiring) fails e and e.kind is :forbidden
-    cast.office.send(retiring)
+    ending = Server.retiring.retire(seen, "Replaced", :other)
+    expect cast.driss.send(ending) fails e and e.kind is :forbidden
+    expect cast.salma.send(ending) fails e and e.kind is :forbidden
+    cast.office.send(ending)
     expect cast.office.send(Server.retiring.resume(seen)) fails e and e.code == "changed_elsewhere"
   })
 }
@@ -55,7 +55,7 @@ test "an ending needs a cause, and correcting that keeps its day" {
     tab.click("End its visits")
     tab.type("Why", "It split")
     tab.click("End them")
-    expect cast.seen(door).value.retirement is none
+    expect cast.seen(door).value.ending is none
     tab.click("The work failed")
     tab.click("End them")
     expect tab.texts(notice) == [

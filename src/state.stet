@@ -92,7 +92,7 @@ pub spec fn State.is_valid(self) -> Bool {
     if @repairs.row(id) is some(repair)
         and repair.strike is none
         and repair.replaces is some(failed_id) {
-      @repairs.row(failed_id)?.retirement?.cause == :failed
+      @repairs.row(failed_id)?.ending?.cause == :failed
     }
   }
 }
@@ -266,7 +266,7 @@ fn fixed_repair_rules(before: State, after: State, edit tx: Tx) {
   proved require kept_closed_facts
 
   failed_facts_stay = repairs.all_changes(before.repairs, (_, old_repair, new_repair) => {
-    old_repair?.retirement?.cause != :failed or new_repair?.details.work == old_repair?.details.work
+    old_repair?.ending?.cause != :failed or new_repair?.details.work == old_repair?.details.work
   })
 
   kept_failed_facts = tx.keeps_rule("a failed repair keeps its facts", failed_facts_stay)
@@ -282,9 +282,9 @@ fn repair_history_rules(before: State, after: State, edit tx: Tx) {
   has_true_days = repairs.all_changes(before.repairs, (_, old_repair, new_repair) => {
     repair = new_repair else return true
     repair.recorded_on == (old_repair?.recorded_on else today)
-      and ((repair.retirement?.day == old_repair?.retirement?.day
-          and repair.retirement?.reason == old_repair?.retirement?.reason)
-        or (repair.retirement?.day else today) == today)
+      and ((repair.ending?.day == old_repair?.ending?.day
+          and repair.ending?.reason == old_repair?.ending?.reason)
+        or (repair.ending?.day else today) == today)
   })
 
   kept_days =
@@ -361,11 +361,11 @@ fn replacement_invariants(before: State, after: State, edit checks: Checks) {
     before.repairs,
     repair => repair.stands_in_for(),
     replaced => replaced is none
-      or (replaced is some(id) and repairs.get(id)?.retirement?.cause == :failed),
+      or (replaced is some(id) and repairs.get(id)?.ending?.cause == :failed),
   )
     and repairs.all_changes(before.repairs, (id, old_repair, new_repair) => {
-      old_repair?.retirement?.cause != :failed
-        or new_repair?.retirement?.cause == :failed
+      old_repair?.ending?.cause != :failed
+        or new_repair?.ending?.cause == :failed
         or after.replacement_of(id) is none
     })
 
@@ -388,7 +388,7 @@ fn review_rules(before: State, after: State, edit tx: Tx) {
 
   in_time = reviews.all_changes(before.reviews, ((repair_id, age, _), _, review) => {
     repairs.get(repair_id) is some(repair)
-      and repair.retirement is none
+      and repair.ending is none
       and repair.age_on(today) == age
       and (review?.made_on else today) == today
   })

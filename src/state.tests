@@ -25,8 +25,8 @@ fn repair_by(workshop_id: Str, recorded_on: Str = "2026-06-10") -> Repair {
 
 // Nothing but its failure fixes this one.
 fn failed_repair() -> Repair {
-  ended = records.Retirement { day: date("2027-05-25"), reason: "It sank", cause: :failed }
-  Repair { ..repair_by("bennani", recorded_on: "2027-05-20"), retirement: ended }
+  ended = records.Ending { day: date("2027-05-25"), reason: "It sank", cause: :failed }
+  Repair { ..repair_by("bennani", recorded_on: "2027-05-20"), ending: ended }
 }
 
 fn replacement_for(failed_id: Str, finished_on: Str = "2027-05-22") -> Repair {
@@ -86,8 +86,8 @@ fn sample_state() -> State {
   sample.replies.insert(answered, reply_by("driss"))
   sample.reviews.insert(unanswered, review_on("2027-05-31"))
   sample.reviews.insert(fresh, review_on(test_day))
-  ended = records.Retirement { day: date(test_day), reason: "Replaced" }
-  sample.repairs.insert("gate", Repair { ..repair_by("bennani"), retirement: ended })
+  ended = records.Ending { day: date(test_day), reason: "Replaced" }
+  sample.repairs.insert("gate", Repair { ..repair_by("bennani"), ending: ended })
   sample.repairs.insert("wall", repair_by("bennani"))
   sample.repairs.insert("arch", Repair {
     ..repair_by("bennani"),
@@ -238,8 +238,7 @@ test "a repair keeps its facts once a visit has closed" {
 test "a failed repair keeps its facts" {
   rule = "a failed repair keeps its facts"
   var changed = failed_repair()
-  changed.retirement =
-    changed.retirement.map(ended => records.Retirement { ..ended, cause: :other })
+  changed.ending = changed.ending.map(ended => records.Ending { ..ended, cause: :other })
   expect broken_rule("ann", :office, db => db.repairs.put("step", changed)) is none
   changed.details.work.workshop_id = "alami"
   expect broken_rule("ann", :office, db => db.repairs.put("step", changed)) == rule
@@ -253,20 +252,20 @@ test "a repair is recorded, and its visits are ended, as of that day" {
   expect broken_rule("ann", :office, db => db.repairs.put("door", earlier)) == rule
   expect broken_rule("ann", :office, db => db.repairs.put("wall", todays)) == rule
 
-  ended = records.Retirement { day: date(test_day), reason: "Replaced" }
-  backdated = records.Retirement { ..ended, day: date("2026-07-01") }
+  ended = records.Ending { day: date(test_day), reason: "Replaced" }
+  backdated = records.Ending { ..ended, day: date("2026-07-01") }
   expect broken_rule("ann", :office, db => db.repairs.put("wall", Repair {
     ..earlier,
-    retirement: ended,
+    ending: ended,
   })) is none
 
   expect broken_rule("ann", :office, db => db.repairs.put(each("wall", "gate"), Repair {
     ..earlier,
-    retirement: backdated,
+    ending: backdated,
   })) == rule
 
-  reworded = failed_repair().retirement.map(it => records.Retirement { ..it, reason: "It rose" })
-  expect broken_by_repair("step", Repair { ..failed_repair(), retirement: reworded }) == rule
+  reworded = failed_repair().ending.map(it => records.Ending { ..it, reason: "It rose" })
+  expect broken_by_repair("step", Repair { ..failed_repair(), ending: reworded }) == rule
 }
 
 test "a finish date isn't put after the day of recording" {
@@ -349,8 +348,8 @@ test "a replacement isn't dated before the work that it replaces" {
 test "a repair that has a replacement stands as failed" {
   rule = "a repair that has a replacement stands as failed"
   expect broken_by_repair("door", replacement_for(each("wall", "gate"))) == rule
-  corrected = failed_repair().retirement.map(ended => records.Retirement { ..ended, cause: :other })
-  freed = Repair { ..failed_repair(), retirement: each(none, corrected) }
+  corrected = failed_repair().ending.map(ended => records.Ending { ..ended, cause: :other })
+  freed = Repair { ..failed_repair(), ending: each(none, corrected) }
   expect broken_by_repair("step", freed) is none
   expect broken_by_repair("basin", freed) == rule
 }

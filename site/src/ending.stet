@@ -5,7 +5,7 @@ import widgets/dialog { Dialog }
 import ../../share/ages
 import ../../share/causes { Cause }
 import ../../share/visits { Visit }
-import ../../src/records { Retirement }
+import ../../src/records { Ending }
 import ../../src/repairs { RepairEntry }
 import ../../src/retiring
 import ./fields { Field, FormButtons }
@@ -42,7 +42,7 @@ pub view CauseDialog(entry: RepairEntry, on.close) {
         on.close()
       }
     >
-      <CauseField saved={entry.retirement?.cause}/>
+      <CauseField saved={entry.ending?.cause}/>
       <FormButtons label="Save the cause" on.cancel={on.close()}/>
     </form>
   </Dialog>
@@ -68,7 +68,7 @@ view CauseField(saved: Cause? = none) {
   </fieldset>
 }
 
-pub view EndingNotice(ended: Retirement, schedule: List<Visit>) {
+pub view EndingNotice(ended: Ending, schedule: List<Visit>) {
   <div class="alert ended" class.danger={ended.cause == :failed}>
     <div>
       <strong>{ended.cause.label}</strong>

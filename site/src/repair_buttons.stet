@@ -10,16 +10,16 @@ import ./strike { StrikeDialog }
 
 pub view RepairButtons(repair: ListedRepair, is_replaced: Bool) {
   live decision = calls.deciding_on(repair.entry)
-  var is_retiring = false
+  var is_ending = false
   var is_correcting = false
   var is_striking = false
 
   <div class="row">
     <a class="button" href="/repairs/{repair.entry.id}/edit">"Edit"</a>
-    if repair.entry.retirement is none {
-      <button class="ghost" on.click={@is_retiring = true}>"End its visits"</button>
+    if repair.entry.ending is none {
+      <button class="ghost" on.click={@is_ending = true}>"End its visits"</button>
     } else if not is_replaced {
-      if repair.entry.retirement?.cause == :failed {
+      if repair.entry.ending?.cause == :failed {
         <a class="button" href="/repairs/{repair.entry.id}/replace">"Record its replacement"</a>
       }
       <button class="ghost" on.click={@is_correcting = true}>"Correct the cause"</button>
@@ -45,8 +45,8 @@ pub view RepairButtons(repair: ListedRepair, is_replaced: Bool) {
     if @is_striking {
       <StrikeDialog entry={repair.entry} on.close={@is_striking = false}/>
     }
-    if @is_retiring {
-      <EndingDialog entry={repair.entry} on.close={@is_retiring = false}/>
+    if @is_ending {
+      <EndingDialog entry={repair.entry} on.close={@is_ending = false}/>
     }
     if @is_correcting {
       <CauseDialog entry={repair.entry} on.close={@is_correcting = false}/>

@@ -65,7 +65,7 @@ view ReplacementScreen(id: Text) at "/repairs/{id}/replace" in Shell {
     building: @old_details.building,
     notes: @old_details.notes,
     work: @old_details.work,
-    retirement: @failed.entry.retirement,
+    ending: @failed.entry.ending,
   })
 
   var draft = Draft<Replacement>.blank().preset((edit new) => {

@@ -35,7 +35,7 @@ view RepairScreen(id: Text) at "/repairs/{id}" in Shell {
   if @repair.strike is some(struck) { <StrikeNotice strike={struck}/> }
   <Facts repair={@repair} is_architect={@me.role == :architect}/>
   if not @details.notes.is_blank() { <p class="prose" dir="auto">{@details.notes}</p> }
-  if @repair.entry.retirement is some(ended) {
+  if @repair.entry.ending is some(ended) {
     <EndingNotice ended={ended} schedule={@repair.schedule}/>
   }
   <ReplacementLinks links={@links} is_struck={@repair.strike is not none}/>

@@ -33,7 +33,7 @@ fn row_for(repair: ListedRepair) -> RepairRow {
     workshop: repair.workshop,
     finished_on: details.work.finished_on,
     is_struck: repair.strike is not none,
-    has_failed: repair.entry.retirement?.cause == :failed,
+    has_failed: repair.entry.ending?.cause == :failed,
   }
 }
 

@@ -2,6 +2,7 @@ import calls { Edit, Seen }
 import server/access_test { Customer }
 import server/scenarios { Reply, TestClient, anonymous }
 import server/two_worlds
+import ../share/repair_details { Details }
 import ./account
 import ./attention
 import ./cast {
@@ -13,7 +14,6 @@ import ./main { play }
 import ./people { Post }
 import ./photos
 import ./pictures { attach, first_photo, png, upload }
-import ./records { Details }
 import ./repairs
 import ./replacements { seen_failure }
 import ./replies

@@ -8,12 +8,13 @@ import time
 import server/scenarios { Call, TestClient, move_clock, wait }
 import ../share/ages { Age, date }
 import ../share/crafts { Craft }
+import ../share/repair_details { Details, Work }
 import ../share/scores { Score }
 import ./attention { Concern }
 import ./logins { id_of, invited, signed_in }
 import ./quarters { Renamed }
 import ./rankings
-import ./records { Details, Profile, Work }
+import ./records { Profile }
 import ./repairs { RepairEntry }
 import ./replacements { Replacement, seen_failure }
 import ./retiring

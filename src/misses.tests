@@ -5,11 +5,11 @@ import server/scenarios
 import ../share/ages { date }
 import ../share/causes { Cause }
 import ../share/crafts { Craft }
+import ../share/repair_details { Work }
 import ./cast { Cast, add_workshop, details_of, missed_in_tile, rate, repair_edit }
 import ./logins { id_of }
 import ./main { play }
 import ./rankings
-import ./records { Work }
 import ./repairs { ListedRepair }
 import ./retiring
 

@@ -4,7 +4,9 @@
 import calls
 import unicode
 import server/backend { Staff }
-import ./records { Details, Name, Profile, Repair, Workshop }
+import ../share/repair_details { Details }
+import ../share/texts { Name }
+import ./records { Profile, Repair, Workshop }
 import ./state { State }
 
 spec fn is_in_use(db: State, name: Str) -> Bool {

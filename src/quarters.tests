@@ -1,6 +1,7 @@
 import calls { Edit }
 import test_tabs { BrowserTab, css }
 import server/scenarios { TestClient, kill, start, wait }
+import ../share/repair_details { Details }
 import ./attention
 import ./cast {
   Cast, SmallCast, add_workshop, as_typed, details_of, race, rate, rename_as, repair_edit,
@@ -9,7 +10,7 @@ import ./cast {
 import ./logins { signed_in }
 import ./main { play }
 import ./rankings
-import ./records { Details, Profile }
+import ./records { Profile }
 import ./repairs
 import ./replacements { seen_failure }
 import ./reviews { Opinion }

@@ -5,18 +5,13 @@ import server/backend_uploads { SavedFile }
 import server/private_rows { Private }
 import server/store
 import ../share/ages { Age }
-import ../share/causes { Cause }
-import ../share/crafts { Craft }
+import ../share/repair_details { Details, Ending }
 import ../share/scores { Score }
+import ../share/texts { Name, Notes }
 import ../share/visits { Rating, Visit }
 
 pub type UserName = Text
   where not it.is_blank() and it.char_count() <= 100, "Enter a name of up to 100 characters."
-
-pub type Name = Text
-  where not it.is_blank() and it.char_count() <= 100, "Fill this in, in up to 100 characters."
-
-pub type Notes = Text where it.char_count() <= 2_000, "Keep this to 2,000 characters."
 
 // ## Workshops
 
@@ -42,21 +37,6 @@ pub HeadIndexes is store.Indexes<Text, Head> {
 }
 
 // ## Repairs
-
-// This catches a mistyped century, which would give a repair hundreds of missed visits.
-pub type FinishDate = Date where it.year >= 1950, "Enter a date from 1950 or later."
-
-// The facts that a repair's ratings rest on.
-pub data Work { workshop_id: Text, craft: Craft, finished_on: FinishDate, commissioner_id: Text }
-
-pub data Details { title: Name, building: Name, quarter: Name, notes: Notes = "", work: Work }
-
-// That the office has ended a repair's visits, since the work has failed or is no longer there to
-// see. An ending that was saved before there were causes has the default.
-//
-// Saved rows and callers know it by an older word, which has to stay wherever they'd notice. So its
-// fields are written as "retirement", and its calls keep their addresses in src/retiring.stet.
-pub data Ending { day: Date, reason: Name, cause: Cause = :other }
 
 // That the office has found a repair's record to be wrong. It stays on show, and counts for
 // nothing.

@@ -1,4 +1,5 @@
 import ../share/ages { date }
+import ../share/repair_details { Work }
 
 fn old_door() -> Details {
   work = Work {

@@ -5,12 +5,13 @@ import time { Date }
 import server/backend { Now, Staff, Tx, User }
 import ../share/ages { Age }
 import ../share/direction { isolated }
+import ../share/repair_details { Details, Ending, Work }
 import ../share/roles
 import ../share/visits { Visit }
 import ./access
 import ./account
 import ./calendar
-import ./records { Details, Ending, Remarks, Repair, Strike, Work }
+import ./records { Remarks, Repair, Strike }
 import ./state { database, State }
 
 // A repair as someone saw it when they chose to act on it.

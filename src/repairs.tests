@@ -2,12 +2,13 @@ import test_tabs { css }
 import server/scenarios { TestClient, becomes_true, kill, start }
 import ../share/ages { date }
 import ../share/crafts { Craft }
+import ../share/repair_details { Work }
 import ../share/roles { Role }
 import ./cast { Cast, add_workshop, details_of, rate, repair_edit, seen_by }
 import ./logins { change_role, id_of, invited, signed_in }
 import ./main { play }
 import ./people { Post }
-import ./records { Watch, Work }
+import ./records { Watch }
 import ./workshops
 
 // Returns the office, and the details of a repair that it could record.

@@ -3,8 +3,10 @@
 import calls { Seen }
 import json { Json }
 import server/backend { Staff, Tx, User }
+import ../share/repair_details { Details, Ending, Work }
+import ../share/texts { Name, Notes }
 import ./access
-import ./records { Details, Ending, Name, Notes, Repair, Work }
+import ./records { Repair }
 import ./repairs
 import ./state { State }
 

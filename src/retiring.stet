@@ -2,8 +2,10 @@
 import calls { Seen }
 import server/backend { Staff, Tx }
 import ../share/causes { Cause }
+import ../share/repair_details { Ending }
+import ../share/texts { Name }
 import ./calendar
-import ./records { Ending, Name, Repair }
+import ./records { Repair }
 import ./repairs { RepairEntry }
 import ./state { State }
 

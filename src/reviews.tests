@@ -1,11 +1,11 @@
 import tasks
 import test_tabs { css }
 import server/scenarios { anonymous, becomes_true, kill, move_clock, start, wait }
+import ../share/repair_details { Details, Work }
 import ./cast { Cast, SmallCast, details_of, race, rate, repair_edit, reviews_of, seen_by }
 import ./main { play }
 import ./photos
 import ./pictures { attach, png }
-import ./records { Details, Work }
 import ./repairs
 import ./replies
 

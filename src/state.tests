@@ -6,7 +6,8 @@ import server/attachments
 import server/backend_uploads { SavedFile }
 import server/private_rows { Private }
 import ../share/ages { date }
-import ./records { Details, Photo, Profile, Work }
+import ../share/repair_details { Details, Ending, Work }
+import ./records { Photo, Profile }
 
 fn workshop_named(name: Str) -> Workshop { Workshop { profile: Profile { name, quarter: "Rcif" } } }
 
@@ -25,7 +26,7 @@ fn repair_by(workshop_id: Str, recorded_on: Str = "2026-06-10") -> Repair {
 
 // Nothing but its failure fixes this one.
 fn failed_repair() -> Repair {
-  ended = records.Ending { day: date("2027-05-25"), reason: "It sank", cause: :failed }
+  ended = Ending { day: date("2027-05-25"), reason: "It sank", cause: :failed }
   Repair { ..repair_by("bennani", recorded_on: "2027-05-20"), ending: ended }
 }
 
@@ -86,7 +87,7 @@ fn sample_state() -> State {
   sample.replies.insert(answered, reply_by("driss"))
   sample.reviews.insert(unanswered, review_on("2027-05-31"))
   sample.reviews.insert(fresh, review_on(test_day))
-  ended = records.Ending { day: date(test_day), reason: "Replaced" }
+  ended = Ending { day: date(test_day), reason: "Replaced" }
   sample.repairs.insert("gate", Repair { ..repair_by("bennani"), ending: ended })
   sample.repairs.insert("wall", repair_by("bennani"))
   sample.repairs.insert("arch", Repair {
@@ -238,7 +239,7 @@ test "a repair keeps its facts once a visit has closed" {
 test "a failed repair keeps its facts" {
   rule = "a failed repair keeps its facts"
   var changed = failed_repair()
-  changed.ending = changed.ending.map(ended => records.Ending { ..ended, cause: :other })
+  changed.ending = changed.ending.map(ended => Ending { ..ended, cause: :other })
   expect broken_rule("ann", :office, db => db.repairs.put("step", changed)) is none
   changed.details.work.workshop_id = "alami"
   expect broken_rule("ann", :office, db => db.repairs.put("step", changed)) == rule
@@ -252,8 +253,8 @@ test "a repair is recorded, and its visits are ended, as of that day" {
   expect broken_rule("ann", :office, db => db.repairs.put("door", earlier)) == rule
   expect broken_rule("ann", :office, db => db.repairs.put("wall", todays)) == rule
 
-  ended = records.Ending { day: date(test_day), reason: "Replaced" }
-  backdated = records.Ending { ..ended, day: date("2026-07-01") }
+  ended = Ending { day: date(test_day), reason: "Replaced" }
+  backdated = Ending { ..ended, day: date("2026-07-01") }
   expect broken_rule("ann", :office, db => db.repairs.put("wall", Repair {
     ..earlier,
     ending: ended,
@@ -264,7 +265,7 @@ test "a repair is recorded, and its visits are ended, as of that day" {
     ending: backdated,
   })) == rule
 
-  reworded = failed_repair().ending.map(it => records.Ending { ..it, reason: "It rose" })
+  reworded = failed_repair().ending.map(it => Ending { ..it, reason: "It rose" })
   expect broken_by_repair("step", Repair { ..failed_repair(), ending: reworded }) == rule
 }
 
@@ -348,7 +349,7 @@ test "a replacement isn't dated before the work that it replaces" {
 test "a repair that has a replacement stands as failed" {
   rule = "a repair that has a replacement stands as failed"
   expect broken_by_repair("door", replacement_for(each("wall", "gate"))) == rule
-  corrected = failed_repair().ending.map(ended => records.Ending { ..ended, cause: :other })
+  corrected = failed_repair().ending.map(ended => Ending { ..ended, cause: :other })
   freed = Repair { ..failed_repair(), ending: each(none, corrected) }
   expect broken_by_repair("step", freed) is none
   expect broken_by_repair("basin", freed) == rule

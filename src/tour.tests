@@ -1,9 +1,10 @@
 // A walk through the office's screens and dialogs, for tests of how typed text is drawn.
 import calls { Edit, Seen }
 import test_tabs { BrowserTab, css, in_row }
+import ../share/repair_details { Details }
 import ./cast { Cast, add_workshop, details_of, rate, redo, reviews_of, watch_first }
 import ./people { Post }
-import ./records { Details, Profile }
+import ./records { Profile }
 import ./repairs
 import ./replies
 import ./retiring

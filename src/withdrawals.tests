@@ -3,11 +3,11 @@ import calls { Edit, Seen }
 import test_tabs { css }
 import server/scenarios { TestClient, kill, start }
 import ../share/ages { date }
+import ../share/repair_details { Work }
 import ./attention
 import ./cast { Cast, SmallCast, add_workshop, race, rate, reviews_of, seen_by, watch_first }
 import ./main { play }
 import ./rankings
-import ./records { Work }
 import ./repairs
 import ./reviews
 

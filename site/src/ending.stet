@@ -4,8 +4,8 @@ import locale
 import widgets/dialog { Dialog }
 import ../../share/ages
 import ../../share/causes { Cause }
+import ../../share/repair_details { Ending }
 import ../../share/visits { Visit }
-import ../../src/records { Ending }
 import ../../src/repairs { RepairEntry }
 import ../../src/retiring
 import ./fields { Field, FormButtons }

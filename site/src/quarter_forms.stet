@@ -5,8 +5,8 @@ import widgets/combobox { Combobox }
 import widgets/dialog { Dialog }
 import widgets/toasts
 import ../../share/direction { isolated }
+import ../../share/texts { Name }
 import ../../src/quarters { Renamed }
-import ../../src/records { Name }
 import ./fields { Choice, Field, FormButtons }
 
 // The list draws every option that it's given. Typing narrows it to any of the rest.

@@ -4,7 +4,8 @@ import drafts
 import editing { Draft }
 import router
 import ../../share/crafts { Craft }
-import ../../src/records { Details, Name, Notes, Work }
+import ../../share/repair_details { Details, Work }
+import ../../share/texts { Name, Notes }
 import ../../src/repairs { Commissioner }
 import ../../src/replacements { Failure, Replacement }
 import ../../src/workshops { ListedWorkshop }

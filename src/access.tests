@@ -7,7 +7,7 @@ import ./account
 import ./attention
 import ./cast {
   Cast, add_workshop, as_typed, details_of, rate, redo, reviews_of, seen_by, skip_to_tomorrow,
-  watch_first,
+  to_replace, watch_first,
 }
 import ./logins { code_for, id_of, invited, move_to, signed_in }
 import ./main { play }
@@ -15,7 +15,7 @@ import ./people { Post }
 import ./photos
 import ./pictures { attach, first_photo, png, upload }
 import ./repairs
-import ./replacements { seen_failure }
+import ./replacements
 import ./replies
 import ./retiring
 import ./reviews { Opinion, ReviewEntry }
@@ -296,7 +296,7 @@ fn follow_up(office: TestClient, head: TestClient, name: Str) {
   office.send(Server.retiring.correct_cause(seen_by(office, id), :failed))
   var redone = copy failed.entry.details
   redone.work.finished_on = office.send(Server.account.me()).today
-  _ = office.send(Server.replacements.add(seen_failure(seen_by(office, id)), as_typed(redone)))
+  _ = office.send(Server.replacements.add(to_replace(seen_by(office, id)), as_typed(redone)))
   expect head.send(Server.replacements.links(id)).replaced_by is some(:shown(_))
 }
 

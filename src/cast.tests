@@ -8,6 +8,7 @@ import time
 import server/scenarios { Call, TestClient, move_clock, wait }
 import ../share/ages { Age, date }
 import ../share/crafts { Craft }
+import ../share/failed_repair { FailedRepair }
 import ../share/repair_details { Details, Work }
 import ../share/scores { Score }
 import ./attention { Concern }
@@ -16,7 +17,7 @@ import ./quarters { Renamed }
 import ./rankings
 import ./records { Profile }
 import ./repairs { RepairEntry }
-import ./replacements { Replacement, seen_failure }
+import ./replacements { Replacement }
 import ./retiring
 import ./reviews { ListedReview, Opinion, ReviewEntry }
 import ./workshops
@@ -193,7 +194,11 @@ pub fn redo(
   craft: Craft = :tile,
 ) -> Text {
   details = details_of(title, by, cast.karim_id, craft: craft, finished_on: finished_on)
-  cast.office.send(Server.replacements.add(seen_failure(cast.seen(failed_id)), as_typed(details)))
+  cast.office.send(Server.replacements.add(to_replace(cast.seen(failed_id)), as_typed(details)))
+}
+
+pub fn to_replace(seen: Seen<RepairEntry>) -> Seen<FailedRepair> {
+  Seen.of(FailedRepair(seen.value.id, seen.value.details, seen.value.ending))
 }
 
 pub fn as_typed(details: Details) -> Replacement {

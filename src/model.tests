@@ -7,12 +7,12 @@ import ../share/crafts { Craft }
 import ../share/scores { Score }
 import ../share/ages
 import ./attention { Concern }
-import ./cast { Cast, add_workshop, as_typed, details_of, rate, reviews_of }
+import ./cast { Cast, add_workshop, as_typed, details_of, rate, reviews_of, to_replace }
 import ./main { play }
 import ./quarters { Renamed }
 import ./rankings
 import ./repairs
-import ./replacements { seen_failure }
+import ./replacements
 import ./replies
 import ./retiring
 import ./reviews { ReviewEntry }
@@ -264,7 +264,7 @@ fn follow_up(cast: Cast, ids: [Text], edit model: Model, step: FollowUp, alami: 
 // The replacement is Alami's, and is ended at once, so that it's in nothing else that's compared.
 fn replace_job(cast: Cast, ids: [Text], edit model: Model, job: Job, alami: Str) {
   details = details_of("Redone", alami, cast.karim_id, finished_on: model.today)
-  adding = Server.replacements.add(seen_failure(cast.seen(ids[Int(job)])), as_typed(details))
+  adding = Server.replacements.add(to_replace(cast.seen(ids[Int(job)])), as_typed(details))
   if not model.failed.has(job) or model.struck_on.has(job) {
     expect cast.office.post_call(adding).status() == 400
     return

@@ -5,14 +5,14 @@ import ../share/repair_details { Details }
 import ./attention
 import ./cast {
   Cast, SmallCast, add_workshop, as_typed, details_of, race, rate, rename_as, repair_edit,
-  reviews_of, seen_by, watch_first,
+  reviews_of, seen_by, to_replace, watch_first,
 }
 import ./logins { signed_in }
 import ./main { play }
 import ./rankings
 import ./records { Profile }
 import ./repairs
-import ./replacements { seen_failure }
+import ./replacements
 import ./reviews { Opinion }
 import ./workshops
 
@@ -229,7 +229,7 @@ test "a rename reaches rated and ended repairs, and leaves their scores, notes a
     }
 
     gate =
-      cast.office.send(Server.replacements.add(seen_failure(cast.seen(failed)), as_typed(redone)))
+      cast.office.send(Server.replacements.add(to_replace(cast.seen(failed)), as_typed(redone)))
     leagues = cast.office.send(Server.rankings.leagues())
     expect rename_on_page(cast.office, "Blida", "البليدة")
       == "4 repairs and 0 workshops were changed."

@@ -1,27 +1,13 @@
 // Work that's done again after it has failed. The replacement is a repair of its own, which names
 // the one that it replaces.
 import calls { Seen }
-import json { Json }
 import server/backend { Staff, Tx, User }
-import ../share/repair_details { Details, Ending, Work }
+import ../share/failed_repair { FailedRepair }
+import ../share/repair_details { Details, Work }
 import ../share/texts { Name, Notes }
 import ./access
-import ./records { Repair }
 import ./repairs
 import ./state { State }
-
-// A failed repair as the office saw it. Its quarter is left out, since a rename changes nothing
-// that the office has decided.
-pub data Failure {
-  key id: Text,
-  title: Name,
-  building: Name,
-  notes: Notes,
-  work: Work,
-  ending: Ending?,
-}
-
-pub Failure is Json { ending as "retirement" }
 
 // Its quarter is none unless the office has typed one.
 pub data Replacement {
@@ -36,7 +22,7 @@ export mutation add(
   staff: Staff,
   edit db: State,
   edit tx: Tx,
-  seen: Seen<Failure>,
+  seen: Seen<FailedRepair>,
   details: Replacement,
 ) -> Text {
   // It's never in a quarter that nobody chose, such as one that has since been renamed.
@@ -47,7 +33,7 @@ export mutation add(
 
   failed_id = seen.value.id
   failed = access.repair_to_change(db, staff, failed_id)
-  seen.check_unchanged(failure_of(failed_id, failed))
+  seen.check_unchanged(FailedRepair(failed_id, failed.details, failed.ending))
   if not failed.has_failed() {
     fail calls.invalid("Only a repair that was ended as failed can have a replacement.")
   }
@@ -59,11 +45,6 @@ export mutation add(
   Replacement { title, building, quarter, notes, work } = details
   whole = Details { title, building, quarter: quarter else failed.details.quarter, notes, work }
   repairs.record(edit db, edit tx, whole, replaces: failed_id)
-}
-
-fn failure_of(id: Str, repair: Repair) -> Failure {
-  Details { title, building, quarter: _, notes, work } = repair.details
-  Failure { id, title, building, notes, work, ending: repair.ending }
 }
 
 pub data Linked { id: Text, title: Text, workshop: Text }

@@ -4,6 +4,7 @@ import server/scenarios { wait }
 import ../share/ages { date }
 import ./cast {
   Cast, SmallCast, add_workshop, as_typed, details_of, race, rate, redo, rename_as, seen_by,
+  to_replace,
 }
 import ./logins { invited }
 import ./main { play }
@@ -23,11 +24,6 @@ fn failed_door(edit cast: Cast) -> (Text, Text) {
   cast.end_as_failed(door)
   cast.skip_to("2027-07-01")
   (door, add_workshop(cast.office, "Bennani"))
-}
-
-pub fn seen_failure(seen: Seen<repairs.RepairEntry>) -> Seen<Failure> {
-  repairs.RepairEntry { id, details, ending } = seen.value
-  Seen.of(failure_of(id, Repair { details, ending, recorded_on: details.work.finished_on }))
 }
 
 const too_early =
@@ -82,7 +78,7 @@ test "only the office records a replacement, and only of a failed repair that is
 
     cast.office.send(Server.retiring.correct_cause(cast.seen(door), :failed))
     adding = Server.replacements.add(
-      seen_failure(cast.seen(door)),
+      to_replace(cast.seen(door)),
       as_typed(details_of("Gate", cast.tazi, cast.karim_id)),
     )
     for outsider in [cast.salma, cast.driss] {
@@ -125,8 +121,8 @@ test "of two replacements and a resuming that are sent at once, just one is save
     office.send(Server.retiring.retire(seen_by(office, door), "It split", :failed))
     seen = seen_by(office, door)
     statuses = race([
-      office.new_call(Server.replacements.add(seen_failure(seen), as_typed(seen.value.details))),
-      office.new_call(Server.replacements.add(seen_failure(seen), as_typed(seen.value.details))),
+      office.new_call(Server.replacements.add(to_replace(seen), as_typed(seen.value.details))),
+      office.new_call(Server.replacements.add(to_replace(seen), as_typed(seen.value.details))),
       office.new_call(Server.retiring.resume(seen)),
     ])
     expect statuses.sorted() == [200, 400, 400]
@@ -360,7 +356,7 @@ test "any other change to the failed repair stops the first Save" with test_tabs
     (door, bennani) = failed_in_blida(cast)
     tab = cast.office.open_tab("/repairs/{door}/replace")
     tab.type("Workshop", bennani)
-    (seen, saved) = (seen_failure(cast.seen(door)), cast.seen(door).value.details)
+    (seen, saved) = (to_replace(cast.seen(door)), cast.seen(door).value.details)
     _ = cast.edit_repair(door, it => { it.title = "Gate" })
     expect cast.office.send(Server.replacements.add(seen, as_typed(saved))) fails e
       and e.message.contains("has changed")

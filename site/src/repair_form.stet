@@ -4,10 +4,11 @@ import drafts
 import editing { Draft }
 import router
 import ../../share/crafts { Craft }
+import ../../share/failed_repair { FailedRepair }
 import ../../share/repair_details { Details, Work }
 import ../../share/texts { Name, Notes }
 import ../../src/repairs { Commissioner }
-import ../../src/replacements { Failure, Replacement }
+import ../../src/replacements { Replacement }
 import ../../src/workshops { ListedWorkshop }
 import ./fields { Choice, Field, LongField }
 import ./layout { Shell }
@@ -60,15 +61,7 @@ view ReplacementScreen(id: Text) at "/repairs/{id}/replace" in Shell {
   live register = await Server.workshops.list()
   live commissioners = await Server.repairs.commissioners()
   live old_details = @failed.entry.details
-  live decision = calls.deciding_on(Failure {
-    id,
-    title: @old_details.title,
-    building: @old_details.building,
-    notes: @old_details.notes,
-    work: @old_details.work,
-    ending: @failed.entry.ending,
-  })
-
+  live decision = calls.deciding_on(FailedRepair(id, @old_details, @failed.entry.ending))
   var draft = Draft<Replacement>.blank().preset((edit new) => {
     new.title.set(@old_details.title)
     new.building.set(@old_details.building)

@@ -10,6 +10,7 @@ import ./rankings_screen
 import ./repair_form
 import ./repair_screen
 import ./repairs_screen
+import ./replacement_screen
 import ./reset_screens
 import ./reviews_screen
 import ./sign_in { SignInForm }

@@ -14,7 +14,8 @@ pub data Placing { place: Int, standing: Standing }
 // A place that rests on fewer repairs than this is marked.
 pub const enough_repairs = 3
 
-// Whether `placings` ranks the workshops on just these marks.
+// Whether `placings` ranks the workshops on just these marks. A workshop is in it if, and only if,
+// it has one of them.
 pub spec fn is_ranking(placings: [Placing], marks: [Mark]) -> Bool {
   has_each_once = placings.all_distinct(placing => placing.standing.workshop_id)
     and every mark in marks {
@@ -58,22 +59,6 @@ spec fn repair_ids(marks: [Mark]) -> [Text] {
 pub fn rank(marks: [Mark], craft: Craft, age: Age) -> List<Placing> {
   claim is_ranking(result, marks.filter(mark => mark.craft == craft and mark.age == age))
 
-  // A workshop is ranked if, and only if, it has a rating in this craft at this age.
-  claim every placing in result {
-    any mark in marks {
-      mark.workshop_id == placing.standing.workshop_id and mark.craft == craft and mark.age == age
-    }
-  }
-
-  claim every mark in marks {
-    if mark.craft == craft and mark.age == age {
-      any placing in result { placing.standing.workshop_id == mark.workshop_id }
-    }
-  }
-
-  // The higher averages come first.
-  claim every i in 1..result.size { result[i - 1].standing.average >= result[i].standing.average }
-
   in_order(standings(marks.filter(mark => mark.craft == craft and mark.age == age)))
 }
 
@@ -87,13 +72,13 @@ pub proof fn only_its_own_age_counts(marks: [Mark], others: [Mark], craft: Craft
   claim rank(marks, craft, age) == rank(others, craft, age)
 }
 
+// ## Working it out
+
+// What callers are promised is above. The claims from here on are steps towards `is_ranking`.
+
 fn standings(marks: [Mark]) -> List<Standing> {
   claim result.all_distinct(standing => standing.workshop_id)
   claim every standing in result { is_standing(standing, marks) }
-  claim every standing in result {
-    any mark in marks { mark.workshop_id == standing.workshop_id }
-  }
-
   claim every mark in marks {
     any standing in result { standing.workshop_id == mark.workshop_id }
   }
@@ -137,17 +122,9 @@ fn standing_of(workshop_id: Str, marks: [Mark]) -> Standing {
 
 fn in_order(unsorted: [Standing]) -> List<Placing> {
   claim is_permutation(result.map(placing => placing.standing), unsorted)
-  claim every placing in result { unsorted.has(placing.standing) }
-  claim every standing in unsorted {
-    any placing in result { placing.standing == standing }
-  }
 
   // The best average comes first, and a workshop is only ever placed behind those that did better.
   claim every i in 1..result.size { result[i - 1].standing.average >= result[i].standing.average }
-  claim every placing in result {
-    placing.place == 1 + unsorted.count(other => other.average > placing.standing.average)
-  }
-
   claim every placing in result {
     placing.place == 1 + result.count(other => other.standing.average > placing.standing.average)
   }

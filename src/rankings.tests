@@ -1,10 +1,11 @@
-import test_tabs { css, open_tab }
-import server/scenarios { anonymous, becomes_true }
+import test_tabs { BrowserTab, css, open_tab }
+import server/scenarios { anonymous, becomes_true, checkpoint }
 import ../share/ages
 import ./cast { Cast, add_workshop, rate }
 import ./histories { three_years }
-import ./logins { signed_in }
+import ./logins { id_of, mailed_code, sign_in_by_form, signed_in }
 import ./main { play }
+import ./workshops
 
 with scenarios, test_tabs
 
@@ -148,6 +149,59 @@ test "a new office is told where to begin, and can try a worked example" {
       and tab.texts(css("td .place, td .losses"))
         == ["1", "0 of 3 lost (0%)", "2†", "1 of 4 lost (25%)"]
   })
+}
+
+test "README.md's example leads from an empty register to a first ranking" {
+  set_time_limit(2m)
+  play(() => {
+    (tab, since) = (open_tab("/"), checkpoint())
+    sign_in_by_form(tab, "admin", "a-password")
+    for name in ["Tazi", "Bennani"] {
+      fill_in(tab, "Workshops", "Add a workshop", [("Quarter", "Blida"), ("Name", name)])
+      tab.click("Save")
+    }
+
+    fill_in(tab, "People", "Invite someone", [("Email", "salma@example.com"), ("Name", "Salma")])
+    tab.click("Send the invitation")
+    office = signed_in("admin")
+    for (title, name) in [("Fountain", "Tazi"), ("Floor", "Bennani")] {
+      workshop =
+        office.send(Server.workshops.list()).first_where(it => it.profile.name == name) else never
+      fill_in(tab, "Repairs", "Record a repair", [
+        ("What was repaired", title),
+        ("Building", "Dar Adiyel"),
+        ("Quarter", "Blida"),
+        ("Workshop", workshop.id),
+        ("Craft", "tile"),
+        ("Finished on", "2027-02-28"),
+        ("Commissioned by", id_of(office, "admin")),
+      ])
+      tab.click("Save")
+    }
+
+    tab.click("Sign out")
+    tab.visit("/reset#{mailed_code("salma", since)}")
+    tab.type("Password", "her-password")
+    tab.click("Set password")
+    tab.click("Sign in with it")
+    sign_in_by_form(tab, "salma", "her-password")
+    for (title, word) in [("Fountain", "Good"), ("Floor", "Fair")] {
+      fill_in(tab, "Visits", title, [("What you saw", "Even joints.")])
+      tab.click(css("input[aria-label={word}]"))
+      tab.click("Save my review")
+    }
+
+    tab.click("Rankings")
+    expect tab.is_visible("Tile when new") and tab.is_visible("How it works")
+    expect tab.texts(ranked).join(", ")
+      == "1, Tazi, Only 1 repair rated, 4.00, 2, Bennani, Only 1 repair rated, 3.00"
+  })
+}
+
+fn fill_in(tab: BrowserTab, section: Str, opener: Str, fields: [(Text, Text)]) {
+  tab.click(css("nav a", showing: section))
+  tab.click(opener)
+  for (field, typed) in fields { tab.type(field, typed) }
 }
 
 test "a visitor gets the sign-in form, and no ranking" {

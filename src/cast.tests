@@ -175,7 +175,7 @@ pub fn reviews_of(reader: TestClient, repair_id: Str) -> List<ListedReview> {
   reader.send(Server.reviews.of_repair(repair_id))
 }
 
-// ## Following up
+// ## Watching
 
 pub fn first_concern(office: TestClient) -> Seen<Concern> {
   Seen.of(office.send(Server.attention.list())[0])
@@ -185,6 +185,9 @@ pub fn watch_first(office: TestClient, note: Str) {
   office.send(Server.attention.watch(first_concern(office), note))
 }
 
+// ## Replacements and quarters
+
+// Records a replacement, which Karim commissioned, and returns its id.
 pub fn redo(
   cast: Cast,
   failed_id: Str,
@@ -201,6 +204,7 @@ pub fn to_replace(seen: Seen<RepairEntry>) -> Seen<FailedRepair> {
   Seen.of(FailedRepair(seen.value.id, seen.value.details, seen.value.ending))
 }
 
+// What the replacement's form sends if its quarter has been typed.
 pub fn as_typed(details: Details) -> Replacement {
   Details { title, building, quarter, notes, work } = details
   Replacement { title, building, quarter, notes, work }
